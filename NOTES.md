@@ -1,0 +1,32 @@
+# Notes
+
+## Open questions about the spec
+Each has the answer that the app gives today.
+
+- **Does the last acceptance release the schedule by itself?** No. It lets a director release it, so that she can speak to the family first.
+- **Is the end of a part included in its "time"?** Yes. A provider's time is the date, the beginning and the end, so a longer service needs fresh consent even if it begins as before.
+- **Is travel time before or after a part?** Before. It's the time to get to that part's place, so it doesn't count for the first part.
+- **How do a venue and an officiant share a service?** A part can begin together with the one before it. The next part waits for whichever ends last.
+- **What if a change is undone?** The providers are asked again. They were told that the first time was off, and may have given it away.
+- **What if something changes after the release?** If a time, a place or a provider changes, a part is added, moved or removed, or a provider backs out, the schedule is taken back until a director releases it again.
+
+## Rules that always hold
+### Consent
+1. A schedule is released only while it has at least one part, and every provider has accepted their current time and place.
+2. Accepting an outdated request counts for nothing.
+3. A change asks for fresh consent from exactly those providers whose times or places changed. Everyone else's answer stands.
+4. Nobody answers for a provider, not even a director.
+5. What providers are asked is always what the plan says.
+6. Only a director opens, plans, releases or cancels a funeral, or says who its family is.
+7. A canceled funeral stays canceled, and only a draft can be deleted.
+
+### Who sees and does what
+| Person | Sees | Does |
+|-|-|-|
+| Director | Every funeral, with its answers and its history, and everyone's contact details | Plans, sends requests, reminds, releases and cancels. Invites providers and families |
+| Admin | The same | The same, and also invites directors and gives roles |
+| Provider | Their own requests once they're sent, with whose funeral it is and how to reach its director. Never another provider's part, or the family | Accepts or declines their own requests |
+| Family | That the funeral is being arranged, and how to reach its director. The date, times and places only while it's released. Never a provider's instructions or reasons | Prints or copies the schedule |
+| Anyone else | Nothing | Nothing. Accounts are by invitation |
+
+## Other rules
