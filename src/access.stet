@@ -13,9 +13,9 @@ import ./state { State }
 pub fn read_as_director<T>(staff: Staff, stored: Private<T>) -> read T? {
   from stored
 
-  claim if result is not none { staff.role >= Role.staff.rank() }
+  claim if result is not none { staff.role >= Role.director.rank() }
 
-  if staff.role < Role.staff.rank() { return none }
+  if staff.role < Role.director.rank() { return none }
   stored.read(private_rows.read_as(stored.owner))
 }
 

@@ -4,16 +4,15 @@ import server/members
 import server/private_rows { Private }
 import server/saved_state
 import server/store
+import ../share/contact { Contact }
 import ./funeral { Funeral }
 import ./roles { Role }
 
-// A form shows the message that follows each `where`.
-pub type UserName = Text
-  where not it.is_blank() and it.char_count() <= 100, "Enter a name of up to 100 characters."
+pub data Profile { contact: Contact }
 
 pub type State {
   // By user id. Show these to others, and not email addresses.
-  pub names: store.Table<Text, UserName> = store.Table(),
+  pub profiles: store.Table<Text, Profile> = store.Table(),
   // By id, which is also the row's owner. Only access.stet can look inside one.
   pub funerals: store.Table<Text, Private<Funeral>> = store.Table(),
 }
@@ -36,21 +35,22 @@ pub const store_options: saved_state.Options = saved_state.Options {
 pub State is saved_state.Stored {
   keeps_members = true
   keeps_jobs = true
-  staff_role = Role.staff.rank()  // The lowest rank for an export that takes `Staff`.
+  staff_role = Role.director.rank()  // The lowest rank for an export that takes `Staff`.
 
   // This runs after every change, whichever mutation, job or sign-up made it. If a rule is broken,
   // nothing is saved. To add a rule, copy one of these, and test it in state.tests.
   fn rules(before: State, after: State, edit tx: saved_state.Tx) {
     // A new table won't compile until it's listed here. Give it a rule, or write `name: _`.
-    State { names, funerals } = after
+    State { profiles, funerals } = after
 
-    only_own_name = names.all_changes(before.names, (member_id, _, _) => member_id == tx.user_id)
+    only_own_contact =
+      profiles.all_changes(before.profiles, (member_id, _, _) => member_id == tx.user_id)
     tx.guard_rule(
-      "only staff can set someone else's name",
-      only_own_name or tx.role >= Role.staff.rank(),
+      "only a director sets someone else's contact details",
+      only_own_contact or tx.role >= Role.director.rank(),
     )
 
-    is_director = tx.role >= Role.staff.rank()
+    is_director = tx.role >= Role.director.rank()
     directors_arrange = funerals.all_changes(before.funerals, (_, _, _) => is_director)
     tx.guard_rule("only a director arranges a funeral", directors_arrange)
   }

@@ -9,14 +9,15 @@ fn is_allowed(user_id: Str, role: Int = 0, make_edit: fn(edit State)) -> Bool {
   tx.broken_rule is none
 }
 
-test "only staff can set someone else's name" {
-  expect is_allowed("ann", current => current.names.put("ann", "Ann"))
-  expect not is_allowed("bo", current => current.names.put("ann", "Ann"))
-  expect is_allowed("bo", Role.staff.rank(), current => current.names.put("ann", "Ann"))
+test "only a director sets someone else's contact details" {
+  ann = Profile { contact: Contact { name: "Ann" } }
+  expect is_allowed("ann", current => current.profiles.put("ann", ann))
+  expect not is_allowed("bo", current => current.profiles.put("ann", ann))
+  expect is_allowed("bo", Role.director.rank(), current => current.profiles.put("ann", ann))
 }
 
 test "only a director arranges a funeral" {
   row = Private("1", Funeral { name: "Edith Marsh", director_id: "ann" })
-  expect is_allowed("ann", Role.staff.rank(), current => current.funerals.put("1", row))
+  expect is_allowed("ann", Role.director.rank(), current => current.funerals.put("1", row))
   expect not is_allowed("ann", current => current.funerals.put("1", row))
 }

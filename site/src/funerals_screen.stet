@@ -4,9 +4,9 @@ import ../../src/funerals
 import ./layout { Layout }
 
 view Home() at "/" in Layout {
-  live name = await Server.account.my_name()
+  live me = await Server.account.me()
 
-  <a href="/account">{@name}</a>
+  <a href="/account">{@me.contact.name}</a>
   <button on.click={Server.sign_out("/")}>"Sign out"</button>
 }
 
