@@ -30,3 +30,6 @@ Each has the answer that the app gives today.
 | Anyone else | Nothing | Nothing. Accounts are by invitation |
 
 ## Other rules
+- A day has up to 20 parts, ends by midnight, and can't be planned for a date that has passed.
+- Times are by the local clock, and are the same on every device. A change of the clocks during the day isn't allowed for.
+- A place has changed if its text has, apart from spaces around it. A new title or new instructions need no consent.

@@ -1,0 +1,83 @@
+// A director's plan for the day, and what it asks of each provider. The page uses this too, to show
+// what a change would do before it's saved.
+import time
+import unicode
+import ./timetable { Span, Timing }
+
+pub const max_parts = 20
+
+pub type Title = Text
+  where not it.is_blank() and it.char_count() <= 80, "Name this part, in up to 80 characters."
+
+pub type Place = Text
+  where not unicode.trim(it).is_empty() and it.char_count() <= 200,
+    "Enter a place, in up to 200 characters."
+
+pub type Note = Text where it.char_count() <= 1_000, "Keep this to 1,000 characters."
+pub type ProviderId = Text where 1 <= it.size <= 100, "Choose a provider."
+
+pub table Kind | label: Str  | usual_title: Str  | usual_length: Int {
+  cars         | "Cars"      | "Hearse and cars" | 30
+  venue        | "Venue"     | "Service"         | 60
+  officiant    | "Officiant" | "Officiant"       | 45
+  burial       | "Burial"    | "Burial"          | 30
+  reception    | "Reception" | "Reception"       | 120
+  other        | "Other"     | ""                | 30
+}
+
+pub data Part {
+  key id: Int,
+  kind: Kind,
+  title: Title,
+  provider_id: ProviderId,
+  place: Place,
+  timing: Timing,
+  instructions: Note = "",
+}
+
+pub data Plan { date: time.Date, start: time.TimeOfDay, parts: List<Part> = [] }
+
+// All that a provider agrees to for one part. Its title and instructions aren't here, so changing
+// those needs no consent.
+pub data Terms { part_id: Int, provider_id: Text, date: time.Date, span: Span, place: Text }
+
+pub fn minute_of(time_of_day: time.TimeOfDay) -> Int { time_of_day.hour * 60 + time_of_day.minute }
+
+pub fn Plan.spans(self) -> List<Span> {
+  timetable.spans(minute_of(@start), @parts.map(part => part.timing))
+}
+
+pub fn Plan.terms(self) -> List<Terms> {
+  claim result.size == @parts.size
+  claim every i in 0..result.size {
+    result[i].part_id == @parts[i].id
+      and result[i].provider_id == @parts[i].provider_id
+      and result[i].date == @date
+      and result[i].span == @spans()[i]
+      and result[i].place == unicode.trim(@parts[i].place)
+  }
+
+  spans = @spans()
+  List.filled_by(@parts.size, i => Terms {
+    part_id: @parts[i].id,
+    provider_id: @parts[i].provider_id,
+    date: @date,
+    span: spans[i],
+    place: unicode.trim(@parts[i].place),
+  })
+}
+
+// Says why this plan can't be saved, or none if it can.
+pub fn Plan.problem(self, today: time.Date) -> Text? {
+  if @date < today { return "That date has already passed." }
+  if @parts.size > max_parts { return "A day can have up to {max_parts} parts." }
+  if Set.of(@parts.map(part => part.id)).size < @parts.size {
+    return "The same part is in the plan twice."
+  }
+
+  if @spans().any(span => span.ends > timetable.minutes_in_day) {
+    return "The day would run past midnight. Start earlier, or shorten a part."
+  }
+
+  none
+}
