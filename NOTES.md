@@ -33,3 +33,4 @@ Each has the answer that the app gives today.
 - A day has up to 20 parts, ends by midnight, and can't be planned for a date that has passed.
 - Times are by the local clock, and are the same on every device. A change of the clocks during the day isn't allowed for.
 - A place has changed if its text has, apart from spaces around it. A new title or new instructions need no consent.
+- A provider answers each of their parts separately, and may change their answer until the day is over.

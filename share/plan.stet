@@ -81,3 +81,8 @@ pub fn Plan.problem(self, today: time.Date) -> Text? {
 
   none
 }
+
+// Whether both ask the same provider for the same part, at whatever time and place.
+pub fn Terms.is_same_job(self, other: Terms) -> Bool {
+  @part_id == other.part_id and @provider_id == other.provider_id
+}

@@ -1,0 +1,128 @@
+// A plan, and how far its providers have agreed to it. These are the only steps that it can take.
+// consent.stet says what has to be true of them.
+import calls
+import ../share/plan { Note, Plan, Terms }
+import ./consent
+
+// Providers know nothing of a draft, and the family sees the times only while they're released.
+pub type Stage = draft | asking | released | canceled
+
+pub type Answer = waiting | accepted | declined(reason: Note)
+
+// What one provider is asked about one part. `round` tells it from an earlier request that had the
+// same terms, and `last_accepted` is what they'd agreed to before it, if anything.
+pub data Request {
+  terms: Terms,
+  round: Int,
+  asked_at: Moment,
+  answer: Answer = :waiting,
+  last_accepted: Terms? = none,
+}
+
+// Once it's sent, it has a request for each part, in the plan's order. `round` goes up whenever the
+// terms change.
+pub data Arrangement {
+  plan: Plan,
+  stage: Stage = :draft,
+  round: Int = 0,
+  requests: List<Request> = [],
+}
+
+pub fn Arrangement.send(edit self, now: Moment) {
+  @check_not_canceled()
+  if @stage is not :draft { fail calls.invalid("The requests have already been sent.") }
+  if @plan.parts.is_empty() { fail calls.invalid("Add a part to the day first.") }
+  @ask(now)
+}
+
+pub fn Arrangement.revise(edit self, revised: Plan, now: Moment) {
+  claim if succeeds { @plan == revised }
+
+  @check_not_canceled()
+  if @stage is not :draft and revised.parts.is_empty() {
+    fail calls.invalid("Keep at least one part, or cancel the funeral.")
+  }
+
+  has_new_terms = revised.terms() != @plan.terms()
+  @plan = revised
+  if has_new_terms and @stage is not :draft { @ask(now) }
+}
+
+// Brings the requests into line with the plan, and takes back any release.
+fn Arrangement.ask(edit self, now: Moment) {
+  @round += 1
+  @requests = @plan.terms().map(terms => request_for(terms, @requests, @round, now))
+  @stage = :asking
+}
+
+fn request_for(terms: Terms, earlier: [Request], round: Int, now: Moment) -> Request {
+  if earlier.first_where(request => request.terms == terms) is some(unchanged) { return unchanged }
+  Request { terms, round, asked_at: now, last_accepted: last_accepted(terms, earlier) }
+}
+
+fn last_accepted(terms: Terms, earlier: [Request]) -> Terms? {
+  replaced = try earlier.first_where(request => request.terms.is_same_job(terms))
+  if replaced.answer is :accepted { replaced.terms } else { replaced.last_accepted }
+}
+
+// The provider says which request they're answering by its terms and its round.
+pub fn Arrangement.answer(edit self, terms: Terms, round: Int, answer: Answer) {
+  claim succeeds
+    == (old @stage is not :canceled
+      and any request in old @requests { request.terms == terms and request.round == round })
+  claim if fails {
+    identical(self, old self)
+  } else {
+    any request in @requests { request.terms == terms and request.answer == answer }
+  }
+
+  claim every request in @requests {
+    (request.terms == terms and request.round == round) or (old @requests).has(request)
+  }
+
+  @check_not_canceled()
+  at = @requests.find_where(request => request.terms == terms and request.round == round)
+    else fail calls.invalid(outdated)
+
+  @requests[at].answer = answer
+  if @stage is :released and answer is not :accepted { @stage = :asking }
+}
+
+pub const outdated =
+  "This request has changed since you saw it, so your answer wasn't saved. Please look at it again."
+
+pub fn Arrangement.release(edit self) {
+  claim if consent.asks_what_is_planned(old self) {
+    succeeds == (old @stage is :asking and consent.has_all_consent(old self))
+  }
+
+  claim if succeeds { @stage is :released }
+
+  @check_not_canceled()
+  if @stage is :released {
+    fail calls.invalid("The schedule has already been released.")
+  }
+
+  if not @is_ready() {
+    fail calls.invalid("The schedule can't be released until every provider has accepted.")
+  }
+
+  @stage = :released
+}
+
+pub fn Arrangement.is_ready(self) -> Bool {
+  @stage is :asking and @requests.all(request => request.answer is :accepted)
+}
+
+pub fn Arrangement.cancel(edit self) {
+  @check_not_canceled()
+  if @stage is :draft {
+    fail calls.invalid("Nobody has been asked yet, so delete the draft instead.")
+  }
+
+  @stage = :canceled
+}
+
+pub fn Arrangement.check_not_canceled(self) {
+  if @stage is :canceled { fail calls.invalid("This funeral has been canceled.") }
+}

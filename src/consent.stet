@@ -1,0 +1,45 @@
+// The rules of consent, which `State.rules` holds every change to. They say what has to be true,
+// and on purpose share no code with the steps in arrangement.stet that make it so.
+import ./arrangement { Arrangement }
+
+// Once a plan is sent, each of its parts has a request for its current provider, time and place.
+pub fn asks_what_is_planned(day: Arrangement) -> Bool {
+  if day.stage is :draft { return day.requests.is_empty() }
+  planned = day.plan.terms()
+  planned.size > 0
+    and day.requests.size == planned.size
+    and every i in 0..planned.size { day.requests[i].terms == planned[i] }
+}
+
+// There's a schedule, and every provider has accepted their current time and place in it.
+pub fn has_all_consent(day: Arrangement) -> Bool {
+  planned = day.plan.terms()
+  planned.size > 0 and day.requests.size == planned.size and every i in 0..planned.size {
+    day.requests[i].terms == planned[i] and day.requests[i].answer is :accepted
+  }
+}
+
+pub fn is_released_only_with_consent(day: Arrangement) -> Bool {
+  day.stage is not :released or has_all_consent(day)
+}
+
+// A request with new terms starts unanswered, in a round that no earlier request had.
+pub fn asks_afresh_if_changed(before: Arrangement, after: Arrangement) -> Bool {
+  before.round <= after.round and after.requests.all(request => {
+    (before.requests.any(earlier => earlier.terms == request.terms))
+      or (request.answer is :waiting and before.round < request.round <= after.round)
+  })
+}
+
+// A request whose terms are as they were is the same request, and only its provider can change its
+// answer.
+pub fn keeps_answer_if_unchanged(before: Arrangement, after: Arrangement, user_id: Str) -> Bool {
+  after.requests.all(request => {
+    (before.requests.all(earlier => earlier.terms != request.terms))
+      or before.requests.any(earlier => {
+        earlier.terms == request.terms
+          and earlier.round == request.round
+          and (earlier.answer == request.answer or request.terms.provider_id == user_id)
+      })
+  })
+}
