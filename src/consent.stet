@@ -1,6 +1,6 @@
 // The rules of consent, which `State.rules` holds every change to. They say what has to be true,
 // and on purpose share no code with the steps in arrangement.stet that make it so.
-import ./arrangement { Arrangement }
+import ./arrangement { Arrangement, Stage }
 
 // Once a plan is sent, each of its parts has a request for its current provider, time and place.
 pub fn asks_what_is_planned(day: Arrangement) -> Bool {
@@ -42,4 +42,20 @@ pub fn keeps_answer_if_unchanged(before: Arrangement, after: Arrangement, user_i
           and (earlier.answer == request.answer or request.terms.provider_id == user_id)
       })
   })
+}
+
+// All that a provider can do to a day is answer, which may take back its release.
+pub fn is_only_answered(before: Arrangement, after: Arrangement) -> Bool {
+  after.plan == before.plan
+    and (after.stage == before.stage or (before.stage is :released and after.stage is :asking))
+}
+
+// A funeral that doesn't exist, yet or any more, has no stage.
+pub fn is_next_stage(before: Stage?, after: Stage?) -> Bool {
+  match before {
+    none => after is none | some(:draft)
+    some(:draft) => after is none | some(:draft | :asking)
+    some(:asking | :released) => after is some(:asking | :released | :canceled)
+    some(:canceled) => after is some(:canceled)
+  }
 }

@@ -17,8 +17,12 @@ import ./people
 import ./routes
 import ./state { database }
 
-// Only these can look inside a saved funeral. Each claims whom it reads for.
-claim never uses private_rows.read_as except [access.read_as_director]
+// Only these can look inside a saved funeral. Those in access.stet claim whom they read for.
+claim never uses private_rows.read_as except [
+  access.read_as_director,
+  state.State.rules,
+  state.State.invariants,
+]
 
 fn main() {
   system.private_file_modes()  // so that this machine's other users can't read what it saves

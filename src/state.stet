@@ -5,6 +5,7 @@ import server/private_rows { Private }
 import server/saved_state
 import server/store
 import ../share/contact { Contact }
+import ./consent
 import ./funeral { Funeral }
 import ./roles { Role }
 
@@ -37,21 +38,79 @@ pub State is saved_state.Stored {
   keeps_jobs = true
   staff_role = Role.director.rank()  // The lowest rank for an export that takes `Staff`.
 
-  // This runs after every change, whichever mutation, job or sign-up made it. If a rule is broken,
-  // nothing is saved. To add a rule, copy one of these, and test it in state.tests.
+  // These run after every change, and nothing is saved if one is broken.
   fn rules(before: State, after: State, edit tx: saved_state.Tx) {
-    // A new table won't compile until it's listed here. Give it a rule, or write `name: _`.
     State { profiles, funerals } = after
+    is_director = tx.role >= Role.director.rank()
 
-    only_own_contact =
-      profiles.all_changes(before.profiles, (member_id, _, _) => member_id == tx.user_id)
+    is_own_profile = profiles.all_changes(before.profiles, (id, _, _) => id == tx.user_id)
     tx.guard_rule(
       "only a director sets someone else's contact details",
-      only_own_contact or tx.role >= Role.director.rank(),
+      is_own_profile or is_director,
     )
 
-    is_director = tx.role >= Role.director.rank()
-    directors_arrange = funerals.all_changes(before.funerals, (_, _, _) => is_director)
-    tx.guard_rule("only a director arranges a funeral", directors_arrange)
+    asks_afresh = funerals.all_changes(before.funerals, (_, old_row, new_row) => {
+      (some(was), some(now)) = (opened(old_row), opened(new_row)) else return true
+      consent.asks_afresh_if_changed(was.day, now.day)
+    })
+
+    kept_asks_afresh = tx.keeps_rule("a new time or place needs fresh consent", asks_afresh)
+    proved require kept_asks_afresh
+
+    answers_stand = funerals.all_changes(before.funerals, (_, old_row, new_row) => {
+      (some(was), some(now)) = (opened(old_row), opened(new_row)) else return true
+      consent.keeps_answer_if_unchanged(was.day, now.day, tx.user_id)
+    })
+
+    kept_answers_stand =
+      tx.keeps_rule("any other answer stands until its provider changes it", answers_stand)
+    proved require kept_answers_stand
+
+    only_answers = funerals.all_changes(before.funerals, (_, old_row, new_row) => {
+      (some(was), some(now)) = (opened(old_row), opened(new_row)) else return false
+      consent.is_only_answered(was.day, now.day) and now == Funeral { ..was, day: now.day }
+    })
+
+    kept_directors_arrange =
+      tx.keeps_rule("only a director arranges a funeral", is_director or only_answers)
+    proved require kept_directors_arrange
+
+    in_order = funerals.all_changes(before.funerals, (_, old_row, new_row) => {
+      consent.is_next_stage(opened(old_row)?.day.stage, opened(new_row)?.day.stage)
+    })
+
+    kept_in_order = tx.keeps_rule("a funeral goes through its stages in order", in_order)
+    proved require kept_in_order
+
+    // No mutation depends on the invariant below to stop it.
+    if not tx.skips_proof {
+      proved require if before.is_valid() { after.is_valid() }
+    }
+  }
+
+  // This is also tested on all the saved rows when a new build starts.
+  fn invariants(before: State, after: State, edit checks: saved_state.Checks) {
+    is_kept = after.funerals.all_changes(before.funerals, (_, _, row) => is_sound(row))
+    checks.guard_rule(
+      "providers are asked what's planned, and have all accepted what's released",
+      is_kept,
+    )
+    proved require if before.is_valid() and checks.have_passed() { after.is_valid() }
   }
 }
+
+fn opened(row: Private<Funeral>?) -> Funeral? {
+  stored = try row
+  stored.read(private_rows.read_as(stored.owner))
+}
+
+fn is_sound(row: Private<Funeral>?) -> Bool {
+  funeral = opened(row) else return true
+  consent.asks_what_is_planned(funeral.day) and consent.is_released_only_with_consent(funeral.day)
+}
+
+spec fn State.is_valid(self) -> Bool {
+  every id: Text { is_sound(@funerals.row(id)) }
+}
+
+pub proof fn new_state_is_valid() { claim State {}.is_valid() }

@@ -1,8 +1,17 @@
 // These tests break each rule in `State.rules` on purpose. The mutations never do, so nothing else
 // would notice if a rule were weakened or removed.
+import ../share/plan { at }
+import ./arrangement { Arrangement, released, sent }
+import ./funeral { Details }
 
-fn is_allowed(user_id: Str, role: Int = 0, make_edit: fn(edit State)) -> Bool {
-  before = State {}
+const director = Role.director.rank()
+
+fn is_allowed(
+  user_id: Str,
+  role: Int = 0,
+  before: State = State {},
+  make_edit: fn(edit State),
+) -> Bool {
   var after = copy before, tx = saved_state.fake_tx(user_id, Moment.epoch(), role)
   make_edit(edit after)
   saved_state.run_rules(before, after, edit tx)
@@ -16,8 +25,81 @@ test "only a director sets someone else's contact details" {
   expect is_allowed("bo", Role.director.rank(), current => current.profiles.put("ann", ann))
 }
 
+fn funeral_on(day: Arrangement) -> Funeral {
+  Funeral { details: Details { name: "Edith Marsh" }, director_id: "dora", day }
+}
+
+fn state_with(day: Arrangement) -> State {
+  var saved = State {}
+  saved.funerals.put("1", Private("1", funeral_on(day)))
+  saved
+}
+
+// Dora is the director, and everyone else is a provider.
+fn may_change(user_id: Str, day: Arrangement, change: fn(edit Funeral)) -> Bool {
+  var changed = funeral_on(day)
+  change(edit changed)
+  role = if user_id == "dora" { director } else { Role.provider.rank() }
+  is_allowed(user_id, role, state_with(day), db => db.funerals.put("1", Private("1", changed)))
+}
+
+fn agreed() -> Arrangement { Arrangement { ..released(), stage: :asking } }
+
+test "a schedule is only released while everyone has accepted" {
+  expect may_change("dora", agreed(), it => it.day.stage = :released)
+  expect not may_change("dora", sent(), it => it.day.stage = :released)
+  expect not may_change("cars", released(), it => it.day.requests[0].answer = :declined(""))
+}
+
+test "the plan doesn't change without its requests" {
+  expect not may_change("dora", agreed(), it => it.day.plan.start = at(11))
+  expect not may_change("dora", agreed(), it => it.day.requests.truncate(3))
+}
+
+test "a new place needs a new round, and a fresh answer" {
+  (has_new_round, is_reset) = (each(true, false), each(true, false))
+  is_saved = may_change("dora", agreed(), it => {
+    it.day.round += 1
+    it.day.plan.parts[0].place = "Elsewhere"
+    it.day.requests[0].terms.place = "Elsewhere"
+    if has_new_round { it.day.requests[0].round = it.day.round }
+    if is_reset { it.day.requests[0].answer = :waiting }
+  })
+
+  expect is_saved == (has_new_round and is_reset)
+}
+
+test "nobody is asked again about the same time and place" {
+  expect not may_change("dora", agreed(), it => it.day.requests[0].answer = :waiting)
+  expect not may_change("dora", sent(), it => it.day.requests[0].round += 1)
+}
+
+test "nobody answers for a provider" {
+  user_id = each("cars", "vicar", "dora")
+  is_saved = may_change(user_id, sent(), it => it.day.requests[0].answer = :accepted)
+  expect is_saved == (user_id == "cars")
+}
+
 test "only a director arranges a funeral" {
-  row = Private("1", Funeral { name: "Edith Marsh", director_id: "ann" })
-  expect is_allowed("ann", Role.director.rank(), current => current.funerals.put("1", row))
-  expect not is_allowed("ann", current => current.funerals.put("1", row))
+  expect not may_change("cars", agreed(), it => it.day.stage = :released)
+  expect not may_change("cars", agreed(), it => it.day.stage = :canceled)
+  expect not may_change("cars", agreed(), it => it.day.plan.parts[0].title = "Carriage")
+  expect not may_change("cars", agreed(), it => it.family_ids.push("cars"))
+
+  draft = Private("1", funeral_on(Arrangement { plan: sent().plan }))
+  expect is_allowed("dora", director, db => db.funerals.put("1", draft))
+  expect not is_allowed("cars", Role.provider.rank(), db => db.funerals.put("1", draft))
+}
+
+test "a funeral begins as a draft, is only deleted as one, and stays canceled" {
+  forged = Private("1", funeral_on(released()))
+  expect not is_allowed("dora", director, db => db.funerals.put("1", forged))
+
+  draft = Arrangement { plan: sent().plan }
+  expect is_allowed("dora", director, state_with(draft), db => db.funerals.remove("1"))
+  expect not is_allowed("dora", director, state_with(sent()), db => db.funerals.remove("1"))
+  expect not may_change("dora", sent(), it => it.day = Arrangement { ..draft, round: 1 })
+
+  canceled = Arrangement { ..sent(), stage: :canceled }
+  expect not may_change("dora", canceled, it => it.day.stage = :asking)
 }
