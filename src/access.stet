@@ -2,6 +2,7 @@
 // functions, and don't test the user themselves.
 import calls
 import server/backend { Staff }
+import server/members { Member }
 import server/private_rows { Private }
 import ./funeral { Funeral }
 import ./roles { Role }
@@ -27,4 +28,17 @@ pub fn all_funerals(db: State, staff: Staff) -> Map<Text, Funeral> {
   }
 
   found
+}
+
+pub fn any_funeral(db: State, staff: Staff, id: Str) -> Funeral {
+  stored = db.funerals.get(id)
+    else fail calls.not_found("There's no such funeral. It may have been deleted.")
+  read_as_director(staff, stored) else fail calls.forbidden("Only a director can do that.")
+}
+
+// ## Providers
+
+// A director can be asked too, as for the funeral home's own cars.
+pub fn can_be_asked(account: Member?) -> Bool {
+  account is some(member) and member.role >= Role.provider.rank() and not member.disabled
 }

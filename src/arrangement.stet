@@ -114,6 +114,18 @@ pub fn Arrangement.is_ready(self) -> Bool {
   @stage is :asking and @requests.all(request => request.answer is :accepted)
 }
 
+// The providers who have yet to answer, each once.
+pub fn Arrangement.waiting_ids(self) -> List<Text> {
+  var ids = List<Text>()
+  if @stage is not :asking { return ids }
+  for request in @requests {
+    id = request.terms.provider_id
+    if request.answer is :waiting and not ids.has(id) { ids.push(id) }
+  }
+
+  ids
+}
+
 pub fn Arrangement.cancel(edit self) {
   @check_not_canceled()
   if @stage is :draft {

@@ -1,4 +1,6 @@
 // All that's saved about one funeral.
+import calls
+import time
 import ../share/contact { Name }
 import ../share/plan { Note }
 import ./arrangement { Arrangement }
@@ -11,4 +13,12 @@ pub data Funeral {
   director_id: Text,
   day: Arrangement,
   family_ids: List<Text> = [],
+}
+
+pub fn Funeral.is_over(self, today: time.Date) -> Bool { @day.plan.date < today }
+
+pub fn Funeral.check_not_over(self, today: time.Date) {
+  if @is_over(today) {
+    fail calls.invalid("The day of this funeral has already passed.")
+  }
 }

@@ -90,13 +90,22 @@ pub State is saved_state.Stored {
 
   // This is also tested on all the saved rows when a new build starts.
   fn invariants(before: State, after: State, edit checks: saved_state.Checks) {
-    is_kept = after.funerals.all_changes(before.funerals, (_, _, row) => is_sound(row))
+    is_kept =
+      after.funerals.all_changes(before.funerals, (id, _, _) => is_sound(after.funerals.get(id)))
     checks.guard_rule(
       "providers are asked what's planned, and have all accepted what's released",
       is_kept,
     )
     proved require if before.is_valid() and checks.have_passed() { after.is_valid() }
   }
+}
+
+pub fn State.add_funeral(edit self, id: Str, take added: Funeral) {
+  @funerals.insert(id, Private(id, added))
+}
+
+pub fn State.put_funeral(edit self, id: Str, take changed: Funeral) {
+  @funerals.put(id, Private(id, changed))
 }
 
 fn opened(row: Private<Funeral>?) -> Funeral? {

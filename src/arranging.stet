@@ -1,0 +1,128 @@
+// What a director does to a funeral.
+import calls { Edit, Seen }
+import time
+import server/backend { ServerZone, Staff, Tx }
+import ../share/contact { Name }
+import ../share/plan { Plan }
+import ./access
+import ./arrangement { Arrangement }
+import ./funeral { Details, Funeral }
+import ./state { State }
+import ./today
+
+// What a director was looking at when she decided something. If a colleague has changed the plan
+// since, her decision is refused.
+pub data Version { id: Text, plan: Plan }
+
+export mutation open(
+  staff: Staff,
+  edit db: State,
+  edit tx: Tx,
+  zone: ServerZone,
+  name: Name,
+  date: time.Date,
+  start: time.TimeOfDay,
+) -> Text {
+  day = Arrangement { plan: Plan { date, start } }
+  check_plan(day.plan, today.date_in(zone, tx.now))
+  id = tx.new_id()
+  db.add_funeral(id, Funeral { details: Details { name }, director_id: staff.id, day })
+  id
+}
+
+export mutation set_details(
+  staff: Staff,
+  edit db: State,
+  id: Text,
+  change: Edit<Details>,
+) -> Details {
+  var saved = access.any_funeral(db, staff, id)
+  saved.details = change.over(saved.details)
+  db.put_funeral(id, saved)
+  saved.details
+}
+
+// The whole plan is saved at once, so that nobody is asked about a step along the way.
+export mutation revise(
+  staff: Staff,
+  edit db: State,
+  edit tx: Tx,
+  zone: ServerZone,
+  id: Text,
+  change: Edit<Plan>,
+) -> Plan {
+  var saved = access.any_funeral(db, staff, id)
+  revised = change.over(saved.day.plan)
+  check_plan(revised, today.date_in(zone, tx.now))
+  check_providers(tx, revised)
+  saved.day.revise(revised, tx.now)
+  db.put_funeral(id, saved)
+  revised
+}
+
+export mutation send(
+  staff: Staff,
+  edit db: State,
+  edit tx: Tx,
+  zone: ServerZone,
+  seen: Seen<Version>,
+) {
+  var saved = as_seen(db, staff, seen)
+  saved.check_not_over(today.date_in(zone, tx.now))
+  check_providers(tx, saved.day.plan)
+  saved.day.send(tx.now)
+  db.put_funeral(seen.value.id, saved)
+}
+
+export mutation release(
+  staff: Staff,
+  edit db: State,
+  edit tx: Tx,
+  zone: ServerZone,
+  seen: Seen<Version>,
+) {
+  var saved = as_seen(db, staff, seen)
+  saved.check_not_over(today.date_in(zone, tx.now))
+  saved.day.release()
+  db.put_funeral(seen.value.id, saved)
+}
+
+export mutation cancel(
+  staff: Staff,
+  edit db: State,
+  edit tx: Tx,
+  zone: ServerZone,
+  seen: Seen<Version>,
+) {
+  var saved = as_seen(db, staff, seen)
+  saved.check_not_over(today.date_in(zone, tx.now))
+  saved.day.cancel()
+  db.put_funeral(seen.value.id, saved)
+}
+
+export mutation delete(staff: Staff, edit db: State, seen: Seen<Version>) {
+  if as_seen(db, staff, seen).day.stage is not :draft {
+    fail calls.invalid("Its providers have been asked, so this funeral can only be canceled.")
+  }
+
+  db.funerals.remove(seen.value.id)
+}
+
+fn as_seen(db: State, staff: Staff, seen: Seen<Version>) -> Funeral {
+  id = seen.value.id
+  saved = access.any_funeral(db, staff, id)
+  seen.check_unchanged(Version { id, plan: saved.day.plan })
+  saved
+}
+
+fn check_plan(proposed: Plan, date_today: time.Date) {
+  if proposed.problem(date_today) is some(problem) { fail calls.invalid(problem) }
+}
+
+fn check_providers(tx: Tx, proposed: Plan) {
+  for part in proposed.parts {
+    if not access.can_be_asked(tx.members.get(part.provider_id)) {
+      fail calls.invalid("The provider of “{part.title}” can't be asked. Choose another.")
+    }
+  }
+}

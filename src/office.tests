@@ -1,0 +1,38 @@
+// A funeral home for scenes to start from: Dora the director, four providers, and one funeral.
+import calls { Edit, Seen }
+import server/scenarios { TestClient }
+import ../share/plan { Plan, at, funeral_day, sample_plan }
+import ./arranging { Version }
+import ./funerals { Overview }
+import ./people { invited }
+
+pub const provider_names: List<Text> = ["cars", "church", "vicar", "sexton"]
+
+// The providers are in the order of their parts, whose times are given at `sample_plan`.
+pub data Office { dora: TestClient, providers: List<TestClient>, id: Text }
+
+pub fn with_draft() -> Office {
+  (dora, _) = invited("dora", :director)
+  accounts = provider_names.map(name => invited(name, :provider))
+  id = dora.send(Server.arranging.open("Edith Marsh", funeral_day, at(10)))
+  home = Office { dora, providers: accounts.map(it => copy it.0), id }
+  home.revise(it => it = sample_plan(accounts.map(account => copy account.1)))
+  home
+}
+
+pub fn with_requests() -> Office {
+  home = with_draft()
+  home.dora.send(Server.arranging.send(home.seen()))
+  home
+}
+
+pub fn Office.overview(self) -> Overview { @dora.send(Server.funerals.one(@id)) }
+
+pub fn Office.seen(self) -> Seen<Version> { Seen.of(Version { id: @id, plan: @overview().plan }) }
+
+pub fn Office.revise(self, change: fn(edit Plan)) {
+  saved = @overview().plan
+  var revised = copy saved
+  change(edit revised)
+  _ = @dora.send(Server.arranging.revise(@id, Edit.of(saved, revised)))
+}
