@@ -37,3 +37,4 @@ Each has the answer that the app gives today.
 - Providers know nothing of a funeral until a director sends its requests. After that, saving a change asks them at once.
 - A part can go to a provider, a director or an admin whose account isn't disabled. If someone is disabled later, their answer stands, but the plan can't be saved again until their part has a new provider.
 - Once its date has passed, a funeral can't be sent, answered, released or canceled, though it can be moved to a new date. "Today" is the date in the server's time zone.
+- A provider whose part is removed or given to someone else still sees it, marked as no longer needed.

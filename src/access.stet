@@ -1,10 +1,11 @@
 // Who may see and do what. A saved funeral is private, so queries and mutations get it from these
 // functions, and don't test the user themselves.
 import calls
-import server/backend { Staff }
+import server/backend { Staff, Tx, User }
 import server/members { Member }
 import server/private_rows { Private }
-import ./funeral { Funeral }
+import ../share/plan { Terms }
+import ./funeral { Funeral, Job }
 import ./roles { Role }
 import ./state { State }
 
@@ -41,4 +42,36 @@ pub fn any_funeral(db: State, staff: Staff, id: Str) -> Funeral {
 // A director can be asked too, as for the funeral home's own cars.
 pub fn can_be_asked(account: Member?) -> Bool {
   account is some(member) and member.role >= Role.provider.rank() and not member.disabled
+}
+
+pub fn read_as_provider(user: User, stored: Private<Funeral>) -> List<Job> {
+  claim every job in result { job.request.terms.provider_id == user.id }
+
+  saved = stored.read(private_rows.read_as(stored.owner)) else return []
+  saved.jobs().filter(job => job.request.terms.provider_id == user.id)
+}
+
+// Each comes with its funeral's id.
+pub fn own_jobs(db: State, user: User) -> List<(Text, Job)> {
+  var found = List<(Text, Job)>()
+  for row in db.funerals.all_with_key(it => it.provider, user.id) {
+    for job in read_as_provider(user, row.value()) { found.push((row.key(), job)) }
+  }
+
+  found
+}
+
+// This gives a provider's mutation the whole funeral to save again. It takes a Tx so that no query
+// can call it.
+pub fn funeral_to_answer(db: State, tx: Tx, id: Str, terms: Terms) -> Funeral {
+  claim if succeeds { terms.provider_id == tx.user_id }
+
+  if db.funerals.get(id) is some(stored)
+      and stored.read(private_rows.read_as(stored.owner)) is some(saved)
+      and terms.provider_id == tx.user_id
+      and saved.jobs().any(job => job.request.terms.is_same_job(terms)) {
+    return saved
+  }
+
+  fail calls.not_found("That isn't one of your requests.")
 }

@@ -55,7 +55,7 @@ export mutation revise(
   revised = change.over(saved.day.plan)
   check_plan(revised, today.date_in(zone, tx.now))
   check_providers(tx, revised)
-  saved.day.revise(revised, tx.now)
+  saved.revise(revised, tx.now)
   db.put_funeral(id, saved)
   revised
 }

@@ -20,6 +20,8 @@ import ./state { database }
 // Only these can look inside a saved funeral. Those in access.stet claim whom they read for.
 claim never uses private_rows.read_as except [
   access.read_as_director,
+  access.read_as_provider,
+  access.funeral_to_answer,
   state.State.rules,
   state.State.invariants,
 ]

@@ -5,6 +5,7 @@ import ../share/plan { Plan, at, funeral_day, sample_plan }
 import ./arranging { Version }
 import ./funerals { Overview }
 import ./people { invited }
+import ./requests { OwnRequest, Question }
 
 pub const provider_names: List<Text> = ["cars", "church", "vicar", "sexton"]
 
@@ -25,6 +26,25 @@ pub fn with_requests() -> Office {
   home.dora.send(Server.arranging.send(home.seen()))
   home
 }
+
+pub fn with_release() -> Office {
+  home = with_requests()
+  home.accept_all()
+  home.release()
+  home
+}
+
+pub fn request_of(provider: TestClient) -> OwnRequest {
+  copy provider.send(Server.requests.mine())[0]
+}
+
+pub fn seen_by(provider: TestClient) -> Seen<Question> { Seen.of(request_of(provider).question) }
+
+pub fn Office.accept_all(self) {
+  for provider in @providers { provider.send(Server.requests.accept(seen_by(provider))) }
+}
+
+pub fn Office.release(self) { @dora.send(Server.arranging.release(@seen())) }
 
 pub fn Office.overview(self) -> Overview { @dora.send(Server.funerals.one(@id)) }
 

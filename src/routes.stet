@@ -6,6 +6,7 @@ import ./account_mail
 import ./arranging
 import ./funerals
 import ./people
+import ./requests
 import ./reset
 import ./state { database }
 
@@ -22,6 +23,7 @@ pub fn add(edit router: backend.Router) {
   arranging.add_routes(edit router)
   funerals.add_routes(edit router)
   people.add_routes(edit router)
+  requests.add_routes(edit router)
   reset.add_routes(edit router)
   backend.add_sign_out(edit router, database)
   router.background(() => account_mail.send_links(database))

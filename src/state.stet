@@ -15,10 +15,20 @@ pub type State {
   // By user id. Show these to others, and not email addresses.
   pub profiles: store.Table<Text, Profile> = store.Table(),
   // By id, which is also the row's owner. Only access.stet can look inside one.
-  pub funerals: store.Table<Text, Private<Funeral>> = store.Table(),
+  pub funerals: store.Table<Text, Private<Funeral>, store.InMemory, FuneralIndexes> = store.Table(),
 }
 
 pub State is store.Tables
+
+pub data FuneralIndexes { provider: store.Index<Text> }
+
+pub FuneralIndexes is store.Indexes<Text, Private<Funeral>> {
+  fn add_keys(edit self, _id: Text, stored: Private<Funeral>) {
+    for job in stored.read_for_index(@provider).jobs() {
+      @provider.add(job.request.terms.provider_id)
+    }
+  }
+}
 
 pub const database = saved_state.Database<State>.new()
 
