@@ -36,6 +36,7 @@ pub fn Arrangement.send(edit self, now: Moment) {
 }
 
 pub fn Arrangement.revise(edit self, revised: Plan, now: Moment) {
+  claim if consent.is_sound(old self) { consent.is_sound(self) }
   claim if succeeds { @plan == revised }
 
   @check_not_canceled()
@@ -67,6 +68,7 @@ fn last_accepted(terms: Terms, earlier: [Request]) -> Terms? {
 
 // The provider says which request they're answering by its terms and its round.
 pub fn Arrangement.answer(edit self, terms: Terms, round: Int, answer: Answer) {
+  claim if consent.is_sound(old self) { consent.is_sound(self) }
   claim succeeds
     == (old @stage is not :canceled
       and any request in old @requests { request.terms == terms and request.round == round })
@@ -127,6 +129,8 @@ pub fn Arrangement.waiting_ids(self) -> List<Text> {
 }
 
 pub fn Arrangement.cancel(edit self) {
+  claim if consent.is_sound(old self) { consent.is_sound(self) }
+
   @check_not_canceled()
   if @stage is :draft {
     fail calls.invalid("Nobody has been asked yet, so delete the draft instead.")

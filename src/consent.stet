@@ -19,8 +19,8 @@ pub fn has_all_consent(day: Arrangement) -> Bool {
   }
 }
 
-pub fn is_released_only_with_consent(day: Arrangement) -> Bool {
-  day.stage is not :released or has_all_consent(day)
+pub fn is_sound(day: Arrangement) -> Bool {
+  asks_what_is_planned(day) and (day.stage is not :released or has_all_consent(day))
 }
 
 // A request with new terms starts unanswered, in a round that no earlier request had.

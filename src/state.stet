@@ -92,21 +92,21 @@ pub State is saved_state.Stored {
     kept_in_order = tx.keeps_rule("a funeral goes through its stages in order", in_order)
     proved require kept_in_order
 
-    // No mutation depends on the invariant below to stop it.
-    if not tx.skips_proof {
-      proved require if before.is_valid() { after.is_valid() }
-    }
+    // A proof starts from any rows at all, so this is how the invariant below is proved.
+    stays_sound = funerals.all_changes(before.funerals, (_, old_row, new_row) => {
+      is_sound(new_row) or not is_sound(old_row)
+    })
+
+    kept_sound = tx.keeps_rule("no change releases a schedule without consent", stays_sound)
+    proved require kept_sound
   }
 
   // This is also tested on all the saved rows when a new build starts.
   fn invariants(before: State, after: State, edit checks: saved_state.Checks) {
-    is_kept =
-      after.funerals.all_changes(before.funerals, (id, _, _) => is_sound(after.funerals.get(id)))
     checks.guard_rule(
       "providers are asked what's planned, and have all accepted what's released",
-      is_kept,
+      after.funerals.all_changes(before.funerals, (_, _, row) => is_sound(row)),
     )
-    proved require if before.is_valid() and checks.have_passed() { after.is_valid() }
   }
 }
 
@@ -125,11 +125,5 @@ fn opened(row: Private<Funeral>?) -> Funeral? {
 
 fn is_sound(row: Private<Funeral>?) -> Bool {
   funeral = opened(row) else return true
-  consent.asks_what_is_planned(funeral.day) and consent.is_released_only_with_consent(funeral.day)
+  consent.is_sound(funeral.day)
 }
-
-spec fn State.is_valid(self) -> Bool {
-  every id: Text { is_sound(@funerals.row(id)) }
-}
-
-pub proof fn new_state_is_valid() { claim State {}.is_valid() }
