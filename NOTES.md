@@ -38,3 +38,4 @@ Each has the answer that the app gives today.
 - A part can go to a provider, a director or an admin whose account isn't disabled. If someone is disabled later, their answer stands, but the plan can't be saved again until their part has a new provider.
 - Once its date has passed, a funeral can't be sent, answered, released or canceled, though it can be moved to a new date. "Today" is the date in the server's time zone.
 - A provider whose part is removed or given to someone else still sees it, marked as no longer needed.
+- Any account can be in a funeral's family, whatever its role. Adding a new address invites it.

@@ -5,7 +5,7 @@ import server/backend { Staff, Tx, User }
 import server/members { Member }
 import server/private_rows { Private }
 import ../share/plan { Terms }
-import ./funeral { Funeral, Job }
+import ./funeral { FamilyShare, Funeral, Job }
 import ./roles { Role }
 import ./state { State }
 
@@ -74,4 +74,26 @@ pub fn funeral_to_answer(db: State, tx: Tx, id: Str, terms: Terms) -> Funeral {
   }
 
   fail calls.not_found("That isn't one of your requests.")
+}
+
+// ## Families
+
+pub fn read_as_relative(user: User, stored: Private<Funeral>) -> FamilyShare? {
+  claim if result is some(share) {
+    stored.read(private_rows.read_as(stored.owner)) is some(whole)
+      and whole.family_ids.has(user.id) and share == whole.family_share()
+  }
+
+  saved = try stored.read(private_rows.read_as(stored.owner))
+  if saved.family_ids.has(user.id) { saved.family_share() } else { none }
+}
+
+// Each comes with its funeral's id.
+pub fn family_shares(db: State, user: User) -> List<(Text, FamilyShare)> {
+  var found = List<(Text, FamilyShare)>()
+  for row in db.funerals.all_with_key(it => it.relative, user.id) {
+    if read_as_relative(user, row.value()) is some(share) { found.push((row.key(), share)) }
+  }
+
+  found
 }

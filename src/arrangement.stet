@@ -26,6 +26,7 @@ pub data Arrangement {
   stage: Stage = :draft,
   round: Int = 0,
   requests: List<Request> = [],
+  was_ever_released: Bool = false,
 }
 
 pub fn Arrangement.send(edit self, now: Moment) {
@@ -110,6 +111,7 @@ pub fn Arrangement.release(edit self) {
   }
 
   @stage = :released
+  @was_ever_released = true
 }
 
 pub fn Arrangement.is_ready(self) -> Bool {

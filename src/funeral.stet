@@ -2,8 +2,10 @@
 import calls
 import time
 import ../share/contact { Name }
-import ../share/plan { Note, Part, Plan }
+import ../share/plan { Kind, Note, Part, Plan }
+import ../share/timetable { Span }
 import ./arrangement { Arrangement, Request }
+import ./consent
 
 // `message` is shown to the family with the schedule.
 pub data Details { name: Name, message: Note = "" }
@@ -74,4 +76,46 @@ fn Funeral.standing_of(self, request: Request) -> Standing {
     :accepted => if @day.stage is :released { :confirmed } else { :accepted }
     :declined(reason) => :declined(reason)
   }
+}
+
+// ## The family's share
+
+pub data Item { kind: Kind, title: Text, span: Span, place: Text }
+pub data Schedule { date: time.Date, message: Text, items: List<Item> }
+
+// A schedule is `being_rearranged` if it was released and has been taken back.
+pub type News = being_arranged | being_rearranged | released(Schedule) | canceled
+
+// All that the family may know of a funeral.
+pub data FamilyShare { name: Text, director_id: Text, news: News }
+
+pub fn Funeral.family_share(self) -> FamilyShare {
+  claim (result.news is :released(_)) == (@day.stage is :released)
+
+  // The family is never shown a time or a place that its provider hasn't accepted.
+  claim if consent.is_sound(@day) and result.news is :released(shown) {
+    shown.items.size == @day.plan.parts.size and every i in 0..shown.items.size {
+      @day.requests[i].answer is :accepted
+        and @day.requests[i].terms.date == shown.date
+        and @day.requests[i].terms.span == shown.items[i].span
+        and @day.requests[i].terms.place == shown.items[i].place
+    }
+  }
+
+  news: News = match @day.stage {
+    :released => :released(@schedule())
+    :canceled => :canceled
+    :draft | :asking => if @day.was_ever_released { :being_rearranged } else { :being_arranged }
+  }
+
+  FamilyShare { name: @details.name, director_id: @director_id, news }
+}
+
+fn Funeral.schedule(self) -> Schedule {
+  (parts, terms) = (@day.plan.parts, @day.plan.terms())
+  items = List.filled_by(parts.size, i => Item {
+    kind: parts[i].kind, title: parts[i].title, span: terms[i].span, place: terms[i].place,
+  })
+
+  Schedule { date: @day.plan.date, message: @details.message, items }
 }

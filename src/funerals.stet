@@ -62,6 +62,8 @@ fn names_waited_for(db: State, saved: Funeral) -> List<Text> {
 // A part of the day, with its answer. In a draft it has none, since nobody has been asked.
 pub data Booking { part: Part, span: Span, provider: Contact, answer: Answer?, asked_at: Moment? }
 
+pub data Relative { key id: Text, contact: Contact }
+
 pub data Overview {
   id: Text,
   details: Details,
@@ -70,6 +72,7 @@ pub data Overview {
   status: Status,
   is_over: Bool,
   bookings: List<Booking>,
+  family: List<Relative>,
   waiting_for: List<Text>,
 }
 
@@ -83,6 +86,7 @@ export query one(staff: Staff, db: State, now: Now, zone: ServerZone, id: Text) 
     status: status_of(saved.day),
     is_over: saved.is_over(today.date_in(zone, now)),
     bookings: bookings_of(db, saved.day),
+    family: saved.family_ids.map(it => Relative { id: it, contact: contact_of(db, it) }),
     waiting_for: names_waited_for(db, saved),
   }
 }

@@ -21,6 +21,7 @@ import ./state { database }
 claim never uses private_rows.read_as except [
   access.read_as_director,
   access.read_as_provider,
+  access.read_as_relative,
   access.funeral_to_answer,
   state.State.rules,
   state.State.invariants,

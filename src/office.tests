@@ -1,8 +1,10 @@
 // A funeral home for scenes to start from: Dora the director, four providers, and one funeral.
 import calls { Edit, Seen }
 import server/scenarios { TestClient }
+import ../share/contact { Contact }
 import ../share/plan { Plan, at, funeral_day, sample_plan }
 import ./arranging { Version }
+import ./family
 import ./funerals { Overview }
 import ./people { invited }
 import ./requests { OwnRequest, Question }
@@ -42,6 +44,12 @@ pub fn seen_by(provider: TestClient) -> Seen<Question> { Seen.of(request_of(prov
 
 pub fn Office.accept_all(self) {
   for provider in @providers { provider.send(Server.requests.accept(seen_by(provider))) }
+}
+
+pub fn Office.add_relative(self, name: Str) -> TestClient {
+  (relative, _) = invited(name)
+  @dora.send(Server.family.add(@id, Contact { name }, "{name}@example.com"))
+  relative
 }
 
 pub fn Office.release(self) { @dora.send(Server.arranging.release(@seen())) }

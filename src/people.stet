@@ -70,10 +70,22 @@ data Invitation { contact: Contact, email: Text, role: Role }
 Invitation is backend.Change {
   fn save(self, staff: Staff, edit db: State, edit tx: Tx) {
     if @role.rank() >= Role.director.rank() { roles.check_at_least(staff.role, :admin) }
-    member = password_reset.invite(edit tx, @email, members.as_staff(staff), database)
-    members.set_role(edit tx, member.id, @role.rank(), members.as_staff(staff), database)
-    db.profiles.put(member.id, Profile { contact: @contact })
+    id = add_invited(staff, edit db, edit tx, @contact, @email)
+    members.set_role(edit tx, id, @role.rank(), members.as_staff(staff), database)
   }
+}
+
+// Returns the id of their account, which has the lowest role if it's new.
+pub fn add_invited(
+  staff: Staff,
+  edit db: State,
+  edit tx: Tx,
+  contact: Contact,
+  email: Str,
+) -> Text {
+  member = password_reset.invite(edit tx, email, members.as_staff(staff), database)
+  db.profiles.put(member.id, Profile { contact })
+  member.id
 }
 
 // Removes someone who hasn't accepted, which ends their link and frees their address.

@@ -4,6 +4,7 @@ import server/http
 import ./account
 import ./account_mail
 import ./arranging
+import ./family
 import ./funerals
 import ./people
 import ./requests
@@ -21,6 +22,7 @@ pub fn config() -> http.Config {
 pub fn add(edit router: backend.Router) {
   account.add_routes(edit router)
   arranging.add_routes(edit router)
+  family.add_routes(edit router)
   funerals.add_routes(edit router)
   people.add_routes(edit router)
   requests.add_routes(edit router)

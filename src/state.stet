@@ -20,10 +20,11 @@ pub type State {
 
 pub State is store.Tables
 
-pub data FuneralIndexes { provider: store.Index<Text> }
+pub data FuneralIndexes { provider: store.Index<Text>, relative: store.Index<Text> }
 
 pub FuneralIndexes is store.Indexes<Text, Private<Funeral>> {
   fn add_keys(edit self, _id: Text, stored: Private<Funeral>) {
+    for id in stored.read_for_index(@relative).family_ids { @relative.add(id) }
     for job in stored.read_for_index(@provider).jobs() {
       @provider.add(job.request.terms.provider_id)
     }

@@ -1,0 +1,55 @@
+// Who is in a funeral's family, and what they see of it.
+import calls
+import server/backend { After, Staff, Tx, User }
+import ../share/contact { Contact }
+import ./access
+import ./account { contact_of }
+import ./account_mail
+import ./funeral { News }
+import ./people
+import ./state { State }
+
+pub data FamilyFuneral { key id: Text, name: Text, director: Contact, news: News }
+
+// The newest comes first.
+export query funerals(user: User, db: State) -> List<FamilyFuneral> {
+  access.family_shares(db, user).reversed().map(((id, share)) => FamilyFuneral {
+    id,
+    name: share.name,
+    director: contact_of(db, share.director_id),
+    news: share.news,
+  })
+}
+
+// Someone who has no account yet is invited too.
+export mutation add(_: Staff, id: Text, contact: Contact, email: Text) -> After<NewRelative, ()> {
+  account_mail.check_can_send()
+  After(NewRelative { funeral_id: id, contact, email })
+}
+
+data NewRelative { funeral_id: Text, contact: Contact, email: Text }
+
+NewRelative is backend.Change {
+  fn save(self, staff: Staff, edit db: State, edit tx: Tx) {
+    var saved = access.any_funeral(db, staff, @funeral_id)
+    saved.day.check_not_canceled()
+    known = tx.members.by_name(@email)
+    if known?.disabled == true {
+      fail calls.invalid("That account is disabled. Enable it under People first.", field: "email")
+    }
+
+    relative_id = known?.id else people.add_invited(staff, edit db, edit tx, @contact, @email)
+    if saved.family_ids.has(relative_id) {
+      fail calls.invalid("They're already in this family.", field: "email")
+    }
+
+    saved.family_ids.push(relative_id)
+    db.put_funeral(@funeral_id, saved)
+  }
+}
+
+export mutation remove(staff: Staff, edit db: State, id: Text, relative_id: Text) {
+  var saved = access.any_funeral(db, staff, id)
+  saved.family_ids.retain(other => other != relative_id)
+  db.put_funeral(id, saved)
+}

@@ -1,0 +1,54 @@
+import server/scenarios { TestClient, anonymous, checkpoint }
+import ../share/plan { at, funeral_day }
+import ./account { mailed_code, signed_in }
+import ./main { play }
+import ./office
+import ./people { invited }
+import ./arranging
+import ./reset
+
+with scenarios
+
+fn news_for(relative: TestClient) -> News { copy relative.send(Server.family.funerals())[0].news }
+
+test "the family sees the schedule only while it's released" {
+  play(() => {
+    home = office.with_requests()
+    fay = home.add_relative("fay")
+    home.accept_all()
+    expect news_for(fay) is :being_arranged
+    home.release()
+    expect news_for(fay) is :released(schedule)
+      and schedule.date == funeral_day
+      and schedule.items.map(item => item.span.begins) == [600, 640, 640, 720]
+    home.revise(it => it.start = at(11))
+    expect news_for(fay) is :being_rearranged
+    home.dora.send(Server.arranging.cancel(home.seen()))
+    expect news_for(fay) is :canceled
+  })
+}
+
+test "a relative with no account is invited, and can't be added twice" {
+  play(() => {
+    (home, since) = (office.with_draft(), checkpoint())
+    home.dora.send(Server.family.add(home.id, Contact { name: "Fay" }, "fay@example.com"))
+    anonymous().send(Server.reset.set_password(mailed_code("fay", since), "a-password"))
+    expect news_for(signed_in("fay")) is :being_arranged
+    expect home.dora.send(
+      Server.family.add(home.id, Contact { name: "F" }, "FAY@example.com")
+    ) fails e and e.message == "They're already in this family."
+  })
+}
+
+test "nobody else sees the schedule, or can join the family" {
+  play(() => {
+    home = office.with_release()
+    removed = home.add_relative("fay")
+    home.dora.send(Server.family.remove(home.id, home.overview().family[0].id))
+    joining = Server.family.add(home.id, Contact { name: "Mal" }, "mal@example.com")
+    for other in [removed, invited("mal").0, copy home.providers[0]] {
+      expect other.send(joining) fails e and e.kind is :forbidden
+      expect other.send(Server.family.funerals()).is_empty()
+    }
+  })
+}
