@@ -39,3 +39,4 @@ Each has the answer that the app gives today.
 - Once its date has passed, a funeral can't be sent, answered, released or canceled, though it can be moved to a new date. "Today" is the date in the server's time zone.
 - A provider whose part is removed or given to someone else still sees it, marked as no longer needed.
 - Any account can be in a funeral's family, whatever its role. Adding a new address invites it.
+- A funeral's history begins when its requests are sent. It's all kept, and the latest 200 lines are shown.

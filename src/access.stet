@@ -6,6 +6,7 @@ import server/members { Member }
 import server/private_rows { Private }
 import ../share/plan { Terms }
 import ./funeral { FamilyShare, Funeral, Job }
+import ./history { Entry }
 import ./roles { Role }
 import ./state { State }
 
@@ -35,6 +36,16 @@ pub fn any_funeral(db: State, staff: Staff, id: Str) -> Funeral {
   stored = db.funerals.get(id)
     else fail calls.not_found("There's no such funeral. It may have been deleted.")
   read_as_director(staff, stored) else fail calls.forbidden("Only a director can do that.")
+}
+
+// The newest comes first.
+pub fn entries(db: State, staff: Staff, funeral_id: Str, limit: Size) -> List<Entry> {
+  var found = List<Entry>()
+  for stored in db.entries.all().under(funeral_id).reversed().limit(limit).values() {
+    if read_as_director(staff, stored) is some(entry) { found.push(entry) }
+  }
+
+  found
 }
 
 // ## Providers
@@ -81,7 +92,8 @@ pub fn funeral_to_answer(db: State, tx: Tx, id: Str, terms: Terms) -> Funeral {
 pub fn read_as_relative(user: User, stored: Private<Funeral>) -> FamilyShare? {
   claim if result is some(share) {
     stored.read(private_rows.read_as(stored.owner)) is some(whole)
-      and whole.family_ids.has(user.id) and share == whole.family_share()
+      and whole.family_ids.has(user.id)
+      and share == whole.family_share()
   }
 
   saved = try stored.read(private_rows.read_as(stored.owner))

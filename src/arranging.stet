@@ -2,11 +2,13 @@
 import calls { Edit, Seen }
 import time
 import server/backend { ServerZone, Staff, Tx }
+import server/private_rows { Private }
 import ../share/contact { Name }
 import ../share/plan { Plan }
 import ./access
 import ./arrangement { Arrangement }
 import ./funeral { Details, Funeral }
+import ./saving { save_funeral }
 import ./state { State }
 import ./today
 
@@ -26,20 +28,23 @@ export mutation open(
   day = Arrangement { plan: Plan { date, start } }
   check_plan(day.plan, today.date_in(zone, tx.now))
   id = tx.new_id()
-  db.add_funeral(id, Funeral { details: Details { name }, director_id: staff.id, day })
+  opened = Funeral { details: Details { name }, director_id: staff.id, day }
+  db.funerals.insert(id, Private(id, opened))
   id
 }
 
 export mutation set_details(
   staff: Staff,
   edit db: State,
+  edit tx: Tx,
   id: Text,
   change: Edit<Details>,
 ) -> Details {
-  var saved = access.any_funeral(db, staff, id)
-  saved.details = change.over(saved.details)
-  db.put_funeral(id, saved)
-  saved.details
+  saved = access.any_funeral(db, staff, id)
+  var changed = copy saved
+  changed.details = change.over(saved.details)
+  save_funeral(edit db, edit tx, id, saved, changed)
+  changed.details
 }
 
 // The whole plan is saved at once, so that nobody is asked about a step along the way.
@@ -51,12 +56,13 @@ export mutation revise(
   id: Text,
   change: Edit<Plan>,
 ) -> Plan {
-  var saved = access.any_funeral(db, staff, id)
+  saved = access.any_funeral(db, staff, id)
   revised = change.over(saved.day.plan)
   check_plan(revised, today.date_in(zone, tx.now))
   check_providers(tx, revised)
-  saved.revise(revised, tx.now)
-  db.put_funeral(id, saved)
+  var changed = copy saved
+  changed.revise(revised, tx.now)
+  save_funeral(edit db, edit tx, id, saved, changed)
   revised
 }
 
@@ -67,11 +73,12 @@ export mutation send(
   zone: ServerZone,
   seen: Seen<Version>,
 ) {
-  var saved = as_seen(db, staff, seen)
+  saved = as_seen(db, staff, seen)
   saved.check_not_over(today.date_in(zone, tx.now))
   check_providers(tx, saved.day.plan)
-  saved.day.send(tx.now)
-  db.put_funeral(seen.value.id, saved)
+  var changed = copy saved
+  changed.day.send(tx.now)
+  save_funeral(edit db, edit tx, seen.value.id, saved, changed)
 }
 
 export mutation release(
@@ -81,10 +88,11 @@ export mutation release(
   zone: ServerZone,
   seen: Seen<Version>,
 ) {
-  var saved = as_seen(db, staff, seen)
+  saved = as_seen(db, staff, seen)
   saved.check_not_over(today.date_in(zone, tx.now))
-  saved.day.release()
-  db.put_funeral(seen.value.id, saved)
+  var changed = copy saved
+  changed.day.release()
+  save_funeral(edit db, edit tx, seen.value.id, saved, changed)
 }
 
 export mutation cancel(
@@ -94,10 +102,11 @@ export mutation cancel(
   zone: ServerZone,
   seen: Seen<Version>,
 ) {
-  var saved = as_seen(db, staff, seen)
+  saved = as_seen(db, staff, seen)
   saved.check_not_over(today.date_in(zone, tx.now))
-  saved.day.cancel()
-  db.put_funeral(seen.value.id, saved)
+  var changed = copy saved
+  changed.day.cancel()
+  save_funeral(edit db, edit tx, seen.value.id, saved, changed)
 }
 
 export mutation delete(staff: Staff, edit db: State, seen: Seen<Version>) {

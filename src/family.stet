@@ -7,6 +7,7 @@ import ./account { contact_of }
 import ./account_mail
 import ./funeral { News }
 import ./people
+import ./saving { save_funeral }
 import ./state { State }
 
 pub data FamilyFuneral { key id: Text, name: Text, director: Contact, news: News }
@@ -31,7 +32,7 @@ data NewRelative { funeral_id: Text, contact: Contact, email: Text }
 
 NewRelative is backend.Change {
   fn save(self, staff: Staff, edit db: State, edit tx: Tx) {
-    var saved = access.any_funeral(db, staff, @funeral_id)
+    saved = access.any_funeral(db, staff, @funeral_id)
     saved.day.check_not_canceled()
     known = tx.members.by_name(@email)
     if known?.disabled == true {
@@ -43,13 +44,15 @@ NewRelative is backend.Change {
       fail calls.invalid("They're already in this family.", field: "email")
     }
 
-    saved.family_ids.push(relative_id)
-    db.put_funeral(@funeral_id, saved)
+    var changed = copy saved
+    changed.family_ids.push(relative_id)
+    save_funeral(edit db, edit tx, @funeral_id, saved, changed)
   }
 }
 
-export mutation remove(staff: Staff, edit db: State, id: Text, relative_id: Text) {
-  var saved = access.any_funeral(db, staff, id)
-  saved.family_ids.retain(other => other != relative_id)
-  db.put_funeral(id, saved)
+export mutation remove(staff: Staff, edit db: State, edit tx: Tx, id: Text, relative_id: Text) {
+  saved = access.any_funeral(db, staff, id)
+  var changed = copy saved
+  changed.family_ids.retain(other => other != relative_id)
+  save_funeral(edit db, edit tx, id, saved, changed)
 }

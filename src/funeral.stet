@@ -114,7 +114,10 @@ pub fn Funeral.family_share(self) -> FamilyShare {
 fn Funeral.schedule(self) -> Schedule {
   (parts, terms) = (@day.plan.parts, @day.plan.terms())
   items = List.filled_by(parts.size, i => Item {
-    kind: parts[i].kind, title: parts[i].title, span: terms[i].span, place: terms[i].place,
+    kind: parts[i].kind,
+    title: parts[i].title,
+    span: terms[i].span,
+    place: terms[i].place,
   })
 
   Schedule { date: @day.plan.date, message: @details.message, items }

@@ -8,6 +8,7 @@ import ./access
 import ./account { contact_of }
 import ./arrangement { Answer, Arrangement, Stage }
 import ./funeral { Details, Funeral }
+import ./history { Event }
 import ./state { State }
 import ./today
 
@@ -105,4 +106,14 @@ fn bookings_of(db: State, day: Arrangement) -> List<Booking> {
   }
 
   bookings
+}
+
+pub data HistoryLine { at: Moment, who: Text, event: Event }
+
+export query recent_history(staff: Staff, db: State, id: Text) -> List<HistoryLine> {
+  access.entries(db, staff, id, 200).map(entry => HistoryLine {
+    at: entry.at,
+    who: contact_of(db, entry.user_id).name,
+    event: entry.event,
+  })
 }

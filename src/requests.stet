@@ -8,6 +8,7 @@ import ./access
 import ./account { contact_of }
 import ./arrangement { Answer }
 import ./funeral { Job, Standing }
+import ./saving { save_funeral }
 import ./state { State }
 import ./today
 
@@ -64,12 +65,13 @@ export mutation decline(
 
 fn answer(edit db: State, edit tx: Tx, zone: ServerZone, seen: Seen<Question>, given: Answer) {
   Question { funeral_id, terms, round } = seen.value
-  var saved = access.funeral_to_answer(db, tx, funeral_id, terms)
+  saved = access.funeral_to_answer(db, tx, funeral_id, terms)
   saved.check_not_over(today.date_in(zone, tx.now))
-  saved.day.answer(terms, round, given)
+  var changed = copy saved
+  changed.day.answer(terms, round, given)
 
   // The request is current. But if it changed on their screen a moment ago, they haven't read it,
   // and this refuses their first press.
   seen.check_unchanged(seen.value, arrangement.outdated)
-  db.put_funeral(funeral_id, saved)
+  save_funeral(edit db, edit tx, funeral_id, saved, changed)
 }

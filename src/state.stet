@@ -7,6 +7,7 @@ import server/store
 import ../share/contact { Contact }
 import ./consent
 import ./funeral { Funeral }
+import ./history { Entry }
 import ./roles { Role }
 
 pub data Profile { contact: Contact }
@@ -16,6 +17,9 @@ pub type State {
   pub profiles: store.Table<Text, Profile> = store.Table(),
   // By id, which is also the row's owner. Only access.stet can look inside one.
   pub funerals: store.Table<Text, Private<Funeral>, store.InMemory, FuneralIndexes> = store.Table(),
+
+  // Each funeral's history, by its id and then the entry's.
+  pub entries: store.Table<(Text, Text), Private<Entry>> = store.Table(),
 }
 
 pub State is store.Tables
@@ -51,7 +55,7 @@ pub State is saved_state.Stored {
 
   // These run after every change, and nothing is saved if one is broken.
   fn rules(before: State, after: State, edit tx: saved_state.Tx) {
-    State { profiles, funerals } = after
+    State { profiles, funerals, entries } = after
     is_director = tx.role >= Role.director.rank()
 
     is_own_profile = profiles.all_changes(before.profiles, (id, _, _) => id == tx.user_id)
@@ -59,6 +63,8 @@ pub State is saved_state.Stored {
       "only a director sets someone else's contact details",
       is_own_profile or is_director,
     )
+
+    tx.guard_rule("history isn't rewritten", entries.all_old_rows(before.entries, _ => false))
 
     asks_afresh = funerals.all_changes(before.funerals, (_, old_row, new_row) => {
       (some(was), some(now)) = (opened(old_row), opened(new_row)) else return true
@@ -109,14 +115,6 @@ pub State is saved_state.Stored {
       after.funerals.all_changes(before.funerals, (_, _, row) => is_sound(row)),
     )
   }
-}
-
-pub fn State.add_funeral(edit self, id: Str, take added: Funeral) {
-  @funerals.insert(id, Private(id, added))
-}
-
-pub fn State.put_funeral(edit self, id: Str, take changed: Funeral) {
-  @funerals.put(id, Private(id, changed))
 }
 
 fn opened(row: Private<Funeral>?) -> Funeral? {

@@ -103,3 +103,14 @@ test "a funeral begins as a draft, is only deleted as one, and stays canceled" {
   canceled = Arrangement { ..sent(), stage: :canceled }
   expect not may_change("dora", canceled, it => it.day.stage = :asking)
 }
+
+test "history isn't rewritten" {
+  var saved = State {}
+  saved.entries.put(("1", "a"), Private("1", Entry {
+    at: Moment.epoch(),
+    user_id: "dora",
+    event: :sent,
+  }))
+
+  expect not is_allowed("dora", director, saved, db => db.entries.remove(("1", "a")))
+}

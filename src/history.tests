@@ -1,0 +1,28 @@
+import server/scenarios
+import ./funerals
+import ./main { play }
+import ./office { seen_by }
+import ./requests
+
+test "the history says who did what, newest first" with scenarios {
+  play(() => {
+    home = office.with_release()
+    sexton = home.providers[3]
+    terms = seen_by(sexton).value.terms
+    sexton.send(Server.requests.accept(seen_by(sexton)))  // He already has, so this isn't news.
+    sexton.send(Server.requests.decline(seen_by(sexton), "Frozen ground"))
+    home.revise(it => it.parts[3].timing.travel = 90)
+
+    lines = home.dora.send(Server.funerals.recent_history(home.id))
+    expect lines.map(line => copy line.who).join(" ")
+      == "dora sexton sexton dora sexton vicar church cars dora"
+    expect lines[..5].map(line => copy line.event) == [
+      :revised(["Burial"]),
+      :taken_back,
+      :declined("Burial", "Frozen ground"),
+      :released,
+      :accepted("Burial", terms),
+    ]
+    expect lines[8].event is :sent
+  })
+}
