@@ -11,6 +11,7 @@ import ./funeral { Details, Funeral }
 import ./saving { save_funeral }
 import ./state { State }
 import ./today
+import ./notice_mail
 
 // What a director was looking at when she decided something. If a colleague has changed the plan
 // since, her decision is refused.
@@ -79,6 +80,19 @@ export mutation send(
   var changed = copy saved
   changed.day.send(tx.now)
   save_funeral(edit db, edit tx, seen.value.id, saved, changed)
+}
+
+export mutation remind(staff: Staff, edit db: State, edit tx: Tx, zone: ServerZone, id: Text) {
+  saved = access.any_funeral(db, staff, id)
+  saved.check_not_over(today.date_in(zone, tx.now))
+  waiting_ids = saved.day.waiting_ids()
+  if waiting_ids.is_empty() { fail calls.invalid("There's nobody left to remind.") }
+  if saved.reminded_at is some(last) and tx.now < last + 1h {
+    fail calls.invalid("A reminder was sent less than an hour ago. Try phoning instead.")
+  }
+
+  for user_id in waiting_ids { notice_mail.queue(edit tx, user_id, id, :reminded) }
+  save_funeral(edit db, edit tx, id, saved, Funeral { ..saved, reminded_at: tx.now })
 }
 
 export mutation release(

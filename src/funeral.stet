@@ -16,6 +16,7 @@ pub data Funeral {
   day: Arrangement,
   dropped: List<Dropped> = [],
   family_ids: List<Text> = [],
+  reminded_at: Moment? = none,
 }
 
 // A request whose part was removed or given to someone else. It's kept so that its provider can see

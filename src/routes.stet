@@ -6,6 +6,7 @@ import ./account_mail
 import ./arranging
 import ./family
 import ./funerals
+import ./notice_mail
 import ./people
 import ./requests
 import ./reset
@@ -29,6 +30,7 @@ pub fn add(edit router: backend.Router) {
   reset.add_routes(edit router)
   backend.add_sign_out(edit router, database)
   router.background(() => account_mail.send_links(database))
+  router.background(() => notice_mail.send_queued())
 }
 
 // Says who sent each request.

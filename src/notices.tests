@@ -1,0 +1,78 @@
+import server/scenarios { checkpoint, last_as_reply, wait }
+import ./arranging
+import ./main { play }
+import ./office { seen_by }
+import ./requests
+
+with scenarios
+
+// Lists who is mailed because of `act`, and the first sentence that they read.
+fn mail_after<E>(act: fn() fails E) -> List<Text> {
+  wait(10s)
+  since = checkpoint()
+  act()
+  wait(10s)
+  var sent = List<Text>()
+  for name in ["cars", "church", "vicar", "sexton", "dora", "fay"] {
+    mails = since.outgoing_calls("MAIL {name}@example.com")
+    expect mails.size <= 1
+    if mails.size == 1 { sent.push("{name}: {last_as_reply(mails).body.cut('.').0}") }
+  }
+
+  sent
+}
+
+fn to(name: Str, notice: Notice) -> Text { "{name}: {notice.subject}" }
+
+test "each person is told when it's their turn" {
+  play(() => {
+    home = office.with_draft()
+    _ = home.add_relative("fay")
+    expect mail_after(() => home.dora.send(Server.arranging.send(home.seen())))
+      == office.provider_names.map(name => to(name, :asked))
+
+    vicar = home.providers[2]
+    expect mail_after(() => vicar.send(Server.requests.decline(seen_by(vicar), "")))
+      == [to("dora", :declined)]
+    expect mail_after(() => home.accept_all()) == [to("dora", :all_accepted)]
+    expect mail_after(() => home.release()) == [to("fay", :released)]
+  })
+}
+
+test "a change is mailed once, to just those whom it affects" {
+  play(() => {
+    home = office.with_release()
+    _ = home.add_relative("fay")
+    expect mail_after(() => home.revise(it => it.parts[0].title = "Carriage")).is_empty()
+
+    told = mail_after(() => home.revise(it => {
+      it.parts[1].timing.length = 75
+      it.parts[3].provider_id = it.parts[1].provider_id
+    }))
+
+    expect told == [to("church", :asked), to("sexton", :not_needed), to("fay", :taken_back)]
+  })
+}
+
+test "a cancellation is mailed to every provider, and to a family that had the schedule" {
+  play(() => {
+    home = office.with_release()
+    _ = home.add_relative("fay")
+    expect mail_after(() => home.dora.send(Server.arranging.cancel(home.seen())))
+      == office.provider_names.map(name => to(name, :called_off)) + [to("fay", :canceled)]
+  })
+}
+
+test "a reminder goes to those who have yet to answer, at most once an hour" {
+  play(() => {
+    home = office.with_requests()
+    for provider in home.providers[..3] { provider.send(Server.requests.accept(seen_by(provider))) }
+    reminding = Server.arranging.remind(home.id)
+    expect mail_after(() => home.dora.send(reminding)) == [to("sexton", :reminded)]
+    expect home.dora.send(reminding) fails e and e.message.contains("less than an hour ago")
+    wait(1h)
+    home.dora.send(reminding)
+    home.accept_all()
+    expect home.dora.send(reminding) fails e and e.message == "There's nobody left to remind."
+  })
+}
