@@ -1,10 +1,16 @@
+import calls { Edit, Seen }
 import server/access_test { Customer }
-import server/scenarios { anonymous }
+import server/scenarios { TestClient, anonymous }
 import server/two_worlds
 import ../share/contact { Contact }
+import ../share/plan { Plan, at, funeral_day, sample_plan }
 import ./account { signed_in }
+import ./arranging { Version }
+import ./family
 import ./main { play }
+import ./office { seen_by }
 import ./people { invited }
+import ./requests
 
 // This fails if a user can see or change what's another's, or use what's only for staff. It finds
 // each export by itself.
@@ -33,6 +39,39 @@ test "only a director can tell what a member's email address is" with scenarios 
   })
 }
 
+test "a family can't tell the times or places before they're released" with scenarios {
+  set_time_limit(5m)
+  two_worlds.run(play, worlds => {
+    home = office.with_requests()
+    _ = worlds.secretly(
+      owner: home.dora,
+      outsiders: [home.add_relative("fay"), anonymous()],
+      () => {
+        home.dora.post_call(home.revising(it => {
+          it.date.day = 15
+          it.start = at(14)
+          it.parts[3].place = "The churchyard"
+        }))
+      },
+    )
+  })
+}
+
+test "a provider can't tell another's place, instructions or answer" with scenarios {
+  set_time_limit(5m)
+  two_worlds.run(play, worlds => {
+    home = office.with_requests()
+    vicar = home.providers[2]
+    _ = worlds.secretly(owner: home.dora, outsiders: [copy home.providers[0]], () => {
+      vicar.send(Server.requests.decline(seen_by(vicar), "In hospital"))
+      home.dora.post_call(home.revising(it => {
+        it.parts[3].place = "The churchyard"
+        it.parts[3].instructions = "Plot 14"
+      }))
+    })
+  })
+}
+
 // List what a lower role may use after `except`, so that a route that's added later is refused too.
 const only_for_admins = """
   /_calls/people/* except /_calls/people/list /_calls/people/invite /_calls/people/withdraw
@@ -42,15 +81,36 @@ const only_for_admins = """
 // This is called for each of two users, on one server. If the test can't make an export work, it
 // prints a line to add here, and a release waits for that.
 fn set_up_users(name: Str) -> Customer {
-  (user, signed_out, admin) = (invited(name).0, invited("old-{name}").0, signed_in("admin"))
+  (signed_out, admin) = (invited("old-{name}").0, signed_in("admin"))
   expect signed_out.post("/_calls/sign_out", "").status() == 204
   ((clerk, _), (leaver, leaver_id)) =
     (invited("clerk-{name}", :director), invited("left-{name}", :director))
   Customer {
-    people: [user],
+    people: [provider_and_relative(admin, name)],
     staff: [copy admin, copy clerk],  // They may see every user's data.
-    staff_only: ["/_calls/people/*", "/_calls/funerals/*", "/_calls/arranging/*"],
+    staff_only: [
+      "/_calls/people/*", "/_calls/funerals/*", "/_calls/arranging/*", "/_calls/family/add",
+      "/_calls/family/remove",
+    ],
     refused: [(signed_out, "/_calls/account/me"), (clerk, only_for_admins)],
     leavers: [(leaver, admin.new_call(Server.people.set_disabled(leaver_id, true)))],
   }
+}
+
+// Each customer is both the provider and the family of one released funeral.
+fn provider_and_relative(director: TestClient, name: Str) -> TestClient {
+  (provider, provider_id) = invited(name, :provider)
+  id = director.send(Server.arranging.open("The late {name}", funeral_day, at(10)))
+  planned = sample_plan(List.filled(4, provider_id))
+  _ = director.send(Server.arranging.revise(id, Edit.of(Plan { ..planned, parts: [] }, planned)))
+  director.send(Server.family.add(id, Contact { name }, "{name}@example.com"))
+
+  seen = Seen.of(Version { id, plan: planned })
+  director.send(Server.arranging.send(seen))
+  for request in provider.send(Server.requests.mine()) {
+    provider.send(Server.requests.accept(Seen.of(request.question)))
+  }
+
+  director.send(Server.arranging.release(seen))
+  provider
 }

@@ -1,5 +1,5 @@
 // A funeral home for scenes to start from: Dora the director, four providers, and one funeral.
-import calls { Edit, Seen }
+import calls { Edit, ExportCall, Seen }
 import server/scenarios { TestClient }
 import ../share/contact { Contact }
 import ../share/plan { Plan, at, funeral_day, sample_plan }
@@ -58,9 +58,11 @@ pub fn Office.overview(self) -> Overview { @dora.send(Server.funerals.one(@id)) 
 
 pub fn Office.seen(self) -> Seen<Version> { Seen.of(Version { id: @id, plan: @overview().plan }) }
 
-pub fn Office.revise(self, change: fn(edit Plan)) {
+pub fn Office.revise(self, change: fn(edit Plan)) { _ = @dora.send(@revising(change)) }
+
+pub fn Office.revising(self, change: fn(edit Plan)) -> ExportCall<Plan> {
   saved = @overview().plan
   var revised = copy saved
   change(edit revised)
-  _ = @dora.send(Server.arranging.revise(@id, Edit.of(saved, revised)))
+  Server.arranging.revise(@id, Edit.of(saved, revised))
 }
