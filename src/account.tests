@@ -37,3 +37,12 @@ test "signing in takes the right password, which its owner can change" with scen
     expect tab.is_visible("Your password has been changed.")
   })
 }
+
+test "a provider's new phone number reaches the directors" with scenarios, test_tabs {
+  play(() => {
+    tab = invited("ann", :provider).0.open_tab("/account")
+    tab.type("Phone", "555 0142")
+    tab.click("Save details")
+    expect signed_in("admin").open_tab("/people").is_visible("555 0142")
+  })
+}

@@ -25,13 +25,16 @@ pub fn queue(edit tx: Tx, user_id: Str, funeral_id: Str, notice: Notice) {
 }
 
 // Runs until the server stops.
-pub fn send_queued() { Letters {}.run_calls(database, :one_peer, job => send(job.value)) }
+pub fn send_queued() {
+  Letters {}.run_calls(database, :one_peer, job => send(job.value))
+}
 
 // If this fails, it's called again later.
 fn send(letter: Letter) {
   member = database.members().get(letter.user_id) else return
   if member.disabled { return }
-  address = smtp.Address.parse_international(member.name) else fail jobs.give_up(error.other("bad address"))
+  address =
+    smtp.Address.parse_international(member.name) else fail jobs.give_up(error.other("bad address"))
 
   mailer = mail_settings.mailer()
   message = smtp.Mail {

@@ -14,5 +14,7 @@ pub fn save_funeral(edit db: State, edit tx: Tx, id: Str, before: Funeral, after
     db.entries.insert((id, tx.new_id()), Private(id, entry))
   }
 
-  for (user_id, notice) in notices.between(before, after) { notice_mail.queue(edit tx, user_id, id, notice) }
+  for (user_id, notice) in notices.between(before, after) {
+    notice_mail.queue(edit tx, user_id, id, notice)
+  }
 }

@@ -1,25 +1,41 @@
-// The page. Each screen is a view with an address. To add one, write it in a file of its own and
-// import that file here.
+// The page. Each screen is a view with an address, in one of the files that's imported here.
 import calls { CallError }
+import router
 import site
-import ./layout { Layout }
+import ../../src/account
+import ./layout { Layout, Porch, Shell }
 import ./account_screen
 import ./funerals_screen
 import ./people_screen
 import ./reset_screens
 import ./sign_in { SignInForm }
 
-// The page's settings, which an ordinary app leaves as they are.
 const config = site.Config {}
+
+// Sends each person to the screen that's theirs.
+view Home() at "/" in Shell {
+  live me = await Server.account.me()
+
+  task forward {
+    match @me.role {
+      :director | :admin => router.replace("/funerals")
+      :provider | :family => router.replace("/account")
+    }
+  }
+
+  <main></main>
+}
 
 // This takes a screen's place if there's no such address, or if a query that the screen awaits is
 // refused.
 view ErrorPage(error: CallError) at else in Layout {
-  // If a session has just ended, the layout is already offering a sign-in.
-  if error.kind is :signed_out and not Server.session_ended {
-    <SignInForm/>
-  } else {
-    <h1>{error.message}</h1>
-    <a href="/">"Go to the first page"</a>
-  }
+  <Porch>
+    // If a session has just ended, the layout is already offering a sign-in.
+    if error.kind is :signed_out and not Server.session_ended {
+      <SignInForm/>
+    } else {
+      <h1>{error.message}</h1>
+      <a href="/">"Go to the first page"</a>
+    }
+  </Porch>
 }

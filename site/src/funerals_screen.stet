@@ -1,16 +1,8 @@
 // A director's list of funerals.
-import ../../src/account
 import ../../src/funerals
-import ./layout { Layout }
+import ./layout { Shell }
 
-view Home() at "/" in Layout {
-  live me = await Server.account.me()
-
-  <a href="/account">{@me.contact.name}</a>
-  <button on.click={Server.sign_out("/")}>"Sign out"</button>
-}
-
-view FuneralsScreen() at "/funerals" in Layout {
+view FuneralsScreen() at "/funerals" in Shell {
   live summaries = await Server.funerals.list()
 
   <h1>"Funerals"</h1>

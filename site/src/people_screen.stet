@@ -1,78 +1,131 @@
-// The staff's list of accounts. For anyone else the query is refused, and they get the error page.
+// The directors' list of accounts. Anyone else is refused, and gets the error page.
+import fields
+import icons { Icon }
+import extra/data_table { DataTable }
+import widgets/dialog
+import widgets/menus { Menu, MenuItem }
+import widgets/toasts
+import ../../share/contact { Contact }
 import ../../src/account
 import ../../src/people { Person }
 import ../../src/roles { Role }
-import ./layout { Field, Layout }
+import ./layout { Field, Shell }
 
-view PeopleScreen() at "/people" in Layout {
+// What the table sorts and searches.
+data Row { id: Text, name: Text, role: Text, email: Text, phone: Text }
+
+Row is fields.Fields
+
+view PeopleScreen() at "/people" in Shell {
   live everyone = await Server.people.list()
   live me = await Server.account.me()
   live is_admin = @me.role is :admin
+  var is_inviting = false
+
+  live rows = @everyone.map(it => Row {
+    id: it.id,
+    name: it.name,
+    role: it.role.label,
+    email: it.email,
+    phone: it.phone,
+  })
+
+  live columns = [
+    data_table.column("name", "Name"),
+    data_table.column("role", "Role", filter: true),
+    data_table.column("email", "Email"),
+    data_table.column("phone", "Phone", sortable: false),
+    data_table.actions_column("Manage"),
+  ]
+  live table = data_table.table(@rows, row => row.id, @columns, default_sort: "name")
 
   <title>"People"</title>
-  <nav><a href="/account">"Back"</a></nav>
-  <h1>"People"</h1>
-  <ul class="list">
-    for person in @everyone { <PersonRow person={person} is_admin={@is_admin}/> }
-  </ul>
-  <h2>"Invite someone"</h2>
-  <form
-    class="card"
-    on.submit={
-      await Server.people.invite(form)
-      form.reset()
-    }
-  >
-    <Field label="Their name" name="name" required autocomplete="off"/>
-    <Field label="Their email" name="email" type="email" required autocomplete="off"/>
-    <label>
-      "Their role"
-      <select name="role">
-        for role in Role.all.filter(it => @is_admin or it is :family | :provider) key role {
-          <option value={role}>{role.name}</option>
+  <main class="flow">
+    <header>
+      <hgroup><h1>"People"</h1><p>"Your providers, families and colleagues."</p></hgroup>
+      <button class="primary" on.click={@is_inviting = true}>
+        <Icon name={icons.user_plus}/>"Invite someone"
+      </button>
+    </header>
+    <DataTable table={@table} label="People">
+      view cell(row, field) {
+        person = @everyone.first_where(it => it.id == row.id) else return
+        match field {
+          "name" => <NameCell person={person}/>
+          "actions" => if person.may_change { <PersonMenu person={person} is_admin={@is_admin}/> }
+          else => "{@table.cell_text(row, field)}"
         }
-      </select>
-    </label>
-    if @is_admin {
-      <p class="muted">"An admin can demote or disable any other admin, including you."</p>
+      }
+    </DataTable>
+    if @is_inviting {
+      <InviteDialog is_admin={@is_admin} on.close={@is_inviting = false}/>
     }
-    <button class="primary">"Invite"</button>
-  </form>
+  </main>
 }
 
-view PersonRow(person: Person, is_admin: Bool) {
-  <li tabindex="-1">
-    <div>
-      "{person.name} ({person.email})"
-      <small>
-        {person.role.name}
-        if person.is_invited { ", invited" }
-      </small>
-    </div>
-    if person.may_change {
-      for role in Role.all.filter(it => is_admin and it != person.role) key role {
-        <button
-          aria-label="Make {person.email} {role.name}"
-          on.click={await Server.people.set_role(person.id, role)}
-        >
-          "Make {role.name}"
-        </button>
-      }
-      verb = if person.is_disabled { "Enable" } else { "Disable" }
-      <button
-        aria-label="{verb} {person.email}"
-        on.click={await Server.people.set_disabled(person.id, not person.is_disabled)}
-      >
-        {verb}
-      </button>
-      if person.is_invited {
-        <button
-          aria-label="Delete {person.email}"
-          on.click={await Server.people.withdraw(person.id)}
-        >
-          "Delete"
-        </button>
-      }
+view NameCell(person: Person) {
+  "{person.name} "
+  if person.is_invited { <span class="badge">"Invited"</span> }
+  if person.is_disabled { <span class="badge danger">"Disabled"</span> }
+}
+
+view PersonMenu(person: Person, is_admin: Bool) {
+  <Menu class="ghost icon small" aria-label="Manage {person.name}">
+    view label() { <Icon name={icons.ellipsis}/> }
+    for role in Role.all if is_admin and role != person.role {
+      <MenuItem on.click={await Server.people.set_role(person.id, role)}>
+        "Make {role.name}"
+      </MenuItem>
     }
-  </li>
+    <MenuItem on.click={await Server.people.set_disabled(person.id, not person.is_disabled)}>
+      if person.is_disabled { "Enable" } else { "Disable" }
+    </MenuItem>
+    if person.is_invited {
+      <MenuItem on.click={await invite_again(person)}>"Send the invitation again"</MenuItem>
+      <MenuItem on.click={await Server.people.withdraw(person.id)}>
+        "Withdraw the invitation"
+      </MenuItem>
+    }
+  </Menu>
+}
+
+fn invite_again(person: Person) {
+  await Server.people.invite(
+    Contact { name: person.name, phone: person.phone },
+    person.email,
+    person.role,
+  )
+  toasts.show("A new invitation is on its way.", kind: :success)
+}
+
+view InviteDialog(is_admin: Bool, on.close) {
+  <dialog.Dialog aria-label="Invite someone new" on.close={on.close()}>
+    <h2>"Invite someone"</h2>
+    <form
+      on.submit={
+        await Server.people.invite(form)
+        toasts.show("The invitation is on its way.", kind: :success)
+        on.close()
+      }
+    >
+      <Field label="Their name" name="name" required autocomplete="off"/>
+      <Field label="Their email" name="email" type="email" required autocomplete="off"/>
+      <Field label="Their phone (optional)" name="phone" type="tel" autocomplete="off"/>
+      <label>
+        "Their role"
+        <select name="role" value="provider">
+          for role in Role.all if is_admin or role is :family | :provider {
+            <option value={role}>{role.label}</option>
+          }
+        </select>
+      </label>
+      if is_admin {
+        <p class="muted">"An admin can demote or disable any other admin, including you."</p>
+      }
+      <footer>
+        <button type="button" on.click={on.close()}>"Cancel"</button>
+        <button class="primary">"Invite"</button>
+      </footer>
+    </form>
+  </dialog.Dialog>
 }
