@@ -16,6 +16,7 @@ h1 { font-size: 2rem }
 h2 { font-size: 1.3rem }
 .brand { font-family: var(--font-heading); font-size: 1.15rem; font-weight: 500 }
 .account-link { display: flex; align-items: center; gap: .5rem; color: inherit; text-decoration: none }
+.phone { white-space: nowrap }
 
 .porch { max-width: 26rem; margin: 10vh auto; padding: 1rem }
 .porch-name { display: grid; justify-items: center; gap: .5rem; font: 1.6rem var(--font-heading); color: var(--primary-text) }

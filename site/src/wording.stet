@@ -1,0 +1,59 @@
+// How times, kinds and statuses are shown, on every screen.
+import icons { Icon }
+import locale
+import time
+import ../../share/contact { Contact }
+import ../../share/plan { Kind, Terms }
+import ../../share/timetable { Span }
+import ../../src/funerals { Status }
+
+pub fn clock_time(minute: Int) -> Text {
+  locale.time(time.TimeOfDay.from_ms_since_midnight(minute * 60_000))
+}
+
+pub fn span_text(span: Span) -> Text { "{clock_time(span.begins)} – {clock_time(span.ends)}" }
+
+pub fn terms_text(terms: Terms) -> Text {
+  "{locale.date(terms.date)}, {span_text(terms.span)}, at {terms.place}"
+}
+
+pub view KindIcon(kind: Kind) {
+  <Icon
+    name={match kind {
+      :cars => icons.car
+      :venue => icons.landmark
+      :officiant => icons.book_open
+      :burial => icons.tree_deciduous
+      :reception => icons.coffee
+      :other => icons.flower
+    }}
+  />
+}
+
+pub table status_text(status: Status) -> Str {
+  :draft    => "Draft"
+  :declined => "Declined"
+  :waiting  => "Awaiting answers"
+  :ready    => "Ready to release"
+  :released => "Released"
+  :canceled => "Canceled"
+}
+
+pub view StatusBadge(status: Status) {
+  <span
+    class="badge"
+    class.danger={status is :declined}
+    class.warning={status is :waiting}
+    class.primary={status is :ready}
+    class.success={status is :released}
+  >
+    {status_text(status)}
+  </span>
+}
+
+pub view NameAndPhone(contact: Contact) {
+  {contact.name}
+  if not contact.phone.is_blank() {
+    " · " <a class="phone" href="tel:{contact.phone}">{contact.phone}</a>
+  }
+}
