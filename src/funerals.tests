@@ -1,6 +1,6 @@
 // What a director's screens show.
 import test_tabs { css }
-import server/scenarios { wait }
+import server/scenarios { becomes_true, wait }
 import ../share/plan { at, funeral_day }
 import ./arranging
 import ./main { play }
@@ -38,5 +38,52 @@ test "the list has the soonest funeral first, and says who has yet to answer" wi
     expect later.texts(css(".row-link")) == ["Edith Marsh"]
     later.click("Past")
     expect later.texts(css(".row-link")) == ["Tom Reed"]
+  })
+}
+
+test "a director sends the requests, watches the answers come in, and releases the day"
+    with test_tabs {
+  play(() => {
+    home = office.with_draft()
+    tab = home.dora.open_tab("/")
+    tab.click("Edith Marsh")
+    expect tab.texts(css(".when")) == [
+      "10:00 AM to 10:30 AM",
+      "10:40 AM to 11:40 AM",
+      "10:40 AM to 11:25 AM",
+      "12:00 PM to 12:30 PM",
+    ]
+    expect tab.texts(css(".travel")) == ["10 min travel", "20 min travel"]
+    expect tab.texts(css(".provider")) == office.provider_names
+    tab.click("Send the requests")
+
+    (cars, vicar) = (home.providers[0], home.providers[2])
+    cars.send(Server.requests.accept(seen_by(cars)))
+    expect becomes_true(15s, () => tab.is_visible("1 of 4 accepted"))
+    expect tab.is_visible("Yet to answer: church, vicar, and sexton.")
+    vicar.send(Server.requests.decline(seen_by(vicar), "At a wedding"))
+    expect becomes_true(15s, () => tab.is_visible("“At a wedding”"))
+    expect tab.texts(css(".answer .badge"))
+      == ["Accepted", "Yet to answer", "Declined", "Yet to answer"]
+    expect not tab.is_visible("Release the schedule")
+
+    home.accept_all()
+    expect becomes_true(15s, () => tab.is_visible("Every provider has accepted"))
+    tab.click("Release the schedule")
+    expect tab.is_visible("The schedule is released")
+  })
+}
+
+test "a release that's overtaken by a provider backing out is refused, and says why"
+    with test_tabs {
+  play(() => {
+    home = office.with_requests()
+    home.accept_all()
+    tab = home.dora.open_tab("/funerals/{home.id}")
+    tab.set_network(:late_request(2s))
+    tab.click("Release the schedule")
+    home.providers[0].send(Server.requests.decline(seen_by(home.providers[0]), ""))
+    expect becomes_true(5s, () => tab.has_text(css("body"), "until every provider has accepted"))
+    expect home.overview().status is :declined
   })
 }

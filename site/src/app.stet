@@ -5,6 +5,7 @@ import site
 import ../../src/account
 import ./layout { Layout, Porch, Shell }
 import ./account_screen
+import ./funeral_screen
 import ./funerals_screen
 import ./people_screen
 import ./reset_screens

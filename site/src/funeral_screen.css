@@ -1,0 +1,29 @@
+.panels { display: grid; grid-template-columns: minmax(0, 1fr) 20rem; gap: 2.5rem; align-items: start }
+.bookings { display: grid; gap: .5rem; margin: 0; padding: 0; list-style: none }
+.travel { display: flex; align-items: center; gap: .5rem; margin: 0 0 .5rem 1rem; font-size: .85em }
+.travel :global(svg) { width: 1rem; height: 1rem }
+
+.booking {
+  display: grid;
+  grid-template-columns: 6rem minmax(0, 1fr) auto;
+  gap: .5rem 1rem;
+  padding: 1rem;
+  border: 1px solid var(--border);
+  border-radius: var(--radius);
+  background: var(--card);
+  break-inside: avoid;
+}
+
+.when, .what, .answer { display: grid; align-content: start; gap: .15rem }
+.what { overflow-wrap: anywhere }
+.answer { justify-items: end }
+.note { white-space: pre-line; font-style: italic }
+h3 { display: flex; align-items: center; gap: .5rem; font-size: 1.15rem }
+h3 :global(svg) { flex: none; color: var(--primary-text) }
+
+@media (max-width: 56rem) { .panels { grid-template-columns: minmax(0, 1fr) } }
+
+@media (max-width: 36rem) {
+  .booking { grid-template-columns: minmax(0, 1fr) auto }
+  .what { grid-area: 2 / 1 / auto / -1 }
+}

@@ -1,0 +1,80 @@
+// One funeral as its director sees it: what to do next, and each provider's answer.
+import icons { Icon }
+import locale
+import widgets/relative_time { RelativeTime }
+import ../../src/funerals { Booking, Overview }
+import ./layout { Shell }
+import ./next_step { NextStep }
+import ./wording { KindIcon, NameAndPhone, StatusBadge, clock_time }
+
+view FuneralScreen(id: Text) at "/funerals/{id}" in Shell {
+  live overview = await Server.funerals.one(id)
+
+  <title>{@overview.details.name}</title>
+  <main class="flow">
+    <header>
+      <hgroup>
+        <h1>{@overview.details.name}</h1>
+        <p>
+          "{locale.date(@overview.plan.date, :full)} · Arranged by {@overview.director} "
+          <StatusBadge status={@overview.status}/>
+        </p>
+      </hgroup>
+    </header>
+    <NextStep overview={@overview}/>
+    <div class="panels">
+      <section class="stack">
+        <h2>"The day"</h2>
+        <Bookings overview={@overview}/>
+      </section>
+    </div>
+  </main>
+}
+
+view Bookings(overview: Overview) {
+  if overview.bookings.is_empty() { <p class="empty">"The day has no parts yet."</p> }
+  <ol class="bookings">
+    for i, booking in overview.bookings key booking.part.id {
+      timing = booking.part.timing
+      <li>
+        if i > 0 and not timing.is_alongside and timing.travel > 0 {
+          <p class="travel muted"><Icon name={icons.route}/>"{timing.travel} min travel"</p>
+        }
+        <BookingCard booking={booking} is_canceled={overview.status is :canceled}/>
+      </li>
+    }
+  </ol>
+}
+
+view BookingCard(booking: Booking, is_canceled: Bool) {
+  <div class="booking">
+    <p class="when">
+      <strong>{clock_time(booking.span.begins)}</strong>
+      <small class="muted">" to {clock_time(booking.span.ends)}"</small>
+    </p>
+    <div class="what">
+      <h3><KindIcon kind={booking.part.kind}/>{booking.part.title}</h3>
+      <p class="place">{booking.part.place}</p>
+      <p class="provider muted"><NameAndPhone contact={booking.provider}/></p>
+      if not booking.part.instructions.is_blank() {
+        <p class="note muted">{booking.part.instructions}</p>
+      }
+      if booking.answer is some(:declined(reason)) and not reason.is_blank() {
+        <p class="note danger">"“{reason}”"</p>
+      }
+    </div>
+    if not is_canceled { <div class="answer"><AnswerBadge booking={booking}/></div> }
+  </div>
+}
+
+view AnswerBadge(booking: Booking) {
+  match booking.answer {
+    none => <span class="badge">"Not asked yet"</span>
+    some(:accepted) => <span class="badge success">"Accepted"</span>
+    some(:declined(_)) => <span class="badge danger">"Declined"</span>
+    some(:waiting) => <span class="badge warning">"Yet to answer"</span>
+  }
+  if booking.answer is some(:waiting) and booking.asked_at is some(asked_at) {
+    <small class="muted">"Asked " <RelativeTime at={asked_at} is_past={true}/></small>
+  }
+}
