@@ -2,7 +2,7 @@
 // what a change would do before it's saved.
 import time
 import unicode
-import ./timetable { Span, Timing }
+import ./timetable { Length, Span, Timing }
 
 pub const max_parts = 20
 
@@ -16,7 +16,7 @@ pub type Place = Text
 pub type Note = Text where it.char_count() <= 1_000, "Keep this to 1,000 characters."
 pub type ProviderId = Text where 1 <= it.size <= 100, "Choose a provider."
 
-pub table Kind | label: Str  | usual_title: Str  | usual_length: Int {
+pub table Kind | label: Str  | usual_title: Str  | usual_length: Length {
   cars         | "Cars"      | "Hearse and cars" | 30
   venue        | "Venue"     | "Service"         | 60
   officiant    | "Officiant" | "Officiant"       | 45

@@ -117,3 +117,13 @@ export query recent_history(staff: Staff, db: State, id: Text) -> List<HistoryLi
     event: entry.event,
   })
 }
+
+// Each place that a plan has used.
+export query places(staff: Staff, db: State) -> List<Text> {
+  var used = Set<Text>()
+  for _, saved in access.all_funerals(db, staff) {
+    for terms in saved.day.plan.terms() { used.add(terms.place) }
+  }
+
+  used.into_list().sorted()
+}

@@ -4,10 +4,12 @@
 //
 // Nothing here sets a password or an address, since whoever can do that can sign in as anyone, and
 // read what's private to them. People choose their own passwords, by a link that's mailed to them.
+import unicode
 import server/backend { After, Staff, Tx }
 import server/members
 import server/password_reset
 import ../share/contact { Contact }
+import ./access
 import ./account
 import ./account_mail
 import ./roles { Role }
@@ -50,6 +52,20 @@ export query list(staff: Staff) -> List<Person> {
     may_change: member.role < staff.role
       or (member.role == staff.role and staff.role >= Role.admin.rank() and member.id != staff.id),
   })
+}
+
+pub data Provider { key id: Text, name: Text }
+
+// Those who can be given a part, by name.
+export query providers(_: Staff) -> List<Provider> {
+  database.members()
+    .list().items
+    .filter(member => access.can_be_asked(member))
+    .map(member => Provider {
+      id: member.id,
+      name: account.contact_of(database.state(), member.id).name,
+    })
+    .sorted_by(provider => unicode.name_key(provider.name))
 }
 
 // Adds a member, and mails them a link. Until they've used it, inviting them again sends a new one.

@@ -8,6 +8,7 @@ import ./account_screen
 import ./funeral_screen
 import ./funerals_screen
 import ./people_screen
+import ./plan_screen
 import ./reset_screens
 import ./sign_in { SignInForm }
 

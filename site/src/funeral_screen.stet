@@ -20,6 +20,11 @@ view FuneralScreen(id: Text) at "/funerals/{id}" in Shell {
           <StatusBadge status={@overview.status}/>
         </p>
       </hgroup>
+      if @overview.status is not :canceled {
+        <a class="button screen-only" href="/funerals/{id}/plan">
+          <Icon name={icons.pencil}/>"Change the plan"
+        </a>
+      }
     </header>
     <NextStep overview={@overview}/>
     <div class="panels">

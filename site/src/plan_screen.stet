@@ -1,0 +1,126 @@
+// Where a director lays out the day. Nothing is saved, and nobody is asked, until she presses Save.
+import editing { Draft }
+import router
+import extra/sortable { Sortable }
+import ../../share/plan { Kind, Part, Plan, max_parts, minute_of }
+import ../../share/timetable { Span, Timing }
+import ../../src/arranging
+import ../../src/funerals { Overview }
+import ../../src/people { Provider }
+import ./layout { Field, Shell }
+import ./part_fields { PartFields }
+import ./wording { KindIcon }
+
+view PlanScreen(id: Text) at "/funerals/{id}/plan" in Shell {
+  live overview = await Server.funerals.one(id)
+  live providers = await Server.people.providers()
+  live places = await Server.funerals.places()
+
+  <title>"Plan the day"</title>
+  <main class="flow">
+    <hgroup><h1>"Plan the day"</h1><p>"The funeral of {@overview.details.name}"</p></hgroup>
+    <PlanForm overview={@overview} providers={@providers} places={@places}/>
+  </main>
+}
+
+view PlanForm(overview: Overview, providers: List<Provider>, places: List<Text>) {
+  var draft = Draft.of(overview.plan)
+  live ids = @draft.parts.filter_map(part => part.id.value())
+  live spans = spans_so_far(@draft)
+
+  fn add_part(kind: Kind) {
+    edit added = @draft.parts.add()
+    added.id.set(Random.below(1 << 50))
+    added.kind.set(kind)
+    if plan.Title.of(kind.usual_title) is some(title) { added.title.set(title) }
+    added.timing.set(Timing { length: kind.usual_length })
+    share_venue(edit @draft)
+  }
+
+  fn move_part(move: sortable.Move<Int>) {
+    moved = @draft.parts.remove(move.from.index)
+    @draft.parts.insert(move.to.index, moved)
+  }
+
+  <form
+    class="plan"
+    edits={edit @draft}
+    key={overview.id}
+    on.submit={
+      await Server.arranging.revise(overview.id, form)
+      router.push("/funerals/{overview.id}")
+    }
+  >
+    <div class="stack">
+      <div class="day-fields">
+        <Field label="Date" type="date" value={edit @draft.date} required/>
+        <Field label="The day begins at" type="time" value={edit @draft.start} required/>
+      </div>
+      if @ids.is_empty() {
+        <p class="empty">"Add the day's parts in order, and their times are worked out for you."</p>
+      }
+      <Sortable
+        class="parts"
+        items={@ids}
+        id={id => id}
+        name={id => "part {(@ids.find(id) else 0) + 1}"}
+        label="The day's parts"
+        by_handle_only
+        on.move={move_part(value)}
+      >
+        view row(id) {
+          i = @ids.find(id) else return
+          <PartFields
+            part={edit @draft.parts[i]}
+            number={i + 1}
+            span={@spans.get(i)}
+            providers={providers}
+            places={places}
+            on.remove={@draft.parts.retain(part => part.id.value() != id)}
+          />
+        }
+      </Sortable>
+      <div class="row">
+        <span class="muted">"Add"</span>
+        for kind in Kind.all {
+          <button
+            type="button"
+            class="small"
+            aria-label="Add {kind.name}"
+            disabled={@ids.size >= max_parts}
+            on.click={add_part(kind)}
+          >
+            <KindIcon kind={kind}/>{kind.label}
+          </button>
+        }
+      </div>
+    </div>
+    <aside class="card stack">
+      <div class="row">
+        <button class="primary">"Save the plan"</button>
+        <button type="button" on.click={router.push("/funerals/{overview.id}")}>"Cancel"</button>
+      </div>
+    </aside>
+  </form>
+}
+
+// The times stop at the first part whose length or travel isn't filled in.
+fn spans_so_far(draft: Draft<Plan>) -> List<Span> {
+  start = draft.start.value() else return []
+  var timings = List<Timing>()
+  for part in draft.parts { timings.push(part.timing.value() else break) }
+  timetable.spans(minute_of(start), timings)
+}
+
+// An officiant who is added straight after a venue nearly always takes the service there.
+fn share_venue(edit draft: Draft<Plan>) {
+  last = draft.parts.size - 1
+  if last < 1
+      or draft.parts[last].kind.value() != :officiant
+      or draft.parts[last - 1].kind.value() != :venue {
+    return
+  }
+
+  draft.parts[last].timing.is_alongside.set(true)
+  if draft.parts[last - 1].place.value() is some(place) { draft.parts[last].place.set(place) }
+}

@@ -1,0 +1,71 @@
+// A director at the screen where she plans the day.
+import test_tabs { BrowserTab, css }
+import server/scenarios
+import ./main { play }
+import ./office
+import ./people { invited }
+
+with scenarios
+
+fn add_part(tab: BrowserTab, number: Int, kind: Str, provider: Str) {
+  tab.click("Add {kind}")
+  tab.type("Provider of part {number}", provider)
+}
+
+test "a director opens a funeral, and sees its times as she enters the parts" with test_tabs {
+  play(() => {
+    for name in office.provider_names { _ = invited(name, :provider) }
+    tab = invited("dora", :director).0.open_tab("/")
+    tab.click("New funeral")
+    tab.type("Name of the person who has died", "Tom Reed")
+    tab.type("Date", "2027-02-28")
+    tab.click("Plan the day")
+    expect tab.is_visible("That date has already passed.")
+    tab.type("Date", "2027-03-09")
+    tab.type("The day begins at", "13:15")
+    tab.click("Plan the day")
+
+    add_part(tab, 1, "venue", "church")
+    tab.type("Place of part 1", "St Mary's")
+    add_part(tab, 2, "officiant", "vicar")
+    add_part(tab, 3, "burial", "sexton")
+    tab.type("Travel to part 3", "25")
+    expect tab.texts(css(".part-time"))
+      == ["1:15 PM – 2:15 PM", "1:15 PM – 2:00 PM", "2:40 PM – 3:10 PM"]
+    tab.click("Save the plan")
+    expect tab.is_visible("Enter a place, in up to 200 characters.")
+
+    tab.type("Place of part 3", "Hill Cemetery")
+    tab.click("Save the plan")
+    expect tab.texts(css(".place")) == ["St Mary's", "St Mary's", "Hill Cemetery"]
+    expect tab.texts(css(".when strong")) == ["1:15 PM", "1:15 PM", "2:40 PM"]
+  })
+}
+
+test "a director removes one part and moves another" with test_tabs {
+  play(() => {
+    home = office.with_draft()
+    tab = home.dora.open_tab("/funerals/{home.id}/plan")
+    tab.click("Remove part 3")
+    tab.click("Move part 3")
+    tab.press("up")
+    tab.press("enter")
+    tab.click("Save the plan")
+    expect tab.texts(css(".booking h3")) == ["Hearse and cars", "Burial", "Service"]
+    expect tab.texts(css(".when strong")) == ["10:00 AM", "10:50 AM", "11:30 AM"]
+  })
+}
+
+test "a mistake in a plan is explained, and what was typed stays" with test_tabs {
+  play(() => {
+    home = office.with_draft()
+    tab = home.dora.open_tab("/funerals/{home.id}/plan")
+    tab.type("Length of part 4", "0")
+    tab.click("Save the plan")
+    expect tab.is_visible("Enter 1 to 1,440 minutes.") and tab.is_visible("No time yet")
+    tab.type("Length of part 4", "900")
+    tab.click("Save the plan")
+    expect tab.has_text(css("form"), "The day would run past midnight.")
+    expect tab.value("Length of part 4") == "900"
+  })
+}
