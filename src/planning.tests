@@ -69,3 +69,37 @@ test "a mistake in a plan is explained, and what was typed stays" with test_tabs
     expect tab.value("Length of part 4") == "900"
   })
 }
+
+test "before a change is saved, it names just those whom it will ask" with test_tabs {
+  play(() => {
+    home = office.with_release()
+    _ = invited("curate", :provider)
+    tab = home.dora.open_tab("/funerals/{home.id}/plan")
+    tab.type("Title of part 2", "Requiem")
+    expect tab.is_visible("No time or place has changed, so every answer stands.")
+
+    tab.type("Length of part 2", "70")
+    tab.type("Travel to part 4", "10")
+    tab.type("Provider of part 3", "curate")
+    expect tab.texts(css(".change-preview li")) == [
+      "church Requiem Will be asked",
+      "curate Officiant Will be asked",
+      "vicar Officiant No longer needed",
+    ]
+    expect tab.has_text(css(".change-preview"), "takes the schedule back from the family")
+    tab.click("Save the plan")
+    expect tab.is_visible("Yet to answer: church and curate.")
+  })
+}
+
+test "the chart draws each part to scale" with test_tabs {
+  play(() => {
+    home = office.with_draft()
+    home.revise(it => it.parts.truncate(3))  // That leaves 100 minutes.
+    tab = home.dora.open_tab("/funerals/{home.id}/plan")
+    expect tab.texts(css("figcaption span")) == ["10:00 AM", "11:40 AM"]
+    expect tab.attribute(css(".lane:last-child .bar"), "style") is some(style)
+      and style.contains("left: 40%")
+      and style.contains("width: 45%")
+  })
+}

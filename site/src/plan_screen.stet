@@ -7,6 +7,8 @@ import ../../share/timetable { Span, Timing }
 import ../../src/arranging
 import ../../src/funerals { Overview }
 import ../../src/people { Provider }
+import ./change_preview { ChangePreview }
+import ./day_chart { Bar, DayChart }
 import ./layout { Field, Shell }
 import ./part_fields { PartFields }
 import ./wording { KindIcon }
@@ -27,6 +29,8 @@ view PlanForm(overview: Overview, providers: List<Provider>, places: List<Text>)
   var draft = Draft.of(overview.plan)
   live ids = @draft.parts.filter_map(part => part.id.value())
   live spans = spans_so_far(@draft)
+  live bars =
+    List.filled_by(@spans.size, i => Bar { title: @draft.parts[i].title.text(), span: @spans[i] })
 
   fn add_part(kind: Kind) {
     edit added = @draft.parts.add()
@@ -96,6 +100,9 @@ view PlanForm(overview: Overview, providers: List<Provider>, places: List<Text>)
       </div>
     </div>
     <aside class="card stack">
+      <h2>"At a glance"</h2>
+      <DayChart bars={@bars}/>
+      <ChangePreview overview={overview} revised={@draft.value()} providers={providers}/>
       <div class="row">
         <button class="primary">"Save the plan"</button>
         <button type="button" on.click={router.push("/funerals/{overview.id}")}>"Cancel"</button>

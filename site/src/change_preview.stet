@@ -1,0 +1,50 @@
+// Tells a director whom a change would ask again, before she saves it.
+import ../../share/plan { Plan }
+import ../../src/funerals { Overview }
+import ../../src/people { Provider }
+
+// `revised` is none while the form has a mistake or a gap in it.
+pub view ChangePreview(overview: Overview, revised: Plan?, providers: List<Provider>) {
+  <div class="change-preview stack" role="status">
+    if overview.status is :draft {
+      <p class="muted">"This is a draft, so saving it asks nobody."</p>
+    } else if revised is some(complete) {
+      <Consequences overview={overview} revised={complete} providers={providers}/>
+    } else {
+      <p class="muted">"Fill in every part to see who would be asked."</p>
+    }
+  </div>
+}
+
+view Consequences(overview: Overview, revised: Plan, providers: List<Provider>) {
+  (old_terms, new_terms) = (overview.plan.terms(), revised.terms())
+
+  if new_terms == old_terms {
+    <p class="muted">"No time or place has changed, so every answer stands."</p>
+    return
+  }
+  <ul class="list">
+    for i, part in revised.parts if not old_terms.has(new_terms[i]) {
+      name = providers.first_where(it => it.id == part.provider_id)?.name else "Choose a provider"
+      <li>
+        <div>{name} <small>" {part.title} "</small></div>
+        <span class="badge warning">"Will be asked"</span>
+      </li>
+    }
+    for i, booking in overview.bookings key booking.part.id {
+      if new_terms.any(terms => terms.is_same_job(old_terms[i])) { continue }
+      <li>
+        <div>{booking.provider.name} <small>" {booking.part.title} "</small></div>
+        <span class="badge">"No longer needed"</span>
+      </li>
+    }
+  </ul>
+  if new_terms.any(terms => old_terms.has(terms)) {
+    <p class="muted">"Every other answer stands."</p>
+  }
+  if overview.status is :released {
+    <p class="alert warning">
+      "Saving takes the schedule back from the family, until you release it again."
+    </p>
+  }
+}
