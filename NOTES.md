@@ -42,3 +42,4 @@ Each has the answer that the app gives today.
 - A funeral's history begins when its requests are sent. It's all kept, and the latest 200 lines are shown.
 - Providers are mailed when they're asked, dropped or canceled. The director who opened the funeral is mailed when one declines or the last accepts. The family is mailed when the schedule is released, and when a released one is taken back or canceled. A mail has a link, and no names, times or places.
 - A funeral's providers can be reminded once an hour.
+- A provider is warned if a request overlaps one that they've accepted for another funeral, but may still accept it.

@@ -9,6 +9,7 @@ import ./funeral_screen
 import ./funerals_screen
 import ./people_screen
 import ./plan_screen
+import ./requests_screen
 import ./reset_screens
 import ./sign_in { SignInForm }
 
@@ -21,7 +22,8 @@ view Home() at "/" in Shell {
   task forward {
     match @me.role {
       :director | :admin => router.replace("/funerals")
-      :provider | :family => router.replace("/account")
+      :provider => router.replace("/requests")
+      :family => router.replace("/account")
     }
   }
 

@@ -1,0 +1,10 @@
+article { overflow-wrap: anywhere }
+.heading, .foot { display: flex; flex-wrap: wrap; align-items: center; gap: .6rem }
+.heading :global(svg), .terms :global(svg) { flex: none; color: var(--primary-text) }
+h3 { flex: 1 1 14rem; font-size: 1.2rem }
+.terms { display: grid; gap: .45rem; margin: 0; padding: .9rem 1rem; border-radius: var(--radius); background: var(--paper); font-size: 1.05rem; font-weight: 500 }
+.terms li { display: flex; align-items: center; gap: .6rem }
+.off .terms { color: var(--muted-foreground); text-decoration: line-through }
+.instructions { white-space: pre-line }
+.foot { justify-content: space-between }
+.foot form { width: 100%; max-width: none }

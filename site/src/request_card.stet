@@ -1,0 +1,105 @@
+// One request, and the buttons that answer it.
+import calls
+import icons { Icon }
+import locale
+import widgets/toasts
+import ../../src/funeral { Standing }
+import ../../src/requests { OwnRequest }
+import ./layout { Field }
+import ./wording { KindIcon, NameAndPhone, span_text, terms_text }
+
+pub view RequestCard(request: OwnRequest, clash: OwnRequest?) {
+  terms = request.question.terms
+  is_off = request.standing is :dropped | :canceled
+
+  <article class="card stack" class.off={is_off}>
+    <div class="heading">
+      <KindIcon kind={request.kind}/>
+      <h3>"{request.title} for {request.funeral_name}"</h3>
+      <StandingBadge standing={request.standing}/>
+    </div>
+    <ul class="terms">
+      <li><Icon name={icons.calendar}/>{locale.date(terms.date, :full)}</li>
+      <li><Icon name={icons.clock}/>{span_text(terms.span)}</li>
+      <li><Icon name={icons.map_pin}/>{terms.place}</li>
+    </ul>
+    if not request.instructions.is_blank() { <p class="instructions">{request.instructions}</p> }
+    if request.standing is :waiting and request.last_accepted is some(earlier) {
+      <p class="alert warning">
+        if earlier == terms {
+          "This was changed after you accepted it, and has been changed back. Please answer again."
+        } else {
+          "This has changed. You had accepted {terms_text(earlier)}."
+        }
+      </p>
+    }
+    if clash is some(other) {
+      <p class="alert warning">
+        "This overlaps the funeral of {other.funeral_name}, where you've accepted {span_text(other.question.terms.span)}."
+      </p>
+    }
+    if request.standing is :declined(reason) and not reason.is_blank() {
+      <p class="muted">"You said: “{reason}”"</p>
+    }
+    <div class="foot">
+      <p class="muted">"From " <NameAndPhone contact={request.director}/></p>
+      if not is_off and not request.is_over { <Answering request={request}/> }
+    </div>
+  </article>
+}
+
+view StandingBadge(standing: Standing) {
+  match standing {
+    :waiting => <span class="badge warning">"Not answered"</span>
+    :accepted => <span class="badge success">"Accepted, not yet released"</span>
+    :confirmed => <span class="badge success">"Confirmed"</span>
+    :declined(_) => <span class="badge danger">"Declined"</span>
+    :dropped => <span class="badge">"No longer needed"</span>
+    :canceled => <span class="badge">"Funeral canceled"</span>
+  }
+}
+
+// An answer names the time and place that were on the screen, so it can't apply to any others.
+view Answering(request: OwnRequest) {
+  live decision = calls.deciding_on(request.question)
+  live name = "{request.title} for {request.funeral_name}"
+  var is_declining = false
+
+  if @is_declining {
+    <form
+      on.submit={
+        await Server.requests.decline(@decision.seen, form)
+        @is_declining = false
+      }
+    >
+      if request.standing is :confirmed {
+        <p class="alert danger">
+          "The family already has this schedule. Declining takes it back, so please phone the director too."
+        </p>
+      }
+      <Field label="Why not, or what would suit you? (optional)" name="reason" autofocus/>
+      <footer>
+        <button type="button" on.click={@is_declining = false}>"Back"</button>
+        <button class="danger">"Decline this request"</button>
+      </footer>
+    </form>
+  } else {
+    <div class="row">
+      if request.standing is not :declined(_) {
+        <button aria-label="Decline {@name}" on.click={@is_declining = true}>"Decline"</button>
+      }
+      if request.standing is :waiting | :declined(_) {
+        <button
+          class="primary"
+          aria-label="Accept {@name}"
+          on.click={
+            await Server.requests.accept(@decision.seen)
+            toasts.show("Thank you. Your acceptance is saved.", kind: :success)
+          }
+        >
+          "Accept"
+        </button>
+      }
+    </div>
+  }
+}

@@ -1,0 +1,1 @@
+.requests { max-width: 50rem; margin-inline: auto }

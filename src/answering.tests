@@ -1,0 +1,112 @@
+// A provider at the screen where they answer.
+import test_tabs { css }
+import server/scenarios { becomes_true, wait }
+import ../share/plan { at, funeral_day }
+import ./arranging
+import ./main { play }
+import ./office { Office, request_of }
+
+with scenarios
+
+const accept = "Accept Burial for Edith Marsh"
+
+test "a provider reads their request, declines it, and then accepts" with test_tabs {
+  play(() => {
+    home = office.with_requests()
+    tab = home.providers[3].open_tab("/")
+    expect tab.texts(css(".terms li"))
+      == ["Friday, March 12, 2027", "12:00 PM – 12:30 PM", "Hill Cemetery"]
+    expect tab.texts(css("nav .badge")) == ["1"]
+    tab.click("Decline Burial for Edith Marsh")
+    tab.type(css("[name=reason]"), "Not before two")
+    tab.click("Decline this request")
+    expect home.overview().bookings[3].answer == :declined("Not before two")
+    tab.click(accept)
+    expect tab.texts(css(".badge")) == ["Accepted, not yet released"]
+  })
+}
+
+test "an acceptance that's overtaken by a change counts for nothing, and says so" with test_tabs {
+  play(() => {
+    home = office.with_requests()
+    tab = home.providers[3].open_tab("/requests")
+    tab.set_network(:late_request(2s))
+    tab.click(accept)
+    home.revise(it => it.start = at(11))
+    expect becomes_true(15s, () => tab.has_text(css("body"), "your answer wasn't saved"))
+    expect becomes_true(15s, () => tab.is_visible("1:00 PM – 1:30 PM"))
+    expect request_of(home.providers[3]).standing is :waiting
+  })
+}
+
+test "a time that changes just before the press isn't accepted unread" with test_tabs {
+  play(() => {
+    home = office.with_requests()
+    tab = home.providers[3].open_tab("/requests")
+    tab.hide()
+    home.revise(it => it.start = at(11))
+    tab.show()
+    tab.click(accept)
+    expect request_of(home.providers[3]).standing is :waiting
+    tab.click(accept)
+    expect request_of(home.providers[3]).standing is :accepted
+  })
+}
+
+test "an acceptance is saved whatever the network does" with test_tabs {
+  play(() => {
+    home = office.with_requests()
+    tab = home.providers[3].open_tab("/requests")
+    tab.set_network(each(:lost_request(1), :lost_reply(1), :repeat(5s)))
+    tab.click(accept)
+    wait(45s)
+    expect tab.is_visible("Accepted, not yet released")
+  })
+}
+
+test "after a change, only the providers whom it moved are shown a question" with test_tabs {
+  play(() => {
+    home = office.with_release()
+    expect home.providers[0].open_tab("/").is_visible("Confirmed")
+    home.revise(it => {
+      it.parts[3].timing.travel = 30
+      _ = it.parts.remove(2)
+    })
+
+    tabs = home.providers.map(provider => provider.open_tab("/requests"))
+    expect tabs.flat_map(tab => tab.texts(css("h2")))
+      == ["Answered", "Answered", "Called off", "Needs your answer"]
+    expect tabs[2].count(css("article button")) == 0
+    expect tabs[3].is_visible(
+      "This has changed. You had accepted Mar 12, 2027, 12:00 PM – 12:30 PM, at Hill Cemetery."
+    )
+  })
+}
+
+test "a provider is warned of a clash with another funeral that they've accepted" with test_tabs {
+  (day, minute, does_clash) = each((12, 29, true), (12, 30, false), (13, 0, false))
+  play(() => {
+    home = office.with_release()
+    id = home.dora.send(
+      Server.arranging.open("Tom Reed", funeral_day.with_day(day), at(10, minute))
+    )
+    second = Office { ..home, id }
+    parts = home.overview().plan.parts
+    second.revise(it => it.parts = parts)
+    home.dora.send(Server.arranging.send(second.seen()))
+    expect home.providers[3].open_tab("/requests")
+        .has_text(css("main"), "overlaps the funeral of Edith Marsh")
+      == does_clash
+  })
+}
+
+test "a past request is put away, and can't be answered" with test_tabs {
+  play(() => {
+    home = office.with_requests()
+    wait(24h * 12)
+    tab = home.providers[3].open_tab("/requests")
+    expect tab.count(css(".badge")) == 0
+    tab.click("Show past requests")
+    expect tab.is_visible("Not answered") and not tab.is_visible(accept)
+  })
+}
