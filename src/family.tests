@@ -1,4 +1,5 @@
-import server/scenarios { TestClient, anonymous, checkpoint }
+import test_tabs { css }
+import server/scenarios { TestClient, anonymous, becomes_true, checkpoint }
 import ../share/plan { at, funeral_day }
 import ./account { mailed_code, signed_in }
 import ./main { play }
@@ -50,5 +51,38 @@ test "nobody else sees the schedule, or can join the family" {
       expect other.send(joining) fails e and e.kind is :forbidden
       expect other.send(Server.family.funerals()).is_empty()
     }
+  })
+}
+
+test "the family's open page gets the times at the release, and loses them at a change"
+    with test_tabs {
+  play(() => {
+    home = office.with_requests()
+    tab = home.add_relative("fay").open_tab("/")
+    expect tab.is_visible("We're making the arrangements")
+    home.accept_all()
+    home.release()
+    expect becomes_true(15s, () => tab.is_visible("Friday, March 12, 2027"))
+    expect tab.texts(css(".keepsake li")) == [
+      "10:00 AM until 10:30 AM Hearse and cars 4 Mill Lane",
+      "10:40 AM until 11:40 AM Service St Mary's",
+      "10:40 AM until 11:25 AM Officiant St Mary's",
+      "12:00 PM until 12:30 PM Burial Hill Cemetery",
+    ]
+
+    tab.click("Copy to share")
+    expect tab.copied() == """
+      The funeral of Edith Marsh
+      Friday, March 12, 2027
+
+      10:00 AM: Hearse and cars, 4 Mill Lane
+      10:40 AM: Service, St Mary's
+      10:40 AM: Officiant, St Mary's
+      12:00 PM: Burial, Hill Cemetery
+      """
+
+    home.revise(it => it.parts[3].place = "The churchyard")
+    expect becomes_true(15s, () => tab.is_visible("The arrangements are changing"))
+    expect tab.count(css(".keepsake li")) == 0
   })
 }

@@ -11,6 +11,7 @@ import ./people_screen
 import ./plan_screen
 import ./requests_screen
 import ./reset_screens
+import ./schedule_screen
 import ./sign_in { SignInForm }
 
 const config = site.Config {}
@@ -23,7 +24,7 @@ view Home() at "/" in Shell {
     match @me.role {
       :director | :admin => router.replace("/funerals")
       :provider => router.replace("/requests")
-      :family => router.replace("/account")
+      :family => router.replace("/schedule")
     }
   }
 
