@@ -7,6 +7,7 @@ import ./main { play }
 import ./office { seen_by }
 import ./people { invited }
 import ./requests
+import ./family
 
 with scenarios
 
@@ -85,5 +86,56 @@ test "a release that's overtaken by a provider backing out is refused, and says 
     home.providers[0].send(Server.requests.decline(seen_by(home.providers[0]), ""))
     expect becomes_true(5s, () => tab.has_text(css("body"), "until every provider has accepted"))
     expect home.overview().status is :declined
+  })
+}
+
+test "a director adds a relative, writes to them, and removes them" with test_tabs {
+  play(() => {
+    (home, (fay, _)) = (office.with_release(), invited("fay"))
+    tab = home.dora.open_tab("/funerals/{home.id}")
+    tab.click("Add a family member")
+    tab.type("Their name", "fay")
+    tab.type("Their email", "fay@example.com")
+    tab.click("Add them")
+    expect tab.texts(css(".relatives li")) == ["fay"]
+
+    tab.click("More")
+    tab.click("Edit the name and message")
+    tab.type("Message under the family's schedule", "Please wear something green.")
+    tab.click("Save")
+    expect fay.open_tab("/").is_visible("Please wear something green.")
+
+    tab.click("Remove fay")
+    tab.click("Remove")
+    expect fay.send(Server.family.funerals()).is_empty()
+  })
+}
+
+test "a director cancels a funeral, which its history and its providers show" with test_tabs {
+  play(() => {
+    home = office.with_release()
+    tab = home.dora.open_tab("/funerals/{home.id}")
+    tab.click("More")
+    tab.click("Cancel the funeral")
+    tab.click("Cancel it")
+    expect tab.is_visible("This funeral is canceled") and not tab.is_visible("Change the plan")
+    expect home.revise(it => it.start = at(11)) fails e and "{e}".contains("has been canceled")
+    expect tab.texts(css(".history li span"))[..3] == [
+      "dora canceled the funeral.",
+      "dora released the schedule.",
+      "sexton accepted Burial: Mar 12, 2027, 12:00 PM – 12:30 PM, at Hill Cemetery.",
+    ]
+    expect home.providers[0].open_tab("/").is_visible("Funeral canceled")
+  })
+}
+
+test "a director deletes a draft" with test_tabs {
+  play(() => {
+    home = office.with_draft()
+    tab = home.dora.open_tab("/funerals/{home.id}")
+    tab.click("More")
+    tab.click("Delete the draft")
+    tab.click("Delete it")
+    expect tab.is_visible("There are no upcoming funerals.")
   })
 }

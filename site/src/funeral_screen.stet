@@ -3,12 +3,16 @@ import icons { Icon }
 import locale
 import widgets/relative_time { RelativeTime }
 import ../../src/funerals { Booking, Overview }
+import ./family_panel { FamilyPanel }
+import ./funeral_menu { FuneralMenu }
+import ./history_panel { HistoryPanel }
 import ./layout { Shell }
 import ./next_step { NextStep }
 import ./wording { KindIcon, NameAndPhone, StatusBadge, clock_time }
 
 view FuneralScreen(id: Text) at "/funerals/{id}" in Shell {
   live overview = await Server.funerals.one(id)
+  live history = await Server.funerals.recent_history(id)
 
   <title>{@overview.details.name}</title>
   <main class="flow">
@@ -25,13 +29,21 @@ view FuneralScreen(id: Text) at "/funerals/{id}" in Shell {
           <Icon name={icons.pencil}/>"Change the plan"
         </a>
       }
+      <FuneralMenu overview={@overview}/>
     </header>
     <NextStep overview={@overview}/>
     <div class="panels">
       <section class="stack">
         <h2>"The day"</h2>
         <Bookings overview={@overview}/>
+        if not @overview.details.message.is_blank() {
+          <p class="note muted">"For the family: {@overview.details.message}"</p>
+        }
       </section>
+      <aside>
+        <FamilyPanel overview={@overview}/>
+        <HistoryPanel lines={@history}/>
+      </aside>
     </div>
   </main>
 }
