@@ -4,6 +4,7 @@
 @palette { color: #3f5f52; gray: warm }
 
 :root {
+  --font-size: 15px;
   --font-heading: "Iowan Old Style", "Palatino Linotype", Palatino, Georgia, serif;
   --accepted: light-dark(#4f7d68, #7fb39b);
   --waiting: light-dark(#c9973b, #d9ad5c);
@@ -11,9 +12,10 @@
   --paper: light-dark(#faf8f3, #201e1b);
 }
 
-h1, h2, h3 { font-weight: 500; letter-spacing: 0; overflow-wrap: anywhere }
+h1, h2, h3 { font-family: var(--font-heading); font-weight: 500; letter-spacing: 0; overflow-wrap: anywhere }
 h1 { font-size: 2rem }
-h2 { font-size: 1.3rem }
+h2 { font-size: 1.4rem }
+.names-cell { white-space: normal }
 .brand { font-family: var(--font-heading); font-size: 1.15rem; font-weight: 500 }
 .account-link { display: flex; align-items: center; gap: .5rem; color: inherit; text-decoration: none }
 .phone { white-space: nowrap }

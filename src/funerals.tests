@@ -30,7 +30,7 @@ test "the list has the soonest funeral first, and says who has yet to answer" wi
     expect tab.texts(css(".stats dd")) == ["1", "0", "0", "0"]
     expect tab.texts(css("tbody td")) == [
       "Tom Reed", "Tue, Mar 2, 2027, 2:00 PM", "Draft", "Not sent", "",
-      "Edith Marsh", "Fri, Mar 12, 2027, 10:00 AM", "Declined", "1 of 4", "church, sexton",
+      "Edith Marsh", "Fri, Mar 12, 2027, 10:00 AM", "Provider declined", "1 of 4", "church, sexton",
     ]
 
     tab.close()

@@ -54,18 +54,18 @@ export query list(staff: Staff) -> List<Person> {
   })
 }
 
-pub data Provider { key id: Text, name: Text }
+pub data Provider { key id: Text, name: Text, role: Role }
 
 // Those who can be given a part, by name.
 export query providers(_: Staff) -> List<Provider> {
-  database.members()
-    .list().items
-    .filter(member => access.can_be_asked(member))
-    .map(member => Provider {
-      id: member.id,
-      name: account.contact_of(database.state(), member.id).name,
-    })
-    .sorted_by(provider => unicode.name_key(provider.name))
+  askable = database.members().list().items.filter(member => access.can_be_asked(member))
+  named = askable.map(member => Provider {
+    id: member.id,
+    name: account.contact_of(database.state(), member.id).name,
+    role: roles.with_rank(member.role),
+  })
+
+  named.sorted_by(provider => unicode.name_key(provider.name))
 }
 
 // Adds a member, and mails them a link. Until they've used it, inviting them again sends a new one.

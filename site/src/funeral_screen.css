@@ -1,4 +1,4 @@
-.panels { display: grid; grid-template-columns: minmax(0, 1fr) 20rem; gap: 2.5rem; align-items: start }
+.panels { display: grid; grid-template-columns: minmax(0, 1fr) 20rem; gap: 2.5rem; align-items: start; margin-top: 1rem }
 aside { display: grid; gap: 2rem }
 .bookings { display: grid; gap: .5rem; margin: 0; padding: 0; list-style: none }
 .travel { display: flex; align-items: center; gap: .5rem; margin: 0 0 .5rem 1rem; font-size: .85em }
@@ -15,11 +15,12 @@ aside { display: grid; gap: 2rem }
   break-inside: avoid;
 }
 
+.booking p { margin: 0 }
 .when, .what, .answer { display: grid; align-content: start; gap: .15rem }
 .what { overflow-wrap: anywhere }
 .answer { justify-items: end }
 .note { white-space: pre-line; font-style: italic }
-h3 { display: flex; align-items: center; gap: .5rem; font-size: 1.15rem }
+h3 { display: flex; align-items: center; gap: .5rem; font-size: 1.25rem }
 h3 :global(svg) { flex: none; color: var(--primary-text) }
 
 @media (max-width: 56rem) { .panels { grid-template-columns: minmax(0, 1fr) } }

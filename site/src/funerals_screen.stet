@@ -88,7 +88,7 @@ view FuneralTable(shelf: Shelf, summaries: List<Summary>) {
     data_table.column("date", "Day"),
     data_table.column("status", "Status", filter: true),
     data_table.column("accepted", "Accepted", sortable: false),
-    data_table.column("waiting_for", "Yet to answer", sortable: false),
+    data_table.column("waiting_for", "Yet to answer", sortable: false, cell_class: "names-cell"),
   ]
   live table = data_table.table(
     summaries.map(it => Row(it)),

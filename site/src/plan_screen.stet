@@ -21,6 +21,13 @@ view PlanScreen(id: Text) at "/funerals/{id}/plan" in Shell {
   <title>"Plan the day"</title>
   <main class="flow">
     <hgroup><h1>"Plan the day"</h1><p>"The funeral of {@overview.details.name}"</p></hgroup>
+    if not @providers.any(provider => provider.role is :provider) {
+      <p class="alert">
+        <span>
+          "You have no providers yet. " <a href="/people">"Invite them under People"</a> " first."
+        </span>
+      </p>
+    }
     <PlanForm overview={@overview} providers={@providers} places={@places}/>
   </main>
 }

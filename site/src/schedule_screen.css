@@ -9,11 +9,12 @@
   border: 1px solid var(--border);
   outline: 1px solid var(--border);
   outline-offset: -.6rem;
-  background: var(--paper);
+  background: var(--card);
   text-align: center;
   overflow-wrap: anywhere;
 }
 
+.keepsake :is(h1, h2, p, li) { margin: 0 }
 .dedication { display: grid; justify-items: center; gap: .3rem; font: italic 1.1rem var(--font-heading) }
 .dedication :global(svg) { width: 2.5rem; height: 2.5rem; margin-bottom: .5rem; stroke-width: 1.1; color: var(--primary-text) }
 h1 { font-size: clamp(1.8rem, 6vw, 2.6rem); font-style: normal }

@@ -32,7 +32,7 @@ pub view KindIcon(kind: Kind) {
 
 pub table status_text(status: Status) -> Str {
   :draft    => "Draft"
-  :declined => "Declined"
+  :declined => "Provider declined"
   :waiting  => "Awaiting answers"
   :ready    => "Ready to release"
   :released => "Released"
