@@ -50,7 +50,7 @@ fn send(letter: Letter) {
 fn link_for(letter: Letter) -> Href {
   site_url = mail_settings.site_url()
   match letter.notice {
-    :asked | :reminded | :not_needed | :called_off => "{site_url}/requests"
+    :asked | :reminded | :instructed | :not_needed | :called_off => "{site_url}/requests"
     :declined | :all_accepted => "{site_url}/funerals/{letter.funeral_id}"
     :released | :taken_back | :canceled => "{site_url}/schedule"
   }

@@ -1,11 +1,13 @@
 // Who is told of a change, by email. A notice has no names, times or places, only a link. So a late
 // one can't mislead anybody, and a forwarded one gives nothing away.
 import json { Json }
+import ../share/plan { Part }
 import ./funeral { Funeral }
 
 pub table Notice | subject: Str {
   asked          | "A funeral needs your answer"
   reminded       | "A funeral is still waiting for your answer"
+  instructed     | "Your instructions for a funeral have changed"
   not_needed     | "You're no longer needed for part of a funeral"
   called_off     | "A funeral that you were asked about is canceled"
   declined       | "A provider has declined"
@@ -30,9 +32,15 @@ pub fn between(before: Funeral, after: Funeral) -> List<(Text, Notice)> {
 fn for_providers(before: Funeral, after: Funeral) -> List<(Text, Notice)> {
   is_called_off = after.day.stage is :canceled and before.day.stage is not :canceled
   var due = List<(Text, Notice)>()
-  for request in after.day.requests {
-    if request.round > before.day.round { due.push((request.terms.provider_id, :asked)) }
-    if is_called_off { due.push((request.terms.provider_id, :called_off)) }
+  for i, request in after.day.requests {
+    id = request.terms.provider_id
+    if is_called_off {
+      due.push((id, :called_off))
+    } else if request.round > before.day.round {
+      due.push((id, :asked))
+    } else if has_new_instructions(after.day.plan.parts[i], before) {
+      due.push((id, :instructed))
+    }
   }
 
   for dropped in after.dropped {
@@ -42,6 +50,10 @@ fn for_providers(before: Funeral, after: Funeral) -> List<(Text, Notice)> {
   }
 
   due
+}
+
+fn has_new_instructions(part: Part, before: Funeral) -> Bool {
+  before.day.plan.parts.any(was => was.id == part.id and was.instructions != part.instructions)
 }
 
 fn for_director(before: Funeral, after: Funeral) -> List<(Text, Notice)> {
@@ -64,7 +76,7 @@ fn for_family(before: Funeral, after: Funeral) -> List<(Text, Notice)> {
     match (had_schedule, after.day.stage) {
       (false, :released) => due.push((id, :released))
       (true, :asking) => due.push((id, :taken_back))
-      (true, :canceled) => due.push((id, :canceled))
+      (_, :canceled) if before.day.stage is not :canceled => due.push((id, :canceled))
       else => {}
     }
   }

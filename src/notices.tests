@@ -44,6 +44,8 @@ test "a change is mailed once, to just those whom it affects" {
     home = office.with_release()
     _ = home.add_relative("fay")
     expect mail_after(() => home.revise(it => it.parts[0].title = "Carriage")).is_empty()
+    expect mail_after(() => home.revise(it => it.parts[0].instructions = "Two cars"))
+      == [to("cars", :instructed)]
 
     told = mail_after(() => home.revise(it => {
       it.parts[1].timing.length = 75
@@ -54,9 +56,10 @@ test "a change is mailed once, to just those whom it affects" {
   })
 }
 
-test "a cancellation is mailed to every provider, and to a family that had the schedule" {
+test "a cancellation is mailed to every provider, and to the family" {
+  is_released = each(true, false)
   play(() => {
-    home = office.with_release()
+    home = if is_released { office.with_release() } else { office.with_requests() }
     _ = home.add_relative("fay")
     expect mail_after(() => home.dora.send(Server.arranging.cancel(home.seen())))
       == office.provider_names.map(name => to(name, :called_off)) + [to("fay", :canceled)]
