@@ -40,6 +40,6 @@ Each has the answer that the app gives today.
 - A provider whose part is removed or given to someone else still sees it, marked as no longer needed.
 - Any account can be in a funeral's family, whatever its role. Adding a new address invites it.
 - A funeral's history begins when its requests are sent. It's all kept, and the latest 200 lines are shown.
-- Providers are mailed when they're asked, dropped or canceled, or their instructions change. The director who opened the funeral is mailed when one declines or the last accepts. The family is mailed when the schedule is released or taken back, or the funeral is canceled. A mail has a link, and no names, times or places.
+- Providers are mailed when they're asked, dropped or canceled, or their instructions change. The funeral's director, who is whoever opened it or last took it over, is mailed when one declines or the last accepts. The family is mailed when the schedule is released or taken back, or the funeral is canceled. A mail has a link, and no names, times or places.
 - A funeral's providers can be reminded once an hour.
 - A provider is warned if a request overlaps one that they've accepted for another funeral, but may still accept it.

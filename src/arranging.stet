@@ -48,6 +48,12 @@ export mutation set_details(
   changed.details
 }
 
+// From then on, she's the one whom the providers and the family are told to contact.
+export mutation take_over(staff: Staff, edit db: State, edit tx: Tx, id: Text) {
+  saved = access.any_funeral(db, staff, id)
+  save_funeral(edit db, edit tx, id, saved, Funeral { ..saved, director_id: staff.id })
+}
+
 // The whole plan is saved at once, so that nobody is asked about a step along the way.
 export mutation revise(
   staff: Staff,

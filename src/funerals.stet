@@ -69,6 +69,7 @@ pub data Overview {
   id: Text,
   details: Details,
   director: Text,
+  is_mine: Bool,
   plan: Plan,
   status: Status,
   is_over: Bool,
@@ -83,6 +84,7 @@ export query one(staff: Staff, db: State, now: Now, zone: ServerZone, id: Text) 
     id,
     details: saved.details,
     director: contact_of(db, saved.director_id).name,
+    is_mine: saved.director_id == staff.id,
     plan: saved.day.plan,
     status: status_of(saved.day),
     is_over: saved.is_over(today.date_in(zone, now)),

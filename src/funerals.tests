@@ -139,3 +139,14 @@ test "a director deletes a draft" with test_tabs {
     expect tab.is_visible("There are no upcoming funerals.")
   })
 }
+
+test "a colleague takes a funeral over, and its providers see whom to contact" with test_tabs {
+  play(() => {
+    home = office.with_release()
+    tab = invited("dan", :director).0.open_tab("/funerals/{home.id}")
+    tab.click("More")
+    tab.click("Take over as its director")
+    expect office.request_of(home.providers[0]).director.name == "dan"
+    expect home.overview().status is :released
+  })
+}

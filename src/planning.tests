@@ -103,3 +103,21 @@ test "the chart draws each part to scale" with test_tabs {
       and style.contains("width: 45%")
   })
 }
+
+test "two directors who change different parts at once both keep their changes" with test_tabs {
+  play(() => {
+    home = office.with_release()
+    editor = "/funerals/{home.id}/plan"
+    (dora, dan) = (home.dora.open_tab(editor), invited("dan", :director).0.open_tab(editor))
+    dora.type("Length of part 4", "40")
+    dan.type("Length of part 3", "50")
+    dora.click("Save the plan")
+
+    // His first press only shows him what she changed.
+    dan.click("Save the plan")
+    expect dan.value("Length of part 4") == "40" and home.overview().waiting_for == ["sexton"]
+    dan.click("Save the plan")
+    expect home.overview().plan.parts.map(part => Int(part.timing.length)) == [30, 60, 50, 40]
+    expect home.overview().waiting_for == ["vicar", "sexton"]
+  })
+}

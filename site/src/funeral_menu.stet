@@ -41,6 +41,11 @@ pub view FuneralMenu(overview: Overview) {
     view label() { <Icon name={icons.ellipsis}/> }
     <MenuItem on.click={@is_editing = true}>"Edit the name and message"</MenuItem>
     <MenuItem on.click={Window.print()}>"Print the running order"</MenuItem>
+    if not overview.is_mine {
+      <MenuItem on.click={await Server.arranging.take_over(overview.id)}>
+        "Take over as its director"
+      </MenuItem>
+    }
     if overview.status is :draft {
       <MenuItem on.click={delete_draft()}>"Delete the draft"</MenuItem>
     } else if overview.status is not :canceled and not overview.is_over {
