@@ -8,10 +8,10 @@ import ../share/plan { Plan }
 import ./access
 import ./arrangement { Arrangement }
 import ./funeral { Details, Funeral }
+import ./notice_mail
 import ./saving { save_funeral }
 import ./state { State }
 import ./today
-import ./notice_mail
 
 // What a director was looking at when she decided something. If a colleague has changed the plan
 // since, her decision is refused.

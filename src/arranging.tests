@@ -1,6 +1,6 @@
 import server/scenarios { kill, start, wait }
 import ../share/plan { at, funeral_day }
-import ./main { play }
+import ./main { play, play_in_zone }
 import ./office
 import ./people { invited }
 import ./funerals
@@ -70,5 +70,22 @@ test "a draft is deleted, and a funeral that was sent is canceled" {
     draft = Seen.of(Version { id, plan: Plan { date: funeral_day, start: at(9) } })
     home.dora.send(Server.arranging.delete(draft))
     expect home.dora.send(Server.funerals.list()).map(it => it.status) == [:canceled]
+  })
+}
+
+test "a day is over at the funeral home's midnight, and can't then be released or canceled" {
+  play_in_zone("EST5", () => {
+    home = office.with_requests()
+    wait(24h * 11 + 19h)  // It's 23:00 there on the day, and already the next in UTC.
+    home.accept_all()
+    wait(1h)
+    seen = home.seen()
+    for late in [
+      Server.arranging.release(seen),
+      Server.arranging.cancel(seen),
+      Server.arranging.remind(home.id),
+    ] {
+      expect home.dora.send(late) fails e and e.message.contains("already passed")
+    }
   })
 }

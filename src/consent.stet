@@ -1,5 +1,5 @@
 // The rules of consent, which `State.rules` holds every change to. They say what has to be true,
-// and on purpose share no code with the steps in arrangement.stet that make it so.
+// and on purpose share only `Plan.terms` with the steps in arrangement.stet that make it so.
 import ./arrangement { Arrangement, Stage }
 
 // Once a plan is sent, each of its parts has a request for its current provider, time and place.
@@ -26,7 +26,7 @@ pub fn is_sound(day: Arrangement) -> Bool {
 // A request with new terms starts unanswered, in a round that no earlier request had.
 pub fn asks_afresh_if_changed(before: Arrangement, after: Arrangement) -> Bool {
   before.round <= after.round and after.requests.all(request => {
-    (before.requests.any(earlier => earlier.terms == request.terms))
+    before.requests.any(earlier => earlier.terms == request.terms)
       or (request.answer is :waiting and before.round < request.round <= after.round)
   })
 }
@@ -35,7 +35,7 @@ pub fn asks_afresh_if_changed(before: Arrangement, after: Arrangement) -> Bool {
 // answer.
 pub fn keeps_answer_if_unchanged(before: Arrangement, after: Arrangement, user_id: Str) -> Bool {
   after.requests.all(request => {
-    (before.requests.all(earlier => earlier.terms != request.terms))
+    before.requests.all(earlier => earlier.terms != request.terms)
       or before.requests.any(earlier => {
         earlier.terms == request.terms
           and earlier.round == request.round

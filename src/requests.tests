@@ -121,3 +121,19 @@ test "when acceptances, a change and a release all race, only unchanged requests
     expect home.overview().waiting_for == ["church", "sexton"]
   })
 }
+
+test "a decline and the end of the release are saved together, whatever crashes" {
+  play(() => {
+    home = office.with_release()
+    cars = home.providers[0]
+    declining = Server.requests.decline(seen_by(cars), "")
+    was_confirmed = simulate(() => {
+      cars.send(declining) catch _ { return false }
+      true
+    })
+
+    is_saved = request_of(cars).standing is :declined(_)
+    expect is_saved or not was_confirmed
+    expect home.overview().status == if is_saved { :declined } else { :released }
+  })
+}

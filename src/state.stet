@@ -15,6 +15,7 @@ pub data Profile { contact: Contact }
 pub type State {
   // By user id. Show these to others, and not email addresses.
   pub profiles: store.Table<Text, Profile> = store.Table(),
+
   // By id, which is also the row's owner. Only access.stet can look inside one.
   pub funerals: store.Table<Text, Private<Funeral>, store.InMemory, FuneralIndexes> = store.Table(),
 
@@ -42,8 +43,7 @@ pub const store_options: saved_state.Options = saved_state.Options {
   members: members.Options {
     token_transport: :cookie,
     names: :confirmed_emails,
-    // So that an admin who leaves can be removed by another. Any admin can then demote or disable
-    // the rest, so say that in your README.
+    // So that an admin who leaves can be removed by another.
     top_role: Role.admin.rank(),
   },
 }
