@@ -94,9 +94,10 @@ test "a provider is warned of a clash with another funeral that they've accepted
     parts = home.overview().plan.parts
     second.revise(it => it.parts = parts)
     home.dora.send(Server.arranging.send(second.seen()))
-    expect home.providers[3].open_tab("/requests")
-        .has_text(css("main"), "overlaps the funeral of Edith Marsh")
-      == does_clash
+    warnings = home.providers[3].open_tab("/requests").texts(css(".alert"))
+    clash: Text =
+      "This overlaps the funeral of Edith Marsh, where you've accepted 12:00 PM – 12:30 PM."
+    expect warnings.join("") == if does_clash { clash } else { "" }
   })
 }
 

@@ -150,3 +150,11 @@ test "a colleague takes a funeral over, and its providers see whom to contact" w
     expect home.overview().status is :released
   })
 }
+
+test "the totals leave out funerals that are over" with test_tabs {
+  play(() => {
+    home = office.with_release()
+    wait(24h * 12)
+    expect home.dora.open_tab("/").texts(css(".stats dd")) == ["0", "0", "0", "0"]
+  })
+}

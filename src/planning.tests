@@ -121,3 +121,15 @@ test "two directors who change different parts at once both keep their changes" 
     expect home.overview().waiting_for == ["vicar", "sexton"]
   })
 }
+
+test "a place that's been used before is offered" with test_tabs {
+  play(() => {
+    home = office.with_draft()
+    tab = home.dora.open_tab("/funerals/{home.id}/plan")
+    tab.type("Place of part 1", "cem")
+    expect tab.texts(css("[role=option]")) == ["Hill Cemetery"]
+    tab.click(css("[role=option]"))
+    tab.click("Save the plan")
+    expect home.overview().plan.parts[0].place == "Hill Cemetery"
+  })
+}
