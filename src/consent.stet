@@ -32,14 +32,15 @@ pub fn asks_afresh_if_changed(before: Arrangement, after: Arrangement) -> Bool {
 }
 
 // A request whose terms are as they were is the same request, and only its provider can change its
-// answer.
+// answer. Not even they can make it unanswered again.
 pub fn keeps_answer_if_unchanged(before: Arrangement, after: Arrangement, user_id: Str) -> Bool {
   after.requests.all(request => {
     before.requests.all(earlier => earlier.terms != request.terms)
       or before.requests.any(earlier => {
         earlier.terms == request.terms
           and earlier.round == request.round
-          and (earlier.answer == request.answer or request.terms.provider_id == user_id)
+          and (earlier.answer == request.answer
+            or (request.terms.provider_id == user_id and request.answer is not :waiting))
       })
   })
 }
@@ -48,6 +49,28 @@ pub fn keeps_answer_if_unchanged(before: Arrangement, after: Arrangement, user_i
 pub fn is_only_answered(before: Arrangement, after: Arrangement) -> Bool {
   after.plan == before.plan
     and (after.stage == before.stage or (before.stage is :released and after.stage is :asking))
+}
+
+// Releasing is a step of its own, which no answer and no new plan brings with it.
+pub fn releases_on_its_own(before: Arrangement, after: Arrangement) -> Bool {
+  if before.stage is :released or after.stage is not :released { return true }
+  after.plan == before.plan and after.requests == before.requests
+}
+
+// A schedule stays released only with the same parts, in the same order and on the same terms. It's
+// taken back only if those change, or someone declines.
+pub fn takes_back_if_changed(before: Arrangement, after: Arrangement) -> Bool {
+  match (before.stage, after.stage) {
+    (:released, :released) => after.plan.terms() == before.plan.terms()
+    (:released, :asking) => after.plan.terms() != before.plan.terms()
+      or after.requests.any(request => request.answer is :declined(_))
+    else => true
+  }
+}
+
+// Canceling leaves the plan and the answers as they were, for good.
+pub fn is_frozen_if_canceled(before: Arrangement, after: Arrangement) -> Bool {
+  after.stage is not :canceled or after == Arrangement { ..before, stage: :canceled }
 }
 
 // A funeral that doesn't exist, yet or any more, has no stage.

@@ -99,6 +99,30 @@ pub State is saved_state.Stored {
     kept_in_order = tx.keeps_rule("a funeral goes through its stages in order", in_order)
     proved require kept_in_order
 
+    own_step = funerals.all_changes(before.funerals, (_, old_row, new_row) => {
+      (some(was), some(now)) = (opened(old_row), opened(new_row)) else return true
+      consent.releases_on_its_own(was.day, now.day)
+    })
+
+    kept_own_step = tx.keeps_rule("releasing is a step of its own", own_step)
+    proved require kept_own_step
+
+    taken_back = funerals.all_changes(before.funerals, (_, old_row, new_row) => {
+      (some(was), some(now)) = (opened(old_row), opened(new_row)) else return true
+      consent.takes_back_if_changed(was.day, now.day)
+    })
+
+    kept_taken_back = tx.keeps_rule("a release lasts until a change or a decline", taken_back)
+    proved require kept_taken_back
+
+    frozen = funerals.all_changes(before.funerals, (_, old_row, new_row) => {
+      (some(was), some(now)) = (opened(old_row), opened(new_row)) else return true
+      consent.is_frozen_if_canceled(was.day, now.day)
+    })
+
+    kept_frozen = tx.keeps_rule("a canceled day doesn't change", frozen)
+    proved require kept_frozen
+
     // A proof starts from any rows at all, so this is how the invariant below is proved.
     stays_sound = funerals.all_changes(before.funerals, (_, old_row, new_row) => {
       is_sound(new_row) or not is_sound(old_row)

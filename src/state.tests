@@ -1,7 +1,8 @@
 // These tests break each rule in `State.rules` on purpose. The mutations never do, so nothing else
 // would notice if a rule were weakened or removed.
-import ../share/plan { at }
-import ./arrangement { Arrangement, released, sent }
+import ../share/plan { at, sample_plan }
+import ../share/timetable { Timing }
+import ./arrangement { Answer, Arrangement, released, sent }
 import ./funeral { Details }
 
 const director = Role.director.rank()
@@ -51,6 +52,52 @@ test "a schedule is only released while everyone has accepted" {
   expect not may_change("cars", released(), it => it.day.requests[0].answer = :declined(""))
 }
 
+// Neither change gives anyone a new time, so every request is still accepted.
+test "a schedule doesn't stay released when a part is removed or moved" {
+  var shorter = sample_plan(), reordered = sample_plan()
+  shorter.parts.truncate(3)
+  reordered.parts.swap(1, 2)
+  reordered.parts[1].timing = Timing { length: 45, travel: 10 }
+  reordered.parts[2].timing = Timing { length: 60, is_alongside: true }
+
+  (revised, stays_released) = (each(shorter, reordered), each(true, false))
+  is_saved = may_change("dora", released(), it => {
+    it.revise(revised, Moment.epoch()) catch _ { panic("it was refused") }
+    expect it.day.is_ready()
+    if stays_released { it.day.stage = :released }
+  })
+
+  expect is_saved == not stays_released
+}
+
+test "a release isn't taken back for nothing" {
+  expect not may_change(each("dora", "cars", "mal"), released(), it => it.day.stage = :asking)
+  expect may_change("dora", released(), it => it.day.plan.parts[0].title = "Carriage")
+  expect may_change("cars", released(), it => {
+    it.day.requests[0].answer = :declined("")
+    it.day.stage = :asking
+  })
+}
+
+// Dora provides the cars herself, and the others have accepted.
+fn with_own_cars(answer: Answer) -> Arrangement {
+  var day = agreed()
+  day.plan.parts[0].provider_id = "dora"
+  day.requests[0].terms.provider_id = "dora"
+  day.requests[0].answer = answer
+  day
+}
+
+test "the last acceptance doesn't release the schedule, even if it's a director's" {
+  also_releases = each(true, false)
+  is_saved = may_change("dora", with_own_cars(:waiting), it => {
+    it.day.requests[0].answer = :accepted
+    if also_releases { it.day.stage = :released }
+  })
+
+  expect is_saved == not also_releases
+}
+
 test "the plan doesn't change without its requests" {
   expect not may_change("dora", agreed(), it => it.day.plan.start = at(11))
   expect not may_change("dora", agreed(), it => it.day.requests.truncate(3))
@@ -72,6 +119,11 @@ test "a new place needs a new round, and a fresh answer" {
 test "nobody is asked again about the same time and place" {
   expect not may_change("dora", agreed(), it => it.day.requests[0].answer = :waiting)
   expect not may_change("dora", sent(), it => it.day.requests[0].round += 1)
+  expect not may_change(
+    "dora",
+    with_own_cars(:accepted),
+    it => it.day.requests[0].answer = :waiting,
+  )
 }
 
 test "nobody answers for a provider" {
@@ -102,6 +154,22 @@ test "a funeral begins as a draft, is only deleted as one, and stays canceled" {
 
   canceled = Arrangement { ..sent(), stage: :canceled }
   expect not may_change("dora", canceled, it => it.day.stage = :asking)
+}
+
+test "a canceled funeral keeps its plan and its answers" {
+  before = Arrangement { ..sent(), stage: each(:asking, :canceled) }
+  expect may_change("dora", before, it => {
+    it.day.stage = :canceled
+    it.details.name = "Edith May Marsh"
+  })
+
+  expect not may_change("dora", before, it => {
+    it.day.stage = :canceled
+    it.day.plan.parts[0].instructions = "Two cars"
+  })
+
+  canceled = Arrangement { ..before, stage: :canceled }
+  expect not may_change("cars", canceled, it => it.day.requests[0].answer = :accepted)
 }
 
 test "history isn't rewritten" {
