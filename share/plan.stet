@@ -69,6 +69,14 @@ pub fn Plan.terms(self) -> List<Terms> {
 
 // Says why this plan can't be saved, or none if it can.
 pub fn Plan.problem(self, today: time.Date) -> Text? {
+  claim (result is none)
+    == (@date >= today
+      and @parts.size <= 20
+      and (every i in 0..@parts.size {
+        every j in 0..i { @parts[j].id != @parts[i].id }
+      })
+      and every span in @spans() { span.ends <= 24 * 60 })
+
   if @date < today { return "That date has already passed." }
   if @parts.size > max_parts { return "A day can have up to {max_parts} parts." }
   if Set.of(@parts.map(part => part.id)).size < @parts.size {

@@ -1,6 +1,18 @@
 // The rules of consent, which `State.rules` holds every change to. They say what has to be true,
 // and on purpose share only `Plan.terms` with the steps in arrangement.stet that make it so.
+import ../share/plan { Plan }
 import ./arrangement { Arrangement, Stage }
+
+// It has up to 20 parts, each once, and ends by midnight. The limits are written out from NOTES.md,
+// so that a slip in `Plan.problem` or its constants can't change them too.
+pub fn fits_in_a_day(planned: Plan) -> Bool {
+  parts = planned.parts
+  parts.size <= 20
+    and (every i in 0..parts.size {
+      every j in 0..i { parts[j].id != parts[i].id }
+    })
+    and planned.terms().all(terms => terms.span.ends <= 24 * 60)
+}
 
 // Once a plan is sent, each of its parts has a request for its current provider, time and place.
 pub fn asks_what_is_planned(day: Arrangement) -> Bool {

@@ -123,20 +123,32 @@ pub State is saved_state.Stored {
     kept_frozen = tx.keeps_rule("a canceled day doesn't change", frozen)
     proved require kept_frozen
 
-    // A proof starts from any rows at all, so this is how the invariant below is proved.
+    // A proof starts from any rows at all, so this is how the invariants below are proved.
     stays_sound = funerals.all_changes(before.funerals, (_, old_row, new_row) => {
       is_sound(new_row) or not is_sound(old_row)
     })
 
     kept_sound = tx.keeps_rule("no change releases a schedule without consent", stays_sound)
     proved require kept_sound
+
+    still_fits = funerals.all_changes(before.funerals, (_, old_row, new_row) => {
+      fits_in_a_day(new_row) or not fits_in_a_day(old_row)
+    })
+
+    kept_fit = tx.keeps_rule("no change saves a plan that doesn't fit in a day", still_fits)
+    proved require kept_fit
   }
 
-  // This is also tested on all the saved rows when a new build starts.
+  // These are also tested on all the saved rows when a new build starts.
   fn invariants(before: State, after: State, edit checks: saved_state.Checks) {
     checks.guard_rule(
       "providers are asked what's planned, and have all accepted what's released",
       after.funerals.all_changes(before.funerals, (_, _, row) => is_sound(row)),
+    )
+
+    checks.guard_rule(
+      "a plan has up to 20 parts, each once, and ends by midnight",
+      after.funerals.all_changes(before.funerals, (_, _, row) => fits_in_a_day(row)),
     )
   }
 }
@@ -149,4 +161,9 @@ fn opened(row: Private<Funeral>?) -> Funeral? {
 fn is_sound(row: Private<Funeral>?) -> Bool {
   funeral = opened(row) else return true
   consent.is_sound(funeral.day)
+}
+
+fn fits_in_a_day(row: Private<Funeral>?) -> Bool {
+  funeral = opened(row) else return true
+  consent.fits_in_a_day(funeral.day.plan)
 }

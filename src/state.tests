@@ -1,6 +1,6 @@
 // These tests break each rule in `State.rules` on purpose. The mutations never do, so nothing else
 // would notice if a rule were weakened or removed.
-import ../share/plan { at, sample_plan }
+import ../share/plan { Part, Plan, at, sample_plan }
 import ../share/timetable { Timing }
 import ./arrangement { Answer, Arrangement, released, sent }
 import ./funeral { Details }
@@ -170,6 +170,36 @@ test "a canceled funeral keeps its plan and its answers" {
 
   canceled = Arrangement { ..before, stage: :canceled }
   expect not may_change("cars", canceled, it => it.day.requests[0].answer = :accepted)
+}
+
+// Whether a draft may be given this plan, and whether a funeral may be opened with it.
+fn may_plan(change: fn(edit Plan)) -> (Bool, Bool) {
+  var draft = Arrangement { plan: sample_plan() }
+  change(edit draft.plan)
+  (
+    may_change("dora", Arrangement { plan: sample_plan() }, it => it.day = draft),
+    is_allowed("dora", director, db => db.funerals.put("1", Private("1", funeral_on(draft)))),
+  )
+}
+
+fn short_parts(count: Size) -> List<Part> {
+  List.filled_by(count, id => Part { ..sample_plan().parts[0], id, timing: Timing { length: 1 } })
+}
+
+test "a saved plan has up to 20 parts, each once, and ends by midnight" {
+  expect may_plan(it => it.parts = short_parts(20)) == (true, true)
+  expect may_plan(it => it.parts = short_parts(21)) == (false, false)
+  expect may_plan(it => it.parts[3].id = it.parts[0].id) == (false, false)
+  expect may_plan(it => it.start = at(21, 30)) == (true, true)
+  expect may_plan(it => it.start = at(21, 31)) == (false, false)
+
+  // The last part ends in the morning, but the one that it begins with doesn't.
+  overruns = may_plan(it => {
+    it.parts.truncate(3)
+    it.parts[1].timing.length = 900
+  })
+
+  expect overruns == (false, false)
 }
 
 test "history isn't rewritten" {
