@@ -1,6 +1,6 @@
 // The rules of consent, which `State.rules` holds every change to. They say what has to be true,
 // and on purpose share only `Plan.terms` with the steps in arrangement.stet that make it so.
-import ../share/plan { Plan }
+import ../share/plan { Plan, Terms }
 import ./arrangement { Arrangement, Stage }
 
 // It has up to 20 parts, each once, and ends by midnight. The limits are written out from NOTES.md,
@@ -55,6 +55,25 @@ pub fn keeps_answer_if_unchanged(before: Arrangement, after: Arrangement, user_i
             or (request.terms.provider_id == user_id and request.answer is not :waiting))
       })
   })
+}
+
+pub spec fn is_current(day: Arrangement, terms: Terms, round: Int) -> Bool {
+  any request in day.requests { request.terms == terms and request.round == round }
+}
+
+// Under those two rules, a request that's outdated never becomes current again, even if the change
+// is undone. The claim is the last `require` again, so it holds through any number of changes.
+pub proof fn stays_outdated(
+  before: Arrangement,
+  after: Arrangement,
+  user_id: Str,
+  terms: Terms,
+  round: Int,
+) {
+  require asks_afresh_if_changed(before, after)
+    and keeps_answer_if_unchanged(before, after, user_id)
+  require round <= before.round and not is_current(before, terms, round)
+  claim round <= after.round and not is_current(after, terms, round)
 }
 
 // All that a provider can do to a day is answer, which may take back its release.

@@ -1,6 +1,7 @@
 // Starts the server, which embeds the built page. Its settings are HOST, PORT, HOSTS, DATA,
 // STET_BEHIND_PROXY, ADMIN_EMAIL, ADMIN_PASSWORD and those in mail_settings.stet.
 
+import calls
 import cores
 import settings
 import system
@@ -13,8 +14,10 @@ import server/http
 import server/private_rows
 import server/saved_state
 import ./access
+import ./arranging
 import ./people
 import ./routes
+import ./saving
 import ./state { database }
 
 // Only these can look inside a saved funeral. Those in access.stet claim whom they read for.
@@ -26,6 +29,11 @@ claim never uses private_rows.read_as except [
   state.State.rules,
   state.State.invariants,
 ]
+
+// So that no mutation can get around what `save_funeral` requires, nothing else makes a row but
+// opening a draft, and what a caller saw only ever comes from their browser.
+claim never uses private_rows.Private.new except [saving.save_funeral, arranging.open]
+claim never uses calls.Seen.of
 
 fn main() {
   system.private_file_modes()  // so that this machine's other users can't read what it saves

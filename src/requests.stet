@@ -6,7 +6,8 @@ import ../share/contact { Contact }
 import ../share/plan { Kind, Note, Terms }
 import ./access
 import ./account { contact_of }
-import ./arrangement { Answer }
+import ./arrangement { Answer, Request }
+import ./consent
 import ./funeral { Job, Standing }
 import ./saving { save_funeral }
 import ./state { State }
@@ -50,6 +51,9 @@ fn shown(db: State, funeral_id: Str, job: Job, date_today: time.Date) -> OwnRequ
 }
 
 export mutation accept(edit db: State, edit tx: Tx, zone: ServerZone, seen: Seen<Question>) {
+  claim succeeds == may_answer(old db, old tx, zone, seen)
+  claim if fails { identical(db, old db) } else { is_answered(old db, db, seen.value, :accepted) }
+
   answer(edit db, edit tx, zone, seen, :accepted)
 }
 
@@ -60,7 +64,38 @@ export mutation decline(
   seen: Seen<Question>,
   reason: Note,
 ) {
+  claim succeeds == may_answer(old db, old tx, zone, seen)
+  claim if fails {
+    identical(db, old db)
+  } else {
+    is_answered(old db, db, seen.value, :declined(reason))
+  }
+
   answer(edit db, edit tx, zone, seen, :declined(reason))
+}
+
+// The caller has read one of their own requests, and it's still open.
+spec fn may_answer(db: State, tx: Tx, zone: ServerZone, seen: Seen<Question>) -> Bool {
+  question = seen.value
+  db.funeral(question.funeral_id) is some(saved)
+    and saved.day.stage is not :canceled
+    and saved.day.plan.date >= today.date_in(zone, tx.now)
+    and question.terms.provider_id == tx.user_id
+    and consent.is_current(saved.day, question.terms, question.round)
+    and seen.check_unchanged(question, arrangement.outdated) succeeds
+}
+
+// That request has the answer that was given, and every other request is as it was.
+spec fn is_answered(before: State, after: State, question: Question, given: Answer) -> Bool {
+  was = before.funeral(question.funeral_id) else return false
+  now = after.funeral(question.funeral_id) else return false
+  after.funerals.differs_only_at(before.funerals, question.funeral_id)
+    and any i in 0..was.day.requests.size {
+      was.day.requests[i].terms == question.terms
+        and was.day.requests[i].round == question.round
+        and now.day.requests
+          == was.day.requests.with_item_at(i, Request { ..was.day.requests[i], answer: given })
+    }
 }
 
 fn answer(edit db: State, edit tx: Tx, zone: ServerZone, seen: Seen<Question>, given: Answer) {
@@ -73,5 +108,5 @@ fn answer(edit db: State, edit tx: Tx, zone: ServerZone, seen: Seen<Question>, g
   // The request is current. But if it changed on their screen a moment ago, they haven't read it,
   // and this refuses their first press.
   seen.check_unchanged(seen.value, arrangement.outdated)
-  save_funeral(edit db, edit tx, funeral_id, saved, changed)
+  save_funeral(edit db, edit tx, funeral_id, saved, changed, answered: seen)
 }

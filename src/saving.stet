@@ -1,13 +1,37 @@
 // Every change to a funeral is saved here, with all that follows from it.
+import calls { Seen }
 import server/backend { Tx }
 import server/private_rows { Private }
 import ./funeral { Funeral }
 import ./history { Entry }
 import ./notice_mail
 import ./notices
+import ./requests { Question }
 import ./state { State }
 
-pub fn save_funeral(edit db: State, edit tx: Tx, id: Str, before: Funeral, after: Funeral) {
+// `answered` is the request that the caller was looking at, if this change answers one.
+pub fn save_funeral(
+  edit db: State,
+  edit tx: Tx,
+  id: Str,
+  before: Funeral,
+  after: Funeral,
+  answered: Seen<Question>? = none,
+) {
+  proved require db.funeral(id) == before
+
+  // `State.rules` can't see which request was answered, so each caller has to prove it here.
+  proved require every request in after.day.requests {
+    request.answer is :waiting
+      or before.day.requests.has(request)
+      or (answered is some(seen)
+        and seen.value.funeral_id == id
+        and seen.value.terms == request.terms
+        and seen.value.round == request.round)
+  }
+
+  claim db.funeral(id) == after and db.funerals.differs_only_at(old db.funerals, id)
+
   db.funerals.put(id, Private(id, after))
   for event in history.events_between(before.day, after.day) {
     entry = Entry { at: tx.now, user_id: tx.user_id, event }

@@ -153,6 +153,9 @@ pub State is saved_state.Stored {
   }
 }
 
+// The funeral that's saved under an id. Only claims can use this.
+pub spec fn State.funeral(self, id: Str) -> Funeral? { opened(@funerals.row(id)) }
+
 fn opened(row: Private<Funeral>?) -> Funeral? {
   stored = try row
   stored.read(private_rows.read_as(stored.owner))
