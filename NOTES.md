@@ -37,7 +37,7 @@ Each has the answer that the app gives today.
 - Providers know nothing of a funeral until a director sends its requests. After that, saving a change asks them at once.
 - A part can go to a provider, a director or an admin whose account isn't disabled. If someone is disabled later, their answer stands, but the plan can't be saved again until their part has a new provider.
 - Once its date has passed, a funeral can't be sent, answered, released or canceled, though it can be moved to a new date. "Today" is the date in the server's time zone.
-- A provider whose part is removed or given to someone else still sees it, marked as no longer needed.
+- A provider whose part is removed or given to someone else still sees it as it last was for them, marked as no longer needed. They aren't told what becomes of it.
 - Any account can be in a funeral's family, whatever its role. Adding a new address invites it.
 - A funeral's history begins when its requests are sent. It's all kept, and the latest 200 lines are shown.
 - Providers are mailed when they're asked, dropped or canceled, or their instructions change. The funeral's director, who is whoever opened it or last took it over, is mailed when one declines or the last accepts. The family is mailed when the schedule is released or taken back, or the funeral is canceled. A mail has a link, and no names, times or places.

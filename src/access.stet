@@ -5,6 +5,7 @@ import server/backend { Staff, Tx, User }
 import server/members { Member }
 import server/private_rows { Private }
 import ../share/plan { Terms }
+import ./arrangement
 import ./funeral { FamilyShare, Funeral, Job }
 import ./history { Entry }
 import ./roles { Role }
@@ -76,11 +77,18 @@ pub fn own_jobs(db: State, user: User) -> List<(Text, Job)> {
 // can call it.
 pub fn funeral_to_answer(db: State, tx: Tx, id: Str, terms: Terms) -> Funeral {
   claim if succeeds { terms.provider_id == tx.user_id }
+  claim if succeeds { any request in result.day.requests { request.terms.provider_id == tx.user_id } }
 
   if db.funerals.get(id) is some(stored)
       and stored.read(private_rows.read_as(stored.owner)) is some(saved)
       and terms.provider_id == tx.user_id
       and saved.jobs().any(job => job.request.terms.is_same_job(terms)) {
+    // A provider who's no longer needed always gets this refusal. A later one could tell them that
+    // the funeral has since been moved or canceled.
+    if not saved.day.requests.any(request => request.terms.is_same_job(terms)) {
+      fail calls.invalid(arrangement.outdated)
+    }
+
     return saved
   }
 

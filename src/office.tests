@@ -66,3 +66,26 @@ pub fn Office.revising(self, change: fn(edit Plan)) -> ExportCall<Plan> {
   change(edit revised)
   Server.arranging.revise(@id, Edit.of(saved, revised))
 }
+
+// Has an outsider send the calls whose arguments `two_worlds` can't make up, as though they knew the
+// whole plan. It then compares what they were told.
+pub fn pry(outsider: TestClient, seen: Seen<Version>) {
+  Version { id, plan: known } = seen.value
+  expect outsider.send(Server.arranging.open("Tom", funeral_day, at(9))) fails e and e.kind is :forbidden | :signed_out
+  expect outsider.send(Server.arranging.revise(id, Edit.of(known, known))) fails e and e.kind is :forbidden | :signed_out
+  for deciding in [
+    Server.arranging.send(seen),
+    Server.arranging.release(seen),
+    Server.arranging.cancel(seen),
+    Server.arranging.delete(seen),
+    Server.arranging.remind(id),
+  ] {
+    expect outsider.send(deciding) fails e and e.kind is :forbidden | :signed_out
+  }
+
+  for terms in known.terms() {
+    guess = Seen.of(Question { funeral_id: id, terms, round: 1 })
+    _ = outsider.post_call(Server.requests.accept(guess))
+    _ = outsider.post_call(Server.requests.decline(guess, ""))
+  }
+}

@@ -66,6 +66,22 @@ test "a provider who is replaced is told so, and starts afresh if they're asked 
   })
 }
 
+test "a provider who was dropped isn't told that the funeral was then canceled, or is over" {
+  is_canceled = each(true, false)
+  play(() => {
+    home = office.with_requests()
+    sexton = home.providers[3]
+    home.revise(it => {
+      it.parts.truncate(3)
+      it.date.day = 2
+    })
+
+    if is_canceled { home.dora.send(Server.arranging.cancel(home.seen())) } else { wait(48h) }
+    expect sexton.send(Server.requests.accept(seen_by(sexton))) fails e
+      and e.message == arrangement.outdated
+  })
+}
+
 test "nobody can answer someone else's request" {
   play(() => {
     home = office.with_requests()
