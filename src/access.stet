@@ -77,7 +77,9 @@ pub fn own_jobs(db: State, user: User) -> List<(Text, Job)> {
 // can call it.
 pub fn funeral_to_answer(db: State, tx: Tx, id: Str, terms: Terms) -> Funeral {
   claim if succeeds { terms.provider_id == tx.user_id }
-  claim if succeeds { any request in result.day.requests { request.terms.provider_id == tx.user_id } }
+  claim if succeeds {
+    any request in result.day.requests { request.terms.provider_id == tx.user_id }
+  }
 
   if db.funerals.get(id) is some(stored)
       and stored.read(private_rows.read_as(stored.owner)) is some(saved)

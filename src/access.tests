@@ -3,7 +3,7 @@ import server/access_test { Customer }
 import server/scenarios { TestClient, anonymous }
 import server/two_worlds
 import ../share/contact { Contact }
-import ../share/plan { Plan, at, funeral_day, sample_plan }
+import ../share/plan { Part, Plan, at, funeral_day, sample_plan }
 import ./account { signed_in }
 import ./arranging { Version }
 import ./family
@@ -36,6 +36,9 @@ test "only a director can tell what a member's email address is" with scenarios 
         Server.people.invite(Contact { name: "Ann" }, "amy@example.com", :family)
       ),
     )
+
+    no_funeral = Seen.of(Version { id: "none", plan: sample_plan() })
+    for outsider in [bo, anonymous()] { office.pry(outsider, no_funeral) }
   })
 }
 
@@ -43,17 +46,16 @@ test "a family can't tell the times or places before they're released" with scen
   set_time_limit(5m)
   two_worlds.run(play, worlds => {
     home = office.with_requests()
-    _ = worlds.secretly(
-      owner: home.dora,
-      outsiders: [home.add_relative("fay"), anonymous()],
-      () => {
-        home.dora.post_call(home.revising(it => {
-          it.date.day = 15
-          it.start = at(14)
-          it.parts[3].place = "The churchyard"
-        }))
-      },
-    )
+    (outsiders, seen) = ([home.add_relative("fay"), anonymous()], home.seen())
+    _ = worlds.secretly(owner: home.dora, outsiders: outsiders, () => {
+      home.dora.post_call(home.revising(it => {
+        it.date.day = 15
+        it.start = at(14)
+        it.parts[3].place = "The churchyard"
+      }))
+    })
+
+    for outsider in outsiders { office.pry(outsider, seen) }
   })
 }
 
@@ -61,7 +63,7 @@ test "a provider can't tell another's place, instructions or answer" with scenar
   set_time_limit(5m)
   two_worlds.run(play, worlds => {
     home = office.with_requests()
-    vicar = home.providers[2]
+    (vicar, seen) = (home.providers[2], home.seen())
     _ = worlds.secretly(owner: home.dora, outsiders: [copy home.providers[0]], () => {
       vicar.send(Server.requests.decline(seen_by(vicar), "In hospital"))
       home.dora.post_call(home.revising(it => {
@@ -69,6 +71,8 @@ test "a provider can't tell another's place, instructions or answer" with scenar
         it.parts[3].instructions = "Plot 14"
       }))
     })
+
+    office.pry(home.providers[0], seen)
   })
 }
 
@@ -101,7 +105,9 @@ fn set_up_users(name: Str) -> Customer {
 fn provider_and_relative(director: TestClient, name: Str) -> TestClient {
   (provider, provider_id) = invited(name, :provider)
   id = director.send(Server.arranging.open("The late {name}", funeral_day, at(10)))
-  planned = sample_plan(List.filled(4, provider_id))
+  var planned = sample_plan(List.filled(4, provider_id))
+  planned.parts.push(Part { ..planned.parts[0], id: 5, kind: :reception })
+  planned.parts.push(Part { ..planned.parts[0], id: 6, kind: :other })
   _ = director.send(Server.arranging.revise(id, Edit.of(Plan { ..planned, parts: [] }, planned)))
   director.send(Server.family.add(id, Contact { name }, "{name}@example.com"))
 

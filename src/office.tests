@@ -67,12 +67,14 @@ pub fn Office.revising(self, change: fn(edit Plan)) -> ExportCall<Plan> {
   Server.arranging.revise(@id, Edit.of(saved, revised))
 }
 
-// Has an outsider send the calls whose arguments `two_worlds` can't make up, as though they knew the
-// whole plan. It then compares what they were told.
+// Has an outsider send the calls whose arguments `two_worlds` can't make up, as though they knew
+// the whole plan. It then compares what they were told.
 pub fn pry(outsider: TestClient, seen: Seen<Version>) {
   Version { id, plan: known } = seen.value
-  expect outsider.send(Server.arranging.open("Tom", funeral_day, at(9))) fails e and e.kind is :forbidden | :signed_out
-  expect outsider.send(Server.arranging.revise(id, Edit.of(known, known))) fails e and e.kind is :forbidden | :signed_out
+  expect outsider.send(Server.arranging.open("Tom", funeral_day, at(9))) fails e
+    and e.kind is :forbidden | :signed_out
+  expect outsider.send(Server.arranging.revise(id, Edit.of(known, known))) fails e
+    and e.kind is :forbidden | :signed_out
   for deciding in [
     Server.arranging.send(seen),
     Server.arranging.release(seen),

@@ -1,15 +1,15 @@
 // What providers and families mustn't learn. Each test plays a scene twice, changing only a secret,
 // and fails if any route then sends an outsider something different. access.tests has three more.
-import calls { Seen }
+import calls { Edit }
 import server/scenarios { move_clock }
 import server/two_worlds
 import ../share/contact { Contact }
-import ../share/plan { at }
+import ../share/plan { Plan, at }
 import ./arranging
 import ./family
 import ./funeral { Details }
 import ./main { play }
-import ./office { Office, seen_by }
+import ./office { seen_by }
 import ./people { invited }
 import ./requests
 
@@ -59,4 +59,83 @@ test "a provider who was replaced can't tell what became of their part" {
     move_clock(48h)  // In one world the funeral is now over, which a refusal could give away.
     office.pry(vicar, seen)
   })
+}
+
+test "a provider can't tell who the family is, or what they're told" {
+  set_time_limit(5m)
+  two_worlds.run(play, worlds => {
+    (home, _) = (office.with_release(), invited("fay"))
+    (cars, details) = (home.providers[0], home.overview().details)
+    _ = worlds.secretly(owner: home.dora, outsiders: [copy cars], () => {
+      home.dora.send(Server.family.add(home.id, Contact { name: "Fay" }, "fay@example.com"))
+      writing = Edit.of(details, Details { ..details, message: "No flowers" })
+      home.dora.post_call(Server.arranging.set_details(home.id, writing))
+    })
+
+    office.pry(cars, home.seen())
+  })
+}
+
+test "a family with a released schedule can't tell a provider's instructions or reasons" {
+  set_time_limit(5m)
+  two_worlds.run(play, worlds => {
+    home = office.with_requests()
+    (fay, vicar, seen) = (home.add_relative("fay"), home.providers[2], home.seen())
+    _ = worlds.secretly(owner: home.dora, outsiders: [copy fay], () => {
+      vicar.send(Server.requests.decline(seen_by(vicar), "In hospital"))
+      home.dora.post_call(home.revising(it => it.parts[3].instructions = "Plot 14"))
+    })
+
+    // His part is removed, so that his reason is still saved when the others have accepted.
+    home.revise(it => { _ = it.parts.remove(2) })
+    for i in [0, 1, 3] {
+      home.providers[i].send(Server.requests.accept(seen_by(home.providers[i])))
+    }
+
+    home.release()
+    office.pry(fay, seen)
+  })
+}
+
+test "a family whose schedule was taken back can't tell why, or the new times" {
+  set_time_limit(5m)
+  two_worlds.run(play, worlds => {
+    home = office.with_release()
+    (fay, vicar, seen) = (home.add_relative("fay"), home.providers[2], home.seen())
+    _ = worlds.secretly_either(
+      owner: home.dora,
+      outsiders: [copy fay],
+      () => {
+        reply = home.dora.post_call(home.revising(postpone))
+        home.accept_all()
+        reply
+      },
+      () => vicar.post_call(Server.requests.decline(seen_by(vicar), "In hospital")),
+    )
+
+    office.pry(fay, seen)
+  })
+}
+
+test "a relative who was removed can't tell the times that are released afterward" {
+  set_time_limit(5m)
+  two_worlds.run(play, worlds => {
+    home = office.with_release()
+    (fay, seen) = (home.add_relative("fay"), home.seen())
+    home.dora.send(Server.family.remove(home.id, home.overview().family[0].id))
+    _ = worlds.secretly(owner: home.dora, outsiders: [copy fay], () => {
+      home.revise(postpone)
+      home.accept_all()
+      home.dora.post_call(Server.arranging.release(home.seen()))
+    })
+
+    expect home.overview().status is :released
+    office.pry(fay, seen)
+  })
+}
+
+fn postpone(edit planned: Plan) {
+  planned.date.day = 15
+  planned.start = at(14)
+  planned.parts[3].place = "The churchyard"
 }
