@@ -66,18 +66,17 @@ pub State is saved_state.Stored {
 
     tx.guard_rule("history isn't rewritten", entries.all_old_rows(before.entries, _ => false))
 
-    asks_afresh = funerals.all_changes(before.funerals, (_, old_row, new_row) => {
-      (some(was), some(now)) = (opened(old_row), opened(new_row)) else return true
-      consent.asks_afresh_if_changed(was.day, now.day)
-    })
+    asks_afresh =
+      all_edits(before, after, (was, now) => consent.asks_afresh_if_changed(was.day, now.day))
 
     kept_asks_afresh = tx.keeps_rule("a new time or place needs fresh consent", asks_afresh)
     proved require kept_asks_afresh
 
-    answers_stand = funerals.all_changes(before.funerals, (_, old_row, new_row) => {
-      (some(was), some(now)) = (opened(old_row), opened(new_row)) else return true
-      consent.keeps_answer_if_unchanged(was.day, now.day, tx.user_id)
-    })
+    answers_stand = all_edits(
+      before,
+      after,
+      (was, now) => consent.keeps_answer_if_unchanged(was.day, now.day, tx.user_id),
+    )
 
     kept_answers_stand =
       tx.keeps_rule("any other answer stands until its provider changes it", answers_stand)
@@ -99,41 +98,28 @@ pub State is saved_state.Stored {
     kept_in_order = tx.keeps_rule("a funeral goes through its stages in order", in_order)
     proved require kept_in_order
 
-    own_step = funerals.all_changes(before.funerals, (_, old_row, new_row) => {
-      (some(was), some(now)) = (opened(old_row), opened(new_row)) else return true
-      consent.releases_on_its_own(was.day, now.day)
-    })
+    own_step = all_edits(before, after, (was, now) => consent.releases_on_its_own(was.day, now.day))
 
     kept_own_step = tx.keeps_rule("releasing is a step of its own", own_step)
     proved require kept_own_step
 
-    taken_back = funerals.all_changes(before.funerals, (_, old_row, new_row) => {
-      (some(was), some(now)) = (opened(old_row), opened(new_row)) else return true
-      consent.takes_back_if_changed(was.day, now.day)
-    })
+    taken_back =
+      all_edits(before, after, (was, now) => consent.takes_back_if_changed(was.day, now.day))
 
     kept_taken_back = tx.keeps_rule("a release lasts until a change or a decline", taken_back)
     proved require kept_taken_back
 
-    frozen = funerals.all_changes(before.funerals, (_, old_row, new_row) => {
-      (some(was), some(now)) = (opened(old_row), opened(new_row)) else return true
-      consent.is_frozen_if_canceled(was.day, now.day)
-    })
+    frozen = all_edits(before, after, (was, now) => consent.is_frozen_if_canceled(was.day, now.day))
 
     kept_frozen = tx.keeps_rule("a canceled day doesn't change", frozen)
     proved require kept_frozen
 
-    // A proof starts from any rows at all, so this is how the invariants below are proved.
-    stays_sound = funerals.all_changes(before.funerals, (_, old_row, new_row) => {
-      is_sound(new_row) or not is_sound(old_row)
-    })
+    stays_sound = stays_true(before, after, is_sound)
 
     kept_sound = tx.keeps_rule("no change releases a schedule without consent", stays_sound)
     proved require kept_sound
 
-    still_fits = funerals.all_changes(before.funerals, (_, old_row, new_row) => {
-      fits_in_a_day(new_row) or not fits_in_a_day(old_row)
-    })
+    still_fits = stays_true(before, after, fits_in_a_day)
 
     kept_fit = tx.keeps_rule("no change saves a plan that doesn't fit in a day", still_fits)
     proved require kept_fit
@@ -143,12 +129,12 @@ pub State is saved_state.Stored {
   fn invariants(before: State, after: State, edit checks: saved_state.Checks) {
     checks.guard_rule(
       "providers are asked what's planned, and have all accepted what's released",
-      after.funerals.all_changes(before.funerals, (_, _, row) => is_sound(row)),
+      all_saved(before, after, is_sound),
     )
 
     checks.guard_rule(
       "a plan has up to 20 parts, each once, and ends by midnight",
-      after.funerals.all_changes(before.funerals, (_, _, row) => fits_in_a_day(row)),
+      all_saved(before, after, fits_in_a_day),
     )
   }
 }
@@ -161,12 +147,29 @@ fn opened(row: Private<Funeral>?) -> Funeral? {
   stored.read(private_rows.read_as(stored.owner))
 }
 
-fn is_sound(row: Private<Funeral>?) -> Bool {
-  funeral = opened(row) else return true
-  consent.is_sound(funeral.day)
+// Tests each funeral that was edited, as it was before and after.
+fn all_edits(before: State, after: State, holds: fn(Funeral, Funeral) -> Bool) -> Bool {
+  after.funerals.all_changes(before.funerals, (_, old_row, new_row) => {
+    (some(was), some(now)) = (opened(old_row), opened(new_row)) else return true
+    holds(was, now)
+  })
 }
 
-fn fits_in_a_day(row: Private<Funeral>?) -> Bool {
-  funeral = opened(row) else return true
-  consent.fits_in_a_day(funeral.day.plan)
+// Tests each funeral that was added or edited.
+fn all_saved(before: State, after: State, holds: fn(Funeral) -> Bool) -> Bool {
+  after.funerals.all_changes(before.funerals, (_, _, row) => {
+    holds(opened(row) else return true)
+  })
 }
+
+// A proof starts from any rows at all, so this is how an invariant is proved.
+fn stays_true(before: State, after: State, holds: fn(Funeral) -> Bool) -> Bool {
+  after.funerals.all_changes(before.funerals, (_, old_row, new_row) => {
+    now = opened(new_row) else return true
+    holds(now) or (opened(old_row) is some(was) and not holds(was))
+  })
+}
+
+fn is_sound(saved: Funeral) -> Bool { consent.is_sound(saved.day) }
+
+fn fits_in_a_day(saved: Funeral) -> Bool { consent.fits_in_a_day(saved.day.plan) }
