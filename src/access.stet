@@ -58,6 +58,9 @@ pub fn can_be_asked(account: Member?) -> Bool {
 
 pub fn read_as_provider(user: User, stored: Private<Funeral>) -> List<Job> {
   claim every job in result { job.request.terms.provider_id == user.id }
+  claim stored.read(private_rows.read_as(stored.owner)) is some(whole)
+    and every job in result { whole.jobs().has(job) }
+    and every job in whole.jobs() { job.request.terms.provider_id != user.id or result.has(job) }
 
   saved = stored.read(private_rows.read_as(stored.owner)) else return []
   saved.jobs().filter(job => job.request.terms.provider_id == user.id)

@@ -2,6 +2,7 @@
 // and on purpose share only `Plan.terms` with the steps in arrangement.stet that make it so.
 import ../share/plan { Plan, Terms }
 import ./arrangement { Arrangement, Stage }
+import ./funeral { Dropped, Funeral }
 
 // It has up to 20 parts, each once, and ends by midnight. The limits are written out from NOTES.md,
 // so that a slip in `Plan.problem` or its constants can't change them too.
@@ -111,5 +112,39 @@ pub fn is_next_stage(before: Stage?, after: Stage?) -> Bool {
     some(:draft) => after is none | some(:draft | :asking)
     some(:asking | :released) => after is some(:asking | :released | :canceled)
     some(:canceled) => after is some(:canceled)
+  }
+}
+
+// ## Providers who are no longer needed
+
+// That provider has a request for that part, at whatever time and place.
+pub fn is_needed(day: Arrangement, terms: Terms) -> Bool {
+  day.requests.any(request => {
+    request.terms.part_id == terms.part_id and request.terms.provider_id == terms.provider_id
+  })
+}
+
+// Nobody is dropped from a part that they still have, or from a draft.
+pub fn drops_nobody_needed(saved: Funeral) -> Bool {
+  saved.dropped.all(it => saved.day.stage is not :draft and not is_needed(saved.day, it.request.terms))
+}
+
+// Whoever has been asked about a part is either still needed for it, or dropped from it.
+pub fn forgets_nobody(before: Funeral, after: Funeral) -> Bool {
+  if before.day.stage is :draft { return true }
+  before.day.requests.all(request => {
+    is_needed(after.day, request.terms) or after.dropped.any(it => it.request == request)
+  })
+    and before.dropped.all(it => is_needed(after.day, it.request.terms) or after.dropped.has(it))
+}
+
+// A dropped provider keeps the part as it last was for them, and gets nothing of a later plan.
+pub fn drops_as_it_was(before: Funeral, after: Funeral) -> Bool {
+  after.dropped.all(it => before.dropped.has(it) or was_asked(before.day, it))
+}
+
+fn was_asked(day: Arrangement, dropped: Dropped) -> Bool {
+  any i in 0..min(day.requests.size, day.plan.parts.size) {
+    day.requests[i] == dropped.request and day.plan.parts[i] == dropped.part
   }
 }

@@ -59,11 +59,40 @@ pub data Job {
 
 // A draft has none.
 pub fn Funeral.jobs(self) -> List<Job> {
+  claim every request in @day.requests { any job in result { job.request == request } }
+  claim every earlier in @dropped { any job in result { job.request == earlier.request } }
+  claim if consent.is_sound(@day) and consent.drops_nobody_needed(self) {
+    every job in result { @is_true_of(job) }
+  }
+
+  // Nobody is told that they're confirmed while another provider hasn't accepted.
+  claim if consent.is_sound(@day) and result.any(job => job.standing is :confirmed) {
+    consent.has_all_consent(@day)
+  }
+
   current = List.filled_by(@day.requests.size, i => {
     @job(@day.plan.parts[i], @day.requests[i], @standing_of(@day.requests[i]))
   })
 
   current + @dropped.map(earlier => @job(earlier.part, earlier.request, :dropped))
+}
+
+spec fn Funeral.is_true_of(self, job: Job) -> Bool {
+  is_current = any i in 0..@day.requests.size {
+    @day.requests[i] == job.request and @day.plan.parts.get(i) == job.part
+  }
+
+  (stage, answer) = (@day.stage, job.request.answer)
+  match job.standing {
+    :waiting => is_current and stage is :asking and answer is :waiting
+    :accepted => is_current and stage is :asking and answer is :accepted
+    :declined(reason) => is_current and stage is :asking and answer is :declined(given) and given == reason
+    :confirmed => is_current and stage is :released and answer is :accepted
+    :canceled => is_current and stage is :canceled
+    :dropped => stage is not :draft
+      and not consent.is_needed(@day, job.request.terms)
+      and @dropped.has(Dropped { part: job.part, request: job.request })
+  }
 }
 
 fn Funeral.job(self, part: Part, request: Request, standing: Standing) -> Job {

@@ -123,6 +123,18 @@ pub State is saved_state.Stored {
 
     kept_fit = tx.keeps_rule("no change saves a plan that doesn't fit in a day", still_fits)
     proved require kept_fit
+
+    none_forgotten = all_edits(before, after, consent.forgets_nobody)
+    kept_none_forgotten = tx.keeps_rule("a provider who loses a part can see that", none_forgotten)
+    proved require kept_none_forgotten
+
+    as_it_was = all_edits(before, after, consent.drops_as_it_was)
+    kept_as_it_was = tx.keeps_rule("a dropped provider's part stays as it was", as_it_was)
+    proved require kept_as_it_was
+
+    none_needed = stays_true(before, after, consent.drops_nobody_needed)
+    kept_none_needed = tx.keeps_rule("no change drops a provider who is still needed", none_needed)
+    proved require kept_none_needed
   }
 
   // These are also tested on all the saved rows when a new build starts.
@@ -135,6 +147,11 @@ pub State is saved_state.Stored {
     checks.guard_rule(
       "a plan has up to 20 parts, each once, and ends by midnight",
       all_saved(before, after, fits_in_a_day),
+    )
+
+    checks.guard_rule(
+      "nobody is dropped from a part that they still have",
+      all_saved(before, after, consent.drops_nobody_needed),
     )
   }
 }

@@ -202,6 +202,27 @@ test "a saved plan has up to 20 parts, each once, and ends by midnight" {
   expect overruns == (false, false)
 }
 
+fn without_burial() -> Funeral {
+  var shorter = funeral_on(sent())
+  shorter.revise(Plan { ..sample_plan(), parts: sample_plan().parts[..3] }, Moment.epoch())
+  shorter
+}
+
+test "a provider is dropped just when they lose a part, and keeps it as it was" {
+  shorter = without_burial()
+  var reworded = copy shorter
+  reworded.dropped[0].part.instructions = "For the new sexton"
+  expect may_change("dora", sent(), it => it = shorter)
+  expect not may_change("dora", sent(), it => it = copy reworded)
+  expect not may_change("dora", sent(), it => it.day = shorter.day)
+  expect not may_change("dora", sent(), it => it.dropped = shorter.dropped)
+
+  var saved = State {}
+  saved.funerals.put("1", Private("1", shorter))
+  forgotten = Private("1", Funeral { ..shorter, dropped: [] })
+  expect not is_allowed("dora", director, saved, db => db.funerals.put("1", forgotten))
+}
+
 test "history isn't rewritten" {
   var saved = State {}
   saved.entries.put(("1", "a"), Private("1", Entry {
