@@ -120,6 +120,15 @@ pub fn Arrangement.is_ready(self) -> Bool {
 
 // The providers who have yet to answer, each once.
 pub fn Arrangement.waiting_ids(self) -> List<Text> {
+  claim result.all_distinct(id => id)
+  claim result.is_empty()
+    == (@stage is not :asking or @requests.all(it => it.answer is not :waiting))
+  claim every id: Text {
+    result.has(id)
+      == (@stage is :asking
+        and any it in @requests { it.terms.provider_id == id and it.answer is :waiting })
+  }
+
   var ids = List<Text>()
   if @stage is not :asking { return ids }
   for request in @requests {

@@ -36,6 +36,11 @@ pub fn is_sound(day: Arrangement) -> Bool {
   asks_what_is_planned(day) and (day.stage is not :released or has_all_consent(day))
 }
 
+// The mail and the history rely on this, to tell a new request by its round.
+pub fn has_no_future_round(day: Arrangement) -> Bool {
+  day.requests.all(request => request.round <= day.round)
+}
+
 // A request with new terms starts unanswered, in a round that no earlier request had.
 pub fn asks_afresh_if_changed(before: Arrangement, after: Arrangement) -> Bool {
   before.round <= after.round and after.requests.all(request => {
@@ -126,7 +131,9 @@ pub fn is_needed(day: Arrangement, terms: Terms) -> Bool {
 
 // Nobody is dropped from a part that they still have, or from a draft.
 pub fn drops_nobody_needed(saved: Funeral) -> Bool {
-  saved.dropped.all(it => saved.day.stage is not :draft and not is_needed(saved.day, it.request.terms))
+  saved.dropped.all(
+    it => saved.day.stage is not :draft and not is_needed(saved.day, it.request.terms)
+  )
 }
 
 // Whoever has been asked about a part is either still needed for it, or dropped from it.
@@ -134,8 +141,7 @@ pub fn forgets_nobody(before: Funeral, after: Funeral) -> Bool {
   if before.day.stage is :draft { return true }
   before.day.requests.all(request => {
     is_needed(after.day, request.terms) or after.dropped.any(it => it.request == request)
-  })
-    and before.dropped.all(it => is_needed(after.day, it.request.terms) or after.dropped.has(it))
+  }) and before.dropped.all(it => is_needed(after.day, it.request.terms) or after.dropped.has(it))
 }
 
 // A dropped provider keeps the part as it last was for them, and gets nothing of a later plan.

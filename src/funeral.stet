@@ -3,8 +3,9 @@ import calls
 import time
 import ../share/contact { Name }
 import ../share/plan { Kind, Note, Part, Plan }
+import ../share/preview { Preview }
 import ../share/timetable { Span }
-import ./arrangement { Arrangement, Request }
+import ./arrangement { Arrangement, Request, Stage }
 import ./consent
 
 // `message` is shown to the family with the schedule.
@@ -24,6 +25,10 @@ pub data Funeral {
 pub data Dropped { part: Part, request: Request }
 
 pub fn Funeral.revise(edit self, revised: Plan, now: Moment) {
+  claim if succeeds and old @day.stage is not :draft and consent.is_sound(old @day) {
+    goes_as_previewed(old @day, @day, Preview.of(old @day.plan, revised))
+  }
+
   asked = List.filled_by(@day.requests.size, i => Dropped {
     part: @day.plan.parts[i],
     request: @day.requests[i],
@@ -33,6 +38,22 @@ pub fn Funeral.revise(edit self, revised: Plan, now: Moment) {
   @dropped = (@dropped + asked).filter(earlier => {
     not @day.requests.any(request => request.terms.is_same_job(earlier.request.terms))
   })
+}
+
+spec fn goes_as_previewed(before: Arrangement, after: Arrangement, shown: Preview) -> Bool {
+  after.stage == (if shown.has_new_terms { Stage.asking } else { before.stage })
+    and shown.is_asked.size == after.requests.size
+    and shown.is_dropped.size == before.requests.size
+    and (every i in 0..after.requests.size {
+      if shown.is_asked[i] {
+        after.requests[i].answer is :waiting and after.requests[i].round > before.round
+      } else {
+        before.requests.has(after.requests[i])
+      }
+    })
+    and every i in 0..before.requests.size {
+      shown.is_dropped[i] == not consent.is_needed(after, before.requests[i].terms)
+    }
 }
 
 pub fn Funeral.is_over(self, today: time.Date) -> Bool { @day.plan.date < today }
@@ -59,8 +80,14 @@ pub data Job {
 
 // A draft has none.
 pub fn Funeral.jobs(self) -> List<Job> {
-  claim every request in @day.requests { any job in result { job.request == request } }
-  claim every earlier in @dropped { any job in result { job.request == earlier.request } }
+  claim every request in @day.requests {
+    any job in result { job.request == request }
+  }
+
+  claim every earlier in @dropped {
+    any job in result { job.request == earlier.request }
+  }
+
   claim if consent.is_sound(@day) and consent.drops_nobody_needed(self) {
     every job in result { @is_true_of(job) }
   }
@@ -86,7 +113,8 @@ spec fn Funeral.is_true_of(self, job: Job) -> Bool {
   match job.standing {
     :waiting => is_current and stage is :asking and answer is :waiting
     :accepted => is_current and stage is :asking and answer is :accepted
-    :declined(reason) => is_current and stage is :asking and answer is :declined(given) and given == reason
+    :declined(reason) =>
+      is_current and stage is :asking and answer is :declined(given) and given == reason
     :confirmed => is_current and stage is :released and answer is :accepted
     :canceled => is_current and stage is :canceled
     :dropped => stage is not :draft

@@ -7,6 +7,7 @@ import ../share/timetable { Span }
 import ./access
 import ./account { contact_of }
 import ./arrangement { Answer, Arrangement, Stage }
+import ./consent
 import ./funeral { Details, Funeral }
 import ./history { Event }
 import ./state { State }
@@ -16,6 +17,14 @@ import ./today
 pub type Status = draft | declined | waiting | ready | released | canceled
 
 fn status_of(day: Arrangement) -> Status {
+  // She's offered the release just when it would be allowed, and is never left waiting for nobody.
+  claim if consent.is_sound(day) {
+    (result is :ready) == (day.stage is :asking and consent.has_all_consent(day))
+  }
+
+  claim if result is :waiting { not day.waiting_ids().is_empty() }
+  claim (result is :released) == (day.stage is :released)
+
   match day.stage {
     :draft => :draft
     :asking if day.is_ready() => :ready
@@ -56,6 +65,11 @@ export query list(staff: Staff, db: State, now: Now, zone: ServerZone) -> List<S
     .sorted_by(summary => (summary.date, summary.start))
 }
 
+spec fn are_waited_for(names: [Text], db: State, saved: Funeral) -> Bool {
+  ids = saved.day.waiting_ids()
+  names.size == ids.size and every i in 0..ids.size { names[i] == contact_of(db, ids[i]).name }
+}
+
 fn names_waited_for(db: State, saved: Funeral) -> List<Text> {
   saved.day.waiting_ids().map(id => Text(contact_of(db, id).name))
 }
@@ -79,6 +93,10 @@ pub data Overview {
 }
 
 export query one(staff: Staff, db: State, now: Now, zone: ServerZone, id: Text) -> Overview {
+  claim if succeeds {
+    db.funeral(id) is some(it) and are_waited_for(result.waiting_for, db, it)
+  }
+
   saved = access.any_funeral(db, staff, id)
   Overview {
     id,

@@ -2,6 +2,7 @@
 // one can't mislead anybody, and a forwarded one gives nothing away.
 import json { Json }
 import ../share/plan { Part }
+import ./consent
 import ./funeral { Funeral }
 
 pub table Notice | subject: Str {
@@ -21,15 +22,96 @@ pub Notice is Json { is_saved = true }
 
 // Pairs each notice with the id of the user who gets it. Nobody gets the same one twice.
 pub fn between(before: Funeral, after: Funeral) -> List<(Text, Notice)> {
+  claim result.all_distinct(it => it)
+  claim if passes_rules(before, after) {
+    every id: Text { result.has((id, :asked)) == has_new_terms(id, before, after) }
+  }
+
+  claim if passes_rules(before, after) {
+    every id: Text {
+      result.has((id, :not_needed)) == loses_a_part(id, before, after)
+    }
+  }
+
+  claim tells_the_family(result, before, after)
+
+  each_once(for_providers(before, after) + for_director(before, after) + for_family(before, after))
+}
+
+fn each_once(all: [(Text, Notice)]) -> List<(Text, Notice)> {
+  claim result.all_distinct(it => it)
+  claim every it: (Text, Notice) { result.has(it) == all.has(it) }
+
   var due = List<(Text, Notice)>()
-  for it in for_providers(before, after) + for_director(before, after) + for_family(before, after) {
+  for it in all {
     if not due.has(it) { due.push(it) }
   }
 
   due
 }
 
+// `State.rules` and `State.invariants` save no change unless all of this is true.
+spec fn passes_rules(before: Funeral, after: Funeral) -> Bool {
+  consent.is_sound(before.day)
+    and consent.has_no_future_round(before.day)
+    and consent.asks_afresh_if_changed(before.day, after.day)
+    and (any user_id: Text {
+      consent.keeps_answer_if_unchanged(before.day, after.day, user_id)
+    })
+    and consent.is_frozen_if_canceled(before.day, after.day)
+    and consent.drops_nobody_needed(before)
+    and consent.drops_nobody_needed(after)
+    and consent.forgets_nobody(before, after)
+    and consent.drops_as_it_was(before, after)
+}
+
+spec fn has_new_terms(id: Str, before: Funeral, after: Funeral) -> Bool {
+  any request in after.day.requests {
+    request.terms.provider_id == id
+      and every earlier in before.day.requests { earlier.terms != request.terms }
+  }
+}
+
+spec fn loses_a_part(id: Str, before: Funeral, after: Funeral) -> Bool {
+  any earlier in before.day.requests {
+    earlier.terms.provider_id == id and not consent.is_needed(after.day, earlier.terms)
+  }
+}
+
+// Just those who have been given the schedule hear that it's ready, and no relative is left to
+// announce times that no longer hold.
+spec fn tells_the_family(due: [(Text, Notice)], before: Funeral, after: Funeral) -> Bool {
+  (every id: Text {
+    due.has((id, :released)) == (has_schedule(id, after) and not has_schedule(id, before))
+  })
+    and every id in after.family_ids {
+      if has_schedule(id, before) {
+        (after.day.stage is :asking) == due.has((id, :taken_back))
+          and (after.day.stage is :canceled) == due.has((id, :canceled))
+      }
+    }
+}
+
+spec fn has_schedule(id: Text, saved: Funeral) -> Bool {
+  saved.day.stage is :released and saved.family_ids.has(id)
+}
+
 fn for_providers(before: Funeral, after: Funeral) -> List<(Text, Notice)> {
+  claim every it in result { it.1 is :called_off | :asked | :instructed | :not_needed }
+  claim every id: Text {
+    result.has((id, :asked))
+      == ((after.day.stage is not :canceled or before.day.stage is :canceled)
+        and any it in after.day.requests {
+          it.terms.provider_id == id and it.round > before.day.round
+        })
+  }
+
+  claim every id: Text {
+    result.has((id, :not_needed)) == any it in after.dropped {
+      it.request.terms.provider_id == id and not before.dropped.has(it)
+    }
+  }
+
   is_called_off = after.day.stage is :canceled and before.day.stage is not :canceled
   var due = List<(Text, Notice)>()
   for i, request in after.day.requests {
@@ -70,6 +152,9 @@ fn for_director(before: Funeral, after: Funeral) -> List<(Text, Notice)> {
 }
 
 fn for_family(before: Funeral, after: Funeral) -> List<(Text, Notice)> {
+  claim every it in result { it.1 is :released | :taken_back | :canceled }
+  claim tells_the_family(result, before, after)
+
   var due = List<(Text, Notice)>()
   for id in after.family_ids {
     had_schedule = before.day.stage is :released and before.family_ids.has(id)

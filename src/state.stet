@@ -124,6 +124,10 @@ pub State is saved_state.Stored {
     kept_fit = tx.keeps_rule("no change saves a plan that doesn't fit in a day", still_fits)
     proved require kept_fit
 
+    rounds_begun = stays_true(before, after, has_no_future_round)
+    kept_rounds_begun = tx.keeps_rule("no change asks in a future round", rounds_begun)
+    proved require kept_rounds_begun
+
     none_forgotten = all_edits(before, after, consent.forgets_nobody)
     kept_none_forgotten = tx.keeps_rule("a provider who loses a part can see that", none_forgotten)
     proved require kept_none_forgotten
@@ -147,6 +151,11 @@ pub State is saved_state.Stored {
     checks.guard_rule(
       "a plan has up to 20 parts, each once, and ends by midnight",
       all_saved(before, after, fits_in_a_day),
+    )
+
+    checks.guard_rule(
+      "no request is from a future round",
+      all_saved(before, after, has_no_future_round),
     )
 
     checks.guard_rule(
@@ -190,3 +199,5 @@ fn stays_true(before: State, after: State, holds: fn(Funeral) -> Bool) -> Bool {
 fn is_sound(saved: Funeral) -> Bool { consent.is_sound(saved.day) }
 
 fn fits_in_a_day(saved: Funeral) -> Bool { consent.fits_in_a_day(saved.day.plan) }
+
+fn has_no_future_round(saved: Funeral) -> Bool { consent.has_no_future_round(saved.day) }

@@ -223,6 +223,21 @@ test "a provider is dropped just when they lose a part, and keeps it as it was" 
   expect not is_allowed("dora", director, saved, db => db.funerals.put("1", forgotten))
 }
 
+// No change can get here, but rows that another build saved could.
+test "a funeral that already breaks an invariant isn't saved again" {
+  broken = each(
+    Funeral { ..funeral_on(sent()), dropped: without_burial().dropped },
+    funeral_on(Arrangement { ..sent(), round: 0 }),
+    funeral_on(Arrangement { ..sent(), stage: :released }),
+    funeral_on(Arrangement { plan: Plan { ..sample_plan(), start: at(23) } }),
+  )
+
+  var saved = State {}
+  saved.funerals.put("1", Private("1", broken))
+  taken_over = Private("1", Funeral { ..broken, director_id: "dan" })
+  expect not is_allowed("dan", director, saved, db => db.funerals.put("1", taken_over))
+}
+
 test "history isn't rewritten" {
   var saved = State {}
   saved.entries.put(("1", "a"), Private("1", Entry {

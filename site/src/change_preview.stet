@@ -1,5 +1,6 @@
 // Tells a director whom a change would ask again, before she saves it.
 import ../../share/plan { Plan }
+import ../../share/preview { Preview }
 import ../../src/funerals { Overview }
 import ../../src/people { Provider }
 
@@ -17,14 +18,14 @@ pub view ChangePreview(overview: Overview, revised: Plan?, providers: List<Provi
 }
 
 view Consequences(overview: Overview, revised: Plan, providers: List<Provider>) {
-  (old_terms, new_terms) = (overview.plan.terms(), revised.terms())
+  change = Preview.of(overview.plan, revised)
 
-  if new_terms == old_terms {
+  if not change.has_new_terms {
     <p class="muted">"No time or place has changed, so every answer stands."</p>
     return
   }
   <ul class="list">
-    for i, part in revised.parts if not old_terms.has(new_terms[i]) {
+    for i, part in revised.parts if change.is_asked[i] {
       name = providers.first_where(it => it.id == part.provider_id)?.name else "Choose a provider"
       <li>
         <div>{name} <small>" {part.title} "</small></div>
@@ -32,14 +33,14 @@ view Consequences(overview: Overview, revised: Plan, providers: List<Provider>) 
       </li>
     }
     for i, booking in overview.bookings key booking.part.id {
-      if new_terms.any(terms => terms.is_same_job(old_terms[i])) { continue }
+      if not change.is_dropped[i] { continue }
       <li>
         <div>{booking.provider.name} <small>" {booking.part.title} "</small></div>
         <span class="badge">"No longer needed"</span>
       </li>
     }
   </ul>
-  if new_terms.any(terms => old_terms.has(terms)) {
+  if change.is_asked.has(false) {
     <p class="muted">"Every other answer stands."</p>
   }
   if overview.status is :released {
