@@ -1,0 +1,221 @@
+// Takes the same steps on the real server and on model.tests. After each, they have to agree on
+// whether it was refused, who was mailed, and what the director, the providers and the family see.
+import calls { Edit, Seen }
+import random
+import server/scenarios { Checkpoint, TestClient, checkpoint, kill, move_clock, start, wait }
+import ../share/contact { Contact }
+import ../share/plan { Part, Plan, at, sample_plan }
+import ./account
+import ./arrangement { Answer }
+import ./arranging
+import ./family
+import ./funerals
+import ./main { play }
+import ./model { Model }
+import ./office { Office }
+import ./people { invited }
+import ./requests { Question }
+
+data Person { name: Text, id: Text, client: TestClient }
+
+// A request that was once on a provider's screen, and the model's number for it.
+data Shown { number: Int, question: Question }
+
+// `providers` includes Dora, since a director can be asked too.
+data Pair {
+  home: Office,
+  providers: List<Person>,
+  fay: Person,
+  model: Model,
+  shown: List<Shown> = [],
+}
+
+test "the server agrees with a plain model of a funeral" (seed: u64) with scenarios {
+  set_time_limit(5m)
+  play(() => {
+    var pair = new_pair(), rng = random.new(seed)
+    for step in 0..40 {
+      since = checkpoint()
+      pair.model.mail.clear()
+      if step == 35 { pair.cancel() } else { pair.take_step(edit rng) }
+      wait(3s)
+      pair.compare_mail(since)
+      pair.compare_director()
+      for provider in copy pair.providers { pair.compare_provider(provider) }
+      pair.compare_family()
+    }
+  })
+}
+
+fn person(client: TestClient) -> Person {
+  me = client.send(Server.account.me())
+  Person { name: me.contact.name, id: me.id, client }
+}
+
+fn new_pair() -> Pair {
+  home = office.with_draft()
+  (dora, fay) = (person(home.dora), person(invited("fay").0))
+  plain = Model { director_id: dora.id, relative_id: fay.id, plan: home.overview().plan }
+  Pair { home, providers: home.providers.map(it => person(it)) + [dora], fay, model: plain }
+}
+
+// ## Steps
+
+// The odds lean toward accepting and releasing, so that changes also meet a released schedule.
+fn Pair.take_step(edit self, edit rng: random.Rng) {
+  (dora, id) = (copy @home.dora, copy @home.id)
+  if @model.stage is :draft and rng.below(2) == 0 {
+    expect is_allowed(dora, Server.arranging.send(@home.seen())) == @model.send()
+    return
+  }
+
+  if @model.status() is :ready and rng.below(3) > 0 { return @release() }
+  match rng.below(20) {
+    0..=6 => @revise(edit rng)
+    7..=10 => for it in @shown.filter(it => @model.asks.any(ask => ask.number == it.number)) {
+      @answer(it, :accepted)
+    }
+    11..=14 => if not @shown.is_empty() {
+      given: Answer = if rng.below(2) == 0 { :accepted } else { :declined("Away") }
+      @answer(copy @shown[rng.below(@shown.size)], given)
+    }
+    15 => @release()
+    16 => {
+      move_clock(1h)
+      expect is_allowed(dora, Server.arranging.remind(id)) == @model.remind()
+    }
+    17 if @model.has_relative => {
+      dora.send(Server.family.remove(id, @fay.id))
+      @model.has_relative = false
+    }
+    17 | 18 => {
+      adding = Server.family.add(id, Contact { name: "fay" }, "fay@example.com")
+      expect is_allowed(dora, adding) == @model.add_relative()
+    }
+    else => {
+      kill()
+      start([])
+    }
+  }
+}
+
+// A refusal has to be the mutation's own, and not the 500 of a broken rule.
+fn is_allowed<T: Owned>(client: TestClient, call: calls.ExportCall<T>) -> Bool {
+  _ = client.send(call) catch e {
+    expect e.kind is :invalid
+    return false
+  }
+
+  true
+}
+
+fn Pair.answer(edit self, request: Shown, given: Answer) {
+  client = @provider(request.question.terms.provider_id).client
+  call = match given {
+    :declined(reason) => Server.requests.decline(Seen.of(request.question), reason)
+    else => Server.requests.accept(Seen.of(request.question))
+  }
+
+  expect is_allowed(client, call) == @model.answer(request.number, given)
+}
+
+fn Pair.release(edit self) {
+  expect is_allowed(@home.dora, Server.arranging.release(@home.seen())) == @model.release()
+}
+
+fn Pair.cancel(edit self) {
+  expect is_allowed(@home.dora, Server.arranging.cancel(@home.seen())) == @model.cancel()
+}
+
+fn Pair.revise(edit self, edit rng: random.Rng) {
+  var revised = copy @model.plan
+  for _ in 0..=rng.below(2) { @change(edit revised, edit rng) }
+  revising = Server.arranging.revise(@home.id, Edit.of(@model.plan, revised))
+  expect is_allowed(@home.dora, revising) == @model.revise(revised)
+}
+
+// There are few values of each field, so that a change is often undone, or is no change at all.
+fn Pair.change(self, edit revised: Plan, edit rng: random.Rng) {
+  (kind, count) = (rng.below(14), revised.parts.size)
+  if kind == 0 or count == 0 {
+    revised.parts.insert(rng.below(count + 1), Part {
+      ..sample_plan().parts[0],
+      id: rng.below(1 << 50),
+      provider_id: @providers[0].id,
+    })
+
+    return
+  }
+
+  (i, choice) = (rng.below(count), rng.below(3))
+  match kind {
+    1 => revised.date.day = 12 + choice
+    2 => revised.start = at([10, 11, 22][choice])
+    3 => { _ = revised.parts.remove(i) }
+    4 => revised.parts.swap(i, rng.below(count))
+    5 => revised.parts[i].timing.length = [30, 45, 60][choice]
+    6 => revised.parts[i].timing.travel = choice * 10
+    7 => revised.parts[i].timing.is_alongside = choice == 0
+    8 => revised.parts[i].place = ["St Mary's", " St Mary's ", "The churchyard"][choice]
+    9 => revised.parts[i].title = "Title {choice}"
+    10 => revised.parts[i].instructions = "Instructions {choice}"
+    else => revised.parts[i].provider_id = @providers[rng.below(@providers.size)].id
+  }
+}
+
+fn Pair.provider(self, id: Str) -> Person {
+  @providers.first_where(it => it.id == id) else panic("that isn't a provider")
+}
+
+// ## Comparing
+
+fn Pair.compare_mail(self, since: Checkpoint) {
+  for reader in @providers + [@fay] {
+    got = since.outgoing_calls("MAIL {reader.name}@example.com").map(it => it.header("subject"))
+    due = @model.mail.filter(it => it.0 == reader.id).map(it => Text(it.1.subject))
+    expect (reader.name, got.sorted()) == (reader.name, due.sorted())
+  }
+}
+
+fn Pair.compare_director(self) {
+  (overview, listed) = (@home.overview(), @home.dora.send(Server.funerals.list()))
+  names = @model.waiting_ids().map(id => @provider(id).name)
+  expect overview.plan == @model.plan
+  expect overview.status == @model.status() and listed[0].status == @model.status()
+  expect overview.waiting_for == names and listed[0].waiting_for == names
+  expect overview.bookings.filter_map(it => copy it.answer) == @model.asks.map(it => copy it.answer)
+  expect listed[0].accepted_count == @model.asks.count(it => it.answer is :accepted)
+}
+
+fn Pair.compare_provider(edit self, provider: Person) {
+  mine = provider.client.send(Server.requests.mine())
+  due = (@model.asks + @model.dropped).filter(it => it.part.provider_id == provider.id)
+  expect mine.size == due.size
+  for ask in due {
+    got = mine.first_where(it => it.question.terms.part_id == ask.part.id)
+      else panic("it's missing")
+    terms = got.question.terms
+    expect (terms.date, terms.span.begins, terms.span.ends) == (ask.date, ask.begins, ask.ends)
+    expect terms.place == ask.part.place.trim()
+    expect got.title == ask.part.title and got.instructions == ask.part.instructions
+    expect got.standing == @model.standing(ask)
+    if not @shown.any(it => it.number == ask.number) {
+      @shown.push(Shown { number: ask.number, question: got.question })
+    }
+  }
+}
+
+fn Pair.compare_family(self) {
+  listed = @fay.client.send(Server.family.funerals())
+  expect listed.size == if @model.has_relative { 1 } else { 0 }
+  news = listed.first()?.news else return
+  match @model.stage {
+    :canceled => expect news is :canceled
+    :released => expect news is :released(schedule)
+      and schedule.date == @model.plan.date
+      and schedule.items.map(it => "{it.title} {it.span.begins} {it.span.ends} {it.place}")
+        == @model.asks.map(it => "{it.part.title} {it.begins} {it.ends} {it.part.place.trim()}")
+    _ if @model.was_released => expect news is :being_rearranged
+    else => expect news is :being_arranged
+  }
+}

@@ -1,0 +1,182 @@
+// A plain model of one funeral, written from SPEC.md and NOTES.md. It calls none of the app's
+// functions, so that a slip there can't be here too. agreement.tests compares the server with it.
+import time
+import ../share/plan { Part, Plan }
+import ./arrangement { Answer, Stage }
+import ./funeral { Standing }
+import ./funerals { Status }
+import ./notices { Notice }
+
+// What one provider was asked. Each has a new `number`, which is how an outdated one is told apart.
+pub data Ask {
+  part: Part,
+  date: time.Date,
+  begins: Int,
+  ends: Int,
+  number: Int = 0,
+  answer: Answer = :waiting,
+}
+
+pub data Model {
+  director_id: Text,
+  relative_id: Text,
+  plan: Plan,
+  stage: Stage = :draft,
+  asks: List<Ask> = [],
+  dropped: List<Ask> = [],
+  ask_count: Int = 0,
+  has_relative: Bool = false,
+  was_released: Bool = false,
+  mail: List<(Text, Notice)> = [],  // what the latest step sends, and to whom
+}
+
+fn timed(planned: Plan) -> List<Ask> {
+  var day = List<Ask>()
+  for i, part in planned.parts {
+    begins = if i == 0 {
+      planned.start.hour * 60 + planned.start.minute
+    } else if part.timing.is_alongside {
+      day[i - 1].begins
+    } else {
+      day.map(it => it.ends).sorted()[i - 1] + part.timing.travel
+    }
+
+    day.push(Ask { part, date: planned.date, begins, ends: begins + part.timing.length })
+  }
+
+  day
+}
+
+fn Ask.job(self) -> Text { "{@part.id} {@part.provider_id}" }
+
+fn Ask.terms(self) -> Text { "{@job()} {@date} {@begins} {@ends} {@part.place.trim()}" }
+
+// ## Steps
+// Each returns false if it's refused.
+
+pub fn Model.revise(edit self, revised: Plan) -> Bool {
+  if @stage is :canceled or timed(revised).any(it => it.ends > 24 * 60) { return false }
+  if @stage is not :draft and revised.parts.is_empty() { return false }
+  @plan = revised
+  if @stage is not :draft { @ask() }
+  true
+}
+
+pub fn Model.send(edit self) -> Bool {
+  if @stage is not :draft or @plan.parts.is_empty() { return false }
+  @stage = :asking
+  @ask()
+  true
+}
+
+fn Model.ask(edit self) {
+  earlier = replace(edit @asks, [])
+  for next in timed(@plan) {
+    if earlier.first_where(it => it.terms() == next.terms()) is some(same) {
+      @asks.push(Ask { ..same, part: next.part })
+      if same.part.instructions != next.part.instructions {
+        @tell(next.part.provider_id, :instructed)
+      }
+    } else {
+      @ask_count += 1
+      @asks.push(Ask { ..next, number: @ask_count })
+      @tell(next.part.provider_id, :asked)
+    }
+  }
+
+  jobs = @asks.map(it => it.job())
+  @dropped.retain(it => not jobs.has(it.job()))
+  for gone in earlier.filter(it => not jobs.has(it.job())) {
+    @dropped.push(gone)
+    @tell(gone.part.provider_id, :not_needed)
+  }
+
+  if @asks.map(it => it.terms()) != earlier.map(it => it.terms()) { @take_back() }
+}
+
+pub fn Model.answer(edit self, number: Int, given: Answer) -> Bool {
+  at = @asks.find_where(it => it.number == number) else return false
+  if @stage is :canceled { return false }
+  if @asks[at].answer == given { return true }
+  @asks[at].answer = given
+  if given is :declined(_) {
+    @tell(copy @director_id, :declined)
+    @take_back()
+  } else if @status() is :ready {
+    @tell(copy @director_id, :all_accepted)
+  }
+
+  true
+}
+
+pub fn Model.release(edit self) -> Bool {
+  if @status() is not :ready { return false }
+  @stage = :released
+  @was_released = true
+  @tell_family(:released)
+  true
+}
+
+fn Model.take_back(edit self) {
+  if @stage is not :released { return }
+  @stage = :asking
+  @tell_family(:taken_back)
+}
+
+pub fn Model.cancel(edit self) -> Bool {
+  if @stage is :draft | :canceled { return false }
+  @stage = :canceled
+  for it in copy @asks { @tell(it.part.provider_id, :called_off) }
+  @tell_family(:canceled)
+  true
+}
+
+// The last reminder is taken to be over an hour ago.
+pub fn Model.remind(edit self) -> Bool {
+  for id in @waiting_ids() { @tell(id, :reminded) }
+  not @waiting_ids().is_empty()
+}
+
+pub fn Model.add_relative(edit self) -> Bool {
+  if @stage is :canceled or @has_relative { return false }
+  @has_relative = true
+  if @stage is :released { @tell_family(:released) }
+  true
+}
+
+fn Model.tell(edit self, id: Text, notice: Notice) {
+  if not @mail.has((id, notice)) { @mail.push((id, notice)) }
+}
+
+fn Model.tell_family(edit self, notice: Notice) {
+  if @has_relative { @tell(copy @relative_id, notice) }
+}
+
+// ## What people are shown
+
+pub fn Model.status(self) -> Status {
+  match @stage {
+    :draft => :draft
+    :released => :released
+    :canceled => :canceled
+    :asking if @asks.any(it => it.answer is :declined(_)) => :declined
+    :asking if @asks.any(it => it.answer is :waiting) => :waiting
+    :asking => :ready
+  }
+}
+
+pub fn Model.waiting_ids(self) -> List<Text> {
+  waiting = @asks.filter(it => it.answer is :waiting and @stage is not :canceled)
+  Set.of(waiting.map(it => Text(it.part.provider_id))).into_list()
+}
+
+pub fn Model.standing(self, ask: Ask) -> Standing {
+  if @dropped.has(ask) { return :dropped }
+  match (@stage, ask.answer) {
+    (:canceled, _) => :canceled
+    (:released, _) => :confirmed
+    (_, :waiting) => :waiting
+    (_, :accepted) => :accepted
+    (_, :declined(reason)) => :declined(reason)
+  }
+}
