@@ -121,18 +121,22 @@ test "an acceptance that's sent again, after a change and a restart, doesn't acc
 }
 
 test "when acceptances, a change and a release all race, only unchanged requests end up accepted" {
+  // `simulate` tries few orders of a scene this long, so each caller takes a turn at starting
+  // first.
+  first = each(0..6)
   play(() => {
     home = office.with_requests()
     seen = home.seen()
     var longer: Plan = copy seen.value.plan
     longer.parts[1].timing.length = 75
     answers = home.providers.map(provider => Server.requests.accept(seen_by(provider)))
-    _ = simulate(only: [], () => tasks.map_index(6, i => match i {
+    replies = simulate(only: [], () => tasks.map_index(6, i => match (first + i) % 6 {
       4 => home.dora.post_call(Server.arranging.revise(home.id, Edit.of(seen.value.plan, longer)))
       5 => home.dora.post_call(Server.arranging.release(seen))
-      else => home.providers[i].post_call(answers[i])
+      n => home.providers[n].post_call(answers[n])
     }))
 
+    expect replies.all(reply => reply.status() < 500)
     expect home.overview().status is :waiting
     expect home.overview().waiting_for == ["church", "sexton"]
   })
