@@ -46,6 +46,28 @@ test "a part can't be given to a relative, a disabled provider or nobody" {
   })
 }
 
+test "a disabled provider's answer stands, but the plan isn't saved again until they're replaced" {
+  play(() => {
+    home = office.with_requests()
+    home.accept_all()
+    home.dora.send(Server.people.set_disabled(home.overview().plan.parts[3].provider_id, true))
+    home.release()
+    expect home.revise(it => it.parts[0].title = "Carriage") fails e
+      and "{e}".contains("can't be asked")
+    home.revise(it => it.parts[3].provider_id = it.parts[1].provider_id)
+    expect home.overview().waiting_for == ["church"]
+  })
+}
+
+test "a draft isn't sent if one of its providers has since been disabled" {
+  play(() => {
+    home = office.with_draft()
+    home.dora.send(Server.people.set_disabled(home.overview().plan.parts[3].provider_id, true))
+    expect home.dora.send(Server.arranging.send(home.seen())) fails e
+      and e.message.contains("can't be asked")
+  })
+}
+
 test "a day that has passed can be moved, but not opened or sent" {
   play(() => {
     home = office.with_draft()
@@ -54,6 +76,8 @@ test "a day that has passed can be moved, but not opened or sent" {
       and e.message == "That date has already passed."
     expect home.dora.send(Server.arranging.send(home.seen())) fails e
       and e.message == "The day of this funeral has already passed."
+    expect home.revise(it => it.date.day = 11) fails e
+      and "{e}".contains("That date has already passed.")
     home.revise(it => it.date.day = 13)
     home.dora.send(Server.arranging.send(home.seen()))
   })

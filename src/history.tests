@@ -26,3 +26,18 @@ test "the history says who did what, newest first" with scenarios {
     expect lines[8].event is :sent
   })
 }
+
+test "the history is all kept, and the latest 200 lines are shown" with scenarios {
+  play(() => {
+    home = office.with_requests()
+    (cars, seen) = (home.providers[0], seen_by(home.providers[0]))
+    for n in 1..=200 {
+      cars.send(Server.requests.decline(seen, "{n}"))
+      scenarios.wait(1s)
+    }
+
+    lines = home.dora.send(Server.funerals.recent_history(home.id))
+    expect lines.size == 200 and lines[0].event == :declined("Hearse and cars", "200")
+    expect scenarios.stored_rows("entries").size == 201
+  })
+}

@@ -1,4 +1,4 @@
-import server/scenarios { checkpoint, last_as_reply, wait }
+import server/scenarios { becomes_true, checkpoint, last_as_reply, wait }
 import ./arranging
 import ./main { play }
 import ./office { seen_by }
@@ -73,9 +73,49 @@ test "a reminder goes to those who have yet to answer, at most once an hour" {
     reminding = Server.arranging.remind(home.id)
     expect mail_after(() => home.dora.send(reminding)) == [to("sexton", :reminded)]
     expect home.dora.send(reminding) fails e and e.message.contains("less than an hour ago")
-    wait(1h)
+    wait(59m)
+    expect home.dora.send(reminding) fails e and e.message.contains("less than an hour ago")
+    wait(1m)
     home.dora.send(reminding)
     home.accept_all()
     expect home.dora.send(reminding) fails e and e.message == "There's nobody left to remind."
+  })
+}
+
+test "a mail has a link to its reader's screen, and no names, times or places" {
+  play(() => {
+    home = office.with_draft()
+    _ = home.add_relative("fay")
+    since = checkpoint()
+    home.dora.send(Server.arranging.send(home.seen()))
+    home.accept_all()
+    home.release()
+    wait(10s)
+    due: List<(Text, Notice, Text)> = [
+      ("cars", :asked, "requests"),
+      ("dora", :all_accepted, "funerals/{home.id}"),
+      ("fay", :released, "schedule"),
+    ]
+
+    for (name, notice, path) in due {
+      body = last_as_reply(since.outgoing_calls("MAIL {name}@example.com")).body
+      expect body.trim().lines().join("|")
+        == "{notice.subject}. Sign in to see the details:||https://app.example/{path}"
+    }
+  })
+}
+
+test "a provider is mailed just when the change that asks them is saved, whatever crashes" {
+  play(() => {
+    home = office.with_release()
+    moving = home.revising(it => it.parts[0].place = "The chapel of rest")
+    wait(10s)
+    since = checkpoint()
+    _ = simulate(() => home.dora.post_call(moving))
+    is_saved = home.overview().waiting_for == ["cars"]
+    expect becomes_true(
+      if is_saved { 30m } else { 10s },
+      () => not since.outgoing_calls("MAIL cars@example.com").is_empty(),
+    ) == is_saved
   })
 }

@@ -92,6 +92,31 @@ test "before a change is saved, it names just those whom it will ask" with test_
   })
 }
 
+test "those whom the preview names are the ones who then have to answer" with test_tabs {
+  (field, typed, asked) = each(
+    ("Date", "2027-03-13", "cars church vicar sexton"),
+    ("The day begins at", "10:01", "cars church vicar sexton"),
+    ("Travel to part 2", "15", "church vicar sexton"),
+    ("Length of part 3", "60", "vicar"),
+    ("Length of part 3", "61", "vicar sexton"),
+    ("Place of part 4", "The churchyard", "sexton"),
+    ("Place of part 4", " Hill Cemetery ", ""),
+  )
+
+  play(() => {
+    home = office.with_release()
+    tab = home.dora.open_tab("/funerals/{home.id}/plan")
+    tab.type(field, typed)
+    expect tab.texts(css(".change-preview li")).map(line => Text(line.cut(' ').0)).join(" ")
+      == asked
+    is_warned = tab.has_text(css(".change-preview"), "takes the schedule back")
+    tab.click("Save the plan")
+    expect tab.address() == "/funerals/{home.id}"
+    expect home.overview().waiting_for.join(" ") == asked
+    expect is_warned == (home.overview().status is not :released)
+  })
+}
+
 test "the chart draws each part to scale" with test_tabs {
   play(() => {
     home = office.with_draft()
