@@ -9,6 +9,7 @@ Each has the answer that the app gives today.
 - **How do a venue and an officiant share a service?** A part can begin together with the one before it. The next part waits for whichever ends last.
 - **What if a change is undone?** The providers are asked again. They were told that the first time was off, and may have given it away.
 - **What if something changes after the release?** If a time, a place or a provider changes, a part is added, moved or removed, or a provider backs out, the schedule is taken back until a director releases it again.
+- **May a provider learn that the rest of the day has changed?** Yes, but not how or for whom. They see when their part stops being confirmed, and each new request carries a hidden number that counts the changes to the whole day.
 
 ## Rules that always hold
 ### Consent
@@ -18,7 +19,7 @@ Each has the answer that the app gives today.
 4. Nobody answers for a provider, not even a director.
 5. What providers are asked is always what the plan says.
 6. Only a director opens, plans, releases or cancels a funeral, or says who its family is.
-7. A canceled funeral stays canceled, and only a draft can be deleted.
+7. A canceled funeral stays canceled, with its plan and answers as they were, and only a draft can be deleted.
 
 ### Who sees and does what
 | Person | Sees | Does |

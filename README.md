@@ -11,23 +11,46 @@ That needs Node 22.15 or later. Open http://127.0.0.1:8081 and sign in. Put your
 Everyone else is invited. An admin can do all that a director can, and can also give roles, and demote or disable another admin.
 
 ## What's proved
-`stet prove` shows that no mutation breaks these, and they're checked again as each change is saved:
-- A schedule is only ever released while it has a part, and every part's provider has accepted its current date, time and place.
-- A part whose provider, date, time or place changes has to be answered afresh. Every other answer stands, and only its provider can change it.
-- Only a director opens, plans, releases or cancels a funeral, or changes its family.
-- A funeral begins as a draft, is only deleted as one, and stays canceled once it's canceled.
+`stet prove` shows these for every call that returns. It takes Stet's store on trust.
 
-These are proved of the functions that decide them. That the queries and mutations pass those the right values is only tested.
+### Of every mutation
+These are also checked as each change is saved. A proof doesn't cover what another build saved, so a new build checks every funeral's consent, plan and dropped providers as it starts.
+- A schedule is only ever released while it has a part, and every part's provider has accepted its current date, time and place.
+- No answer or change of plan releases a schedule, even if a director makes it. A released one is taken back just when a part is added, moved or removed, its provider, date, time or place changes, or a provider declines.
+- A part whose provider, date, time or place changes has to be answered afresh. Every other answer stands, and only its provider can change it.
+- A provider who loses a part keeps it as it last was for them, until they're given it again. Nobody is dropped from a part that they still have.
+- A plan has up to 20 parts, each once, and ends by midnight.
+- Only a director opens, plans, releases or cancels a funeral, or changes its family.
+- A funeral begins as a draft, and is only deleted as one. Once it's canceled it stays so, with its plan and its answers as they were.
+
+### Of answers
+- Accepting or declining succeeds exactly when it names the caller's own current request, their page doesn't say that it changed unread, and the funeral is neither canceled nor over. That request then has the answer, and no other request changes. Otherwise nothing does.
+- No mutation puts an answer on any request but the one that its caller's browser named. `save_funeral` requires that. It isn't checked again at run time, since `State.rules` can't see a call.
+- An outdated request never becomes current again, even if the change is undone.
+
+That the page names the request that was on the screen is only tested.
+
+### Of what people are told
+These are proved of the functions that decide them. Finding the right funerals, passing the results on, drawing them and sending the mail are only tested.
 - The first part begins the day. Each later one begins with the part before it if it's marked so, and otherwise as soon as all the earlier ones are over and its travel time has passed.
-- An answer is taken exactly when it names a current request of a funeral that isn't canceled. Any other changes nothing.
+- The preview of a change names exactly the parts that saving it asks about or drops, and is right about whether it takes a release back.
+- A change has a mail for exactly those providers whom it asks, and another for exactly those who lose a part. A relative has one just when they're given the schedule, and another when it's taken back or canceled. No change has the same mail twice for one person.
+- A director's list of who has yet to answer has exactly those providers, each once, and is empty for a canceled funeral. She's told that all have accepted only when they have.
+- A provider is given all of their own requests in a funeral and no others, each with its own part's title and instructions. One is shown as confirmed just while the schedule is released, and as no longer needed just when they've lost that part.
 - A family is given times only while they're released, and only times and places that were accepted. Nobody outside that family is given its view.
-- A provider is given only requests that are addressed to them. That each comes with the right title and instructions is only tested.
+
+## What's only checked at run time
+A change isn't saved if it rewrites the history, or if anyone but a director sets someone else's contact details.
 
 ## What's only tested
-Everything else: all that the page shows, the mail, the history, dates that have passed, accounts, that no other route gives anything away, and what happens in races, crashes and a bad network. Run `stet test --scripts`.
+Run `stet test --scripts`, and add `--thorough` for all the generated cases.
+- That the whole server does as NOTES.md says. src/agreement.tests takes generated steps on it and on a plain model of one funeral, and compares the refusals, the mail and what each person is sent.
+- That no route gives away what's hidden. src/privacy.tests and src/access.tests compare two worlds for each secret. They don't compare timing or mail.
+- Races. src/races.tests overlaps answers, changes, a release and a cancellation in all 144 orders of arrival of its two sets of calls. Orders of the server's own tasks are only sampled.
+- Everything else: all that the page shows, what a mail says, the other mails, the history, the other rules about dates that have passed, accounts, crashes and a bad network.
 
 ## Reading the code
-- share/ has the plan and its timetable, which both the server and the page use.
+- share/ has the plan, its timetable and the preview of a change, which both the server and the page use.
 - src/arrangement.stet has the steps from draft to release, src/consent.stet says what has to be true of them, and src/state.stet holds every change to that.
 - src/access.stet says who may see what. src/arranging.stet, funerals.stet, requests.stet and family.stet are what the screens in site/src/ call.
 - src/office.tests sets up the funeral home that most tests start from.
