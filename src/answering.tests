@@ -39,6 +39,21 @@ test "an acceptance that's overtaken by a change counts for nothing, and says so
   })
 }
 
+test "an acceptance that arrives late doesn't undo a decline that was made since" with test_tabs {
+  play(() => {
+    home = office.with_requests()
+    sexton = home.providers[3]
+    (laptop, phone) = (sexton.open_tab("/requests"), sexton.open_tab("/requests", browser: "phone"))
+    laptop.set_network(:late_request(5s))
+    laptop.click(accept)
+    phone.click("Decline Burial for Edith Marsh")
+    phone.click("Decline this request")
+    wait(10s)
+    expect request_of(sexton).standing is :declined(_)
+    expect laptop.has_text(css("body"), "your answer wasn't saved")
+  })
+}
+
 test "a time that changes just before the press isn't accepted unread" with test_tabs {
   play(() => {
     home = office.with_requests()
