@@ -7,7 +7,8 @@ import ./funeral { Standing }
 import ./funerals { Status }
 import ./notices { Notice }
 
-// What one provider was asked. Each has a new `number`, which is how an outdated one is told apart.
+// What one provider was asked. It gets a new `number` whenever it's asked or its answer changes,
+// which is how an outdated one is told apart.
 pub data Ask {
   part: Part,
   date: time.Date,
@@ -98,7 +99,8 @@ pub fn Model.answer(edit self, number: Int, given: Answer) -> Bool {
   at = @asks.find_where(it => it.number == number) else return false
   if @stage is :canceled { return false }
   if @asks[at].answer == given { return true }
-  @asks[at].answer = given
+  @ask_count += 1
+  @asks[at] = Ask { ..@asks[at], number: @ask_count, answer: given }
   if given is :declined(_) {
     @tell(copy @director_id, :declined)
     @take_back()

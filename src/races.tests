@@ -77,13 +77,14 @@ fn one_at_a_time(order: [Move], seen: Plan) -> (List<Bool>, Model) {
   var day = Model { director_id: "dora", relative_id: "fay", plan: seen }
   expect day.send()
   for number in 1..=3 { expect day.answer(number, :accepted) }
+  (cars, sexton) = (copy day.asks[0].number, copy day.asks[3].number)
 
   // A director's call is refused if the plan is no longer the one that she saw.
   var were_allowed = List<Bool>()
   for move in order {
     were_allowed.push(match move {
-      :accept => day.answer(4, :accepted)
-      :decline => day.answer(1, :declined(""))
+      :accept => day.answer(sexton, :accepted)
+      :decline => day.answer(cars, :declined(""))
       :lengthen | :relocate => day.plan == seen and day.revise(changed(seen, move))
       :release => day.plan == seen and day.release()
       :cancel => day.plan == seen and day.cancel()
