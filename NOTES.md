@@ -14,7 +14,7 @@ Each has the answer that the app gives today.
 ## Rules that always hold
 ### Consent
 1. A schedule is released only while it has at least one part, and every provider has accepted their current time and place.
-2. Accepting an outdated request counts for nothing.
+2. Accepting an outdated request counts for nothing. Nor does an answer that was overtaken by a newer one, as from another device.
 3. A change asks for fresh consent from exactly those providers whose times or places changed. Everyone else's answer stands.
 4. Nobody answers for a provider, not even a director.
 5. What providers are asked is always what the plan says.

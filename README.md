@@ -24,9 +24,9 @@ These are also checked as each change is saved. A proof doesn't cover what anoth
 - A funeral begins as a draft, and is only deleted as one. Once it's canceled it stays so, with its plan and its answers as they were.
 
 ### Of answers
-- Accepting or declining succeeds exactly when it names the caller's own current request, their page doesn't say that it changed unread, and the funeral is neither canceled nor over. That request then has the answer, and no other request changes. Otherwise nothing does.
+- Accepting or declining succeeds exactly when it names the caller's own current request, its answer hasn't changed since they saw it, their page doesn't say that it changed unread, and the funeral is neither canceled nor over. That request then has the answer, and no other request changes. Otherwise nothing does.
 - No mutation puts an answer on any request but the one that its caller's browser named. `save_funeral` requires that. It isn't checked again at run time, since `State.rules` can't see a call.
-- An outdated request never becomes current again, even if the change is undone.
+- An outdated request never becomes current again, even if the change or the newer answer is undone.
 
 That the page names the request that was on the screen is only tested.
 

@@ -10,13 +10,22 @@ pub type Stage = draft | asking | released | canceled
 pub type Answer = waiting | accepted | declined(reason: Note)
 
 // What one provider is asked about one part. `round` tells it from an earlier request that had the
-// same terms, and `last_accepted` is what they'd agreed to before it, if anything.
+// same terms, and `last_accepted` is what they'd agreed to before it, if anything. `answer_count`
+// goes up whenever its answer changes.
 pub data Request {
   terms: Terms,
   round: Int,
   asked_at: Moment,
   answer: Answer = :waiting,
+  answer_count: Int = 0,
   last_accepted: Terms? = none,
+}
+
+// A request as its provider saw it, which a new round or a new answer makes outdated.
+pub data Sighting { terms: Terms, round: Int, answer_count: Int }
+
+pub fn Request.sighting(self) -> Sighting {
+  Sighting { terms: @terms, round: @round, answer_count: @answer_count }
 }
 
 // Once it's sent, it has a request for each part, in the plan's order. `round` goes up whenever the
@@ -67,26 +76,22 @@ fn last_accepted(terms: Terms, earlier: [Request]) -> Terms? {
   if replaced.answer is :accepted { replaced.terms } else { replaced.last_accepted }
 }
 
-// The provider says which request they're answering by its terms and its round.
-pub fn Arrangement.answer(edit self, terms: Terms, round: Int, answer: Answer) {
+pub fn Arrangement.answer(edit self, seen: Sighting, answer: Answer) {
   claim if consent.is_sound(old self) { consent.is_sound(self) }
-  claim succeeds
-    == (old @stage is not :canceled
-      and any request in old @requests { request.terms == terms and request.round == round })
+  claim succeeds == (old @stage is not :canceled and consent.is_current(old self, seen))
   claim if fails {
     identical(self, old self)
   } else {
-    any request in @requests { request.terms == terms and request.answer == answer }
+    any request in @requests { request.terms == seen.terms and request.answer == answer }
   }
 
   claim every request in @requests {
-    (request.terms == terms and request.round == round) or (old @requests).has(request)
+    (request.terms == seen.terms and request.round == seen.round) or (old @requests).has(request)
   }
 
   @check_not_canceled()
-  at = @requests.find_where(request => request.terms == terms and request.round == round)
-    else fail calls.invalid(outdated)
-
+  at = @requests.find_where(request => request.sighting() == seen) else fail calls.invalid(outdated)
+  if @requests[at].answer != answer { @requests[at].answer_count += 1 }
   @requests[at].answer = answer
   if @stage is :released and answer is not :accepted { @stage = :asking }
 }

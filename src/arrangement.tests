@@ -10,7 +10,7 @@ pub fn sent() -> Arrangement {
 
 pub fn released() -> Arrangement {
   var day = sent()
-  for request in copy day.requests { day.answer(request.terms, request.round, :accepted) }
+  for request in copy day.requests { day.answer(request.sighting(), :accepted) }
   day.release()
   day
 }
@@ -58,8 +58,18 @@ test "an outdated request can't be accepted, even once the change is undone" {
   first = copy day.requests[0]
   for start in [at(11), at(10)] {
     day.revise(Plan { ..sample_plan(), start }, noon)
-    expect day.answer(first.terms, first.round, :accepted) fails e and e.message == outdated
+    expect day.answer(first.sighting(), :accepted) fails e and e.message == outdated
     expect day.requests[0].answer is :waiting
+  }
+}
+
+test "an answer is outdated by a newer one, even once that is undone" {
+  var day = released()
+  first = day.requests[0].sighting()
+  for answer in [Answer.declined("Away"), :accepted] {
+    day.answer(day.requests[0].sighting(), answer)
+    expect day.answer(first, :declined("Late")) fails e and e.message == outdated
+    expect day.requests[0].answer == answer
   }
 }
 
@@ -73,7 +83,7 @@ test "a provider is shown what they last accepted, through several changes" {
 test "any one provider who backs out takes the release with them" {
   var day = released()
   request = copy day.requests[each(0..4)]
-  day.answer(request.terms, request.round, :declined("Unwell"))
+  day.answer(request.sighting(), :declined("Unwell"))
   expect day.stage is :asking
   expect day.release() fails e and e.message.contains("until every provider has accepted")
 }
@@ -92,7 +102,7 @@ test "nothing more happens to a canceled funeral" {
   var day = released()
   day.cancel()
   request = copy day.requests[0]
-  expect day.answer(request.terms, request.round, :accepted) fails _
+  expect day.answer(request.sighting(), :accepted) fails _
   expect day.revise(sample_plan(), noon) fails _
   expect day.send(noon) fails _
   expect day.release() fails _

@@ -1,7 +1,7 @@
 // The rules of consent, which `State.rules` holds every change to. They say what has to be true,
 // and on purpose share only `Plan.terms` with the steps in arrangement.stet that make it so.
 import ../share/plan { Plan, Terms }
-import ./arrangement { Arrangement, Stage }
+import ./arrangement { Arrangement, Request, Sighting, Stage }
 import ./funeral { Dropped, Funeral }
 
 // It has up to 20 parts, each once, and ends by midnight. The limits are written out from NOTES.md,
@@ -50,36 +50,50 @@ pub fn asks_afresh_if_changed(before: Arrangement, after: Arrangement) -> Bool {
 }
 
 // A request whose terms are as they were is the same request, and only its provider can change its
-// answer. Not even they can make it unanswered again.
+// answer. Each change is counted, and not even they can make it unanswered again.
 pub fn keeps_answer_if_unchanged(before: Arrangement, after: Arrangement, user_id: Str) -> Bool {
   after.requests.all(request => {
     before.requests.all(earlier => earlier.terms != request.terms)
       or before.requests.any(earlier => {
         earlier.terms == request.terms
           and earlier.round == request.round
-          and (earlier.answer == request.answer
-            or (request.terms.provider_id == user_id and request.answer is not :waiting))
+          and if earlier.answer == request.answer {
+            request.answer_count == earlier.answer_count
+          } else {
+            request.terms.provider_id == user_id
+              and request.answer is not :waiting
+              and request.answer_count > earlier.answer_count
+          }
       })
   })
 }
 
-pub spec fn is_current(day: Arrangement, terms: Terms, round: Int) -> Bool {
-  any request in day.requests { request.terms == terms and request.round == round }
+pub spec fn is_as_seen(request: Request, seen: Sighting) -> Bool {
+  request.terms == seen.terms
+    and request.round == seen.round
+    and request.answer_count == seen.answer_count
+}
+
+pub spec fn is_current(day: Arrangement, seen: Sighting) -> Bool {
+  any request in day.requests { is_as_seen(request, seen) }
+}
+
+// That request has gone, or its answer has changed since.
+spec fn is_outdated(day: Arrangement, seen: Sighting) -> Bool {
+  seen.round <= day.round and every request in day.requests {
+    request.terms != seen.terms
+      or request.round != seen.round
+      or request.answer_count > seen.answer_count
+  }
 }
 
 // Under those two rules, a request that's outdated never becomes current again, even if the change
-// is undone. The claim is the last `require` again, so it holds through any number of changes.
-pub proof fn stays_outdated(
-  before: Arrangement,
-  after: Arrangement,
-  user_id: Str,
-  terms: Terms,
-  round: Int,
-) {
+// is undone. The claim has the last `require` again, so it holds through any number of changes.
+pub proof fn stays_outdated(before: Arrangement, after: Arrangement, user_id: Str, seen: Sighting) {
   require asks_afresh_if_changed(before, after)
     and keeps_answer_if_unchanged(before, after, user_id)
-  require round <= before.round and not is_current(before, terms, round)
-  claim round <= after.round and not is_current(after, terms, round)
+  require is_outdated(before, seen)
+  claim is_outdated(after, seen) and not is_current(after, seen)
 }
 
 // All that a provider can do to a day is answer, which may take back its release.

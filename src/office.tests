@@ -86,8 +86,10 @@ pub fn pry(outsider: TestClient, seen: Seen<Version>) {
   }
 
   for terms in known.terms() {
-    guess = Seen.of(Question { funeral_id: id, terms, round: 1 })
-    _ = outsider.post_call(Server.requests.accept(guess))
-    _ = outsider.post_call(Server.requests.decline(guess, ""))
+    for answer_count in 0..=1 {
+      guess = Seen.of(Question { funeral_id: id, terms, round: 1, answer_count })
+      _ = outsider.post_call(Server.requests.accept(guess))
+      _ = outsider.post_call(Server.requests.decline(guess, ""))
+    }
   }
 }

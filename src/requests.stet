@@ -6,7 +6,7 @@ import ../share/contact { Contact }
 import ../share/plan { Kind, Note, Terms }
 import ./access
 import ./account { contact_of }
-import ./arrangement { Answer, Request }
+import ./arrangement { Answer, Request, Sighting }
 import ./consent
 import ./funeral { Job, Standing }
 import ./saving { save_funeral }
@@ -14,7 +14,11 @@ import ./state { State }
 import ./today
 
 // Exactly what a provider was shown when they answered.
-pub data Question { funeral_id: Text, terms: Terms, round: Int }
+pub data Question { funeral_id: Text, terms: Terms, round: Int, answer_count: Int }
+
+pub fn Question.sighting(self) -> Sighting {
+  Sighting { terms: @terms, round: @round, answer_count: @answer_count }
+}
 
 pub data OwnRequest {
   question: Question,
@@ -37,8 +41,9 @@ export query mine(user: User, db: State, now: Now, zone: ServerZone) -> List<Own
 }
 
 fn shown(db: State, funeral_id: Str, job: Job, date_today: time.Date) -> OwnRequest {
+  Sighting { terms, round, answer_count } = job.request.sighting()
   OwnRequest {
-    question: Question { funeral_id, terms: job.request.terms, round: job.request.round },
+    question: Question { funeral_id, terms, round, answer_count },
     funeral_name: job.funeral_name,
     director: contact_of(db, job.director_id),
     kind: job.part.kind,
@@ -81,7 +86,7 @@ spec fn may_answer(db: State, tx: Tx, zone: ServerZone, seen: Seen<Question>) ->
     and saved.day.stage is not :canceled
     and saved.day.plan.date >= today.date_in(zone, tx.now)
     and question.terms.provider_id == tx.user_id
-    and consent.is_current(saved.day, question.terms, question.round)
+    and consent.is_current(saved.day, question.sighting())
     and seen.check_unchanged(question, arrangement.outdated) succeeds
 }
 
@@ -91,19 +96,22 @@ spec fn is_answered(before: State, after: State, question: Question, given: Answ
   now = after.funeral(question.funeral_id) else return false
   after.funerals.differs_only_at(before.funerals, question.funeral_id)
     and any i in 0..was.day.requests.size {
-      was.day.requests[i].terms == question.terms
-        and was.day.requests[i].round == question.round
-        and now.day.requests
-          == was.day.requests.with_item_at(i, Request { ..was.day.requests[i], answer: given })
+      consent.is_as_seen(was.day.requests[i], question.sighting())
+        and i < now.day.requests.size
+        and now.day.requests == was.day.requests.with_item_at(i, Request {
+          ..was.day.requests[i],
+          answer: given,
+          answer_count: now.day.requests[i].answer_count,
+        })
     }
 }
 
 fn answer(edit db: State, edit tx: Tx, zone: ServerZone, seen: Seen<Question>, given: Answer) {
-  Question { funeral_id, terms, round } = seen.value
+  Question { funeral_id, terms, .. } = seen.value
   saved = access.funeral_to_answer(db, tx, funeral_id, terms)
   saved.check_not_over(today.date_in(zone, tx.now))
   var changed = copy saved
-  changed.day.answer(terms, round, given)
+  changed.day.answer(seen.value.sighting(), given)
 
   // The request is current. But if it changed on their screen a moment ago, they haven't read it,
   // and this refuses their first press.

@@ -2,6 +2,7 @@
 import calls { Seen }
 import server/backend { Tx }
 import server/private_rows { Private }
+import ./consent
 import ./funeral { Funeral }
 import ./history { Entry }
 import ./notice_mail
@@ -27,7 +28,8 @@ pub fn save_funeral(
       or (answered is some(seen)
         and seen.value.funeral_id == id
         and seen.value.terms == request.terms
-        and seen.value.round == request.round)
+        and seen.value.round == request.round
+        and consent.is_current(before.day, seen.value.sighting()))
   }
 
   claim db.funeral(id) == after and db.funerals.differs_only_at(old db.funerals, id)

@@ -44,12 +44,17 @@ fn may_change(user_id: Str, day: Arrangement, change: fn(edit Funeral)) -> Bool 
   is_allowed(user_id, role, state_with(day), db => db.funerals.put("1", Private("1", changed)))
 }
 
+fn set_answer(edit saved: Funeral, answer: Answer) {
+  saved.day.requests[0].answer = answer
+  saved.day.requests[0].answer_count += 1
+}
+
 fn agreed() -> Arrangement { Arrangement { ..released(), stage: :asking } }
 
 test "a schedule is only released while everyone has accepted" {
   expect may_change("dora", agreed(), it => it.day.stage = :released)
   expect not may_change("dora", sent(), it => it.day.stage = :released)
-  expect not may_change("cars", released(), it => it.day.requests[0].answer = :declined(""))
+  expect not may_change("cars", released(), it => set_answer(edit it, :declined("")))
 }
 
 // Neither change gives anyone a new time, so every request is still accepted.
@@ -74,7 +79,7 @@ test "a release isn't taken back for nothing" {
   expect not may_change(each("dora", "cars", "mal"), released(), it => it.day.stage = :asking)
   expect may_change("dora", released(), it => it.day.plan.parts[0].title = "Carriage")
   expect may_change("cars", released(), it => {
-    it.day.requests[0].answer = :declined("")
+    set_answer(edit it, :declined(""))
     it.day.stage = :asking
   })
 }
@@ -91,7 +96,7 @@ fn with_own_cars(answer: Answer) -> Arrangement {
 test "the last acceptance doesn't release the schedule, even if it's a director's" {
   also_releases = each(true, false)
   is_saved = may_change("dora", with_own_cars(:waiting), it => {
-    it.day.requests[0].answer = :accepted
+    set_answer(edit it, :accepted)
     if also_releases { it.day.stage = :released }
   })
 
@@ -117,19 +122,20 @@ test "a new place needs a new round, and a fresh answer" {
 }
 
 test "nobody is asked again about the same time and place" {
-  expect not may_change("dora", agreed(), it => it.day.requests[0].answer = :waiting)
+  expect not may_change("dora", agreed(), it => set_answer(edit it, :waiting))
   expect not may_change("dora", sent(), it => it.day.requests[0].round += 1)
-  expect not may_change(
-    "dora",
-    with_own_cars(:accepted),
-    it => it.day.requests[0].answer = :waiting,
-  )
+  expect not may_change("dora", with_own_cars(:accepted), it => set_answer(edit it, :waiting))
 }
 
 test "nobody answers for a provider" {
   user_id = each("cars", "vicar", "dora")
-  is_saved = may_change(user_id, sent(), it => it.day.requests[0].answer = :accepted)
+  is_saved = may_change(user_id, sent(), it => set_answer(edit it, :accepted))
   expect is_saved == (user_id == "cars")
+}
+
+test "an answer is counted just when it changes" {
+  expect not may_change("cars", sent(), it => it.day.requests[0].answer = :accepted)
+  expect not may_change("cars", agreed(), it => it.day.requests[0].answer_count += each(-1, 1))
 }
 
 test "only a director arranges a funeral" {
@@ -169,7 +175,7 @@ test "a canceled funeral keeps its plan and its answers" {
   })
 
   canceled = Arrangement { ..before, stage: :canceled }
-  expect not may_change("cars", canceled, it => it.day.requests[0].answer = :accepted)
+  expect not may_change("cars", canceled, it => set_answer(edit it, :accepted))
 }
 
 // Whether a draft may be given this plan, and whether a funeral may be opened with it.
