@@ -4,7 +4,8 @@ import server/scenarios { becomes_true, wait }
 import ../share/plan { at, funeral_day }
 import ./arranging
 import ./main { play }
-import ./office { Office, request_of }
+import ./office { Office, request_of, seen_by }
+import ./requests
 
 with scenarios
 
@@ -65,6 +66,20 @@ test "a time that changes just before the press isn't accepted unread" with test
     expect request_of(home.providers[3]).standing is :waiting
     tab.click(accept)
     expect request_of(home.providers[3]).standing is :accepted
+  })
+}
+
+test "a declined request that changes just before the press isn't accepted unread" with test_tabs {
+  play(() => {
+    home = office.with_requests()
+    sexton = home.providers[3]
+    sexton.send(Server.requests.decline(seen_by(sexton), "Not before one"))
+    tab = sexton.open_tab("/requests")
+    tab.hide()
+    home.revise(it => it.start = at(9))
+    tab.show()
+    tab.click(accept)
+    expect request_of(sexton).standing is :waiting
   })
 }
 
