@@ -2,6 +2,7 @@
 import test_tabs { css }
 import server/scenarios { becomes_true, wait }
 import ../share/plan { at, funeral_day }
+import ./arrangement { Answer }
 import ./arranging
 import ./main { play }
 import ./office { Office, request_of, seen_by }
@@ -80,6 +81,46 @@ test "a declined request that changes just before the press isn't accepted unrea
     tab.show()
     tab.click(accept)
     expect request_of(sexton).standing is :waiting
+  })
+}
+
+test "whatever a provider had said, a change stops their next press and keeps what they typed"
+    with test_tabs {
+  (earlier, given) = each(
+    (Answer.waiting, Answer.accepted),
+    (:waiting, :declined("Frozen ground")),
+    (:accepted, :declined("Frozen ground")),
+    (:declined(""), :accepted),
+  )
+
+  changed = each("date", "time", "place")
+  play(() => {
+    home = office.with_requests()
+    sexton = home.providers[3]
+    match earlier {
+      :waiting => {}
+      :accepted => sexton.send(Server.requests.accept(seen_by(sexton)))
+      :declined(reason) => sexton.send(Server.requests.decline(seen_by(sexton), reason))
+    }
+
+    tab = sexton.open_tab("/requests")
+    if given is :declined(reason) {
+      tab.click("Decline Burial for Edith Marsh")
+      tab.type(css("[name=reason]"), reason)
+    }
+
+    tab.hide()
+    home.revise(it => match changed {
+      "date" => it.date.day = 13
+      "time" => it.start = at(11)
+      else => it.parts[3].place = "The churchyard"
+    })
+
+    tab.show()
+    for saved in [Answer.waiting, given] {
+      tab.click(if given is :accepted { accept } else { "Decline this request" })
+      expect home.overview().bookings[3].answer == saved
+    }
   })
 }
 
