@@ -154,6 +154,24 @@ test "after a change, only the providers whom it moved are shown a question" wit
   })
 }
 
+test "a provider's requests are under their headings, with the unanswered ones first"
+    with test_tabs {
+  play(() => {
+    home = office.with_draft()
+    home.revise(it => for i in 1..4 { it.parts[i].provider_id = it.parts[0].provider_id })
+    home.dora.send(Server.arranging.send(home.seen()))
+    cars = home.providers[0]
+    cars.send(Server.requests.accept(seen_by(cars)))
+    home.revise(it => { _ = it.parts.remove(2) })
+    tab = cars.open_tab("/requests")
+    expect tab.texts(css("h2, h3")) == [
+      "Needs your answer", "Service for Edith Marsh", "Burial for Edith Marsh",
+      "Called off", "Officiant for Edith Marsh",
+      "Answered", "Hearse and cars for Edith Marsh",
+    ]
+  })
+}
+
 test "a provider is warned of a clash with another funeral that they've accepted" with test_tabs {
   (day, minute, does_clash) = each((12, 29, true), (12, 30, false), (13, 0, false))
   play(() => {

@@ -22,6 +22,7 @@ fn pile_of(request: OwnRequest) -> Pile {
 view RequestsScreen() at "/requests" in Shell {
   live mine = await Server.requests.mine()
   live past = @mine.filter(request => request.is_over).reversed()
+  live to_come = @mine.filter(request => not request.is_over).sorted_by(it => Int(pile_of(it)))
   var shows_past = false
 
   <title>"Your requests"</title>
@@ -33,22 +34,23 @@ view RequestsScreen() at "/requests" in Shell {
     if not @mine.any(request => pile_of(request) is :to_answer) {
       <p class="empty">"Nothing needs your answer. You'll get an email when something does."</p>
     }
-    for pile in [Pile.to_answer, :called_off, :answered] {
-      <Cards pile={pile} shown={@mine.filter(request => pile_of(request) == pile)} mine={@mine}/>
-    }
+    <Cards shown={@to_come} mine={@mine}/>
     if @shows_past {
-      <Cards pile={:past} shown={@past} mine={[]}/>
+      <Cards shown={@past} mine={[]}/>
     } else if not @past.is_empty() {
       <p><button on.click={@shows_past = true}>"Show past requests"</button></p>
     }
   </main>
 }
 
-view Cards(pile: Pile, shown: List<OwnRequest>, mine: List<OwnRequest>) {
+// All the piles are in one loop, so that a card which moves to another is still the same view. It
+// then keeps what was typed in it, and notices that its request has changed.
+view Cards(shown: List<OwnRequest>, mine: List<OwnRequest>) {
   if shown.is_empty() { return }
   <section class="stack">
-    <h2>{pile.heading}</h2>
-    for request in shown key "{request.question.funeral_id} {request.question.terms.part_id}" {
+    for i, request in shown key "{request.question.funeral_id} {request.question.terms.part_id}" {
+      pile = pile_of(request)
+      if i == 0 or pile_of(shown[i - 1]) != pile { <h2>{pile.heading}</h2> }
       <RequestCard request={request} clash={mine.first_where(other => clashes(request, other))}/>
     }
   </section>
