@@ -1,12 +1,14 @@
 // A provider at the screen where they answer.
+import calls { Seen }
 import test_tabs { css }
-import server/scenarios { becomes_true, wait }
+import time
+import server/scenarios { TestClient, becomes_true, wait }
 import ../share/plan { at, funeral_day }
 import ./arrangement { Answer }
 import ./arranging
 import ./main { play }
 import ./office { Office, request_of, seen_by }
-import ./requests
+import ./requests { Question }
 
 with scenarios
 
@@ -172,21 +174,41 @@ test "a provider's requests are under their headings, with the unanswered ones f
   })
 }
 
+const clash: Text =
+  "This overlaps the funeral of Edith Marsh, where you've accepted 12:00 PM – 12:30 PM."
+
+// It has the same parts and providers, who have been asked.
+fn with_second_funeral(home: Office, date: time.Date, start: time.TimeOfDay) -> Office {
+  second = Office { ..home, id: home.dora.send(Server.arranging.open("Tom Reed", date, start)) }
+  parts = home.overview().plan.parts
+  second.revise(it => it.parts = parts)
+  home.dora.send(Server.arranging.send(second.seen()))
+  second
+}
+
+fn question_of(provider: TestClient, home: Office) -> Question {
+  questions = provider.send(Server.requests.mine()).map(it => copy it.question)
+  questions.first_where(it => it.funeral_id == home.id) else panic("they haven't been asked")
+}
+
 test "a provider is warned of a clash with another funeral that they've accepted" with test_tabs {
   (day, minute, does_clash) = each((12, 29, true), (12, 30, false), (13, 0, false))
   play(() => {
     home = office.with_release()
-    id = home.dora.send(
-      Server.arranging.open("Tom Reed", funeral_day.with_day(day), at(10, minute))
-    )
-    second = Office { ..home, id }
-    parts = home.overview().plan.parts
-    second.revise(it => it.parts = parts)
-    home.dora.send(Server.arranging.send(second.seen()))
+    _ = with_second_funeral(home, funeral_day.with_day(day), at(10, minute))
     warnings = home.providers[3].open_tab("/requests").texts(css(".alert"))
-    clash: Text =
-      "This overlaps the funeral of Edith Marsh, where you've accepted 12:00 PM – 12:30 PM."
     expect warnings.join("") == if does_clash { clash } else { "" }
+  })
+}
+
+test "a provider who may still accept a request that they declined is warned of a clash"
+    with test_tabs {
+  play(() => {
+    home = office.with_release()
+    second = with_second_funeral(home, funeral_day, at(10))
+    sexton = home.providers[3]
+    sexton.send(Server.requests.decline(Seen.of(question_of(sexton, second)), ""))
+    expect sexton.open_tab("/requests").texts(css(".alert")) == [clash]
   })
 }
 
