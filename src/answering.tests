@@ -212,6 +212,36 @@ test "a provider who may still accept a request that they declined is warned of 
   })
 }
 
+type Fate = unanswered | accepted | declined | dropped | canceled
+
+test "a card warns of a clash just when it can be answered, and the other stands accepted"
+    with test_tabs {
+  (first, second) = (Fate.all[each(0..Fate.all.size)], Fate.all[each(0..Fate.all.size)])
+  play(() => {
+    home = office.with_requests()
+    meet_fate(with_second_funeral(home, funeral_day, at(10)), second)
+    meet_fate(home, first)
+    tab = home.providers[3].open_tab("/requests")
+    can_answer =
+      tab.is_visible("Accept Burial for Tom Reed") or tab.is_visible("Decline Burial for Tom Reed")
+    expect can_answer == (second is not :dropped | :canceled)
+    expect tab.is_visible(clash) == (can_answer and first is :accepted)
+  })
+}
+
+// This is what becomes of the sexton's request.
+fn meet_fate(home: Office, fate: Fate) {
+  sexton = home.providers[3]
+  if fate is :unanswered { return }
+  sexton.send(Server.requests.accept(Seen.of(question_of(sexton, home))))
+  match fate {
+    :unanswered | :accepted => {}
+    :declined => sexton.send(Server.requests.decline(Seen.of(question_of(sexton, home)), ""))
+    :dropped => home.revise(it => it.parts.truncate(3))
+    :canceled => home.dora.send(Server.arranging.cancel(home.seen()))
+  }
+}
+
 test "a past request is put away, and can't be answered" with test_tabs {
   play(() => {
     home = office.with_requests()
