@@ -59,7 +59,7 @@ view Cards(shown: List<OwnRequest>, mine: List<OwnRequest>) {
 // This only leads to a warning, since a firm may well have two hearses.
 fn clashes(request: OwnRequest, other: OwnRequest) -> Bool {
   (terms, other_terms) = (request.question.terms, other.question.terms)
-  request.standing is :waiting | :accepted | :confirmed
+  request.standing is not :dropped | :canceled
     and other.standing is :accepted | :confirmed
     and other.question.funeral_id != request.question.funeral_id
     and other_terms.date == terms.date
