@@ -4,6 +4,7 @@ import server/scenarios
 import ./main { play }
 import ./office
 import ./people { invited }
+import ./requests
 
 with scenarios
 
@@ -114,6 +115,22 @@ test "those whom the preview names are the ones who then have to answer" with te
     expect tab.address() == "/funerals/{home.id}"
     expect home.overview().waiting_for.join(" ") == asked
     expect is_warned == (home.overview().status is not :released)
+  })
+}
+
+test "a part that's removed by mistake and entered again asks nobody" with test_tabs {
+  play(() => {
+    home = office.with_release()
+    tab = home.dora.open_tab("/funerals/{home.id}/plan")
+    tab.click("Remove part 4")
+    add_part(tab, 4, "burial", "sexton")
+    tab.type("Travel to part 4", "20")
+    tab.type("Place of part 4", "Hill Cemetery")
+    expect tab.is_visible("No time or place has changed, so every answer stands.")
+    tab.click("Save the plan")
+    expect tab.is_visible("The schedule is released")
+    expect home.providers[3].send(Server.requests.mine()).map(it => copy it.standing)
+      == [:confirmed]
   })
 }
 
