@@ -49,6 +49,23 @@ pub fn asks_afresh_if_changed(before: Arrangement, after: Arrangement) -> Bool {
   })
 }
 
+// No part gives way to a new one that's just like it, whose provider would be asked again though
+// their time and place are as they were.
+pub fn swaps_no_part_for_its_like(before: Plan, after: Plan) -> Bool {
+  (was, now) = (before.terms(), after.terms())
+  every i in 0..now.size {
+    every j in 0..was.size {
+      before.parts.any(part => part.id == after.parts[i].id)
+        or after.parts.any(part => part.id == before.parts[j].id)
+        or after.parts[i].kind != before.parts[j].kind
+        or now[i].provider_id != was[j].provider_id
+        or now[i].date != was[j].date
+        or now[i].span != was[j].span
+        or now[i].place != was[j].place
+    }
+  }
+}
+
 // A request whose terms are as they were is the same request, and only its provider can change its
 // answer. Each change is counted, and not even they can make it unanswered again.
 pub fn keeps_answer_if_unchanged(before: Arrangement, after: Arrangement, user_id: Str) -> Bool {

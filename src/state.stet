@@ -82,6 +82,15 @@ pub State is saved_state.Stored {
       tx.keeps_rule("any other answer stands until its provider changes it", answers_stand)
     proved require kept_answers_stand
 
+    same_parts = all_edits(
+      before,
+      after,
+      (was, now) => consent.swaps_no_part_for_its_like(was.day.plan, now.day.plan),
+    )
+
+    kept_same_parts = tx.keeps_rule("a part that's entered again is the same part", same_parts)
+    proved require kept_same_parts
+
     only_answers = funerals.all_changes(before.funerals, (_, old_row, new_row) => {
       (some(was), some(now)) = (opened(old_row), opened(new_row)) else return false
       consent.is_only_answered(was.day, now.day) and now == Funeral { ..was, day: now.day }

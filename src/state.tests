@@ -127,6 +127,25 @@ test "nobody is asked again about the same time and place" {
   expect not may_change("dora", with_own_cars(:accepted), it => set_answer(edit it, :waiting))
 }
 
+test "a part doesn't give way to one that's just like it" {
+  difference = each("none", "kind", "provider", "time", "place")
+  var revised = sample_plan()
+  revised.parts[3].id = 5
+  match difference {
+    "kind" => revised.parts[3].kind = :other
+    "provider" => revised.parts[3].provider_id = "gardener"
+    "time" => revised.parts[3].timing.length = 40
+    "place" => revised.parts[3].place = "The churchyard"
+    else => {}
+  }
+
+  is_saved = may_change("dora", agreed(), it => {
+    it.revise(revised, Moment.epoch()) catch _ { panic("it was refused") }
+  })
+
+  expect is_saved == (difference != "none")
+}
+
 test "nobody answers for a provider" {
   user_id = each("cars", "vicar", "dora")
   is_saved = may_change(user_id, sent(), it => set_answer(edit it, :accepted))
