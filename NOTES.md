@@ -44,5 +44,5 @@ Each has the answer that the app gives today.
 - Providers are mailed when they're asked, dropped or canceled, or their instructions change. The funeral's director, who is whoever opened it or last took it over, is mailed when one declines or the last accepts. The family is mailed when the schedule is released or taken back, or the funeral is canceled. A mail has a link, and no names, times or places.
 - A funeral's providers can be reminded once an hour.
 - A provider is warned if a request overlaps one that they've accepted for another funeral, but may still accept it.
-- A part that's removed and then added again is a new part, so its provider is asked afresh.
+- A part that's removed and entered again before saving is the same part, if it has the same kind, provider, time and place. Once its removal is saved, its provider has been let go, and is asked afresh.
 - A part that was declined stays declined until its provider accepts after all, or its time, place or provider changes.

@@ -17,7 +17,7 @@ Everyone else is invited. An admin can do all that a director can, and can also 
 These are also checked as each change is saved. A proof doesn't cover what another build saved, so a new build checks every funeral's consent, plan and dropped providers as it starts.
 - A schedule is only ever released while it has a part, and every part's provider has accepted its current date, time and place.
 - No answer or change of plan releases a schedule, even if a director makes it. A released one is taken back just when a part is added, moved or removed, its provider, date, time or place changes, or a provider declines.
-- A part whose provider, date, time or place changes has to be answered afresh. Every other answer stands, and only its provider can change it.
+- A part whose provider, date, time or place changes has to be answered afresh. Every other answer stands, and only its provider can change it. No change swaps a part for a new one with the same kind, provider, date, time and place.
 - A provider who loses a part keeps it as it last was for them, until they're given it again. Nobody is dropped from a part that they still have.
 - A plan has up to 20 parts, each once, and ends by midnight.
 - Only a director opens, plans, releases or cancels a funeral, or changes its family.

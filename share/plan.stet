@@ -67,6 +67,57 @@ pub fn Plan.terms(self) -> List<Terms> {
   })
 }
 
+// The page gives each part that's added a new id. If it's just like one that was removed from
+// `saved`, this gives it that one's id back, so that its provider isn't asked again.
+pub fn Plan.with_ids_from(self, saved: Plan) -> Plan {
+  claim result.date == @date and result.start == @start and result.parts.size == @parts.size
+  claim every i in 0..@parts.size {
+    result.parts[i] == Part { ..@parts[i], id: result.parts[i].id }
+  }
+
+  claim every i in 0..@parts.size {
+    every j in 0..saved.parts.size {
+      saved.has_part(result.parts[i].id)
+        or result.has_part(saved.parts[j].id)
+        or not is_like(
+          result.parts[i].kind,
+          result.terms()[i],
+          saved.parts[j].kind,
+          saved.terms()[j],
+        )
+    }
+  }
+
+  (now, was) = (@terms(), saved.terms())
+  var ids = @parts.map(part => part.id)
+  for i in 0..now.size {
+    invariant ids.size == now.size
+    invariant every k in 0..i {
+      every j in 0..was.size {
+        saved.has_part(ids[k])
+          or ids.has(saved.parts[j].id)
+          or not is_like(@parts[k].kind, now[k], saved.parts[j].kind, was[j])
+      }
+    }
+
+    if saved.has_part(ids[i]) { continue }
+    for j, earlier in saved.parts {
+      if not ids.has(earlier.id) and is_like(@parts[i].kind, now[i], earlier.kind, was[j]) {
+        ids[i] = earlier.id
+        break
+      }
+    }
+  }
+
+  Plan { ..self, parts: List.filled_by(ids.size, i => Part { ..@parts[i], id: ids[i] }) }
+}
+
+fn Plan.has_part(self, id: Int) -> Bool { @parts.any(part => part.id == id) }
+
+fn is_like(kind: Kind, terms: Terms, other_kind: Kind, other: Terms) -> Bool {
+  kind == other_kind and terms == Terms { ..other, part_id: terms.part_id }
+}
+
 // Says why this plan can't be saved, or none if it can.
 pub fn Plan.problem(self, today: time.Date) -> Text? {
   claim (result is none)

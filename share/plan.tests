@@ -41,6 +41,13 @@ test "a title, instructions and spaces around a place aren't terms" {
   expect reworded.terms() == sample_plan().terms()
 }
 
+test "of two new parts that are just like a removed one, only the first gets its id" {
+  var revised = sample_plan()
+  revised.parts[2].id = 5
+  revised.parts.insert(3, Part { ..revised.parts[2], id: 6 })
+  expect revised.with_ids_from(sample_plan()).parts.map(part => part.id) == [1, 2, 3, 6, 4]
+}
+
 test "a plan can be for today, but not for yesterday" {
   expect sample_plan().problem(funeral_day) is none
   expect sample_plan().problem(time.Date { ..funeral_day, day: 13 })

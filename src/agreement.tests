@@ -136,7 +136,7 @@ fn Pair.revise(edit self, edit rng: random.Rng) {
 
 // There are few values of each field, so that a change is often undone, or is no change at all.
 fn Pair.change(self, edit revised: Plan, edit rng: random.Rng) {
-  (kind, count) = (rng.below(14), revised.parts.size)
+  (kind, count) = (rng.below(15), revised.parts.size)
   if kind == 0 or count == 0 {
     revised.parts.insert(rng.below(count + 1), Part {
       ..sample_plan().parts[0],
@@ -159,6 +159,7 @@ fn Pair.change(self, edit revised: Plan, edit rng: random.Rng) {
     8 => revised.parts[i].place = ["St Mary's", " St Mary's ", "The churchyard"][choice]
     9 => revised.parts[i].title = "Title {choice}"
     10 => revised.parts[i].instructions = "Instructions {choice}"
+    11 => revised.parts[i].id = rng.below(1 << 50)  // She removes it, and enters it again.
     else => revised.parts[i].provider_id = @providers[rng.below(@providers.size)].id
   }
 }

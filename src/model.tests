@@ -50,7 +50,12 @@ fn timed(planned: Plan) -> List<Ask> {
 
 fn Ask.job(self) -> Text { "{@part.id} {@part.provider_id}" }
 
-fn Ask.terms(self) -> Text { "{@job()} {@date} {@begins} {@ends} {@part.place.trim()}" }
+fn Ask.slot(self) -> Text { "{@date} {@begins} {@ends} {@part.place.trim()}" }
+
+fn Ask.terms(self) -> Text { "{@job()} {@slot()}" }
+
+// A part that's removed and added in one step is the same part, if it looks the same.
+fn Ask.looks(self) -> Text { "{@part.kind.name} {@part.provider_id} {@slot()}" }
 
 // ## Steps
 // Each returns false if it's refused.
@@ -58,7 +63,15 @@ fn Ask.terms(self) -> Text { "{@job()} {@date} {@begins} {@ends} {@part.place.tr
 pub fn Model.revise(edit self, revised: Plan) -> Bool {
   if @stage is :canceled or timed(revised).any(it => it.ends > 24 * 60) { return false }
   if @stage is not :draft and revised.parts.is_empty() { return false }
-  @plan = revised
+  earlier = replace(edit @plan, revised)
+  for gone in timed(earlier).filter(it => not revised.parts.any(part => part.id == it.part.id)) {
+    again = timed(@plan).find_where(it => {
+      it.looks() == gone.looks() and not earlier.parts.any(part => part.id == it.part.id)
+    })
+
+    if again is some(at) { @plan.parts[at].id = gone.part.id }
+  }
+
   if @stage is not :draft { @ask() }
   true
 }
