@@ -1,7 +1,9 @@
 import server/scenarios { becomes_true, checkpoint, last_as_reply, wait }
+import ./account { signed_in }
 import ./arranging
 import ./main { play }
 import ./office { seen_by }
+import ./people
 import ./requests
 
 with scenarios
@@ -79,6 +81,15 @@ test "a reminder goes to those who have yet to answer, at most once an hour" {
     home.dora.send(reminding)
     home.accept_all()
     expect home.dora.send(reminding) fails e and e.message == "There's nobody left to remind."
+  })
+}
+
+test "a director who has been demoted isn't mailed about her funerals" {
+  play(() => {
+    home = office.with_release()
+    (cars, dora_id) = (home.providers[0], home.dora.send(Server.account.me()).id)
+    signed_in("admin").send(Server.people.set_role(dora_id, :family))
+    expect mail_after(() => cars.send(Server.requests.decline(seen_by(cars), ""))).is_empty()
   })
 }
 
