@@ -1,8 +1,9 @@
-import server/scenarios { becomes_true, checkpoint, last_as_reply, wait }
+import server/scenarios { becomes_true, checkpoint, last_as_reply, set_peer, wait }
 import ./account { signed_in }
 import ./arranging
+import ./family
 import ./main { play }
-import ./office { seen_by }
+import ./office { Office, seen_by }
 import ./people
 import ./requests
 
@@ -91,6 +92,42 @@ test "a director who has been demoted isn't mailed about her funerals" {
     signed_in("admin").send(Server.people.set_role(dora_id, :family))
     expect mail_after(() => cars.send(Server.requests.decline(seen_by(cars), ""))).is_empty()
   })
+}
+
+test "nobody is mailed about a funeral that they may no longer see, even if the mail was waiting" {
+  (loss, was_waiting) = (each("provider", "family", "disabled", "removed"), each(true, false))
+  play(() => {
+    (home, admin) = (office.with_requests(), signed_in("admin"))
+    _ = home.add_relative("fay")
+    (dora_id, fay_id) = (home.dora.send(Server.account.me()).id, home.overview().family[0].id)
+    losing = match loss {
+      "provider" => Server.people.set_role(dora_id, :provider)
+      "family" => Server.people.set_role(dora_id, :family)
+      "disabled" => Server.people.set_disabled(dora_id, true)
+      else => Server.family.remove(home.id, fay_id)
+    }
+
+    wait(10s)
+    set_peer("smtp", :down)
+    if not was_waiting { admin.send(losing) }
+    cause_every_notice(Office { ..home, dora: admin })
+    if was_waiting { admin.send(losing) }
+    since = checkpoint()
+    set_peer("smtp", :ok)
+    wait(30m)
+    for name in ["dora", "fay"] {
+      has_lost = (name == "fay") == (loss == "removed")
+      expect since.outgoing_calls("MAIL {name}@example.com").is_empty() == has_lost
+    }
+  })
+}
+
+// These are all that a director or a family can be sent.
+fn cause_every_notice(home: Office) {
+  home.accept_all()
+  home.release()
+  home.providers[0].send(Server.requests.decline(seen_by(home.providers[0]), ""))
+  home.dora.send(Server.arranging.cancel(home.seen()))
 }
 
 test "a mail has a link to its reader's screen, and no names, times or places" {
