@@ -8,6 +8,7 @@ import ../share/plan { Terms }
 import ./arrangement
 import ./funeral { FamilyShare, Funeral, Job }
 import ./history { Entry }
+import ./notices { Audience }
 import ./roles { Role }
 import ./state { State }
 
@@ -121,4 +122,16 @@ pub fn family_shares(db: State, user: User) -> List<(Text, FamilyShare)> {
   }
 
   found
+}
+
+// ## Mail
+
+// A mail can wait a long time for the relay, so ask this just before it's sent. A provider keeps
+// sight of their own requests whatever their role, and even once they're dropped.
+pub fn may_be_told(db: State, member: Member, funeral_id: Text, audience: Audience) -> Bool {
+  not member.disabled and match audience {
+    :provider => true
+    :director => member.role >= Role.director.rank()
+    :family => db.funerals.all_with_key(it => it.relative, member.id).keys().has(funeral_id)
+  }
 }

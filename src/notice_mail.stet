@@ -5,6 +5,7 @@ import smtp
 import server/backend { Tx }
 import server/jobs
 import server/mail
+import ./access
 import ./mail_settings
 import ./notices { Notice }
 import ./state { database }
@@ -32,7 +33,7 @@ pub fn send_queued() {
 // If this fails, it's called again later.
 fn send(letter: Letter) {
   member = database.members().get(letter.user_id) else return
-  if member.disabled { return }
+  if not access.may_be_told(database.state(), member, letter.funeral_id, letter.notice.audience) { return }
   address =
     smtp.Address.parse_international(member.name) else fail jobs.give_up(error.other("bad address"))
 
@@ -49,9 +50,9 @@ fn send(letter: Letter) {
 
 fn link_for(letter: Letter) -> Href {
   site_url = mail_settings.site_url()
-  match letter.notice {
-    :asked | :reminded | :instructed | :not_needed | :called_off => "{site_url}/requests"
-    :declined | :all_accepted => "{site_url}/funerals/{letter.funeral_id}"
-    :released | :taken_back | :canceled => "{site_url}/schedule"
+  match letter.notice.audience {
+    :provider => "{site_url}/requests"
+    :director => "{site_url}/funerals/{letter.funeral_id}"
+    :family => "{site_url}/schedule"
   }
 }

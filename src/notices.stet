@@ -5,17 +5,19 @@ import ../share/plan { Part }
 import ./consent
 import ./funeral { Funeral }
 
-pub table Notice | subject: Str {
-  asked          | "A funeral needs your answer"
-  reminded       | "A funeral is still waiting for your answer"
-  instructed     | "Your instructions for a funeral have changed"
-  not_needed     | "You're no longer needed for part of a funeral"
-  called_off     | "A funeral that you were asked about is canceled"
-  declined       | "A provider has declined"
-  all_accepted   | "Every provider has accepted"
-  released       | "The funeral's schedule is ready"
-  taken_back     | "The funeral's schedule is changing, so please don't share it"
-  canceled       | "The funeral's arrangements are canceled"
+pub type Audience = provider | director | family
+
+pub table Notice | audience: Audience | subject: Str {
+  asked          | :provider          | "A funeral needs your answer"
+  reminded       | :provider          | "A funeral is still waiting for your answer"
+  instructed     | :provider          | "Your instructions for a funeral have changed"
+  not_needed     | :provider          | "You're no longer needed for part of a funeral"
+  called_off     | :provider          | "A funeral that you were asked about is canceled"
+  declined       | :director          | "A provider has declined"
+  all_accepted   | :director          | "Every provider has accepted"
+  released       | :family            | "The funeral's schedule is ready"
+  taken_back     | :family            | "The funeral's schedule is changing, so please don't share it"
+  canceled       | :family            | "The funeral's arrangements are canceled"
 }
 
 pub Notice is Json { is_saved = true }
