@@ -130,6 +130,26 @@ fn cause_every_notice(home: Office) {
   home.dora.send(Server.arranging.cancel(home.seen()))
 }
 
+test "a mail that was held up doesn't tell a confirmed provider that they aren't needed" {
+  play(() => {
+    home = office.with_release()
+    whole_day = home.overview().plan
+    wait(10s)
+    set_peer("smtp", :down)
+    home.revise(it => it.parts.truncate(3))
+    wait(30m)
+    since = checkpoint()
+    set_peer("smtp", :ok)
+    home.revise(it => it = whole_day)
+    wait(10s)
+    home.accept_all()
+    home.release()
+    wait(30m)
+    subjects = since.outgoing_calls("MAIL sexton@example.com").map(it => it.header("subject"))
+    expect subjects == ["A funeral needs your answer", "There's been a change to a funeral"]
+  })
+}
+
 test "a mail has a link to its reader's screen, and no names, times or places" {
   play(() => {
     home = office.with_draft()
