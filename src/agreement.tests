@@ -2,7 +2,9 @@
 // whether it was refused, who was mailed, and what the director, the providers and the family see.
 import calls { Edit, Seen }
 import random
-import server/scenarios { Checkpoint, TestClient, checkpoint, kill, move_clock, start, wait }
+import server/scenarios {
+  Checkpoint, TestClient, checkpoint, kill, move_clock, set_peer, start, wait,
+}
 import ../share/contact { Contact }
 import ../share/plan { Part, Plan, at, sample_plan }
 import ./account
@@ -44,6 +46,29 @@ test "the server agrees with a plain model of a funeral" (seed: u64) with scenar
       for provider in copy pair.providers { pair.compare_provider(provider) }
       pair.compare_family()
     }
+  })
+}
+
+test "mail that waits for the relay all arrives, and says only what's true by then" (seed: u64)
+    with scenarios {
+  set_time_limit(5m)
+  play(() => {
+    var pair = new_pair(), rng = random.new(seed)
+    wait(10s)
+    set_peer("smtp", :down)
+    for _ in 0..=rng.below(20) {
+      pair.model.hold_mail()
+      pair.take_step(edit rng)
+      for provider in copy pair.providers { pair.compare_provider(provider) }
+    }
+
+    pair.model.hold_mail()
+    if rng.below(4) == 0 { pair.cancel() }
+
+    since = checkpoint()
+    set_peer("smtp", :ok)
+    wait(30m)
+    pair.compare_mail(since)
   })
 }
 
@@ -173,7 +198,7 @@ fn Pair.provider(self, id: Str) -> Person {
 fn Pair.compare_mail(self, since: Checkpoint) {
   for reader in @providers + [@fay] {
     got = since.outgoing_calls("MAIL {reader.name}@example.com").map(it => it.header("subject"))
-    due = @model.mail.filter(it => it.0 == reader.id).map(it => Text(it.1.subject))
+    due = @model.subjects_for(reader.id)
     expect (reader.name, got.sorted()) == (reader.name, due.sorted())
   }
 }

@@ -29,6 +29,7 @@ pub data Model {
   has_relative: Bool = false,
   was_released: Bool = false,
   mail: List<(Text, Notice)> = [],  // what the latest step sends, and to whom
+  held_mail: List<(Text, Notice)> = [],  // what earlier steps sent while the relay was down
 }
 
 fn timed(planned: Plan) -> List<Ask> {
@@ -165,6 +166,33 @@ fn Model.tell(edit self, id: Text, notice: Notice) {
 
 fn Model.tell_family(edit self, notice: Notice) {
   if @has_relative { @tell(copy @relative_id, notice) }
+}
+
+// ## Mail
+
+pub fn Model.hold_mail(edit self) { @held_mail.append(replace(edit @mail, [])) }
+
+// What someone gets if all the mail is delivered now.
+pub fn Model.subjects_for(self, id: Text) -> List<Text> {
+  if id == @relative_id and not @has_relative { return [] }
+  (@held_mail + @mail).filter(it => it.0 == id).map(it => {
+    Text(if @is_so(id, it.1) { it.1.subject } else { "There's been a change to a funeral" })
+  })
+}
+
+fn Model.is_so(self, id: Text, notice: Notice) -> Bool {
+  own = (@asks + @dropped).filter(it => it.part.provider_id == id).map(it => @standing(it))
+  match notice {
+    :asked | :reminded => own.has(:waiting)
+    :instructed => own.any(it => it is not :dropped | :canceled)
+    :not_needed => own.has(:dropped)
+    :called_off => own.has(:canceled)
+    :declined => @status() is :declined
+    :all_accepted => @status() is :ready | :released
+    :released => @stage is :released
+    :taken_back => @stage is :asking
+    :canceled => @stage is :canceled
+  }
 }
 
 // ## What people are shown
