@@ -42,6 +42,7 @@ Each has the answer that the app gives today.
 - Any account can be in a funeral's family, whatever its role. Adding a new address invites it.
 - A funeral's history begins when its requests are sent. It's all kept, and the latest 200 lines are shown.
 - Providers are mailed when they're asked, dropped or canceled, or their instructions change. The funeral's director, who is whoever opened it or last took it over, is mailed when one declines or the last accepts. The family is mailed when the schedule is released or taken back, or the funeral is canceled. A mail has a link, and no names, times or places.
+- A mail that's no longer true by the time that it can be sent only says that there's been a change.
 - Nobody is mailed while they're disabled, or about a funeral that they may no longer see.
 - A funeral's providers can be reminded once an hour.
 - A provider is warned if a request overlaps one that they've accepted for another funeral, but may still accept it.

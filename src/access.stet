@@ -8,7 +8,7 @@ import ../share/plan { Terms }
 import ./arrangement
 import ./funeral { FamilyShare, Funeral, Job }
 import ./history { Entry }
-import ./notices { Audience }
+import ./notices { Audience, Notice }
 import ./roles { Role }
 import ./state { State }
 
@@ -134,4 +134,11 @@ pub fn may_be_told(db: State, member: Member, funeral_id: Text, audience: Audien
     :director => member.role >= Role.director.rank()
     :family => db.funerals.all_with_key(it => it.relative, member.id).keys().has(funeral_id)
   }
+}
+
+// Only the mail may use this, since it answers for any user.
+pub fn is_still_true(db: State, user_id: Text, funeral_id: Str, notice: Notice) -> Bool {
+  stored = db.funerals.get(funeral_id) else panic("only a draft is deleted, and it has no mail")
+  stored.read(private_rows.read_as(stored.owner)) is some(saved)
+    and notice.is_true_of(saved, user_id)
 }

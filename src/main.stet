@@ -15,20 +15,25 @@ import server/private_rows
 import server/saved_state
 import ./access
 import ./arranging
+import ./notice_mail
 import ./people
 import ./routes
 import ./saving
 import ./state { database }
 
-// Only these can look inside a saved funeral. Those in access.stet claim whom they read for.
+// Only these can look inside a saved funeral. Those in access.stet claim whom they read for, apart
+// from `is_still_true`, which only the mail uses.
 claim never uses private_rows.read_as except [
   access.read_as_director,
   access.read_as_provider,
   access.read_as_relative,
   access.funeral_to_answer,
+  access.is_still_true,
   state.State.rules,
   state.State.invariants,
 ]
+
+claim never uses access.is_still_true except [notice_mail.send_queued]
 
 // So that no mutation can get around what `save_funeral` requires, nothing else makes a row but
 // opening a draft, and what a caller saw only ever comes from their browser.

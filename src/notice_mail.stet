@@ -37,12 +37,14 @@ fn send(letter: Letter) {
   address =
     smtp.Address.parse_international(member.name) else fail jobs.give_up(error.other("bad address"))
 
+  is_true = access.is_still_true(database.state(), member.id, letter.funeral_id, letter.notice)
+  subject = if is_true { letter.notice.subject } else { notices.overtaken_subject }
   mailer = mail_settings.mailer()
   message = smtp.Mail {
     sender: smtp.Mailbox { name: "Funeral Day", address: mailer.sender },
     to: [smtp.Mailbox { name: "", address }],
-    subject: letter.notice.subject,
-    text: "{letter.notice.subject}. Sign in to see the details:\n\n{link_for(letter)}\n",
+    subject,
+    text: "{subject}. Sign in to see the details:\n\n{link_for(letter)}\n",
   }
 
   jobs.require_sent(mail.try_send_smtp(mailer.relay, "", message))

@@ -1,5 +1,5 @@
-// Who is told of a change, by email. A notice has no names, times or places, only a link. So a late
-// one can't mislead anybody, and a forwarded one gives nothing away.
+// Who is told of a change, by email. A notice has no names, times or places, only a link. So a
+// forwarded one gives nothing away.
 import json { Json }
 import ../share/plan { Part }
 import ./consent
@@ -21,6 +21,25 @@ pub table Notice | audience: Audience | subject: Str {
 }
 
 pub Notice is Json { is_saved = true }
+
+// A mail can wait for the relay, and be sent after a later one. This is what it says instead if its
+// own subject is no longer true, since its reader may still have missed something.
+pub const overtaken_subject = "There's been a change to a funeral"
+
+pub fn Notice.is_true_of(self, saved: Funeral, user_id: Text) -> Bool {
+  day = saved.day
+  has_part = day.requests.any(request => request.terms.provider_id == user_id)
+  match self {
+    :asked | :reminded => day.waiting_ids().has(user_id)
+    :instructed => has_part and day.stage is not :canceled
+    :not_needed => saved.dropped.any(it => it.request.terms.provider_id == user_id)
+    :declined => day.stage is :asking and day.requests.any(it => it.answer is :declined(_))
+    :all_accepted => day.is_ready() or day.stage is :released
+    :released => day.stage is :released
+    :taken_back => day.stage is :asking
+    :called_off | :canceled => day.stage is :canceled
+  }
+}
 
 // Pairs each notice with the id of the user who gets it. Nobody gets the same one twice.
 pub fn between(before: Funeral, after: Funeral) -> List<(Text, Notice)> {

@@ -1,10 +1,11 @@
-import server/scenarios { becomes_true, checkpoint, last_as_reply, set_peer, wait }
+import server/scenarios { becomes_true, checkpoint, last_as_reply, set_disk_fault, set_peer, wait }
+import ../share/contact { Contact }
 import ./account { signed_in }
 import ./arranging
 import ./family
 import ./main { play }
 import ./office { Office, seen_by }
-import ./people
+import ./people { invited }
 import ./requests
 
 with scenarios
@@ -147,6 +148,17 @@ test "a mail that was held up doesn't tell a confirmed provider that they aren't
     wait(30m)
     subjects = since.outgoing_calls("MAIL sexton@example.com").map(it => it.header("subject"))
     expect subjects == ["A funeral needs your answer", "There's been a change to a funeral"]
+  })
+}
+
+test "a mail is checked against the change that caused it, however slow the disk is" {
+  play(() => {
+    (home, _) = (office.with_release(), invited("fay"))
+    adding = Server.family.add(home.id, Contact { name: "fay" }, "fay@example.com")
+    set_disk_fault(:slow(1s))
+    expect mail_after(() => home.dora.send(adding)) == [to("fay", :released)]
+    expect mail_after(() => home.revise(it => it.parts.truncate(3)))
+      == [to("sexton", :not_needed), to("fay", :taken_back)]
   })
 }
 
