@@ -1,6 +1,6 @@
 import calls { Edit }
 import tasks
-import server/scenarios { anonymous, kill, start, wait }
+import server/scenarios { anonymous, checkpoint, kill, start, wait }
 import ../share/plan { Plan, at }
 import ./main { play }
 import ./office { request_of, seen_by }
@@ -102,6 +102,20 @@ test "a request can't be answered once its funeral is canceled, or over" {
     cars = home.providers[0]
     expect cars.send(Server.requests.accept(seen_by(cars))) fails e
       and e.message.contains(if is_canceled { "been canceled" } else { "already passed" })
+  })
+}
+
+test "a provider can't fill the history or a director's inbox by answering over and over" {
+  play(() => {
+    home = office.with_requests()
+    (cars, since) = (home.providers[0], checkpoint())
+    for n in 0..100 {
+      _ = cars.post_call(Server.requests.decline(seen_by(cars), "{n}"))
+    }
+
+    wait(1m)
+    expect since.outgoing_calls("MAIL dora@example.com").size == 50
+    expect scenarios.stored_rows("entries").size == 51  // The first says that it was sent.
   })
 }
 
