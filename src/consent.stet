@@ -41,6 +41,12 @@ pub fn has_no_future_round(day: Arrangement) -> Bool {
   day.requests.all(request => request.round <= day.round)
 }
 
+// Each change to an answer is kept in the history and may be mailed, so this bounds what a provider
+// can cost. The limit is written out from NOTES.md, with one more for backing out.
+pub fn has_few_answers(day: Arrangement) -> Bool {
+  day.requests.all(it => it.answer_count <= if it.answer is :declined(_) { 51 } else { 50 })
+}
+
 // A request with new terms starts unanswered, in a round that no earlier request had.
 pub fn asks_afresh_if_changed(before: Arrangement, after: Arrangement) -> Bool {
   before.round <= after.round and after.requests.all(request => {

@@ -137,6 +137,10 @@ pub State is saved_state.Stored {
     kept_rounds_begun = tx.keeps_rule("no change asks in a future round", rounds_begun)
     proved require kept_rounds_begun
 
+    few_answers = stays_true(before, after, has_few_answers)
+    kept_few_answers = tx.keeps_rule("no request is answered without end", few_answers)
+    proved require kept_few_answers
+
     none_forgotten = all_edits(before, after, consent.forgets_nobody)
     kept_none_forgotten = tx.keeps_rule("a provider who loses a part can see that", none_forgotten)
     proved require kept_none_forgotten
@@ -210,3 +214,5 @@ fn is_sound(saved: Funeral) -> Bool { consent.is_sound(saved.day) }
 fn fits_in_a_day(saved: Funeral) -> Bool { consent.fits_in_a_day(saved.day.plan) }
 
 fn has_no_future_round(saved: Funeral) -> Bool { consent.has_no_future_round(saved.day) }
+
+fn has_few_answers(saved: Funeral) -> Bool { consent.has_few_answers(saved.day) }

@@ -157,6 +157,15 @@ test "an answer is counted just when it changes" {
   expect not may_change("cars", agreed(), it => it.day.requests[0].answer_count += each(-1, 1))
 }
 
+test "an answer changes up to 50 times, and once more to decline" {
+  (count, answer) = (each(49, 50, 51), each(Answer.accepted, :declined("Away")))
+  var day = sent()
+  day.requests[0].answer = :declined("")
+  day.requests[0].answer_count = count
+  is_saved = may_change("cars", day, it => set_answer(edit it, answer))
+  expect is_saved == (count == 49 or (count == 50 and answer is :declined(_)))
+}
+
 test "only a director arranges a funeral" {
   expect not may_change("cars", agreed(), it => it.day.stage = :released)
   expect not may_change("cars", agreed(), it => it.day.stage = :canceled)
