@@ -19,12 +19,12 @@ These are also checked as each change is saved. A proof doesn't cover what anoth
 - No answer or change of plan releases a schedule, even if a director makes it. A released one is taken back just when a part is added, moved or removed, its provider, date, time or place changes, or a provider declines.
 - A part whose provider, date, time or place changes has to be answered afresh. Every other answer stands, and only its provider can change it. No change swaps a part for a new one with the same kind, provider, date, time and place.
 - A provider who loses a part keeps it as it last was for them, until they're given it again. Nobody is dropped from a part that they still have.
-- A plan has up to 20 parts, each once, and ends by midnight.
+- A plan has up to 20 parts, each once, and ends by midnight. A request's answer changes at most 51 times.
 - Only a director opens, plans, releases or cancels a funeral, or changes its family.
 - A funeral begins as a draft, and is only deleted as one. Once it's canceled it stays so, with its plan and its answers as they were.
 
 ### Of answers
-- Accepting or declining succeeds exactly when it names the caller's own current request, its answer hasn't changed since they saw it, their page doesn't say that it changed unread, and the funeral is neither canceled nor over. That request then has the answer, and no other request changes. Otherwise nothing does.
+- Accepting or declining succeeds exactly when it names the caller's own current request, its answer hasn't changed since they saw it, their page doesn't say that it changed unread, the funeral is neither canceled nor over, and they've answered it fewer than 50 times or are backing out. That request then has the answer, and no other request changes. Otherwise nothing does.
 - No mutation puts an answer on any request but the one that its caller's browser named. `save_funeral` requires that. It isn't checked again at run time, since `State.rules` can't see a call.
 - An outdated request never becomes current again, even if the change or the newer answer is undone.
 

@@ -78,7 +78,7 @@ fn last_accepted(terms: Terms, earlier: [Request]) -> Terms? {
 
 pub fn Arrangement.answer(edit self, seen: Sighting, answer: Answer) {
   claim if consent.is_sound(old self) { consent.is_sound(self) }
-  claim succeeds == (old @stage is not :canceled and consent.is_current(old self, seen))
+  claim succeeds == (old @stage is not :canceled and consent.is_open_to(old self, seen, answer))
   claim if fails {
     identical(self, old self)
   } else {
@@ -90,10 +90,20 @@ pub fn Arrangement.answer(edit self, seen: Sighting, answer: Answer) {
   }
 
   @check_not_canceled()
-  at = @requests.find_where(request => request.sighting() == seen) else fail calls.invalid(outdated)
+  if not @requests.any(request => request.sighting() == seen) { fail calls.invalid(outdated) }
+  at = @requests.find_where(request => request.sighting() == seen and request.has_room_for(answer))
+    else fail calls.invalid("You've changed this answer too often. Please phone the director.")
+
   if @requests[at].answer != answer { @requests[at].answer_count += 1 }
   @requests[at].answer = answer
   if @stage is :released and answer is not :accepted { @stage = :asking }
+}
+
+const max_answers = 50
+
+// However often they've answered, a provider is never held to an acceptance.
+fn Request.has_room_for(self, next: Answer) -> Bool {
+  @answer_count < max_answers or (@answer is :accepted and next is :declined(_))
 }
 
 pub const outdated =

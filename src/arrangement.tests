@@ -73,6 +73,18 @@ test "an answer is outdated by a newer one, even once that is undone" {
   }
 }
 
+test "a provider who has answered 50 times can still back out, and starts afresh if asked again" {
+  var day = sent()
+  for n in 1..=51 {
+    day.answer(day.requests[0].sighting(), if n % 2 == 0 { :accepted } else { :declined("") })
+  }
+
+  expect day.answer(day.requests[0].sighting(), :accepted) fails e
+    and e.message.contains("too often")
+  day.revise(Plan { ..sample_plan(), start: at(11) }, noon)
+  day.answer(day.requests[0].sighting(), :accepted)
+}
+
 test "a provider is shown what they last accepted, through several changes" {
   var day = after_change(it => it.start = at(11))
   day.revise(Plan { ..sample_plan(), start: at(12) }, noon)

@@ -1,7 +1,7 @@
 // The rules of consent, which `State.rules` holds every change to. They say what has to be true,
 // and on purpose share only `Plan.terms` with the steps in arrangement.stet that make it so.
 import ../share/plan { Plan, Terms }
-import ./arrangement { Arrangement, Request, Sighting, Stage }
+import ./arrangement { Answer, Arrangement, Request, Sighting, Stage }
 import ./funeral { Dropped, Funeral }
 
 // It has up to 20 parts, each once, and ends by midnight. The limits are written out from NOTES.md,
@@ -99,6 +99,14 @@ pub spec fn is_as_seen(request: Request, seen: Sighting) -> Bool {
 
 pub spec fn is_current(day: Arrangement, seen: Sighting) -> Bool {
   any request in day.requests { is_as_seen(request, seen) }
+}
+
+// It's current, and they've given fewer than 50 answers to it or are backing out.
+pub spec fn is_open_to(day: Arrangement, seen: Sighting, given: Answer) -> Bool {
+  any request in day.requests {
+    is_as_seen(request, seen)
+      and (request.answer_count < 50 or (request.answer is :accepted and given is :declined(_)))
+  }
 }
 
 // That request has gone, or its answer has changed since.

@@ -30,9 +30,9 @@ test "the history says who did what, newest first" with scenarios {
 test "the history is all kept, and the latest 200 lines are shown" with scenarios {
   play(() => {
     home = office.with_requests()
-    cars = home.providers[0]
     for n in 1..=200 {
-      cars.send(Server.requests.decline(seen_by(cars), "{n}"))
+      provider = home.providers[n % 4]
+      provider.send(Server.requests.decline(seen_by(provider), "{n}"))
       scenarios.wait(1s)
     }
 

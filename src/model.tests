@@ -16,6 +16,7 @@ pub data Ask {
   ends: Int,
   number: Int = 0,
   answer: Answer = :waiting,
+  changes_left: Int = 50,
 }
 
 pub data Model {
@@ -112,7 +113,10 @@ fn Model.ask(edit self) {
 pub fn Model.answer(edit self, number: Int, given: Answer) -> Bool {
   at = @asks.find_where(it => it.number == number) else return false
   if @stage is :canceled { return false }
+  is_backing_out = @asks[at].answer is :accepted and given is :declined(_)
+  if @asks[at].changes_left <= 0 and not is_backing_out { return false }
   if @asks[at].answer == given { return true }
+  @asks[at].changes_left -= 1
   @ask_count += 1
   @asks[at] = Ask { ..@asks[at], number: @ask_count, answer: given }
   if given is :declined(_) {

@@ -56,7 +56,7 @@ fn shown(db: State, funeral_id: Str, job: Job, date_today: time.Date) -> OwnRequ
 }
 
 export mutation accept(edit db: State, edit tx: Tx, zone: ServerZone, seen: Seen<Question>) {
-  claim succeeds == may_answer(old db, old tx, zone, seen)
+  claim succeeds == may_answer(old db, old tx, zone, seen, :accepted)
   claim if fails { identical(db, old db) } else { is_answered(old db, db, seen.value, :accepted) }
 
   answer(edit db, edit tx, zone, seen, :accepted)
@@ -69,7 +69,7 @@ export mutation decline(
   seen: Seen<Question>,
   reason: Note,
 ) {
-  claim succeeds == may_answer(old db, old tx, zone, seen)
+  claim succeeds == may_answer(old db, old tx, zone, seen, :declined(reason))
   claim if fails {
     identical(db, old db)
   } else {
@@ -80,13 +80,19 @@ export mutation decline(
 }
 
 // The caller has read one of their own requests, and it's still open.
-spec fn may_answer(db: State, tx: Tx, zone: ServerZone, seen: Seen<Question>) -> Bool {
+spec fn may_answer(
+  db: State,
+  tx: Tx,
+  zone: ServerZone,
+  seen: Seen<Question>,
+  given: Answer,
+) -> Bool {
   question = seen.value
   db.funeral(question.funeral_id) is some(saved)
     and saved.day.stage is not :canceled
     and saved.day.plan.date >= today.date_in(zone, tx.now)
     and question.terms.provider_id == tx.user_id
-    and consent.is_current(saved.day, question.sighting())
+    and consent.is_open_to(saved.day, question.sighting(), given)
     and seen.check_unchanged(question, arrangement.outdated) succeeds
 }
 
