@@ -57,6 +57,18 @@ test "a director removes one part and moves another" with test_tabs {
   })
 }
 
+test "a plan that hasn't been saved is still there after a reload" with test_tabs {
+  play(() => {
+    home = office.with_draft()
+    tab = home.dora.open_tab("/funerals/{home.id}/plan")
+    add_part(tab, 5, "reception", "church")
+    tab.type("Place of part 5", "The parish hall")
+    tab.reload()
+    tab.click("Save the plan")
+    expect tab.texts(css(".place")).last() == "The parish hall"
+  })
+}
+
 test "a mistake in a plan is explained, and what was typed stays" with test_tabs {
   play(() => {
     home = office.with_draft()
