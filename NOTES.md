@@ -35,6 +35,7 @@ Each has the answer that the app gives today.
 - Times are by the local clock, and are the same on every device. A change of the clocks during the day isn't allowed for.
 - A place has changed if its text has, apart from spaces around it. A new title or new instructions need no consent.
 - A provider answers each of their parts separately, and may change their answer until the day is over. After 50 answers to one request they can only back out of an acceptance, until they're asked afresh.
+- A plan that's being edited is kept on the director's device, for her account, until she saves or cancels it.
 - Providers know nothing of a funeral until a director sends its requests. After that, saving a change asks them at once.
 - A part can go to a provider, a director or an admin whose account isn't disabled. If someone is disabled later, their answer stands, but the plan can't be saved again until their part has a new provider.
 - Once its date has passed, a funeral can't be sent, answered, released or canceled, though it can be moved to a new date. "Today" is the date in the server's time zone.

@@ -1,6 +1,7 @@
 // A director at the screen where she plans the day.
 import test_tabs { BrowserTab, css }
 import server/scenarios
+import ../share/plan { at }
 import ./main { play }
 import ./office
 import ./people { invited }
@@ -66,6 +67,19 @@ test "a plan that hasn't been saved is still there after a reload" with test_tab
     tab.reload()
     tab.click("Save the plan")
     expect tab.texts(css(".place")).last() == "The parish hall"
+  })
+}
+
+test "a change that was saved or canceled isn't offered again" with test_tabs {
+  (button, kept) = each(("Save the plan", "45"), ("Cancel", "30"))
+  play(() => {
+    home = office.with_draft()
+    tab = home.dora.open_tab("/funerals/{home.id}/plan")
+    tab.type("Length of part 4", "45")
+    tab.click(button)
+    home.revise(it => it.start = at(11))
+    tab.visit("/funerals/{home.id}/plan")
+    expect tab.value("Length of part 4") == kept and tab.value("The day begins at") == "11:00"
   })
 }
 

@@ -1,4 +1,5 @@
 // Where a director lays out the day. Nothing is saved, and nobody is asked, until she presses Save.
+import drafts
 import editing { Draft }
 import router
 import extra/sortable { Sortable }
@@ -63,6 +64,7 @@ view PlanForm(overview: Overview, providers: List<Provider>, places: List<Text>)
     }
   >
     <div class="stack">
+      <drafts.Autosave name="plan"/>
       <div class="day-fields">
         <Field label="Date" type="date" value={edit @draft.date} required/>
         <Field label="The day begins at" type="time" value={edit @draft.start} required/>
@@ -112,7 +114,15 @@ view PlanForm(overview: Overview, providers: List<Provider>, places: List<Text>)
       <ChangePreview overview={overview} revised={@draft.value()} providers={providers}/>
       <div class="row">
         <button class="primary">"Save the plan"</button>
-        <button type="button" on.click={router.push("/funerals/{overview.id}")}>"Cancel"</button>
+        <button
+          type="button"
+          on.click={
+            form.reset()
+            router.push("/funerals/{overview.id}")
+          }
+        >
+          "Cancel"
+        </button>
       </div>
     </aside>
   </form>
