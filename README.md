@@ -34,10 +34,10 @@ That the page names the request that was on the screen is only tested.
 These are proved of the functions that decide them. Finding the right funerals, passing the results on, drawing them and sending the mail are only tested.
 - The first part begins the day. Each later one begins with the part before it if it's marked so, and otherwise as soon as all the earlier ones are over and its travel time has passed.
 - The preview of a change names exactly the parts that saving it asks about or drops, and is right about whether it takes a release back.
-- A change has a mail for exactly those providers whom it asks, and another for exactly those who lose a part. A relative has one just when they're given the schedule, and another when it's taken back or canceled. No change has the same mail twice for one person.
+- A change has a mail for exactly those providers whom it asks, another for exactly those who lose a part, and another for all who have a part when it's canceled. A relative has one just when they're given the schedule, when it's taken back from them, and when the funeral is canceled. The funeral's director has one for every decline, and is only mailed that all have accepted if they have. No change has the same mail twice for one person.
 - A director's list of who has yet to answer has exactly those providers, each once, and is empty for a canceled funeral. She's told that all have accepted only when they have.
 - A provider is given all of their own requests in a funeral and no others, each with its own part's title and instructions. One is shown as confirmed just while the schedule is released, and as no longer needed just when they've lost that part.
-- A family is given times only while they're released, and only times and places that were accepted. Nobody outside that family is given its view.
+- A family is given times only while they're released, and only times and places that were accepted. Everyone in that family is given its view, and nobody else is.
 
 ## What's only checked at run time
 A change isn't saved if it rewrites the history, or if anyone but a director sets someone else's contact details.

@@ -44,6 +44,12 @@ pub data Terms { part_id: Int, provider_id: Text, date: time.Date, span: Span, p
 pub fn minute_of(time_of_day: time.TimeOfDay) -> Int { time_of_day.hour * 60 + time_of_day.minute }
 
 pub fn Plan.spans(self) -> List<Span> {
+  claim result.size == @parts.size
+  claim every i in 0..result.size {
+    timetable.is_placed(@start.hour * 60 + @start.minute, @parts[i].timing, result, i)
+      and timetable.has_time_to_travel(@parts[i].timing, result, i)
+  }
+
   timetable.spans(minute_of(@start), @parts.map(part => part.timing))
 }
 

@@ -41,7 +41,7 @@ pub fn spans(start: Int, timings: [Timing]) -> List<Span> {
 }
 
 // Part i has its full length, and no time is wasted before it.
-spec fn is_placed(start: Int, timing: Timing, day: [Span], i: Int) -> Bool {
+pub spec fn is_placed(start: Int, timing: Timing, day: [Span], i: Int) -> Bool {
   require 0 <= i < day.size
 
   day[i].ends == day[i].begins + timing.length
@@ -55,7 +55,7 @@ spec fn is_placed(start: Int, timing: Timing, day: [Span], i: Int) -> Bool {
 }
 
 // Nobody has to set off for part i before all the earlier ones are over.
-spec fn has_time_to_travel(timing: Timing, day: [Span], i: Int) -> Bool {
+pub spec fn has_time_to_travel(timing: Timing, day: [Span], i: Int) -> Bool {
   require 0 <= i < day.size
 
   timing.is_alongside

@@ -104,6 +104,8 @@ pub fn funeral_to_answer(db: State, tx: Tx, id: Str, terms: Terms) -> Funeral {
 // ## Families
 
 pub fn read_as_relative(user: User, stored: Private<Funeral>) -> FamilyShare? {
+  claim stored.read(private_rows.read_as(stored.owner)) is some(whole)
+    and (result is none) == not whole.family_ids.has(user.id)
   claim if result is some(share) {
     stored.read(private_rows.read_as(stored.owner)) is some(whole)
       and whole.family_ids.has(user.id)

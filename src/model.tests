@@ -29,7 +29,7 @@ pub data Model {
   ask_count: Int = 0,
   has_relative: Bool = false,
   was_released: Bool = false,
-  mail: List<(Text, Notice)> = [],  // what the latest step sends, and to whom
+  mail: List<(Text, Notice)> = [],       // what the latest step sends, and to whom
   held_mail: List<(Text, Notice)> = [],  // what earlier steps sent while the relay was down
 }
 

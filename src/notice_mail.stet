@@ -33,7 +33,10 @@ pub fn send_queued() {
 // If this fails, it's called again later.
 fn send(letter: Letter) {
   member = database.members().get(letter.user_id) else return
-  if not access.may_be_told(database.state(), member, letter.funeral_id, letter.notice.audience) { return }
+  if not access.may_be_told(database.state(), member, letter.funeral_id, letter.notice.audience) {
+    return
+  }
+
   address =
     smtp.Address.parse_international(member.name) else fail jobs.give_up(error.other("bad address"))
 

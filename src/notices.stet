@@ -54,6 +54,8 @@ pub fn between(before: Funeral, after: Funeral) -> List<(Text, Notice)> {
     }
   }
 
+  claim tells_of_calling_off(result, before, after)
+  claim tells_the_director(result, before, after)
   claim tells_the_family(result, before, after)
 
   each_once(for_providers(before, after) + for_director(before, after) + for_family(before, after))
@@ -105,10 +107,39 @@ spec fn tells_the_family(due: [(Text, Notice)], before: Funeral, after: Funeral)
   (every id: Text {
     due.has((id, :released)) == (has_schedule(id, after) and not has_schedule(id, before))
   })
-    and every id in after.family_ids {
-      if has_schedule(id, before) {
-        (after.day.stage is :asking) == due.has((id, :taken_back))
-          and (after.day.stage is :canceled) == due.has((id, :canceled))
+    and (every id: Text {
+      due.has((id, :taken_back))
+        == (after.family_ids.has(id) and has_schedule(id, before) and after.day.stage is :asking)
+    })
+    and every id: Text {
+      due.has((id, :canceled)) == (after.family_ids.has(id) and is_called_off(before, after))
+    }
+}
+
+spec fn is_called_off(before: Funeral, after: Funeral) -> Bool {
+  after.day.stage is :canceled and before.day.stage is not :canceled
+}
+
+// No provider is left to turn up to a funeral that's canceled.
+spec fn tells_of_calling_off(due: [(Text, Notice)], before: Funeral, after: Funeral) -> Bool {
+  every id: Text {
+    due.has((id, :called_off))
+      == (is_called_off(before, after)
+        and any request in after.day.requests { request.terms.provider_id == id })
+  }
+}
+
+// She hears of every decline, and that all have accepted only if they have. Nobody else does.
+spec fn tells_the_director(due: [(Text, Notice)], before: Funeral, after: Funeral) -> Bool {
+  (every id: Text {
+    due.has((id, :declined))
+      == (id == after.director_id and any it in after.day.requests {
+        it.answer is :declined(_) and not before.day.requests.has(it)
+      })
+  })
+    and every id: Text {
+      if due.has((id, :all_accepted)) and consent.is_sound(after.day) {
+        id == after.director_id and consent.has_all_consent(after.day)
       }
     }
 }
@@ -133,11 +164,13 @@ fn for_providers(before: Funeral, after: Funeral) -> List<(Text, Notice)> {
     }
   }
 
-  is_called_off = after.day.stage is :canceled and before.day.stage is not :canceled
+  claim tells_of_calling_off(result, before, after)
+
+  is_canceled_now = after.day.stage is :canceled and before.day.stage is not :canceled
   var due = List<(Text, Notice)>()
   for i, request in after.day.requests {
     id = request.terms.provider_id
-    if is_called_off {
+    if is_canceled_now {
       due.push((id, :called_off))
     } else if request.round > before.day.round {
       due.push((id, :asked))
@@ -160,6 +193,9 @@ fn has_new_instructions(part: Part, before: Funeral) -> Bool {
 }
 
 fn for_director(before: Funeral, after: Funeral) -> List<(Text, Notice)> {
+  claim every it in result { it.1 is :declined | :all_accepted }
+  claim tells_the_director(result, before, after)
+
   answered = after.day.requests.filter(request => not before.day.requests.has(request))
   if answered.any(request => request.answer is :declined(_)) {
     return [(after.director_id, :declined)]

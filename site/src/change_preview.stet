@@ -10,7 +10,11 @@ pub view ChangePreview(overview: Overview, revised: Plan?, providers: List<Provi
     if overview.status is :draft {
       <p class="muted">"This is a draft, so saving it asks nobody."</p>
     } else if revised is some(complete) {
-      <Consequences overview={overview} revised={complete.with_ids_from(overview.plan)} providers={providers}/>
+      <Consequences
+        overview={overview}
+        revised={complete.with_ids_from(overview.plan)}
+        providers={providers}
+      />
     } else {
       <p class="muted">"Fill in every part to see who would be asked."</p>
     }
