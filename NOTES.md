@@ -1,8 +1,13 @@
 # Notes
 
 ## Open questions about the spec
-Each has the answer that the app gives today.
+Each has the answer that the app gives today. The first four can hurt someone, so settle them before a release.
 
+- **Does a disabled provider's acceptance still count?** Yes. The schedule can be released on it, and the funeral's screen doesn't say that they're disabled. They can't back out, and aren't told if they're dropped or the funeral is canceled, so they may turn up. Instead, disabling could be refused while they have a part in a coming funeral.
+- **Who hears of a decline once the funeral's director is disabled or demoted?** No director is mailed, and the family is still told to contact her, until a colleague takes it over. Instead, every director could be mailed.
+- **May a funeral change once it has taken place?** Yes. Until midnight a provider can decline a part that's over. The family is then told that the schedule is changing, and after midnight it can't be released again. A director can also give a past funeral a new date. Instead, answers could close when their part begins.
+- **Does a new title need consent?** No, and it isn't mailed, so a provider can stand confirmed for a job with another name, at the same time and place. But one who is moved to another part, or to a new one of another kind, is asked again even at the same time and place.
+- **Should an invitation that has expired be renewed by itself?** No. After a week its reader is still mailed about funerals, but can't sign in until a director sends it again under People.
 - **Does the last acceptance release the schedule by itself?** No. It lets a director release it, so that she can speak to the family first.
 - **Is the end of a part included in its "time"?** Yes. A provider's time is the date, the beginning and the end, so a longer service needs fresh consent even if it begins as before.
 - **Is travel time before or after a part?** Before. It's the time to get to that part's place, so it doesn't count for the first part.
@@ -39,8 +44,9 @@ Each has the answer that the app gives today.
 - Providers know nothing of a funeral until a director sends its requests. After that, saving a change asks them at once.
 - A part can go to a provider, a director or an admin whose account isn't disabled. If someone is disabled later, their answer stands, but the plan can't be saved again until their part has a new provider.
 - Once its date has passed, a funeral can't be sent, answered, released or canceled, though it can be moved to a new date. "Today" is the date in the server's time zone.
-- A provider whose part is removed or given to someone else still sees it as it last was for them, marked as no longer needed. They aren't told what becomes of it.
+- A provider whose part is removed or given to someone else still sees it as it last was for them, marked as no longer needed. They aren't told what becomes of it, though they see the funeral's current name and director.
 - Any account can be in a funeral's family, whatever its role. Adding a new address invites it.
+- Inviting someone again before they've accepted replaces their name, phone and role. A director can do that between family and provider.
 - A funeral's history begins when its requests are sent. It's all kept, and the latest 200 lines are shown.
 - Providers are mailed when they're asked, dropped or canceled, or their instructions change. The funeral's director, who is whoever opened it or last took it over, is mailed when one declines or the last accepts. The family is mailed when the schedule is released or taken back, or the funeral is canceled. A mail has a link, and no names, times or places.
 - A mail that's no longer true by the time that it can be sent only says that there's been a change.

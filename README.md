@@ -31,9 +31,9 @@ These are also checked as each change is saved. A proof doesn't cover what anoth
 That the page names the request that was on the screen is only tested.
 
 ### Of what people are told
-These are proved of the functions that decide them. Finding the right funerals, passing the results on, drawing them and sending the mail are only tested.
+These are proved of the functions that decide them. Finding the right funerals, passing the results on, drawing them and sending the mail are only tested. So is holding back a mail from someone who has lost access, and rewording one that's no longer true.
 - The first part begins the day. Each later one begins with the part before it if it's marked so, and otherwise as soon as all the earlier ones are over and its travel time has passed.
-- The preview of a change names exactly the parts that saving it asks about or drops, and is right about whether it takes a release back.
+- The preview of a change names exactly the parts that saving it asks about or drops, and is right about whether it takes a release back. That's for the funeral as her page last had it, and a save isn't refused if a colleague has just sent or released the same plan.
 - A change has a mail for exactly those providers whom it asks, another for exactly those who lose a part, and another for all who have a part when it's canceled. A relative has one just when they're given the schedule, when it's taken back from them, and when the funeral is canceled. The funeral's director has one for every decline, and is only mailed that all have accepted if they have. No change has the same mail twice for one person.
 - A director's list of who has yet to answer has exactly those providers, each once, and is empty for a canceled funeral. She's told that all have accepted only when they have.
 - A provider is given all of their own requests in a funeral and no others, each with its own part's title and instructions. One is shown as confirmed just while the schedule is released, and as no longer needed just when they've lost that part.
@@ -44,8 +44,8 @@ A change isn't saved if it rewrites the history, or if anyone but a director set
 
 ## What's only tested
 Run `stet test --scripts`, and add `--thorough` for all the generated cases.
-- That the whole server does as NOTES.md says. src/agreement.tests takes generated steps on it and on a plain model of one funeral, and compares the refusals, the mail and what each person is sent.
-- That no route gives away what's hidden. src/privacy.tests and src/access.tests compare two worlds for each secret. They don't compare timing or mail.
+- That the whole server does as NOTES.md says. src/agreement.tests takes generated steps on it and on a plain model of one funeral, and compares the refusals, the mail and what each person is sent, and the mail again after an outage of the relay.
+- That no route gives away what's hidden. src/privacy.tests and src/access.tests compare two worlds for each secret. They don't compare timing or mail. src/notices.tests checks the mail after each way of losing access.
 - Races. src/races.tests overlaps answers, changes, a release and a cancellation in all 144 orders of arrival of its two sets of calls. Orders of the server's own tasks are only sampled.
 - Everything else: all that the page shows, what a mail says, the other mails, the history, the other rules about dates that have passed, accounts, crashes and a bad network.
 
