@@ -1,7 +1,7 @@
 # Notes
 
 ## Open questions about the spec
-Each has the answer that the app gives today. The first four can hurt someone, so settle them before a release.
+Each has the answer that the app gives today. The first four can hurt someone, so settle them before the app goes live.
 
 - **Does a disabled provider's acceptance still count?** Yes. The schedule can be released on it, and the funeral's screen doesn't say that they're disabled. They can't back out, and aren't told if they're dropped or the funeral is canceled, so they may turn up. Instead, disabling could be refused while they have a part in a coming funeral.
 - **Who hears of a decline once the funeral's director is disabled or demoted?** No director is mailed, and the family is still told to contact her, until a colleague takes it over. Instead, every director could be mailed.
