@@ -192,6 +192,7 @@ test "a provider is mailed just when the change that asks them is saved, whateve
     wait(10s)
     since = checkpoint()
     _ = simulate(() => home.dora.post_call(moving))
+    wait(10s)  // A save goes on after its connection is lost, and shows only once it's on the disk.
     is_saved = home.overview().waiting_for == ["cars"]
     expect becomes_true(
       if is_saved { 30m } else { 10s },

@@ -166,6 +166,7 @@ test "a decline and the end of the release are saved together, whatever crashes"
       true
     })
 
+    wait(10s)  // A save goes on after its connection is lost, and shows only once it's on the disk.
     is_saved = request_of(cars).standing is :declined(_)
     expect is_saved or not was_confirmed
     expect home.overview().status == if is_saved { :declined } else { :released }
