@@ -11,13 +11,13 @@ import ./requests
 with scenarios
 
 // Lists who is mailed because of `act`, and the first sentence that they read.
-fn mail_after<E>(act: fn() fails E) -> List<Text> {
+pub fn mail_after<E>(act: fn() fails E) -> List<Text> {
   wait(10s)
   since = checkpoint()
   act()
   wait(10s)
   var sent = List<Text>()
-  for name in ["cars", "church", "vicar", "sexton", "dora", "fay"] {
+  for name in ["cars", "church", "vicar", "sexton", "chapel", "admin", "dora", "dan", "fay"] {
     mails = since.outgoing_calls("MAIL {name}@example.com")
     expect mails.size <= 1
     if mails.size == 1 { sent.push("{name}: {last_as_reply(mails).body.cut('.').0}") }
@@ -26,7 +26,7 @@ fn mail_after<E>(act: fn() fails E) -> List<Text> {
   sent
 }
 
-fn to(name: Str, notice: Notice) -> Text { "{name}: {notice.subject}" }
+pub fn to(name: Str, notice: Notice) -> Text { "{name}: {notice.subject}" }
 
 test "each person is told when it's their turn" {
   play(() => {

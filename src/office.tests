@@ -3,6 +3,7 @@ import calls { Edit, ExportCall, Seen }
 import server/scenarios { TestClient }
 import ../share/contact { Contact }
 import ../share/plan { Plan, at, funeral_day, sample_plan }
+import ./account
 import ./arranging { Version }
 import ./family
 import ./funerals { Overview }
@@ -34,6 +35,35 @@ pub fn with_release() -> Office {
   home.accept_all()
   home.release()
   home
+}
+
+// A funeral on Saturday, March 6, whose requests have been sent. The cars have 10:00 to 10:30, and
+// the church has 10:30 to 11:30. Fay is its family, and Dan is a second director.
+pub fn with_two_parts() -> Office {
+  var home = with_draft()
+  _ = invited("dan", :director)
+  _ = home.add_relative("fay")
+  home.providers.truncate(2)
+  home.revise(it => {
+    it.date.day = 6
+    it.parts.truncate(2)
+    it.parts[1].timing.travel = 0
+  })
+
+  home.dora.send(Server.arranging.send(home.seen()))
+  home
+}
+
+pub fn with_two_released() -> Office {
+  home = with_two_parts()
+  home.accept_all()
+  home.release()
+  home
+}
+
+pub fn give_phone(person: TestClient, phone: Str) {
+  saved = person.send(Server.account.me()).contact
+  _ = person.send(Server.account.set_contact(Edit.of(saved, Contact { ..saved, phone })))
 }
 
 pub fn request_of(provider: TestClient) -> OwnRequest {

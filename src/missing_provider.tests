@@ -1,0 +1,150 @@
+// A provider who has been disabled, or whose invitation has been withdrawn.
+import test_tabs { BrowserTab, css }
+import server/scenarios { wait }
+import ../share/contact { Contact }
+import ./account { signed_in }
+import ./arranging
+import ./family
+import ./main { play }
+import ./notices { mail_after, to }
+import ./office { Office, give_phone, request_of, seen_by }
+import ./people { id_of, invited, set_disabled_by_name }
+import ./requests
+
+with scenarios, test_tabs
+
+// Whether the list marks the funeral as needing a provider, and which parts its screen marks.
+fn marks(home: Office, shelf: Str = "upcoming") -> (Bool, List<Text>) {
+  tab = home.dora.open_tab("/funerals?shelf={shelf}")
+  is_marked = tab.is_visible("Needs a provider")
+  tab.click("Edith Marsh")
+  cards = tab.texts(css(".booking"))
+  titles = tab.texts(css(".booking h3"))
+  tab.close()
+  marked = cards.filter(card => card.contains("Needs a provider"))
+  (is_marked, titles.filter(title => marked.any(card => card.contains(title))))
+}
+
+fn ask_to_cancel(home: Office) -> BrowserTab {
+  tab = home.dora.open_tab("/funerals/{home.id}")
+  tab.click("More")
+  tab.click("Cancel the funeral")
+  tab
+}
+
+test "a schedule isn't released on a disabled provider's word, until they're enabled" {
+  play(() => {
+    home = office.with_two_parts()
+    home.accept_all()
+    set_disabled_by_name("church", true)
+    expect home.release() fails e and "{e}".contains("“Service”") and not "{e}".contains("cars")
+    expect marks(home) == (true, ["Service"])
+    tab = home.dora.open_tab("/")
+    expect tab.texts(css(".stats dd")) == ["0", "0", "0", "0"]
+    expect tab.texts(css("tbody .badge")) == ["On hold", "Needs a provider"]
+    tab.click("Edith Marsh")
+    expect tab.is_visible("A part needs a provider") and not tab.is_visible("Release the schedule")
+
+    expect mail_after(() => set_disabled_by_name("church", false)).is_empty()
+    expect marks(home) == (false, [])
+    tab.click("Release the schedule")
+    expect home.overview().status is :released
+  })
+}
+
+test "a part whose provider's invitation is withdrawn is marked, and named at a release" {
+  play(() => {
+    home = office.with_two_released()
+    inviting = Server.people.invite(Contact { name: "chapel" }, "chapel@example.com", :provider)
+    home.dora.send(inviting)
+    chapel_id = id_of(home.dora, "chapel")
+    home.revise(it => it.parts[1].provider_id = chapel_id)
+    expect marks(home) == (false, [])
+    home.dora.send(Server.people.withdraw(chapel_id))
+    expect marks(home) == (true, ["Service"])
+    expect home.release() fails e and "{e}".contains("“Service”")
+    expect not ask_to_cancel(home).has_text(css("dialog"), "Phone")
+  })
+}
+
+test "a provider who has lost their role can still answer, so they hold nothing up" {
+  play(() => {
+    home = office.with_two_parts()
+    signed_in("admin").send(Server.people.set_role(id_of(home.dora, "church"), :family))
+    home.accept_all()
+    expect marks(home) == (false, [])
+    home.release()
+  })
+}
+
+test "the director isn't mailed that all have accepted while one of them is disabled" {
+  play(() => {
+    home = office.with_two_parts()
+    (cars, church) = (home.providers[0], home.providers[1])
+    church.send(Server.requests.accept(seen_by(church)))
+    set_disabled_by_name("church", true)
+    expect mail_after(() => cars.send(Server.requests.accept(seen_by(cars))))
+      == ["dora: There's been a change to a funeral"]
+  })
+}
+
+test "a released schedule outlasts its provider, whom the director is told to phone to cancel" {
+  play(() => {
+    home = office.with_two_released()
+    give_phone(home.providers[1], "555 0142")
+    expect mail_after(() => set_disabled_by_name("church", true)).is_empty()
+    expect signed_in("fay").send(Server.family.funerals())[0].news is :released(schedule)
+      and schedule.items.map(item => item.span.begins) == [600, 630]
+    expect marks(home) == (true, ["Service"])
+
+    tab = ask_to_cancel(home)
+    expect tab.has_text(css("dialog"), "Phone church (555 0142) to tell them")
+    expect not tab.has_text(css("dialog"), "cars")
+    expect mail_after(() => tab.click("Cancel it"))
+      == [to("cars", :called_off), to("fay", :canceled)]
+    expect marks(home, "canceled") == (false, [])
+  })
+}
+
+test "a cancellation names each disabled provider once, with a number if they have one" {
+  play(() => {
+    home = office.with_draft()
+    home.revise(it => it.parts[3].provider_id = it.parts[1].provider_id)
+    home.dora.send(Server.arranging.send(home.seen()))
+    give_phone(home.providers[2], "555 0177")
+    for name in ["church", "vicar"] { set_disabled_by_name(name, true) }
+    expect marks(home) == (true, ["Service", "Officiant", "Burial"])
+    expect ask_to_cancel(home).has_text(css("dialog"), "Phone church and vicar (555 0177) to tell")
+  })
+}
+
+test "the preview says to phone a provider who is dropped, just if they're disabled" {
+  is_disabled = each(true, false)
+  play(() => {
+    (home, _) = (office.with_two_released(), invited("chapel", :provider))
+    give_phone(home.providers[1], "555 0142")
+    if is_disabled { set_disabled_by_name("church", true) }
+    tab = home.dora.open_tab("/funerals/{home.id}/plan")
+    expect not tab.has_text(css(".change-preview"), "Phone")
+    tab.type("Provider of part 2", "chapel")
+    expect tab.has_text(css(".change-preview"), "Phone church (555 0142) to tell") == is_disabled
+
+    told = mail_after(() => tab.click("Save the plan"))
+    expect told.filter(it => it != to("church", :not_needed))
+      == [to("chapel", :asked), to("fay", :taken_back)]
+    expect told.has(to("church", :not_needed)) == not is_disabled
+    expect request_of(home.providers[0]).standing is :accepted
+    expect home.overview().waiting_for == ["chapel"]
+    expect marks(home) == (false, [])
+  })
+}
+
+test "a draft or a past funeral isn't marked as needing a provider" {
+  is_past = each(true, false)
+  play(() => {
+    home = if is_past { office.with_two_released() } else { office.with_draft() }
+    set_disabled_by_name("church", true)
+    if is_past { wait(24h * 6) }
+    expect marks(home, if is_past { "past" } else { "upcoming" }) == (false, [])
+  })
+}
