@@ -1,5 +1,6 @@
 // The rules of consent, which `State.rules` holds every change to. They say what has to be true,
 // and on purpose share only `Plan.terms` with the steps in arrangement.stet that make it so.
+import server/members { Members }
 import ../share/plan { Plan, Terms }
 import ./arrangement { Answer, Arrangement, Request, Sighting, Stage }
 import ./funeral { Dropped, Funeral }
@@ -137,6 +138,19 @@ pub fn is_only_answered(before: Arrangement, after: Arrangement) -> Bool {
 pub fn releases_on_its_own(before: Arrangement, after: Arrangement) -> Bool {
   if before.stage is :released or after.stage is not :released { return true }
   after.plan == before.plan and after.requests == before.requests
+}
+
+// No schedule becomes released while one of its providers is disabled or gone.
+pub fn releases_with_nobody_missing(
+  before: Arrangement,
+  after: Arrangement,
+  accounts: Members,
+) -> Bool {
+  before.stage is :released or after.stage is not :released or has_every_provider(after, accounts)
+}
+
+pub fn has_every_provider(day: Arrangement, accounts: Members) -> Bool {
+  day.plan.parts.all(part => accounts.get(part.provider_id) is some(it) and not it.disabled)
 }
 
 // A schedule stays released only with the same parts, in the same order and on the same terms. It's

@@ -112,6 +112,16 @@ pub State is saved_state.Stored {
     kept_own_step = tx.keeps_rule("releasing is a step of its own", own_step)
     proved require kept_own_step
 
+    nobody_missing = all_edits(
+      before,
+      after,
+      (was, now) => consent.releases_with_nobody_missing(was.day, now.day, tx.members),
+    )
+
+    kept_nobody_missing =
+      tx.keeps_rule("nothing is released while a provider is disabled or gone", nobody_missing)
+    proved require kept_nobody_missing
+
     taken_back =
       all_edits(before, after, (was, now) => consent.takes_back_if_changed(was.day, now.day))
 

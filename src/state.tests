@@ -51,10 +51,40 @@ fn set_answer(edit saved: Funeral, answer: Answer) {
 
 fn agreed() -> Arrangement { Arrangement { ..released(), stage: :asking } }
 
+// Whether Dora may release this day. Each provider is given an account first, and `change` gets the
+// id of the second.
+fn may_release<E>(take day: Arrangement, change: fn(edit saved_state.Tx, Str) fails E) -> Bool {
+  var tx = saved_state.fake_tx("dora", Moment.epoch(), director)
+  for i in 0..day.requests.size {
+    added = members.add_account(edit tx, "{i}@example.com", members.no_password(), database)
+    day.plan.parts[i].provider_id = added.id
+    day.requests[i].terms.provider_id = added.id
+  }
+
+  change(edit tx, day.plan.parts[1].provider_id)
+  saved_state.run_rules(
+    state_with(day),
+    state_with(Arrangement { ..day, stage: :released }),
+    edit tx,
+  )
+  tx.broken_rule is none
+}
+
 test "a schedule is only released while everyone has accepted" {
-  expect may_change("dora", agreed(), it => it.day.stage = :released)
-  expect not may_change("dora", sent(), it => it.day.stage = :released)
+  expect may_release(agreed(), (_, _) => {})
+  expect not may_release(sent(), (_, _) => {})
   expect not may_change("cars", released(), it => set_answer(edit it, :declined("")))
+}
+
+test "a schedule isn't released while a provider is disabled or gone, but may stay released" {
+  (day, is_gone) = (each(agreed(), released()), each(true, false))
+  is_saved = may_release(day, (tx, id) => if is_gone {
+    members.remove_account(edit tx, id, members.allowed_by_app(), database)
+  } else {
+    members.disable(edit tx, id, members.allowed_by_app(), database)
+  })
+
+  expect is_saved == (day.stage is :released)
 }
 
 // Neither change gives anyone a new time, so every request is still accepted.
