@@ -1,9 +1,8 @@
 # Notes
 
 ## Open questions about the spec
-Each has the answer that the app gives today. The first four can hurt someone, so settle them before the app goes live.
+Each has the answer that the app gives today. The first three can hurt someone, so settle them before the app goes live.
 
-- **Does a disabled provider's acceptance still count?** Yes. The schedule can be released on it, and the funeral's screen doesn't say that they're disabled. They can't back out, and aren't told if they're dropped or the funeral is canceled, so they may turn up. Instead, disabling could be refused while they have a part in a coming funeral.
 - **Who hears of a decline once the funeral's director is disabled or demoted?** No director is mailed, and the family is still told to contact her, until a colleague takes it over. Instead, every director could be mailed.
 - **May a funeral change once it has taken place?** Yes. Until midnight a provider can decline a part that's over. The family is then told that the schedule is changing, and after midnight it can't be released again. A director can also give a past funeral a new date. Instead, answers could close when their part begins.
 - **Does a new title need consent?** No, and it isn't mailed, so a provider can stand confirmed for a job with another name, at the same time and place. But one who is moved to another part, or to a new one of another kind, is asked again even at the same time and place.
@@ -25,6 +24,7 @@ Each has the answer that the app gives today. The first four can hurt someone, s
 5. What providers are asked is always what the plan says.
 6. Only a director opens, plans, releases or cancels a funeral, or says who its family is.
 7. A canceled funeral stays canceled, with its plan and answers as they were, and only a draft can be deleted.
+8. No schedule becomes released while one of its providers is disabled or gone.
 
 ### Who sees and does what
 | Person | Sees | Does |
@@ -42,7 +42,13 @@ Each has the answer that the app gives today. The first four can hurt someone, s
 - A provider answers each of their parts separately, and may change their answer until the day is over. After 50 answers to one request they can only back out of an acceptance, until they're asked afresh.
 - A plan that's being edited is kept on the director's device, for her account, until she saves or cancels it.
 - Providers know nothing of a funeral until a director sends its requests. After that, saving a change asks them at once.
-- A part can go to a provider, a director or an admin whose account isn't disabled. If someone is disabled later, their answer stands, but the plan can't be saved again until their part has a new provider.
+- A part can go to a provider, a director or an admin whose account isn't disabled. If that stops being so, the plan can't be saved again until their part has a new provider.
+- A provider can be disabled at any time. Their answer is kept, and counts again if they're enabled. While a part's provider is disabled, or their invitation has been withdrawn:
+  - The funeral isn't shown as ready, but as on hold if all have accepted. Releasing it is refused, naming the part, and a mail that all have accepted only says that there's been a change.
+  - A schedule that's already released stays so, and the family isn't mailed.
+  - If the funeral has been sent, and is neither past nor canceled, the directors' list marks it as needing a provider, and its screen marks the part.
+- The preview of a change that drops a disabled provider, and the confirmation of a cancellation, tell the director to phone them, with their name and any number.
+- A provider who is only made family can still answer and is still mailed, so they don't hold up a release.
 - Once its date has passed, a funeral can't be sent, answered, released or canceled, though it can be moved to a new date. "Today" is the date in the server's time zone.
 - A provider whose part is removed or given to someone else still sees it as it last was for them, marked as no longer needed. They aren't told what becomes of it, though they see the funeral's current name and director.
 - Any account can be in a funeral's family, whatever its role. Adding a new address invites it.

@@ -2,9 +2,9 @@
 // functions, and don't test the user themselves.
 import calls
 import server/backend { Staff, Tx, User }
-import server/members { Member }
+import server/members { Member, Members }
 import server/private_rows { Private }
-import ../share/plan { Terms }
+import ../share/plan { Part, Plan, Terms }
 import ./arrangement
 import ./funeral { FamilyShare, Funeral, Job }
 import ./history { Entry }
@@ -55,6 +55,14 @@ pub fn entries(db: State, staff: Staff, funeral_id: Str, limit: Size) -> List<En
 // A director can be asked too, as for the funeral home's own cars.
 pub fn can_be_asked(account: Member?) -> Bool {
   account is some(member) and member.role >= Role.provider.rank() and not member.disabled
+}
+
+// They're disabled, or their invitation was withdrawn. One who has only lost their role isn't
+// missing, since they can still answer and be mailed.
+pub fn is_missing(account: Member?) -> Bool { account?.disabled else true }
+
+pub fn parts_without_provider(accounts: Members, planned: Plan) -> List<Part> {
+  planned.parts.filter(part => is_missing(accounts.get(part.provider_id)))
 }
 
 pub fn read_as_provider(user: User, stored: Private<Funeral>) -> List<Job> {
@@ -139,8 +147,14 @@ pub fn may_be_told(db: State, member: Member, funeral_id: Text, audience: Audien
 }
 
 // Only the mail may use this, since it answers for any user.
-pub fn is_still_true(db: State, user_id: Text, funeral_id: Str, notice: Notice) -> Bool {
+pub fn is_still_true(
+  db: State,
+  accounts: Members,
+  user_id: Text,
+  funeral_id: Str,
+  notice: Notice,
+) -> Bool {
   stored = db.funerals.get(funeral_id) else panic("only a draft is deleted, and it has no mail")
   stored.read(private_rows.read_as(stored.owner)) is some(saved)
-    and notice.is_true_of(saved, user_id)
+    and notice.is_true_of(saved, accounts, user_id)
 }

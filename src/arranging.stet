@@ -110,6 +110,7 @@ export mutation release(
 ) {
   saved = as_seen(db, staff, seen)
   saved.check_not_over(today.date_in(zone, tx.now))
+  if saved.day.stage is :draft | :asking { check_nobody_missing(tx, saved.day.plan) }
   var changed = copy saved
   changed.day.release()
   save_funeral(edit db, edit tx, seen.value.id, saved, changed)
@@ -154,4 +155,11 @@ fn check_providers(tx: Tx, proposed: Plan) {
       fail calls.invalid("The provider of “{part.title}” can't be asked. Choose another.")
     }
   }
+}
+
+fn check_nobody_missing(tx: Tx, planned: Plan) {
+  unprovided = access.parts_without_provider(tx.members, planned)
+  if unprovided.is_empty() { return }
+  titles = unprovided.map(part => "“{part.title}”").join(", ")
+  fail calls.invalid("The schedule can't be released while a provider is needed for {titles}.")
 }

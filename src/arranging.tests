@@ -46,12 +46,13 @@ test "a part can't be given to a relative, a disabled provider or nobody" {
   })
 }
 
-test "a disabled provider's answer stands, but the plan isn't saved again until they're replaced" {
+test "a disabled provider's answer is kept, but the plan isn't saved again until they're replaced" {
   play(() => {
     home = office.with_requests()
     home.accept_all()
     home.dora.send(Server.people.set_disabled(home.overview().plan.parts[3].provider_id, true))
-    home.release()
+    expect home.overview().bookings[3].answer == :accepted
+    expect home.release() fails e and "{e}".contains("“Burial”")
     expect home.revise(it => it.parts[0].title = "Carriage") fails e
       and "{e}".contains("can't be asked")
     home.revise(it => it.parts[3].provider_id = it.parts[1].provider_id)

@@ -1,6 +1,7 @@
 // What a director reads.
 import time
-import server/backend { Now, ServerZone, Staff }
+import server/backend { Now, Request, ServerZone, Staff }
+import server/members { Members }
 import ../share/contact { Contact }
 import ../share/plan { Part, Plan }
 import ../share/timetable { Span }
@@ -10,16 +11,20 @@ import ./arrangement { Answer, Arrangement, Stage }
 import ./consent
 import ./funeral { Details, Funeral }
 import ./history { Event }
-import ./state { State }
+import ./state { database, State }
 import ./today
 
-// Where a funeral stands, which says what its director has to do next.
-pub type Status = draft | declined | waiting | ready | released | canceled
+// Where a funeral stands, which says what its director has to do next. It's `on_hold` if it would
+// be ready, but a provider who accepted is missing.
+pub type Status = draft | declined | waiting | on_hold | ready | released | canceled
 
-fn status_of(day: Arrangement) -> Status {
+fn status_of(accounts: Members, day: Arrangement) -> Status {
   // She's offered the release just when it would be allowed, and is never left waiting for nobody.
   claim if consent.is_sound(day) {
-    (result is :ready) == (day.stage is :asking and consent.has_all_consent(day))
+    (result is :ready)
+      == (day.stage is :asking
+        and consent.has_all_consent(day)
+        and consent.has_every_provider(day, accounts))
   }
 
   claim if result is :waiting { not day.waiting_ids().is_empty() }
@@ -27,12 +32,21 @@ fn status_of(day: Arrangement) -> Status {
 
   match day.stage {
     :draft => :draft
-    :asking if day.is_ready() => :ready
+    :asking if day.is_ready() => if lacks_provider(accounts, day) { :on_hold } else { :ready }
     :asking if day.requests.any(request => request.answer is :declined(_)) => :declined
     :asking => :waiting
     :released => :released
     :canceled => :canceled
   }
+}
+
+fn lacks_provider(accounts: Members, day: Arrangement) -> Bool {
+  not access.parts_without_provider(accounts, day.plan).is_empty()
+}
+
+// Providers have been asked about it, and it's still to take place.
+fn is_booked(saved: Funeral, date_today: time.Date) -> Bool {
+  saved.day.stage is :asking | :released and not saved.is_over(date_today)
 }
 
 pub data Summary {
@@ -42,22 +56,28 @@ pub data Summary {
   start: time.TimeOfDay,
   status: Status,
   is_over: Bool,
+  needs_provider: Bool,
   part_count: Int,
   accepted_count: Int,
   waiting_for: List<Text>,
 }
 
 // The earliest comes first.
-export query list(staff: Staff, db: State, now: Now, zone: ServerZone) -> List<Summary> {
-  date_today = today.date_in(zone, now)
+export query list(staff: Staff, request: Request, now: Now, zone: ServerZone) -> List<Summary> {
+  accounts = database.members()
+  database.read(request, db => summaries(db, accounts, staff, today.date_in(zone, now)))
+}
+
+fn summaries(db: State, accounts: Members, staff: Staff, date_today: time.Date) -> List<Summary> {
   access.all_funerals(db, staff)
     .map((id, saved) => Summary {
       id,
       name: saved.details.name,
       date: saved.day.plan.date,
       start: saved.day.plan.start,
-      status: status_of(saved.day),
+      status: status_of(accounts, saved.day),
       is_over: saved.is_over(date_today),
+      needs_provider: is_booked(saved, date_today) and lacks_provider(accounts, saved.day),
       part_count: saved.day.plan.parts.size,
       accepted_count: saved.day.requests.count(request => request.answer is :accepted),
       waiting_for: names_waited_for(db, saved),
@@ -75,7 +95,15 @@ fn names_waited_for(db: State, saved: Funeral) -> List<Text> {
 }
 
 // A part of the day, with its answer. In a draft it has none, since nobody has been asked.
-pub data Booking { part: Part, span: Span, provider: Contact, answer: Answer?, asked_at: Moment? }
+pub data Booking {
+  part: Part,
+  span: Span,
+  provider: Contact,
+  is_provider_disabled: Bool,
+  needs_provider: Bool,
+  answer: Answer?,
+  asked_at: Moment?,
+}
 
 pub data Relative { key id: Text, contact: Contact }
 
@@ -92,7 +120,18 @@ pub data Overview {
   waiting_for: List<Text>,
 }
 
-export query one(staff: Staff, db: State, now: Now, zone: ServerZone, id: Text) -> Overview {
+export query one(staff: Staff, request: Request, now: Now, zone: ServerZone, id: Text) -> Overview {
+  accounts = database.members()
+  database.read(request, db => overview_of(db, accounts, staff, today.date_in(zone, now), id))
+}
+
+fn overview_of(
+  db: State,
+  accounts: Members,
+  staff: Staff,
+  date_today: time.Date,
+  id: Str,
+) -> Overview {
   claim if succeeds {
     db.funeral(id) is some(it) and are_waited_for(result.waiting_for, db, it)
   }
@@ -104,22 +143,31 @@ export query one(staff: Staff, db: State, now: Now, zone: ServerZone, id: Text) 
     director: contact_of(db, saved.director_id).name,
     is_mine: saved.director_id == staff.id,
     plan: saved.day.plan,
-    status: status_of(saved.day),
-    is_over: saved.is_over(today.date_in(zone, now)),
-    bookings: bookings_of(db, saved.day),
+    status: status_of(accounts, saved.day),
+    is_over: saved.is_over(date_today),
+    bookings: bookings_of(db, accounts, saved, date_today),
     family: saved.family_ids.map(it => Relative { id: it, contact: contact_of(db, it) }),
     waiting_for: names_waited_for(db, saved),
   }
 }
 
-fn bookings_of(db: State, day: Arrangement) -> List<Booking> {
+fn bookings_of(
+  db: State,
+  accounts: Members,
+  saved: Funeral,
+  date_today: time.Date,
+) -> List<Booking> {
+  day = saved.day
   spans = day.plan.spans()
   var bookings = List<Booking>()
   for i, part in day.plan.parts {
+    provider = accounts.get(part.provider_id)
     bookings.push(Booking {
       part,
       span: spans[i],
       provider: contact_of(db, part.provider_id),
+      is_provider_disabled: provider?.disabled == true,
+      needs_provider: is_booked(saved, date_today) and access.is_missing(provider),
       answer: day.requests.get(i)?.answer,
       asked_at: day.requests.get(i)?.asked_at,
     })

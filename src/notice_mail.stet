@@ -32,15 +32,14 @@ pub fn send_queued() {
 
 // If this fails, it's called again later.
 fn send(letter: Letter) {
-  member = database.members().get(letter.user_id) else return
-  if not access.may_be_told(database.state(), member, letter.funeral_id, letter.notice.audience) {
-    return
-  }
+  (db, accounts) = (database.state(), database.members())
+  member = accounts.get(letter.user_id) else return
+  if not access.may_be_told(db, member, letter.funeral_id, letter.notice.audience) { return }
 
   address =
     smtp.Address.parse_international(member.name) else fail jobs.give_up(error.other("bad address"))
 
-  is_true = access.is_still_true(database.state(), member.id, letter.funeral_id, letter.notice)
+  is_true = access.is_still_true(db, accounts, member.id, letter.funeral_id, letter.notice)
   subject = if is_true { letter.notice.subject } else { notices.overtaken_subject }
   mailer = mail_settings.mailer()
   message = smtp.Mail {

@@ -1,7 +1,9 @@
 // Who is told of a change, by email. A notice has no names, times or places, only a link. So a
 // forwarded one gives nothing away.
 import json { Json }
+import server/members { Members }
 import ../share/plan { Part }
+import ./access
 import ./consent
 import ./funeral { Funeral }
 
@@ -26,7 +28,7 @@ pub Notice is Json { is_saved = true }
 // own subject is no longer true, since its reader may still have missed something.
 pub const overtaken_subject = "There's been a change to a funeral"
 
-pub fn Notice.is_true_of(self, saved: Funeral, user_id: Text) -> Bool {
+pub fn Notice.is_true_of(self, saved: Funeral, accounts: Members, user_id: Text) -> Bool {
   day = saved.day
   has_part = day.requests.any(request => request.terms.provider_id == user_id)
   match self {
@@ -34,7 +36,8 @@ pub fn Notice.is_true_of(self, saved: Funeral, user_id: Text) -> Bool {
     :instructed => has_part and day.stage is not :canceled
     :not_needed => saved.dropped.any(it => it.request.terms.provider_id == user_id)
     :declined => day.stage is :asking and day.requests.any(it => it.answer is :declined(_))
-    :all_accepted => day.is_ready() or day.stage is :released
+    :all_accepted => day.stage is :released
+      or (day.is_ready() and access.parts_without_provider(accounts, day.plan).is_empty())
     :released => day.stage is :released
     :taken_back => day.stage is :asking
     :called_off | :canceled => day.stage is :canceled

@@ -3,6 +3,7 @@ import ../../share/plan { Plan }
 import ../../share/preview { Preview }
 import ../../src/funerals { Overview }
 import ../../src/people { Provider }
+import ./wording { phone_reminder }
 
 // `revised` is none while the form has a mistake or a gap in it.
 pub view ChangePreview(overview: Overview, revised: Plan?, providers: List<Provider>) {
@@ -23,6 +24,10 @@ pub view ChangePreview(overview: Overview, revised: Plan?, providers: List<Provi
 
 view Consequences(overview: Overview, revised: Plan, providers: List<Provider>) {
   change = Preview.of(overview.plan, revised)
+  dropped = List
+    .filled_by(overview.bookings.size, i => i)
+    .filter(i => change.is_dropped[i])
+    .map(i => copy overview.bookings[i])
 
   if not change.has_new_terms {
     <p class="muted">"No time or place has changed, so every answer stands."</p>
@@ -36,14 +41,14 @@ view Consequences(overview: Overview, revised: Plan, providers: List<Provider>) 
         <span class="badge warning">"Will be asked"</span>
       </li>
     }
-    for i, booking in overview.bookings key booking.part.id {
-      if not change.is_dropped[i] { continue }
+    for booking in dropped key booking.part.id {
       <li>
         <div>{booking.provider.name} <small>" {booking.part.title} "</small></div>
         <span class="badge">"No longer needed"</span>
       </li>
     }
   </ul>
+  if phone_reminder(dropped) is some(reminder) { <p class="alert warning">{reminder}</p> }
   if change.is_asked.has(false) {
     <p class="muted">"Every other answer stands."</p>
   }

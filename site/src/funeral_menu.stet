@@ -8,6 +8,7 @@ import widgets/menus { Menu, MenuItem }
 import ../../src/arranging { Version }
 import ../../src/funerals { Overview }
 import ./layout { Field }
+import ./wording { phone_reminder }
 
 pub view FuneralMenu(overview: Overview) {
   live decision = calls.deciding_on(Version { id: overview.id, plan: overview.plan })
@@ -25,10 +26,14 @@ pub view FuneralMenu(overview: Overview) {
   action cancel_funeral() {
     skip if running
 
-    detail = "Every provider will be told that they aren't needed. This can't be undone."
+    told: Text = match phone_reminder(overview.bookings) {
+      none => "Every provider will be told that they aren't needed."
+      some(reminder) => "{reminder} Any other provider will be told that they aren't needed."
+    }
+
     if await dialog.confirm(
       "Cancel this funeral?",
-      detail,
+      "{told} This can't be undone.",
       accept: "Cancel it",
       decline: "Keep it",
       is_destructive: true,

@@ -73,6 +73,18 @@ view BookingCard(booking: Booking, is_canceled: Bool) {
       <h3><KindIcon kind={booking.part.kind}/>{booking.part.title}</h3>
       <p class="place">{booking.part.place}</p>
       <p class="provider muted"><NameAndPhone contact={booking.provider}/></p>
+      if booking.needs_provider {
+        <p>
+          <span class="badge danger">"Needs a provider"</span>
+          <small class="muted">
+            if booking.is_provider_disabled {
+              " Their account is disabled."
+            } else {
+              " Their invitation was withdrawn."
+            }
+          </small>
+        </p>
+      }
       if not booking.part.instructions.is_blank() {
         <p class="note muted">{booking.part.instructions}</p>
       }

@@ -106,12 +106,19 @@ view FuneralTable(shelf: Shelf, summaries: List<Summary>) {
         match field {
           "name" => <a class="row-link" href="/funerals/{row.id}">{row.name}</a>
           "date" => "{locale.date(row.date, :short_weekday)}, {locale.date(row.date)}, {locale.time(summary.start)}"
-          "status" => <StatusBadge status={summary.status}/>
+          "status" => <StatusCell summary={summary}/>
           else => "{@table.cell_text(row, field)}"
         }
       }
     </DataTable>
   }
+}
+
+view StatusCell(summary: Summary) {
+  <div class="row">
+    <StatusBadge status={summary.status}/>
+    if summary.needs_provider { <span class="badge danger">"Needs a provider"</span> }
+  </div>
 }
 
 view OpenDialog(on.close) {

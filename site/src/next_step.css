@@ -13,6 +13,6 @@
 .next-step > div { flex: 1 1 20rem }
 .next-step p { margin: .25rem 0 0 }
 button:not(.primary) { border: 1px solid var(--border); background: var(--card) }
-.step-waiting { --step-color: var(--waiting) }
+.step-waiting, .step-on_hold { --step-color: var(--waiting) }
 .step-declined { --step-color: var(--declined) }
 .step-ready, .step-released { --step-color: var(--accepted) }

@@ -23,6 +23,7 @@ fn headline(overview: Overview) -> Text {
     :draft => "Nobody has been asked yet"
     :declined => "A provider has declined"
     :waiting => "{accepted} of {overview.bookings.size} accepted"
+    :on_hold => "A part needs a provider"
     :ready => "Every provider has accepted"
     :released => "The schedule is released"
   }
@@ -41,6 +42,7 @@ fn advice(overview: Overview) -> Text {
     :draft => "Providers see nothing until you've planned the day and sent the requests."
     :declined => "Offer them another time or place, or choose someone else. {waiting}"
     :waiting => waiting
+    :on_hold => "Choose someone else for it, or enable its provider under People."
     :ready => "The family will see the times once you release them."
     :released if overview.family.is_empty() => "Add a family member, so that they can see it."
     :released => "The family can announce it. Changing a time or a place will take it back."

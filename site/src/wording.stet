@@ -5,7 +5,7 @@ import time
 import ../../share/contact { Contact }
 import ../../share/plan { Kind, Terms }
 import ../../share/timetable { Span }
-import ../../src/funerals { Status }
+import ../../src/funerals { Booking, Status }
 
 pub fn clock_time(minute: Int) -> Text {
   locale.time(time.TimeOfDay.from_ms_since_midnight(minute * 60_000))
@@ -15,6 +15,16 @@ pub fn span_text(span: Span) -> Text { "{clock_time(span.begins)} – {clock_tim
 
 pub fn terms_text(terms: Terms) -> Text {
   "{locale.date(terms.date)}, {span_text(terms.span)}, at {terms.place}"
+}
+
+// Tells a director which of these providers won't be mailed, or is none if they all will.
+pub fn phone_reminder(bookings: [Booking]) -> Text? {
+  disabled = bookings.filter(it => it.is_provider_disabled)
+  if disabled.is_empty() { return none }
+  contacts = Map.of(disabled, it => (Text(it.part.provider_id), copy it.provider)).values()
+  names =
+    contacts.map(it => if it.phone.is_blank() { Text(it.name) } else { "{it.name} ({it.phone})" })
+  "Phone {locale.list(names)} to tell them, since a disabled provider gets no mail."
 }
 
 pub view KindIcon(kind: Kind) {
@@ -34,6 +44,7 @@ pub table status_text(status: Status) -> Str {
   :draft    => "Draft"
   :declined => "Provider declined"
   :waiting  => "Awaiting answers"
+  :on_hold  => "On hold"
   :ready    => "Ready to release"
   :released => "Released"
   :canceled => "Canceled"
@@ -43,7 +54,7 @@ pub view StatusBadge(status: Status) {
   <span
     class="badge"
     class.danger={status is :declined}
-    class.warning={status is :waiting}
+    class.warning={status is :waiting | :on_hold}
     class.primary={status is :ready}
     class.success={status is :released}
   >
