@@ -7,7 +7,7 @@ import server/scenarios {
 }
 import ../share/contact { Contact }
 import ../share/plan { Part, Plan, at, sample_plan }
-import ./account
+import ./account { signed_in }
 import ./arrangement { Answer }
 import ./arranging
 import ./family
@@ -15,7 +15,7 @@ import ./funerals
 import ./main { play }
 import ./model { Model }
 import ./office { Office }
-import ./people { invited }
+import ./people { invited, set_disabled_by_name }
 import ./requests { Question }
 
 data Person { name: Text, id: Text, client: TestClient }
@@ -36,10 +36,17 @@ test "the server agrees with a plain model of a funeral" (seed: u64) with scenar
   set_time_limit(5m)
   play(() => {
     var pair = new_pair(), rng = random.new(seed)
-    for step in 0..40 {
+    for step in 0..48 {
       since = checkpoint()
       pair.model.mail.clear()
-      if step == 35 { pair.cancel() } else { pair.take_step(edit rng) }
+      if step == 42 {
+        pair.cancel()
+      } else if rng.below(6) == 0 {
+        pair.change_account(edit rng)
+      } else {
+        pair.take_step(edit rng)
+      }
+
       wait(3s)
       pair.compare_mail(since)
       pair.compare_director()
@@ -64,6 +71,7 @@ test "mail that waits for the relay all arrives, and says only what's true by th
 
     pair.model.hold_mail()
     if rng.below(4) == 0 { pair.cancel() }
+    if rng.below(4) == 0 { pair.change_account(edit rng) }
 
     since = checkpoint()
     set_peer("smtp", :ok)
@@ -94,7 +102,7 @@ fn Pair.take_step(edit self, edit rng: random.Rng) {
     return
   }
 
-  if @model.status() is :ready and rng.below(3) > 0 { return @release() }
+  if @model.status() is :ready | :on_hold and rng.below(3) > 0 { return @release() }
   match rng.below(20) {
     0..=6 => @revise(edit rng)
     7..=10 => for it in @shown.filter(it => @model.asks.any(ask => ask.number == it.number)) {
@@ -124,6 +132,20 @@ fn Pair.take_step(edit self, edit rng: random.Rng) {
   }
 }
 
+// One provider is disabled at a time, so that the funeral isn't held up for the whole run.
+fn Pair.change_account(edit self, edit rng: random.Rng) {
+  if @model.disabled_ids.pop() is some(id) {
+    edit restored = @providers[@providers.find_where(it => it.id == id) else panic("not listed")]
+    set_disabled_by_name(restored.name, false)
+    restored.client = signed_in(restored.name)
+    return
+  }
+
+  leaver = @providers[rng.below(office.provider_names.size)]
+  set_disabled_by_name(leaver.name, true)
+  @model.disabled_ids.push(leaver.id)
+}
+
 // A refusal has to be the mutation's own, and not the 500 of a broken rule.
 fn is_allowed<T: Owned>(client: TestClient, call: calls.ExportCall<T>) -> Bool {
   _ = client.send(call) catch e {
@@ -139,6 +161,11 @@ fn Pair.answer(edit self, request: Shown, given: Answer) {
   call = match given {
     :declined(reason) => Server.requests.decline(Seen.of(request.question), reason)
     else => Server.requests.accept(Seen.of(request.question))
+  }
+
+  if @model.disabled_ids.has(request.question.terms.provider_id) {
+    expect client.send(call) fails e and e.kind is :signed_out
+    return
   }
 
   expect is_allowed(client, call) == @model.answer(request.number, given)
@@ -211,9 +238,16 @@ fn Pair.compare_director(self) {
   expect overview.waiting_for == names and listed[0].waiting_for == names
   expect overview.bookings.filter_map(it => copy it.answer) == @model.asks.map(it => copy it.answer)
   expect listed[0].accepted_count == @model.asks.count(it => it.answer is :accepted)
+  expect overview.bookings.filter(it => it.needs_provider).map(it => it.part.id)
+    == @model.marked_ids()
+  expect listed[0].needs_provider == not @model.marked_ids().is_empty()
+  for it in overview.bookings {
+    expect it.is_provider_disabled == @model.disabled_ids.has(it.part.provider_id)
+  }
 }
 
 fn Pair.compare_provider(edit self, provider: Person) {
+  if @model.disabled_ids.has(provider.id) { return }
   mine = provider.client.send(Server.requests.mine())
   due = (@model.asks + @model.dropped).filter(it => it.part.provider_id == provider.id)
   expect mine.size == due.size

@@ -9,6 +9,7 @@ import ./main { play }
 import ./notices { mail_after, to }
 import ./office { Office, give_phone, request_of, seen_by }
 import ./people { id_of, invited, set_disabled_by_name }
+import ./races { race_in_order }
 import ./requests
 
 with scenarios, test_tabs
@@ -49,6 +50,20 @@ test "a schedule isn't released on a disabled provider's word, until they're ena
     expect marks(home) == (false, [])
     tab.click("Release the schedule")
     expect home.overview().status is :released
+  })
+}
+
+test "a release that races with disabling its provider succeeds just if it arrives first" {
+  is_release_first = each(true, false)
+  play(() => {
+    (home, admin) = (office.with_two_parts(), signed_in("admin"))
+    home.accept_all()
+    releasing = home.dora.new_call(Server.arranging.release(home.seen()))
+    disabling = admin.new_call(Server.people.set_disabled(id_of(admin, "church"), true))
+    statuses =
+      race_in_order(if is_release_first { [releasing, disabling] } else { [disabling, releasing] })
+    expect statuses.map(status => status / 100) == [2, if is_release_first { 2 } else { 4 }]
+    expect home.overview().status == if is_release_first { :released } else { :on_hold }
   })
 }
 

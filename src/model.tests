@@ -29,6 +29,7 @@ pub data Model {
   ask_count: Int = 0,
   has_relative: Bool = false,
   was_released: Bool = false,
+  disabled_ids: List<Text> = [],
   mail: List<(Text, Notice)> = [],       // what the latest step sends, and to whom
   held_mail: List<(Text, Notice)> = [],  // what earlier steps sent while the relay was down
 }
@@ -65,6 +66,7 @@ fn Ask.looks(self) -> Text { "{@part.kind.name} {@part.provider_id} {@slot()}" }
 pub fn Model.revise(edit self, revised: Plan) -> Bool {
   if @stage is :canceled or timed(revised).any(it => it.ends > 24 * 60) { return false }
   if @stage is not :draft and revised.parts.is_empty() { return false }
+  if @has_disabled(revised) { return false }
   earlier = replace(edit @plan, revised)
   for gone in timed(earlier).filter(it => not revised.parts.any(part => part.id == it.part.id)) {
     again = timed(@plan).find_where(it => {
@@ -79,7 +81,7 @@ pub fn Model.revise(edit self, revised: Plan) -> Bool {
 }
 
 pub fn Model.send(edit self) -> Bool {
-  if @stage is not :draft or @plan.parts.is_empty() { return false }
+  if @stage is not :draft or @plan.parts.is_empty() or @has_disabled(@plan) { return false }
   @stage = :asking
   @ask()
   true
@@ -122,7 +124,7 @@ pub fn Model.answer(edit self, number: Int, given: Answer) -> Bool {
   if given is :declined(_) {
     @tell(copy @director_id, :declined)
     @take_back()
-  } else if @status() is :ready {
+  } else if @status() is :ready | :on_hold {
     @tell(copy @director_id, :all_accepted)
   }
 
@@ -164,6 +166,10 @@ pub fn Model.add_relative(edit self) -> Bool {
   true
 }
 
+fn Model.has_disabled(self, planned: Plan) -> Bool {
+  planned.parts.any(part => @disabled_ids.has(part.provider_id))
+}
+
 fn Model.tell(edit self, id: Text, notice: Notice) {
   if not @mail.has((id, notice)) { @mail.push((id, notice)) }
 }
@@ -179,6 +185,7 @@ pub fn Model.hold_mail(edit self) { @held_mail.append(replace(edit @mail, [])) }
 // What someone gets if all the mail is delivered now.
 pub fn Model.subjects_for(self, id: Text) -> List<Text> {
   if id == @relative_id and not @has_relative { return [] }
+  if @disabled_ids.has(id) { return [] }
   (@held_mail + @mail).filter(it => it.0 == id).map(it => {
     Text(if @is_so(id, it.1) { it.1.subject } else { "There's been a change to a funeral" })
   })
@@ -208,8 +215,15 @@ pub fn Model.status(self) -> Status {
     :canceled => :canceled
     :asking if @asks.any(it => it.answer is :declined(_)) => :declined
     :asking if @asks.any(it => it.answer is :waiting) => :waiting
+    :asking if @has_disabled(@plan) => :on_hold
     :asking => :ready
   }
+}
+
+// The ids of the parts that are marked as needing a provider.
+pub fn Model.marked_ids(self) -> List<Int> {
+  if @stage is :canceled { return [] }
+  @asks.filter(it => @disabled_ids.has(it.part.provider_id)).map(it => it.part.id)
 }
 
 pub fn Model.waiting_ids(self) -> List<Text> {

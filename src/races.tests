@@ -2,7 +2,7 @@
 // long, so these choose the order themselves. The disk is slow, so that each call arrives before
 // any has been answered. Every reply, and the outcome, has to be the model's for that order.
 import tasks
-import server/scenarios { set_disk_fault, wait }
+import server/scenarios { Call, set_disk_fault, wait }
 import ../share/plan { Plan }
 import ./arranging
 import ./main { play }
@@ -44,13 +44,7 @@ fn race(order: [Move]) {
       :cancel => home.dora.new_call(Server.arranging.cancel(seen))
     })
 
-    set_disk_fault(:slow(500ms))
-    statuses = tasks.map_index(racing.size, i => {
-      wait(20ms * i)
-      racing[i].send().status()
-    })
-
-    set_disk_fault(:ok)
+    statuses = race_in_order(racing)
     (were_allowed, outcome) = one_at_a_time(order, seen.value.plan)
     expect statuses.all(status => status < 500)
     expect statuses.map(status => status < 300) == were_allowed
@@ -60,6 +54,18 @@ fn race(order: [Move]) {
     expect overview.bookings.filter_map(it => copy it.answer)
       == outcome.asks.map(it => copy it.answer)
   })
+}
+
+// Returns the status of each reply.
+pub fn race_in_order(racing: [Call]) -> List<Int> {
+  set_disk_fault(:slow(500ms))
+  statuses = tasks.map_index(racing.size, i => {
+    wait(20ms * i)
+    racing[i].send().status()
+  })
+
+  set_disk_fault(:ok)
+  statuses
 }
 
 fn changed(saved: Plan, move: Move) -> Plan {
