@@ -6,6 +6,7 @@ import ../share/plan { Part }
 import ./access
 import ./consent
 import ./funeral { Funeral }
+import ./roles { Role }
 
 pub type Audience = provider | director | family
 
@@ -45,7 +46,7 @@ pub fn Notice.is_true_of(self, saved: Funeral, accounts: Members, user_id: Text)
 }
 
 // Pairs each notice with the id of the user who gets it. Nobody gets the same one twice.
-pub fn between(before: Funeral, after: Funeral) -> List<(Text, Notice)> {
+pub fn between(accounts: Members, before: Funeral, after: Funeral) -> List<(Text, Notice)> {
   claim result.all_distinct(it => it)
   claim if passes_rules(before, after) {
     every id: Text { result.has((id, :asked)) == has_new_terms(id, before, after) }
@@ -60,6 +61,12 @@ pub fn between(before: Funeral, after: Funeral) -> List<(Text, Notice)> {
   claim tells_of_calling_off(result, before, after)
   claim tells_the_director(result, before, after)
   claim tells_the_family(result, before, after)
+
+  // Every decline is mailed to someone who can act on it, if the home has anyone who can.
+  claim if has_new_decline(before, after)
+      and any it in accounts.list().items { can_act(accounts, it.id) } {
+    any it in result { it.1 is :declined and can_act(accounts, it.0) }
+  }
 
   each_once(for_providers(before, after) + for_director(before, after) + for_family(before, after))
 }
@@ -135,16 +142,27 @@ spec fn tells_of_calling_off(due: [(Text, Notice)], before: Funeral, after: Fune
 // She hears of every decline, and that all have accepted only if they have. Nobody else does.
 spec fn tells_the_director(due: [(Text, Notice)], before: Funeral, after: Funeral) -> Bool {
   (every id: Text {
-    due.has((id, :declined))
-      == (id == after.director_id and any it in after.day.requests {
-        it.answer is :declined(_) and not before.day.requests.has(it)
-      })
+    due.has((id, :declined)) == (id == after.director_id and has_new_decline(before, after))
   })
     and every id: Text {
       if due.has((id, :all_accepted)) and consent.is_sound(after.day) {
         id == after.director_id and consent.has_all_consent(after.day)
       }
     }
+}
+
+spec fn has_new_decline(before: Funeral, after: Funeral) -> Bool {
+  any it in after.day.requests {
+    it.answer is :declined(_) and not before.day.requests.has(it)
+  }
+}
+
+// They can sign in and change a funeral.
+spec fn can_act(accounts: Members, id: Str) -> Bool {
+  accounts.get(id) is some(it)
+    and it.role >= Role.director.rank()
+    and not it.disabled
+    and not it.invited
 }
 
 spec fn has_schedule(id: Text, saved: Funeral) -> Bool {

@@ -5,6 +5,7 @@ import server/scenarios { move_clock }
 import server/two_worlds
 import ../share/contact { Contact }
 import ../share/plan { Plan, at }
+import ./account { signed_in }
 import ./arranging
 import ./family
 import ./funeral { Details }
@@ -131,6 +132,22 @@ test "a relative who was removed can't tell the times that are released afterwar
 
     expect home.overview().status is :released
     office.pry(fay, seen)
+  })
+}
+
+test "providers and the family can't tell the name or number of a director who has left" {
+  set_time_limit(5m)
+  two_worlds.run(play, worlds => {
+    (home, admin) = (office.with_release(), signed_in("admin"))
+    (outsiders, seen) = ([home.add_relative("fay"), copy home.providers[0]], home.seen())
+    dora = home.dora.send(Server.account.me())
+    admin.send(Server.people.set_role(dora.id, :provider))
+    _ = worlds.secretly(owner: home.dora, outsiders: outsiders, () => {
+      renaming = Edit.of(dora.contact, Contact { name: "Dora Vane", phone: "555 0100" })
+      home.dora.post_call(Server.account.set_contact(renaming))
+    })
+
+    for outsider in outsiders { office.pry(outsider, seen) }
   })
 }
 

@@ -40,7 +40,7 @@ pub fn save_funeral(
     db.entries.insert((id, tx.new_id()), Private(id, entry))
   }
 
-  for (user_id, notice) in notices.between(before, after) {
+  for (user_id, notice) in notices.between(tx.members, before, after) {
     notice_mail.queue(edit tx, user_id, id, notice)
   }
 }
