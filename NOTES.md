@@ -1,9 +1,8 @@
 # Notes
 
 ## Open questions about the spec
-Each has the answer that the app gives today. The first three can hurt someone, so settle them before the app goes live.
+Each has the answer that the app gives today. The first two can hurt someone, so settle them before the app goes live.
 
-- **Who hears of a decline once the funeral's director is disabled or demoted?** No director is mailed, and the family is still told to contact her, until a colleague takes it over. Instead, every director could be mailed.
 - **May a funeral change once it has taken place?** Yes. Until midnight a provider can decline a part that's over. The family is then told that the schedule is changing, and after midnight it can't be released again. A director can also give a past funeral a new date. Instead, answers could close when their part begins.
 - **Does a new title need consent?** No, and it isn't mailed, so a provider can stand confirmed for a job with another name, at the same time and place. But one who is moved to another part, or to a new one of another kind, is asked again even at the same time and place.
 - **Should an invitation that has expired be renewed by itself?** No. After a week its reader is still mailed about funerals, but can't sign in until a director sends it again under People.
@@ -25,6 +24,7 @@ Each has the answer that the app gives today. The first three can hurt someone, 
 6. Only a director opens, plans, releases or cancels a funeral, or says who its family is.
 7. A canceled funeral stays canceled, with its plan and answers as they were, and only a draft can be deleted.
 8. No schedule becomes released while one of its providers is disabled or gone.
+9. Every decline is mailed to someone who can act on it.
 
 ### Who sees and does what
 | Person | Sees | Does |
@@ -55,6 +55,10 @@ Each has the answer that the app gives today. The first three can hurt someone, 
 - Inviting someone again before they've accepted replaces their name, phone and role. A director can do that between family and provider.
 - A funeral's history begins when its requests are sent. It's all kept, and the latest 200 lines are shown.
 - Providers are mailed when they're asked, dropped or canceled, or their instructions change. The funeral's director, who is whoever opened it or last took it over, is mailed when one declines or the last accepts. The family is mailed when the schedule is released or taken back, or the funeral is canceled. A mail has a link, and no names, times or places.
+- While a funeral's director is disabled, or is no longer a director or an admin, and until a colleague takes it over or she's restored:
+  - Each mail that she'd have had as its director goes once to every director and admin who has joined and isn't disabled. Mail that was already waiting for her isn't passed on.
+  - Unless it's past or canceled, the list and the funeral's screen say that it needs a director.
+  - Providers and the family aren't given her name or number, and are told to contact the funeral home instead.
 - A mail that's no longer true by the time that it can be sent only says that there's been a change.
 - Nobody is mailed while they're disabled, or about a funeral that they may no longer see.
 - A funeral's providers can be reminded once an hour.

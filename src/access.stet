@@ -15,6 +15,20 @@ import ./state { State }
 // ## Directors
 // They cover for each other, so each may see and change every funeral.
 
+// Whether they can look after a funeral now.
+pub fn can_direct(account: Member?) -> Bool {
+  account is some(member)
+    and member.role >= Role.director.rank()
+    and not member.disabled
+    and not member.invited
+}
+
+// Those who get the mail of a funeral's director: she does, or else all who could take it over.
+pub fn acting_director_ids(accounts: Members, director_id: Text) -> List<Text> {
+  if can_direct(accounts.get(director_id)) { return [director_id] }
+  accounts.list().items.map(member => copy member.id).filter(id => can_direct(accounts.get(id)))
+}
+
 pub fn read_as_director<T>(staff: Staff, stored: Private<T>) -> read T? {
   from stored
 

@@ -1,12 +1,19 @@
 // Signing in, and a user's own account.
 import calls { Edit }
 import server/backend { Password, Session, User }
+import server/members { Members }
 import ../share/contact { Contact }
+import ./access
 import ./roles { Role }
 import ./state { database, Profile, State }
 
 pub fn contact_of(db: State, user_id: Str) -> Contact {
   db.profiles.get(user_id)?.contact else Contact { name: "Someone who has left" }
+}
+
+// What providers and families are given of a funeral's director, which is none once she has left.
+pub fn director_contact(db: State, accounts: Members, director_id: Str) -> Contact? {
+  if access.can_direct(accounts.get(director_id)) { contact_of(db, director_id) } else { none }
 }
 
 pub data Me { id: Text, contact: Contact, role: Role, is_director: Bool }

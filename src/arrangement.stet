@@ -76,7 +76,12 @@ fn last_accepted(terms: Terms, earlier: [Request]) -> Terms? {
   if replaced.answer is :accepted { replaced.terms } else { replaced.last_accepted }
 }
 
-pub fn Arrangement.answer(edit self, seen: Sighting, answer: Answer) {
+pub fn Arrangement.answer(
+  edit self,
+  seen: Sighting,
+  answer: Answer,
+  whom_to_phone: Str = "the director",
+) {
   claim if consent.is_sound(old self) { consent.is_sound(self) }
   claim succeeds == (old @stage is not :canceled and consent.is_open_to(old self, seen, answer))
   claim if fails {
@@ -92,7 +97,7 @@ pub fn Arrangement.answer(edit self, seen: Sighting, answer: Answer) {
   @check_not_canceled()
   if not @requests.any(request => request.sighting() == seen) { fail calls.invalid(outdated) }
   at = @requests.find_where(request => request.sighting() == seen and request.has_room_for(answer))
-    else fail calls.invalid("You've changed this answer too often. Please phone the director.")
+    else fail calls.invalid("You've changed this answer too often. Please phone {whom_to_phone}.")
 
   if @requests[at].answer != answer { @requests[at].answer_count += 1 }
   @requests[at].answer = answer

@@ -1,24 +1,27 @@
 // Who is in a funeral's family, and what they see of it.
 import calls
-import server/backend { After, Staff, Tx, User }
+import server/backend { After, Request, Staff, Tx, User }
 import ../share/contact { Contact }
 import ./access
-import ./account { contact_of }
+import ./account { director_contact }
 import ./account_mail
 import ./funeral { News }
 import ./people
 import ./saving { save_funeral }
-import ./state { State }
+import ./state { database, State }
 
-pub data FamilyFuneral { key id: Text, name: Text, director: Contact, news: News }
+pub data FamilyFuneral { key id: Text, name: Text, director: Contact?, news: News }
 
 // The newest comes first.
-export query funerals(user: User, db: State) -> List<FamilyFuneral> {
-  access.family_shares(db, user).reversed().map(((id, share)) => FamilyFuneral {
-    id,
-    name: share.name,
-    director: contact_of(db, share.director_id),
-    news: share.news,
+export query funerals(user: User, request: Request) -> List<FamilyFuneral> {
+  accounts = database.members()
+  database.read(request, db => {
+    access.family_shares(db, user).reversed().map(((id, share)) => FamilyFuneral {
+      id,
+      name: share.name,
+      director: director_contact(db, accounts, share.director_id),
+      news: share.news,
+    })
   })
 }
 

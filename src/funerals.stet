@@ -49,6 +49,12 @@ fn is_booked(saved: Funeral, date_today: time.Date) -> Bool {
   saved.day.stage is :asking | :released and not saved.is_over(date_today)
 }
 
+fn needs_director(accounts: Members, saved: Funeral, date_today: time.Date) -> Bool {
+  saved.day.stage is not :canceled
+    and not saved.is_over(date_today)
+    and not access.can_direct(accounts.get(saved.director_id))
+}
+
 pub data Summary {
   key id: Text,
   name: Text,
@@ -57,6 +63,7 @@ pub data Summary {
   status: Status,
   is_over: Bool,
   needs_provider: Bool,
+  needs_director: Bool,
   part_count: Int,
   accepted_count: Int,
   waiting_for: List<Text>,
@@ -78,6 +85,7 @@ fn summaries(db: State, accounts: Members, staff: Staff, date_today: time.Date) 
       status: status_of(accounts, saved.day),
       is_over: saved.is_over(date_today),
       needs_provider: is_booked(saved, date_today) and lacks_provider(accounts, saved.day),
+      needs_director: needs_director(accounts, saved, date_today),
       part_count: saved.day.plan.parts.size,
       accepted_count: saved.day.requests.count(request => request.answer is :accepted),
       waiting_for: names_waited_for(db, saved),
@@ -112,6 +120,7 @@ pub data Overview {
   details: Details,
   director: Text,
   is_mine: Bool,
+  needs_director: Bool,
   plan: Plan,
   status: Status,
   is_over: Bool,
@@ -142,6 +151,7 @@ fn overview_of(
     details: saved.details,
     director: contact_of(db, saved.director_id).name,
     is_mine: saved.director_id == staff.id,
+    needs_director: needs_director(accounts, saved, date_today),
     plan: saved.day.plan,
     status: status_of(accounts, saved.day),
     is_over: saved.is_over(date_today),

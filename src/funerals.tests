@@ -146,7 +146,7 @@ test "a colleague takes a funeral over, and its providers see whom to contact" w
     tab = invited("dan", :director).0.open_tab("/funerals/{home.id}")
     tab.click("More")
     tab.click("Take over as its director")
-    expect office.request_of(home.providers[0]).director.name == "dan"
+    expect office.request_of(home.providers[0]).director?.name == "dan"
     expect home.overview().status is :released
   })
 }

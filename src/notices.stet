@@ -59,7 +59,7 @@ pub fn between(accounts: Members, before: Funeral, after: Funeral) -> List<(Text
   }
 
   claim tells_of_calling_off(result, before, after)
-  claim tells_the_director(result, before, after)
+  claim tells_the_director(result, accounts, before, after)
   claim tells_the_family(result, before, after)
 
   // Every decline is mailed to someone who can act on it, if the home has anyone who can.
@@ -68,7 +68,9 @@ pub fn between(accounts: Members, before: Funeral, after: Funeral) -> List<(Text
     any it in result { it.1 is :declined and can_act(accounts, it.0) }
   }
 
-  each_once(for_providers(before, after) + for_director(before, after) + for_family(before, after))
+  each_once(
+    for_providers(before, after) + for_director(accounts, before, after) + for_family(before, after)
+  )
 }
 
 fn each_once(all: [(Text, Notice)]) -> List<(Text, Notice)> {
@@ -139,16 +141,27 @@ spec fn tells_of_calling_off(due: [(Text, Notice)], before: Funeral, after: Fune
   }
 }
 
-// She hears of every decline, and that all have accepted only if they have. Nobody else does.
-spec fn tells_the_director(due: [(Text, Notice)], before: Funeral, after: Funeral) -> Bool {
+// Whoever acts as its director hears of every decline, and that all have accepted only if they
+// have. Nobody else does.
+spec fn tells_the_director(
+  due: [(Text, Notice)],
+  accounts: Members,
+  before: Funeral,
+  after: Funeral,
+) -> Bool {
   (every id: Text {
-    due.has((id, :declined)) == (id == after.director_id and has_new_decline(before, after))
+    due.has((id, :declined)) == (acts_for(accounts, id, after) and has_new_decline(before, after))
   })
     and every id: Text {
       if due.has((id, :all_accepted)) and consent.is_sound(after.day) {
-        id == after.director_id and consent.has_all_consent(after.day)
+        acts_for(accounts, id, after) and consent.has_all_consent(after.day)
       }
     }
+}
+
+spec fn acts_for(accounts: Members, id: Text, saved: Funeral) -> Bool {
+  if can_act(accounts, saved.director_id) { return id == saved.director_id }
+  can_act(accounts, id) and any it in accounts.list().items { it.id == id }
 }
 
 spec fn has_new_decline(before: Funeral, after: Funeral) -> Bool {
@@ -213,20 +226,20 @@ fn has_new_instructions(part: Part, before: Funeral) -> Bool {
   before.day.plan.parts.any(was => was.id == part.id and was.instructions != part.instructions)
 }
 
-fn for_director(before: Funeral, after: Funeral) -> List<(Text, Notice)> {
+fn for_director(accounts: Members, before: Funeral, after: Funeral) -> List<(Text, Notice)> {
   claim every it in result { it.1 is :declined | :all_accepted }
-  claim tells_the_director(result, before, after)
+  claim tells_the_director(result, accounts, before, after)
 
   answered = after.day.requests.filter(request => not before.day.requests.has(request))
-  if answered.any(request => request.answer is :declined(_)) {
-    return [(after.director_id, :declined)]
+  notice: Notice = if answered.any(request => request.answer is :declined(_)) {
+    :declined
+  } else if not answered.is_empty() and after.day.is_ready() {
+    :all_accepted
+  } else {
+    return []
   }
 
-  if not answered.is_empty() and after.day.is_ready() {
-    return [(after.director_id, :all_accepted)]
-  }
-
-  []
+  access.acting_director_ids(accounts, after.director_id).map(id => (copy id, notice))
 }
 
 fn for_family(before: Funeral, after: Funeral) -> List<(Text, Notice)> {

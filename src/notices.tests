@@ -91,7 +91,8 @@ test "a director who has been demoted isn't mailed about her funerals" {
     home = office.with_release()
     (cars, dora_id) = (home.providers[0], home.dora.send(Server.account.me()).id)
     signed_in("admin").send(Server.people.set_role(dora_id, :family))
-    expect mail_after(() => cars.send(Server.requests.decline(seen_by(cars), ""))).is_empty()
+    expect mail_after(() => cars.send(Server.requests.decline(seen_by(cars), "")))
+      == [to("admin", :declined)]
   })
 }
 

@@ -2,15 +2,16 @@
 import calls { Seen }
 import time
 import server/backend { Now, ServerZone, Tx, User }
-import ../share/contact { Contact }
+import server/members { Members }
+import ../share/contact { Contact, whom_to_phone }
 import ../share/plan { Kind, Note, Terms }
 import ./access
-import ./account { contact_of }
+import ./account { director_contact }
 import ./arrangement { Answer, Request, Sighting }
 import ./consent
 import ./funeral { Job, Standing }
 import ./saving { save_funeral }
-import ./state { State }
+import ./state { database, State }
 import ./today
 
 // Exactly what a provider was shown when they answered.
@@ -23,7 +24,7 @@ pub fn Question.sighting(self) -> Sighting {
 pub data OwnRequest {
   question: Question,
   funeral_name: Text,
-  director: Contact,
+  director: Contact?,
   kind: Kind,
   title: Text,
   instructions: Text,
@@ -33,19 +34,32 @@ pub data OwnRequest {
 }
 
 // The earliest comes first.
-export query mine(user: User, db: State, now: Now, zone: ServerZone) -> List<OwnRequest> {
-  date_today = today.date_in(zone, now)
-  access.own_jobs(db, user)
-    .map(((id, job)) => shown(db, id, job, date_today))
-    .sorted_by(request => (request.question.terms.date, request.question.terms.span.begins))
+export query mine(
+  user: User,
+  request: backend.Request,
+  now: Now,
+  zone: ServerZone,
+) -> List<OwnRequest> {
+  (accounts, date_today) = (database.members(), today.date_in(zone, now))
+  database.read(request, db => {
+    access.own_jobs(db, user)
+      .map(((id, job)) => shown(db, accounts, id, job, date_today))
+      .sorted_by(it => (it.question.terms.date, it.question.terms.span.begins))
+  })
 }
 
-fn shown(db: State, funeral_id: Str, job: Job, date_today: time.Date) -> OwnRequest {
+fn shown(
+  db: State,
+  accounts: Members,
+  funeral_id: Str,
+  job: Job,
+  date_today: time.Date,
+) -> OwnRequest {
   Sighting { terms, round, answer_count } = job.request.sighting()
   OwnRequest {
     question: Question { funeral_id, terms, round, answer_count },
     funeral_name: job.funeral_name,
-    director: contact_of(db, job.director_id),
+    director: director_contact(db, accounts, job.director_id),
     kind: job.part.kind,
     title: job.part.title,
     instructions: job.part.instructions,
@@ -117,7 +131,8 @@ fn answer(edit db: State, edit tx: Tx, zone: ServerZone, seen: Seen<Question>, g
   saved = access.funeral_to_answer(db, tx, funeral_id, terms)
   saved.check_not_over(today.date_in(zone, tx.now))
   var changed = copy saved
-  changed.day.answer(seen.value.sighting(), given)
+  whom = whom_to_phone(director_contact(db, tx.members, saved.director_id))
+  changed.day.answer(seen.value.sighting(), given, whom_to_phone: whom)
 
   // The request is current. But if it changed on their screen a moment ago, they haven't read it,
   // and this refuses their first press.

@@ -31,6 +31,11 @@ view FuneralScreen(id: Text) at "/funerals/{id}" in Shell {
       }
       <FuneralMenu overview={@overview}/>
     </header>
+    if @overview.needs_director {
+      <p class="alert warning screen-only">
+        "This funeral needs a director. {@overview.director} can no longer look after it, so take it over from the menu above."
+      </p>
+    }
     <NextStep overview={@overview}/>
     <div class="panels">
       <section class="stack">

@@ -118,6 +118,7 @@ view StatusCell(summary: Summary) {
   <div class="row">
     <StatusBadge status={summary.status}/>
     if summary.needs_provider { <span class="badge danger">"Needs a provider"</span> }
+    if summary.needs_director { <span class="badge danger">"Needs a director"</span> }
   </div>
 }
 

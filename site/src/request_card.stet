@@ -3,6 +3,7 @@ import calls
 import icons { Icon }
 import locale
 import widgets/toasts
+import ../../share/contact { whom_to_phone }
 import ../../src/funeral { Standing }
 import ../../src/requests { OwnRequest }
 import ./layout { Field }
@@ -42,7 +43,13 @@ pub view RequestCard(request: OwnRequest, clash: OwnRequest?) {
       <p class="muted">"You said: “{reason}”"</p>
     }
     <div class="foot">
-      <p class="muted">"From " <NameAndPhone contact={request.director}/></p>
+      <p class="muted">
+        if request.director is some(director) {
+          "From " <NameAndPhone contact={director}/>
+        } else {
+          "Please contact the funeral home with any questions."
+        }
+      </p>
       if not is_off and not request.is_over { <Answering request={request}/> }
     </div>
   </article>
@@ -74,7 +81,7 @@ view Answering(request: OwnRequest) {
     >
       if request.standing is :confirmed {
         <p class="alert danger">
-          "The family already has this schedule. Declining takes it back, so please phone the director too."
+          "The family already has this schedule. Declining takes it back, so please phone {whom_to_phone(request.director)} too."
         </p>
       }
       <Field label="Why not, or what would suit you? (optional)" name="reason" autofocus/>

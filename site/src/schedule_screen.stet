@@ -45,7 +45,13 @@ view Keepsake(own: FamilyFuneral) {
       }
       :canceled => <h2>"These arrangements have been canceled"</h2>
     }
-    <p class="muted">"Your funeral director is " <NameAndPhone contact={own.director}/></p>
+    <p class="muted">
+      if own.director is some(director) {
+        "Your funeral director is " <NameAndPhone contact={director}/>
+      } else {
+        "Please contact the funeral home with any questions."
+      }
+    </p>
   </article>
 }
 
