@@ -23,10 +23,12 @@ data Person { name: Text, id: Text, client: TestClient }
 // A request that was once on a provider's screen, and the model's number for it.
 data Shown { number: Int, question: Question }
 
-// `providers` includes Dora, since a director can be asked too.
+// `providers` ends with Dora, since a director can be asked too. She opens the funeral, but may
+// leave, so the admin takes the steps.
 data Pair {
   home: Office,
   providers: List<Person>,
+  colleagues: List<Person>,
   fay: Person,
   model: Model,
   shown: List<Shown> = [],
@@ -36,12 +38,12 @@ test "the server agrees with a plain model of a funeral" (seed: u64) with scenar
   set_time_limit(5m)
   play(() => {
     var pair = new_pair(), rng = random.new(seed)
-    for step in 0..48 {
+    for step in 0..54 {
       since = checkpoint()
       pair.model.mail.clear()
-      if step == 42 {
+      if step == 47 {
         pair.cancel()
-      } else if rng.below(6) == 0 {
+      } else if rng.below(4) == 0 {
         pair.change_account(edit rng)
       } else {
         pair.take_step(edit rng)
@@ -88,8 +90,21 @@ fn person(client: TestClient) -> Person {
 fn new_pair() -> Pair {
   home = office.with_draft()
   (dora, fay) = (person(home.dora), person(invited("fay").0))
-  plain = Model { director_id: dora.id, relative_id: fay.id, plan: home.overview().plan }
-  Pair { home, providers: home.providers.map(it => person(it)) + [dora], fay, model: plain }
+  (admin, dan) = (person(signed_in("admin")), person(invited("dan", :director).0))
+  plain = Model {
+    director_id: dora.id,
+    staff_ids: [dora.id, admin.id, dan.id],
+    relative_id: fay.id,
+    plan: home.overview().plan,
+  }
+
+  Pair {
+    home: Office { ..home, dora: admin.client },
+    providers: home.providers.map(it => person(it)) + [dora],
+    colleagues: [admin, dan],
+    fay,
+    model: plain,
+  }
 }
 
 // ## Steps
@@ -132,8 +147,39 @@ fn Pair.take_step(edit self, edit rng: random.Rng) {
   }
 }
 
-// One provider is disabled at a time, so that the funeral isn't held up for the whole run.
 fn Pair.change_account(edit self, edit rng: random.Rng) {
+  (dora, dan) = (copy @providers[office.provider_names.size], copy @colleagues[1])
+  is_director = @model.staff_ids.has(dora.id)
+  match rng.below(8) {
+    0 | 1 => {
+      @home.dora.send(
+        Server.people.set_role(dora.id, if is_director { :provider } else { :director })
+      )
+      if is_director {
+        @model.staff_ids.retain(id => id != dora.id)
+      } else {
+        @model.staff_ids.push(dora.id)
+      }
+    }
+    2 => {
+      successor = if is_director
+          and not @model.disabled_ids.has(dora.id)
+          and @model.director_id == dan.id {
+        dora
+      } else {
+        dan
+      }
+
+      successor.client.send(Server.arranging.take_over(@home.id))
+      @model.director_id = successor.id
+    }
+    3 | 4 => @disable_or_enable(dora)
+    else => @disable_or_enable(copy @providers[rng.below(office.provider_names.size)])
+  }
+}
+
+// One person is disabled at a time, so that the funeral isn't held up for the whole run.
+fn Pair.disable_or_enable(edit self, leaver: Person) {
   if @model.disabled_ids.pop() is some(id) {
     edit restored = @providers[@providers.find_where(it => it.id == id) else panic("not listed")]
     set_disabled_by_name(restored.name, false)
@@ -141,7 +187,6 @@ fn Pair.change_account(edit self, edit rng: random.Rng) {
     return
   }
 
-  leaver = @providers[rng.below(office.provider_names.size)]
   set_disabled_by_name(leaver.name, true)
   @model.disabled_ids.push(leaver.id)
 }
@@ -222,9 +267,15 @@ fn Pair.provider(self, id: Str) -> Person {
 
 // ## Comparing
 
+fn Pair.director_name(self) -> Text? {
+  if not @model.has_director() { return none }
+  (@providers + @colleagues).first_where(it => it.id == @model.director_id)?.name
+}
+
 fn Pair.compare_mail(self, since: Checkpoint) {
-  for reader in @providers + [@fay] {
-    got = since.outgoing_calls("MAIL {reader.name}@example.com").map(it => it.header("subject"))
+  for reader in @providers + @colleagues + [@fay] {
+    got = since.outgoing_calls("MAIL {reader.name.lower_ascii()}@example.com")
+      .map(it => it.header("subject"))
     due = @model.subjects_for(reader.id)
     expect (reader.name, got.sorted()) == (reader.name, due.sorted())
   }
@@ -241,6 +292,8 @@ fn Pair.compare_director(self) {
   expect overview.bookings.filter(it => it.needs_provider).map(it => it.part.id)
     == @model.marked_ids()
   expect listed[0].needs_provider == not @model.marked_ids().is_empty()
+  needs_director = not @model.has_director() and @model.stage is not :canceled
+  expect overview.needs_director == needs_director and listed[0].needs_director == needs_director
   for it in overview.bookings {
     expect it.is_provider_disabled == @model.disabled_ids.has(it.part.provider_id)
   }
@@ -258,6 +311,7 @@ fn Pair.compare_provider(edit self, provider: Person) {
     expect (terms.date, terms.span.begins, terms.span.ends) == (ask.date, ask.begins, ask.ends)
     expect terms.place == ask.part.place.trim()
     expect got.title == ask.part.title and got.instructions == ask.part.instructions
+    expect got.director?.name == @director_name()
     expect got.standing == @model.standing(ask)
     if not @shown.any(it => it.number == ask.number) {
       @shown.push(Shown { number: ask.number, question: got.question })
@@ -269,6 +323,7 @@ fn Pair.compare_family(self) {
   listed = @fay.client.send(Server.family.funerals())
   expect listed.size == if @model.has_relative { 1 } else { 0 }
   news = listed.first()?.news else return
+  expect listed[0].director?.name == @director_name()
   match @model.stage {
     :canceled => expect news is :canceled
     :released => expect news is :released(schedule)

@@ -29,6 +29,7 @@ pub data Model {
   ask_count: Int = 0,
   has_relative: Bool = false,
   was_released: Bool = false,
+  staff_ids: List<Text>,  // the directors and admins
   disabled_ids: List<Text> = [],
   mail: List<(Text, Notice)> = [],       // what the latest step sends, and to whom
   held_mail: List<(Text, Notice)> = [],  // what earlier steps sent while the relay was down
@@ -122,10 +123,10 @@ pub fn Model.answer(edit self, number: Int, given: Answer) -> Bool {
   @ask_count += 1
   @asks[at] = Ask { ..@asks[at], number: @ask_count, answer: given }
   if given is :declined(_) {
-    @tell(copy @director_id, :declined)
+    @tell_director(:declined)
     @take_back()
   } else if @status() is :ready | :on_hold {
-    @tell(copy @director_id, :all_accepted)
+    @tell_director(:all_accepted)
   }
 
   true
@@ -174,6 +175,15 @@ fn Model.tell(edit self, id: Text, notice: Notice) {
   if not @mail.has((id, notice)) { @mail.push((id, notice)) }
 }
 
+fn Model.tell_director(edit self, notice: Notice) {
+  if @has_director() { return @tell(copy @director_id, notice) }
+  for id in @staff_ids.filter(it => not @disabled_ids.has(it)) { @tell(id, notice) }
+}
+
+pub fn Model.has_director(self) -> Bool {
+  @staff_ids.has(@director_id) and not @disabled_ids.has(@director_id)
+}
+
 fn Model.tell_family(edit self, notice: Notice) {
   if @has_relative { @tell(copy @relative_id, notice) }
 }
@@ -186,7 +196,8 @@ pub fn Model.hold_mail(edit self) { @held_mail.append(replace(edit @mail, [])) }
 pub fn Model.subjects_for(self, id: Text) -> List<Text> {
   if id == @relative_id and not @has_relative { return [] }
   if @disabled_ids.has(id) { return [] }
-  (@held_mail + @mail).filter(it => it.0 == id).map(it => {
+  own = (@held_mail + @mail).filter(it => it.0 == id)
+  own.filter(it => @staff_ids.has(id) or it.1 is not :declined | :all_accepted).map(it => {
     Text(if @is_so(id, it.1) { it.1.subject } else { "There's been a change to a funeral" })
   })
 }

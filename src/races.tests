@@ -80,7 +80,7 @@ fn changed(saved: Plan, move: Move) -> Plan {
 }
 
 fn one_at_a_time(order: [Move], seen: Plan) -> (List<Bool>, Model) {
-  var day = Model { director_id: "dora", relative_id: "fay", plan: seen }
+  var day = Model { director_id: "dora", staff_ids: ["dora"], relative_id: "fay", plan: seen }
   expect day.send()
   for number in 1..=3 { expect day.answer(number, :accepted) }
   (cars, sexton) = (copy day.asks[0].number, copy day.asks[3].number)
