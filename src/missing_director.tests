@@ -1,12 +1,12 @@
 // A funeral whose director has been disabled, or is no longer a director or an admin.
 import test_tabs { css }
-import server/scenarios { TestClient, becomes_true, checkpoint, wait }
+import server/scenarios { becomes_true, checkpoint, wait }
 import ../share/contact { Contact }
 import ./account { signed_in }
 import ./arranging
 import ./main { play }
 import ./notices { mail_after, to }
-import ./office { Office, give_phone, seen_by }
+import ./office { accept, decline, give_phone, seen_by }
 import ./people { id_of, invited, set_disabled_by_name }
 import ./races { race_in_order }
 import ./requests
@@ -24,12 +24,6 @@ fn lose_dora(role: Role?) {
 }
 
 fn each_loss() -> Role? { each(none, some(Role.provider), some(Role.family)) }
-
-fn decline(provider: TestClient) {
-  provider.send(Server.requests.decline(seen_by(provider), ""))
-}
-
-fn accept(provider: TestClient) { provider.send(Server.requests.accept(seen_by(provider))) }
 
 // Whether the list says that the funeral needs a director, and whether its screen does.
 fn marks(shelf: Str = "upcoming") -> (Bool, Bool) {

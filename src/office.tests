@@ -72,8 +72,14 @@ pub fn request_of(provider: TestClient) -> OwnRequest {
 
 pub fn seen_by(provider: TestClient) -> Seen<Question> { Seen.of(request_of(provider).question) }
 
+pub fn decline(provider: TestClient) {
+  provider.send(Server.requests.decline(seen_by(provider), ""))
+}
+
+pub fn accept(provider: TestClient) { provider.send(Server.requests.accept(seen_by(provider))) }
+
 pub fn Office.accept_all(self) {
-  for provider in @providers { provider.send(Server.requests.accept(seen_by(provider))) }
+  for provider in @providers { accept(provider) }
 }
 
 pub fn Office.add_relative(self, name: Str) -> TestClient {

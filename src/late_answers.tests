@@ -1,0 +1,126 @@
+// Answers on the day itself. The cars begin at 10:00, and the church at 10:30.
+import test_tabs { css }
+import time
+import server/scenarios { becomes_true, stored_rows, wait }
+import ./arranging
+import ./main { play, play_in_zone }
+import ./notices { mail_after, to }
+import ./office { accept, decline, request_of, seen_by }
+import ./people { set_disabled_by_name }
+import ./requests
+
+with scenarios, test_tabs
+
+// Waits for that time on the funeral's day, where clocks are `offset` from UTC.
+fn wait_until(clock_time: Str, offset: Str = "Z") {
+  moment = time.parse("2027-03-06T{clock_time}{offset}") else panic("that isn't a time")
+  wait(moment - Clock.now())
+}
+
+test "an acceptance can't be taken back from the minute that its part begins, by the home's clock" {
+  (zone, offset) = each(("UTC0", "Z"), ("EST5", "-05:00"), ("NZDT-13", "+13:00"))
+  play_in_zone(zone, () => {
+    home = office.with_two_released()
+    (cars, church) = (home.providers[0], home.providers[1])
+    history_size = stored_rows("entries").size
+    wait_until("09:59:50", offset)  // `mail_after` waits ten seconds first.
+    told = mail_after(() => {
+      expect decline(cars) fails e and "{e}".contains("phone the director")
+    })
+
+    expect told.is_empty() and stored_rows("entries").size == history_size
+    expect home.overview().status is :released and request_of(cars).standing is :confirmed
+
+    wait_until("10:29:49", offset)
+    expect mail_after(() => decline(church)) == [to("dora", :declined), to("fay", :taken_back)]
+    expect home.overview().status is :declined
+  })
+}
+
+test "a part that's changed while it's under way can be accepted, but not then declined" {
+  play(() => {
+    home = office.with_two_released()
+    church = home.providers[1]
+    wait_until("10:45:00")
+    expect mail_after(() => home.revise(it => it.parts[1].timing.length = 75))
+      == [to("church", :asked), to("fay", :taken_back)]
+    wait_until("10:50:00")
+    accept(church)
+    expect decline(church) fails e and "{e}".contains("phone the director")
+    home.release()
+    wait_until("10:55:00")
+    expect decline(church) fails e and "{e}".contains("phone the director")
+    expect home.overview().status is :released
+  })
+}
+
+test "a request that's unanswered or declined can be answered until its day is over" {
+  play(() => {
+    home = office.with_two_parts()
+    wait_until("23:58:00")
+    tab = home.providers[0].open_tab("/")
+    tab.click("Decline Hearse and cars for Edith Marsh")
+    tab.click("Decline this request")
+    expect tab.texts(css("article .badge")) == ["Declined"]
+    tab.click("Accept Hearse and cars for Edith Marsh")
+    expect request_of(home.providers[0]).standing is :accepted
+    expect tab.count(css("article button")) == 0
+  })
+}
+
+test "a card that's left open stops offering Decline when its part begins" {
+  is_typing = each(true, false)
+  play(() => {
+    home = office.with_two_released()
+    wait_until("09:59:50")
+    tab = home.providers[0].open_tab("/")
+    expect tab.is_visible("Decline Hearse and cars for Edith Marsh")
+    if is_typing { tab.click("Decline Hearse and cars for Edith Marsh") }
+    expect becomes_true(15s, () => tab.count(css("article button")) == 0)
+    expect tab.has_text(css("article"), "phone the director")
+  })
+}
+
+test "a decline that's sent in time but arrives late is refused, and says whom to phone" {
+  has_director = each(true, false)
+  whom: Text = if has_director { "phone the director" } else { "phone the funeral home" }
+  play(() => {
+    home = office.with_two_released()
+    cars = home.providers[0]
+    if not has_director { set_disabled_by_name("dora", true) }
+    wait_until("09:59:55")
+    tab = cars.open_tab("/")
+    tab.click("Decline Hearse and cars for Edith Marsh")
+    tab.set_network(:late_request(8s))
+    tab.click("Decline this request")
+    wait(30s)
+    expect request_of(cars).standing is :confirmed
+    expect tab.has_text(css("article"), whom)
+    expect decline(cars) fails e and "{e}".contains(whom)
+  })
+}
+
+test "a screen from before the acceptance is told to phone too" {
+  play(() => {
+    home = office.with_two_parts()
+    (cars, unanswered) = (home.providers[0], seen_by(home.providers[0]))
+    accept(cars)
+    wait_until("10:00:00")
+    expect cars.send(Server.requests.decline(unanswered, "")) fails e
+      and e.message.contains("phone the director")
+  })
+}
+
+test "a director can cancel on the day, or move a past funeral, which can then be declined" {
+  is_canceled = each(true, false)
+  play(() => {
+    home = office.with_two_released()
+    wait_until("12:00:00")
+    if is_canceled { return home.dora.send(Server.arranging.cancel(home.seen())) }
+    wait(48h)
+    home.revise(it => it.date.day = 9)
+    home.accept_all()
+    decline(home.providers[0])
+    expect home.overview().status is :declined
+  })
+}
