@@ -1,5 +1,6 @@
 // The rules of consent, which `State.rules` holds every change to. They say what has to be true,
 // and on purpose share only `Plan.terms` with the steps in arrangement.stet that make it so.
+import zone { LocalTime }
 import server/members { Members }
 import ../share/plan { Plan, Terms }
 import ./arrangement { Answer, Arrangement, Request, Sighting, Stage }
@@ -108,6 +109,15 @@ pub spec fn is_open_to(day: Arrangement, seen: Sighting, given: Answer) -> Bool 
     is_as_seen(request, seen)
       and (request.answer_count < 50 or (request.answer is :accepted and given is :declined(_)))
   }
+}
+
+pub spec fn has_accepted(day: Arrangement, terms: Terms) -> Bool {
+  any request in day.requests { request.terms == terms and request.answer is :accepted }
+}
+
+pub spec fn has_begun(terms: Terms, now: LocalTime) -> Bool {
+  now.date > terms.date
+    or (now.date == terms.date and now.time.hour * 60 + now.time.minute >= terms.span.begins)
 }
 
 // That request has gone, or its answer has changed since.

@@ -137,5 +137,5 @@ fn answer(edit db: State, edit tx: Tx, zone: ServerZone, seen: Seen<Question>, g
   // The request is current. But if it changed on their screen a moment ago, they haven't read it,
   // and this refuses their first press.
   seen.check_unchanged(seen.value, arrangement.outdated)
-  save_funeral(edit db, edit tx, funeral_id, saved, changed, answered: seen)
+  save_funeral(edit db, edit tx, funeral_id, saved, changed, answered: seen, zone: zone)
 }

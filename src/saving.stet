@@ -1,6 +1,6 @@
 // Every change to a funeral is saved here, with all that follows from it.
 import calls { Seen }
-import server/backend { Tx }
+import server/backend { ServerZone, Tx }
 import server/private_rows { Private }
 import ./consent
 import ./funeral { Funeral }
@@ -10,7 +10,8 @@ import ./notices
 import ./requests { Question }
 import ./state { State }
 
-// `answered` is the request that the caller was looking at, if this change answers one.
+// `answered` is the request that the caller was looking at, if this change answers one. It then
+// needs `zone` too, which gives the funeral home's clock.
 pub fn save_funeral(
   edit db: State,
   edit tx: Tx,
@@ -18,6 +19,7 @@ pub fn save_funeral(
   before: Funeral,
   after: Funeral,
   answered: Seen<Question>? = none,
+  zone: ServerZone? = none,
 ) {
   proved require db.funeral(id) == before
 
@@ -30,6 +32,14 @@ pub fn save_funeral(
         and seen.value.terms == request.terms
         and seen.value.round == request.round
         and consent.is_current(before.day, seen.value.sighting()))
+  }
+
+  // Once a part has begun, its acceptance can't be undone. `State.rules` can't see the zone either.
+  proved require every request in after.day.requests {
+    request.answer is :accepted
+      or before.day.requests.has(request)
+      or not consent.has_accepted(before.day, request.terms)
+      or (zone is some(home) and not consent.has_begun(request.terms, home.to_local(tx.now)))
   }
 
   claim db.funeral(id) == after and db.funerals.differs_only_at(old db.funerals, id)
