@@ -1,9 +1,8 @@
 # Notes
 
 ## Open questions about the spec
-Each has the answer that the app gives today. The first two can hurt someone, so settle them before the app goes live.
+Each has the answer that the app gives today. The first can hurt someone, so settle it before the app goes live.
 
-- **May a funeral change once it has taken place?** Yes. Until midnight a provider can decline a part that's over. The family is then told that the schedule is changing, and after midnight it can't be released again. A director can also give a past funeral a new date. Instead, answers could close when their part begins.
 - **Does a new title need consent?** No, and it isn't mailed, so a provider can stand confirmed for a job with another name, at the same time and place. But one who is moved to another part, or to a new one of another kind, is asked again even at the same time and place.
 - **Should an invitation that has expired be renewed by itself?** No. After a week its reader is still mailed about funerals, but can't sign in until a director sends it again under People.
 - **Does the last acceptance release the schedule by itself?** No. It lets a director release it, so that she can speak to the family first.
@@ -25,6 +24,7 @@ Each has the answer that the app gives today. The first two can hurt someone, so
 7. A canceled funeral stays canceled, with its plan and answers as they were, and only a draft can be deleted.
 8. No schedule becomes released while one of its providers is disabled or gone.
 9. Every decline is mailed to someone who can act on it.
+10. Once a part has begun, its provider can't undo their acceptance.
 
 ### Who sees and does what
 | Person | Sees | Does |
@@ -39,7 +39,9 @@ Each has the answer that the app gives today. The first two can hurt someone, so
 - A day has up to 20 parts, ends by midnight, and can't be planned for a date that has passed.
 - Times are by the local clock, and are the same on every device. A change of the clocks during the day isn't allowed for.
 - A place has changed if its text has, apart from spaces around it. A new title or new instructions need no consent.
-- A provider answers each of their parts separately, and may change their answer until the day is over. After 50 answers to one request they can only back out of an acceptance, until they're asked afresh.
+- An acceptance can't be taken back from the minute that its part begins, by the funeral home's clock. The card offers no Decline then. One that's sent anyway that day is refused, and says to phone the director. Nothing changes, and nobody is mailed.
+- A request that's unanswered or declined can be answered until its day is over, since a director may change or cancel a day that's under way.
+- A provider answers each of their parts separately. After 50 answers to one request they can only back out of an acceptance, until they're asked afresh.
 - A plan that's being edited is kept on the director's device, for her account, until she saves or cancels it.
 - Providers know nothing of a funeral until a director sends its requests. After that, saving a change asks them at once.
 - A part can go to a provider, a director or an admin whose account isn't disabled. If that stops being so, the plan can't be saved again until their part has a new provider.

@@ -1,7 +1,8 @@
 // A plan, and how far its providers have agreed to it. These are the only steps that it can take.
 // consent.stet says what has to be true of them.
 import calls
-import ../share/plan { Note, Plan, Terms }
+import zone { LocalTime }
+import ../share/plan { Note, Plan, Terms, minute_of }
 import ./consent
 
 // Providers know nothing of a draft, and the family sees the times only while they're released.
@@ -26,6 +27,13 @@ pub data Sighting { terms: Terms, round: Int, answer_count: Int }
 
 pub fn Request.sighting(self) -> Sighting {
   Sighting { terms: @terms, round: @round, answer_count: @answer_count }
+}
+
+// An acceptance can't be taken back from the minute that its part begins.
+pub fn Request.is_binding(self, now: LocalTime) -> Bool {
+  claim result == (@answer is :accepted and consent.has_begun(@terms, now))
+
+  @answer is :accepted and (@terms.date, @terms.span.begins) <= (now.date, minute_of(now.time))
 }
 
 // Once it's sent, it has a request for each part, in the plan's order. `round` goes up whenever the
@@ -104,9 +112,18 @@ pub fn Arrangement.answer(
   if @stage is :released and answer is not :accepted { @stage = :asking }
 }
 
+pub fn Arrangement.check_not_bound(self, terms: Terms, now: LocalTime, whom_to_phone: Str) {
+  @check_not_canceled()
+  if @requests.any(request => request.terms == terms and request.is_binding(now)) {
+    fail calls.invalid(
+      "This part has begun, so you can't decline it now. Please phone {whom_to_phone}."
+    )
+  }
+}
+
 const max_answers = 50
 
-// However often they've answered, a provider is never held to an acceptance.
+// The limit never stops a provider from backing out.
 fn Request.has_room_for(self, next: Answer) -> Bool {
   @answer_count < max_answers or (@answer is :accepted and next is :declined(_))
 }

@@ -88,7 +88,7 @@ test "a decline that's sent in time but arrives late is refused, and says whom t
     home = office.with_two_released()
     cars = home.providers[0]
     if not has_director { set_disabled_by_name("dora", true) }
-    wait_until("09:59:55")
+    wait_until("09:59:59")  // The page sends it again after two seconds, which is late too.
     tab = cars.open_tab("/")
     tab.click("Decline Hearse and cars for Edith Marsh")
     tab.set_network(:late_request(8s))

@@ -1,6 +1,6 @@
 // What a provider sees and does.
 import calls { Seen }
-import time
+import zone { LocalTime }
 import server/backend { Now, ServerZone, Tx, User }
 import server/members { Members }
 import ../share/contact { Contact, whom_to_phone }
@@ -30,6 +30,7 @@ pub data OwnRequest {
   instructions: Text,
   standing: Standing,
   last_accepted: Terms?,
+  is_binding: Bool,
   is_over: Bool,
 }
 
@@ -40,21 +41,15 @@ export query mine(
   now: Now,
   zone: ServerZone,
 ) -> List<OwnRequest> {
-  (accounts, date_today) = (database.members(), today.date_in(zone, now))
+  (accounts, local) = (database.members(), zone.to_local(now))
   database.read(request, db => {
     access.own_jobs(db, user)
-      .map(((id, job)) => shown(db, accounts, id, job, date_today))
+      .map(((id, job)) => shown(db, accounts, id, job, local))
       .sorted_by(it => (it.question.terms.date, it.question.terms.span.begins))
   })
 }
 
-fn shown(
-  db: State,
-  accounts: Members,
-  funeral_id: Str,
-  job: Job,
-  date_today: time.Date,
-) -> OwnRequest {
+fn shown(db: State, accounts: Members, funeral_id: Str, job: Job, now: LocalTime) -> OwnRequest {
   Sighting { terms, round, answer_count } = job.request.sighting()
   OwnRequest {
     question: Question { funeral_id, terms, round, answer_count },
@@ -65,7 +60,8 @@ fn shown(
     instructions: job.part.instructions,
     standing: job.standing,
     last_accepted: job.request.last_accepted,
-    is_over: job.request.terms.date < date_today,
+    is_binding: job.request.is_binding(now),
+    is_over: job.request.terms.date < now.date,
   }
 }
 
@@ -107,6 +103,9 @@ spec fn may_answer(
     and saved.day.plan.date >= today.date_in(zone, tx.now)
     and question.terms.provider_id == tx.user_id
     and consent.is_open_to(saved.day, question.sighting(), given)
+    and (given is :accepted
+      or not consent.has_accepted(saved.day, question.terms)
+      or not consent.has_begun(question.terms, zone.to_local(tx.now)))
     and seen.check_unchanged(question, arrangement.outdated) succeeds
 }
 
@@ -130,8 +129,12 @@ fn answer(edit db: State, edit tx: Tx, zone: ServerZone, seen: Seen<Question>, g
   Question { funeral_id, terms, .. } = seen.value
   saved = access.funeral_to_answer(db, tx, funeral_id, terms)
   saved.check_not_over(today.date_in(zone, tx.now))
-  var changed = copy saved
   whom = whom_to_phone(director_contact(db, tx.members, saved.director_id))
+  if given is not :accepted {
+    saved.day.check_not_bound(terms, zone.to_local(tx.now), whom)
+  }
+
+  var changed = copy saved
   changed.day.answer(seen.value.sighting(), given, whom_to_phone: whom)
 
   // The request is current. But if it changed on their screen a moment ago, they haven't read it,

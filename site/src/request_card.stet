@@ -50,7 +50,15 @@ pub view RequestCard(request: OwnRequest, clash: OwnRequest?) {
           "Please contact the funeral home with any questions."
         }
       </p>
-      if not is_off and not request.is_over { <Answering request={request}/> }
+      if not is_off and not request.is_over {
+        if request.is_binding {
+          <p>
+            "This part has begun. If you can't do it, please phone {whom_to_phone(request.director)}."
+          </p>
+        } else {
+          <Answering request={request}/>
+        }
+      }
     </div>
   </article>
 }
