@@ -6,7 +6,7 @@ import server/scenarios {
   Checkpoint, TestClient, checkpoint, kill, move_clock, set_peer, start, wait,
 }
 import ../share/contact { Contact }
-import ../share/plan { Part, Plan, at, sample_plan }
+import ../share/plan { Part, Plan, at, funeral_day, sample_plan }
 import ./account { signed_in }
 import ./arrangement { Answer }
 import ./arranging
@@ -38,7 +38,9 @@ test "the server agrees with a plain model of a funeral" (seed: u64) with scenar
   set_time_limit(5m)
   play(() => {
     var pair = new_pair(), rng = random.new(seed)
+    if rng.below(2) == 0 { move_clock(funeral_day.start_of_day() + 9h - Clock.now()) }
     for step in 0..54 {
+      pair.skip_to_next_five_minutes()
       since = checkpoint()
       pair.model.mail.clear()
       if step == 47 {
@@ -109,6 +111,12 @@ fn new_pair() -> Pair {
 
 // ## Steps
 
+// Parts begin on these minutes too, so some steps come just as one begins.
+fn Pair.skip_to_next_five_minutes(edit self) {
+  @model.now = Moment.epoch() + 5m * (Clock.now().ms() / 300_000 + 1)
+  move_clock(@model.now - Clock.now())
+}
+
 // The odds lean toward accepting and releasing, so that changes also meet a released schedule.
 fn Pair.take_step(edit self, edit rng: random.Rng) {
   (dora, id) = (copy @home.dora, copy @home.id)
@@ -118,7 +126,7 @@ fn Pair.take_step(edit self, edit rng: random.Rng) {
   }
 
   if @model.status() is :ready | :on_hold and rng.below(3) > 0 { return @release() }
-  match rng.below(20) {
+  match rng.below(22) {
     0..=6 => @revise(edit rng)
     7..=10 => for it in @shown.filter(it => @model.asks.any(ask => ask.number == it.number)) {
       @answer(it, :accepted)
@@ -128,8 +136,13 @@ fn Pair.take_step(edit self, edit rng: random.Rng) {
       @answer(copy @shown[rng.below(@shown.size)], given)
     }
     15 => @release()
+    20 | 21 => if @model.asks.first_where(it => it.answer is :accepted) is some(ask)
+        and @shown.first_where(it => it.number == ask.number) is some(current) {
+      @answer(copy current, :declined("Away"))
+    }
     16 => {
       move_clock(1h)
+      @model.now = Clock.now()
       expect is_allowed(dora, Server.arranging.remind(id)) == @model.remind()
     }
     17 if @model.has_relative => {
@@ -312,6 +325,7 @@ fn Pair.compare_provider(edit self, provider: Person) {
     expect terms.place == ask.part.place.trim()
     expect got.title == ask.part.title and got.instructions == ask.part.instructions
     expect got.director?.name == @director_name()
+    expect got.is_binding == @model.is_binding(ask)
     expect got.standing == @model.standing(ask)
     if not @shown.any(it => it.number == ask.number) {
       @shown.push(Shown { number: ask.number, question: got.question })

@@ -23,6 +23,7 @@ pub data Model {
   director_id: Text,
   relative_id: Text,
   plan: Plan,
+  now: Moment = Moment.epoch(),  // The funeral home is in UTC.
   stage: Stage = :draft,
   asks: List<Ask> = [],
   dropped: List<Ask> = [],
@@ -117,6 +118,7 @@ pub fn Model.answer(edit self, number: Int, given: Answer) -> Bool {
   at = @asks.find_where(it => it.number == number) else return false
   if @stage is :canceled { return false }
   is_backing_out = @asks[at].answer is :accepted and given is :declined(_)
+  if is_backing_out and @is_binding(@asks[at]) { return false }
   if @asks[at].changes_left <= 0 and not is_backing_out { return false }
   if @asks[at].answer == given { return true }
   @asks[at].changes_left -= 1
@@ -130,6 +132,10 @@ pub fn Model.answer(edit self, number: Int, given: Answer) -> Bool {
   }
 
   true
+}
+
+pub fn Model.is_binding(self, ask: Ask) -> Bool {
+  ask.answer is :accepted and @now >= ask.date.start_of_day() + 1m * ask.begins
 }
 
 pub fn Model.release(edit self) -> Bool {
