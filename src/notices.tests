@@ -60,6 +60,54 @@ test "a change is mailed once, to just those whom it affects" {
   })
 }
 
+test "a new title, kind or instructions are mailed once to their provider, who stays confirmed" {
+  changed = each("title", "kind", "instructions", "title kind instructions")
+  play(() => {
+    home = office.with_two_released()
+    told = mail_after(() => home.revise(it => {
+      if changed.contains("title") { it.parts[0].title = "Burial" }
+      if changed.contains("kind") { it.parts[0].kind = :burial }
+      if changed.contains("instructions") { it.parts[0].instructions = "Plot 14" }
+    }))
+
+    expect told == ["cars: The details of your part in a funeral have changed"]
+    expect office.request_of(home.providers[0]).standing is :confirmed
+    expect signed_in("fay").send(Server.family.funerals())[0].news is :released(schedule)
+      and (schedule.items[0].title == "Burial") == changed.contains("title")
+  })
+}
+
+test "a part that's retitled and moved is only asked about afresh" {
+  play(() => {
+    home = office.with_two_released()
+    told = mail_after(() => home.revise(it => {
+      it.parts[1].title = "Requiem"
+      it.parts[1].place = "The Lady Chapel"
+    }))
+
+    expect told == [to("church", :asked), to("fay", :taken_back)]
+  })
+}
+
+test "a provider with several retitled parts gets one mail of it, and none in a draft" {
+  play(() => {
+    home = office.with_draft()
+    home.revise(it => for i in 1..4 { it.parts[i].provider_id = it.parts[0].provider_id })
+    expect mail_after(() => home.revise(it => it.parts[0].title = "Carriage")).is_empty()
+    expect mail_after(() => home.dora.send(Server.arranging.send(home.seen())))
+      == [to("cars", :asked)]
+    since = checkpoint()
+    home.revise(it => {
+      for edit part in it.parts { part.title = "Procession" }
+      it.parts[3].place = "The churchyard"
+    })
+
+    wait(10s)
+    expect since.outgoing_calls("MAIL cars@example.com").map(it => it.header("subject")).sorted()
+      == [Notice.asked.subject, Notice.instructed.subject]
+  })
+}
+
 test "a cancellation is mailed to every provider, and to the family" {
   is_released = each(true, false)
   play(() => {
