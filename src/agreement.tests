@@ -6,7 +6,7 @@ import server/scenarios {
   Checkpoint, TestClient, checkpoint, kill, move_clock, set_peer, start, wait,
 }
 import ../share/contact { Contact }
-import ../share/plan { Part, Plan, at, funeral_day, sample_plan }
+import ../share/plan { Kind, Part, Plan, at, funeral_day, sample_plan }
 import ./account { signed_in }
 import ./arrangement { Answer }
 import ./arranging
@@ -246,7 +246,7 @@ fn Pair.revise(edit self, edit rng: random.Rng) {
 
 // There are few values of each field, so that a change is often undone, or is no change at all.
 fn Pair.change(self, edit revised: Plan, edit rng: random.Rng) {
-  (kind, count) = (rng.below(15), revised.parts.size)
+  (kind, count) = (rng.below(16), revised.parts.size)
   if kind == 0 or count == 0 {
     revised.parts.insert(rng.below(count + 1), Part {
       ..sample_plan().parts[0],
@@ -270,6 +270,7 @@ fn Pair.change(self, edit revised: Plan, edit rng: random.Rng) {
     9 => revised.parts[i].title = "Title {choice}"
     10 => revised.parts[i].instructions = "Instructions {choice}"
     11 => revised.parts[i].id = rng.below(1 << 50)  // She removes it, and enters it again.
+    12 => revised.parts[i].kind = Kind.all[choice]
     else => revised.parts[i].provider_id = @providers[rng.below(@providers.size)].id
   }
 }
@@ -325,6 +326,7 @@ fn Pair.compare_provider(edit self, provider: Person) {
     expect terms.place == ask.part.place.trim()
     expect got.title == ask.part.title and got.instructions == ask.part.instructions
     expect got.director?.name == @director_name()
+    expect got.kind == ask.part.kind
     expect got.is_binding == @model.is_binding(ask)
     expect got.standing == @model.standing(ask)
     if not @shown.any(it => it.number == ask.number) {

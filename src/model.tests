@@ -59,6 +59,8 @@ fn Ask.slot(self) -> Text { "{@date} {@begins} {@ends} {@part.place.trim()}" }
 
 fn Ask.terms(self) -> Text { "{@job()} {@slot()}" }
 
+fn Ask.wording(self) -> Text { "{@part.kind.name}|{@part.title}|{@part.instructions}" }
+
 // A part that's removed and added in one step is the same part, if it looks the same.
 fn Ask.looks(self) -> Text { "{@part.kind.name} {@part.provider_id} {@slot()}" }
 
@@ -94,7 +96,7 @@ fn Model.ask(edit self) {
   for next in timed(@plan) {
     if earlier.first_where(it => it.terms() == next.terms()) is some(same) {
       @asks.push(Ask { ..same, part: next.part })
-      if same.part.instructions != next.part.instructions {
+      if same.wording() != next.wording() {
         @tell(next.part.provider_id, :instructed)
       }
     } else {

@@ -58,6 +58,10 @@ pub fn between(accounts: Members, before: Funeral, after: Funeral) -> List<(Text
     }
   }
 
+  claim if passes_rules(before, after) and consent.is_sound(after.day) and consent.fits_in_a_day(before.day.plan) {
+    every id: Text { result.has((id, :instructed)) == has_reworded_part(id, before, after) }
+  }
+
   claim tells_of_calling_off(result, before, after)
   claim tells_the_director(result, accounts, before, after)
   claim tells_the_family(result, before, after)
@@ -104,6 +108,22 @@ spec fn has_new_terms(id: Str, before: Funeral, after: Funeral) -> Bool {
   any request in after.day.requests {
     request.terms.provider_id == id
       and every earlier in before.day.requests { earlier.terms != request.terms }
+  }
+}
+
+// They aren't asked about it again, but something else about it has changed. Its timing and the
+// spaces around its place don't count, since they only matter through its terms.
+spec fn has_reworded_part(id: Str, before: Funeral, after: Funeral) -> Bool {
+  any i in 0..min(after.day.requests.size, after.day.plan.parts.size) {
+    any j in 0..min(before.day.requests.size, before.day.plan.parts.size) {
+      after.day.requests[i].terms.provider_id == id
+        and after.day.requests[i].terms == before.day.requests[j].terms
+        and before.day.plan.parts[j] != Part {
+          ..after.day.plan.parts[i],
+          timing: before.day.plan.parts[j].timing,
+          place: before.day.plan.parts[j].place,
+        }
+    }
   }
 }
 
