@@ -1,9 +1,8 @@
 # Notes
 
 ## Open questions about the spec
-Each has the answer that the app gives today. The first can hurt someone, so settle it before the app goes live.
+Each has the answer that the app gives today.
 
-- **Does a new title need consent?** No, and it isn't mailed, so a provider can stand confirmed for a job with another name, at the same time and place. But one who is moved to another part, or to a new one of another kind, is asked again even at the same time and place.
 - **Should an invitation that has expired be renewed by itself?** No. After a week its reader is still mailed about funerals, but can't sign in until a director sends it again under People.
 - **Does the last acceptance release the schedule by itself?** No. It lets a director release it, so that she can speak to the family first.
 - **Is the end of a part included in its "time"?** Yes. A provider's time is the date, the beginning and the end, so a longer service needs fresh consent even if it begins as before.
@@ -38,7 +37,9 @@ Each has the answer that the app gives today. The first can hurt someone, so set
 ## Other rules
 - A day has up to 20 parts, ends by midnight, and can't be planned for a date that has passed.
 - Times are by the local clock, and are the same on every device. A change of the clocks during the day isn't allowed for.
-- A place has changed if its text has, apart from spaces around it. A new title or new instructions need no consent.
+- A place has changed if its text has, apart from spaces around it.
+- A new title, kind or instructions need no consent, and leave a release standing. Once requests are sent, the part's provider is mailed that its details have changed. One save sends them one such mail at most, and none for a part that it asks them about afresh.
+- A provider who is moved to another part, or to a new one of another kind, is asked again even at the same time and place.
 - An acceptance can't be taken back from the minute that its part begins, by the funeral home's clock. The card offers no Decline then. One that's sent anyway that day is refused, and says to phone the director. Nothing changes, and nobody is mailed.
 - A request that's unanswered or declined can be answered until its day is over, since a director may change or cancel a day that's under way.
 - A provider answers each of their parts separately. After 50 answers to one request they can only back out of an acceptance, until they're asked afresh.
@@ -56,7 +57,7 @@ Each has the answer that the app gives today. The first can hurt someone, so set
 - Any account can be in a funeral's family, whatever its role. Adding a new address invites it.
 - Inviting someone again before they've accepted replaces their name, phone and role. A director can do that between family and provider.
 - A funeral's history begins when its requests are sent. It's all kept, and the latest 200 lines are shown.
-- Providers are mailed when they're asked, dropped or canceled, or their instructions change. The funeral's director, who is whoever opened it or last took it over, is mailed when one declines or the last accepts. The family is mailed when the schedule is released or taken back, or the funeral is canceled. A mail has a link, and no names, times or places.
+- Providers are mailed when they're asked, dropped or canceled, or the details of their part change. The funeral's director, who is whoever opened it or last took it over, is mailed when one declines or the last accepts. The family is mailed when the schedule is released or taken back, or the funeral is canceled. A mail has a link, and no names, times or places.
 - While a funeral's director is disabled, or is no longer a director or an admin, and until a colleague takes it over or she's restored:
   - Each mail that she'd have had as its director goes once to every director and admin who has joined and isn't disabled. Mail that was already waiting for her isn't passed on.
   - Unless it's past or canceled, the list and the funeral's screen say that it needs a director.

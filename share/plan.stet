@@ -37,8 +37,8 @@ pub data Part {
 
 pub data Plan { date: time.Date, start: time.TimeOfDay, parts: List<Part> = [] }
 
-// All that a provider agrees to for one part. Its title and instructions aren't here, so changing
-// those needs no consent.
+// All that a provider agrees to for one part. Its title, kind and instructions aren't here, so
+// changing those needs no consent.
 pub data Terms { part_id: Int, provider_id: Text, date: time.Date, span: Span, place: Text }
 
 pub fn minute_of(time_of_day: time.TimeOfDay) -> Int { time_of_day.hour * 60 + time_of_day.minute }

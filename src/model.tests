@@ -96,9 +96,7 @@ fn Model.ask(edit self) {
   for next in timed(@plan) {
     if earlier.first_where(it => it.terms() == next.terms()) is some(same) {
       @asks.push(Ask { ..same, part: next.part })
-      if same.wording() != next.wording() {
-        @tell(next.part.provider_id, :instructed)
-      }
+      if same.wording() != next.wording() { @tell(next.part.provider_id, :instructed) }
     } else {
       @ask_count += 1
       @asks.push(Ask { ..next, number: @ask_count })

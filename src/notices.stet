@@ -2,7 +2,7 @@
 // forwarded one gives nothing away.
 import json { Json }
 import server/members { Members }
-import ../share/plan { Part }
+import ../share/plan { Part, Terms }
 import ./access
 import ./consent
 import ./funeral { Funeral }
@@ -10,10 +10,11 @@ import ./roles { Role }
 
 pub type Audience = provider | director | family
 
+// `instructed` is for a new title or kind too. Waiting mail is saved under these names.
 pub table Notice | audience: Audience | subject: Str {
   asked          | :provider          | "A funeral needs your answer"
   reminded       | :provider          | "A funeral is still waiting for your answer"
-  instructed     | :provider          | "Your instructions for a funeral have changed"
+  instructed     | :provider          | "The details of your part in a funeral have changed"
   not_needed     | :provider          | "You're no longer needed for part of a funeral"
   called_off     | :provider          | "A funeral that you were asked about is canceled"
   declined       | :director          | "A provider has declined"
@@ -58,8 +59,12 @@ pub fn between(accounts: Members, before: Funeral, after: Funeral) -> List<(Text
     }
   }
 
-  claim if passes_rules(before, after) and consent.is_sound(after.day) and consent.fits_in_a_day(before.day.plan) {
-    every id: Text { result.has((id, :instructed)) == has_reworded_part(id, before, after) }
+  claim if passes_rules(before, after)
+      and consent.is_sound(after.day)
+      and consent.fits_in_a_day(before.day.plan) {
+    every id: Text {
+      result.has((id, :instructed)) == has_reworded_part(id, before, after)
+    }
   }
 
   claim tells_of_calling_off(result, before, after)
@@ -70,6 +75,18 @@ pub fn between(accounts: Members, before: Funeral, after: Funeral) -> List<(Text
   claim if has_new_decline(before, after)
       and any it in accounts.list().items { can_act(accounts, it.id) } {
     any it in result { it.1 is :declined and can_act(accounts, it.0) }
+  }
+
+  // The code knows a part by its id and round, and the claim knows it by its terms.
+  prove if passes_rules(before, after)
+      and consent.is_sound(after.day)
+      and consent.fits_in_a_day(before.day.plan) {
+    every i in 0..min(after.day.requests.size, after.day.plan.parts.size) {
+      is_reworded(after.day.requests[i].terms, after.day.plan.parts[i], before)
+        == (not is_called_off(before, after)
+          and after.day.requests[i].round <= before.day.round
+          and has_new_details(after.day.plan.parts[i], before))
+    }
   }
 
   each_once(
@@ -111,19 +128,20 @@ spec fn has_new_terms(id: Str, before: Funeral, after: Funeral) -> Bool {
   }
 }
 
-// They aren't asked about it again, but something else about it has changed. Its timing and the
-// spaces around its place don't count, since they only matter through its terms.
 spec fn has_reworded_part(id: Str, before: Funeral, after: Funeral) -> Bool {
   any i in 0..min(after.day.requests.size, after.day.plan.parts.size) {
-    any j in 0..min(before.day.requests.size, before.day.plan.parts.size) {
-      after.day.requests[i].terms.provider_id == id
-        and after.day.requests[i].terms == before.day.requests[j].terms
-        and before.day.plan.parts[j] != Part {
-          ..after.day.plan.parts[i],
-          timing: before.day.plan.parts[j].timing,
-          place: before.day.plan.parts[j].place,
-        }
-    }
+    after.day.requests[i].terms.provider_id == id
+      and is_reworded(after.day.requests[i].terms, after.day.plan.parts[i], before)
+  }
+}
+
+// Its terms are as they were, but something else about the part isn't. Its timing and the spaces
+// around its place don't count, since they only matter through its terms.
+spec fn is_reworded(terms: Terms, part: Part, before: Funeral) -> Bool {
+  (requests, parts) = (before.day.requests, before.day.plan.parts)
+  any j in 0..min(requests.size, parts.size) {
+    requests[j].terms == terms
+      and parts[j] != Part { ..part, timing: parts[j].timing, place: parts[j].place }
   }
 }
 
@@ -218,6 +236,16 @@ fn for_providers(before: Funeral, after: Funeral) -> List<(Text, Notice)> {
     }
   }
 
+  claim every id: Text {
+    result.has((id, :instructed))
+      == (not is_called_off(before, after)
+        and any i in 0..min(after.day.requests.size, after.day.plan.parts.size) {
+          after.day.requests[i].terms.provider_id == id
+            and after.day.requests[i].round <= before.day.round
+            and has_new_details(after.day.plan.parts[i], before)
+        })
+  }
+
   claim tells_of_calling_off(result, before, after)
 
   is_canceled_now = after.day.stage is :canceled and before.day.stage is not :canceled
@@ -228,7 +256,7 @@ fn for_providers(before: Funeral, after: Funeral) -> List<(Text, Notice)> {
       due.push((id, :called_off))
     } else if request.round > before.day.round {
       due.push((id, :asked))
-    } else if has_new_instructions(after.day.plan.parts[i], before) {
+    } else if has_new_details(after.day.plan.parts[i], before) {
       due.push((id, :instructed))
     }
   }
@@ -242,8 +270,13 @@ fn for_providers(before: Funeral, after: Funeral) -> List<(Text, Notice)> {
   due
 }
 
-fn has_new_instructions(part: Part, before: Funeral) -> Bool {
-  before.day.plan.parts.any(was => was.id == part.id and was.instructions != part.instructions)
+fn has_new_details(part: Part, before: Funeral) -> Bool {
+  before.day.plan.parts.any(was => {
+    was.id == part.id
+      and (was.title != part.title
+        or was.kind != part.kind
+        or was.instructions != part.instructions)
+  })
 }
 
 fn for_director(accounts: Members, before: Funeral, after: Funeral) -> List<(Text, Notice)> {

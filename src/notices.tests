@@ -47,7 +47,8 @@ test "a change is mailed once, to just those whom it affects" {
   play(() => {
     home = office.with_release()
     _ = home.add_relative("fay")
-    expect mail_after(() => home.revise(it => it.parts[0].title = "Carriage")).is_empty()
+    expect mail_after(() => home.revise(it => it.parts[0].title = "Carriage"))
+      == [to("cars", :instructed)]
     expect mail_after(() => home.revise(it => it.parts[0].instructions = "Two cars"))
       == [to("cars", :instructed)]
 
