@@ -50,7 +50,7 @@ Each has the answer that the app gives today.
   - The funeral isn't shown as ready, but as on hold if all have accepted. Releasing it is refused, naming the part, and a mail that all have accepted only says that there's been a change.
   - A schedule that's already released stays so, and the family isn't mailed.
   - If the funeral has been sent, and is neither past nor canceled, the directors' list marks it as needing a provider, and its screen marks the part.
-- The preview of a change that drops a disabled provider, and the confirmation of a cancellation, tell the director to phone them, with their name and any number.
+- The preview of a change that drops a disabled provider, and the confirmation of a cancellation, tell the director to phone them, with their name and any number. So does a canceled funeral's screen, until its day has passed.
 - A provider who is only made family can still answer and is still mailed, so they don't hold up a release.
 - Once its date has passed, a funeral can't be sent, answered, released or canceled, though it can be moved to a new date. "Today" is the date in the server's time zone.
 - A provider whose part is removed or given to someone else still sees it as it last was for them, marked as no longer needed. They aren't told what becomes of it, though they see the funeral's current name and director.

@@ -121,6 +121,17 @@ test "a released schedule outlasts its provider, whom the director is told to ph
   })
 }
 
+test "a provider who is disabled while a cancellation is being confirmed isn't forgotten" {
+  play(() => {
+    home = office.with_two_released()
+    tab = ask_to_cancel(home)
+    set_disabled_by_name("church", true)
+    tab.click("Cancel it")
+    expect tab.is_visible("This funeral is canceled")
+    expect tab.has_text(css(".next-step"), "Phone church to tell them")
+  })
+}
+
 test "a cancellation names each disabled provider once, with a number if they have one" {
   play(() => {
     home = office.with_draft()

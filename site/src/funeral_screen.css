@@ -1,4 +1,5 @@
 .panels { display: grid; grid-template-columns: minmax(0, 1fr) 20rem; gap: 2.5rem; align-items: start; margin-top: 1rem }
+.alert { max-width: none }
 aside { display: grid; gap: 2rem }
 .bookings { display: grid; gap: .5rem; margin: 0; padding: 0; list-style: none }
 .travel { display: flex; align-items: center; gap: .5rem; margin: 0 0 .5rem 1rem; font-size: .85em }

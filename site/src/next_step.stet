@@ -4,6 +4,7 @@ import locale
 import widgets/toasts
 import ../../src/arranging { Version }
 import ../../src/funerals { Overview }
+import ./wording { phone_reminder }
 
 pub view NextStep(overview: Overview) {
   <div class="next-step screen-only step-{overview.status.name}">
@@ -37,6 +38,8 @@ fn advice(overview: Overview) -> Text {
   }
 
   match overview.status {
+    :canceled if not overview.is_over and phone_reminder(overview.bookings) is some(reminder) =>
+      reminder
     :canceled => "Its providers and its family can see that."
     _ if overview.is_over => "If the funeral was postponed, give the plan a new date."
     :draft => "Providers see nothing until you've planned the day and sent the requests."
