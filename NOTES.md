@@ -1,16 +1,7 @@
 # Notes
 
 ## Open questions about the spec
-Each has the answer that the app gives today.
-
-- **Should an invitation that has expired be renewed by itself?** No. After a week its reader is still mailed about funerals, but can't sign in until a director sends it again under People.
-- **Does the last acceptance release the schedule by itself?** No. It lets a director release it, so that she can speak to the family first.
-- **Is the end of a part included in its "time"?** Yes. A provider's time is the date, the beginning and the end, so a longer service needs fresh consent even if it begins as before.
-- **Is travel time before or after a part?** Before. It's the time to get to that part's place, so it doesn't count for the first part.
-- **How do a venue and an officiant share a service?** A part can begin together with the one before it. The next part waits for whichever ends last.
-- **What if a change is undone?** The providers are asked again. They were told that the first time was off, and may have given it away.
-- **What if something changes after the release?** If a time, a place or a provider changes, a part is added, moved or removed, or a provider backs out, the schedule is taken back until a director releases it again.
-- **May a provider learn that the rest of the day has changed?** Yes, but not how or for whom. They see when their part stops being confirmed, and each new request carries a hidden number that counts the changes to the whole day.
+- **Should the plan screen have a field for a part's kind?** It has none today, though the server takes a new kind and mails it. On the page, a director removes the part and adds one of another kind, so its provider is asked afresh.
 
 ## Rules that always hold
 ### Consent
@@ -34,9 +25,17 @@ Each has the answer that the app gives today.
 | Family | That the funeral is being arranged, and how to reach its director. The date, times and places only while it's released. Never a provider's instructions or reasons | Prints or copies the schedule |
 | Anyone else | Nothing | Nothing. Accounts are by invitation |
 
+A provider may learn that the rest of the day has changed, but never how or for whom. They see when their part stops being confirmed, and each new request carries a hidden number that counts the changes to the whole day.
+
 ## Other rules
 - A day has up to 20 parts, ends by midnight, and can't be planned for a date that has passed.
 - Times are by the local clock, and are the same on every device. A change of the clocks during the day isn't allowed for.
+- Travel time comes before a part. It's the time to get to that part's place, so it doesn't count for the first part.
+- A part can begin together with the one before it, as an officiant does with a venue. The next part waits for whichever ends last.
+- A provider's time is the date, the beginning and the end, so a longer service needs fresh consent even if it begins as before.
+- If a change is undone, its providers are asked again, since they may have given the first time away.
+- The last acceptance doesn't release the schedule. It lets a director release it, so that she can speak to the family first.
+- If a time, a place or a provider changes, a part is added, moved or removed, or a provider backs out, a released schedule is taken back until a director releases it again.
 - A place has changed if its text has, apart from spaces around it.
 - A new title, kind or instructions need no consent, and leave a release standing. Once requests are sent, the part's provider is mailed that its details have changed. One save sends them one such mail at most, and none for a part that it asks them about afresh.
 - A provider who is moved to another part, or to a new one of another kind, is asked again even at the same time and place.
@@ -55,6 +54,7 @@ Each has the answer that the app gives today.
 - Once its date has passed, a funeral can't be sent, answered, released or canceled, though it can be moved to a new date. "Today" is the date in the server's time zone.
 - A provider whose part is removed or given to someone else still sees it as it last was for them, marked as no longer needed. They aren't told what becomes of it, though they see the funeral's current name and director.
 - Any account can be in a funeral's family, whatever its role. Adding a new address invites it.
+- An invitation expires after a week, and isn't renewed by itself. Its reader is still mailed about funerals, but can't sign in until a director sends it again under People.
 - Inviting someone again before they've accepted replaces their name, phone and role. A director can do that between family and provider.
 - A funeral's history begins when its requests are sent. It's all kept, and the latest 200 lines are shown.
 - Providers are mailed when they're asked, dropped or canceled, or the details of their part change. The funeral's director, who is whoever opened it or last took it over, is mailed when one declines or the last accepts. The family is mailed when the schedule is released or taken back, or the funeral is canceled. A mail has a link, and no names, times or places.

@@ -16,6 +16,7 @@ Everyone else is invited. An admin can do all that a director can, and can also 
 ### Of every mutation
 These are also checked as each change is saved. A proof doesn't cover what another build saved, so a new build checks every funeral's consent, plan and dropped providers as it starts.
 - A schedule is only ever released while it has a part, and every part's provider has accepted its current date, time and place.
+- No schedule becomes released while one of its providers is disabled or has no account.
 - No answer or change of plan releases a schedule, even if a director makes it. A released one is taken back just when a part is added, moved or removed, its provider, date, time or place changes, or a provider declines.
 - A part whose provider, date, time or place changes has to be answered afresh. Every other answer stands, and only its provider can change it. No change swaps a part for a new one with the same kind, provider, date, time and place.
 - A provider who loses a part keeps it as it last was for them, until they're given it again. Nobody is dropped from a part that they still have.
@@ -24,18 +25,20 @@ These are also checked as each change is saved. A proof doesn't cover what anoth
 - A funeral begins as a draft, and is only deleted as one. Once it's canceled it stays so, with its plan and its answers as they were.
 
 ### Of answers
-- Accepting or declining succeeds exactly when it names the caller's own current request, its answer hasn't changed since they saw it, their page doesn't say that it changed unread, the funeral is neither canceled nor over, and they've answered it fewer than 50 times or are backing out. That request then has the answer, and no other request changes. Otherwise nothing does.
+- Accepting or declining succeeds exactly when it names the caller's own current request, its answer hasn't changed since they saw it, their page doesn't say that it changed unread, the funeral is neither canceled nor over, they've answered it fewer than 50 times or are backing out, and they aren't backing out of a part that has begun. That request then has the answer, and no other request changes. Otherwise nothing does.
 - No mutation puts an answer on any request but the one that its caller's browser named. `save_funeral` requires that. It isn't checked again at run time, since `State.rules` can't see a call.
+- From the minute that a part begins, no mutation undoes its acceptance, unless a director changes the part or removes it. `save_funeral` requires that too, by the time zone that its caller passes.
 - An outdated request never becomes current again, even if the change or the newer answer is undone.
 
-That the page names the request that was on the screen is only tested.
+That the page names the request that was on the screen is only tested, and so is that the zone is the funeral home's.
 
 ### Of what people are told
 These are proved of the functions that decide them. Finding the right funerals, passing the results on, drawing them and sending the mail are only tested. So is holding back a mail from someone who has lost access, and rewording one that's no longer true.
 - The first part begins the day. Each later one begins with the part before it if it's marked so, and otherwise as soon as all the earlier ones are over and its travel time has passed.
 - The preview of a change names exactly the parts that saving it asks about or drops, and is right about whether it takes a release back. That's for the funeral as her page last had it, and a save isn't refused if a colleague has just sent or released the same plan.
-- A change has a mail for exactly those providers whom it asks, another for exactly those who lose a part, and another for all who have a part when it's canceled. A relative has one just when they're given the schedule, when it's taken back from them, and when the funeral is canceled. The funeral's director has one for every decline, and is only mailed that all have accepted if they have. No change has the same mail twice for one person.
-- A director's list of who has yet to answer has exactly those providers, each once, and is empty for a canceled funeral. She's told that all have accepted only when they have.
+- A change has a mail for exactly those providers whom it asks, another for exactly those who lose a part, another for exactly those with a part whose title, kind or instructions change while its time and place don't, and another for all who have a part when it's canceled. A relative has one just when they're given the schedule, when it's taken back from them, and when the funeral is canceled. No change has the same mail twice for one person.
+- Every decline has a mail for the funeral's director if she can still act as one, and otherwise for every director and admin who has joined and isn't disabled. Nobody else has one, and they're only mailed that all have accepted if they have. That an admin is always left to get it is only tested.
+- A director's list of who has yet to answer has exactly those providers, each once, and is empty for a canceled funeral. A funeral is ready just when it awaits release, all have accepted, and none of them is disabled or gone.
 - A provider is given all of their own requests in a funeral and no others, each with its own part's title and instructions. One is shown as confirmed just while the schedule is released, and as no longer needed just when they've lost that part.
 - A family is given times only while they're released, and only times and places that were accepted. Everyone in that family is given its view, and nobody else is.
 
@@ -44,10 +47,10 @@ A change isn't saved if it rewrites the history, or if anyone but a director set
 
 ## What's only tested
 Run `stet test --scripts`, and add `--thorough` for all the generated cases.
-- That the whole server does as NOTES.md says. src/agreement.tests takes generated steps on it and on a plain model of one funeral, and compares the refusals, the mail and what each person is sent, and the mail again after an outage of the relay.
+- That the whole server does as NOTES.md says. src/agreement.tests takes generated steps on it and on a plain model of one funeral, while people are disabled, demoted and restored and its parts begin. It compares the refusals, the mail and what each person is sent, and the mail again after an outage of the relay.
 - That no route gives away what's hidden. src/privacy.tests and src/access.tests compare two worlds for each secret. They don't compare timing or mail. src/notices.tests checks the mail after each way of losing access.
-- Races. src/races.tests overlaps answers, changes, a release and a cancellation in all 144 orders of arrival of its two sets of calls. Orders of the server's own tasks are only sampled.
-- Everything else: all that the page shows, what a mail says, the other mails, the history, the other rules about dates that have passed, accounts, crashes and a bad network.
+- Races. src/races.tests overlaps answers, changes, a release and a cancellation in all 144 orders of arrival of its two sets of calls. src/missing_provider.tests and missing_director.tests race disabling someone with a release and a decline. Orders of the server's own tasks are only sampled.
+- Everything else: all that the page shows, which funerals are marked as needing a provider or a director, whom to phone, what a mail says, the other mails, the history, the other rules about dates that have passed, accounts, crashes and a bad network.
 
 ## Reading the code
 - share/ has the plan, its timetable and the preview of a change, which both the server and the page use.
@@ -65,5 +68,5 @@ For a hosting service, run `stet release --verify --target x86_64-linux-gnu` and
 - STET_BEHIND_PROXY=https says that a proxy in front of it handles TLS. With no proxy, as on a local network, set it to `none`. Passwords and cookies then travel unencrypted.
 - DATA is the folder that it saves in, which has to be on a disk that lasts. After the first start, set DATA_THERE=1, so that it won't start empty if that disk is missing. Back it up with `out/backup --from FOLDER --to NEW_FOLDER`, and never with cp.
 - ADMIN_EMAIL and ADMIN_PASSWORD add an admin. Use an address that's yours, since its mail can reset the password. If no admin can sign in, a new address adds another.
-- TZ is the funeral home's time zone, such as Europe/London. It decides when a day has passed.
+- TZ is the funeral home's time zone, such as Europe/London. It decides when a part has begun and when a day has passed.
 - SMTP is the mail relay's HOST:PORT, and SMTP_LOGIN is user:password@HOST if it needs a login. MAIL_FROM is the sender's address, and SITE_URL is where a mail's links lead.
