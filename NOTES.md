@@ -1,7 +1,7 @@
 # Notes
 
 ## Open questions about the spec
-- **Should the plan screen have a field for a part's kind?** It has none today, though the server takes a new kind and mails it. On the page, a director removes the part and adds one of another kind, so its provider is asked afresh.
+- **Should a provider be able to withdraw an offer once the funeral's own day has passed?** An offer of a later date still stands then, and a director can use it. But changing or withdrawing it is an answer, and a past funeral can't be answered, so today they have to phone, or decline when they're asked afresh.
 
 ## Rules that always hold
 ### Consent
@@ -15,23 +15,28 @@
 8. No schedule becomes released while one of its providers is disabled or gone.
 9. Every decline is mailed to someone who can act on it.
 10. Once a part has begun, its provider can't undo their acceptance.
+11. An offer alone never moves a part, and never counts as an acceptance.
+
+### Times
+12. A fixed part begins at exactly its time, and no part is left less than its travel time.
 
 ### Who sees and does what
 | Person | Sees | Does |
 |-|-|-|
 | Director | Every funeral, with its answers and its history, and everyone's contact details | Plans, sends requests, reminds, releases and cancels. Invites providers and families |
 | Admin | The same | The same, and also invites directors and gives roles |
-| Provider | Their own requests once they're sent, with whose funeral it is and how to reach its director. Never another provider's part, or the family | Accepts or declines their own requests |
-| Family | That the funeral is being arranged, and how to reach its director. The date, times and places only while it's released. Never a provider's instructions or reasons | Prints or copies the schedule |
+| Provider | Their own requests once they're sent, with whose funeral it is and how to reach its director. Never another provider's part or offer, the family, which times are fixed or the minutes to spare | Accepts or declines their own requests, and may offer another time |
+| Family | That the funeral is being arranged, and how to reach its director. The date, times and places only while it's released. Never a provider's instructions, reasons or offers, which times are fixed or the minutes to spare | Prints or copies the schedule |
 | Anyone else | Nothing | Nothing. Accounts are by invitation |
 
 A provider may learn that the rest of the day has changed, but never how or for whom. They see when their part stops being confirmed, and each new request carries a hidden number that counts the changes to the whole day.
 
 ## Other rules
-- A day has up to 20 parts, ends by midnight, and can't be planned for a date that has passed.
+- A day has up to 20 parts, begins and ends on its own date, and can't be planned for a date that has passed.
 - Times are by the local clock, and are the same on every device. A change of the clocks during the day isn't allowed for.
 - Travel time comes before a part. It's the time to get to that part's place, so it doesn't count for the first part.
 - A part can begin together with the one before it, as an officiant does with a venue. The next part waits for whichever ends last.
+- The plan screen has no field for a part's kind. A director removes the part and adds one of another kind, so its provider is asked afresh.
 - A provider's time is the date, the beginning and the end, so a longer service needs fresh consent even if it begins as before.
 - If a change is undone, its providers are asked again, since they may have given the first time away.
 - The last acceptance doesn't release the schedule. It lets a director release it, so that she can speak to the family first.
@@ -43,8 +48,10 @@ A provider may learn that the rest of the day has changed, but never how or for 
 - A request that's unanswered or declined can be answered until its day is over, since a director may change or cancel a day that's under way.
 - A provider answers each of their parts separately. After 50 answers to one request they can only back out of an acceptance, until they're asked afresh.
 - A plan that's being edited is kept on the director's device, for her account, until she saves or cancels it.
+- The family's schedule has one entry for parts that begin together at the same place, with each title, until the last of them ends. It's printed and copied so too.
+- The counts above the directors' list cover every coming funeral that has been sent, including those on hold.
 - Providers know nothing of a funeral until a director sends its requests. After that, saving a change asks them at once.
-- A part can go to a provider, a director or an admin whose account isn't disabled. If that stops being so, the plan can't be saved again until their part has a new provider.
+- A part can go to a provider, a director or an admin whose account isn't disabled. If that stops being so, the plan can't be saved again until their part has a new provider. The plan screen says who it was, and why they need replacing.
 - A provider can be disabled at any time. Their answer is kept, and counts again if they're enabled. While a part's provider is disabled, or their invitation has been withdrawn:
   - The funeral isn't shown as ready, but as on hold if all have accepted. Releasing it is refused, naming the part, and a mail that all have accepted only says that there's been a change.
   - A schedule that's already released stays so, and the family isn't mailed.
@@ -68,3 +75,22 @@ A provider may learn that the rest of the day has changed, but never how or for 
 - A provider is warned if a request overlaps one that they've accepted for another funeral, but may still accept it.
 - A part that's removed and entered again before saving is the same part, if it has the same kind, provider, time and place. Once its removal is saved, its provider has been let go, and is asked afresh.
 - A part that was declined stays declined until its provider accepts after all, or its time, place or provider changes.
+
+### Fixed times
+- A director can fix the time that any part begins, or free it. It stays with its part when the order, the date or the provider changes.
+- A part that begins together with the one above can't have a fixed time, and ticking that box frees it. If such a part is moved to the top and then fixed, it's no longer marked as beginning together.
+- While any time is fixed, the day's start is shown but not entered. The day begins just early enough to reach the first fixed part on time, and the directors' list shows and sorts by that.
+- After that, parts run forward, but a fixed part waits for its time.
+- Freeing the only fixed time, or removing its part, keeps the start as it was last worked out. A start on the day before doesn't count.
+- A plan is refused if a fixed part can't be reached in time, naming the first such part and the minutes short. So is one that would begin the day before, or end past midnight. The plan screen says so as she types, in place of the preview. Nothing is shortened to fit.
+- The plan and the funeral's screen mark fixed times, and show any minutes to spare before one.
+- Fixing or freeing a time without moving any part asks and mails nobody, and leaves a release standing.
+
+### Offers
+- When declining, a provider may offer one other date and time to begin, for the same length and place. They never learn whether it fits the rest of the day.
+- An offer is refused, with its decline, if it's the time asked, has passed, or would end their part past midnight. A time has passed from the minute that it names, by the funeral home's clock.
+- While the request stays declined, they can change or withdraw the offer. Each counts as an answer, toward the 50 too, and is mailed as a decline. Sending the same offer and reason again changes nothing.
+- Directors see an offer on its part. The history keeps each offer and each withdrawal.
+- "Use this time" opens the plan, with any unsaved edits, on the offer's date and with its part fixed at its time. If that part begins together with others, the first of them is fixed instead. Other fixed times stay, and nothing changes until she saves. If the offer has just lapsed, or her unsaved edits remove its part, the screen says so and leaves the plan alone.
+- An offer isn't consent, so its provider is asked like anyone else whose time changes.
+- An offer lapses when its provider accepts, is asked afresh or is dropped, when its time passes, or when the funeral is canceled. Nobody is mailed about that, and a request whose offer's time has passed stays declined.
