@@ -27,7 +27,7 @@ test "the list has the soonest funeral first, and says who has yet to answer" wi
     _ = home.dora.send(Server.arranging.open("Tom Reed", funeral_day.with_day(2), at(14)))
 
     tab = home.dora.open_tab("/")
-    expect tab.texts(css(".stats dd")) == ["1", "0", "0", "0"]
+    expect tab.texts(css(".stats dd")) == ["1", "0", "0", "0", "0"]
     expect tab.texts(css("tbody td")) == [
       "Tom Reed", "Tue, Mar 2, 2027, 2:00 PM", "Draft", "Not sent", "",
       "Edith Marsh", "Fri, Mar 12, 2027, 10:00 AM", "Provider declined", "1 of 4", "church, sexton",
@@ -155,6 +155,6 @@ test "the totals leave out funerals that are over" with test_tabs {
   play(() => {
     home = office.with_release()
     wait(24h * 12)
-    expect home.dora.open_tab("/").texts(css(".stats dd")) == ["0", "0", "0", "0"]
+    expect home.dora.open_tab("/").texts(css(".stats dd")) == ["0", "0", "0", "0", "0"]
   })
 }

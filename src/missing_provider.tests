@@ -41,7 +41,8 @@ test "a schedule isn't released on a disabled provider's word, until they're ena
     expect home.release() fails e and "{e}".contains("“Service”") and not "{e}".contains("cars")
     expect marks(home) == (true, ["Service"])
     tab = home.dora.open_tab("/")
-    expect tab.texts(css(".stats dd")) == ["0", "0", "0", "0"]
+    expect tab.texts(css(".stats dt"))[2] == "On hold"
+    expect tab.texts(css(".stats dd")) == ["0", "0", "1", "0", "0"]
     expect tab.texts(css("tbody .badge")) == ["On hold", "Needs a provider"]
     tab.click("Edith Marsh")
     expect tab.is_visible("A part needs a provider") and not tab.is_visible("Release the schedule")

@@ -36,7 +36,7 @@ view FuneralsScreen(edit shelf: Shelf = :upcoming) at "/funerals" in Shell {
       </button>
     </header>
     <dl class="stats">
-      for status in [funerals.Status.declined, :waiting, :ready, :released] {
+      for status in [funerals.Status.declined, :waiting, :on_hold, :ready, :released] {
         <div>
           <dt>{status_text(status)}</dt><dd>"{@upcoming.count(it => it.status == status)}"</dd>
         </div>
