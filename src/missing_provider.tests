@@ -175,3 +175,36 @@ test "a draft or a past funeral isn't marked as needing a provider" {
     expect marks(home, if is_past { "past" } else { "upcoming" }) == (false, [])
   })
 }
+
+test "the plan screen says who a part's provider was, and why they need replacing" {
+  (cause, why) = each(
+    ("disabled", "This was church, whose account is disabled."),
+    ("demoted", "This was church, who is no longer a provider."),
+    ("withdrawn", "This provider's invitation was withdrawn."),
+  )
+
+  play(() => {
+    home = office.with_draft()
+    match cause {
+      "disabled" => set_disabled_by_name("church", true)
+      "demoted" =>
+        signed_in("admin").send(Server.people.set_role(id_of(home.dora, "church"), :family))
+      else => {
+        home.dora.send(
+          Server.people.invite(Contact { name: "chapel" }, "chapel@example.com", :provider)
+        )
+        home.revise(it => it.parts[1].provider_id = id_of(home.dora, "chapel"))
+        home.dora.send(Server.people.withdraw(id_of(home.dora, "chapel")))
+      }
+    }
+
+    tab = home.dora.open_tab("/funerals/{home.id}/plan")
+    expect tab.texts(css(".former")) == ["{why} Choose someone else."]
+    tab.click("Save the plan")
+    expect tab.has_text(css("form"), "The provider of “Service” can't be asked.")
+    tab.type("Provider of part 2", "vicar")
+    expect tab.count(css(".former")) == 0
+    tab.click("Save the plan")
+    expect tab.texts(css(".provider")) == ["cars", "vicar", "vicar", "sexton"]
+  })
+}

@@ -3,9 +3,9 @@ import editing { Draft }
 import icons { Icon }
 import text_search
 import widgets/combobox { Combobox }
-import ../../share/plan { Part, Place }
+import ../../share/plan { Part, Place, ProviderId }
 import ../../share/timetable { Span, Timing }
-import ../../src/people { Provider }
+import ../../src/people { Person, Provider }
 import ./layout { Field }
 import ./wording { KindIcon, span_text }
 
@@ -33,15 +33,7 @@ pub view PartFields(
       </button>
     </div>
     <Field label="Title" aria-label="Title of part {number}" value={edit @part.title} required/>
-    <div>
-      <label>
-        "Provider"
-        <select aria-label="Provider of part {number}" value={edit @part.provider_id} required>
-          <option value="">"Choose…"</option>
-          for provider in providers { <option value={provider.id}>{provider.name}</option> }
-        </select>
-      </label>
-    </div>
+    <ProviderField provider_id={edit @part.provider_id} number={number} providers={providers}/>
     <PlaceField place={edit @part.place} number={number} places={places}/>
     <TimingFields timing={edit @part.timing} number={number}/>
     <div class="whole">
@@ -53,6 +45,44 @@ pub view PartFields(
       ></textarea>
     </div>
   </div>
+}
+
+view ProviderField(edit provider_id: Draft<ProviderId>, number: Int, providers: List<Provider>) {
+  live former_id = if providers.any(it => it.id == @provider_id.text()) {
+    none
+  } else {
+    @provider_id.value()
+  }
+
+  <div>
+    <label>
+      "Provider"
+      <select aria-label="Provider of part {number}" value={edit @provider_id} required>
+        <option value="">"Choose…"</option>
+        if @former_id is some(id) { <option value={id}>"Needs replacing"</option> }
+        for provider in providers { <option value={provider.id}>{provider.name}</option> }
+      </select>
+      if @former_id is some(id) { <FormerProvider id={id}/> }
+    </label>
+  </div>
+}
+
+view FormerProvider(id: Text) {
+  live everyone = Server.people.list()
+
+  if @everyone is some(known) {
+    <small class="former danger">{why_replaced(known.first_where(it => it.id == id))}</small>
+  }
+}
+
+// Withdrawing an invitation erases its name too.
+fn why_replaced(former: Person?) -> Text {
+  match former {
+    none => "This provider's invitation was withdrawn. Choose someone else."
+    some(it) if it.is_disabled =>
+      "This was {it.name}, whose account is disabled. Choose someone else."
+    some(it) => "This was {it.name}, who is no longer a provider. Choose someone else."
+  }
 }
 
 // Offers the places of earlier funerals.
