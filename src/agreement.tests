@@ -344,8 +344,9 @@ fn Pair.compare_family(self) {
     :canceled => expect news is :canceled
     :released => expect news is :released(schedule)
       and schedule.date == @model.plan.date
-      and schedule.items.map(it => "{it.title} {it.span.begins} {it.span.ends} {it.place}")
-        == @model.asks.map(it => "{it.part.title} {it.begins} {it.ends} {it.part.place.trim()}")
+      and schedule.items.map(
+        it => "{it.titles.join("+")} {it.span.begins} {it.span.ends} {it.place}"
+      ) == @model.entries()
     _ if @model.was_released => expect news is :being_rearranged
     else => expect news is :being_arranged
   }

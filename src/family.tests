@@ -1,6 +1,7 @@
 import test_tabs { css }
 import server/scenarios { TestClient, anonymous, becomes_true, checkpoint }
 import ../share/plan { at, funeral_day }
+import ../share/timetable { Timing }
 import ./account { mailed_code, signed_in }
 import ./main { play }
 import ./office
@@ -21,11 +22,34 @@ test "the family sees the schedule only while it's released" {
     home.release()
     expect news_for(fay) is :released(schedule)
       and schedule.date == funeral_day
-      and schedule.items.map(item => item.span.begins) == [600, 640, 640, 720]
+      and schedule.items.map(item => item.span.begins) == [600, 640, 720]
     home.revise(it => it.start = at(11))
     expect news_for(fay) is :being_rearranged
     home.dora.send(Server.arranging.cancel(home.seen()))
     expect news_for(fay) is :canceled
+  })
+}
+
+test "parts are one entry just if they begin together at the same place, until the last ends" {
+  play(() => {
+    home = office.with_draft()
+    home.revise(it => {
+      it.parts[0].place = "St Mary's"
+      it.parts[2].place = "The hall"
+      it.parts[3].place = " St Mary's "
+      it.parts[3].timing = Timing { length: 75, is_alongside: true }
+    })
+
+    home.dora.send(Server.arranging.send(home.seen()))
+    home.accept_all()
+    home.release()
+    expect news_for(home.add_relative("fay")) is :released(schedule)
+      and schedule.items.map(it => (it.titles.join("+"), it.span.begins, it.span.ends, it.place))
+        == [
+          ("Hearse and cars", 600, 630, "St Mary's"),
+          ("Service+Burial", 640, 715, "St Mary's"),
+          ("Officiant", 640, 685, "The hall"),
+        ]
   })
 }
 
@@ -65,8 +89,7 @@ test "the family's open page gets the times at the release, and loses them at a 
     expect becomes_true(15s, () => tab.is_visible("Friday, March 12, 2027"))
     expect tab.texts(css(".keepsake li")) == [
       "10:00 AM until 10:30 AM Hearse and cars 4 Mill Lane",
-      "10:40 AM until 11:40 AM Service St Mary's",
-      "10:40 AM until 11:25 AM Officiant St Mary's",
+      "10:40 AM until 11:40 AM Service and Officiant St Mary's",
       "12:00 PM until 12:30 PM Burial Hill Cemetery",
     ]
 
@@ -76,8 +99,7 @@ test "the family's open page gets the times at the release, and loses them at a 
       Friday, March 12, 2027
 
       10:00 AM: Hearse and cars, 4 Mill Lane
-      10:40 AM: Service, St Mary's
-      10:40 AM: Officiant, St Mary's
+      10:40 AM: Service and Officiant, St Mary's
       12:00 PM: Burial, Hill Cemetery
       """
 

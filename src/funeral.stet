@@ -2,7 +2,7 @@
 import calls
 import time
 import ../share/contact { Name }
-import ../share/plan { Kind, Note, Part, Plan }
+import ../share/plan { Note, Part, Plan, Terms }
 import ../share/preview { Preview }
 import ../share/timetable { Span }
 import ./arrangement { Arrangement, Request, Stage }
@@ -138,7 +138,8 @@ fn Funeral.standing_of(self, request: Request) -> Standing {
 
 // ## The family's share
 
-pub data Item { kind: Kind, title: Text, span: Span, place: Text }
+// The parts that begin together at one place, until the last of them ends.
+pub data Item { titles: List<Text>, span: Span, place: Text }
 pub data Schedule { date: time.Date, message: Text, items: List<Item> }
 
 // A schedule is `being_rearranged` if it was released and has been taken back.
@@ -152,12 +153,18 @@ pub fn Funeral.family_share(self) -> FamilyShare {
 
   // The family is never shown a time or a place that its provider hasn't accepted.
   claim if consent.is_sound(@day) and result.news is :released(shown) {
-    shown.items.size == @day.plan.parts.size and every i in 0..shown.items.size {
-      @day.requests[i].answer is :accepted
-        and @day.requests[i].terms.date == shown.date
-        and @day.requests[i].terms.span == shown.items[i].span
-        and @day.requests[i].terms.place == shown.items[i].place
+    every item in shown.items {
+      any request in @day.requests {
+        request.answer is :accepted
+          and request.terms.date == shown.date
+          and request.terms.span == item.span
+          and request.terms.place == item.place
+      }
     }
+  }
+
+  claim if result.news is :released(shown) {
+    lists_each_part(shown.items, @day.plan.parts, @day.plan.terms())
   }
 
   news: News = match @day.stage {
@@ -170,13 +177,42 @@ pub fn Funeral.family_share(self) -> FamilyShare {
 }
 
 fn Funeral.schedule(self) -> Schedule {
-  (parts, terms) = (@day.plan.parts, @day.plan.terms())
-  items = List.filled_by(parts.size, i => Item {
-    kind: parts[i].kind,
-    title: parts[i].title,
-    span: terms[i].span,
-    place: terms[i].place,
-  })
-
+  items = items_of(@day.plan.parts, @day.plan.terms())
   Schedule { date: @day.plan.date, message: @details.message, items }
+}
+
+fn items_of(parts: [Part], terms: [Terms]) -> List<Item> {
+  require parts.size == terms.size
+
+  var items = List<Item>()
+  for i, part in parts {
+    Terms { span, place, .. } = terms[i]
+    match items.find_where(item => item.span.begins == span.begins and item.place == place) {
+      none => items.push(Item { titles: [part.title], span, place })
+      some(at) => {
+        items[at].titles.push(part.title)
+        items[at].span.ends = max(items[at].span.ends, span.ends)
+      }
+    }
+  }
+
+  items
+}
+
+// Each part is named in an entry for its beginning and place, which lasts as long as it does. No
+// two entries have the same beginning and place.
+spec fn lists_each_part(items: [Item], parts: [Part], terms: [Terms]) -> Bool {
+  (every i in 0..min(parts.size, terms.size) {
+    any item in items {
+      item.titles.has(parts[i].title)
+        and item.span.begins == terms[i].span.begins
+        and item.span.ends >= terms[i].span.ends
+        and item.place == terms[i].place
+    }
+  })
+    and every i in 0..items.size {
+      every j in 0..i {
+        items[j].span.begins != items[i].span.begins or items[j].place != items[i].place
+      }
+    }
 }

@@ -258,3 +258,15 @@ pub fn Model.standing(self, ask: Ask) -> Standing {
     (_, :declined(reason)) => :declined(reason)
   }
 }
+
+// The lines of the family's schedule.
+pub fn Model.entries(self) -> List<Text> {
+  lines = @asks.map(ask => {
+    place = ask.part.place.trim()
+    together = @asks.filter(it => it.begins == ask.begins and it.part.place.trim() == place)
+    ends = together.map(it => it.ends).sorted()[together.size - 1]
+    "{together.map(it => Text(it.part.title)).join("+")} {ask.begins} {ends} {place}"
+  })
+
+  Set.of(lines).into_list()
+}

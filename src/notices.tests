@@ -74,7 +74,7 @@ test "a new title, kind or instructions are mailed once to their provider, who s
     expect told == ["cars: The details of your part in a funeral have changed"]
     expect office.request_of(home.providers[0]).standing is :confirmed
     expect signed_in("fay").send(Server.family.funerals())[0].news is :released(schedule)
-      and (schedule.items[0].title == "Burial") == changed.contains("title")
+      and (schedule.items[0].titles == ["Burial"]) == changed.contains("title")
   })
 }
 

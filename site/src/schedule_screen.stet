@@ -65,7 +65,7 @@ view OrderOfDay(name: Str, schedule: Schedule) {
             " until {clock_time(item.span.ends)} "
           </small>
         </p>
-        <p class="event">{item.title} <small class="muted">" {item.place}"</small></p>
+        <p class="event">{locale.list(item.titles)} <small class="muted">" {item.place}"</small></p>
       </li>
     }
   </ol>
@@ -79,7 +79,9 @@ view OrderOfDay(name: Str, schedule: Schedule) {
 }
 
 fn announcement(name: Str, schedule: Schedule) -> Text {
-  lines = schedule.items.map(item => "{clock_time(item.span.begins)}: {item.title}, {item.place}")
+  lines = schedule.items.map(
+    item => "{clock_time(item.span.begins)}: {locale.list(item.titles)}, {item.place}"
+  )
   day = locale.date(schedule.date, :full)
   "The funeral of {name}\n{day}\n\n{lines.join("\n")}\n\n{schedule.message}".trim()
 }
