@@ -2,7 +2,7 @@
 // what a change would do before it's saved.
 import time
 import unicode
-import ./timetable { Length, Span, Timing }
+import ./timetable { Length, Span, Timing, minute_of }
 
 pub const max_parts = 20
 
@@ -35,22 +35,40 @@ pub data Part {
   instructions: Note = "",
 }
 
+// While a part is fixed, `start` follows from it, and is worked out again at each save.
 pub data Plan { date: time.Date, start: time.TimeOfDay, parts: List<Part> = [] }
 
 // All that a provider agrees to for one part. Its title, kind and instructions aren't here, so
 // changing those needs no consent.
 pub data Terms { part_id: Int, provider_id: Text, date: time.Date, span: Span, place: Text }
 
-pub fn minute_of(time_of_day: time.TimeOfDay) -> Int { time_of_day.hour * 60 + time_of_day.minute }
-
 pub fn Plan.spans(self) -> List<Span> {
   claim result.size == @parts.size
-  claim every i in 0..result.size {
-    timetable.is_placed(@start.hour * 60 + @start.minute, @parts[i].timing, result, i)
-      and timetable.has_time_to_travel(@parts[i].timing, result, i)
+  claim every i in 0..result.size { timetable.is_placed(@parts[i].timing, result, i) }
+  claim every i in 1..result.size {
+    timetable.is_later_fixed(@timings(), i)
+      or (timetable.has_time_to_travel(@parts[i].timing, result, i)
+        and timetable.wastes_no_time(@parts[i].timing, result, i))
   }
 
-  timetable.spans(minute_of(@start), @parts.map(part => part.timing))
+  claim @parts.is_empty()
+    or @has_fixed_time()
+    or result[0].begins == @start.hour * 60 + @start.minute
+
+  timetable.spans(minute_of(@start), @timings())
+}
+
+fn Plan.timings(self) -> List<Timing> { @parts.map(part => part.timing) }
+
+fn Plan.has_fixed_time(self) -> Bool { @parts.any(part => part.timing.fixed_at is not none) }
+
+// A plan that would begin the day before is left for `problem` to refuse.
+pub fn Plan.with_real_start(self) -> Plan {
+  if @has_fixed_time() and timetable.start_of(@spans()) is some(start) {
+    Plan { ..self, start }
+  } else {
+    self
+  }
 }
 
 pub fn Plan.terms(self) -> List<Terms> {
@@ -132,7 +150,8 @@ pub fn Plan.problem(self, today: time.Date) -> Text? {
       and (every i in 0..@parts.size {
         every j in 0..i { @parts[j].id != @parts[i].id }
       })
-      and every span in @spans() { span.ends <= 24 * 60 })
+      and (every span in @spans() { 0 <= span.begins and span.ends <= 24 * 60 })
+      and every i in 0..@parts.size { timetable.has_time_to_travel(@parts[i].timing, @spans(), i) })
 
   if @date < today { return "That date has already passed." }
   if @parts.size > max_parts { return "A day can have up to {max_parts} parts." }
@@ -140,11 +159,8 @@ pub fn Plan.problem(self, today: time.Date) -> Text? {
     return "The same part is in the plan twice."
   }
 
-  if @spans().any(span => span.ends > timetable.minutes_in_day) {
-    return "The day would run past midnight. Start earlier, or shorten a part."
-  }
-
-  none
+  misfit = try timetable.misfit(@timings(), @spans())
+  misfit.explained(@parts.map(part => Text(part.title)))
 }
 
 // Whether both ask the same provider for the same part, at whatever time and place.

@@ -2,7 +2,8 @@
 // consent.stet says what has to be true of them.
 import calls
 import zone { LocalTime }
-import ../share/plan { Note, Plan, Terms, minute_of }
+import ../share/plan { Note, Plan, Terms }
+import ../share/timetable { minute_of }
 import ./consent
 
 // Providers know nothing of a draft, and the family sees the times only while they're released.

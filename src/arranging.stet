@@ -64,7 +64,7 @@ export mutation revise(
   change: Edit<Plan>,
 ) -> Plan {
   saved = access.any_funeral(db, staff, id)
-  revised = change.over(saved.day.plan).with_ids_from(saved.day.plan)
+  revised = change.over(saved.day.plan).with_real_start().with_ids_from(saved.day.plan)
   check_plan(revised, today.date_in(zone, tx.now))
   check_providers(tx, revised)
   var changed = copy saved

@@ -6,15 +6,27 @@ import ../share/plan { Plan, Terms }
 import ./arrangement { Answer, Arrangement, Request, Sighting, Stage }
 import ./funeral { Dropped, Funeral }
 
-// It has up to 20 parts, each once, and ends by midnight. The limits are written out from NOTES.md,
-// so that a slip in `Plan.problem` or its constants can't change them too.
+// It has up to 20 parts, each once, and lies within its date. The limits are written out from
+// NOTES.md, so that a slip in `Plan.problem` or its constants can't change them too.
 pub fn fits_in_a_day(planned: Plan) -> Bool {
   parts = planned.parts
   parts.size <= 20
     and (every i in 0..parts.size {
       every j in 0..i { parts[j].id != parts[i].id }
     })
-    and planned.terms().all(terms => terms.span.ends <= 24 * 60)
+    and planned.terms().all(terms => 0 <= terms.span.begins and terms.span.ends <= 24 * 60)
+}
+
+// A fixed part begins at exactly its time, and no part is left less than its length or its travel.
+pub fn keeps_to_its_times(planned: Plan) -> Bool {
+  (parts, terms) = (planned.parts, planned.terms())
+  every i in 0..parts.size {
+    (timing, span) = (parts[i].timing, terms[i].span)
+    (timing.fixed_at is not some(it) or span.begins == it.hour * 60 + it.minute)
+      and span.ends == span.begins + timing.length
+      and (timing.is_alongside
+        or every j in 0..i { terms[j].span.ends + timing.travel <= span.begins })
+  }
 }
 
 // Once a plan is sent, each of its parts has a request for its current provider, time and place.

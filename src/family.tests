@@ -40,9 +40,7 @@ test "parts are one entry just if they begin together at the same place, until t
       it.parts[3].timing = Timing { length: 75, is_alongside: true }
     })
 
-    home.dora.send(Server.arranging.send(home.seen()))
-    home.accept_all()
-    home.release()
+    home.agree()
     expect news_for(home.add_relative("fay")) is :released(schedule)
       and schedule.items.map(it => (it.titles.join("+"), it.span.begins, it.span.ends, it.place))
         == [

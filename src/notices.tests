@@ -17,7 +17,9 @@ pub fn mail_after<E>(act: fn() fails E) -> List<Text> {
   act()
   wait(10s)
   var sent = List<Text>()
-  for name in ["cars", "church", "vicar", "sexton", "chapel", "admin", "dora", "dan", "fay"] {
+  for name in [
+    "cars", "church", "vicar", "sexton", "hall", "chapel", "admin", "dora", "dan", "fay",
+  ] {
     mails = since.outgoing_calls("MAIL {name}@example.com")
     expect mails.size <= 1
     if mails.size == 1 { sent.push("{name}: {last_as_reply(mails).body.cut('.').0}") }

@@ -2,7 +2,8 @@
 import calls { Edit, ExportCall, Seen }
 import server/scenarios { TestClient }
 import ../share/contact { Contact }
-import ../share/plan { Plan, at, funeral_day, sample_plan }
+import ../share/plan { Part, Plan, at, funeral_day, sample_plan }
+import ../share/timetable { Timing }
 import ./account
 import ./arranging { Version }
 import ./family
@@ -60,6 +61,64 @@ pub fn with_two_released() -> Office {
   home.release()
   home
 }
+
+// A draft for Saturday, March 6, with a reception at the hall from 12:45 to 14:45 after the usual
+// four parts. Fay is its family.
+pub fn with_five_parts() -> Office {
+  var home = with_draft()
+  (hall, provider_id) = invited("hall", :provider)
+  _ = home.add_relative("fay")
+  home.providers.push(hall)
+  home.revise(it => {
+    it.date.day = 6
+    timing = Timing { length: 120, travel: 15 }
+    it.parts.push(Part {
+      id: 5,
+      kind: :reception,
+      title: "Reception",
+      provider_id,
+      place: "The hall",
+      timing,
+    })
+  })
+
+  home
+}
+
+// Those five are released, with the church fixed at 11:00 and the burial at 13:00.
+pub fn booked() -> Office {
+  home = with_five_parts()
+  home.revise(book)
+  home.agree()
+  home
+}
+
+pub fn book(edit planned: Plan) {
+  planned.parts[1].timing.fixed_at = at(11)
+  planned.parts[3].timing.fixed_at = at(13)
+}
+
+pub const booked_times: List<Text> = [
+  "cars 10:20-10:50", "church 11:00-12:00", "vicar 11:00-11:45", "sexton 13:00-13:30",
+  "hall 13:45-15:45",
+]
+
+// Takes a draft all the way to its release.
+pub fn Office.agree(self) {
+  @dora.send(Server.arranging.send(@seen()))
+  @accept_all()
+  @release()
+}
+
+// Those who have yet to answer, with the times that they're shown.
+pub fn Office.asked(self) -> List<Text> {
+  @providers.filter(it => request_of(it).standing is :waiting).map(provider => {
+    span = request_of(provider).question.terms.span
+    "{provider.send(Server.account.me()).contact.name} {clock(span.begins)}-{clock(span.ends)}"
+  })
+}
+
+fn clock(minute: Int) -> Text { "{minute / 60}:{(minute % 60).zero_pad(2)}" }
 
 pub fn give_phone(person: TestClient, phone: Str) {
   saved = person.send(Server.account.me()).contact

@@ -143,6 +143,10 @@ pub State is saved_state.Stored {
     kept_fit = tx.keeps_rule("no change saves a plan that doesn't fit in a day", still_fits)
     proved require kept_fit
 
+    on_time = stays_true(before, after, keeps_to_its_times)
+    kept_on_time = tx.keeps_rule("no change misses a fixed time or cuts travel short", on_time)
+    proved require kept_on_time
+
     rounds_begun = stays_true(before, after, has_no_future_round)
     kept_rounds_begun = tx.keeps_rule("no change asks in a future round", rounds_begun)
     proved require kept_rounds_begun
@@ -172,8 +176,13 @@ pub State is saved_state.Stored {
     )
 
     checks.guard_rule(
-      "a plan has up to 20 parts, each once, and ends by midnight",
+      "a plan has up to 20 parts, each once, and lies within its date",
       all_saved(before, after, fits_in_a_day),
+    )
+
+    checks.guard_rule(
+      "a fixed part begins at its time, and every part has its travel time",
+      all_saved(before, after, keeps_to_its_times),
     )
 
     checks.guard_rule(
@@ -222,6 +231,8 @@ fn stays_true(before: State, after: State, holds: fn(Funeral) -> Bool) -> Bool {
 fn is_sound(saved: Funeral) -> Bool { consent.is_sound(saved.day) }
 
 fn fits_in_a_day(saved: Funeral) -> Bool { consent.fits_in_a_day(saved.day.plan) }
+
+fn keeps_to_its_times(saved: Funeral) -> Bool { consent.keeps_to_its_times(saved.day.plan) }
 
 fn has_no_future_round(saved: Funeral) -> Bool { consent.has_no_future_round(saved.day) }
 

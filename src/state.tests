@@ -266,6 +266,22 @@ test "a saved plan has up to 20 parts, each once, and ends by midnight" {
   expect overruns == (false, false)
 }
 
+test "a saved plan reaches each fixed part in time, and doesn't begin the day before" {
+  (church, burial, fits) = each(
+    (at(11), at(12, 20), true),
+    (at(11), at(12, 19), false),
+    (at(0, 40), at(13), true),
+    (at(0, 39), at(13), false),
+  )
+
+  saved = may_plan(it => {
+    it.parts[1].timing.fixed_at = church
+    it.parts[3].timing.fixed_at = burial
+  })
+
+  expect saved == (fits, fits)
+}
+
 fn without_burial() -> Funeral {
   var shorter = funeral_on(sent())
   shorter.revise(Plan { ..sample_plan(), parts: sample_plan().parts[..3] }, Moment.epoch())

@@ -3,8 +3,8 @@ import drafts
 import editing { Draft }
 import router
 import extra/sortable { Sortable }
-import ../../share/plan { Kind, Part, Plan, max_parts, minute_of }
-import ../../share/timetable { Span, Timing }
+import ../../share/plan { Kind, Part, Plan, max_parts }
+import ../../share/timetable { Span, Timing, minute_of }
 import ../../src/arranging
 import ../../src/funerals { Overview }
 import ../../src/people { Provider }
