@@ -7,6 +7,7 @@ import server/scenarios {
 }
 import ../share/contact { Contact }
 import ../share/plan { Kind, Part, Plan, at, funeral_day, sample_plan }
+import ../share/timetable { Timing }
 import ./account { signed_in }
 import ./arrangement { Answer }
 import ./arranging
@@ -246,7 +247,7 @@ fn Pair.revise(edit self, edit rng: random.Rng) {
 
 // There are few values of each field, so that a change is often undone, or is no change at all.
 fn Pair.change(self, edit revised: Plan, edit rng: random.Rng) {
-  (kind, count) = (rng.below(16), revised.parts.size)
+  (kind, count) = (rng.below(21), revised.parts.size)
   if kind == 0 or count == 0 {
     revised.parts.insert(rng.below(count + 1), Part {
       ..sample_plan().parts[0],
@@ -265,12 +266,22 @@ fn Pair.change(self, edit revised: Plan, edit rng: random.Rng) {
     4 => revised.parts.swap(i, rng.below(count))
     5 => revised.parts[i].timing.length = [30, 45, 60][choice]
     6 => revised.parts[i].timing.travel = choice * 10
-    7 => revised.parts[i].timing.is_alongside = choice == 0
+    7 => revised.parts[i].timing = Timing {
+      ..revised.parts[i].timing,
+      is_alongside: choice == 0,
+      fixed_at: none,
+    }
     8 => revised.parts[i].place = ["St Mary's", " St Mary's ", "The churchyard"][choice]
     9 => revised.parts[i].title = "Title {choice}"
     10 => revised.parts[i].instructions = "Instructions {choice}"
     11 => revised.parts[i].id = rng.below(1 << 50)  // She removes it, and enters it again.
     12 => revised.parts[i].kind = Kind.all[choice]
+    13..=17 => {
+      // The usual day already has parts at 10:40 and 12:00.
+      hours = [at(0, 30), at(10, 40), at(11), at(12), at(13), at(23)]
+      fixed_at = hours.get(rng.below(hours.size + 1))
+      revised.parts[i].timing = Timing { ..revised.parts[i].timing, is_alongside: false, fixed_at }
+    }
     else => revised.parts[i].provider_id = @providers[rng.below(@providers.size)].id
   }
 }
@@ -298,7 +309,7 @@ fn Pair.compare_mail(self, since: Checkpoint) {
 fn Pair.compare_director(self) {
   (overview, listed) = (@home.overview(), @home.dora.send(Server.funerals.list()))
   names = @model.waiting_ids().map(id => @provider(id).name)
-  expect overview.plan == @model.plan
+  expect overview.plan == @model.plan and listed[0].start == @model.plan.start
   expect overview.status == @model.status() and listed[0].status == @model.status()
   expect overview.waiting_for == names and listed[0].waiting_for == names
   expect overview.bookings.filter_map(it => copy it.answer) == @model.asks.map(it => copy it.answer)

@@ -36,21 +36,37 @@ pub data Model {
   held_mail: List<(Text, Notice)> = [],  // what earlier steps sent while the relay was down
 }
 
+fn minute(of_day: time.TimeOfDay) -> Int { of_day.hour * 60 + of_day.minute }
+
+// With a fixed part, it tries ever earlier starts until the first such part is on time.
 fn timed(planned: Plan) -> List<Ask> {
+  first = planned.parts.find_where(it => it.timing.fixed_at is not none)
+    else return timed_from(minute(planned.start), planned)
+  var start = minute(planned.parts[first].timing.fixed_at else panic("it was found"))
+  while timed_from(start, planned)[first].is_late() { start -= 1 }
+  timed_from(start, planned)
+}
+
+fn timed_from(start: Int, planned: Plan) -> List<Ask> {
   var day = List<Ask>()
   for i, part in planned.parts {
-    begins = if i == 0 {
-      planned.start.hour * 60 + planned.start.minute
+    var begins = if i == 0 {
+      start
     } else if part.timing.is_alongside {
       day[i - 1].begins
     } else {
       day.map(it => it.ends).sorted()[i - 1] + part.timing.travel
     }
 
+    if part.timing.fixed_at is some(fixed) { begins = max(begins, minute(fixed)) }
     day.push(Ask { part, date: planned.date, begins, ends: begins + part.timing.length })
   }
 
   day
+}
+
+fn Ask.is_late(self) -> Bool {
+  @part.timing.fixed_at is some(fixed) and @begins > minute(fixed)
 }
 
 fn Ask.job(self) -> Text { "{@part.id} {@part.provider_id}" }
@@ -68,10 +84,15 @@ fn Ask.looks(self) -> Text { "{@part.kind.name} {@part.provider_id} {@slot()}" }
 // Each returns false if it's refused.
 
 pub fn Model.revise(edit self, revised: Plan) -> Bool {
-  if @stage is :canceled or timed(revised).any(it => it.ends > 24 * 60) { return false }
+  day = timed(revised)
+  if @stage is :canceled or day.any(it => it.is_late() or it.begins < 0 or it.ends > 24 * 60) {
+    return false
+  }
+
   if @stage is not :draft and revised.parts.is_empty() { return false }
   if @has_disabled(revised) { return false }
   earlier = replace(edit @plan, revised)
+  if day.first() is some(first) { @plan.start = plan.at(first.begins / 60, first.begins % 60) }
   for gone in timed(earlier).filter(it => not revised.parts.any(part => part.id == it.part.id)) {
     again = timed(@plan).find_where(it => {
       it.looks() == gone.looks() and not earlier.parts.any(part => part.id == it.part.id)
