@@ -5,10 +5,18 @@ import ../../src/funerals { Overview }
 import ../../src/people { Provider }
 import ./wording { phone_reminder }
 
-// `revised` is none while the form has a mistake or a gap in it.
-pub view ChangePreview(overview: Overview, revised: Plan?, providers: List<Provider>) {
+// `revised` is none while the form has a mistake or a gap in it. `problem` says why its times would
+// be refused.
+pub view ChangePreview(
+  overview: Overview,
+  revised: Plan?,
+  problem: Text?,
+  providers: List<Provider>,
+) {
   <div class="change-preview stack" role="status">
-    if overview.status is :draft {
+    if problem is some(why) {
+      <p class="alert danger">{why}</p>
+    } else if overview.status is :draft {
       <p class="muted">"This is a draft, so saving it asks nobody."</p>
     } else if revised is some(complete) {
       <Consequences

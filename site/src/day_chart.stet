@@ -5,7 +5,7 @@ import ./wording { clock_time, span_text }
 pub data Bar { title: Text, span: Span }
 
 pub view DayChart(bars: List<Bar>) {
-  begins = bars.first()?.span.begins else return
+  begins = bars.map(bar => bar.span.begins).min() else return
   ends = bars.map(bar => bar.span.ends).max() else return
 
   <figure class="day-chart">

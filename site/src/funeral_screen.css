@@ -2,8 +2,8 @@
 .alert { max-width: none }
 aside { display: grid; gap: 2rem }
 .bookings { display: grid; gap: .5rem; margin: 0; padding: 0; list-style: none }
-.travel { display: flex; align-items: center; gap: .5rem; margin: 0 0 .5rem 1rem; font-size: .85em }
-.travel :global(svg) { width: 1rem; height: 1rem }
+.travel, .spare { display: flex; align-items: center; gap: .5rem; margin: 0 0 .5rem 1rem; font-size: .85em }
+:is(.travel, .spare) :global(svg) { width: 1rem; height: 1rem }
 
 .booking {
   display: grid;
@@ -18,6 +18,7 @@ aside { display: grid; gap: 2rem }
 
 .booking p { margin: 0 }
 .when, .what, .answer { display: grid; align-content: start; gap: .15rem }
+.when { justify-items: start }
 .what { overflow-wrap: anywhere }
 .answer { justify-items: end }
 .note { white-space: pre-line; font-style: italic }

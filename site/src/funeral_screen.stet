@@ -2,13 +2,14 @@
 import icons { Icon }
 import locale
 import widgets/relative_time { RelativeTime }
+import ../../share/timetable
 import ../../src/funerals { Booking, Overview }
 import ./family_panel { FamilyPanel }
 import ./funeral_menu { FuneralMenu }
 import ./history_panel { HistoryPanel }
 import ./layout { Shell }
 import ./next_step { NextStep }
-import ./wording { KindIcon, NameAndPhone, StatusBadge, clock_time }
+import ./wording { FixedBadge, KindIcon, NameAndPhone, StatusBadge, clock_time }
 
 view FuneralScreen(id: Text) at "/funerals/{id}" in Shell {
   live overview = await Server.funerals.one(id)
@@ -54,6 +55,8 @@ view FuneralScreen(id: Text) at "/funerals/{id}" in Shell {
 }
 
 view Bookings(overview: Overview) {
+  spans = overview.bookings.map(booking => booking.span)
+
   if overview.bookings.is_empty() { <p class="empty">"The day has no parts yet."</p> }
   <ol class="bookings">
     for i, booking in overview.bookings key booking.part.id {
@@ -61,6 +64,10 @@ view Bookings(overview: Overview) {
       <li>
         if i > 0 and not timing.is_alongside and timing.travel > 0 {
           <p class="travel muted"><Icon name={icons.route}/>"{timing.travel} min travel"</p>
+        }
+        spare = timetable.minutes_to_spare(timing, spans, i)
+        if spare > 0 {
+          <p class="spare muted"><Icon name={icons.hourglass}/>"{spare} min to spare"</p>
         }
         <BookingCard booking={booking} is_canceled={overview.status is :canceled}/>
       </li>
@@ -73,6 +80,7 @@ view BookingCard(booking: Booking, is_canceled: Bool) {
     <p class="when">
       <strong>{clock_time(booking.span.begins)}</strong>
       <small class="muted">" to {clock_time(booking.span.ends)}"</small>
+      if booking.part.timing.fixed_at is not none { " " <FixedBadge/> }
     </p>
     <div class="what">
       <h3><KindIcon kind={booking.part.kind}/>{booking.part.title}</h3>

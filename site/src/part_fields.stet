@@ -7,14 +7,16 @@ import ../../share/plan { Part, Place, ProviderId }
 import ../../share/timetable { Span, Timing }
 import ../../src/people { Person, Provider }
 import ./layout { Field }
-import ./wording { KindIcon, span_text }
+import ./wording { FixedBadge, KindIcon, span_text }
 
 pub view PartFields(
   edit part: Draft<Part>,
   number: Int,
   span: Span?,
+  spare: Int,
   providers: List<Provider>,
   places: List<Text>,
+  on.fix_or_free,
   on.remove,
 ) {
   <div class="part" role="group" aria-label="Part {number}">
@@ -23,6 +25,9 @@ pub view PartFields(
       <strong class="part-time">
         if span is some(known) { {span_text(known)} } else { "No time yet" }
       </strong>
+      if @part.timing.fixed_at.value() is not none { <FixedBadge/> }
+      if spare > 0 { <small class="spare muted">"{spare} min to spare"</small> }
+      if spare < 0 { <span class="spare badge danger">"{-spare} min short"</span> }
       <button
         type="button"
         class="ghost icon small end"
@@ -35,7 +40,7 @@ pub view PartFields(
     <Field label="Title" aria-label="Title of part {number}" value={edit @part.title} required/>
     <ProviderField provider_id={edit @part.provider_id} number={number} providers={providers}/>
     <PlaceField place={edit @part.place} number={number} places={places}/>
-    <TimingFields timing={edit @part.timing} number={number}/>
+    <TimingFields timing={edit @part.timing} number={number} on.fix_or_free={on.fix_or_free()}/>
     <div class="whole">
       <textarea
         aria-label="Instructions for part {number}"
@@ -107,8 +112,14 @@ view PlaceField(edit place: Draft<Place>, number: Int, places: List<Text>) {
   </div>
 }
 
-view TimingFields(edit timing: Draft<Timing>, number: Int) {
+view TimingFields(edit timing: Draft<Timing>, number: Int, on.fix_or_free) {
   live has_travel = number > 1 and @timing.is_alongside.value() != true
+  live is_fixed = @timing.fixed_at.value() is not none
+
+  fn free() {
+    @timing.fixed_at.set(none)
+    on.fix_or_free()
+  }
 
   <div class="minutes">
     <Field
@@ -131,9 +142,29 @@ view TimingFields(edit timing: Draft<Timing>, number: Int) {
     }
   </div>
   if number > 1 {
-    <label class="whole">
-      <input type="checkbox" checked={edit @timing.is_alongside}/>
+    <label class="together">
+      <input type="checkbox" checked={edit @timing.is_alongside} on.change={if checked { free() }}/>
       "Begins together with the part above"
     </label>
+  }
+
+  // A colleague's change can leave a part with both, so this stays open until that's mended.
+  if number == 1 or @has_travel or @is_fixed {
+    <div class="fixing">
+      <Field
+        label="Fixed time (optional)"
+        aria-label="Fixed time of part {number}"
+        type="time"
+        value={edit @timing.fixed_at}
+        on.input={
+          // A part that was moved to the top may still be marked as beginning with another.
+          if @is_fixed { @timing.is_alongside.set(false) }
+          on.fix_or_free()
+        }
+      />
+      if not @timing.fixed_at.text().is_empty() {
+        <button type="button" aria-label="Free part {number}" on.click={free()}>"Free"</button>
+      }
+    </div>
   }
 }

@@ -36,9 +36,30 @@ view PlanScreen(id: Text) at "/funerals/{id}/plan" in Shell {
 view PlanForm(overview: Overview, providers: List<Provider>, places: List<Text>) {
   var draft = Draft.of(overview.plan)
   live ids = @draft.parts.filter_map(part => part.id.value())
-  live spans = spans_so_far(@draft)
-  live bars =
-    List.filled_by(@spans.size, i => Bar { title: @draft.parts[i].title.text(), span: @spans[i] })
+  live timings = timings_so_far(@draft)
+  live spans = timetable.spans(minute_of(@draft.start.value() else overview.plan.start), @timings)
+  live titles = List.filled_by(@spans.size, i => title_of(@draft.parts[i], i))
+  live bars = List.filled_by(@spans.size, i => Bar { title: @titles[i], span: @spans[i] })
+  live problem = timetable.misfit(@timings, @spans).map(it => it.explained(@titles))
+  live real_start = if has_fixed_time(@draft) {
+    timetable.start_of(@spans)
+  } else {
+    @draft.start.value()
+  }
+
+  var last_start = overview.plan.start
+
+  task remember_start {
+    restart on @real_start
+
+    if @real_start is some(start) { @last_start = start }
+  }
+
+  // The draft's start is left alone while a time is fixed, so that two directors' changes don't
+  // clash over it. But a blank one would stop the form, with no field to mend it in.
+  fn keep_start() {
+    if not has_fixed_time(@draft) or @draft.start.value() is none { @draft.start.set(@last_start) }
+  }
 
   fn add_part(kind: Kind) {
     edit added = @draft.parts.add()
@@ -67,7 +88,15 @@ view PlanForm(overview: Overview, providers: List<Provider>, places: List<Text>)
       <drafts.Autosave name="plan"/>
       <div class="day-fields">
         <Field label="Date" type="date" value={edit @draft.date} required/>
-        <Field label="The day begins at" type="time" value={edit @draft.start} required/>
+        if has_fixed_time(@draft) {
+          <label>
+            "The day begins at"
+            <input aria-label="The day begins at" type="time" value={@real_start} disabled/>
+            <small>"Follows the first fixed time"</small>
+          </label>
+        } else {
+          <Field label="The day begins at" type="time" value={edit @draft.start} required/>
+        }
       </div>
       if @ids.is_empty() {
         <p class="empty">"Add the day's parts in order, and their times are worked out for you."</p>
@@ -87,9 +116,16 @@ view PlanForm(overview: Overview, providers: List<Provider>, places: List<Text>)
             part={edit @draft.parts[i]}
             number={i + 1}
             span={@spans.get(i)}
+            spare={
+              if i < @spans.size { timetable.minutes_to_spare(@timings[i], @spans, i) } else { 0 }
+            }
             providers={providers}
             places={places}
-            on.remove={@draft.parts.retain(part => part.id.value() != id)}
+            on.fix_or_free={keep_start()}
+            on.remove={
+              @draft.parts.retain(part => part.id.value() != id)
+              keep_start()
+            }
           />
         }
       </Sortable>
@@ -111,7 +147,12 @@ view PlanForm(overview: Overview, providers: List<Provider>, places: List<Text>)
     <aside class="card stack">
       <h2>"At a glance"</h2>
       <DayChart bars={@bars}/>
-      <ChangePreview overview={overview} revised={@draft.value()} providers={providers}/>
+      <ChangePreview
+        overview={overview}
+        revised={@draft.value()}
+        problem={@problem}
+        providers={providers}
+      />
       <div class="row">
         <button class="primary">"Save the plan"</button>
         <button
@@ -128,13 +169,25 @@ view PlanForm(overview: Overview, providers: List<Provider>, places: List<Text>)
   </form>
 }
 
-// The times stop at the first part whose length or travel isn't filled in.
-fn spans_so_far(draft: Draft<Plan>) -> List<Span> {
-  start = draft.start.value() else return []
+// The times stop at the first part whose timing isn't filled in. There are none until it's known
+// when the day begins.
+fn timings_so_far(draft: Draft<Plan>) -> List<Timing> {
   var timings = List<Timing>()
   for part in draft.parts { timings.push(part.timing.value() else break) }
-  timetable.spans(minute_of(start), timings)
+  has_start = if has_fixed_time(draft) {
+    timings.any(timing => timing.fixed_at is not none)
+  } else {
+    draft.start.value() is not none
+  }
+
+  if has_start { timings } else { [] }
 }
+
+fn has_fixed_time(draft: Draft<Plan>) -> Bool {
+  draft.parts.any(part => part.timing.fixed_at.value() is not none)
+}
+
+fn title_of(part: Draft<Part>, i: Int) -> Text { part.title.value() else "Part {i + 1}" }
 
 // An officiant who is added straight after a venue nearly always takes the service there.
 fn share_venue(edit draft: Draft<Plan>) {

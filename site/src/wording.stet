@@ -62,6 +62,10 @@ pub view StatusBadge(status: Status) {
   </span>
 }
 
+pub view FixedBadge() {
+  <span class="badge fixed"><Icon name={icons.pin}/>"Fixed"</span>
+}
+
 pub view NameAndPhone(contact: Contact) {
   {contact.name}
   if not contact.phone.is_blank() {
