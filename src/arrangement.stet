@@ -1,6 +1,7 @@
 // A plan, and how far its providers have agreed to it. These are the only steps that it can take.
 // consent.stet says what has to be true of them.
 import calls
+import time
 import zone { LocalTime }
 import ../share/plan { Note, Plan, Terms }
 import ../share/timetable { minute_of }
@@ -11,9 +12,34 @@ pub type Stage = draft | asking | released | canceled
 
 pub type Answer = waiting | accepted | declined(reason: Note)
 
+// Another date and time to begin, for the same length and place.
+pub data Offer { date: time.Date, begins: time.TimeOfDay }
+
+fn Offer.has_passed(self, now: LocalTime) -> Bool {
+  (@date, minute_of(@begins)) <= (now.date, minute_of(now.time))
+}
+
+// It goes by the provider's own terms alone, so that they learn nothing of the rest of the day.
+pub fn Offer.check(self, asked: Terms, now: LocalTime) {
+  claim succeeds == consent.may_offer(self, asked, now)
+
+  begins = minute_of(@begins)
+  if @date == asked.date and begins == asked.span.begins {
+    fail calls.invalid("That's the time that you were asked for, so it can't be offered.")
+  }
+
+  if @has_passed(now) {
+    fail calls.invalid("The time that you've offered has already passed.")
+  }
+
+  if begins + (asked.span.ends - asked.span.begins) > timetable.minutes_in_day {
+    fail calls.invalid("At that time, your part would run past midnight.")
+  }
+}
+
 // What one provider is asked about one part. `round` tells it from an earlier request that had the
 // same terms, and `last_accepted` is what they'd agreed to before it, if anything. `answer_count`
-// goes up whenever its answer changes.
+// goes up whenever its answer or its offer changes.
 pub data Request {
   terms: Terms,
   round: Int,
@@ -21,6 +47,15 @@ pub data Request {
   answer: Answer = :waiting,
   answer_count: Int = 0,
   last_accepted: Terms? = none,
+  offer: Offer? = none,
+} where offer is none or answer is :declined(_)
+
+// A request keeps its offer when that time passes, or when it's dropped or canceled. So only show
+// one that comes from here, and only while the request is current.
+pub fn Request.offer_at(self, now: LocalTime) -> Offer? {
+  claim result == if @offer is some(it) and consent.is_to_come(it, now) { @offer } else { none }
+
+  if @offer is some(offer) and not offer.has_passed(now) { offer } else { none }
 }
 
 // A request as its provider saw it, which a new round or a new answer makes outdated.
@@ -89,14 +124,18 @@ pub fn Arrangement.answer(
   edit self,
   seen: Sighting,
   answer: Answer,
+  offer: Offer? = none,
   whom_to_phone: Str = "the director",
 ) {
+  require offer is none or answer is :declined(_)
   claim if consent.is_sound(old self) { consent.is_sound(self) }
   claim succeeds == (old @stage is not :canceled and consent.is_open_to(old self, seen, answer))
   claim if fails {
     identical(self, old self)
   } else {
-    any request in @requests { request.terms == seen.terms and request.answer == answer }
+    any request in @requests {
+      request.terms == seen.terms and request.answer == answer and request.offer == offer
+    }
   }
 
   claim every request in @requests {
@@ -108,8 +147,11 @@ pub fn Arrangement.answer(
   at = @requests.find_where(request => request.sighting() == seen and request.has_room_for(answer))
     else fail calls.invalid("You've changed this answer too often. Please phone {whom_to_phone}.")
 
-  if @requests[at].answer != answer { @requests[at].answer_count += 1 }
-  @requests[at].answer = answer
+  if @requests[at].answer != answer or @requests[at].offer != offer {
+    @requests[at].answer_count += 1
+  }
+
+  @requests[at] = Request { ..@requests[at], answer, offer }
   if @stage is :released and answer is not :accepted { @stage = :asking }
 }
 

@@ -3,7 +3,7 @@
 import zone { LocalTime }
 import server/members { Members }
 import ../share/plan { Plan, Terms }
-import ./arrangement { Answer, Arrangement, Request, Sighting, Stage }
+import ./arrangement { Answer, Arrangement, Offer, Request, Sighting, Stage }
 import ./funeral { Dropped, Funeral }
 
 // It has up to 20 parts, each once, and lies within its date. The limits are written out from
@@ -87,14 +87,14 @@ pub fn swaps_no_part_for_its_like(before: Plan, after: Plan) -> Bool {
 }
 
 // A request whose terms are as they were is the same request, and only its provider can change its
-// answer. Each change is counted, and not even they can make it unanswered again.
+// answer or its offer. Each change is counted, and not even they can make it unanswered again.
 pub fn keeps_answer_if_unchanged(before: Arrangement, after: Arrangement, user_id: Str) -> Bool {
   after.requests.all(request => {
     before.requests.all(earlier => earlier.terms != request.terms)
       or before.requests.any(earlier => {
         earlier.terms == request.terms
           and earlier.round == request.round
-          and if earlier.answer == request.answer {
+          and if earlier.answer == request.answer and earlier.offer == request.offer {
             request.answer_count == earlier.answer_count
           } else {
             request.terms.provider_id == user_id
@@ -130,6 +130,20 @@ pub spec fn has_accepted(day: Arrangement, terms: Terms) -> Bool {
 pub spec fn has_begun(terms: Terms, now: LocalTime) -> Bool {
   now.date > terms.date
     or (now.date == terms.date and now.time.hour * 60 + now.time.minute >= terms.span.begins)
+}
+
+pub spec fn is_to_come(offer: Offer, now: LocalTime) -> Bool {
+  offer.date > now.date
+    or (offer.date == now.date
+      and offer.begins.hour * 60 + offer.begins.minute > now.time.hour * 60 + now.time.minute)
+}
+
+// It isn't the time asked, hasn't passed, and would end the part by midnight.
+pub spec fn may_offer(offer: Offer, asked: Terms, now: LocalTime) -> Bool {
+  begins = offer.begins.hour * 60 + offer.begins.minute
+  (offer.date != asked.date or begins != asked.span.begins)
+    and is_to_come(offer, now)
+    and begins + asked.span.ends - asked.span.begins <= 24 * 60
 }
 
 // That request has gone, or its answer has changed since.

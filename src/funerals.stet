@@ -1,5 +1,6 @@
 // What a director reads.
 import time
+import zone { LocalTime }
 import server/backend { Now, Request, ServerZone, Staff }
 import server/members { Members }
 import ../share/contact { Contact }
@@ -7,7 +8,7 @@ import ../share/plan { Part, Plan }
 import ../share/timetable { Span }
 import ./access
 import ./account { contact_of }
-import ./arrangement { Answer, Arrangement, Stage }
+import ./arrangement { Answer, Arrangement, Offer, Stage }
 import ./consent
 import ./funeral { Details, Funeral }
 import ./history { Event }
@@ -110,6 +111,7 @@ pub data Booking {
   is_provider_disabled: Bool,
   needs_provider: Bool,
   answer: Answer?,
+  offer: Offer?,
   asked_at: Moment?,
 }
 
@@ -131,16 +133,10 @@ pub data Overview {
 
 export query one(staff: Staff, request: Request, now: Now, zone: ServerZone, id: Text) -> Overview {
   accounts = database.members()
-  database.read(request, db => overview_of(db, accounts, staff, today.date_in(zone, now), id))
+  database.read(request, db => overview_of(db, accounts, staff, zone.to_local(now), id))
 }
 
-fn overview_of(
-  db: State,
-  accounts: Members,
-  staff: Staff,
-  date_today: time.Date,
-  id: Str,
-) -> Overview {
+fn overview_of(db: State, accounts: Members, staff: Staff, now: LocalTime, id: Str) -> Overview {
   claim if succeeds {
     db.funeral(id) is some(it) and are_waited_for(result.waiting_for, db, it)
   }
@@ -151,22 +147,17 @@ fn overview_of(
     details: saved.details,
     director: contact_of(db, saved.director_id).name,
     is_mine: saved.director_id == staff.id,
-    needs_director: needs_director(accounts, saved, date_today),
+    needs_director: needs_director(accounts, saved, now.date),
     plan: saved.day.plan,
     status: status_of(accounts, saved.day),
-    is_over: saved.is_over(date_today),
-    bookings: bookings_of(db, accounts, saved, date_today),
+    is_over: saved.is_over(now.date),
+    bookings: bookings_of(db, accounts, saved, now),
     family: saved.family_ids.map(it => Relative { id: it, contact: contact_of(db, it) }),
     waiting_for: names_waited_for(db, saved),
   }
 }
 
-fn bookings_of(
-  db: State,
-  accounts: Members,
-  saved: Funeral,
-  date_today: time.Date,
-) -> List<Booking> {
+fn bookings_of(db: State, accounts: Members, saved: Funeral, now: LocalTime) -> List<Booking> {
   day = saved.day
   spans = day.plan.spans()
   var bookings = List<Booking>()
@@ -177,8 +168,9 @@ fn bookings_of(
       span: spans[i],
       provider: contact_of(db, part.provider_id),
       is_provider_disabled: provider?.disabled == true,
-      needs_provider: is_booked(saved, date_today) and access.is_missing(provider),
+      needs_provider: is_booked(saved, now.date) and access.is_missing(provider),
       answer: day.requests.get(i)?.answer,
+      offer: if day.stage is :asking { day.requests[i].offer_at(now) } else { none },
       asked_at: day.requests.get(i)?.asked_at,
     })
   }

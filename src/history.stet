@@ -1,6 +1,6 @@
 // What has happened to a funeral. Events are worked out from each change, so none is forgotten.
 import ../share/plan { Terms }
-import ./arrangement { Arrangement }
+import ./arrangement { Arrangement, Offer, Request }
 
 // A part goes by the title that it had then.
 pub type Event =
@@ -11,6 +11,8 @@ pub type Event =
   | released
   | taken_back
   | canceled
+  | offered(title: Text, reason: Text, offer: Offer)
+  | offer_withdrawn(title: Text, reason: Text)
 
 pub data Entry { at: Moment, user_id: Text, event: Event }
 
@@ -25,7 +27,8 @@ pub fn events_between(before: Arrangement, after: Arrangement) -> List<Event> {
     match request.answer {
       :waiting => {}
       :accepted => events.push(:accepted(after.plan.parts[i].title, request.terms))
-      :declined(reason) => events.push(:declined(after.plan.parts[i].title, reason))
+      :declined(reason) =>
+        events.push(decline_of(before, request, after.plan.parts[i].title, reason))
     }
   }
 
@@ -38,6 +41,12 @@ pub fn events_between(before: Arrangement, after: Arrangement) -> List<Event> {
   }
 
   events
+}
+
+fn decline_of(before: Arrangement, request: Request, title: Str, reason: Str) -> Event {
+  if request.offer is some(offer) { return :offered(title, reason, offer) }
+  had_offer = before.requests.any(it => it.terms == request.terms and it.offer is not none)
+  if had_offer { :offer_withdrawn(title, reason) } else { :declined(title, reason) }
 }
 
 fn titles_asked_since(round: Int, day: Arrangement) -> List<Text> {

@@ -5,6 +5,7 @@ import ../share/contact { Contact }
 import ../share/plan { Part, Plan, at, funeral_day, sample_plan }
 import ../share/timetable { Timing }
 import ./account
+import ./arrangement { Offer }
 import ./arranging { Version }
 import ./family
 import ./funerals { Overview }
@@ -134,6 +135,17 @@ pub fn seen_by(provider: TestClient) -> Seen<Question> { Seen.of(request_of(prov
 pub fn decline(provider: TestClient) {
   provider.send(Server.requests.decline(seen_by(provider), ""))
 }
+
+// A time on that day of March.
+pub fn offer_of(day: Int, hour: Int, minute: Int = 0) -> Offer {
+  Offer { date: funeral_day.with_day(day), begins: at(hour, minute) }
+}
+
+pub fn offering(provider: TestClient, offer: Offer?) -> ExportCall<()> {
+  Server.requests.decline(seen_by(provider), "", offer: offer)
+}
+
+pub fn make_offer(provider: TestClient, offer: Offer?) { provider.send(offering(provider, offer)) }
 
 pub fn accept(provider: TestClient) { provider.send(Server.requests.accept(seen_by(provider))) }
 

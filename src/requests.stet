@@ -7,7 +7,7 @@ import ../share/contact { Contact, whom_to_phone }
 import ../share/plan { Kind, Note, Terms }
 import ./access
 import ./account { director_contact }
-import ./arrangement { Answer, Request, Sighting }
+import ./arrangement { Answer, Offer, Request, Sighting }
 import ./consent
 import ./funeral { Job, Standing }
 import ./saving { save_funeral }
@@ -29,6 +29,7 @@ pub data OwnRequest {
   title: Text,
   instructions: Text,
   standing: Standing,
+  offer: Offer?,
   last_accepted: Terms?,
   is_binding: Bool,
   is_over: Bool,
@@ -59,6 +60,7 @@ fn shown(db: State, accounts: Members, funeral_id: Str, job: Job, now: LocalTime
     title: job.part.title,
     instructions: job.part.instructions,
     standing: job.standing,
+    offer: if job.standing is :declined(_) { job.request.offer_at(now) } else { none },
     last_accepted: job.request.last_accepted,
     is_binding: job.request.is_binding(now),
     is_over: job.request.terms.date < now.date,
@@ -66,27 +68,33 @@ fn shown(db: State, accounts: Members, funeral_id: Str, job: Job, now: LocalTime
 }
 
 export mutation accept(edit db: State, edit tx: Tx, zone: ServerZone, seen: Seen<Question>) {
-  claim succeeds == may_answer(old db, old tx, zone, seen, :accepted)
-  claim if fails { identical(db, old db) } else { is_answered(old db, db, seen.value, :accepted) }
+  claim succeeds == may_answer(old db, old tx, zone, seen, :accepted, none)
+  claim if fails {
+    identical(db, old db)
+  } else {
+    is_answered(old db, db, seen.value, :accepted, none)
+  }
 
-  answer(edit db, edit tx, zone, seen, :accepted)
+  answer(edit db, edit tx, zone, seen, :accepted, none)
 }
 
+// Declining again is how an offer is changed or withdrawn.
 export mutation decline(
   edit db: State,
   edit tx: Tx,
   zone: ServerZone,
   seen: Seen<Question>,
   reason: Note,
+  offer: Offer? = none,
 ) {
-  claim succeeds == may_answer(old db, old tx, zone, seen, :declined(reason))
+  claim succeeds == may_answer(old db, old tx, zone, seen, :declined(reason), offer)
   claim if fails {
     identical(db, old db)
   } else {
-    is_answered(old db, db, seen.value, :declined(reason))
+    is_answered(old db, db, seen.value, :declined(reason), offer)
   }
 
-  answer(edit db, edit tx, zone, seen, :declined(reason))
+  answer(edit db, edit tx, zone, seen, :declined(reason), offer)
 }
 
 // The caller has read one of their own requests, and it's still open.
@@ -96,6 +104,7 @@ spec fn may_answer(
   zone: ServerZone,
   seen: Seen<Question>,
   given: Answer,
+  offer: Offer?,
 ) -> Bool {
   question = seen.value
   db.funeral(question.funeral_id) is some(saved)
@@ -106,26 +115,44 @@ spec fn may_answer(
     and (given is :accepted
       or not consent.has_accepted(saved.day, question.terms)
       or not consent.has_begun(question.terms, zone.to_local(tx.now)))
+    and (offer is not some(it) or consent.may_offer(it, question.terms, zone.to_local(tx.now)))
     and seen.check_unchanged(question, arrangement.outdated) succeeds
 }
 
-// That request has the answer that was given, and every other request is as it was.
-spec fn is_answered(before: State, after: State, question: Question, given: Answer) -> Bool {
+// That request has the answer and the offer that were given, and the plan and every other request
+// are as they were. After a decline, with an offer or not, the day is neither released nor ready.
+spec fn is_answered(
+  before: State,
+  after: State,
+  question: Question,
+  given: Answer,
+  offer: Offer?,
+) -> Bool {
   was = before.funeral(question.funeral_id) else return false
   now = after.funeral(question.funeral_id) else return false
   after.funerals.differs_only_at(before.funerals, question.funeral_id)
+    and now.day.plan == was.day.plan
+    and (given is :accepted or (now.day.stage is not :released and not now.day.is_ready()))
     and any i in 0..was.day.requests.size {
       consent.is_as_seen(was.day.requests[i], question.sighting())
         and i < now.day.requests.size
         and now.day.requests == was.day.requests.with_item_at(i, Request {
           ..was.day.requests[i],
           answer: given,
+          offer,
           answer_count: now.day.requests[i].answer_count,
         })
     }
 }
 
-fn answer(edit db: State, edit tx: Tx, zone: ServerZone, seen: Seen<Question>, given: Answer) {
+fn answer(
+  edit db: State,
+  edit tx: Tx,
+  zone: ServerZone,
+  seen: Seen<Question>,
+  given: Answer,
+  offer: Offer?,
+) {
   Question { funeral_id, terms, .. } = seen.value
   saved = access.funeral_to_answer(db, tx, funeral_id, terms)
   saved.check_not_over(today.date_in(zone, tx.now))
@@ -135,7 +162,8 @@ fn answer(edit db: State, edit tx: Tx, zone: ServerZone, seen: Seen<Question>, g
   }
 
   var changed = copy saved
-  changed.day.answer(seen.value.sighting(), given, whom_to_phone: whom)
+  changed.day.answer(seen.value.sighting(), given, offer: offer, whom_to_phone: whom)
+  if offer is some(offered) { offered.check(terms, zone.to_local(tx.now)) }
 
   // The request is current. But if it changed on their screen a moment ago, they haven't read it,
   // and this refuses their first press.

@@ -2,7 +2,7 @@
 // would notice if a rule were weakened or removed.
 import ../share/plan { Part, Plan, at, sample_plan }
 import ../share/timetable { Timing }
-import ./arrangement { Answer, Arrangement, released, sent }
+import ./arrangement { Answer, Arrangement, Offer, released, sent }
 import ./funeral { Details }
 
 const director = Role.director.rank()
@@ -185,6 +185,23 @@ test "nobody answers for a provider" {
 test "an answer is counted just when it changes" {
   expect not may_change("cars", sent(), it => it.day.requests[0].answer = :accepted)
   expect not may_change("cars", agreed(), it => it.day.requests[0].answer_count += each(-1, 1))
+}
+
+test "only its provider makes an offer, which counts as an answer and moves nothing" {
+  (user_id, is_counted) = (each("cars", "vicar", "dora"), each(true, false))
+  var day = sent()
+  day.requests[0].answer = :declined("")
+  is_saved = may_change(user_id, day, it => {
+    it.day.requests[0].offer = Offer { date: day.plan.date, begins: at(11) }
+    if is_counted { it.day.requests[0].answer_count += 1 }
+  })
+
+  expect is_saved == (user_id == "cars" and is_counted)
+  expect not may_change("cars", day, it => {
+    it.revise(Plan { ..day.plan, start: at(11) }, Moment.epoch()) catch _ {
+      panic("it was refused")
+    }
+  })
 }
 
 test "an answer changes up to 50 times, and once more to decline" {

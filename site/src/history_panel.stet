@@ -2,7 +2,7 @@
 import locale
 import widgets/relative_time { RelativeTime }
 import ../../src/funerals { HistoryLine }
-import ./wording { terms_text }
+import ./wording { offer_text, terms_text }
 
 const lines_at_first = 6
 
@@ -33,10 +33,17 @@ fn sentence(line: HistoryLine) -> Text {
     :revised(titles) if titles.is_empty() => "{line.who} changed the plan. Nobody had to be asked."
     :revised(titles) => "{line.who} changed the plan, and asked about {locale.list(titles)}."
     :accepted(title, terms) => "{line.who} accepted {title}: {terms_text(terms)}."
-    :declined(title, reason) if reason.is_blank() => "{line.who} declined {title}."
-    :declined(title, reason) => "{line.who} declined {title}: “{reason}”"
+    :declined(title, reason) => with_reason("{line.who} declined {title}", reason)
+    :offered(title, reason, offer) =>
+      with_reason("{line.who} declined {title}, and offered {offer_text(offer)}", reason)
+    :offer_withdrawn(title, reason) =>
+      with_reason("{line.who} withdrew their offer, and still declines {title}", reason)
     :released => "{line.who} released the schedule."
     :taken_back => "The schedule was taken back from the family."
     :canceled => "{line.who} canceled the funeral."
   }
+}
+
+fn with_reason(deed: Str, reason: Str) -> Text {
+  if reason.is_blank() { "{deed}." } else { "{deed}: “{reason}”" }
 }

@@ -5,6 +5,7 @@ import time
 import ../../share/contact { Contact }
 import ../../share/plan { Kind, Terms }
 import ../../share/timetable { Span }
+import ../../src/arrangement { Offer }
 import ../../src/funerals { Booking, Status }
 
 pub fn clock_time(minute: Int) -> Text {
@@ -15,6 +16,10 @@ pub fn span_text(span: Span) -> Text { "{clock_time(span.begins)} – {clock_tim
 
 pub fn terms_text(terms: Terms) -> Text {
   "{locale.date(terms.date)}, {span_text(terms.span)}, at {terms.place}"
+}
+
+pub fn offer_text(offer: Offer) -> Text {
+  "{locale.date(offer.date, :short_weekday)}, {locale.date(offer.date)}, at {locale.time(offer.begins)}"
 }
 
 // Tells a director which of these providers won't be mailed, or is none if they all will.
