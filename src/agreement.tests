@@ -2,6 +2,7 @@
 // whether it was refused, who was mailed, and what the director, the providers and the family see.
 import calls { Edit, Seen }
 import random
+import time
 import server/scenarios {
   Checkpoint, TestClient, checkpoint, kill, move_clock, set_peer, start, wait,
 }
@@ -9,7 +10,7 @@ import ../share/contact { Contact }
 import ../share/plan { Kind, Part, Plan, at, funeral_day, sample_plan }
 import ../share/timetable { Timing }
 import ./account { signed_in }
-import ./arrangement { Answer }
+import ./arrangement { Answer, Offer }
 import ./arranging
 import ./family
 import ./funerals
@@ -69,6 +70,7 @@ test "mail that waits for the relay all arrives, and says only what's true by th
     wait(10s)
     set_peer("smtp", :down)
     for _ in 0..=rng.below(20) {
+      pair.skip_to_next_five_minutes()
       pair.model.hold_mail()
       pair.take_step(edit rng)
       for provider in copy pair.providers { pair.compare_provider(provider) }
@@ -127,7 +129,7 @@ fn Pair.take_step(edit self, edit rng: random.Rng) {
   }
 
   if @model.status() is :ready | :on_hold and rng.below(3) > 0 { return @release() }
-  match rng.below(22) {
+  match rng.below(26) {
     0..=6 => @revise(edit rng)
     7..=10 => for it in @shown.filter(it => @model.asks.any(ask => ask.number == it.number)) {
       @answer(it, :accepted)
@@ -141,6 +143,7 @@ fn Pair.take_step(edit self, edit rng: random.Rng) {
         and @shown.first_where(it => it.number == ask.number) is some(current) {
       @answer(copy current, :declined("Away"))
     }
+    22..=25 => @make_offer(edit rng)
     16 => {
       move_clock(1h)
       @model.now = Clock.now()
@@ -159,6 +162,31 @@ fn Pair.take_step(edit self, edit rng: random.Rng) {
       start([])
     }
   }
+}
+
+// Some offers are of the time asked, of this minute or of one that's about to pass, and some just
+// reach midnight.
+fn Pair.make_offer(edit self, edit rng: random.Rng) {
+  if @model.asks.is_empty() { return }
+  ask = @model.asks.first_where(it => it.offer is not none and rng.below(2) == 0)
+    else @model.asks[rng.below(@model.asks.size)]
+  current = @shown.first_where(it => it.number == ask.number) else return
+  midnight = ask.date.start_of_day()
+  latest = midnight + 24h - 1m * ask.part.timing.length
+  moments = [
+    midnight + 1m * ask.begins,
+    @model.now,
+    @model.now + 10m,
+    latest,
+    latest + 1m,
+    midnight + 35h,
+  ]
+  offer = moments.get(rng.below(moments.size + 1)).map(it => Offer {
+    date: time.date(it),
+    begins: time.TimeOfDay.from_ms_since_midnight(it.ms()),
+  })
+
+  @answer(copy current, :declined("Away"), offer: offer)
 }
 
 fn Pair.change_account(edit self, edit rng: random.Rng) {
@@ -215,10 +243,10 @@ fn is_allowed<T: Owned>(client: TestClient, call: calls.ExportCall<T>) -> Bool {
   true
 }
 
-fn Pair.answer(edit self, request: Shown, given: Answer) {
+fn Pair.answer(edit self, request: Shown, given: Answer, offer: Offer? = none) {
   client = @provider(request.question.terms.provider_id).client
   call = match given {
-    :declined(reason) => Server.requests.decline(Seen.of(request.question), reason)
+    :declined(reason) => Server.requests.decline(Seen.of(request.question), reason, offer: offer)
     else => Server.requests.accept(Seen.of(request.question))
   }
 
@@ -227,7 +255,7 @@ fn Pair.answer(edit self, request: Shown, given: Answer) {
     return
   }
 
-  expect is_allowed(client, call) == @model.answer(request.number, given)
+  expect is_allowed(client, call) == @model.answer(request.number, given, offer: offer)
 }
 
 fn Pair.release(edit self) {
@@ -313,6 +341,7 @@ fn Pair.compare_director(self) {
   expect overview.status == @model.status() and listed[0].status == @model.status()
   expect overview.waiting_for == names and listed[0].waiting_for == names
   expect overview.bookings.filter_map(it => copy it.answer) == @model.asks.map(it => copy it.answer)
+  for i, ask in @model.asks { expect overview.bookings[i].offer == @model.shown_offer(ask) }
   expect listed[0].accepted_count == @model.asks.count(it => it.answer is :accepted)
   expect overview.bookings.filter(it => it.needs_provider).map(it => it.part.id)
     == @model.marked_ids()
@@ -340,6 +369,7 @@ fn Pair.compare_provider(edit self, provider: Person) {
     expect got.kind == ask.part.kind
     expect got.is_binding == @model.is_binding(ask)
     expect got.standing == @model.standing(ask)
+    expect got.offer == @model.shown_offer(ask)
     if not @shown.any(it => it.number == ask.number) {
       @shown.push(Shown { number: ask.number, question: got.question })
     }

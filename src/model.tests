@@ -2,7 +2,7 @@
 // functions, so that a slip there can't be here too. agreement.tests compares the server with it.
 import time
 import ../share/plan { Part, Plan }
-import ./arrangement { Answer, Stage }
+import ./arrangement { Answer, Offer, Stage }
 import ./funeral { Standing }
 import ./funerals { Status }
 import ./notices { Notice }
@@ -16,6 +16,7 @@ pub data Ask {
   ends: Int,
   number: Int = 0,
   answer: Answer = :waiting,
+  offer: Offer? = none,
   changes_left: Int = 50,
 }
 
@@ -135,16 +136,17 @@ fn Model.ask(edit self) {
   if @asks.map(it => it.terms()) != earlier.map(it => it.terms()) { @take_back() }
 }
 
-pub fn Model.answer(edit self, number: Int, given: Answer) -> Bool {
+pub fn Model.answer(edit self, number: Int, given: Answer, offer: Offer? = none) -> Bool {
   at = @asks.find_where(it => it.number == number) else return false
   if @stage is :canceled { return false }
   is_backing_out = @asks[at].answer is :accepted and given is :declined(_)
   if is_backing_out and @is_binding(@asks[at]) { return false }
   if @asks[at].changes_left <= 0 and not is_backing_out { return false }
-  if @asks[at].answer == given { return true }
+  if offer is some(it) and not @may_offer(@asks[at], it) { return false }
+  if @asks[at].answer == given and @asks[at].offer == offer { return true }
   @asks[at].changes_left -= 1
   @ask_count += 1
-  @asks[at] = Ask { ..@asks[at], number: @ask_count, answer: given }
+  @asks[at] = Ask { ..@asks[at], number: @ask_count, answer: given, offer }
   if given is :declined(_) {
     @tell_director(:declined)
     @take_back()
@@ -153,6 +155,14 @@ pub fn Model.answer(edit self, number: Int, given: Answer) -> Bool {
   }
 
   true
+}
+
+fn moment_of(offer: Offer) -> Moment { offer.date.start_of_day() + 1m * minute(offer.begins) }
+
+fn Model.may_offer(self, ask: Ask, offer: Offer) -> Bool {
+  moment_of(offer) != ask.date.start_of_day() + 1m * ask.begins
+    and moment_of(offer) > @now
+    and moment_of(offer) + 1m * ask.part.timing.length <= offer.date.start_of_day() + 24h
 }
 
 pub fn Model.is_binding(self, ask: Ask) -> Bool {
@@ -278,6 +288,11 @@ pub fn Model.standing(self, ask: Ask) -> Standing {
     (_, :accepted) => :accepted
     (_, :declined(reason)) => :declined(reason)
   }
+}
+
+pub fn Model.shown_offer(self, ask: Ask) -> Offer? {
+  offer = try ask.offer
+  if @dropped.has(ask) or @stage is :canceled or moment_of(offer) <= @now { none } else { offer }
 }
 
 // The lines of the family's schedule.

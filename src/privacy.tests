@@ -10,7 +10,7 @@ import ./arranging
 import ./family
 import ./funeral { Details }
 import ./main { play }
-import ./office { seen_by }
+import ./office { make_offer, offer_of, offering, seen_by }
 import ./people { invited }
 import ./requests
 
@@ -148,6 +148,54 @@ test "providers and the family can't tell the name or number of a director who h
     })
 
     for outsider in outsiders { office.pry(outsider, seen) }
+  })
+}
+
+test "providers and the family can't tell which times are fixed, or the minutes to spare" {
+  set_time_limit(5m)
+  two_worlds.run(play, worlds => {
+    home = office.with_release()
+    (outsiders, seen) = ([home.add_relative("fay"), copy home.providers[3]], home.seen())
+    _ = worlds.secretly(owner: home.dora, outsiders: outsiders, () => {
+      home.dora.post_call(home.revising(it => {
+        it.parts[1].timing.fixed_at = at(10, 40)
+        it.parts[3].timing.fixed_at = at(12)
+        it.parts[3].timing.travel = 5
+      }))
+    })
+
+    for outsider in outsiders { office.pry(outsider, seen) }
+  })
+}
+
+test "other providers and the family can't tell that an offer was made" {
+  set_time_limit(5m)
+  two_worlds.run(play, worlds => {
+    home = office.with_release()
+    (outsiders, seen) = ([home.add_relative("fay"), copy home.providers[1]], home.seen())
+    vicar = home.providers[2]
+    _ = worlds.secretly_either(
+      owner: home.dora,
+      outsiders: outsiders,
+      () => vicar.post_call(offering(vicar, offer_of(12, 11, 30))),
+      () => vicar.post_call(offering(vicar, none)),
+    )
+
+    for outsider in outsiders { office.pry(outsider, seen) }
+  })
+}
+
+test "a provider can't tell whether their offer fits the rest of the day" {
+  set_time_limit(5m)
+  two_worlds.run(play, worlds => {
+    home = office.with_release()
+    (church, seen) = (home.providers[1], home.seen())
+    _ = worlds.secretly(owner: home.dora, outsiders: [copy church], () => {
+      home.dora.post_call(home.revising(it => it.parts[3].timing.fixed_at = at(12)))
+    })
+
+    make_offer(church, offer_of(12, 11, 30))
+    office.pry(church, seen)
   })
 }
 
