@@ -252,3 +252,47 @@ test "a past request is put away, and can't be answered" with test_tabs {
     expect tab.is_visible("Not answered") and not tab.is_visible(accept)
   })
 }
+
+test "a provider declines with an offer, changes it, and withdraws it" with test_tabs {
+  play(() => {
+    home = office.with_requests()
+    tab = home.providers[3].open_tab("/")
+    tab.click("Decline Burial for Edith Marsh")
+    tab.type(css("[name=reason]"), "Not before two")
+    tab.click("Offer another time")
+    tab.type("Time that you offer", "23:31")
+    tab.click("Decline this request")
+    expect tab.is_visible("At that time, your part would run past midnight.")
+    expect request_of(home.providers[3]).standing is :waiting
+    tab.type("Time that you offer", "14:00")
+    tab.click("Decline this request")
+    expect tab.has_text(css(".offer"), "You've offered Fri, Mar 12, 2027, at 2:00 PM.")
+
+    tab.click("Change offer to do Burial for Edith Marsh")
+    tab.type("Date that you offer", "2027-03-13")
+    tab.click("Send")
+    expect home.overview().bookings[3].offer == office.offer_of(13, 14)
+
+    tab.click("Withdraw offer to do Burial for Edith Marsh")
+    expect tab.count(css(".offer")) == 0 and home.overview().bookings[3].offer is none
+    expect home.overview().bookings[3].answer == :declined("Not before two")
+
+    tab.click("Offer a time to do Burial for Edith Marsh")
+    tab.type("Time that you offer", "15:00")
+    tab.click("Send")
+    expect home.overview().bookings[3].offer == office.offer_of(12, 15)
+  })
+}
+
+test "a time that's typed and then unticked isn't offered" with test_tabs {
+  play(() => {
+    home = office.with_requests()
+    tab = home.providers[3].open_tab("/")
+    tab.click("Decline Burial for Edith Marsh")
+    tab.click("Offer another time")
+    tab.type("Time that you offer", "14:00")
+    tab.click("Offer another time")
+    tab.click("Decline this request")
+    expect home.overview().status is :declined and home.overview().bookings[3].offer is none
+  })
+}

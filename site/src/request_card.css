@@ -9,3 +9,4 @@ h3 { flex: 1 1 14rem; font-size: 1.35rem }
 .instructions { white-space: pre-line }
 .foot { justify-content: space-between }
 .foot form { width: 100%; max-width: none }
+.offer-fields { display: grid; grid-template-columns: repeat(2, minmax(0, 12rem)); gap: 1rem }

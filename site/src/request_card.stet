@@ -4,10 +4,11 @@ import icons { Icon }
 import locale
 import widgets/toasts
 import ../../share/contact { whom_to_phone }
+import ../../share/plan { Note }
 import ../../src/funeral { Standing }
 import ../../src/requests { OwnRequest }
 import ./layout { Field }
-import ./wording { KindIcon, NameAndPhone, span_text, terms_text }
+import ./wording { KindIcon, NameAndPhone, offer_text, span_text, terms_text }
 
 pub view RequestCard(request: OwnRequest, clash: OwnRequest?) {
   terms = request.question.terms
@@ -41,6 +42,11 @@ pub view RequestCard(request: OwnRequest, clash: OwnRequest?) {
     }
     if request.standing is :declined(reason) and not reason.is_blank() {
       <p class="muted">"You said: “{reason}”"</p>
+    }
+    if request.offer is some(offer) {
+      <p class="offer">
+        "You've offered {offer_text(offer)}. If that's taken up, you'll be asked to accept it."
+      </p>
     }
     <div class="foot">
       <p class="muted">
@@ -78,7 +84,15 @@ view StandingBadge(standing: Standing) {
 view Answering(request: OwnRequest) {
   live decision = calls.deciding_on(request.question)
   live name = "{request.title} for {request.funeral_name}"
+  live reason = if request.standing is :declined(given) { Note(given) } else { "" }
   var is_declining = false
+  var is_offering = false
+
+  // Someone who has declined already only comes back to the form to offer a time.
+  fn open_form() {
+    @is_declining = true
+    @is_offering = request.standing is :declined(_)
+  }
 
   if @is_declining {
     <form
@@ -92,16 +106,41 @@ view Answering(request: OwnRequest) {
           "The family already has this schedule. Declining takes it back, so please phone {whom_to_phone(request.director)} too."
         </p>
       }
-      <Field label="Why not, or what would suit you? (optional)" name="reason" autofocus/>
+      <Field
+        label="Why not, or what would suit you? (optional)"
+        name="reason"
+        value={@reason}
+        autofocus
+      />
+      <label><input type="checkbox" checked={edit @is_offering}/>"Offer another time"</label>
+      if @is_offering { <OfferFields request={request}/> }
       <footer>
         <button type="button" on.click={@is_declining = false}>"Back"</button>
-        <button class="danger">"Decline this request"</button>
+        if request.standing is :declined(_) {
+          <button class="primary">"Send"</button>
+        } else {
+          <button class="danger">"Decline this request"</button>
+        }
       </footer>
     </form>
   } else {
     <div class="row">
       if request.standing is not :declined(_) {
-        <button aria-label="Decline {@name}" on.click={@is_declining = true}>"Decline"</button>
+        <button aria-label="Decline {@name}" on.click={open_form()}>"Decline"</button>
+      } else if request.offer is none {
+        <button aria-label="Offer a time to do {@name}" on.click={open_form()}>
+          "Offer a time"
+        </button>
+      } else {
+        <button aria-label="Change offer to do {@name}" on.click={open_form()}>
+          "Change offer"
+        </button>
+        <button
+          aria-label="Withdraw offer to do {@name}"
+          on.click={await Server.requests.decline(@decision.seen, @reason, offer: none)}
+        >
+          "Withdraw offer"
+        </button>
       }
       if request.standing is :waiting | :declined(_) {
         <button
@@ -117,4 +156,26 @@ view Answering(request: OwnRequest) {
       }
     </div>
   }
+}
+
+view OfferFields(request: OwnRequest) {
+  <div class="offer-fields">
+    <Field
+      label="On"
+      aria-label="Date that you offer"
+      name="offer.date"
+      type="date"
+      value={request.offer?.date else request.question.terms.date}
+      required
+    />
+    <Field
+      label="Beginning at"
+      aria-label="Time that you offer"
+      name="offer.begins"
+      type="time"
+      value={request.offer?.begins}
+      required
+    />
+  </div>
+  <p class="muted">"It's for the same length and place."</p>
 }
