@@ -9,7 +9,7 @@ import ./funeral_menu { FuneralMenu }
 import ./history_panel { HistoryPanel }
 import ./layout { Shell }
 import ./next_step { NextStep }
-import ./wording { FixedBadge, KindIcon, NameAndPhone, StatusBadge, clock_time }
+import ./wording { FixedBadge, KindIcon, NameAndPhone, StatusBadge, clock_time, offer_text }
 
 view FuneralScreen(id: Text) at "/funerals/{id}" in Shell {
   live overview = await Server.funerals.one(id)
@@ -69,13 +69,17 @@ view Bookings(overview: Overview) {
         if spare > 0 {
           <p class="spare muted"><Icon name={icons.hourglass}/>"{spare} min to spare"</p>
         }
-        <BookingCard booking={booking} is_canceled={overview.status is :canceled}/>
+        <BookingCard
+          funeral_id={overview.id}
+          booking={booking}
+          is_canceled={overview.status is :canceled}
+        />
       </li>
     }
   </ol>
 }
 
-view BookingCard(booking: Booking, is_canceled: Bool) {
+view BookingCard(funeral_id: Text, booking: Booking, is_canceled: Bool) {
   <div class="booking">
     <p class="when">
       <strong>{clock_time(booking.span.begins)}</strong>
@@ -103,6 +107,17 @@ view BookingCard(booking: Booking, is_canceled: Bool) {
       }
       if booking.answer is some(:declined(reason)) and not reason.is_blank() {
         <p class="note danger">"“{reason}”"</p>
+      }
+      if booking.offer is some(offer) {
+        <div class="row">
+          <p class="offer">"Offers {offer_text(offer)}"</p>
+          <a
+            class="button small screen-only"
+            href="/funerals/{funeral_id}/plan?offer_for={booking.part.id}"
+          >
+            "Use this time"
+          </a>
+        </div>
       }
     </div>
     if not is_canceled { <div class="answer"><AnswerBadge booking={booking}/></div> }

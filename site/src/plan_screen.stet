@@ -1,20 +1,22 @@
 // Where a director lays out the day. Nothing is saved, and nobody is asked, until she presses Save.
 import drafts
 import editing { Draft }
+import form_state
 import router
 import extra/sortable { Sortable }
 import ../../share/plan { Kind, Part, Plan, max_parts }
 import ../../share/timetable { Span, Timing, minute_of }
 import ../../src/arranging
-import ../../src/funerals { Overview }
+import ../../src/funerals { Booking, Overview }
 import ../../src/people { Provider }
 import ./change_preview { ChangePreview }
 import ./day_chart { Bar, DayChart }
 import ./layout { Field, Shell }
 import ./part_fields { PartFields }
-import ./wording { KindIcon }
+import ./wording { KindIcon, offer_text }
 
-view PlanScreen(id: Text) at "/funerals/{id}/plan" in Shell {
+// `offer_for` is the id of a part whose provider's offer is to be tried.
+view PlanScreen(id: Text, edit offer_for: Int? = none) at "/funerals/{id}/plan" in Shell {
   live overview = await Server.funerals.one(id)
   live providers = await Server.people.providers()
   live places = await Server.funerals.places()
@@ -29,11 +31,21 @@ view PlanScreen(id: Text) at "/funerals/{id}/plan" in Shell {
         </span>
       </p>
     }
-    <PlanForm overview={@overview} providers={@providers} places={@places}/>
+    <PlanForm
+      overview={@overview}
+      providers={@providers}
+      places={@places}
+      offer_for={edit @offer_for}
+    />
   </main>
 }
 
-view PlanForm(overview: Overview, providers: List<Provider>, places: List<Text>) {
+view PlanForm(
+  overview: Overview,
+  providers: List<Provider>,
+  places: List<Text>,
+  edit offer_for: Int?,
+) {
   var draft = Draft.of(overview.plan)
   live ids = @draft.parts.filter_map(part => part.id.value())
   live timings = timings_so_far(@draft)
@@ -47,7 +59,23 @@ view PlanForm(overview: Overview, providers: List<Provider>, places: List<Text>)
     @draft.start.value()
   }
 
+  live is_restoring = drafts.exists("plan") and not form_state.is_dirty("plan")
   var last_start = overview.plan.start
+  var offer_news: Text? = none
+
+  // The offer goes on top of her unsaved edits, which are put back just after the form appears. One
+  // that another tab is using never is, so the wait has a limit.
+  task try_offer {
+    restart on overview.id, @is_restoring
+
+    await next_draw()
+    if @is_restoring { await sleep(1s) }
+
+    // Taking it out of the address keeps a reload from undoing what she does next.
+    part_id = @offer_for.take() else return
+    @offer_news = use_offer(edit @draft, overview.bookings.first_where(it => it.part.id == part_id))
+    keep_start()
+  }
 
   task remember_start {
     restart on @real_start
@@ -76,6 +104,7 @@ view PlanForm(overview: Overview, providers: List<Provider>, places: List<Text>)
   }
 
   <form
+    id="plan"
     class="plan"
     edits={edit @draft}
     key={overview.id}
@@ -86,6 +115,7 @@ view PlanForm(overview: Overview, providers: List<Provider>, places: List<Text>)
   >
     <div class="stack">
       <drafts.Autosave name="plan"/>
+      if @offer_news is some(news) { <p class="alert offer-news" role="status">{news}</p> }
       <div class="day-fields">
         <Field label="Date" type="date" value={edit @draft.date} required/>
         if has_fixed_time(@draft) {
@@ -188,6 +218,20 @@ fn has_fixed_time(draft: Draft<Plan>) -> Bool {
 }
 
 fn title_of(part: Draft<Part>, i: Int) -> Text { part.title.value() else "Part {i + 1}" }
+
+// Returns what to tell the director.
+fn use_offer(edit draft: Draft<Plan>, booking: Booking?) -> Text {
+  (some(offering), some(offer)) =
+    (booking, booking?.offer) else return "That offer no longer stands, so it hasn't been used."
+  var first = draft.parts.find_where(part => part.id.value() == offering.part.id)
+    else return "You've removed “{offering.part.title}” from this plan, so its offer hasn't been used."
+  while first > 0 and draft.parts[first].timing.is_alongside.value() == true { first -= 1 }
+
+  draft.date.set(offer.date)
+  draft.parts[first].timing.is_alongside.set(false)
+  draft.parts[first].timing.fixed_at.set(offer.begins)
+  "{offering.provider.name} offered {offer_text(offer)}. Nothing changes until you save."
+}
 
 // An officiant who is added straight after a venue nearly always takes the service there.
 fn share_venue(edit draft: Draft<Plan>) {
