@@ -267,6 +267,7 @@ test "a provider declines with an offer, changes it, and withdraws it" with test
     tab.type("Time that you offer", "14:00")
     tab.click("Decline this request")
     expect tab.has_text(css(".offer"), "You've offered Fri, Mar 12, 2027, at 2:00 PM.")
+    expect tab.texts(css("button.primary")) == ["Accept as asked"]
 
     tab.click("Change offer to do Burial for Edith Marsh")
     tab.type("Date that you offer", "2027-03-13")

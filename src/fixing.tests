@@ -150,3 +150,17 @@ test "two directors whose changes both move the start keep both" {
     expect home.asked() == ["cars 9:55-10:35"]
   })
 }
+
+test "a part that one director fixes and another joins to the one above has to be mended" {
+  play(() => {
+    home = office.with_five_parts()
+    dan = invited("dan", :director).0.open_tab("/funerals/{home.id}/plan")
+    dan.click(css("[aria-label='Part 4'] [type=checkbox]"))
+    home.revise(office.book)
+    for _ in 0..3 { dan.click("Save the plan") }
+    expect dan.has_text(css("form"), "can't have a fixed time")
+    dan.click("Free part 4")
+    dan.click("Save the plan")
+    expect dan.texts(css(".when strong"))[3] == "11:00 AM"
+  })
+}

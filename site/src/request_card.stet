@@ -151,7 +151,7 @@ view Answering(request: OwnRequest) {
             toasts.show("Thank you. Your acceptance is saved.", kind: :success)
           }
         >
-          "Accept"
+          if request.offer is none { "Accept" } else { "Accept as asked" }
         </button>
       }
     </div>
