@@ -99,16 +99,13 @@ pub fn Plan.with_ids_from(self, saved: Plan) -> Plan {
     result.parts[i] == Part { ..@parts[i], id: result.parts[i].id }
   }
 
-  claim every i in 0..@parts.size {
-    every j in 0..saved.parts.size {
-      saved.has_part(result.parts[i].id)
-        or result.has_part(saved.parts[j].id)
-        or not is_like(
-          result.parts[i].kind,
-          result.terms()[i],
-          saved.parts[j].kind,
-          saved.terms()[j],
-        )
+  claim if result.terms() returns terms {
+    every i in 0..@parts.size {
+      every j in 0..saved.parts.size {
+        saved.has_part(result.parts[i].id)
+          or result.has_part(saved.parts[j].id)
+          or not is_like(result.parts[i].kind, terms[i], saved.parts[j].kind, saved.terms()[j])
+      }
     }
   }
 
@@ -133,7 +130,18 @@ pub fn Plan.with_ids_from(self, saved: Plan) -> Plan {
     }
   }
 
-  Plan { ..self, parts: List.filled_by(ids.size, i => Part { ..@parts[i], id: ids[i] }) }
+  renumbered = Plan {
+    ..self,
+    parts: List.filled_by(ids.size, i => Part { ..@parts[i], id: ids[i] }),
+  }
+
+  prove renumbered.timings() == @timings()
+  prove renumbered.spans() == @spans()
+  prove if renumbered.terms() returns terms {
+    every i in 0..now.size { terms[i] == Terms { ..now[i], part_id: ids[i] } }
+  }
+
+  renumbered
 }
 
 fn Plan.has_part(self, id: Int) -> Bool { @parts.any(part => part.id == id) }

@@ -39,7 +39,25 @@ pub fn spans(start: Int, timings: [Timing]) -> List<Span> {
     or result[0].begins == start
 
   var placed = List<Span>(), free_at = start, is_pinned = false
-  for timing in timings {
+  for done, timing in timings {
+    invariant placed.size == done
+    invariant is_pinned == any i in 0..done { timings[i].fixed_at is not none }
+    invariant every i in 0..done { is_placed(timings[i], placed, i) }
+    invariant every i in 0..done {
+      is_later_fixed(timings, i) or has_time_to_travel(timings[i], placed, i)
+    }
+
+    invariant every i in 1..done {
+      is_later_fixed(timings, i) or wastes_no_time(timings[i], placed, i)
+    }
+
+    invariant every i in 0..done { placed[i].ends <= free_at }
+    invariant if done == 0 {
+      free_at == start
+    } else {
+      any i in 0..done { placed[i].ends == free_at }
+    }
+
     var begins = match placed.last() {
       none => start
       some(previous) => if timing.is_alongside { previous.begins } else { free_at + timing.travel }

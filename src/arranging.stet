@@ -7,6 +7,7 @@ import ../share/contact { Name }
 import ../share/plan { Plan }
 import ./access
 import ./arrangement { Arrangement }
+import ./consent
 import ./funeral { Details, Funeral }
 import ./notice_mail
 import ./saving { save_funeral }
@@ -146,6 +147,8 @@ fn as_seen(db: State, staff: Staff, seen: Seen<Version>) -> Funeral {
 }
 
 fn check_plan(proposed: Plan, date_today: time.Date) {
+  claim if succeeds and proposed.terms() returns _ { consent.keeps_to_its_times(proposed) }
+
   if proposed.problem(date_today) is some(problem) { fail calls.invalid(problem) }
 }
 

@@ -89,6 +89,14 @@ pub fn between(accounts: Members, before: Funeral, after: Funeral) -> List<(Text
     }
   }
 
+  // Whoever loses a part wasn't among the dropped before, since they still had it.
+  prove if passes_rules(before, after) {
+    every earlier in before.day.requests {
+      consent.is_needed(after.day, earlier.terms)
+        or any it in after.dropped { it.request == earlier and not before.dropped.has(it) }
+    }
+  }
+
   each_once(
     for_providers(before, after) + for_director(accounts, before, after) + for_family(before, after)
   )
