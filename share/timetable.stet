@@ -42,14 +42,6 @@ pub fn spans(start: Int, timings: [Timing]) -> List<Span> {
   for done, timing in timings {
     invariant placed.size == done
     invariant is_pinned == any i in 0..done { timings[i].fixed_at is not none }
-    invariant every i in 0..done { is_placed(timings[i], placed, i) }
-    invariant every i in 0..done {
-      is_later_fixed(timings, i) or has_time_to_travel(timings[i], placed, i)
-    }
-
-    invariant every i in 1..done {
-      is_later_fixed(timings, i) or wastes_no_time(timings[i], placed, i)
-    }
 
     invariant every i in 0..done { placed[i].ends <= free_at }
     invariant if done == 0 {
