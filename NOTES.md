@@ -51,7 +51,7 @@ A provider may learn that the rest of the day has changed, but never how or for 
 - The family's schedule has one entry for parts that begin together at the same place, with each title, until the last of them ends. It's printed and copied so too.
 - The counts above the directors' list cover every coming funeral that has been sent, including those on hold.
 - Providers know nothing of a funeral until a director sends its requests. After that, saving a change asks them at once.
-- A part can go to a provider, a director or an admin whose account isn't disabled. If that stops being so, the plan can't be saved again until their part has a new provider. The plan screen says who it was, and why they need replacing.
+- A part can go to a provider, a director or an admin whose account isn't disabled. If that stops being so, the plan can't be saved again until their part has a new provider. The plan screen says who it was, and why they need replacing. A withdrawn invitation leaves no name, so then it only says why.
 - A provider can be disabled at any time. Their answer is kept, and counts again if they're enabled. While a part's provider is disabled, or their invitation has been withdrawn:
   - The funeral isn't shown as ready, but as on hold if all have accepted. Releasing it is refused, naming the part, and a mail that all have accepted only says that there's been a change.
   - A schedule that's already released stays so, and the family isn't mailed.
@@ -91,6 +91,6 @@ A provider may learn that the rest of the day has changed, but never how or for 
 - An offer is refused, with its decline, if it's the time asked, has passed, or would end their part past midnight. A time has passed from the minute that it names, by the funeral home's clock.
 - While the request stays declined, they can change or withdraw the offer. Each counts as an answer, toward the 50 too, and is mailed as a decline. Sending the same offer and reason again changes nothing.
 - Directors see an offer on its part. The history keeps each offer and each withdrawal.
-- "Use this time" opens the plan, with any unsaved edits, on the offer's date and with its part fixed at its time. If that part begins together with others, the first of them is fixed instead. Other fixed times stay, and nothing changes until she saves. If the offer has just lapsed, or her unsaved edits remove its part, the screen says so and leaves the plan alone.
+- "Use this time" opens the plan, with any unsaved edits, on the offer's date and with its part fixed at its time. If that part begins together with others, the first of them is fixed instead. Other fixed times stay, and nothing changes until she saves. If the offer has just lapsed, or her unsaved edits remove its part, the screen says so and leaves the plan alone. Unsaved edits that another open tab is using stay in that tab.
 - An offer isn't consent, so its provider is asked like anyone else whose time changes.
 - An offer lapses when its provider accepts, is asked afresh or is dropped, when its time passes, or when the funeral is canceled. Nobody is mailed about that, and a request whose offer's time has passed stays declined.

@@ -1,6 +1,6 @@
 # Funeral Day
 
-A planner for one funeral home. A director lays out a funeral's parts in order, and the app works out when each begins. Providers accept or decline their own parts. Once all have accepted, she releases the schedule, and the family can read, print and share it. Before she saves a change, she's shown whom it will ask again. NOTES.md has the rules, and what was decided where SPEC.md is silent.
+A planner for one funeral home. A director lays out a funeral's parts in order, fixes the times that are booked, and the app works out the rest. Providers accept or decline their own parts, and may offer another time. Once all have accepted, she releases the schedule, and the family can read, print and share it. Before she saves a change, she's shown whom it will ask again. NOTES.md has the rules, and what was decided where SPEC.md is silent.
 
 ## Starting it
 
@@ -18,14 +18,16 @@ These are also checked as each change is saved. A proof doesn't cover what anoth
 - A schedule is only ever released while it has a part, and every part's provider has accepted its current date, time and place.
 - No schedule becomes released while one of its providers is disabled or has no account.
 - No answer or change of plan releases a schedule, even if a director makes it. A released one is taken back just when a part is added, moved or removed, its provider, date, time or place changes, or a provider declines.
-- A part whose provider, date, time or place changes has to be answered afresh. Every other answer stands, and only its provider can change it. No change swaps a part for a new one with the same kind, provider, date, time and place.
+- A part whose provider, date, time or place changes has to be answered afresh. Every other answer stands, and only its provider can change it or its offer. No change swaps a part for a new one with the same kind, provider, date, time and place.
 - A provider who loses a part keeps it as it last was for them, until they're given it again. Nobody is dropped from a part that they still have.
-- A plan has up to 20 parts, each once, and ends by midnight. A request's answer changes at most 51 times.
+- A fixed part begins at exactly its time, and no part is left less than its length or its travel time.
+- A plan has up to 20 parts, each once, and begins and ends on its own date. A request's answer or offer changes at most 51 times.
 - Only a director opens, plans, releases or cancels a funeral, or changes its family.
 - A funeral begins as a draft, and is only deleted as one. Once it's canceled it stays so, with its plan and its answers as they were.
 
 ### Of answers
-- Accepting or declining succeeds exactly when it names the caller's own current request, its answer hasn't changed since they saw it, their page doesn't say that it changed unread, the funeral is neither canceled nor over, they've answered it fewer than 50 times or are backing out, and they aren't backing out of a part that has begun. That request then has the answer, and no other request changes. Otherwise nothing does.
+- Accepting or declining succeeds exactly when it names the caller's own current request, its answer hasn't changed since they saw it, their page doesn't say that it changed unread, the funeral is neither canceled nor over, they've answered it fewer than 50 times or are backing out, they aren't backing out of a part that has begun, and any offer is of another time that's still to come and would end their part by midnight. That request then has the answer and the offer, and no other request changes. Otherwise nothing does.
+- An offer never moves a part or counts as an acceptance. The plan is as it was, the request is declined, and the day is neither released nor ready.
 - No mutation puts an answer on any request but the one that its caller's browser named. `save_funeral` requires that. It isn't checked again at run time, since `State.rules` can't see a call.
 - From the minute that a part begins, no mutation undoes its acceptance, unless a director changes the part or removes it. `save_funeral` requires that too, by the time zone that its caller passes.
 - An outdated request never becomes current again, even if the change or the newer answer is undone.
@@ -34,23 +36,24 @@ That the page names the request that was on the screen is only tested, and so is
 
 ### Of what people are told
 These are proved of the functions that decide them. Finding the right funerals, passing the results on, drawing them and sending the mail are only tested. So is holding back a mail from someone who has lost access, and rewording one that's no longer true.
-- The first part begins the day. Each later one begins with the part before it if it's marked so, and otherwise as soon as all the earlier ones are over and its travel time has passed.
+- With nothing fixed, the first part begins at the day's start. A fixed part begins at its time, and the first such part is reached with no time to spare. Any other begins with the part before it if it's marked so, and otherwise as soon as all the earlier ones are over and its travel time has passed.
+- A plan's times are refused just when a part can't be reached in time or the day crosses a midnight. The first part that's out of reach is the one that's picked, and the minutes short or to spare are exact. The refusal's wording, and the start that's saved and listed, are only tested.
 - The preview of a change names exactly the parts that saving it asks about or drops, and is right about whether it takes a release back. That's for the funeral as her page last had it, and a save isn't refused if a colleague has just sent or released the same plan.
 - A change has a mail for exactly those providers whom it asks, another for exactly those who lose a part, another for exactly those with a part whose title, kind or instructions change while its time and place don't, and another for all who have a part when it's canceled. A relative has one just when they're given the schedule, when it's taken back from them, and when the funeral is canceled. No change has the same mail twice for one person.
-- Every decline has a mail for the funeral's director if she can still act as one, and otherwise for every director and admin who has joined and isn't disabled. Nobody else has one, and they're only mailed that all have accepted if they have. That an admin is always left to get it is only tested.
+- Every decline, and every change to its offer, has a mail for the funeral's director if she can still act as one, and otherwise for every director and admin who has joined and isn't disabled. Nobody else has one, and they're only mailed that all have accepted if they have. That an admin is always left to get it is only tested.
 - A director's list of who has yet to answer has exactly those providers, each once, and is empty for a canceled funeral. A funeral is ready just when it awaits release, all have accepted, and none of them is disabled or gone.
 - A provider is given all of their own requests in a funeral and no others, each with its own part's title and instructions. One is shown as confirmed just while the schedule is released, and as no longer needed just when they've lost that part.
-- A family is given times only while they're released, and only times and places that were accepted. Everyone in that family is given its view, and nobody else is.
+- A family is given times only while they're released, and only times and places that were accepted. Parts that begin together at one place have one entry, which has each one's title and lasts until the last ends. Everyone in that family is given its view, and nobody else is.
 
 ## What's only checked at run time
 A change isn't saved if it rewrites the history, or if anyone but a director sets someone else's contact details.
 
 ## What's only tested
 Run `stet test --scripts`, and add `--thorough` for all the generated cases.
-- That the whole server does as NOTES.md says. src/agreement.tests takes generated steps on it and on a plain model of one funeral, while people are disabled, demoted and restored and its parts begin. It compares the refusals, the mail and what each person is sent, and the mail again after an outage of the relay.
+- That the whole server does as NOTES.md says. src/agreement.tests takes generated steps on it and on a plain model of one funeral, while times are fixed and offered, people are disabled, demoted and restored, and its parts begin. It compares the refusals, the mail and what each person is sent, and the mail again after an outage of the relay.
 - That no route gives away what's hidden. src/privacy.tests and src/access.tests compare two worlds for each secret. They don't compare timing or mail. src/notices.tests checks the mail after each way of losing access.
-- Races. src/races.tests overlaps answers, changes, a release and a cancellation in all 144 orders of arrival of its two sets of calls. src/missing_provider.tests and missing_director.tests race disabling someone with a release and a decline. Orders of the server's own tasks are only sampled.
-- Everything else: all that the page shows, which funerals are marked as needing a provider or a director, whom to phone, what a mail says, the other mails, the history, the other rules about dates that have passed, accounts, crashes and a bad network.
+- Races. src/races.tests overlaps answers, changes, a release and a cancellation in all 144 orders of arrival of its two sets of calls. src/missing_provider.tests and missing_director.tests race disabling someone with a release and a decline, and src/offers.tests races a new offer with the use of the old one. Orders of the server's own tasks are only sampled.
+- Everything else: all that the page shows, "Use this time", keeping the start when a time is freed, that a lapsed offer is no longer shown, which funerals are marked as needing a provider or a director, whom to phone, what a mail says, the other mails, the history, the other rules about dates that have passed, accounts, crashes and a bad network.
 
 ## Reading the code
 - share/ has the plan, its timetable and the preview of a change, which both the server and the page use.
@@ -70,3 +73,5 @@ For a hosting service, run `stet release --verify --target x86_64-linux-gnu` and
 - ADMIN_EMAIL and ADMIN_PASSWORD add an admin. Use an address that's yours, since its mail can reset the password. If no admin can sign in, a new address adds another.
 - TZ is the funeral home's time zone, such as Europe/London. It decides when a part has begun and when a day has passed.
 - SMTP is the mail relay's HOST:PORT, and SMTP_LOGIN is user:password@HOST if it needs a login. MAIL_FROM is the sender's address, and SITE_URL is where a mail's links lead.
+
+A build from before fixed times and offers won't start once either has been saved, so take a backup before you upgrade from one.
