@@ -108,11 +108,13 @@ fn provider_and_relative(director: TestClient, name: Str) -> TestClient {
   var planned = sample_plan(List.filled(4, provider_id))
   planned.parts.push(Part { ..planned.parts[0], id: 5, kind: :reception })
   planned.parts.push(Part { ..planned.parts[0], id: 6, kind: :other })
+  planned.parts[3].timing.fixed_at = at(12)
   _ = director.send(Server.arranging.revise(id, Edit.of(Plan { ..planned, parts: [] }, planned)))
   director.send(Server.family.add(id, Contact { name }, "{name}@example.com"))
 
   seen = Seen.of(Version { id, plan: planned })
   director.send(Server.arranging.send(seen))
+  office.make_offer(provider, office.offer_of(13, 10))
   for request in provider.send(Server.requests.mine()) {
     provider.send(Server.requests.accept(Seen.of(request.question)))
   }
