@@ -1,7 +1,7 @@
 # Notes
 
 ## Open questions about the spec
-- **Should a provider be able to withdraw an offer once the funeral's own day has passed?** An offer of a later date still stands then, and a director can use it. But changing or withdrawing it is an answer, and a past funeral can't be answered, so today they have to phone, or decline when they're asked afresh.
+None.
 
 ## Rules that always hold
 ### Consent
@@ -16,16 +16,18 @@
 9. Every decline is mailed to someone who can act on it.
 10. Once a part has begun, its provider can't undo their acceptance.
 11. An offer alone never moves a part, and never counts as an acceptance.
+12. "Accept all" never undoes a decline, and never answers for another provider.
+13. "Accept all" never moves a part or releases a schedule.
 
 ### Times
-12. A fixed part begins at exactly its time, and no part is left less than its travel time.
+14. A fixed part begins at exactly its time, and no part is left less than its travel time.
 
 ### Who sees and does what
 | Person | Sees | Does |
 |-|-|-|
 | Director | Every funeral, with its answers and its history, and everyone's contact details | Plans, sends requests, reminds, releases and cancels. Invites providers and families |
 | Admin | The same | The same, and also invites directors and gives roles |
-| Provider | Their own requests once they're sent, with whose funeral it is and how to reach its director. Never another provider's part or offer, the family, which times are fixed or the minutes to spare | Accepts or declines their own requests, and may offer another time |
+| Provider | Their own requests once they're sent, with whose funeral it is and how to reach its director. Never another provider's part or offer, the family, which times are fixed or the minutes to spare | Accepts or declines their own requests, or accepts all that are waiting at once, and may offer another time |
 | Family | That the funeral is being arranged, and how to reach its director. The date, times and places only while it's released. Never a provider's instructions, reasons or offers, which times are fixed or the minutes to spare | Prints or copies the schedule |
 | Anyone else | Nothing | Nothing. Accounts are by invitation |
 
@@ -46,7 +48,7 @@ A provider may learn that the rest of the day has changed, but never how or for 
 - A provider who is moved to another part, or to a new one of another kind, is asked again even at the same time and place.
 - An acceptance can't be taken back from the minute that its part begins, by the funeral home's clock. The card offers no Decline then. One that's sent anyway that day is refused, and says to phone the director. Nothing changes, and nobody is mailed.
 - A request that's unanswered or declined can be answered until its day is over, since a director may change or cancel a day that's under way.
-- A provider answers each of their parts separately. After 50 answers to one request they can only back out of an acceptance, until they're asked afresh.
+- Each of a provider's parts has its own answer and its own buttons. After 50 answers to one request they can only back out of an acceptance, until they're asked afresh.
 - A plan that's being edited is kept on the director's device, for her account, until she saves or cancels it.
 - The family's schedule has one entry for parts that begin together at the same place, with each title, until the last of them ends. It's printed and copied so too.
 - The counts above the directors' list cover every coming funeral that has been sent, including those on hold.
@@ -90,7 +92,16 @@ A provider may learn that the rest of the day has changed, but never how or for 
 - When declining, a provider may offer one other date and time to begin, for the same length and place. They never learn whether it fits the rest of the day.
 - An offer is refused, with its decline, if it's the time asked, has passed, or would end their part past midnight. A time has passed from the minute that it names, by the funeral home's clock.
 - While the request stays declined, they can change or withdraw the offer. Each counts as an answer, toward the 50 too, and is mailed as a decline. Sending the same offer and reason again changes nothing.
-- Directors see an offer on its part. The history keeps each offer and each withdrawal.
+- Once a funeral's day has passed, an offer can't be changed or withdrawn, and the provider phones. An offer of a later date still stands then, and a director can use it.
+- Directors see an offer on its part. While any stands, the banner on the funeral's screen says who has made one, even after the funeral's day. The history keeps each offer and each withdrawal.
 - "Use this time" opens the plan, with any unsaved edits, on the offer's date and with its part fixed at its time. If that part begins together with others, the first of them is fixed instead. Other fixed times stay, and nothing changes until she saves. If the offer has just lapsed, or her unsaved edits remove its part, the screen says so and leaves the plan alone. Unsaved edits that another open tab is using stay in that tab.
 - An offer isn't consent, so its provider is asked like anyone else whose time changes.
 - An offer lapses when its provider accepts, is asked afresh or is dropped, when its time passes, or when the funeral is canceled. Nobody is mailed about that, and a request whose offer's time has passed stays declined.
+
+### Accept all
+- "Accept all" is above a provider's requests that need an answer, with a count, if it would accept two or more. One press accepts them, across funerals, with no further question, and the page says how many.
+- It takes only unanswered requests that can still be answered, so it leaves alone whatever they've declined, and any offer.
+- It leaves out a request that overlaps an accepted or waiting one of theirs for another funeral. That card says so, naming an accepted one if there is one, and can still be accepted by itself. Times that only touch don't overlap, and a request that's declined, canceled or no longer needed overlaps nothing.
+- It accepts just the requests that the button counted, so one that arrives after the press stays waiting.
+- If one of those has since changed, been answered or come to overlap another, none is accepted, and they're asked to look again. So too, once, if someone else changed what the button counts while the page was open.
+- Each acceptance has its usual line in the history. The director gets her usual mail, once, for each funeral where it brings the last acceptance.
