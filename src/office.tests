@@ -104,6 +104,37 @@ pub const booked_times: List<Text> = [
   "hall 13:45-15:45",
 ]
 
+// Two funerals that have been sent, whose providers are the cars, the church and the sexton.
+// - Edith's is on March 6. The cars have 10:00 to 10:30, 11:30 to 11:50 and 12:20 to 12:40, the
+//   church has 10:30 to 11:30, and the sexton has 11:50 to 12:20.
+// - Tom's is on March 7. The cars have 14:00 to 14:30, and the church has 14:30 to 15:30.
+pub fn with_two_funerals() -> (Office, Office) {
+  var edith = with_draft()
+  _ = edith.providers.remove(2)
+  [hearse, service, _, burial] = edith.overview().plan.parts else panic("the day has four parts")
+  parts: List<Part> = [
+    hearse,
+    Part { ..service, timing: Timing { length: 60 } },
+    Part { ..hearse, id: 3, title: "To the cemetery", timing: Timing { length: 20 } },
+    Part { ..burial, timing: Timing { length: 30 } },
+    Part { ..hearse, id: 5, title: "Home again", timing: Timing { length: 20 } },
+  ]
+
+  edith.revise(it => it = Plan { date: funeral_day.with_day(6), start: at(10), parts })
+  edith.dora.send(Server.arranging.send(edith.seen()))
+  toms_plan = Plan { date: funeral_day.with_day(7), start: at(14), parts: parts[..2] }
+  tom = edith.send_another("Tom Reed", toms_plan)
+  (edith, tom)
+}
+
+// Dora opens another funeral, and sends its requests.
+pub fn Office.send_another(self, name: Str, planned: Plan) -> Office {
+  other = Office { ..self, id: @dora.send(Server.arranging.open(name, planned.date, planned.start)) }
+  other.revise(it => it = planned)
+  @dora.send(Server.arranging.send(other.seen()))
+  other
+}
+
 // Takes a draft all the way to its release.
 pub fn Office.agree(self) {
   @dora.send(Server.arranging.send(@seen()))

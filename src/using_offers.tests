@@ -1,10 +1,12 @@
 // A director who presses "Use this time". The funeral is on March 6.
+import calls { Seen }
 import test_tabs { BrowserTab, css }
-import server/scenarios { becomes_true }
+import server/scenarios { becomes_true, move_clock }
 import ./account { signed_in }
 import ./main { play }
 import ./notices { mail_after, to }
-import ./office { Office, accept, make_offer, offer_of, request_of }
+import ./office { Office, accept, decline, make_offer, offer_of, request_of }
+import ./requests
 
 with scenarios, test_tabs
 
@@ -137,5 +139,57 @@ test "an offer that has lapsed, or whose part she has removed, leaves the plan a
 
     expect tab.has_text(css(".offer-news"), "hasn't been used")
       and tab.value("Date") == "2027-03-06"
+  })
+}
+
+fn banner(home: Office) -> Text { open_funeral(home).texts(css(".next-step p")).join("") }
+
+test "the banner names each provider whose offer stands, once" {
+  play(() => {
+    (edith, _) = office.with_two_funerals()
+    [cars, church, sexton] = edith.providers else panic("there are three")
+    decline(church)
+    expect banner(edith)
+      == "Offer them another time or place, or choose someone else. Yet to answer: cars and sexton."
+
+    for request in cars.send(Server.requests.mine())[..3] {
+      cars.send(Server.requests.decline(Seen.of(request.question), "", offer: offer_of(2, 9)))
+    }
+
+    advice = "Use an offer below, try another time or place, or choose someone else."
+    expect banner(edith) == "cars has offered another time. {advice} Yet to answer: sexton."
+    make_offer(sexton, offer_of(6, 15))
+    expect banner(edith) == "cars and sexton have each offered another time. {advice}"
+    move_clock(24h)  // The cars' offers lapse.
+    expect banner(edith) == "sexton has offered another time. {advice}"
+    make_offer(sexton, none)
+    expect banner(edith) == "Offer them another time or place, or choose someone else."
+  })
+}
+
+test "after the funeral's day, an offer can't be changed or withdrawn, but can still be used" {
+  play(() => {
+    (edith, _) = office.with_two_funerals()
+    sexton = edith.providers[2]
+    make_offer(sexton, offer_of(11, 11, 50))
+    move_clock(24h * 6)
+    for offer in [some(offer_of(11, 14)), none] {
+      expect make_offer(sexton, offer) fails e and "{e}".contains("funeral has already passed")
+    }
+
+    sextons_tab = sexton.open_tab("/requests")
+    sextons_tab.click("Show past requests")
+    expect sextons_tab.count(css(".offer")) == 1 and sextons_tab.count(css("article button")) == 0
+    expect banner(edith)
+      == "sexton has offered another time. If the funeral was postponed, give the plan a new date."
+
+    tab = open_funeral(edith)
+    tab.click("Use this time")
+    tab.click("Save the plan")
+    asked = edith.providers
+      .flat_map(it => it.send(Server.requests.mine()))
+      .filter(it => it.question.funeral_id == edith.id and it.standing is :waiting)
+    expect asked.map(it => (it.question.terms.date.day, it.question.terms.span.begins)).sorted()
+      == [(11, 600), (11, 630), (11, 690), (11, 710), (11, 740)]
   })
 }

@@ -3,7 +3,7 @@ import calls
 import locale
 import widgets/toasts
 import ../../src/arranging { Version }
-import ../../src/funerals { Overview }
+import ../../src/funerals { Booking, Overview }
 import ./wording { phone_reminder }
 
 pub view NextStep(overview: Overview) {
@@ -37,18 +37,32 @@ fn advice(overview: Overview) -> Text {
     "Yet to answer: {locale.list(overview.waiting_for)}."
   }
 
+  offered = who_has_offered(overview.bookings)
   match overview.status {
     :canceled if not overview.is_over and phone_reminder(overview.bookings) is some(reminder) =>
       reminder
     :canceled => "Its providers and its family can see that."
-    _ if overview.is_over => "If the funeral was postponed, give the plan a new date."
+    _ if overview.is_over => "{offered}If the funeral was postponed, give the plan a new date."
     :draft => "Providers see nothing until you've planned the day and sent the requests."
+    :declined if not offered.is_empty() =>
+      "{offered}Use an offer below, try another time or place, or choose someone else. {waiting}"
     :declined => "Offer them another time or place, or choose someone else. {waiting}"
     :waiting => waiting
     :on_hold => "Choose someone else for it, or enable its provider under People."
     :ready => "The family will see the times once you release them."
     :released if overview.family.is_empty() => "Add a family member, so that they can see it."
     :released => "The family can announce it. Changing a time or a place will take it back."
+  }
+}
+
+// A sentence to go before the advice, which is empty unless an offer stands.
+fn who_has_offered(bookings: [Booking]) -> Text {
+  offering = bookings.filter(it => it.offer is not none)
+  names = Map.of(offering, it => (Text(it.part.provider_id), Text(it.provider.name))).values()
+  match names.size {
+    0 => ""
+    1 => "{names[0]} has offered another time. "
+    else => "{locale.list(names)} have each offered another time. "
   }
 }
 
