@@ -115,6 +115,7 @@ fn provider_and_relative(director: TestClient, name: Str) -> TestClient {
   seen = Seen.of(Version { id, plan: planned })
   director.send(Server.arranging.send(seen))
   office.make_offer(provider, office.offer_of(13, 10))
+  _ = provider.send(office.accepting_all(provider))
   for request in provider.send(Server.requests.mine()) {
     provider.send(Server.requests.accept(Seen.of(request.question)))
   }

@@ -180,6 +180,15 @@ pub fn make_offer(provider: TestClient, offer: Offer?) { provider.send(offering(
 
 pub fn accept(provider: TestClient) { provider.send(Server.requests.accept(seen_by(provider))) }
 
+// What the provider's "Accept all" counts.
+pub fn counted_by(provider: TestClient) -> List<Question> {
+  provider.send(Server.requests.mine()).filter(it => it.is_in_accept_all).map(it => copy it.question)
+}
+
+pub fn accepting_all(provider: TestClient) -> ExportCall<Int> {
+  Server.requests.accept_all(Seen.of(counted_by(provider)))
+}
+
 pub fn Office.accept_all(self) {
   for provider in @providers { accept(provider) }
 }
@@ -223,9 +232,12 @@ pub fn pry(outsider: TestClient, seen: Seen<Version>) {
     expect outsider.send(deciding) fails e and e.kind is :forbidden | :signed_out
   }
 
+  // `two_worlds` needs a call that works, and this one does for someone with no requests too.
+  _ = outsider.post_call(Server.requests.accept_all(Seen.of([])))
   for terms in known.terms() {
     for answer_count in 0..=1 {
       guess = Seen.of(Question { funeral_id: id, terms, round: 1, answer_count })
+      _ = outsider.post_call(Server.requests.accept_all(Seen.of([copy guess.value])))
       _ = outsider.post_call(Server.requests.accept(guess))
       _ = outsider.post_call(Server.requests.decline(guess, ""))
     }

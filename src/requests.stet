@@ -1,5 +1,6 @@
 // What a provider sees and does.
 import calls { Seen }
+import time
 import zone { LocalTime }
 import server/backend { Now, ServerZone, Tx, User }
 import server/members { Members }
@@ -9,8 +10,9 @@ import ./access
 import ./account { director_contact }
 import ./arrangement { Answer, Offer, Request, Sighting }
 import ./consent
+import ./diary { Diary }
 import ./funeral { Job, Standing }
-import ./saving { save_funeral }
+import ./saving { Answered, save_funeral }
 import ./state { database, State }
 import ./today
 
@@ -33,6 +35,7 @@ pub data OwnRequest {
   last_accepted: Terms?,
   is_binding: Bool,
   is_over: Bool,
+  is_in_accept_all: Bool,
 }
 
 // The earliest comes first.
@@ -44,16 +47,29 @@ export query mine(
 ) -> List<OwnRequest> {
   (accounts, local) = (database.members(), zone.to_local(now))
   database.read(request, db => {
-    access.own_jobs(db, user)
-      .map(((id, job)) => shown(db, accounts, id, job, local))
+    jobs = access.own_jobs(db, user)
+    diary = Diary.of(jobs, local.date)
+    jobs
+      .map(((id, job)) => shown(db, accounts, diary, id, job, local))
       .sorted_by(it => (it.question.terms.date, it.question.terms.span.begins))
   })
 }
 
-fn shown(db: State, accounts: Members, funeral_id: Str, job: Job, now: LocalTime) -> OwnRequest {
-  Sighting { terms, round, answer_count } = job.request.sighting()
+fn question_of(funeral_id: Str, request: Request) -> Question {
+  Sighting { terms, round, answer_count } = request.sighting()
+  Question { funeral_id, terms, round, answer_count }
+}
+
+fn shown(
+  db: State,
+  accounts: Members,
+  diary: Diary,
+  funeral_id: Str,
+  job: Job,
+  now: LocalTime,
+) -> OwnRequest {
   OwnRequest {
-    question: Question { funeral_id, terms, round, answer_count },
+    question: question_of(funeral_id, job.request),
     funeral_name: job.funeral_name,
     director: director_contact(db, accounts, job.director_id),
     kind: job.part.kind,
@@ -64,6 +80,7 @@ fn shown(db: State, accounts: Members, funeral_id: Str, job: Job, now: LocalTime
     last_accepted: job.request.last_accepted,
     is_binding: job.request.is_binding(now),
     is_over: job.request.terms.date < now.date,
+    is_in_accept_all: diary.is_in_accept_all(funeral_id, job),
   }
 }
 
@@ -168,5 +185,41 @@ fn answer(
   // The request is current. But if it changed on their screen a moment ago, they haven't read it,
   // and this refuses their first press.
   seen.check_unchanged(seen.value, arrangement.outdated)
-  save_funeral(edit db, edit tx, funeral_id, saved, changed, answered: seen, zone: zone)
+  save_funeral(edit db, edit tx, funeral_id, saved, changed, answered: :one(seen), zone: zone)
+}
+
+// ## Accept all
+
+pub const outdated_list =
+  "Your requests have changed since you saw them, so none was accepted. Please look at them again."
+
+// Accepts just the requests that the button counted, or else none of them. Returns how many.
+export mutation accept_all(
+  user: User,
+  edit db: State,
+  edit tx: Tx,
+  zone: ServerZone,
+  seen: Seen<List<Question>>,
+) -> Int {
+  due = acceptable(access.own_jobs(db, user), today.date_in(zone, tx.now))
+  seen.check_unchanged(seen.value.filter(question => due.has(question)), outdated_list)
+  answered: Answered = :several(seen)
+  for question in seen.value {
+    saved = access.funeral_to_answer(db, tx, question.funeral_id, question.terms)
+    var changed = copy saved
+    changed.day.answer(question.sighting(), :accepted)
+    save_funeral(edit db, edit tx, question.funeral_id, saved, changed, answered: answered)
+  }
+
+  seen.value.size
+}
+
+fn acceptable(jobs: [(Text, Job)], date_today: time.Date) -> Set<Question> {
+  diary = Diary.of(jobs, date_today)
+  var due = Set<Question>()
+  for (id, job) in jobs {
+    if diary.is_in_accept_all(id, job) { due.add(question_of(id, job.request)) }
+  }
+
+  due
 }

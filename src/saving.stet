@@ -10,15 +10,25 @@ import ./notices
 import ./requests { Question }
 import ./state { State }
 
-// `answered` is the request that the caller was looking at, if this change answers one. It then
-// needs `zone` too, which gives the funeral home's clock.
+// The requests that the caller was looking at, if a change answers any.
+pub type Answered = nothing | one(Seen<Question>) | several(Seen<List<Question>>)
+
+spec fn Answered.has(self, holds: fn(Question) -> Bool) -> Bool {
+  match self {
+    :nothing => false
+    :one(seen) => holds(seen.value)
+    :several(seen) => any question in seen.value { holds(question) }
+  }
+}
+
+// A change that may undo an acceptance needs `zone`, which gives the funeral home's clock.
 pub fn save_funeral(
   edit db: State,
   edit tx: Tx,
   id: Str,
   before: Funeral,
   after: Funeral,
-  answered: Seen<Question>? = none,
+  answered: Answered = :nothing,
   zone: ServerZone? = none,
 ) {
   proved require db.funeral(id) == before
@@ -27,11 +37,12 @@ pub fn save_funeral(
   proved require every request in after.day.requests {
     request.answer is :waiting
       or before.day.requests.has(request)
-      or (answered is some(seen)
-        and seen.value.funeral_id == id
-        and seen.value.terms == request.terms
-        and seen.value.round == request.round
-        and consent.is_current(before.day, seen.value.sighting()))
+      or answered.has(question => {
+        question.funeral_id == id
+          and question.terms == request.terms
+          and question.round == request.round
+          and consent.is_current(before.day, question.sighting())
+      })
   }
 
   // Once a part has begun, its acceptance can't be undone. `State.rules` can't see the zone either.
