@@ -36,9 +36,13 @@ pub view RequestCard(request: OwnRequest, clash: OwnRequest?) {
       </p>
     }
     if clash is some(other) {
+      how = if other.standing is :waiting { "been asked for" } else { "accepted" }
       <p class="alert warning">
-        "This overlaps the funeral of {other.funeral_name}, where you've accepted {span_text(other.question.terms.span)}."
+        "This overlaps the funeral of {other.funeral_name}, where you've {how} {span_text(other.question.terms.span)}."
       </p>
+      if request.standing is :waiting {
+        <p class="left-out muted">"So it's left out of “Accept all”, but you can accept it by itself."</p>
+      }
     }
     if request.standing is :declined(reason) and not reason.is_blank() {
       <p class="muted">"You said: “{reason}”"</p>

@@ -1,5 +1,7 @@
 // A provider's requests, with those that need an answer first.
-import ../../src/requests { OwnRequest }
+import calls
+import widgets/toasts
+import ../../src/requests { OwnRequest, Question }
 import ./layout { Shell }
 import ./request_card { RequestCard }
 
@@ -34,6 +36,7 @@ view RequestsScreen() at "/requests" in Shell {
     if not @mine.any(request => pile_of(request) is :to_answer) {
       <p class="empty">"Nothing needs your answer. You'll get an email when something does."</p>
     }
+    <AcceptAll counted={@mine.filter(it => it.is_in_accept_all).map(it => copy it.question)}/>
     <Cards shown={@to_come} mine={@mine}/>
     if @shows_past {
       <Cards shown={@past} mine={[]}/>
@@ -41,6 +44,23 @@ view RequestsScreen() at "/requests" in Shell {
       <p><button on.click={@shows_past = true}>"Show past requests"</button></p>
     }
   </main>
+}
+
+// The press names each request that was counted, so it can't apply to any others.
+view AcceptAll(counted: List<Question>) {
+  live decision = calls.deciding_on(counted)
+
+  if counted.size >= 2 {
+    <button
+      class="primary accept-all"
+      on.click={
+        count = await Server.requests.accept_all(@decision.seen)
+        toasts.show("Thank you. {count} requests were accepted.", kind: :success)
+      }
+    >
+      "Accept all ({counted.size})"
+    </button>
+  }
 }
 
 // All the piles are in one loop, so that a card which moves to another is still the same view. It
@@ -51,17 +71,22 @@ view Cards(shown: List<OwnRequest>, mine: List<OwnRequest>) {
     for i, request in shown key "{request.question.funeral_id} {request.question.terms.part_id}" {
       pile = pile_of(request)
       if i == 0 or pile_of(shown[i - 1]) != pile { <h2>{pile.heading}</h2> }
-      <RequestCard request={request} clash={mine.first_where(other => clashes(request, other))}/>
+      <RequestCard request={request} clash={clash_of(request, mine)}/>
     }
   </section>
 }
 
-// This only leads to a warning, since a firm may well have two hearses.
-fn clashes(request: OwnRequest, other: OwnRequest) -> Bool {
+// This never stops a card's own Accept, since a firm may well have two hearses.
+fn clash_of(request: OwnRequest, mine: [OwnRequest]) -> OwnRequest? {
+  if request.standing is :dropped | :canceled { return none }
+  accepted = mine.first_where(it => it.standing is :accepted | :confirmed and overlaps(request, it))
+  if accepted is not none or pile_of(request) is not :to_answer or request.is_in_accept_all { return accepted }
+  mine.first_where(it => it.standing is :waiting and overlaps(request, it))
+}
+
+fn overlaps(request: OwnRequest, other: OwnRequest) -> Bool {
   (terms, other_terms) = (request.question.terms, other.question.terms)
-  request.standing is not :dropped | :canceled
-    and other.standing is :accepted | :confirmed
-    and other.question.funeral_id != request.question.funeral_id
+  other.question.funeral_id != request.question.funeral_id
     and other_terms.date == terms.date
     and other_terms.span.overlaps(terms.span)
 }

@@ -1,0 +1,173 @@
+// A provider who presses "Accept all". The funerals are described at `with_two_funerals`.
+import calls { Seen }
+import test_tabs { BrowserTab, css }
+import server/scenarios { TestClient, becomes_true, wait }
+import ../share/plan { Part, Plan, at }
+import ./accept_all { move_beside, standings }
+import ./arranging
+import ./main { play }
+import ./office { counted_by, offer_of, with_two_funerals }
+import ./people { invited }
+import ./requests { outdated_list }
+
+with scenarios, test_tabs
+
+fn button_of(tab: BrowserTab) -> Text { tab.texts(css(".accept-all")).join("") }
+
+fn button_for(provider: TestClient) -> Text { button_of(provider.open_tab("/requests")) }
+
+fn press(tab: BrowserTab) { tab.click(css(".accept-all")) }
+
+test "the button counts two or more, says how many were accepted, and is then gone" {
+  play(() => {
+    (edith, tom) = with_two_funerals()
+    expect edith.providers.map(it => button_for(it)) == ["Accept all (4)", "Accept all (2)", ""]
+    tab = edith.providers[0].open_tab("/requests")
+    expect tab.count(css("article button")) == 8
+    press(tab)
+    expect tab.is_visible("Thank you. 4 requests were accepted.") and button_of(tab) == ""
+    expect edith.overview().waiting_for == ["church", "sexton"]
+    expect tom.overview().waiting_for == ["church"]
+
+    tab.click("Decline Home again for Edith Marsh")
+    tab.click("Decline this request")
+    expect standings(edith.providers[0]) == ["accepted", "accepted", "declined", "accepted"]
+  })
+}
+
+test "it leaves a decline and its offer alone" {
+  play(() => {
+    (edith, _) = with_two_funerals()
+    cars = edith.providers[0]
+    tab = cars.open_tab("/requests")
+    tab.click("Decline To the cemetery for Edith Marsh")
+    tab.click("Offer another time")
+    tab.type("Time that you offer", "11:40")
+    tab.click("Decline this request")
+    expect button_of(tab) == "Accept all (3)"
+    press(tab)
+    expect standings(cars) == ["accepted", "declined", "accepted", "accepted"]
+    expect edith.overview().bookings[2].offer == offer_of(6, 11, 40)
+
+    doras_tab = edith.dora.open_tab("/funerals/{edith.id}")
+    expect doras_tab.has_text(css(".next-step"), "cars has offered another time.")
+    tab.click("Withdraw offer to do To the cemetery for Edith Marsh")
+    expect becomes_true(15s, () => not doras_tab.has_text(css(".next-step"), "has offered"))
+  })
+}
+
+test "requests that overlap are left out, say so, and can be accepted by themselves" {
+  play(() => {
+    (edith, tom) = with_two_funerals()
+    move_beside(tom, 10, 15)
+    cars = edith.providers[0]
+    tab = cars.open_tab("/requests")
+    expect button_for(edith.providers[1]) == "" and button_of(tab) == "Accept all (2)"
+    press(tab)
+    expect standings(cars) == ["waiting", "waiting", "accepted", "accepted"]
+    expect tab.texts(css("article .alert")) == [
+      "This overlaps the funeral of Tom Reed, where you've been asked for 10:15 AM – 10:45 AM.",
+      "This overlaps the funeral of Edith Marsh, where you've been asked for 10:00 AM – 10:30 AM.",
+    ]
+
+    expect tab.count(css(".left-out")) == 2
+    tab.click("Accept Hearse and cars for Tom Reed")
+    expect tab.texts(css("article .alert"))
+      == ["This overlaps the funeral of Tom Reed, where you've accepted 10:15 AM – 10:45 AM."]
+    expect tab.count(css(".left-out")) == 1 and counted_by(cars).is_empty()
+    tab.click("Accept Hearse and cars for Edith Marsh")
+    expect standings(cars) == ["accepted", "accepted", "accepted", "accepted"]
+    expect tab.count(css(".left-out")) == 0
+  })
+}
+
+test "times that only touch don't overlap" {
+  play(() => {
+    (edith, tom) = with_two_funerals()
+    move_beside(tom, 9, 30)
+    tab = edith.providers[0].open_tab("/requests")
+    expect button_of(tab) == "Accept all (4)" and tab.count(css("article .alert")) == 0
+  })
+}
+
+test "it leaves alone what's canceled or has gone to another firm" {
+  play(() => {
+    (edith, tom) = with_two_funerals()
+    (firm, firm_id) = invited("firm", :provider)
+    tom.dora.send(Server.arranging.cancel(tom.seen()))
+    edith.revise(it => it.parts[4].provider_id = firm_id)
+    tab = edith.providers[0].open_tab("/requests")
+    expect button_of(tab) == "Accept all (2)"
+    press(tab)
+    expect tab.texts(css("article .badge")) == [
+      "No longer needed",
+      "Funeral canceled",
+      "Accepted, not yet released",
+      "Accepted, not yet released",
+    ]
+
+    expect standings(firm) == ["waiting"]
+  })
+}
+
+test "one press accepts 64 requests in 22 funerals" {
+  play(() => {
+    (edith, _) = with_two_funerals()
+    planned = edith.overview().plan
+    for day in 8..28 {
+      _ = edith.send_another("Funeral {day}", Plan { ..planned, date: planned.date.with_day(day) })
+    }
+
+    tab = edith.providers[0].open_tab("/requests")
+    expect button_of(tab) == "Accept all (64)"
+    press(tab)
+    expect tab.is_visible("Thank you. 64 requests were accepted.")
+    expect standings(edith.providers[0]) == List.filled(64, "accepted")
+  })
+}
+
+test "a request that moves or arrives just before the press isn't accepted unread" {
+  is_new = each(true, false)
+  play(() => {
+    (edith, tom) = with_two_funerals()
+    cars = edith.providers[0]
+    tab = cars.open_tab("/requests")
+    tab.hide()
+    if is_new {
+      _ = tom.send_another("Una Gray", Plan { ..tom.overview().plan, start: at(16) })
+    } else {
+      tom.revise(it => it.start = at(16))
+    }
+
+    tab.show()
+    expect becomes_true(15s, () => tab.is_visible("4:00 PM – 4:30 PM"))
+    press(tab)
+    expect standings(cars).all(it => it == "waiting")
+    press(tab)
+    expect standings(cars).all(it => it == "accepted")
+  })
+}
+
+test "a press that arrives late doesn't undo a decline that was made since, and says so" {
+  play(() => {
+    cars = copy with_two_funerals().0.providers[0]
+    tab = cars.open_tab("/requests")
+    tab.set_network(:late_request(2s))
+    press(tab)
+    cars.send(Server.requests.decline(Seen.of(copy counted_by(cars)[1]), ""))
+    expect becomes_true(15s, () => tab.has_text(css("body"), outdated_list))
+    expect standings(cars) == ["waiting", "declined", "waiting", "waiting"]
+  })
+}
+
+test "a press is saved once, and counted, whatever the network does" {
+  play(() => {
+    cars = copy with_two_funerals().0.providers[0]
+    tab = cars.open_tab("/requests")
+    tab.set_network(each(:lost_request(1), :lost_reply(1), :repeat(5s)))
+    press(tab)
+    expect becomes_true(45s, () => tab.is_visible("Thank you. 4 requests were accepted."))
+    wait(45s)
+    expect scenarios.stored_rows("entries").size == 6  // Two say that a funeral was sent.
+  })
+}
