@@ -137,6 +137,45 @@ test "a made-up list can't undo a decline, accept an overlap or answer for anoth
   })
 }
 
+test "only an accepted or waiting request for another funeral keeps one out" {
+  other = each("waiting", "accepted", "confirmed", "declined", "dropped", "canceled")
+  day = each(6, 7)
+  play(() => {
+    (edith, tom) = with_two_funerals()
+    cars = edith.providers[0]
+
+    // Two of Edith's runs overlap each other, and Tom's has one minute in common with her first.
+    edith.revise(it => for i in [3, 4] { it.parts[i].timing.is_alongside = true })
+    tom.revise(it => it = Plan { ..it, date: it.date.with_day(day), start: at(9, 31) })
+    toms = Seen.of(question_for(cars, tom))
+    match other {
+      "accepted" => cars.send(Server.requests.accept(toms))
+      "confirmed" => {
+        for it in tom.providers[..2] {
+          it.send(Server.requests.accept(Seen.of(question_for(it, tom))))
+        }
+
+        tom.release()
+      }
+      "declined" => cars.send(Server.requests.decline(toms, "", offer: offer_of(6, 10)))
+      "dropped" => tom.revise(it => { _ = it.parts.remove(0) })
+      "canceled" => tom.dora.send(Server.arranging.cancel(tom.seen()))
+      else => {}
+    }
+
+    expect standings(cars).has(other)
+    is_kept_out = day == 6 and other is "waiting" | "accepted" | "confirmed"
+    expect counted_by(cars).filter(it => it.funeral_id == edith.id).map(it => it.terms.span.begins)
+      == if is_kept_out { [690, 690] } else { [600, 690, 690] }
+  })
+}
+
+fn question_for(provider: TestClient, home: Office) -> Question {
+  provider.send(Server.requests.mine())
+      .first_where(it => it.question.funeral_id == home.id)?.question
+    else panic("they haven't been asked")
+}
+
 test "it takes a request until its day is over, by the home's clock" {
   play_in_zone("EST5", () => {
     cars = copy with_two_funerals().0.providers[0]

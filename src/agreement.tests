@@ -129,7 +129,7 @@ fn Pair.take_step(edit self, edit rng: random.Rng) {
   }
 
   if @model.status() is :ready | :on_hold and rng.below(3) > 0 { return @release() }
-  match rng.below(26) {
+  match rng.below(30) {
     0..=6 => @revise(edit rng)
     7..=10 => for it in @shown.filter(it => @model.asks.any(ask => ask.number == it.number)) {
       @answer(it, :accepted)
@@ -144,6 +144,7 @@ fn Pair.take_step(edit self, edit rng: random.Rng) {
       @answer(copy current, :declined("Away"))
     }
     22..=25 => @make_offer(edit rng)
+    26..=29 => @accept_all(edit rng)
     16 => {
       move_clock(1h)
       @model.now = Clock.now()
@@ -258,6 +259,22 @@ fn Pair.answer(edit self, request: Shown, given: Answer, offer: Offer? = none) {
   expect is_allowed(client, call) == @model.answer(request.number, given, offer: offer)
 }
 
+// Some presses also name a request that was on the provider's screen earlier.
+fn Pair.accept_all(edit self, edit rng: random.Rng) {
+  if @model.asks.is_empty() { return }
+  provider = @provider(@model.asks[rng.below(@model.asks.size)].part.provider_id)
+  if @model.disabled_ids.has(provider.id) { return }
+  own = @shown.filter(it => it.question.terms.provider_id == provider.id)
+  extra = if rng.below(3) == 0 and not own.is_empty() { own[rng.below(own.size)].number } else { 0 }
+  counted = own.filter(it => {
+    it.number == extra
+      or @model.asks.any(ask => ask.number == it.number and @model.is_in_accept_all(ask))
+  })
+
+  call = Server.requests.accept_all(Seen.of(counted.map(it => copy it.question)))
+  expect is_allowed(provider.client, call) == @model.accept_all(counted.map(it => it.number))
+}
+
 fn Pair.release(edit self) {
   expect is_allowed(@home.dora, Server.arranging.release(@home.seen())) == @model.release()
 }
@@ -369,6 +386,7 @@ fn Pair.compare_provider(edit self, provider: Person) {
     expect got.kind == ask.part.kind
     expect got.is_binding == @model.is_binding(ask)
     expect got.standing == @model.standing(ask)
+    expect got.is_in_accept_all == @model.is_in_accept_all(ask)
     expect got.offer == @model.shown_offer(ask)
     if not @shown.any(it => it.number == ask.number) {
       @shown.push(Shown { number: ask.number, question: got.question })

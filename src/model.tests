@@ -157,6 +157,25 @@ pub fn Model.answer(edit self, number: Int, given: Answer, offer: Offer? = none)
   true
 }
 
+// `numbers` are what the button counted.
+pub fn Model.accept_all(edit self, numbers: [Int]) -> Bool {
+  if not numbers.all(number => @asks.any(it => it.number == number and @is_in_accept_all(it))) {
+    return false
+  }
+
+  for edit ask in @asks {
+    if not numbers.has(ask.number) { continue }
+    @ask_count += 1
+    ask = Ask { ..ask, number: @ask_count, answer: :accepted, changes_left: ask.changes_left - 1 }
+  }
+
+  if not numbers.is_empty() and @status() is :ready | :on_hold { @tell_director(:all_accepted) }
+  true
+}
+
+// There's no other funeral for it to overlap.
+pub fn Model.is_in_accept_all(self, ask: Ask) -> Bool { @standing(ask) is :waiting }
+
 fn moment_of(offer: Offer) -> Moment { offer.date.start_of_day() + 1m * minute(offer.begins) }
 
 fn Model.may_offer(self, ask: Ask, offer: Offer) -> Bool {
