@@ -155,6 +155,15 @@ pub fn Arrangement.answer(
   if @stage is :released and answer is not :accepted { @stage = :asking }
 }
 
+// Unlike `answer`, this never replaces an earlier answer.
+pub fn Arrangement.accept_waiting(edit self, seen: Sighting) {
+  if @requests.any(request => request.sighting() == seen and request.answer is not :waiting) {
+    fail calls.invalid(outdated)
+  }
+
+  @answer(seen, :accepted)
+}
+
 pub fn Arrangement.check_not_bound(self, terms: Terms, now: LocalTime, whom_to_phone: Str) {
   @check_not_canceled()
   if @requests.any(request => request.terms == terms and request.is_binding(now)) {

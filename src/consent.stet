@@ -1,10 +1,11 @@
 // The rules of consent, which `State.rules` holds every change to. They say what has to be true,
 // and on purpose share only `Plan.terms` with the steps in arrangement.stet that make it so.
+import time
 import zone { LocalTime }
 import server/members { Members }
 import ../share/plan { Plan, Terms }
 import ./arrangement { Answer, Arrangement, Offer, Request, Sighting, Stage }
-import ./funeral { Dropped, Funeral }
+import ./funeral { Dropped, Funeral, Job }
 
 // It has up to 20 parts, each once, and lies within its date. The limits are written out from
 // NOTES.md, so that a slip in `Plan.problem` or its constants can't change them too.
@@ -144,6 +145,20 @@ pub spec fn may_offer(offer: Offer, asked: Terms, now: LocalTime) -> Bool {
   (offer.date != asked.date or begins != asked.span.begins)
     and is_to_come(offer, now)
     and begins + asked.span.ends - asked.span.begins <= 24 * 60
+}
+
+// "Accept all" takes a request that's waiting and isn't past, unless it has a minute in common with
+// an accepted or waiting one for another funeral. Each of `own` comes with its funeral's id.
+pub spec fn is_free_to_accept(id: Str, job: Job, own: [(Text, Job)], today: time.Date) -> Bool {
+  terms = job.request.terms
+  job.standing is :waiting and terms.date >= today and every other in own {
+    theirs = other.1.request.terms
+    other.0 == id
+      or other.1.standing is :declined(_) | :dropped | :canceled
+      or theirs.date != terms.date
+      or theirs.span.ends <= terms.span.begins
+      or theirs.span.begins >= terms.span.ends
+  }
 }
 
 // That request has gone, or its answer has changed since.

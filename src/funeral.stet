@@ -167,6 +167,8 @@ pub fn Funeral.family_share(self) -> FamilyShare {
     lists_each_part(shown.items, @day.plan.parts, @day.plan.terms())
   }
 
+  claim if result.news is :released(shown) { is_in_order(shown.items, @day.plan.terms()) }
+
   news: News = match @day.stage {
     :released => :released(@schedule())
     :canceled => :canceled
@@ -185,10 +187,26 @@ fn items_of(parts: [Part], terms: [Terms]) -> List<Item> {
   require parts.size == terms.size
 
   var items = List<Item>()
+  spec var firsts = List<Int>()  // the position of each entry's first part
   for i, part in parts {
+    invariant firsts.size == items.size
+    invariant every k in 0..items.size {
+      0 <= firsts[k] < i
+        and is_entry_for(items[k], terms[firsts[k]])
+        and (every j in 0..firsts[k] { not is_entry_for(items[k], terms[j]) })
+        and every earlier in 0..k { firsts[earlier] < firsts[k] }
+    }
+
+    invariant every j in 0..i {
+      any item in items { is_entry_for(item, terms[j]) }
+    }
+
     Terms { span, place, .. } = terms[i]
     match items.find_where(item => item.span.begins == span.begins and item.place == place) {
-      none => items.push(Item { titles: [part.title], span, place })
+      none => {
+        items.push(Item { titles: [part.title], span, place })
+        spec firsts.push(i)
+      }
       some(at) => {
         items[at].titles.push(part.title)
         items[at].span.ends = max(items[at].span.ends, span.ends)
@@ -215,4 +233,20 @@ spec fn lists_each_part(items: [Item], parts: [Part], terms: [Terms]) -> Bool {
         items[j].span.begins != items[i].span.begins or items[j].place != items[i].place
       }
     }
+}
+
+// The entries come in the order of the day's parts. One that has several goes by the first of them.
+spec fn is_in_order(items: [Item], terms: [Terms]) -> Bool {
+  every later in 0..items.size {
+    every earlier in 0..later {
+      any first in 0..terms.size {
+        is_entry_for(items[earlier], terms[first])
+          and every i in 0..=first { not is_entry_for(items[later], terms[i]) }
+      }
+    }
+  }
+}
+
+spec fn is_entry_for(item: Item, terms: Terms) -> Bool {
+  item.span.begins == terms.span.begins and item.place == terms.place
 }

@@ -129,7 +129,11 @@ pub fn with_two_funerals() -> (Office, Office) {
 
 // Dora opens another funeral, and sends its requests.
 pub fn Office.send_another(self, name: Str, planned: Plan) -> Office {
-  other = Office { ..self, id: @dora.send(Server.arranging.open(name, planned.date, planned.start)) }
+  other = Office {
+    ..self,
+    id: @dora.send(Server.arranging.open(name, planned.date, planned.start)),
+  }
+
   other.revise(it => it = planned)
   @dora.send(Server.arranging.send(other.seen()))
   other
@@ -182,7 +186,9 @@ pub fn accept(provider: TestClient) { provider.send(Server.requests.accept(seen_
 
 // What the provider's "Accept all" counts.
 pub fn counted_by(provider: TestClient) -> List<Question> {
-  provider.send(Server.requests.mine()).filter(it => it.is_in_accept_all).map(it => copy it.question)
+  provider.send(Server.requests.mine())
+    .filter(it => it.is_in_accept_all)
+    .map(it => copy it.question)
 }
 
 pub fn accepting_all(provider: TestClient) -> ExportCall<Int> {

@@ -8,10 +8,10 @@ import ../share/contact { Contact, whom_to_phone }
 import ../share/plan { Kind, Note, Terms }
 import ./access
 import ./account { director_contact }
-import ./arrangement { Answer, Offer, Request, Sighting }
+import ./arrangement { Answer, Arrangement, Offer, Request, Sighting }
 import ./consent
 import ./diary { Diary }
-import ./funeral { Job, Standing }
+import ./funeral { Funeral, Job, Standing }
 import ./saving { Answered, save_funeral }
 import ./state { database, State }
 import ./today
@@ -201,20 +201,99 @@ export mutation accept_all(
   zone: ServerZone,
   seen: Seen<List<Question>>,
 ) -> Int {
+  claim every id: Text { does_no_harm(old db.funeral(id), db.funeral(id), tx.user_id) }
+  claim if succeeds {
+    result == seen.value.size and every id: Text {
+      accepts_just(seen.value, tx.user_id, id, old db.funeral(id), db.funeral(id))
+    }
+  }
+
+  claim if succeeds {
+    due_before = acceptable(access.own_jobs(old db, user), today.date_in(zone, old tx.now))
+    every question in seen.value { due_before.has(question) and is_accepted(db, question) }
+  }
+
   due = acceptable(access.own_jobs(db, user), today.date_in(zone, tx.now))
   seen.check_unchanged(seen.value.filter(question => due.has(question)), outdated_list)
   answered: Answered = :several(seen)
-  for question in seen.value {
-    saved = access.funeral_to_answer(db, tx, question.funeral_id, question.terms)
-    var changed = copy saved
-    changed.day.answer(question.sighting(), :accepted)
-    save_funeral(edit db, edit tx, question.funeral_id, saved, changed, answered: answered)
+  for done, question in seen.value {
+    invariant every id: Text {
+      accepts_just(seen.value, tx.user_id, id, old db.funeral(id), db.funeral(id))
+    }
+
+    invariant every i in 0..done { is_accepted(db, seen.value[i]) }
+
+    accept_counted(edit db, edit tx, question, answered)
   }
 
   seen.value.size
 }
 
+fn accept_counted(edit db: State, edit tx: Tx, question: Question, answered: Answered) {
+  proved require answered is :several(seen) and seen.value.has(question)
+  spec id = question.funeral_id
+  claim if fails { identical(db, old db) } else { db.funerals.differs_only_at(old db.funerals, id) }
+  claim if succeeds {
+    is_accepted(db, question)
+      and accepts_just([question], tx.user_id, id, old db.funeral(id), db.funeral(id))
+  }
+
+  saved = access.funeral_to_answer(db, tx, question.funeral_id, question.terms)
+  var changed = copy saved
+  changed.day.accept_waiting(question.sighting())
+  save_funeral(edit db, edit tx, question.funeral_id, saved, changed, answered: answered)
+}
+
+// No part moves, nothing is released, and no decline or other provider's request is touched.
+spec fn does_no_harm(before: Funeral?, after: Funeral?, user_id: Str) -> Bool {
+  (some(was), some(now)) = (before, after) else return before == after
+  now.day.plan == was.day.plan
+    and now.day.stage == was.day.stage
+    and now.day.requests.size == was.day.requests.size
+    and every i, request in was.day.requests {
+      if request.answer is :declined(_) or request.terms.provider_id != user_id {
+        now.day.requests[i] == request
+      }
+    }
+}
+
+// All that has changed is that waiting requests, which `counted` names, are accepted.
+spec fn accepts_just(
+  counted: [Question],
+  user_id: Str,
+  id: Str,
+  before: Funeral?,
+  after: Funeral?,
+) -> Bool {
+  (some(was), some(now)) = (before, after) else return before == after
+  now == Funeral { ..was, day: Arrangement { ..was.day, requests: now.day.requests } }
+    and now.day.requests.size == was.day.requests.size
+    and every i, request in was.day.requests {
+      now.day.requests[i] == request
+        or (request.answer is :waiting
+          and request.terms.provider_id == user_id
+          and was.day.stage is not :canceled
+          and request.answer_count < 50
+          and now.day.requests[i]
+            == Request { ..request, answer: :accepted, answer_count: request.answer_count + 1 }
+          and any it in counted {
+            it.funeral_id == id and consent.is_as_seen(request, it.sighting())
+          })
+    }
+}
+
+spec fn is_accepted(db: State, question: Question) -> Bool {
+  db.funeral(question.funeral_id) is some(saved) and consent.has_accepted(saved.day, question.terms)
+}
+
 fn acceptable(jobs: [(Text, Job)], date_today: time.Date) -> Set<Question> {
+  claim every question: Question {
+    result.has(question) == any it in jobs {
+      question == question_of(it.0, it.1.request)
+        and consent.is_free_to_accept(it.0, it.1, jobs, date_today)
+    }
+  }
+
   diary = Diary.of(jobs, date_today)
   var due = Set<Question>()
   for (id, job) in jobs {

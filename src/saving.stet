@@ -35,14 +35,12 @@ pub fn save_funeral(
 
   // `State.rules` can't see which request was answered, so each caller has to prove it here.
   proved require every request in after.day.requests {
-    request.answer is :waiting
-      or before.day.requests.has(request)
-      or answered.has(question => {
-        question.funeral_id == id
-          and question.terms == request.terms
-          and question.round == request.round
-          and consent.is_current(before.day, question.sighting())
-      })
+    request.answer is :waiting or before.day.requests.has(request) or answered.has(question => {
+      question.funeral_id == id
+        and question.terms == request.terms
+        and question.round == request.round
+        and consent.is_current(before.day, question.sighting())
+    })
   }
 
   // Once a part has begun, its acceptance can't be undone. `State.rules` can't see the zone either.

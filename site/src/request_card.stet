@@ -41,7 +41,9 @@ pub view RequestCard(request: OwnRequest, clash: OwnRequest?) {
         "This overlaps the funeral of {other.funeral_name}, where you've {how} {span_text(other.question.terms.span)}."
       </p>
       if request.standing is :waiting {
-        <p class="left-out muted">"So it's left out of “Accept all”, but you can accept it by itself."</p>
+        <p class="left-out muted">
+          "So it's left out of “Accept all”, but you can accept it by itself."
+        </p>
       }
     }
     if request.standing is :declined(reason) and not reason.is_blank() {

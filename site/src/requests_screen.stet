@@ -80,7 +80,10 @@ view Cards(shown: List<OwnRequest>, mine: List<OwnRequest>) {
 fn clash_of(request: OwnRequest, mine: [OwnRequest]) -> OwnRequest? {
   if request.standing is :dropped | :canceled { return none }
   accepted = mine.first_where(it => it.standing is :accepted | :confirmed and overlaps(request, it))
-  if accepted is not none or pile_of(request) is not :to_answer or request.is_in_accept_all { return accepted }
+  if accepted is not none or pile_of(request) is not :to_answer or request.is_in_accept_all {
+    return accepted
+  }
+
   mine.first_where(it => it.standing is :waiting and overlaps(request, it))
 }
 
