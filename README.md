@@ -1,6 +1,6 @@
 # Funeral Day
 
-A planner for one funeral home. A director lays out a funeral's parts in order, fixes the times that are booked, and the app works out the rest. Providers accept or decline their own parts, and may offer another time. Once all have accepted, she releases the schedule, and the family can read, print and share it. Before she saves a change, she's shown whom it will ask again. NOTES.md has the rules, and what was decided where SPEC.md is silent.
+A planner for one funeral home. A director lays out a funeral's parts in order, fixes the times that are booked, and the app works out the rest. Providers accept or decline their own parts, or accept all that are waiting in one press, and may offer another time. Once all have accepted, she releases the schedule, and the family can read, print and share it. Before she saves a change, she's shown whom it will ask again. NOTES.md has the rules, and what was decided where SPEC.md is silent.
 
 ## Starting it
 
@@ -26,13 +26,15 @@ These are also checked as each change is saved. A proof doesn't cover what anoth
 - A funeral begins as a draft, and is only deleted as one. Once it's canceled it stays so, with its plan and its answers as they were.
 
 ### Of answers
-- Accepting or declining succeeds exactly when it names the caller's own current request, its answer hasn't changed since they saw it, their page doesn't say that it changed unread, the funeral is neither canceled nor over, they've answered it fewer than 50 times or are backing out, they aren't backing out of a part that has begun, and any offer is of another time that's still to come and would end their part by midnight. That request then has the answer and the offer, and no other request changes. Otherwise nothing does.
+- Accepting or declining one request succeeds exactly when it names the caller's own current request, its answer hasn't changed since they saw it, their page doesn't say that it changed unread, the funeral is neither canceled nor over, they've answered it fewer than 50 times or are backing out, they aren't backing out of a part that has begun, and any offer is of another time that's still to come and would end their part by midnight. That request then has the answer and the offer, and no other request changes. Otherwise nothing does.
 - An offer never moves a part or counts as an acceptance. The plan is as it was, the request is declined, and the day is neither released nor ready.
-- No mutation puts an answer on any request but the one that its caller's browser named. `save_funeral` requires that. It isn't checked again at run time, since `State.rules` can't see a call.
+- "Accept all" never changes a declined request, its offer, or another provider's request. It never moves a part or releases a schedule.
+- If "Accept all" succeeds, each request that it named was waiting and is now accepted, nothing else in any funeral has changed, and it returns how many it named. None of them was past, or overlapped an accepted or waiting one for another funeral among the caller's requests that were found. Finding them is only tested. So is that a press goes through when nothing has changed, and that a refused one saves nothing.
+- No mutation puts an answer on any request but those that its caller's browser named. `save_funeral` requires that. It isn't checked again at run time, since `State.rules` can't see a call.
 - From the minute that a part begins, no mutation undoes its acceptance, unless a director changes the part or removes it. `save_funeral` requires that too, by the time zone that its caller passes.
 - An outdated request never becomes current again, even if the change or the newer answer is undone.
 
-That the page names the request that was on the screen is only tested, and so is that the zone is the funeral home's.
+That the page names the requests that were on the screen is only tested, and so is that the zone is the funeral home's.
 
 ### Of what people are told
 These are proved of the functions that decide them. Finding the right funerals, passing the results on, drawing them and sending the mail are only tested. So is holding back a mail from someone who has lost access, and rewording one that's no longer true.
@@ -43,25 +45,26 @@ These are proved of the functions that decide them. Finding the right funerals, 
 - Every decline, and every change to its offer, has a mail for the funeral's director if she can still act as one, and otherwise for every director and admin who has joined and isn't disabled. Nobody else has one, and they're only mailed that all have accepted if they have. That an admin is always left to get it is only tested.
 - A director's list of who has yet to answer has exactly those providers, each once, and is empty for a canceled funeral. A funeral is ready just when it awaits release, all have accepted, and none of them is disabled or gone.
 - A provider is given all of their own requests in a funeral and no others, each with its own part's title and instructions. One is shown as confirmed just while the schedule is released, and as no longer needed just when they've lost that part.
-- A family is given times only while they're released, and only times and places that were accepted. Parts that begin together at one place have one entry, which has each one's title and lasts until the last ends. Everyone in that family is given its view, and nobody else is.
+- Of a provider's requests, "Accept all" counts exactly those that are waiting, aren't past, and overlap no accepted or waiting one for another funeral.
+- A family is given times only while they're released, and only times and places that were accepted. Parts that begin together at one place have one entry, which has each one's title and lasts until the last ends. The entries come in the order of the day's parts, each by its first part. Everyone in that family is given its view, and nobody else is.
 
 ## What's only checked at run time
 A change isn't saved if it rewrites the history, or if anyone but a director sets someone else's contact details.
 
 ## What's only tested
 Run `stet test --scripts`, and add `--thorough` for all the generated cases.
-- That the whole server does as NOTES.md says. src/agreement.tests takes generated steps on it and on a plain model of one funeral, while times are fixed and offered, people are disabled, demoted and restored, and its parts begin. It compares the refusals, the mail and what each person is sent, and the mail again after an outage of the relay.
+- That the whole server does as NOTES.md says. src/agreement.tests takes generated steps on it and on a plain model of one funeral, while times are fixed and offered, "Accept all" is pressed, people are disabled, demoted and restored, and its parts begin. It compares the refusals, the mail and what each person is sent, and the mail again after an outage of the relay.
 - That no route gives away what's hidden. src/privacy.tests and src/access.tests compare two worlds for each secret. They don't compare timing or mail. src/notices.tests checks the mail after each way of losing access.
-- Races. src/races.tests overlaps answers, changes, a release and a cancellation in all 144 orders of arrival of its two sets of calls. src/missing_provider.tests and missing_director.tests race disabling someone with a release and a decline, and src/offers.tests races a new offer with the use of the old one. Orders of the server's own tasks are only sampled.
-- Everything else: all that the page shows, "Use this time", keeping the start when a time is freed, that a lapsed offer is no longer shown, which funerals are marked as needing a provider or a director, whom to phone, what a mail says, the other mails, the history, the other rules about dates that have passed, accounts, crashes and a bad network.
+- Races. src/races.tests overlaps answers, changes, a release and a cancellation in all 144 orders of arrival of its two sets of calls. src/missing_provider.tests and missing_director.tests race disabling someone with a release and a decline, src/offers.tests races a new offer with the use of the old one, and src/accept_all.tests races two presses of "Accept all" with a decline and a change. Orders of the server's own tasks are only sampled.
+- Everything else: all that the page shows, that "Accept all" mails the director once for each funeral that it completes, "Use this time", keeping the start when a time is freed, that a lapsed offer is no longer shown, which funerals are marked as needing a provider or a director, whom to phone, what a mail says, the other mails, the history, the other rules about dates that have passed, accounts, crashes and a bad network.
 
 ## Reading the code
 - share/ has the plan, its timetable and the preview of a change, which both the server and the page use.
 - src/arrangement.stet has the steps from draft to release, src/consent.stet says what has to be true of them, and src/state.stet holds every change to that.
-- src/access.stet says who may see what. src/arranging.stet, funerals.stet, requests.stet and family.stet are what the screens in site/src/ call.
+- src/access.stet says who may see what. src/arranging.stet, funerals.stet, requests.stet and family.stet are what the screens in site/src/ call, and src/diary.stet decides what "Accept all" counts.
 - src/office.tests sets up the funeral home that most tests start from.
 
-The page uses Stet's look, data table, sortable list, combobox, dialogs, menus, tabs and toasts. A part's provider is a plain select and not a searchable one, since a funeral home has few enough to scroll through. Relatives are added by a form and not a MultiSelect, since most are new and need a name and an address. Lists are paged in the browser, which suits one home's funerals and not a national chain's.
+The page uses Stet's look, data table, sortable list, combobox, dialogs, menus, tabs and toasts. A part's provider is a plain select and not a searchable one, since a funeral home has few enough to scroll through. Relatives are added by a form and not a MultiSelect, since most are new and need a name and an address. Lists are paged in the browser, which suits one home's funerals and not a national chain's. Likewise, "Accept all" names each request that it counted, so a press of more than about 9,000 is refused as too large.
 
 ## Putting it online
 Stet's pages are experimental.
