@@ -34,9 +34,10 @@ The set-ups named below are in src/office.tests.
 
 ### For the owner to decide
 I saw each of these. They're deliberate or left open, but could hurt someone.
-- **A mail can be lost, and no screen says so.** It's given up if the relay refuses its address once, or is down for three days, and only the server's log has that. After such an outage, the director wasn't mailed of a decline, nor the family that the schedule was taken back. A decline's mail also reaches nobody if its director is disabled while it waits. Rule 9 says that every decline is mailed to someone.
+- **A mail can be lost, and no screen says so.** It's given up if the relay refuses its address once, or is down for three days, and only the server's log has that. After such an outage, the director wasn't mailed of a decline, nor the family that the schedule was taken back. A decline's mail also reaches nobody if its director is disabled while it waits. Rule 9 in NOTES.md says that every decline is mailed to someone.
 - **A relative can be locked out unnoticed.** Once their invitation is a week old, "Forgot your password?" sends nothing, and nor does adding them to another funeral. The funeral's screen lists a relative who hasn't joined, or is disabled, like any other.
 - **A released schedule outlasts a disabled provider.** The family still sees their part, and the director's banner still says "The family can announce it". If the funeral is canceled and they're enabled again, they're never mailed.
+- **A save can take back a release with no warning.** If a colleague releases the schedule just before a director saves a longer service, her preview doesn't mention the release, and the save goes through.
 - **Times earlier today aren't past.** At 09:00, a funeral can be moved to 06:00 that day, accepted and released. Those acceptances can't be taken back.
 - **A provider can be asked again at the same time and place,** though SPEC.md says "exactly those" whose times or places changed. Give the cars' part to another firm, and add one just like it for the cars. They see "Not answered" and "No longer needed" for the same run.
 - **Removing a venue joins its officiant to the part above.** In `booked`, the vicar at St Mary's then begins with the hearse at 4 Mill Lane. The plan screen shows the new times, but gives no warning.
