@@ -13,7 +13,7 @@ Everyone else is invited. An admin can do all that a director can, and can also 
 ## What's proved
 `stet prove` shows these for every call that returns. It takes Stet's store on trust.
 
-### Of every mutation
+### Of every change
 These are also checked as each change is saved. A proof doesn't cover what another build saved, so a new build checks every funeral's consent, plan and dropped providers as it starts.
 - A schedule is only ever released while it has a part, and every part's provider has accepted its current date, time and place.
 - No schedule becomes released while one of its providers is disabled or has no account.
@@ -25,28 +25,43 @@ These are also checked as each change is saved. A proof doesn't cover what anoth
 - Only a director opens, plans, releases or cancels a funeral, or changes its family.
 - A funeral begins as a draft, and is only deleted as one. Once it's canceled it stays so, with its plan and its answers as they were.
 
+These only say what can't happen. That a director's allowed change goes through, and saves what she entered, is only tested.
+
 ### Of answers
-- Accepting or declining one request succeeds exactly when it names the caller's own current request, its answer hasn't changed since they saw it, their page doesn't say that it changed unread, the funeral is neither canceled nor over, they've answered it fewer than 50 times or are backing out, they aren't backing out of a part that has begun, and any offer is of another time that's still to come and would end their part by midnight. That request then has the answer and the offer, and no other request changes. Otherwise nothing does.
-- An offer never moves a part or counts as an acceptance. The plan is as it was, the request is declined, and the day is neither released nor ready.
+- Accepting or declining one request saves that answer and any offer, and changes no other request. It's refused, and changes nothing, just when one of these is true:
+  - The request isn't the caller's own, or it or its answer has changed since their page had it.
+  - Their page reports that it changed before they could read it.
+  - The funeral is canceled, or its day has passed.
+  - They've answered it 50 times, and aren't backing out of an acceptance.
+  - They're backing out of a part that has begun.
+  - They offer the time that was asked, one that has passed, or one that would end their part after midnight.
+- An offer never moves a part or counts as an acceptance. The request is declined, and the day is neither released nor ready.
 - "Accept all" never changes a declined request, its offer, or another provider's request. It never moves a part or releases a schedule.
-- If "Accept all" succeeds, each request that it named was waiting and is now accepted, nothing else in any funeral has changed, and it returns how many it named. None of them was past, or overlapped an accepted or waiting one for another funeral among the caller's requests that were found. Finding them is only tested. So is that a press goes through when nothing has changed, and that a refused one saves nothing.
-- No mutation puts an answer on any request but those that its caller's browser named. `save_funeral` requires that. It isn't checked again at run time, since `State.rules` can't see a call.
-- From the minute that a part begins, no mutation undoes its acceptance, unless a director changes the part or removes it. `save_funeral` requires that too, by the time zone that its caller passes.
+- When "Accept all" goes through, it accepts just the waiting requests that the page sent, and gives their number. None is for a day that has passed, or overlaps an accepted or waiting request that was found for another funeral. Finding the provider's requests is only tested. So is that a press goes through when nothing has changed, and that a refused one saves nothing.
+- An answer only ever goes on a request that the provider's page sent.
+- From the minute that a part begins, its acceptance stands, unless a director removes the part or changes its provider, date, time or place.
 - An outdated request never becomes current again, even if the change or the newer answer is undone.
 
-That the page names the requests that were on the screen is only tested, and so is that the zone is the funeral home's.
+These cover the server, and don't show that a provider has read what they accept. That the page sends the requests that were on the screen, and stops a press once if one has just changed, is only tested. REVIEWS.md has cases where "Accept all" isn't stopped. That the clock is the funeral home's is only tested too.
 
-### Of what people are told
-These are proved of the functions that decide them. Finding the right funerals, passing the results on, drawing them and sending the mail are only tested. So is holding back a mail from someone who has lost access, and rewording one that's no longer true.
+### Of what people are shown
+These are proved of the functions that decide them. Finding the right funerals, passing the results on and drawing them are only tested.
 - With nothing fixed, the first part begins at the day's start. A fixed part begins at its time, and the first such part is reached with no time to spare. Any other begins with the part before it if it's marked so, and otherwise as soon as all the earlier ones are over and its travel time has passed.
 - A plan's times are refused just when a part can't be reached in time or the day crosses a midnight. The first part that's out of reach is the one that's picked, and the minutes short or to spare are exact. The refusal's wording, and the start that's saved and listed, are only tested.
-- The preview of a change names exactly the parts that saving it asks about or drops, and is right about whether it takes a release back. That's for the funeral as her page last had it, and a save isn't refused if a colleague has just sent or released the same plan.
-- A change has a mail for exactly those providers whom it asks, another for exactly those who lose a part, another for exactly those with a part whose title, kind or instructions change while its time and place don't, and another for all who have a part when it's canceled. A relative has one just when they're given the schedule, when it's taken back from them, and when the funeral is canceled. No change has the same mail twice for one person.
-- Every decline, and every change to its offer, has a mail for the funeral's director if she can still act as one, and otherwise for every director and admin who has joined and isn't disabled. Nobody else has one, and they're only mailed that all have accepted if they have. That an admin is always left to get it is only tested.
-- A director's list of who has yet to answer has exactly those providers, each once, and is empty for a canceled funeral. A funeral is ready just when it awaits release, all have accepted, and none of them is disabled or gone.
+- The preview of a change names exactly the parts that saving it asks about or drops, and is right about whether it takes a release back. It goes by the funeral as her page last had it. So if a colleague has only just sent or released it, her save can ask providers, or take the release back, with no warning.
+- A funeral's screen names exactly the providers who have yet to answer, each once, and nobody once it's canceled. A funeral is ready just when it awaits release, all have accepted, and none of them is disabled or gone.
 - A provider is given all of their own requests in a funeral and no others, each with its own part's title and instructions. One is shown as confirmed just while the schedule is released, and as no longer needed just when they've lost that part.
-- Of a provider's requests, "Accept all" counts exactly those that are waiting, aren't past, and overlap no accepted or waiting one for another funeral.
-- A family is given times only while they're released, and only times and places that were accepted. Parts that begin together at one place have one entry, which has each one's title and lasts until the last ends. The entries come in the order of the day's parts, each by its first part. Everyone in that family is given its view, and nobody else is.
+- Of a provider's requests, "Accept all" counts exactly those that are waiting, are for today or later, and overlap no accepted or waiting one for another funeral. So it counts one whose time was earlier today.
+- A family is given times only while they're released, and only times and places that were accepted. Everyone in that family is given its view, and nobody else is.
+- The family's schedule has every part, in the day's order. Parts that begin together at one place share an entry, which stands where the first of them does, has each title, and lasts until the last ends.
+
+### Of mail
+What's proved is who is due a mail, and not that it arrives. Queuing it, sending it, and rewording one that's no longer true are only tested. It isn't sent to someone who is disabled or has lost access by then. It's given up, with only a line in the server's log, if the relay refuses it or is down for three days.
+- A provider is due a mail just when a change asks them, takes a part from them, changes only their part's title, kind or instructions, or cancels a funeral where they have a part. Reminders are only tested.
+- A relative is due one just when they're given the schedule, it's taken back from them, or the funeral is canceled.
+- The funeral's director is due one for every decline, and every change to an offer. If she can't act as a director at that moment, it's due instead to every director and admin who has joined and isn't disabled. That one of them is always left is only tested.
+- A mail that all have accepted is only due if they have. That the last acceptance brings one is only tested.
+- No change gives one person the same mail twice.
 
 ## What's only checked at run time
 A change isn't saved if it rewrites the history, or if anyone but a director sets someone else's contact details.
