@@ -43,3 +43,32 @@ I saw each of these. They're deliberate or left open, but could hurt someone.
 - **Removing a venue joins its officiant to the part above.** In `booked`, the vicar at St Mary's then begins with the hearse at 4 Mill Lane. The plan screen shows the new times, but gives no warning.
 - **Two providers with one name can't be told apart** when a director chooses one, and a provider can take any name.
 - **A family's Print prints every funeral that they're in,** though the button is on one. "Copy to share" leaves out the end times, which the screen and the print have.
+
+## 2027-01-08, a second look, of commit d0fa77a
+The code is the same as above, so those bugs still stand. I looked where that review didn't, and found one small bug. I too found no way to release without consent, to have an outdated request count, or to see what's hidden.
+
+### What I tried
+- Upgrading from the builds of 765af3e and 9adaaa8, with mail waiting and pages open, and then going back. Nothing was lost, and the old builds refuse to start, as README.md says.
+- `stet release`, `stet run --watch`, each mail setting left out, two servers on one folder, a missing folder, and a journal that's cut short or damaged. I couldn't try a backup, since `stet deploy` needs a tool that wasn't installed.
+- 3,000 past funerals with 3,000 relatives, and 9,000 requests for one firm. The largest lists came in under 0.2 s, and the server used 114 MB.
+- In a real Chromium: half-typed dates and times, dragging a part, quick taps, searching and sorting the list, long links and markup on a phone, and a page that's open through an outage or a new sign-in.
+- In scenes: one director editing a part that another removes or frees, saving offline, a hidden tab, odd numbers, reminders, and invitations that are withdrawn or expired.
+
+### Bugs
+**5. "A reminder is on its way" when nobody will be mailed, and that blocks a real one for an hour.**
+- Input: `with_two_parts`. The cars accept, and the church is disabled. Dora presses "Send a reminder". A minute later the church is enabled, and she presses it again.
+- Right: the first press says that nobody can be reminded, since NOTES.md says that nobody is mailed while they're disabled. The second mails the church.
+- Seen: the first says "A reminder is on its way." The second is refused with "A reminder was sent less than an hour ago." The church gets no reminder from either.
+
+### For the owner to decide
+I saw each of these. They're deliberate or left open, but could hurt someone. The worst come first.
+- **Moving a venue leaves its officiant at the old place.** The plan screen copies the venue's place to the officiant just once. In `with_release`, change the service to St John's. Only the church is asked, and the day can be released with the vicar at St Mary's at the same minute. Nothing warns of it.
+- **A provider can miss that they've been let go.** The cars accept March 6. Dora moves the funeral to March 3, and then gives their part away. Their card only gives March 3, and from March 4 it's behind "Show past requests", while they're still keeping March 6 free. The mail names no funeral. A cancellation is hidden in the same way.
+- **A provider can't tell which instructions changed.** The mail says "The details of your part in a funeral have changed", and no card is marked. A firm with many runs has to remember what each one said.
+- **The funeral's screen doesn't mention an unsaved plan.** "Send the requests" sends the old one with no warning. And "Use this time" followed by Back leaves one that she never typed. A day later, after a release, saving new instructions also moved the funeral to that lapsed offer. The plan screen did say that it had unsaved edits, and whom it would ask.
+- **It's easy to accept the wrong request.** After Accept, the next card slides under the finger, and a second tap 0.6 s later accepts that too. "Accept all" also accepts a request whose Decline form is open, with a reason typed in it.
+- **A decline during the funeral hides the whole schedule.** In `booked`, the hall backs out during the service. The family loses the burial's time and place too, and is mailed not to share the schedule. SPEC.md asks for this, but may not have meant the day itself.
+- **A funeral's name can be changed without a trace.** "Edith Marsh" became "Tom Reed" on a released funeral. Its providers stayed confirmed, nobody was mailed, and the history has no line. Nor is the family told of a new message. When a provider is dropped, the history only says "Nobody had to be asked".
+- **A provider who can't sign in looks like one who is slow.** If their invitation has expired, the funeral's screen says "Yet to answer", and People says "Invited", as it does for a fresh one.
+- **A relative can be lost or misnamed.** If their invitation is withdrawn and they're invited again under People, they see no funeral. Its screen lists "Someone who has left", and still says "The family can announce it". Adding an address that's already known drops the name and phone that were typed, without a word.
+- **Deleting a draft doesn't tell its family.** Their page had promised them an email, and then says "There's nothing here yet".
