@@ -1,7 +1,11 @@
 // Parts that begin together at different places. The funeral is `office.booked`.
+import random
 import test_tabs { BrowserTab, css }
 import server/scenarios { move_clock }
+import ../share/plan { Part }
+import ../share/timetable { Timing }
 import ./arranging
+import ./funerals { Booking }
 import ./main { play }
 import ./notices { mail_after, to }
 import ./office { accept }
@@ -78,5 +82,44 @@ test "a past or canceled funeral has no warning, until it's given a new date" {
     expect warnings(tab).is_empty()
     tab.type("Date", "2027-03-09")
     expect warnings(tab) == if is_past { [vicar_left_behind] } else { [] }
+  })
+}
+
+// This goes by the times on the saved day, and not by which parts are marked as beginning together.
+fn warnings_due(day: [Booking]) -> List<Text> {
+  var due = List<Text>()
+  for begins in Set.of(day.map(it => it.span.begins)) {
+    together = day.filter(it => it.span.begins == begins)
+    if together.all(it => it.part.place.trim() == together[0].part.place.trim()) { continue }
+    named = together.map(it => "“{it.part.title}” at {it.part.place.trim()}")
+    (others, last) = (named[..named.size - 1], named[named.size - 1])
+    due.push(warning_of("{others.join(", ")}{if others.size > 1 { "," } else { "" }} and {last}"))
+  }
+
+  due
+}
+
+test "both screens name just the parts that begin at one time in different places" (seed: u64) {
+  set_time_limit(2m)
+  places: List<Text> = ["St Mary's", " St Mary's ", "St Mary's", "st mary's", "St John's"]
+  play(() => {
+    var rng = random.new(seed)
+    home = office.with_draft()
+    hearse = copy home.overview().plan.parts[0]
+    parts = List.filled_by(1 + rng.below(8), id => Part {
+      ..hearse,
+      id,
+      title: "Part {id}",
+      place: places[rng.below(places.size)],
+      timing: Timing { length: 1 + rng.below(30), is_alongside: rng.below(3) > 0 },
+    })
+
+    home.revise(it => it.parts = parts)
+    if rng.below(2) == 0 { home.dora.send(Server.arranging.send(home.seen())) }
+    due = warnings_due(home.overview().bookings)
+    tab = home.dora.open_tab("/funerals/{home.id}")
+    expect warnings(tab) == due
+    tab.click("Change the plan")
+    expect warnings(tab) == due
   })
 }
