@@ -22,6 +22,9 @@ None.
 ### Times
 14. A fixed part begins at exactly its time, and no part is left less than its travel time.
 
+### Warnings
+15. A warning or a mark never changes an answer, asks anyone or holds up a release.
+
 ### Who sees and does what
 | Person | Sees | Does |
 |-|-|-|
@@ -38,6 +41,7 @@ A provider may learn that the rest of the day has changed, but never how or for 
 - Times are by the local clock, and are the same on every device. A change of the clocks during the day isn't allowed for.
 - Travel time comes before a part. It's the time to get to that part's place, so it doesn't count for the first part.
 - A part can begin together with the one before it, as an officiant does with a venue. The next part waits for whichever ends last.
+- If parts begin together at different places, the plan screen and the funeral's screen warn of it, naming each of them and its place. It may be meant, so nothing moves. A draft has the warning too. A canceled funeral has none, and nor does a past one until she enters a new date.
 - The plan screen has no field for a part's kind. A director removes the part and adds one of another kind, so its provider is asked afresh.
 - A provider's time is the date, the beginning and the end, so a longer service needs fresh consent even if it begins as before.
 - If a change is undone, its providers are asked again, since they may have given the first time away.

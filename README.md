@@ -2,6 +2,8 @@
 
 A planner for one funeral home. A director lays out a funeral's parts in order, fixes the times that are booked, and the app works out the rest. Providers accept or decline their own parts, or accept all that are waiting in one press, and may offer another time. Once all have accepted, she releases the schedule, and the family can read, print and share it. Before she saves a change, she's shown whom it will ask again. NOTES.md has the rules, and what was decided where SPEC.md is silent.
 
+She's warned when parts begin together at different places. Places are compared as they are for consent, by their text apart from spaces around it. So "St Mary's" and "St Marys" count as two places, and two churches with one name count as one.
+
 ## Starting it
 
     ADMIN_EMAIL=you@example.com ADMIN_PASSWORD=a-long-password stet run --watch
@@ -71,6 +73,7 @@ Run `stet test --scripts`, and add `--thorough` for all the generated cases.
 - That the whole server does as NOTES.md says. src/agreement.tests takes generated steps on it and on a plain model of one funeral, while times are fixed and offered, "Accept all" is pressed, people are disabled, demoted and restored, and its parts begin. It compares the refusals, the mail and what each person is sent, and the mail again after an outage of the relay.
 - That no route gives away what's hidden. src/privacy.tests and src/access.tests compare two worlds for each secret. They don't compare timing or mail. src/notices.tests checks the mail after each way of losing access.
 - Races. src/races.tests overlaps answers, changes, a release and a cancellation in all 144 orders of arrival of its two sets of calls. src/missing_provider.tests and missing_director.tests race disabling someone with a release and a decline, src/offers.tests races a new offer with the use of the old one, and src/accept_all.tests races two presses of "Accept all" with a decline and a change. Orders of the server's own tasks are only sampled.
+- The warning of parts that begin together at different places. src/places.tests draws days, and reads both screens.
 - Everything else: all that the page shows, that "Accept all" mails the director once for each funeral that it completes, "Use this time", keeping the start when a time is freed, that a lapsed offer is no longer shown, which funerals are marked as needing a provider or a director, whom to phone, what a mail says, the other mails, the history, the other rules about dates that have passed, accounts, crashes and a bad network.
 
 ## Reading the code

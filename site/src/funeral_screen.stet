@@ -2,6 +2,7 @@
 import icons { Icon }
 import locale
 import widgets/relative_time { RelativeTime }
+import ../../share/plan { Part }
 import ../../share/timetable
 import ../../src/funerals { Booking, Overview }
 import ./family_panel { FamilyPanel }
@@ -9,6 +10,7 @@ import ./funeral_menu { FuneralMenu }
 import ./history_panel { HistoryPanel }
 import ./layout { Shell }
 import ./next_step { NextStep }
+import ./place_warning { PlaceWarnings, Whereabouts }
 import ./wording { FixedBadge, KindIcon, NameAndPhone, StatusBadge, clock_time, offer_text }
 
 view FuneralScreen(id: Text) at "/funerals/{id}" in Shell {
@@ -38,6 +40,9 @@ view FuneralScreen(id: Text) at "/funerals/{id}" in Shell {
       </p>
     }
     <NextStep overview={@overview}/>
+    if @overview.status is not :canceled and not @overview.is_over {
+      <PlaceWarnings parts={@overview.plan.parts.map(whereabouts_of)}/>
+    }
     <div class="panels">
       <section class="stack">
         <h2>"The day"</h2>
@@ -52,6 +57,10 @@ view FuneralScreen(id: Text) at "/funerals/{id}" in Shell {
       </aside>
     </div>
   </main>
+}
+
+fn whereabouts_of(part: Part) -> Whereabouts {
+  Whereabouts { title: part.title, place: part.place, is_alongside: part.timing.is_alongside }
 }
 
 view Bookings(overview: Overview) {

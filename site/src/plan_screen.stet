@@ -13,6 +13,7 @@ import ./change_preview { ChangePreview }
 import ./day_chart { Bar, DayChart }
 import ./layout { Field, Shell }
 import ./part_fields { PartFields }
+import ./place_warning { PlaceWarnings, Whereabouts }
 import ./wording { KindIcon, offer_text }
 
 // `offer_for` is the id of a part whose provider's offer is to be tried.
@@ -59,6 +60,7 @@ view PlanForm(
     @draft.start.value()
   }
 
+  live keeps_date = @draft.date.value() == overview.plan.date
   live is_restoring = drafts.exists("plan") and not form_state.is_dirty("plan")
   var last_start = overview.plan.start
   var offer_news: Text? = none
@@ -177,6 +179,9 @@ view PlanForm(
     <aside class="card stack">
       <h2>"At a glance"</h2>
       <DayChart bars={@bars}/>
+      if overview.status is not :canceled and not (overview.is_over and @keeps_date) {
+        <PlaceWarnings parts={whereabouts_so_far(@draft)}/>
+      }
       <ChangePreview
         overview={overview}
         revised={@draft.value()}
@@ -211,6 +216,14 @@ fn timings_so_far(draft: Draft<Plan>) -> List<Timing> {
   }
 
   if has_start { timings } else { [] }
+}
+
+fn whereabouts_so_far(draft: Draft<Plan>) -> List<Whereabouts> {
+  List.filled_by(draft.parts.size, i => Whereabouts {
+    title: title_of(draft.parts[i], i),
+    place: draft.parts[i].place.value(),
+    is_alongside: draft.parts[i].timing.is_alongside.value() == true,
+  })
 }
 
 fn has_fixed_time(draft: Draft<Plan>) -> Bool {
