@@ -1,0 +1,128 @@
+// A provider who never answered a change to what they'd accepted. The funeral is `office.booked`.
+import calls { Seen }
+import test_tabs { css }
+import server/scenarios { TestClient, move_clock }
+import ../share/plan { funeral_day }
+import ./arranging
+import ./main { play }
+import ./office { accept, decline }
+import ./people { invited }
+import ./requests
+
+with scenarios, test_tabs
+
+// Their one card. It has no `heading` once it's put away with the past requests.
+data Card { heading: Text = "", badge: Text, alerts: List<Text> = [], has_buttons: Bool = false }
+
+fn card_of(provider: TestClient) -> Card {
+  tab = provider.open_tab("/requests")
+  heading = tab.texts(css("h2")).join("")
+  is_asked = heading == "Needs your answer"
+  expect tab.has_text(css("main"), "Nothing needs your answer") == not is_asked
+  expect tab.count(css("nav .badge")) == if is_asked { 1 } else { 0 }
+  if heading.is_empty() { tab.click("Show past requests") }
+  card = Card {
+    heading,
+    badge: tab.texts(css("article .badge")).join(""),
+    alerts: tab.texts(css("article .alert, article .left-out")),
+    has_buttons: tab.count(css("article button")) > 0,
+  }
+
+  tab.close()
+  card
+}
+
+fn no_longer(accepted: Str) -> Text {
+  "This has changed. You had accepted {accepted}. That no longer holds."
+}
+
+const cars_were_booked = no_longer("Mar 6, 2027, 10:20 AM – 10:50 AM, at 4 Mill Lane")
+const hall_was_booked = no_longer("Mar 6, 2027, 1:45 PM – 3:45 PM, at The hall")
+
+// Goes to the start of that day in March, less `early`.
+fn skip_to(day: Int, early: Duration = 0s) {
+  move_clock(funeral_day.with_day(day).start_of_day() - early - Clock.now())
+}
+
+// The card stays as it is to the end of `last_day`, and is then put away.
+fn expect_until(last_day: Int, provider: TestClient, card: Card) {
+  expect card_of(provider) == card
+  skip_to(last_day + 1, early: 1m)
+  expect card_of(provider) == card
+  skip_to(last_day + 1)
+  expect card_of(provider) == Card { ..card, heading: "", has_buttons: false }
+}
+
+test "a provider who loses a part before answering its change still sees the date they're keeping" {
+  play(() => {
+    (home, (_, firm_id)) = (office.booked(), invited("firm", :provider))
+    home.revise(it => it.date.day = 3)
+    home.revise(it => it.parts[0].provider_id = firm_id)
+    card = Card { heading: "Called off", badge: "No longer needed", alerts: [cars_were_booked] }
+    expect_until(6, home.providers[0], card)
+  })
+}
+
+test "a provider who answered the change before losing the part is told nothing of the old date" {
+  does_accept = each(true, false)
+  play(() => {
+    (home, (_, firm_id)) = (office.booked(), invited("firm", :provider))
+    cars = home.providers[0]
+    home.revise(it => it.date.day = 3)
+    if does_accept { accept(cars) } else { decline(cars) }
+    home.revise(it => it.parts[0].provider_id = firm_id)
+    expect_until(3, cars, Card { heading: "Called off", badge: "No longer needed" })
+  })
+}
+
+test "a change that isn't answered in time is called off, until the accepted date has passed" {
+  play(() => {
+    home = office.booked()
+    home.revise(it => it.date.day = 3)
+    skip_to(4)
+    card = Card { heading: "Called off", badge: "Not answered", alerts: [hall_was_booked] }
+    expect_until(6, home.providers[4], card)
+  })
+}
+
+test "a funeral that's moved and then canceled gives the accepted date, until both have passed" {
+  (moved_to, last_day) = each((9, 9), (3, 6))
+  play(() => {
+    home = office.booked()
+    home.revise(it => it.date.day = moved_to)
+    home.dora.send(Server.arranging.cancel(home.seen()))
+    card = Card { heading: "Called off", badge: "Funeral canceled", alerts: [hall_was_booked] }
+    expect_until(last_day, home.providers[4], card)
+  })
+}
+
+test "a provider who is given a part back on another date still sees the one they'd accepted" {
+  is_moved_first = each(true, false)
+  play(() => {
+    (home, (_, firm_id)) = (office.booked(), invited("firm", :provider))
+    cars_id = copy home.overview().plan.parts[0].provider_id
+    if is_moved_first { home.revise(it => it.date.day = 3) }
+    home.revise(it => it.parts[0].provider_id = firm_id)
+    home.revise(it => {
+      it.date.day = 3
+      it.parts[0].provider_id = cars_id
+    })
+
+    skip_to(4)
+    card = Card { heading: "Called off", badge: "Not answered", alerts: [cars_were_booked] }
+    expect_until(6, home.providers[0], card)
+  })
+}
+
+test "a change that can no longer be answered isn't said to overlap another funeral" {
+  play(() => {
+    home = office.booked()
+    home.revise(it => it.date.day = 3)
+    _ = home.send_another("Tom Reed", home.overview().plan)
+    hall = home.providers[4]
+    toms = hall.send(Server.requests.mine()).filter(it => it.funeral_name == "Tom Reed")
+    hall.send(Server.requests.accept(Seen.of(toms[0].question)))
+    skip_to(4)
+    expect card_of(hall).alerts == [hall_was_booked]
+  })
+}
