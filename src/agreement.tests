@@ -388,6 +388,8 @@ fn Pair.compare_provider(edit self, provider: Person) {
     expect got.standing == @model.standing(ask)
     expect got.is_in_accept_all == @model.is_in_accept_all(ask)
     expect got.offer == @model.shown_offer(ask)
+    expect got.last_accepted.map(it => "{it.date} {it.span.begins} {it.span.ends} {it.place}")
+      == ask.shown_acceptance()
     if not @shown.any(it => it.number == ask.number) {
       @shown.push(Shown { number: ask.number, question: got.question })
     }

@@ -1,8 +1,11 @@
 // A provider who never answered a change to what they'd accepted. The funeral is `office.booked`.
 import calls { Seen }
+import random
 import test_tabs { css }
+import time
 import server/scenarios { TestClient, move_clock }
 import ../share/plan { funeral_day }
+import ./arrangement { Answer }
 import ./arranging
 import ./main { play }
 import ./office { accept, decline }
@@ -124,5 +127,82 @@ test "a change that can no longer be answered isn't said to overlap another fune
     hall.send(Server.requests.accept(Seen.of(toms[0].question)))
     skip_to(4)
     expect card_of(hall).alerts == [hall_was_booked]
+  })
+}
+
+// What the cars know of their run, in days of March. A change to a `day` that they'd accepted puts
+// that in `keeping`.
+data Run {
+  today: Int = 1,
+  day: Int = 6,
+  answer: Answer = :accepted,
+  keeping: Int? = none,
+  is_theirs: Bool = true,
+  is_canceled: Bool = false,
+}
+
+fn Run.ask(edit self, day: Int) {
+  if @answer is :accepted { @keeping = @day }
+  (@day, @answer, @is_theirs) = (day, :waiting, true)
+}
+
+fn Run.is_open(self) -> Bool { @is_theirs and not @is_canceled and @day >= @today }
+
+fn Run.check(self, card: Card) {
+  unanswered = if @answer is :waiting { @keeping } else { none }
+  expect card.has_buttons == @is_open()
+  expect card.heading.is_empty() == (max(@day, unanswered else 0) < @today)
+  expect (card.heading == "Called off") == (not card.heading.is_empty() and not @is_open())
+  match unanswered {
+    none => expect card.alerts.is_empty()
+    some(day) if day == @day and @is_open() => expect card.alerts.join("").contains("changed back")
+    some(day) =>
+      expect card.alerts == [no_longer("Mar {day}, 2027, 10:20 AM – 10:50 AM, at 4 Mill Lane")]
+  }
+}
+
+test "whatever happens, an accepted date that was changed unanswered is in sight until it's past" (
+  seed: u64,
+) {
+  set_time_limit(2m)
+  play(() => {
+    (home, (_, firm_id)) = (office.booked(), invited("firm", :provider))
+    (cars, cars_id) = (home.providers[0], copy home.overview().plan.parts[0].provider_id)
+    var rng = random.new(seed), run = Run {}
+    while run.today < 11 {
+      match rng.below(10) {
+        _ if run.is_canceled => run.today += 1
+        0..=2 => run.today += 1
+        3..=7 => {
+          (day, is_theirs) = (run.today + rng.below(6), rng.below(3) > 0)
+          home.revise(it => {
+            it.date.day = day
+            it.parts[0].provider_id = if is_theirs { cars_id } else { firm_id }
+          })
+
+          if not is_theirs {
+            run.is_theirs = false
+          } else if day != run.day or not run.is_theirs {
+            run.ask(day)
+          }
+        }
+        _ if not run.is_open() => continue
+        8 if rng.below(2) == 0 => {
+          home.dora.send(Server.arranging.cancel(home.seen()))
+          run.is_canceled = true
+        }
+        8 => {
+          decline(cars)
+          run.answer = :declined("")
+        }
+        else => {
+          accept(cars)
+          run.answer = :accepted
+        }
+      }
+
+      if time.date(Clock.now()).day < run.today { skip_to(run.today) }
+      run.check(card_of(cars))
+    }
   })
 }

@@ -264,3 +264,30 @@ fn was_asked(day: Arrangement, dropped: Dropped) -> Bool {
     day.requests[i] == dropped.request and day.plan.parts[i] == dropped.part
   }
 }
+
+// ## What a provider had accepted
+
+// An unanswered request keeps the terms that its provider had accepted for that part, through any
+// number of changes, and even if they lost the part in between. It never has anyone else's.
+pub fn remembers_acceptances(before: Funeral, after: Funeral) -> Bool {
+  if before.day.stage is :draft { return true }
+  after.day.requests.all(request => {
+    request.answer is not :waiting
+      or before.day.requests.any(earlier => follows_from(request, earlier))
+      or before.dropped.any(it => follows_from(request, it.request))
+      or (request.last_accepted is none
+        and not before.day.requests.any(earlier => is_for_same_job(request, earlier))
+        and not before.dropped.any(it => is_for_same_job(request, it.request)))
+  })
+}
+
+fn follows_from(request: Request, earlier: Request) -> Bool {
+  is_for_same_job(request, earlier)
+    and request.last_accepted
+      == if earlier.answer is :accepted { some(earlier.terms) } else { earlier.last_accepted }
+}
+
+fn is_for_same_job(request: Request, other: Request) -> Bool {
+  request.terms.part_id == other.terms.part_id
+    and request.terms.provider_id == other.terms.provider_id
+}

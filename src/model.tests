@@ -18,6 +18,7 @@ pub data Ask {
   answer: Answer = :waiting,
   offer: Offer? = none,
   changes_left: Int = 50,
+  had_accepted: Text? = none,  // the time and place that a change took from them
 }
 
 pub data Model {
@@ -121,7 +122,9 @@ fn Model.ask(edit self) {
       if same.wording() != next.wording() { @tell(next.part.provider_id, :instructed) }
     } else {
       @ask_count += 1
-      @asks.push(Ask { ..next, number: @ask_count })
+      last = (earlier + @dropped).first_where(it => it.job() == next.job())
+      had_accepted = if last is some(it) and it.answer is :accepted { some(it.slot()) } else { last?.had_accepted }
+      @asks.push(Ask { ..next, number: @ask_count, had_accepted })
       @tell(next.part.provider_id, :asked)
     }
   }
@@ -313,6 +316,9 @@ pub fn Model.shown_offer(self, ask: Ask) -> Offer? {
   offer = try ask.offer
   if @dropped.has(ask) or @stage is :canceled or moment_of(offer) <= @now { none } else { offer }
 }
+
+// They're told what they had accepted for as long as they haven't answered the change.
+pub fn Ask.shown_acceptance(self) -> Text? { if @answer is :waiting { @had_accepted } else { none } }
 
 // The lines of the family's schedule.
 pub fn Model.entries(self) -> List<Text> {

@@ -166,6 +166,10 @@ pub State is saved_state.Stored {
     none_needed = stays_true(before, after, consent.drops_nobody_needed)
     kept_none_needed = tx.keeps_rule("no change drops a provider who is still needed", none_needed)
     proved require kept_none_needed
+
+    remembered = all_edits(before, after, consent.remembers_acceptances)
+    kept_remembered = tx.keeps_rule("a change keeps what its provider had accepted", remembered)
+    proved require kept_remembered
   }
 
   // These are also tested on all the saved rows when a new build starts.

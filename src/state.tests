@@ -143,6 +143,7 @@ test "a new place needs a new round, and a fresh answer" {
   is_saved = may_change("dora", agreed(), it => {
     it.day.round += 1
     it.day.plan.parts[0].place = "Elsewhere"
+    it.day.requests[0].last_accepted = it.day.requests[0].terms
     it.day.requests[0].terms.place = "Elsewhere"
     if has_new_round { it.day.requests[0].round = it.day.round }
     if is_reset { it.day.requests[0].answer = :waiting }
@@ -318,6 +319,26 @@ test "a provider is dropped just when they lose a part, and keeps it as it was" 
   saved.funerals.put("1", Private("1", shorter))
   forgotten = Private("1", Funeral { ..shorter, dropped: [] })
   expect not is_allowed("dora", director, saved, db => db.funerals.put("1", forgotten))
+}
+
+test "a new request keeps what its provider had accepted, even if they lost the part in between" {
+  (was_dropped, kept) = (each(true, false), each("theirs", "nothing", "another's"))
+  var before = funeral_on(agreed())
+  if was_dropped {
+    before.revise(Plan { ..sample_plan(), parts: sample_plan().parts[..3] }, Moment.epoch())
+  }
+
+  var saved = State {}, after = copy before
+  saved.funerals.put("1", Private("1", before))
+  after.revise(Plan { ..sample_plan(), start: at(11) }, Moment.epoch())
+  after.day.requests[3].last_accepted = match kept {
+    "theirs" => sample_plan().terms()[3]
+    "nothing" => none
+    else => sample_plan().terms()[0]
+  }
+
+  expect is_allowed("dora", director, saved, db => db.funerals.put("1", Private("1", after)))
+    == (kept == "theirs")
 }
 
 // No change can get here, but rows that another build saved could.
