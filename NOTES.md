@@ -24,6 +24,7 @@ None.
 
 ### Warnings
 15. A warning or a mark never changes an answer, asks anyone or holds up a release.
+16. A provider who never answered a change can see what they had accepted, outside the past requests, until that date has passed.
 
 ### Who sees and does what
 | Person | Sees | Does |
@@ -66,6 +67,8 @@ A provider may learn that the rest of the day has changed, but never how or for 
 - A provider who is only made family can still answer and is still mailed, so they don't hold up a release.
 - Once its date has passed, a funeral can't be sent, answered, released or canceled, though it can be moved to a new date. "Today" is the date in the server's time zone.
 - A provider whose part is removed or given to someone else still sees it as it last was for them, marked as no longer needed. They aren't told what becomes of it, though they see the funeral's current name and director.
+- If a provider hasn't answered a change to what they'd accepted, their card says what they had accepted, and that it no longer holds. That's so even if they lose the part, are given it back, or the funeral is canceled. It isn't past until both dates are. Until then, one that can't be answered is under "Called off", with no buttons.
+- Once they accept or decline the change, the card says nothing of the earlier time. If they decline and it changes again, it gives their last acceptance that a change replaced.
 - Any account can be in a funeral's family, whatever its role. Adding a new address invites it.
 - An invitation expires after a week, and isn't renewed by itself. Its reader is still mailed about funerals, but can't sign in until a director sends it again under People.
 - Inviting someone again before they've accepted replaces their name, phone and role. A director can do that between family and provider.

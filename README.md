@@ -22,6 +22,7 @@ These are also checked as each change is saved. A proof doesn't cover what anoth
 - No answer or change of plan releases a schedule, even if a director makes it. A released one is taken back just when a part is added, moved or removed, its provider, date, time or place changes, or a provider declines.
 - A part whose provider, date, time or place changes has to be answered afresh. Every other answer stands, and only its provider can change it or its offer. No change swaps a part for a new one with the same kind, provider, date, time and place.
 - A provider who loses a part keeps it as it last was for them, until they're given it again. Nobody is dropped from a part that they still have.
+- An unanswered request keeps what its provider had accepted before a change, through any later changes, and even if they lost the part in between.
 - A fixed part begins at exactly its time, and no part is left less than its length or its travel time.
 - A plan has up to 20 parts, each once, and begins and ends on its own date. A request's answer or offer changes at most 51 times.
 - Only a director opens, plans, releases or cancels a funeral, or changes its family.
@@ -53,6 +54,7 @@ These are proved of the functions that decide them. Finding the right funerals, 
 - The preview of a change names exactly the parts that saving it asks about or drops, and is right about whether it takes a release back. It goes by the funeral as her page last had it. So if a colleague has only just sent or released it, her save can ask providers, or take the release back, with no warning.
 - A funeral's screen names exactly the providers who have yet to answer, each once, and nobody once it's canceled. A funeral is ready just when it awaits release, all have accepted, and none of them is disabled or gone.
 - A provider is given all of their own requests in a funeral and no others, each with its own part's title and instructions. One is shown as confirmed just while the schedule is released, and as no longer needed just when they've lost that part.
+- While a change is unanswered, its provider is given what they had accepted, and the request isn't past before both dates are. That it's past after them, and which heading it's under, are only tested.
 - Of a provider's requests, "Accept all" counts exactly those that are waiting, are for today or later, and overlap no accepted or waiting one for another funeral. So it counts one whose time was earlier today.
 - A family is given times only while they're released, and only times and places that were accepted. Everyone in that family is given its view, and nobody else is.
 - The family's schedule has every part, in the day's order. Parts that begin together at one place share an entry, which stands where the first of them does, has each title, and lasts until the last ends.

@@ -86,10 +86,11 @@ pub fn Arrangement.send(edit self, now: Moment) {
   @check_not_canceled()
   if @stage is not :draft { fail calls.invalid("The requests have already been sent.") }
   if @plan.parts.is_empty() { fail calls.invalid("Add a part to the day first.") }
-  @ask(now)
+  @ask(now, [])
 }
 
-pub fn Arrangement.revise(edit self, revised: Plan, now: Moment) {
+// `dropped` has the last request of each provider who lost a part, in case they're given it back.
+pub fn Arrangement.revise(edit self, revised: Plan, now: Moment, dropped: [Request] = []) {
   claim if consent.is_sound(old self) { consent.is_sound(self) }
   claim if succeeds { @plan == revised }
 
@@ -100,19 +101,25 @@ pub fn Arrangement.revise(edit self, revised: Plan, now: Moment) {
 
   has_new_terms = revised.terms() != @plan.terms()
   @plan = revised
-  if has_new_terms and @stage is not :draft { @ask(now) }
+  if has_new_terms and @stage is not :draft { @ask(now, dropped) }
 }
 
 // Brings the requests into line with the plan, and takes back any release.
-fn Arrangement.ask(edit self, now: Moment) {
+fn Arrangement.ask(edit self, now: Moment, dropped: [Request]) {
   @round += 1
-  @requests = @plan.terms().map(terms => request_for(terms, @requests, @round, now))
+  @requests = @plan.terms().map(terms => request_for(terms, @requests, dropped, @round, now))
   @stage = :asking
 }
 
-fn request_for(terms: Terms, earlier: [Request], round: Int, now: Moment) -> Request {
+fn request_for(
+  terms: Terms,
+  earlier: [Request],
+  dropped: [Request],
+  round: Int,
+  now: Moment,
+) -> Request {
   if earlier.first_where(request => request.terms == terms) is some(unchanged) { return unchanged }
-  Request { terms, round, asked_at: now, last_accepted: last_accepted(terms, earlier) }
+  Request { terms, round, asked_at: now, last_accepted: last_accepted(terms, earlier + dropped) }
 }
 
 fn last_accepted(terms: Terms, earlier: [Request]) -> Terms? {

@@ -4,7 +4,7 @@ import time
 import server/backend { ServerZone, Staff, Tx }
 import server/private_rows { Private }
 import ../share/contact { Name }
-import ../share/plan { Plan }
+import ../share/plan { Plan, Terms }
 import ./access
 import ./arrangement { Arrangement }
 import ./consent
@@ -65,12 +65,30 @@ export mutation revise(
   change: Edit<Plan>,
 ) -> Plan {
   saved = access.any_funeral(db, staff, id)
-  revised = change.over(saved.day.plan).with_real_start().with_ids_from(saved.day.plan)
+  revised = to_save(change.over(saved.day.plan), saved.day.plan)
   check_plan(revised, today.date_in(zone, tx.now))
   check_providers(tx, revised)
   var changed = copy saved
   changed.revise(revised, tx.now)
   save_funeral(edit db, edit tx, id, saved, changed)
+  revised
+}
+
+fn to_save(entered: Plan, saved: Plan) -> Plan {
+  claim if consent.swaps_no_part_for_its_like(saved, result) returns holds { holds }
+
+  revised = entered.with_real_start().with_ids_from(saved)
+  prove if revised.terms() returns now {
+    every i in 0..now.size {
+      every j in 0..saved.parts.size {
+        (any part in saved.parts { part.id == revised.parts[i].id })
+          or (any part in revised.parts { part.id == saved.parts[j].id })
+          or revised.parts[i].kind != saved.parts[j].kind
+          or now[i] != Terms { ..saved.terms()[j], part_id: now[i].part_id }
+      }
+    }
+  }
+
   revised
 }
 

@@ -29,12 +29,17 @@ pub fn Funeral.revise(edit self, revised: Plan, now: Moment) {
     goes_as_previewed(old @day, @day, Preview.of(old @day.plan, revised))
   }
 
+  claim if succeeds { @day.plan == revised }
+  claim if succeeds { consent.remembers_acceptances(old self, self) }
+  claim if succeeds { consent.forgets_nobody(old self, self) }
+  claim if succeeds and consent.drops_nobody_needed(old self) { consent.drops_nobody_needed(self) }
+
   asked = List.filled_by(@day.requests.size, i => Dropped {
     part: @day.plan.parts[i],
     request: @day.requests[i],
   })
 
-  @day.revise(revised, now)
+  @day.revise(revised, now, dropped: @dropped.map(earlier => copy earlier.request))
   @dropped = (@dropped + asked).filter(earlier => {
     not @day.requests.any(request => request.terms.is_same_job(earlier.request.terms))
   })

@@ -23,6 +23,8 @@ pub fn Question.sighting(self) -> Sighting {
   Sighting { terms: @terms, round: @round, answer_count: @answer_count }
 }
 
+// It has `last_accepted` if they haven't answered a change to that. It `is_over` once its own day
+// is, and `is_past` once that one's is too.
 pub data OwnRequest {
   question: Question,
   funeral_name: Text,
@@ -35,6 +37,7 @@ pub data OwnRequest {
   last_accepted: Terms?,
   is_binding: Bool,
   is_over: Bool,
+  is_past: Bool,
   is_in_accept_all: Bool,
 }
 
@@ -68,6 +71,14 @@ fn shown(
   job: Job,
   now: LocalTime,
 ) -> OwnRequest {
+  // No date that a provider may be keeping free is left off their card, or put away early.
+  claim if job.request.terms.date >= now.date { not result.is_past }
+  claim if job.request.answer is :waiting and job.request.last_accepted is some(kept) {
+    result.last_accepted == kept and (kept.date < now.date or not result.is_past)
+  }
+
+  last_accepted = if job.request.answer is :waiting { job.request.last_accepted } else { none }
+  is_over = job.request.terms.date < now.date
   OwnRequest {
     question: question_of(funeral_id, job.request),
     funeral_name: job.funeral_name,
@@ -77,9 +88,10 @@ fn shown(
     instructions: job.part.instructions,
     standing: job.standing,
     offer: if job.standing is :declined(_) { job.request.offer_at(now) } else { none },
-    last_accepted: job.request.last_accepted,
+    last_accepted,
     is_binding: job.request.is_binding(now),
-    is_over: job.request.terms.date < now.date,
+    is_over,
+    is_past: is_over and (last_accepted is not some(earlier) or earlier.date < now.date),
     is_in_accept_all: diary.is_in_accept_all(funeral_id, job),
   }
 }

@@ -10,11 +10,17 @@ import ../../src/requests { OwnRequest }
 import ./layout { Field }
 import ./wording { KindIcon, NameAndPhone, offer_text, span_text, terms_text }
 
+// A change that wasn't answered in time is called off too, until the day that they had accepted.
+pub fn is_called_off(request: OwnRequest) -> Bool {
+  request.standing is :dropped | :canceled or (request.is_over and not request.is_past)
+}
+
+fn can_be_answered(request: OwnRequest) -> Bool { not is_called_off(request) and not request.is_over }
+
 pub view RequestCard(request: OwnRequest, clash: OwnRequest?) {
   terms = request.question.terms
-  is_off = request.standing is :dropped | :canceled
 
-  <article class="card stack" class.off={is_off}>
+  <article class="card stack" class.off={is_called_off(request)}>
     <div class="heading">
       <KindIcon kind={request.kind}/>
       <h3>"{request.title} for {request.funeral_name}"</h3>
@@ -26,12 +32,15 @@ pub view RequestCard(request: OwnRequest, clash: OwnRequest?) {
       <li><Icon name={icons.map_pin}/>{terms.place}</li>
     </ul>
     if not request.instructions.is_blank() { <p class="instructions">{request.instructions}</p> }
-    if request.standing is :waiting and request.last_accepted is some(earlier) {
+    if request.last_accepted is some(earlier) {
       <p class="alert warning">
-        if earlier == terms {
+        if earlier == terms and can_be_answered(request) {
           "This was changed after you accepted it, and has been changed back. Please answer again."
         } else {
-          "This has changed. You had accepted {terms_text(earlier)}."
+          <span>
+            <span>"This has changed. You had accepted {terms_text(earlier)}."</span>
+            " " <strong>"That no longer holds."</strong>
+          </span>
         }
       </p>
     }
@@ -62,7 +71,7 @@ pub view RequestCard(request: OwnRequest, clash: OwnRequest?) {
           "Please contact the funeral home with any questions."
         }
       </p>
-      if not is_off and not request.is_over {
+      if can_be_answered(request) {
         if request.is_binding {
           <p>
             "This part has begun. If you can't do it, please phone {whom_to_phone(request.director)}."

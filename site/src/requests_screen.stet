@@ -3,7 +3,7 @@ import calls
 import widgets/toasts
 import ../../src/requests { OwnRequest, Question }
 import ./layout { Shell }
-import ./request_card { RequestCard }
+import ./request_card { RequestCard, is_called_off }
 
 table Pile   | heading: Str {
   to_answer  | "Needs your answer"
@@ -13,18 +13,15 @@ table Pile   | heading: Str {
 }
 
 fn pile_of(request: OwnRequest) -> Pile {
-  if request.is_over { return :past }
-  match request.standing {
-    :waiting => :to_answer
-    :dropped | :canceled => :called_off
-    :accepted | :confirmed | :declined(_) => :answered
-  }
+  if request.is_past { return :past }
+  if is_called_off(request) { return :called_off }
+  if request.standing is :waiting { :to_answer } else { :answered }
 }
 
 view RequestsScreen() at "/requests" in Shell {
   live mine = await Server.requests.mine()
-  live past = @mine.filter(request => request.is_over).reversed()
-  live to_come = @mine.filter(request => not request.is_over).sorted_by(it => Int(pile_of(it)))
+  live past = @mine.filter(request => request.is_past).reversed()
+  live to_come = @mine.filter(request => not request.is_past).sorted_by(it => Int(pile_of(it)))
   var shows_past = false
 
   <title>"Your requests"</title>
@@ -78,7 +75,7 @@ view Cards(shown: List<OwnRequest>, mine: List<OwnRequest>) {
 
 // This never stops a card's own Accept, since a firm may well have two hearses.
 fn clash_of(request: OwnRequest, mine: [OwnRequest]) -> OwnRequest? {
-  if request.standing is :dropped | :canceled { return none }
+  if is_called_off(request) { return none }
   accepted = mine.first_where(it => it.standing is :accepted | :confirmed and overlaps(request, it))
   if accepted is not none or pile_of(request) is not :to_answer or request.is_in_accept_all {
     return accepted
