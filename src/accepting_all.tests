@@ -148,6 +148,57 @@ test "a request that moves or arrives just before the press isn't accepted unrea
   })
 }
 
+// Presses until nothing is left to accept, and returns how many presses accepted none.
+fn stops_before_accepting(tab: BrowserTab, provider: TestClient) -> Int {
+  counted = counted_by(provider)
+  for stops in 0..3 {
+    expect button_of(tab) == "Accept all ({counted.size})"
+    press(tab)
+    wait(1s)
+    if counted_by(provider).is_empty() { return stops }
+    expect counted_by(provider) == counted
+  }
+
+  panic("it's stopped every time")
+}
+
+test "a request that moved before the button came stops its first press, and a new one doesn't" {
+  is_moved = each(true, false)
+  play(() => {
+    home = office.with_five_parts()
+    home.revise(office.book)
+    home.dora.send(Server.arranging.send(home.seen()))
+    (sexton, planned) = (home.providers[3], home.overview().plan)
+    tab = sexton.open_tab("/requests")
+    if is_moved { home.revise(it => it.parts[3].timing.fixed_at = at(16)) }
+    wait(5s)
+    _ = home.send_another("Tom Reed", Plan { ..planned, date: planned.date.with_day(7) })
+    wait(5s)
+    if is_moved {
+      press(tab)
+      expect standings(sexton) == ["waiting", "waiting"]
+        and tab.has_text(css("body"), outdated_list)
+      wait(1s)
+    }
+
+    expect stops_before_accepting(tab, sexton) == 0
+  })
+}
+
+test "a move that arrives with their own answer stops the first press, and the answer doesn't" {
+  is_moved = each(true, false)
+  play(() => {
+    (edith, tom) = with_two_funerals()
+    cars = edith.providers[0]
+    tab = cars.open_tab("/requests")
+    if is_moved { tom.revise(it => it.start = at(16)) }
+    expect button_of(tab) == "Accept all (4)" and not tab.is_visible("4:00 PM – 4:30 PM")
+    tab.click("Accept Home again for Edith Marsh")
+    wait(1s)
+    expect stops_before_accepting(tab, cars) == if is_moved { 1 } else { 0 }
+  })
+}
+
 test "a press that arrives late doesn't undo a decline that was made since, and says so" {
   play(() => {
     cars = copy with_two_funerals().0.providers[0]
