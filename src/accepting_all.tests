@@ -1,12 +1,13 @@
 // A provider who presses "Accept all". The funerals are described at `with_two_funerals`.
 import calls { Seen }
+import random
 import test_tabs { BrowserTab, css }
 import server/scenarios { TestClient, becomes_true, wait }
-import ../share/plan { Part, Plan, at }
+import ../share/plan { Part, Plan, at, funeral_day }
 import ./accept_all { move_beside, standings }
 import ./arranging
 import ./main { play }
-import ./office { counted_by, offer_of, with_two_funerals }
+import ./office { Office, counted_by, offer_of, with_two_funerals }
 import ./people { invited }
 import ./requests { outdated_list }
 
@@ -196,6 +197,69 @@ test "a move that arrives with their own answer stops the first press, and the a
     tab.click("Accept Home again for Edith Marsh")
     wait(1s)
     expect stops_before_accepting(tab, cars) == if is_moved { 1 } else { 0 }
+  })
+}
+
+// A new provider's page stays open while Dora moves, gives and takes their part in four funerals,
+// and they answer some. It ends with two or more to accept. The same seed takes the same steps.
+fn page_after_steps(home: Office, name: Str, seed: u64) -> (BrowserTab, TestClient) {
+  (provider, provider_id) = invited(name, :provider)
+  burial = copy home.overview().plan.parts[3]
+  var rng = random.new(seed)
+  funerals = List.filled_by(4, n => {
+    part = if n <= rng.below(4) { Part { ..burial, provider_id } } else { copy burial }
+    home.send_another("No. {n}", Plan {
+      date: funeral_day.with_day(6 + n),
+      start: at(10),
+      parts: [part],
+    })
+  })
+
+  for question in counted_by(provider) {
+    if rng.below(3) == 0 { provider.send(Server.requests.accept(Seen.of(question))) }
+  }
+
+  tab = provider.open_tab("/requests")
+  var steps_left = 1 + rng.below(8)
+  while steps_left > 0 or counted_by(provider).size < 2 {
+    steps_left -= 1
+    n = rng.below(4)
+    (accepting, declining) = ("Accept Burial for No. {n}", "Decline Burial for No. {n}")
+    match rng.below(9) {
+      0 | 1 => funerals[n].revise(it => it.start = at(10 + rng.below(3)))
+      2 => funerals[n].revise(it => it.date.day = 6 + rng.below(4))
+      3 | 4 => funerals[n].revise(it => it.parts[0].provider_id = provider_id)
+      5 => funerals[n].revise(it => it.parts[0].provider_id = burial.provider_id)
+      6 | 7 => if tab.is_visible(accepting) { tab.click(accepting) }
+      else => if tab.is_visible(declining) {
+        tab.click(declining)
+        tab.click("Decline this request")
+        if tab.is_visible("Back") { tab.click("Back") }
+      }
+    }
+
+    if rng.below(2) == 0 { wait(3s) }
+  }
+
+  wait(3s)
+  (tab, provider)
+}
+
+// Ann and Bo go through the same steps. She then presses each Accept, and he presses "Accept all".
+test "it's stopped whenever a counted request's own Accept would be, and never twice" (seed: u64) {
+  set_time_limit(2m)
+  play(() => {
+    home = office.with_draft()
+    (anns_tab, ann) = page_after_steps(home, "ann", seed)
+    for request in ann.send(Server.requests.mine()).filter(it => it.is_in_accept_all) {
+      anns_tab.click("Accept Burial for {request.funeral_name}")
+      wait(1s)
+    }
+
+    anns_tab.close()
+    (bos_tab, bo) = page_after_steps(home, "bo", seed)
+    stops = stops_before_accepting(bos_tab, bo)
+    expect stops == 1 or (stops == 0 and counted_by(ann).is_empty())
   })
 }
 
