@@ -18,13 +18,14 @@ None.
 11. An offer alone never moves a part, and never counts as an acceptance.
 12. "Accept all" never undoes a decline, and never answers for another provider.
 13. "Accept all" never moves a part or releases a schedule.
+14. "Accept all" never accepts at the first press a request whose own Accept would be stopped.
 
 ### Times
-14. A fixed part begins at exactly its time, and no part is left less than its travel time.
+15. A fixed part begins at exactly its time, and no part is left less than its travel time.
 
 ### Warnings
-15. A warning or a mark never changes an answer, asks anyone or holds up a release.
-16. A provider who never answered a change can see what they had accepted, outside the past requests, until that date has passed.
+16. A warning or a mark never changes an answer, asks anyone or holds up a release.
+17. A provider who never answered a change can see what they had accepted, outside the past requests, until that date has passed.
 
 ### Who sees and does what
 | Person | Sees | Does |
@@ -110,5 +111,6 @@ A provider may learn that the rest of the day has changed, but never how or for 
 - It takes only unanswered requests that can still be answered, so it leaves alone whatever they've declined, and any offer.
 - It leaves out a request that overlaps an accepted or waiting one of theirs for another funeral. That card says so, naming an accepted one if there is one, and can still be accepted by itself. Times that only touch don't overlap, and a request that's declined, canceled or no longer needed overlaps nothing.
 - It accepts just the requests that the button counted, so one that arrives after the press stays waiting.
-- If one of those has since changed, been answered or come to overlap another, none is accepted, and they're asked to look again. So too, once, if someone else changed what the button counts while the page was open.
+- If one of those has since changed, been answered or come to overlap another, none is accepted, and they're asked to look again. So too, once, if someone else changed what the button counts while it was showing.
+- It's also stopped once if a counted request has changed since its card first had an Accept on the open page, even before the button came or along with their own answer. One stop covers all of these. A new request that only brings the button doesn't stop it, and nor do their own answers on that page.
 - Each acceptance has its usual line in the history. The director gets her usual mail, once, for each funeral where it brings the last acceptance.

@@ -45,7 +45,7 @@ These only say what can't happen. That a director's allowed change goes through,
 - From the minute that a part begins, its acceptance stands, unless a director removes the part or changes its provider, date, time or place.
 - An outdated request never becomes current again, even if the change or the newer answer is undone.
 
-These cover the server, and don't show that a provider has read what they accept. That the page sends the requests that were on the screen, and stops a press once if one has just changed, is only tested. REVIEWS.md has cases where "Accept all" isn't stopped. That the clock is the funeral home's is only tested too.
+These cover the server, and don't show that a provider has read what they accept. That the page sends the requests that were on the screen, and stops a press once if one has just changed, is only tested. src/accepting_all.tests draws changes and answers, and checks that "Accept all" is stopped whenever a card's own Accept would be. That the clock is the funeral home's is only tested too.
 
 ### Of what people are shown
 These are proved of the functions that decide them. Finding the right funerals, passing the results on and drawing them are only tested.

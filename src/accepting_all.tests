@@ -200,6 +200,45 @@ test "a move that arrives with their own answer stops the first press, and the a
   })
 }
 
+test "one stop covers every change so far, shown or not, and a press that's lost isn't one" {
+  before_press = each("a new request", "an unseen move", "a lost press")
+  play(() => {
+    (edith, tom) = with_two_funerals()
+    cars = edith.providers[0]
+    tab = cars.open_tab("/requests")
+    tom.revise(it => it.start = at(16))
+    wait(5s)
+    match before_press {
+      "a new request" => {
+        _ = tom.send_another("Una Gray", Plan { ..tom.overview().plan, start: at(9) })
+        wait(5s)
+      }
+      "an unseen move" => edith.revise(it => it.start = at(11))
+      else => {
+        tab.set_network(:offline)
+        press(tab)
+        wait(1m)
+        tab.set_network(:ok)
+        wait(15s)
+      }
+    }
+
+    expect stops_before_accepting(tab, cars) == 1
+  })
+}
+
+test "accepted requests that are asked again only bring the button, so they don't stop it" {
+  play(() => {
+    (edith, _) = with_two_funerals()
+    cars = edith.providers[0]
+    _ = cars.send(office.accepting_all(cars))
+    tab = cars.open_tab("/requests")
+    edith.revise(it => it.start = at(11))
+    wait(5s)
+    expect stops_before_accepting(tab, cars) == 0
+  })
+}
+
 // A new provider's page stays open while Dora moves, gives and takes their part in four funerals,
 // and they answer some. It ends with two or more to accept. The same seed takes the same steps.
 fn page_after_steps(home: Office, name: Str, seed: u64) -> (BrowserTab, TestClient) {

@@ -3,7 +3,7 @@ import calls
 import widgets/toasts
 import ../../src/requests { OwnRequest, Question }
 import ./layout { Shell }
-import ./request_card { RequestCard, is_called_off }
+import ./request_card { RequestCard, can_be_answered, is_called_off }
 
 table Pile   | heading: Str {
   to_answer  | "Needs your answer"
@@ -33,7 +33,7 @@ view RequestsScreen() at "/requests" in Shell {
     if not @mine.any(request => pile_of(request) is :to_answer) {
       <p class="empty">"Nothing needs your answer. You'll get an email when something does."</p>
     }
-    <AcceptAll counted={@mine.filter(it => it.is_in_accept_all).map(it => copy it.question)}/>
+    <AcceptAll mine={@mine}/>
     <Cards shown={@to_come} mine={@mine}/>
     if @shows_past {
       <Cards shown={@past} mine={[]}/>
@@ -44,20 +44,57 @@ view RequestsScreen() at "/requests" in Shell {
 }
 
 // The press names each request that was counted, so it can't apply to any others.
-view AcceptAll(counted: List<Question>) {
-  live decision = calls.deciding_on(counted)
+//
+// `deciding_on` misses a change that came before the button did, or along with the provider's own
+// answer. So the press names each request as it was before any change, which the server refuses.
+view AcceptAll(mine: List<OwnRequest>) {
+  var as_first_offered = Map<Text, Question>()
+  live counted = mine.filter(request => request.is_in_accept_all)
+  live decision =
+    calls.deciding_on(@counted.map(it => @as_first_offered.get(key_of(it)) else it.question))
 
-  if counted.size >= 2 {
-    <button
-      class="primary accept-all"
-      on.click={
-        count = await Server.requests.accept_all(@decision.seen)
-        toasts.show("Thank you. {count} requests were accepted.", kind: :success)
+  // A card's own Accept notices changes from when it first appears, for as long as the card has any
+  // button. This remembers a request for the same time.
+  task remember {
+    restart on mine
+
+    var kept = Map<Text, Question>()
+    for request in mine {
+      if not can_be_answered(request) or request.is_binding { continue }
+      if @as_first_offered.get(key_of(request)) is some(earlier) {
+        kept[key_of(request)] = earlier
+      } else if request.standing is :waiting | :declined(_) {
+        kept[key_of(request)] = request.question
       }
-    >
-      "Accept all ({counted.size})"
+    }
+
+    @as_first_offered = kept
+  }
+
+  fn accept() {
+    count = await Server.requests.accept_all(@decision.seen) catch e {
+      // They've been asked to look again, so their next press is for these as they now are.
+      if e.kind is :invalid {
+        for request in @counted { _ = @as_first_offered.swap_remove(key_of(request)) }
+        remember.restart()
+      }
+
+      fail e
+    }
+
+    toasts.show("Thank you. {count} requests were accepted.", kind: :success)
+  }
+
+  if @counted.size >= 2 {
+    <button class="primary accept-all" on.click={await accept()}>
+      "Accept all ({@counted.size})"
     </button>
   }
+}
+
+// It stays the same when the request's time or place changes.
+fn key_of(request: OwnRequest) -> Text {
+  "{request.question.funeral_id} {request.question.terms.part_id}"
 }
 
 // All the piles are in one loop, so that a card which moves to another is still the same view. It
@@ -65,7 +102,7 @@ view AcceptAll(counted: List<Question>) {
 view Cards(shown: List<OwnRequest>, mine: List<OwnRequest>) {
   if shown.is_empty() { return }
   <section class="stack">
-    for i, request in shown key "{request.question.funeral_id} {request.question.terms.part_id}" {
+    for i, request in shown key key_of(request) {
       pile = pile_of(request)
       if i == 0 or pile_of(shown[i - 1]) != pile { <h2>{pile.heading}</h2> }
       <RequestCard request={request} clash={clash_of(request, mine)}/>
