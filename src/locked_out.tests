@@ -1,0 +1,87 @@
+// Relatives and providers who can't sign in. The funeral is `office.booked`.
+import test_tabs { BrowserTab, css }
+import server/scenarios { anonymous, checkpoint, move_clock, wait }
+import ../share/contact { Contact }
+import ./account { mailed_code }
+import ./family
+import ./main { play }
+import ./office { Office }
+import ./people { id_of, set_disabled_by_name }
+import ./reset
+
+with scenarios, test_tabs
+
+const not_joined = "Hasn't joined Their invitation can be sent again under People."
+const can_announce = "The family can announce it. Changing a time or a place will take it back."
+
+const nobody_can_see =
+  "Nobody in the family can see the schedule yet, since none of them can sign in."
+
+// Each of these lets the open page catch up first.
+fn relatives(tab: BrowserTab) -> List<Text> {
+  wait(5s)
+  tab.texts(css(".relatives li"))
+}
+
+fn banner(tab: BrowserTab) -> Text {
+  wait(5s)
+  tab.texts(css(".next-step p")).join("")
+}
+
+// The titles of the parts whose provider is marked as not having joined.
+fn marked_parts(tab: BrowserTab) -> List<Text> {
+  wait(5s)
+  marked = tab.texts(css(".booking")).filter(card => card.contains(not_joined))
+  tab.texts(css(".booking h3")).filter(title => marked.any(card => card.contains(title)))
+}
+
+fn add_by_address(home: Office, name: Str) {
+  home.dora.send(Server.family.add(home.id, Contact { name }, "{name}@example.com"))
+}
+
+fn invite_provider(home: Office, name: Str) -> Text {
+  home.dora.send(Server.people.invite(Contact { name }, "{name}@example.com", :provider))
+  id_of(home.dora, name)
+}
+
+// A director sends their invitation again under People, and they use it.
+fn join(tab: BrowserTab, name: Str) {
+  wait(10s)
+  since = checkpoint()
+  tab.click("People")
+  tab.click("Manage {name}")
+  tab.click("Send the invitation again")
+  anonymous().send(Server.reset.set_password(mailed_code(name, since), "a-password"))
+  tab.back()
+}
+
+test "a relative who can't sign in is marked, and the banner says if that's all of them" {
+  play(() => {
+    home = office.booked()
+    tab = home.dora.open_tab("/funerals/{home.id}")
+    add_by_address(home, "gus")
+    expect relatives(tab) == ["fay", "gus {not_joined}"] and banner(tab) == can_announce
+    set_disabled_by_name("fay", true)
+    expect relatives(tab) == ["fay Disabled", "gus {not_joined}"] and banner(tab) == nobody_can_see
+    join(tab, "gus")
+    expect relatives(tab) == ["fay Disabled", "gus"] and banner(tab) == can_announce
+    expect home.overview().status is :released
+  })
+}
+
+test "a part is marked until its provider has joined, even once their invitation has expired" {
+  play(() => {
+    home = office.booked()
+    firm_id = invite_provider(home, "firm")
+    home.revise(it => {
+      it.date.day = 20
+      it.parts[4].provider_id = firm_id
+    })
+
+    move_clock(24h * each(0, 8))
+    tab = home.dora.open_tab("/funerals/{home.id}")
+    expect marked_parts(tab) == ["Reception"]
+    join(tab, "firm")
+    expect marked_parts(tab).is_empty()
+  })
+}
