@@ -6,7 +6,7 @@ import ./account { mailed_code }
 import ./family
 import ./main { play }
 import ./office { Office }
-import ./people { id_of, set_disabled_by_name }
+import ./people { id_of, invited, set_disabled_by_name }
 import ./reset
 
 with scenarios, test_tabs
@@ -83,5 +83,50 @@ test "a part is marked until its provider has joined, even once their invitation
     expect marked_parts(tab) == ["Reception"]
     join(tab, "firm")
     expect marked_parts(tab).is_empty()
+  })
+}
+
+type Account = joined | disabled | invited | invited_and_disabled | withdrawn
+
+// `place` is given their id while the account can still be added to a funeral.
+fn with_account<E>(home: Office, name: Str, account: Account, place: fn(Text) fails E) {
+  id = if account is :joined | :disabled {
+    invited(name, :provider).1
+  } else {
+    invite_provider(home, name)
+  }
+
+  place(id)
+  if account is :disabled | :invited_and_disabled { set_disabled_by_name(name, true) }
+  if account is :withdrawn { home.dora.send(Server.people.withdraw(id)) }
+}
+
+fn can_sign_in(name: Str) -> Bool {
+  anonymous().post_call(Server.account.sign_in("{name}@example.com", "a-password")).status() < 300
+}
+
+// It goes by who really can sign in. Gus also provides the cars for Tom's funeral.
+test "whatever their accounts are like, just those who can't sign in are marked" {
+  (gus, ida) = (Account.all[each(0..Account.all.size)], Account.all[each(0..Account.all.size)])
+  play(() => {
+    home = office.with_release()
+    with_account(home, "ida", ida, _ => add_by_address(home, "ida"))
+    with_account(home, "gus", gus, id => {
+      add_by_address(home, "gus")
+      other = home.send_another("Tom Reed", home.overview().plan)
+      other.revise(it => it.parts[0].provider_id = id)
+    })
+
+    tab = home.dora.open_tab("/funerals/{home.id}")
+    for i, name in ["ida", "gus"] {
+      expect (tab.count(css(".relatives li:nth-child({i + 1}) .badge")) == 0) == can_sign_in(name)
+    }
+
+    expect banner(tab)
+      == if can_sign_in("ida") or can_sign_in("gus") { can_announce } else { nobody_can_see }
+    tab.click("Funerals")
+    tab.click("Tom Reed")
+    expect (tab.count(css(".what .badge")) == 0) == can_sign_in("gus")
+    expect marked_parts(tab).size == if gus is :invited | :invited_and_disabled { 1 } else { 0 }
   })
 }
