@@ -72,6 +72,8 @@ A provider may learn that the rest of the day has changed, but never how or for 
 - Once they accept or decline the change, the card says nothing of the earlier time. If they decline and it changes again, it gives their last acceptance that a change replaced.
 - Any account can be in a funeral's family, whatever its role. Adding a new address invites it.
 - An invitation expires after a week, and isn't renewed by itself. Its reader is still mailed about funerals, but can't sign in until a director sends it again under People.
+- A funeral's screen marks each relative and provider who hasn't joined, whether or not their invitation has expired, and says that it can be sent again under People. It marks a disabled relative too. A relative whose invitation was withdrawn has to be added again, and their mark says so.
+- If a released funeral has relatives, but none who has joined and isn't disabled, its banner says that nobody in the family can see it yet, until its day has passed.
 - Inviting someone again before they've accepted replaces their name, phone and role. A director can do that between family and provider.
 - A funeral's history begins when its requests are sent. It's all kept, and the latest 200 lines are shown.
 - Providers are mailed when they're asked, dropped or canceled, or the details of their part change. The funeral's director, who is whoever opened it or last took it over, is mailed when one declines or the last accepts. The family is mailed when the schedule is released or taken back, or the funeral is canceled. A mail has a link, and no names, times or places.

@@ -108,6 +108,7 @@ pub data Booking {
   part: Part,
   span: Span,
   provider: Contact,
+  is_provider_invited: Bool,
   is_provider_disabled: Bool,
   needs_provider: Bool,
   answer: Answer?,
@@ -115,7 +116,10 @@ pub data Booking {
   asked_at: Moment?,
 }
 
-pub data Relative { key id: Text, contact: Contact }
+// What has become of an invitation. One that has expired is still `unused`.
+pub type Invitation = used | unused | withdrawn
+
+pub data Relative { key id: Text, contact: Contact, invitation: Invitation, is_disabled: Bool }
 
 pub data Overview {
   id: Text,
@@ -152,9 +156,19 @@ fn overview_of(db: State, accounts: Members, staff: Staff, now: LocalTime, id: S
     status: status_of(accounts, saved.day),
     is_over: saved.is_over(now.date),
     bookings: bookings_of(db, accounts, saved, now),
-    family: saved.family_ids.map(it => Relative { id: it, contact: contact_of(db, it) }),
+    family: saved.family_ids.map(it => relative_of(db, accounts, it)),
     waiting_for: names_waited_for(db, saved),
   }
+}
+
+fn relative_of(db: State, accounts: Members, id: Str) -> Relative {
+  account = accounts.get(id)
+  invitation: Invitation = match account {
+    none => :withdrawn
+    some(member) => if member.invited { :unused } else { :used }
+  }
+
+  Relative { id, contact: contact_of(db, id), invitation, is_disabled: account?.disabled == true }
 }
 
 fn bookings_of(db: State, accounts: Members, saved: Funeral, now: LocalTime) -> List<Booking> {
@@ -167,6 +181,7 @@ fn bookings_of(db: State, accounts: Members, saved: Funeral, now: LocalTime) -> 
       part,
       span: spans[i],
       provider: contact_of(db, part.provider_id),
+      is_provider_invited: provider?.invited == true,
       is_provider_disabled: provider?.disabled == true,
       needs_provider: is_booked(saved, now.date) and access.is_missing(provider),
       answer: day.requests.get(i)?.answer,

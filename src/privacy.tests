@@ -11,7 +11,7 @@ import ./family
 import ./funeral { Details }
 import ./main { play }
 import ./office { make_offer, offer_of, offering, seen_by }
-import ./people { invited }
+import ./people { id_of, invited }
 import ./requests
 
 with scenarios
@@ -145,6 +145,22 @@ test "providers and the family can't tell the name or number of a director who h
     _ = worlds.secretly(owner: home.dora, outsiders: outsiders, () => {
       renaming = Edit.of(dora.contact, Contact { name: "Dora Vane", phone: "555 0100" })
       home.dora.post_call(Server.account.set_contact(renaming))
+    })
+
+    for outsider in outsiders { office.pry(outsider, seen) }
+  })
+}
+
+test "providers and the family can't tell who else is locked out" {
+  set_time_limit(5m)
+  two_worlds.run(play, worlds => {
+    home = office.with_release()
+    (outsiders, seen) = ([home.add_relative("fay"), copy home.providers[0]], home.seen())
+
+    // He hasn't joined, since an outsider who had his password could find out by signing in as him.
+    home.dora.send(Server.family.add(home.id, Contact { name: "gus" }, "gus@example.com"))
+    _ = worlds.secretly(owner: home.dora, outsiders: outsiders, () => {
+      home.dora.post_call(Server.people.set_disabled(id_of(home.dora, "gus"), true))
     })
 
     for outsider in outsiders { office.pry(outsider, seen) }

@@ -4,7 +4,7 @@ import widgets/dialog
 import ../../src/family
 import ../../src/funerals { Overview, Relative }
 import ./layout { Field }
-import ./wording { NameAndPhone }
+import ./wording { NameAndPhone, NotJoined }
 
 pub view FamilyPanel(overview: Overview) {
   var is_adding = false
@@ -17,7 +17,17 @@ pub view FamilyPanel(overview: Overview) {
       <ul class="list relatives">
         for relative in overview.family {
           <li>
-            <div><span><NameAndPhone contact={relative.contact}/></span></div>
+            <div>
+              <span>
+                <NameAndPhone contact={relative.contact}/>
+                if relative.is_disabled { " " <span class="badge danger">"Disabled"</span> }
+              </span>
+              match relative.invitation {
+                :used => {}
+                :unused => <NotJoined/>
+                :withdrawn => <NotJoined advice="Their invitation was withdrawn. Add them again here."/>
+              }
+            </div>
             <button
               class="ghost icon small screen-only"
               aria-label="Remove {relative.contact.name}"

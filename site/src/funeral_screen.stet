@@ -11,7 +11,7 @@ import ./history_panel { HistoryPanel }
 import ./layout { Shell }
 import ./next_step { NextStep }
 import ./place_warning { PlaceWarnings, Whereabouts }
-import ./wording { FixedBadge, KindIcon, NameAndPhone, StatusBadge, clock_time, offer_text }
+import ./wording { FixedBadge, KindIcon, NameAndPhone, NotJoined, StatusBadge, clock_time, offer_text }
 
 view FuneralScreen(id: Text) at "/funerals/{id}" in Shell {
   live overview = await Server.funerals.one(id)
@@ -99,6 +99,7 @@ view BookingCard(funeral_id: Text, booking: Booking, is_canceled: Bool) {
       <h3><KindIcon kind={booking.part.kind}/>{booking.part.title}</h3>
       <p class="place">{booking.part.place}</p>
       <p class="provider muted"><NameAndPhone contact={booking.provider}/></p>
+      if booking.is_provider_invited { <NotJoined/> }
       if booking.needs_provider {
         <p>
           <span class="badge danger">"Needs a provider"</span>

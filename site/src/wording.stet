@@ -71,6 +71,10 @@ pub view FixedBadge() {
   <span class="badge fixed"><Icon name={icons.pin}/>"Fixed"</span>
 }
 
+pub view NotJoined(advice: Str = "Their invitation can be sent again under People.") {
+  <div><span class="badge warning">"Hasn't joined"</span><small class="muted">" {advice}"</small></div>
+}
+
 pub view NameAndPhone(contact: Contact) {
   {contact.name}
   if not contact.phone.is_blank() {
