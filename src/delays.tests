@@ -1,0 +1,63 @@
+// A director who changes the plan on the day. The funeral is `office.booked`, on March 6.
+import test_tabs { BrowserTab, css }
+import server/scenarios { becomes_true, move_clock }
+import ../share/plan { at, funeral_day }
+import ./main { play }
+import ./notices { mail_after, to }
+import ./office { Office }
+
+with scenarios, test_tabs
+
+const has_begun = "“Hearse and cars” has begun, and this would move it."
+const keep_it = "Fix it at 10:20 AM"
+
+fn open_plan_at(home: Office, hour: Int, minute: Int) -> BrowserTab {
+  move_clock(funeral_day.with_day(6).start_of_day() + 1h * hour + 1m * minute - Clock.now())
+  home.dora.open_tab("/funerals/{home.id}/plan")
+}
+
+fn says_it_has_begun(tab: BrowserTab) -> Bool { tab.has_text(css(".change-preview"), has_begun) }
+
+test "a delay that would move a run that's over says so, and one press leaves the run alone" {
+  play(() => {
+    home = office.booked()
+    tab = open_plan_at(home, 10, 55)
+    expect not says_it_has_begun(tab)
+    tab.type("Fixed time of part 2", "11:15")
+    expect says_it_has_begun(tab)
+    expect mail_after(() => tab.click(keep_it)).is_empty() and home.overview().status is :released
+    expect not says_it_has_begun(tab)
+    expect tab.texts(css(".part-heading"))[..2]
+      == ["10:20 AM – 10:50 AM Fixed", "11:15 AM – 12:15 PM Fixed 15 min to spare"]
+    expect mail_after(() => tab.click("Save the plan"))
+      == [to("church", :asked), to("vicar", :asked), to("fay", :taken_back)]
+    expect home.asked() == ["church 11:15-12:15", "vicar 11:15-12:00"]
+    expect home.overview().plan.parts[0].timing.fixed_at == at(10, 20)
+  })
+}
+
+test "she can still save without the press, since the whole day may be late" {
+  play(() => {
+    home = office.booked()
+    tab = open_plan_at(home, 10, 55)
+    tab.type("Fixed time of part 2", "11:15")
+    tab.click("Save the plan")
+    expect home.asked() == ["cars 10:35-11:05", "church 11:15-12:15", "vicar 11:15-12:00"]
+
+    // The cars haven't accepted this time, so there's nothing to keep to.
+    tab.click("Change the plan")
+    tab.type("Fixed time of part 2", "11:20")
+    expect not says_it_has_begun(tab)
+  })
+}
+
+test "the notice comes from the minute that the run begins, and only while she keeps the date" {
+  play(() => {
+    tab = open_plan_at(office.booked(), 10, 19)
+    tab.type("Fixed time of part 2", "11:15")
+    expect not says_it_has_begun(tab) and not tab.is_visible(keep_it)
+    expect becomes_true(65s, () => says_it_has_begun(tab))
+    tab.type("Date", "2027-03-08")
+    expect not says_it_has_begun(tab) and not tab.is_visible(keep_it)
+  })
+}
