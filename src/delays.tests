@@ -1,4 +1,5 @@
 // A director who changes the plan on the day. The funeral is `office.booked`, on March 6.
+import random
 import test_tabs { BrowserTab, css }
 import server/scenarios { becomes_true, move_clock }
 import ../share/plan { at, funeral_day }
@@ -59,5 +60,47 @@ test "the notice comes from the minute that the run begins, and only while she k
     expect becomes_true(65s, () => says_it_has_begun(tab))
     tab.type("Date", "2027-03-08")
     expect not says_it_has_begun(tab) and not tab.is_visible(keep_it)
+  })
+}
+
+// Each is a field, and what she may type in it.
+const edits: List<(Text, Text)> = [
+  ("Fixed time of part 1", "10:20"),
+  ("Fixed time of part 1", "10:10"),
+  ("Fixed time of part 2", "11:15"),
+  ("Fixed time of part 2", "11:05"),
+  ("Fixed time of part 2", ""),
+  ("Fixed time of part 4", "13:30"),
+  ("Length of part 1", "25"),
+  ("Length of part 2", "50"),
+  ("Travel to part 2", "5"),
+  ("Place of part 1", "The chapel of rest"),
+  ("Date", "2027-03-08"),
+]
+
+// It goes by what the save then does to the run.
+test "whatever she edits, she's told just when saving would move a run that has begun" (seed: u64) {
+  set_time_limit(2m)
+  play(() => {
+    var rng = random.new(seed)
+    (home, is_accepted, has_started) = (office.booked(), rng.below(6) > 0, rng.below(6) > 0)
+    if not is_accepted { office.decline(home.providers[0]) }
+    tab = open_plan_at(home, 10, if has_started { 20 + rng.below(2) * 35 } else { 15 })
+    for _ in 0..=rng.below(3) {
+      (field, typed) = edits[rng.below(edits.size)]
+      tab.type(field, typed)
+    }
+
+    if rng.below(8) == 0 { tab.click("Remove part {1 + rng.below(2)}") }
+    if rng.below(2) == 0 and says_it_has_begun(tab) {
+      tab.click(keep_it)
+      expect not says_it_has_begun(tab) and tab.value("Fixed time of part 1") == "10:20"
+    }
+
+    is_told = says_it_has_begun(tab)
+    tab.click("Save the plan")
+    run = office.request_of(home.providers[0]).question.terms
+    is_moved = run.date.day == 6 and run.span.begins != 10 * 60 + 20
+    expect is_told == (is_accepted and has_started and is_moved)
   })
 }
