@@ -96,6 +96,7 @@ A provider may learn that the rest of the day has changed, but never how or for 
 - Freeing the only fixed time, or removing its part, keeps the start as it was last worked out. A start on the day before doesn't count.
 - A plan is refused if a fixed part can't be reached in time, naming the first such part and the minutes short. So is one that would begin the day before, or end past midnight. The plan screen says so as she types, in place of the preview. Nothing is shortened to fit.
 - The plan and the funeral's screen mark fixed times, and show any minutes to spare before one.
+- Once the saved day's first part is accepted and has begun, and a director's edits keep the date but move its beginning, the preview says that it has begun, even if the plan doesn't fit. One press fixes it at its accepted time, or the first of the parts that she has made it begin with. She can still save without that. Later parts have no such notice.
 - Fixing or freeing a time without moving any part asks and mails nobody, and leaves a release standing.
 
 ### Offers

@@ -77,6 +77,7 @@ Run `stet test --scripts`, and add `--thorough` for all the generated cases.
 - Races. src/races.tests overlaps answers, changes, a release and a cancellation in all 144 orders of arrival of its two sets of calls. src/missing_provider.tests and missing_director.tests race disabling someone with a release and a decline, src/offers.tests races a new offer with the use of the old one, and src/accept_all.tests races two presses of "Accept all" with a decline and a change. Orders of the server's own tasks are only sampled.
 - The warning of parts that begin together at different places. src/places.tests draws days, and reads both screens.
 - The marks on relatives and providers who are locked out. src/locked_out.tests compares them, and the banner, with who really can sign in.
+- The notice that a change would move a first part that has begun. src/delays.tests draws edits, and compares it with what saving them does.
 - Everything else: all that the page shows, that "Accept all" mails the director once for each funeral that it completes, "Use this time", keeping the start when a time is freed, that a lapsed offer is no longer shown, which funerals are marked as needing a provider or a director, whom to phone, what a mail says, the other mails, the history, the other rules about dates that have passed, accounts, crashes and a bad network.
 
 ## Reading the code

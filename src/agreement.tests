@@ -358,7 +358,11 @@ fn Pair.compare_director(self) {
   expect overview.status == @model.status() and listed[0].status == @model.status()
   expect overview.waiting_for == names and listed[0].waiting_for == names
   expect overview.bookings.filter_map(it => copy it.answer) == @model.asks.map(it => copy it.answer)
-  for i, ask in @model.asks { expect overview.bookings[i].offer == @model.shown_offer(ask) }
+  for i, ask in @model.asks {
+    expect overview.bookings[i].offer == @model.shown_offer(ask)
+    expect overview.bookings[i].is_binding == @model.is_binding(ask)
+  }
+
   expect listed[0].accepted_count == @model.asks.count(it => it.answer is :accepted)
   expect overview.bookings.filter(it => it.needs_provider).map(it => it.part.id)
     == @model.marked_ids()

@@ -103,7 +103,8 @@ fn names_waited_for(db: State, saved: Funeral) -> List<Text> {
   saved.day.waiting_ids().map(id => Text(contact_of(db, id).name))
 }
 
-// A part of the day, with its answer. In a draft it has none, since nobody has been asked.
+// A part of the day, with its answer. In a draft it has none, since nobody has been asked. It
+// `is_binding` if it's accepted and has begun.
 pub data Booking {
   part: Part,
   span: Span,
@@ -112,6 +113,7 @@ pub data Booking {
   is_provider_disabled: Bool,
   needs_provider: Bool,
   answer: Answer?,
+  is_binding: Bool,
   offer: Offer?,
   asked_at: Moment?,
 }
@@ -185,6 +187,7 @@ fn bookings_of(db: State, accounts: Members, saved: Funeral, now: LocalTime) -> 
       is_provider_disabled: provider?.disabled == true,
       needs_provider: is_booked(saved, now.date) and access.is_missing(provider),
       answer: day.requests.get(i)?.answer,
+      is_binding: day.requests.get(i) is some(request) and request.is_binding(now),
       offer: if day.stage is :asking { day.requests[i].offer_at(now) } else { none },
       asked_at: day.requests.get(i)?.asked_at,
     })

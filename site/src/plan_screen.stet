@@ -3,6 +3,7 @@ import drafts
 import editing { Draft }
 import form_state
 import router
+import time
 import extra/sortable { Sortable }
 import ../../share/plan { Kind, Part, Plan, max_parts }
 import ../../share/timetable { Span, Timing, minute_of }
@@ -89,6 +90,13 @@ view PlanForm(
   // clash over it. But a blank one would stop the form, with no field to mend it in.
   fn keep_start() {
     if not has_fixed_time(@draft) or @draft.start.value() is none { @draft.start.set(@last_start) }
+  }
+
+  fn keep_time(first: Booking) {
+    position = @ids.find(first.part.id) else return
+    begins = timetable.start_of([first.span]) else panic("a saved day begins on its own date")
+    fix_time(edit @draft, position, begins)
+    keep_start()
   }
 
   fn add_part(kind: Kind) {
@@ -186,7 +194,9 @@ view PlanForm(
         overview={overview}
         revised={@draft.value()}
         problem={@problem}
+        moved_under_way={if @keeps_date { moved_under_way(overview, @ids, @spans) } else { none }}
         providers={providers}
+        on.keep_time={keep_time(value)}
       />
       <div class="row">
         <button class="primary">"Save the plan"</button>
@@ -232,17 +242,32 @@ fn has_fixed_time(draft: Draft<Plan>) -> Bool {
 
 fn title_of(part: Draft<Part>, i: Int) -> Text { part.title.value() else "Part {i + 1}" }
 
+// The saved day's first part, if it's accepted and has begun, and the form gives it another
+// beginning. `ids` and `spans` are the form's.
+fn moved_under_way(overview: Overview, ids: [Int], spans: [Span]) -> Booking? {
+  first = try overview.bookings.first()
+  if not first.is_binding or overview.status is :canceled { return none }
+  edited = try spans.get(try ids.find(first.part.id))
+  if edited.begins == first.span.begins { none } else { first }
+}
+
+// If the part begins together with others, the first of them is fixed instead.
+fn fix_time(edit draft: Draft<Plan>, position: Int, begins: time.TimeOfDay) {
+  var first = position
+  while first > 0 and draft.parts[first].timing.is_alongside.value() == true { first -= 1 }
+  draft.parts[first].timing.is_alongside.set(false)
+  draft.parts[first].timing.fixed_at.set(begins)
+}
+
 // Returns what to tell the director.
 fn use_offer(edit draft: Draft<Plan>, booking: Booking?) -> Text {
   (some(offering), some(offer)) =
     (booking, booking?.offer) else return "That offer no longer stands, so it hasn't been used."
-  var first = draft.parts.find_where(part => part.id.value() == offering.part.id)
+  position = draft.parts.find_where(part => part.id.value() == offering.part.id)
     else return "You've removed “{offering.part.title}” from this plan, so its offer hasn't been used."
-  while first > 0 and draft.parts[first].timing.is_alongside.value() == true { first -= 1 }
 
   draft.date.set(offer.date)
-  draft.parts[first].timing.is_alongside.set(false)
-  draft.parts[first].timing.fixed_at.set(offer.begins)
+  fix_time(edit draft, position, offer.begins)
   "{offering.provider.name} offered {offer_text(offer)}. Nothing changes until you save."
 }
 
