@@ -74,6 +74,7 @@ export mutation revise(
   revised
 }
 
+// The plan as she entered it, with its real start, and the old id of a part that's entered again.
 fn to_save(entered: Plan, saved: Plan) -> Plan {
   claim if consent.swaps_no_part_for_its_like(saved, result) returns holds { holds }
 

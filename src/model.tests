@@ -123,7 +123,12 @@ fn Model.ask(edit self) {
     } else {
       @ask_count += 1
       last = (earlier + @dropped).first_where(it => it.job() == next.job())
-      had_accepted = if last is some(it) and it.answer is :accepted { some(it.slot()) } else { last?.had_accepted }
+      had_accepted = if last is some(it) and it.answer is :accepted {
+        some(it.slot())
+      } else {
+        last?.had_accepted
+      }
+
       @asks.push(Ask { ..next, number: @ask_count, had_accepted })
       @tell(next.part.provider_id, :asked)
     }
@@ -318,7 +323,9 @@ pub fn Model.shown_offer(self, ask: Ask) -> Offer? {
 }
 
 // They're told what they had accepted for as long as they haven't answered the change.
-pub fn Ask.shown_acceptance(self) -> Text? { if @answer is :waiting { @had_accepted } else { none } }
+pub fn Ask.shown_acceptance(self) -> Text? {
+  if @answer is :waiting { @had_accepted } else { none }
+}
 
 // The lines of the family's schedule.
 pub fn Model.entries(self) -> List<Text> {

@@ -11,7 +11,9 @@ import ./history_panel { HistoryPanel }
 import ./layout { Shell }
 import ./next_step { NextStep }
 import ./place_warning { PlaceWarnings, Whereabouts }
-import ./wording { FixedBadge, KindIcon, NameAndPhone, NotJoined, StatusBadge, clock_time, offer_text }
+import ./wording {
+  FixedBadge, KindIcon, NameAndPhone, NotJoined, StatusBadge, clock_time, offer_text,
+}
 
 view FuneralScreen(id: Text) at "/funerals/{id}" in Shell {
   live overview = await Server.funerals.one(id)

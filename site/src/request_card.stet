@@ -15,7 +15,9 @@ pub fn is_called_off(request: OwnRequest) -> Bool {
   request.standing is :dropped | :canceled or (request.is_over and not request.is_past)
 }
 
-pub fn can_be_answered(request: OwnRequest) -> Bool { not is_called_off(request) and not request.is_over }
+pub fn can_be_answered(request: OwnRequest) -> Bool {
+  not is_called_off(request) and not request.is_over
+}
 
 pub view RequestCard(request: OwnRequest, clash: OwnRequest?) {
   terms = request.question.terms

@@ -72,7 +72,9 @@ pub view FixedBadge() {
 }
 
 pub view NotJoined(advice: Str = "Their invitation can be sent again under People.") {
-  <div><span class="badge warning">"Hasn't joined"</span><small class="muted">" {advice}"</small></div>
+  <div>
+    <span class="badge warning">"Hasn't joined"</span><small class="muted">" {advice}"</small>
+  </div>
 }
 
 pub view NameAndPhone(contact: Contact) {
