@@ -45,7 +45,7 @@ These only say what can't happen. That a director's allowed change goes through,
 - From the minute that a part begins, its acceptance stands, unless a director removes the part or changes its provider, date, time or place.
 - An outdated request never becomes current again, even if the change or the newer answer is undone.
 
-These cover the server, and don't show that a provider has read what they accept. That the page sends the requests that were on the screen, and stops a press once if one has just changed, is only tested. src/accepting_all.tests draws changes and answers, and checks that "Accept all" is stopped whenever a card's own Accept would be. That the clock is the funeral home's is only tested too.
+These cover the server, and don't show that a provider has read what they accept. That the page sends the requests that were on the screen, and stops a press once if one has just changed, is only tested. src/accept_all_page.tests draws changes and answers, and checks that "Accept all" is stopped whenever a card's own Accept would be. That the clock is the funeral home's is only tested too.
 
 ### Of what people are shown
 These are proved of the functions that decide them. Finding the right funerals, passing the results on and drawing them are only tested.
@@ -73,7 +73,7 @@ A change isn't saved if it rewrites the history, or if anyone but a director set
 ## What's only tested
 Run `stet test --scripts`, and add `--thorough` for all the generated cases.
 - That the whole server does as NOTES.md says. src/agreement.tests takes generated steps on it and on a plain model of one funeral, while times are fixed and offered, "Accept all" is pressed, people are disabled, demoted and restored, and its parts begin. It compares the refusals, the mail and what each person is sent, and the mail again after an outage of the relay.
-- That no route gives away what's hidden. src/privacy.tests and src/access.tests compare two worlds for each secret. They don't compare timing or mail. src/notices.tests checks the mail after each way of losing access.
+- That no route gives away what's hidden. src/privacy.tests compares two worlds for each secret. It doesn't compare timing or mail. src/notices.tests checks the mail after each way of losing access.
 - Races. src/races.tests overlaps answers, changes, a release and a cancellation in all 144 orders of arrival of its two sets of calls. src/missing_provider.tests and missing_director.tests race disabling someone with a release and a decline, src/offers.tests races a new offer with the use of the old one, and src/accept_all.tests races two presses of "Accept all" with a decline and a change. Orders of the server's own tasks are only sampled.
 - The warning of parts that begin together at different places. src/places.tests draws days, and reads both screens.
 - The marks on relatives and providers who are locked out. src/locked_out.tests compares them, and the banner, with who really can sign in.

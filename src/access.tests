@@ -1,79 +1,22 @@
 import calls { Edit, Seen }
 import server/access_test { Customer }
-import server/scenarios { TestClient, anonymous }
-import server/two_worlds
+import server/scenarios { TestClient }
 import ../share/contact { Contact }
 import ../share/plan { Part, Plan, at, funeral_day, sample_plan }
 import ./account { signed_in }
 import ./arranging { Version }
 import ./family
 import ./main { play }
-import ./office { seen_by }
+import ./office
 import ./people { invited }
 import ./requests
 
 // This fails if a user can see or change what's another's, or use what's only for staff. It finds
-// each export by itself.
+// each export by itself. It lets a `:shared` route send anything, so privacy.tests looks for
+// secrets.
 test "each route keeps users apart" with scenarios {
   set_time_limit(5m)
   access_test.run(play, set_up_users, [:shared("/_calls/reset/*")])
-}
-
-// The test above lets a `:shared` route send anything. This one plays a scene twice, changing only
-// a secret, and fails if any route then sends an outsider something different. Copy it for each
-// thing that your app hides, such as a private title or a bid.
-test "only a director can tell what a member's email address is" with scenarios {
-  set_time_limit(5m)
-  two_worlds.run(play, worlds => {
-    (admin, (bo, _)) = (signed_in("admin"), invited("bo"))
-    _ = worlds.secretly_either(
-      owner: admin,
-      outsiders: [bo, anonymous()],
-      () => admin.post_call(
-        Server.people.invite(Contact { name: "Ann" }, "ann@example.com", :family)
-      ),
-      () => admin.post_call(
-        Server.people.invite(Contact { name: "Ann" }, "amy@example.com", :family)
-      ),
-    )
-
-    no_funeral = Seen.of(Version { id: "none", plan: sample_plan() })
-    for outsider in [bo, anonymous()] { office.pry(outsider, no_funeral) }
-  })
-}
-
-test "a family can't tell the times or places before they're released" with scenarios {
-  set_time_limit(5m)
-  two_worlds.run(play, worlds => {
-    home = office.with_requests()
-    (outsiders, seen) = ([home.add_relative("fay"), anonymous()], home.seen())
-    _ = worlds.secretly(owner: home.dora, outsiders: outsiders, () => {
-      home.dora.post_call(home.revising(it => {
-        it.date.day = 15
-        it.start = at(14)
-        it.parts[3].place = "The churchyard"
-      }))
-    })
-
-    for outsider in outsiders { office.pry(outsider, seen) }
-  })
-}
-
-test "a provider can't tell another's place, instructions or answer" with scenarios {
-  set_time_limit(5m)
-  two_worlds.run(play, worlds => {
-    home = office.with_requests()
-    (vicar, seen) = (home.providers[2], home.seen())
-    _ = worlds.secretly(owner: home.dora, outsiders: [copy home.providers[0]], () => {
-      vicar.send(Server.requests.decline(seen_by(vicar), "In hospital"))
-      home.dora.post_call(home.revising(it => {
-        it.parts[3].place = "The churchyard"
-        it.parts[3].instructions = "Plot 14"
-      }))
-    })
-
-    office.pry(home.providers[0], seen)
-  })
 }
 
 // List what a lower role may use after `except`, so that a route that's added later is refused too.

@@ -49,7 +49,7 @@ test "a part can't be given to a relative, a disabled provider or nobody" {
 test "a disabled provider's answer is kept, but the plan isn't saved again until they're replaced" {
   play(() => {
     home = office.with_requests()
-    home.accept_all()
+    home.everyone_accepts()
     home.dora.send(Server.people.set_disabled(home.overview().plan.parts[3].provider_id, true))
     expect home.overview().bookings[3].answer == :accepted
     expect home.release() fails e and "{e}".contains("“Burial”")
@@ -102,7 +102,7 @@ test "a day is over at the funeral home's midnight, and can't then be released o
   play_in_zone("EST5", () => {
     home = office.with_requests()
     wait(24h * 11 + 19h)  // It's 23:00 there on the day, and already the next in UTC.
-    home.accept_all()
+    home.everyone_accepts()
     wait(1h)
     seen = home.seen()
     for late in [

@@ -17,7 +17,7 @@ test "the family sees the schedule only while it's released" {
   play(() => {
     home = office.with_requests()
     fay = home.add_relative("fay")
-    home.accept_all()
+    home.everyone_accepts()
     expect news_for(fay) is :being_arranged
     home.release()
     expect news_for(fay) is :released(schedule)
@@ -82,7 +82,7 @@ test "the family's open page gets the times at the release, and loses them at a 
     home = office.with_requests()
     tab = home.add_relative("fay").open_tab("/")
     expect tab.is_visible("We're making the arrangements")
-    home.accept_all()
+    home.everyone_accepts()
     home.release()
     expect becomes_true(15s, () => tab.is_visible("Friday, March 12, 2027"))
     expect tab.texts(css(".keepsake li")) == [

@@ -20,7 +20,7 @@ test "fixing a part where it is asks nobody, and fixing it elsewhere builds the 
     home.revise(book)
     expect home.asked() == booked_times
     expect home.dora.send(Server.funerals.list())[0].start == at(10, 20)
-    home.accept_all()
+    home.everyone_accepts()
     home.release()
     expect signed_in("fay").send(Server.family.funerals())[0].news is :released(schedule)
       and schedule.items.size == 4

@@ -68,7 +68,7 @@ test "a director sends the requests, watches the answers come in, and releases t
       == ["Accepted", "Yet to answer", "Declined", "Yet to answer"]
     expect not tab.is_visible("Release the schedule")
 
-    home.accept_all()
+    home.everyone_accepts()
     expect becomes_true(15s, () => tab.is_visible("Every provider has accepted"))
     tab.click("Release the schedule")
     expect tab.is_visible("The schedule is released")
@@ -79,7 +79,7 @@ test "a release that's overtaken by a provider backing out is refused, and says 
     with test_tabs {
   play(() => {
     home = office.with_requests()
-    home.accept_all()
+    home.everyone_accepts()
     tab = home.dora.open_tab("/funerals/{home.id}")
     tab.set_network(:late_request(2s))
     tab.click("Release the schedule")

@@ -20,7 +20,7 @@ fn wait_until(clock_time: Str, offset: Str = "Z") {
 test "an acceptance can't be taken back from the minute that its part begins, by the home's clock" {
   (zone, offset) = each(("UTC0", "Z"), ("EST5", "-05:00"), ("NZDT-13", "+13:00"))
   play_in_zone(zone, () => {
-    home = office.with_two_released()
+    home = office.with_two_parts_released()
     (cars, church) = (home.providers[0], home.providers[1])
     history_size = stored_rows("entries").size
     wait_until("09:59:50", offset)  // `mail_after` waits ten seconds first.
@@ -39,7 +39,7 @@ test "an acceptance can't be taken back from the minute that its part begins, by
 
 test "a part that's changed while it's under way can be accepted, but not then declined" {
   play(() => {
-    home = office.with_two_released()
+    home = office.with_two_parts_released()
     church = home.providers[1]
     wait_until("10:45:00")
     expect mail_after(() => home.revise(it => it.parts[1].timing.length = 75))
@@ -71,7 +71,7 @@ test "a request that's unanswered or declined can be answered until its day is o
 test "a card that's left open stops offering Decline when its part begins" {
   is_typing = each(true, false)
   play(() => {
-    home = office.with_two_released()
+    home = office.with_two_parts_released()
     wait_until("09:59:50")
     tab = home.providers[0].open_tab("/")
     expect tab.is_visible("Decline Hearse and cars for Edith Marsh")
@@ -85,7 +85,7 @@ test "a decline that's sent in time but arrives late is refused, and says whom t
   has_director = each(true, false)
   whom: Text = if has_director { "phone the director" } else { "phone the funeral home" }
   play(() => {
-    home = office.with_two_released()
+    home = office.with_two_parts_released()
     cars = home.providers[0]
     if not has_director { set_disabled_by_name("dora", true) }
     wait_until("09:59:59")  // The page sends it again after two seconds, which is late too.
@@ -114,12 +114,12 @@ test "a screen from before the acceptance is told to phone too" {
 test "a director can cancel on the day, or move a past funeral, which can then be declined" {
   is_canceled = each(true, false)
   play(() => {
-    home = office.with_two_released()
+    home = office.with_two_parts_released()
     wait_until("12:00:00")
     if is_canceled { return home.dora.send(Server.arranging.cancel(home.seen())) }
     wait(48h)
     home.revise(it => it.date.day = 9)
-    home.accept_all()
+    home.everyone_accepts()
     decline(home.providers[0])
     expect home.overview().status is :declined
   })

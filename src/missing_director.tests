@@ -38,7 +38,7 @@ fn marks(shelf: Str = "upcoming") -> (Bool, Bool) {
 test "every director hears of a decline, until one of them takes the funeral over" {
   loss = each_loss()
   play(() => {
-    home = office.with_two_released()
+    home = office.with_two_parts_released()
     (cars, church, fay) = (home.providers[0], home.providers[1], signed_in("fay"))
     give_phone(home.dora, "555 0100")
     lose_dora(loss)
@@ -64,7 +64,7 @@ test "every director hears that all have accepted, until the funeral's own is re
   play(() => {
     (home, admin) = (office.with_two_parts(), signed_in("admin"))
     lose_dora(loss)
-    expect mail_after(() => home.accept_all())
+    expect mail_after(() => home.everyone_accepts())
       == [to("admin", :all_accepted), to("dan", :all_accepted)]
 
     set_disabled_by_name("dora", false)
@@ -123,7 +123,7 @@ test "a provider is told to phone the funeral home, wherever they'd be told to p
   is_lost = each(true, false)
   whom: Text = if is_lost { "phone the funeral home" } else { "phone the director" }
   play(() => {
-    home = office.with_two_released()
+    home = office.with_two_parts_released()
     cars = home.providers[0]
     if is_lost { lose_dora(none) }
     tab = cars.open_tab("/")
@@ -139,7 +139,7 @@ test "a provider is told to phone the funeral home, wherever they'd be told to p
 test "a draft needs a director too, but a past or canceled funeral doesn't" {
   shelf = each("upcoming", "past", "canceled")
   play(() => {
-    home = if shelf == "upcoming" { office.with_draft() } else { office.with_two_released() }
+    home = if shelf == "upcoming" { office.with_draft() } else { office.with_two_parts_released() }
     if shelf == "canceled" { home.dora.send(Server.arranging.cancel(home.seen())) }
     if shelf == "past" { wait(24h * 6) }
     lose_dora(none)

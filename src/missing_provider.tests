@@ -36,7 +36,7 @@ fn ask_to_cancel(home: Office) -> BrowserTab {
 test "a schedule isn't released on a disabled provider's word, until they're enabled" {
   play(() => {
     home = office.with_two_parts()
-    home.accept_all()
+    home.everyone_accepts()
     set_disabled_by_name("church", true)
     expect home.release() fails e and "{e}".contains("“Service”") and not "{e}".contains("cars")
     expect marks(home) == (true, ["Service"])
@@ -58,7 +58,7 @@ test "a release that races with disabling its provider succeeds just if it arriv
   is_release_first = each(true, false)
   play(() => {
     (home, admin) = (office.with_two_parts(), signed_in("admin"))
-    home.accept_all()
+    home.everyone_accepts()
     releasing = home.dora.new_call(Server.arranging.release(home.seen()))
     disabling = admin.new_call(Server.people.set_disabled(id_of(admin, "church"), true))
     statuses =
@@ -70,7 +70,7 @@ test "a release that races with disabling its provider succeeds just if it arriv
 
 test "a part whose provider's invitation is withdrawn is marked, and named at a release" {
   play(() => {
-    home = office.with_two_released()
+    home = office.with_two_parts_released()
     inviting = Server.people.invite(Contact { name: "chapel" }, "chapel@example.com", :provider)
     home.dora.send(inviting)
     chapel_id = id_of(home.dora, "chapel")
@@ -87,7 +87,7 @@ test "a provider who has lost their role can still answer, so they hold nothing 
   play(() => {
     home = office.with_two_parts()
     signed_in("admin").send(Server.people.set_role(id_of(home.dora, "church"), :family))
-    home.accept_all()
+    home.everyone_accepts()
     expect marks(home) == (false, [])
     home.release()
   })
@@ -106,7 +106,7 @@ test "the director isn't mailed that all have accepted while one of them is disa
 
 test "a released schedule outlasts its provider, whom the director is told to phone to cancel" {
   play(() => {
-    home = office.with_two_released()
+    home = office.with_two_parts_released()
     give_phone(home.providers[1], "555 0142")
     expect mail_after(() => set_disabled_by_name("church", true)).is_empty()
     expect signed_in("fay").send(Server.family.funerals())[0].news is :released(schedule)
@@ -124,7 +124,7 @@ test "a released schedule outlasts its provider, whom the director is told to ph
 
 test "a provider who is disabled while a cancellation is being confirmed isn't forgotten" {
   play(() => {
-    home = office.with_two_released()
+    home = office.with_two_parts_released()
     tab = ask_to_cancel(home)
     set_disabled_by_name("church", true)
     tab.click("Cancel it")
@@ -148,7 +148,7 @@ test "a cancellation names each disabled provider once, with a number if they ha
 test "the preview says to phone a provider who is dropped, just if they're disabled" {
   is_disabled = each(true, false)
   play(() => {
-    (home, _) = (office.with_two_released(), invited("chapel", :provider))
+    (home, _) = (office.with_two_parts_released(), invited("chapel", :provider))
     give_phone(home.providers[1], "555 0142")
     if is_disabled { set_disabled_by_name("church", true) }
     tab = home.dora.open_tab("/funerals/{home.id}/plan")
@@ -169,7 +169,7 @@ test "the preview says to phone a provider who is dropped, just if they're disab
 test "a draft or a past funeral isn't marked as needing a provider" {
   is_past = each(true, false)
   play(() => {
-    home = if is_past { office.with_two_released() } else { office.with_draft() }
+    home = if is_past { office.with_two_parts_released() } else { office.with_draft() }
     set_disabled_by_name("church", true)
     if is_past { wait(24h * 6) }
     expect marks(home, if is_past { "past" } else { "upcoming" }) == (false, [])

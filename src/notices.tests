@@ -40,7 +40,7 @@ test "each person is told when it's their turn" {
     vicar = home.providers[2]
     expect mail_after(() => vicar.send(Server.requests.decline(seen_by(vicar), "")))
       == [to("dora", :declined)]
-    expect mail_after(() => home.accept_all()) == [to("dora", :all_accepted)]
+    expect mail_after(() => home.everyone_accepts()) == [to("dora", :all_accepted)]
     expect mail_after(() => home.release()) == [to("fay", :released)]
   })
 }
@@ -66,7 +66,7 @@ test "a change is mailed once, to just those whom it affects" {
 test "a new title, kind or instructions are mailed once to their provider, who stays confirmed" {
   changed = each("title", "kind", "instructions", "title kind instructions")
   play(() => {
-    home = office.with_two_released()
+    home = office.with_two_parts_released()
     told = mail_after(() => home.revise(it => {
       if changed.contains("title") { it.parts[0].title = "Burial" }
       if changed.contains("kind") { it.parts[0].kind = :burial }
@@ -82,7 +82,7 @@ test "a new title, kind or instructions are mailed once to their provider, who s
 
 test "a part that's retitled and moved is only asked about afresh" {
   play(() => {
-    home = office.with_two_released()
+    home = office.with_two_parts_released()
     told = mail_after(() => home.revise(it => {
       it.parts[1].title = "Requiem"
       it.parts[1].place = "The Lady Chapel"
@@ -132,7 +132,7 @@ test "a reminder goes to those who have yet to answer, at most once an hour" {
     expect home.dora.send(reminding) fails e and e.message.contains("less than an hour ago")
     wait(1m)
     home.dora.send(reminding)
-    home.accept_all()
+    home.everyone_accepts()
     expect home.dora.send(reminding) fails e and e.message == "There's nobody left to remind."
   })
 }
@@ -177,7 +177,7 @@ test "nobody is mailed about a funeral that they may no longer see, even if the 
 
 // These are all that a director or a family can be sent.
 fn cause_every_notice(home: Office) {
-  home.accept_all()
+  home.everyone_accepts()
   home.release()
   home.providers[0].send(Server.requests.decline(seen_by(home.providers[0]), ""))
   home.dora.send(Server.arranging.cancel(home.seen()))
@@ -195,7 +195,7 @@ test "a mail that was held up doesn't tell a confirmed provider that they aren't
     set_peer("smtp", :ok)
     home.revise(it => it = whole_day)
     wait(10s)
-    home.accept_all()
+    home.everyone_accepts()
     home.release()
     wait(30m)
     subjects = since.outgoing_calls("MAIL sexton@example.com").map(it => it.header("subject"))
@@ -220,7 +220,7 @@ test "a mail has a link to its reader's screen, and no names, times or places" {
     _ = home.add_relative("fay")
     since = checkpoint()
     home.dora.send(Server.arranging.send(home.seen()))
-    home.accept_all()
+    home.everyone_accepts()
     home.release()
     wait(10s)
     due: List<(Text, Notice, Text)> = [

@@ -6,7 +6,7 @@ import ./arranging
 import ./funerals
 import ./main { play, play_in_zone }
 import ./notices { mail_after, to }
-import ./office { Office, accept, make_offer, offer_of, offering, request_of, seen_by }
+import ./office { Office, accept, make_offer, offer_of, offering, request_of }
 import ./races { race_in_order }
 
 with scenarios

@@ -34,7 +34,7 @@ pub fn with_requests() -> Office {
 
 pub fn with_release() -> Office {
   home = with_requests()
-  home.accept_all()
+  home.everyone_accepts()
   home.release()
   home
 }
@@ -56,9 +56,9 @@ pub fn with_two_parts() -> Office {
   home
 }
 
-pub fn with_two_released() -> Office {
+pub fn with_two_parts_released() -> Office {
   home = with_two_parts()
-  home.accept_all()
+  home.everyone_accepts()
   home.release()
   home
 }
@@ -142,7 +142,7 @@ pub fn Office.send_another(self, name: Str, planned: Plan) -> Office {
 // Takes a draft all the way to its release.
 pub fn Office.agree(self) {
   @dora.send(Server.arranging.send(@seen()))
-  @accept_all()
+  @everyone_accepts()
   @release()
 }
 
@@ -195,7 +195,8 @@ pub fn accepting_all(provider: TestClient) -> ExportCall<Int> {
   Server.requests.accept_all(Seen.of(counted_by(provider)))
 }
 
-pub fn Office.accept_all(self) {
+// Each provider accepts their earliest request, with its own Accept.
+pub fn Office.everyone_accepts(self) {
   for provider in @providers { accept(provider) }
 }
 
@@ -218,34 +219,4 @@ pub fn Office.revising(self, change: fn(edit Plan)) -> ExportCall<Plan> {
   var revised = copy saved
   change(edit revised)
   Server.arranging.revise(@id, Edit.of(saved, revised))
-}
-
-// Has an outsider send the calls whose arguments `two_worlds` can't make up, as though they knew
-// the whole plan. It then compares what they were told.
-pub fn pry(outsider: TestClient, seen: Seen<Version>) {
-  Version { id, plan: known } = seen.value
-  expect outsider.send(Server.arranging.open("Tom", funeral_day, at(9))) fails e
-    and e.kind is :forbidden | :signed_out
-  expect outsider.send(Server.arranging.revise(id, Edit.of(known, known))) fails e
-    and e.kind is :forbidden | :signed_out
-  for deciding in [
-    Server.arranging.send(seen),
-    Server.arranging.release(seen),
-    Server.arranging.cancel(seen),
-    Server.arranging.delete(seen),
-    Server.arranging.remind(id),
-  ] {
-    expect outsider.send(deciding) fails e and e.kind is :forbidden | :signed_out
-  }
-
-  // `two_worlds` needs a call that works, and this one does for someone with no requests too.
-  _ = outsider.post_call(Server.requests.accept_all(Seen.of([])))
-  for terms in known.terms() {
-    for answer_count in 0..=1 {
-      guess = Seen.of(Question { funeral_id: id, terms, round: 1, answer_count })
-      _ = outsider.post_call(Server.requests.accept_all(Seen.of([copy guess.value])))
-      _ = outsider.post_call(Server.requests.accept(guess))
-      _ = outsider.post_call(Server.requests.decline(guess, ""))
-    }
-  }
 }

@@ -1,20 +1,104 @@
 // What providers and families mustn't learn. Each test plays a scene twice, changing only a secret,
-// and fails if any route then sends an outsider something different. access.tests has three more.
-import calls { Edit }
-import server/scenarios { move_clock }
+// and fails if any route then sends an outsider something different.
+import calls { Edit, Seen }
+import server/scenarios { TestClient, anonymous, move_clock }
 import server/two_worlds
 import ../share/contact { Contact }
-import ../share/plan { Plan, at }
+import ../share/plan { Plan, at, funeral_day, sample_plan }
 import ./account { signed_in }
-import ./arranging
+import ./arranging { Version }
 import ./family
 import ./funeral { Details }
 import ./main { play }
 import ./office { make_offer, offer_of, offering, seen_by }
 import ./people { id_of, invited }
-import ./requests
+import ./requests { Question }
 
 with scenarios
+
+// Has an outsider send the calls whose arguments `two_worlds` can't make up, as though they knew
+// the whole plan. It then compares what they were told.
+fn pry(outsider: TestClient, seen: Seen<Version>) {
+  Version { id, plan: known } = seen.value
+  expect outsider.send(Server.arranging.open("Tom", funeral_day, at(9))) fails e
+    and e.kind is :forbidden | :signed_out
+  expect outsider.send(Server.arranging.revise(id, Edit.of(known, known))) fails e
+    and e.kind is :forbidden | :signed_out
+  for deciding in [
+    Server.arranging.send(seen),
+    Server.arranging.release(seen),
+    Server.arranging.cancel(seen),
+    Server.arranging.delete(seen),
+    Server.arranging.remind(id),
+  ] {
+    expect outsider.send(deciding) fails e and e.kind is :forbidden | :signed_out
+  }
+
+  // `two_worlds` needs a call that works, and this one does for someone with no requests too.
+  _ = outsider.post_call(Server.requests.accept_all(Seen.of([])))
+  for terms in known.terms() {
+    for answer_count in 0..=1 {
+      guess = Seen.of(Question { funeral_id: id, terms, round: 1, answer_count })
+      _ = outsider.post_call(Server.requests.accept_all(Seen.of([copy guess.value])))
+      _ = outsider.post_call(Server.requests.accept(guess))
+      _ = outsider.post_call(Server.requests.decline(guess, ""))
+    }
+  }
+}
+
+test "only a director can tell what a member's email address is" {
+  set_time_limit(5m)
+  two_worlds.run(play, worlds => {
+    (admin, (bo, _)) = (signed_in("admin"), invited("bo"))
+    _ = worlds.secretly_either(
+      owner: admin,
+      outsiders: [bo, anonymous()],
+      () => admin.post_call(
+        Server.people.invite(Contact { name: "Ann" }, "ann@example.com", :family)
+      ),
+      () => admin.post_call(
+        Server.people.invite(Contact { name: "Ann" }, "amy@example.com", :family)
+      ),
+    )
+
+    no_funeral = Seen.of(Version { id: "none", plan: sample_plan() })
+    for outsider in [bo, anonymous()] { pry(outsider, no_funeral) }
+  })
+}
+
+test "a family can't tell the times or places before they're released" {
+  set_time_limit(5m)
+  two_worlds.run(play, worlds => {
+    home = office.with_requests()
+    (outsiders, seen) = ([home.add_relative("fay"), anonymous()], home.seen())
+    _ = worlds.secretly(owner: home.dora, outsiders: outsiders, () => {
+      home.dora.post_call(home.revising(it => {
+        it.date.day = 15
+        it.start = at(14)
+        it.parts[3].place = "The churchyard"
+      }))
+    })
+
+    for outsider in outsiders { pry(outsider, seen) }
+  })
+}
+
+test "a provider can't tell another's place, instructions or answer" {
+  set_time_limit(5m)
+  two_worlds.run(play, worlds => {
+    home = office.with_requests()
+    (vicar, seen) = (home.providers[2], home.seen())
+    _ = worlds.secretly(owner: home.dora, outsiders: [copy home.providers[0]], () => {
+      vicar.send(Server.requests.decline(seen_by(vicar), "In hospital"))
+      home.dora.post_call(home.revising(it => {
+        it.parts[3].place = "The churchyard"
+        it.parts[3].instructions = "Plot 14"
+      }))
+    })
+
+    pry(home.providers[0], seen)
+  })
+}
 
 test "a provider can't tell that a draft names them" {
   set_time_limit(5m)
@@ -25,7 +109,7 @@ test "a provider can't tell that a draft names them" {
       home.dora.post_call(Server.arranging.delete(seen))
     })
 
-    office.pry(cars, seen)
+    pry(cars, seen)
   })
 }
 
@@ -58,7 +142,7 @@ test "a provider who was replaced can't tell what became of their part" {
     )
 
     move_clock(48h)  // In one world the funeral is now over, which a refusal could give away.
-    office.pry(vicar, seen)
+    pry(vicar, seen)
   })
 }
 
@@ -73,7 +157,7 @@ test "a provider can't tell who the family is, or what they're told" {
       home.dora.post_call(Server.arranging.set_details(home.id, writing))
     })
 
-    office.pry(cars, home.seen())
+    pry(cars, home.seen())
   })
 }
 
@@ -94,7 +178,7 @@ test "a family with a released schedule can't tell a provider's instructions or 
     }
 
     home.release()
-    office.pry(fay, seen)
+    pry(fay, seen)
   })
 }
 
@@ -108,13 +192,13 @@ test "a family whose schedule was taken back can't tell why, or the new times" {
       outsiders: [copy fay],
       () => {
         reply = home.dora.post_call(home.revising(postpone))
-        home.accept_all()
+        home.everyone_accepts()
         reply
       },
       () => vicar.post_call(Server.requests.decline(seen_by(vicar), "In hospital")),
     )
 
-    office.pry(fay, seen)
+    pry(fay, seen)
   })
 }
 
@@ -126,12 +210,12 @@ test "a relative who was removed can't tell the times that are released afterwar
     home.dora.send(Server.family.remove(home.id, home.overview().family[0].id))
     _ = worlds.secretly(owner: home.dora, outsiders: [copy fay], () => {
       home.revise(postpone)
-      home.accept_all()
+      home.everyone_accepts()
       home.dora.post_call(Server.arranging.release(home.seen()))
     })
 
     expect home.overview().status is :released
-    office.pry(fay, seen)
+    pry(fay, seen)
   })
 }
 
@@ -147,7 +231,7 @@ test "providers and the family can't tell the name or number of a director who h
       home.dora.post_call(Server.account.set_contact(renaming))
     })
 
-    for outsider in outsiders { office.pry(outsider, seen) }
+    for outsider in outsiders { pry(outsider, seen) }
   })
 }
 
@@ -163,7 +247,7 @@ test "providers and the family can't tell who else is locked out" {
       home.dora.post_call(Server.people.set_disabled(id_of(home.dora, "gus"), true))
     })
 
-    for outsider in outsiders { office.pry(outsider, seen) }
+    for outsider in outsiders { pry(outsider, seen) }
   })
 }
 
@@ -180,7 +264,7 @@ test "providers and the family can't tell which times are fixed, or the minutes 
       }))
     })
 
-    for outsider in outsiders { office.pry(outsider, seen) }
+    for outsider in outsiders { pry(outsider, seen) }
   })
 }
 
@@ -197,7 +281,7 @@ test "other providers and the family can't tell that an offer was made" {
       () => vicar.post_call(offering(vicar, none)),
     )
 
-    for outsider in outsiders { office.pry(outsider, seen) }
+    for outsider in outsiders { pry(outsider, seen) }
   })
 }
 
@@ -211,7 +295,7 @@ test "a provider can't tell whether their offer fits the rest of the day" {
     })
 
     make_offer(church, offer_of(12, 11, 30))
-    office.pry(church, seen)
+    pry(church, seen)
   })
 }
 
