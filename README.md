@@ -84,7 +84,7 @@ Run `stet test --scripts`, and add `--thorough` for all the generated cases.
 - share/ has the plan, its timetable and the preview of a change, which both the server and the page use.
 - src/arrangement.stet has the steps from draft to release, src/consent.stet says what has to be true of them, and src/state.stet holds every change to that.
 - src/access.stet says who may see what. src/arranging.stet, funerals.stet, requests.stet and family.stet are what the screens in site/src/ call, and src/diary.stet decides what "Accept all" counts.
-- src/office.tests sets up the funeral home that most tests start from.
+- src/helpers/office.tests sets up the funeral home that most tests start from.
 
 The page uses Stet's look, data table, sortable list, combobox, dialogs, menus, tabs and toasts. A part's provider is a plain select and not a searchable one, since a funeral home has few enough to scroll through. Relatives are added by a form and not a MultiSelect, since most are new and need a name and an address. Lists are paged in the browser, which suits one home's funerals and not a national chain's. Likewise, "Accept all" names each request that it counted, so a press of more than about 9,000 is refused as too large.
 

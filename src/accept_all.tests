@@ -4,30 +4,14 @@ import server/scenarios { TestClient, anonymous, checkpoint, last_as_reply, move
 import ../share/plan { Plan, at }
 import ./arranging
 import ./funerals
+import ./helpers/answers { accepting_all, counted_by, offer_of, standings }
+import ./helpers/mailbox { mail_after }
+import ./helpers/office { Office, move_beside, with_two_funerals }
+import ./helpers/timing { race_in_order }
 import ./main { play, play_in_zone }
-import ./notices { mail_after }
-import ./office { Office, accepting_all, counted_by, offer_of, with_two_funerals }
-import ./races { race_in_order }
 import ./requests { Question, outdated_list }
 
 with scenarios
-
-// How each of their requests stands, with the earliest first.
-pub fn standings(provider: TestClient) -> List<Text> {
-  provider.send(Server.requests.mine()).map(request => match request.standing {
-    :waiting => "waiting"
-    :accepted => "accepted"
-    :confirmed => "confirmed"
-    :declined(_) => "declined"
-    :dropped => "dropped"
-    :canceled => "canceled"
-  })
-}
-
-// Moves Tom's funeral to Edith's day.
-pub fn move_beside(tom: Office, hour: Int, minute: Int) {
-  tom.revise(it => it = Plan { ..it, date: it.date.with_day(6), start: at(hour, minute) })
-}
 
 fn history_of(home: Office) -> List<Text> {
   home.dora.send(Server.funerals.recent_history(home.id)).map(line => match line.event {

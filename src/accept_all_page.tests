@@ -4,11 +4,11 @@ import random
 import test_tabs { BrowserTab, css }
 import server/scenarios { TestClient, becomes_true, wait }
 import ../share/plan { Part, Plan, at, funeral_day }
-import ./accept_all { move_beside, standings }
 import ./arranging
+import ./helpers/accounts { invited }
+import ./helpers/answers { accepting_all, counted_by, offer_of, standings }
+import ./helpers/office { Office, move_beside, with_two_funerals }
 import ./main { play }
-import ./office { Office, counted_by, offer_of, with_two_funerals }
-import ./people { invited }
 import ./requests { outdated_list }
 
 with scenarios, test_tabs
@@ -231,7 +231,7 @@ test "accepted requests that are asked again only bring the button, so they don'
   play(() => {
     (edith, _) = with_two_funerals()
     cars = edith.providers[0]
-    _ = cars.send(office.accepting_all(cars))
+    _ = cars.send(accepting_all(cars))
     tab = cars.open_tab("/requests")
     edith.revise(it => it.start = at(11))
     wait(5s)

@@ -3,12 +3,12 @@ import server/access_test { Customer }
 import server/scenarios { TestClient }
 import ../share/contact { Contact }
 import ../share/plan { Part, Plan, at, funeral_day, sample_plan }
-import ./account { signed_in }
 import ./arranging { Version }
 import ./family
+import ./helpers/accounts { invited, signed_in }
+import ./helpers/answers { accepting_all, make_offer, offer_of }
 import ./main { play }
-import ./office
-import ./people { invited }
+import ./people
 import ./requests
 
 // This fails if a user can see or change what's another's, or use what's only for staff. It finds
@@ -57,8 +57,8 @@ fn provider_and_relative(director: TestClient, name: Str) -> TestClient {
 
   seen = Seen.of(Version { id, plan: planned })
   director.send(Server.arranging.send(seen))
-  office.make_offer(provider, office.offer_of(13, 10))
-  _ = provider.send(office.accepting_all(provider))
+  make_offer(provider, offer_of(13, 10))
+  _ = provider.send(accepting_all(provider))
   for request in provider.send(Server.requests.mine()) {
     provider.send(Server.requests.accept(Seen.of(request.question)))
   }

@@ -9,15 +9,16 @@ import server/scenarios {
 import ../share/contact { Contact }
 import ../share/plan { Kind, Part, Plan, at, funeral_day, sample_plan }
 import ../share/timetable { Timing }
-import ./account { signed_in }
+import ./account
 import ./arrangement { Answer, Offer }
 import ./arranging
 import ./family
 import ./funerals
+import ./helpers/accounts { invited, set_disabled_by_name, signed_in }
+import ./helpers/office { Office }
 import ./main { play }
 import ./model { Model }
-import ./office { Office }
-import ./people { invited, set_disabled_by_name }
+import ./people
 import ./requests { Question }
 
 data Person { name: Text, id: Text, client: TestClient }

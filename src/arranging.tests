@@ -1,9 +1,10 @@
 import server/scenarios { kill, start, wait }
 import ../share/plan { at, funeral_day }
-import ./main { play, play_in_zone }
-import ./office
-import ./people { invited }
 import ./funerals
+import ./helpers/accounts { invited }
+import ./helpers/office
+import ./main { play, play_in_zone }
+import ./people
 
 with scenarios
 

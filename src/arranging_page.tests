@@ -2,9 +2,9 @@
 import test_tabs { BrowserTab, css }
 import server/scenarios
 import ../share/plan { at }
+import ./helpers/accounts { invited }
+import ./helpers/office
 import ./main { play }
-import ./office
-import ./people { invited }
 import ./requests
 
 with scenarios

@@ -7,9 +7,10 @@ import server/scenarios { TestClient, move_clock }
 import ../share/plan { funeral_day }
 import ./arrangement { Answer }
 import ./arranging
+import ./helpers/accounts { invited }
+import ./helpers/answers { accept, decline }
+import ./helpers/office
 import ./main { play }
-import ./office { accept, decline }
-import ./people { invited }
 import ./requests
 
 with scenarios, test_tabs

@@ -3,9 +3,10 @@ import random
 import test_tabs { BrowserTab, css }
 import server/scenarios { becomes_true, move_clock }
 import ../share/plan { at, funeral_day }
+import ./helpers/answers { decline, request_of }
+import ./helpers/mailbox { mail_after, to }
+import ./helpers/office { Office }
 import ./main { play }
-import ./notices { mail_after, to }
-import ./office { Office }
 
 with scenarios, test_tabs
 
@@ -84,7 +85,7 @@ test "whatever she edits, she's told just when saving would move a run that has 
   play(() => {
     var rng = random.new(seed)
     (home, is_accepted, has_started) = (office.booked(), rng.below(6) > 0, rng.below(6) > 0)
-    if not is_accepted { office.decline(home.providers[0]) }
+    if not is_accepted { decline(home.providers[0]) }
     tab = open_plan_at(home, 10, if has_started { 20 + rng.below(2) * 35 } else { 15 })
     for _ in 0..=rng.below(3) {
       (field, typed) = edits[rng.below(edits.size)]
@@ -99,7 +100,7 @@ test "whatever she edits, she's told just when saving would move a run that has 
 
     is_told = says_it_has_begun(tab)
     tab.click("Save the plan")
-    run = office.request_of(home.providers[0]).question.terms
+    run = request_of(home.providers[0]).question.terms
     is_moved = run.date.day == 6 and run.span.begins != 10 * 60 + 20
     expect is_told == (is_accepted and has_started and is_moved)
   })

@@ -2,11 +2,10 @@ import test_tabs { css }
 import server/scenarios { TestClient, anonymous, becomes_true, checkpoint }
 import ../share/plan { at, funeral_day }
 import ../share/timetable { Timing }
-import ./account { mailed_code, signed_in }
-import ./main { play }
-import ./office
-import ./people { invited }
 import ./arranging
+import ./helpers/accounts { invited, mailed_code, signed_in }
+import ./helpers/office
+import ./main { play }
 import ./reset
 
 with scenarios

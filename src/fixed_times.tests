@@ -1,12 +1,12 @@
 // A day that's built round fixed times. `office.booked_times` has the times that most start from.
 import server/scenarios
 import ../share/plan { at }
-import ./account { signed_in }
 import ./family
 import ./funerals
+import ./helpers/accounts { signed_in }
+import ./helpers/mailbox { mail_after, to }
+import ./helpers/office { book, booked_times }
 import ./main { play }
-import ./notices { mail_after, to }
-import ./office { book, booked_times }
 
 with scenarios
 

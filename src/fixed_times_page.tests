@@ -3,9 +3,9 @@ import test_tabs { BrowserTab, css }
 import server/scenarios
 import ../share/plan { at }
 import ./arranging
+import ./helpers/accounts { invited }
+import ./helpers/office { Office }
 import ./main { play }
-import ./office { Office }
-import ./people { invited }
 
 with scenarios, test_tabs
 

@@ -3,11 +3,12 @@ import test_tabs { css }
 import server/scenarios { becomes_true, wait }
 import ../share/plan { at, funeral_day }
 import ./arranging
-import ./main { play }
-import ./office { seen_by }
-import ./people { invited }
-import ./requests
 import ./family
+import ./helpers/accounts { invited }
+import ./helpers/answers { request_of, seen_by }
+import ./helpers/office
+import ./main { play }
+import ./requests
 
 with scenarios
 
@@ -146,7 +147,7 @@ test "a colleague takes a funeral over, and its providers see whom to contact" w
     tab = invited("dan", :director).0.open_tab("/funerals/{home.id}")
     tab.click("More")
     tab.click("Take over as its director")
-    expect office.request_of(home.providers[0]).director?.name == "dan"
+    expect request_of(home.providers[0]).director?.name == "dan"
     expect home.overview().status is :released
   })
 }

@@ -1,7 +1,8 @@
 import server/scenarios
 import ./funerals
+import ./helpers/answers { seen_by }
+import ./helpers/office
 import ./main { play }
-import ./office { seen_by }
 import ./requests
 
 test "the history says who did what, newest first" with scenarios {

@@ -3,10 +3,11 @@ import test_tabs { css }
 import time
 import server/scenarios { becomes_true, stored_rows, wait }
 import ./arranging
+import ./helpers/accounts { set_disabled_by_name }
+import ./helpers/answers { accept, decline, request_of, seen_by }
+import ./helpers/mailbox { mail_after, to }
+import ./helpers/office
 import ./main { play, play_in_zone }
-import ./notices { mail_after, to }
-import ./office { accept, decline, request_of, seen_by }
-import ./people { set_disabled_by_name }
 import ./requests
 
 with scenarios, test_tabs

@@ -2,11 +2,12 @@
 import test_tabs { BrowserTab, css }
 import server/scenarios { anonymous, checkpoint, move_clock, wait }
 import ../share/contact { Contact }
-import ./account { mailed_code }
+import ./account
 import ./family
+import ./helpers/accounts { id_of, invited, mailed_code, set_disabled_by_name }
+import ./helpers/office { Office }
 import ./main { play }
-import ./office { Office }
-import ./people { id_of, invited, set_disabled_by_name }
+import ./people
 import ./reset
 
 with scenarios, test_tabs

@@ -2,13 +2,14 @@
 import test_tabs { css }
 import server/scenarios { becomes_true, checkpoint, wait }
 import ../share/contact { Contact }
-import ./account { signed_in }
 import ./arranging
+import ./helpers/accounts { give_phone, id_of, invited, set_disabled_by_name, signed_in }
+import ./helpers/answers { accept, decline, seen_by }
+import ./helpers/mailbox { mail_after, to }
+import ./helpers/office
+import ./helpers/timing { race_in_order }
 import ./main { play }
-import ./notices { mail_after, to }
-import ./office { accept, decline, give_phone, seen_by }
-import ./people { id_of, invited, set_disabled_by_name }
-import ./races { race_in_order }
+import ./people
 import ./requests
 import ./roles { Role }
 

@@ -2,14 +2,15 @@
 import test_tabs { BrowserTab, css }
 import server/scenarios { wait }
 import ../share/contact { Contact }
-import ./account { signed_in }
 import ./arranging
 import ./family
+import ./helpers/accounts { give_phone, id_of, invited, set_disabled_by_name, signed_in }
+import ./helpers/answers { request_of, seen_by }
+import ./helpers/mailbox { mail_after, to }
+import ./helpers/office { Office }
+import ./helpers/timing { race_in_order }
 import ./main { play }
-import ./notices { mail_after, to }
-import ./office { Office, give_phone, request_of, seen_by }
-import ./people { id_of, invited, set_disabled_by_name }
-import ./races { race_in_order }
+import ./people
 import ./requests
 
 with scenarios, test_tabs

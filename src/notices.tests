@@ -1,34 +1,17 @@
 import server/scenarios { becomes_true, checkpoint, last_as_reply, set_disk_fault, set_peer, wait }
 import ../share/contact { Contact }
-import ./account { signed_in }
+import ./account
 import ./arranging
 import ./family
+import ./helpers/accounts { invited, signed_in }
+import ./helpers/answers { request_of, seen_by }
+import ./helpers/mailbox { mail_after, to }
+import ./helpers/office { Office }
 import ./main { play }
-import ./office { Office, seen_by }
-import ./people { invited }
+import ./people
 import ./requests
 
 with scenarios
-
-// Lists who is mailed because of `act`, and the first sentence that they read.
-pub fn mail_after<E>(act: fn() fails E) -> List<Text> {
-  wait(10s)
-  since = checkpoint()
-  act()
-  wait(10s)
-  var sent = List<Text>()
-  for name in [
-    "cars", "church", "vicar", "sexton", "hall", "chapel", "admin", "dora", "dan", "fay",
-  ] {
-    mails = since.outgoing_calls("MAIL {name}@example.com")
-    expect mails.size <= 1
-    if mails.size == 1 { sent.push("{name}: {last_as_reply(mails).body.cut('.').0}") }
-  }
-
-  sent
-}
-
-pub fn to(name: Str, notice: Notice) -> Text { "{name}: {notice.subject}" }
 
 test "each person is told when it's their turn" {
   play(() => {
@@ -74,7 +57,7 @@ test "a new title, kind or instructions are mailed once to their provider, who s
     }))
 
     expect told == ["cars: The details of your part in a funeral have changed"]
-    expect office.request_of(home.providers[0]).standing is :confirmed
+    expect request_of(home.providers[0]).standing is :confirmed
     expect signed_in("fay").send(Server.family.funerals())[0].news is :released(schedule)
       and (schedule.items[0].titles == ["Burial"]) == changed.contains("title")
   })

@@ -4,10 +4,11 @@ import server/scenarios { kill, move_clock, start }
 import ./arrangement { Offer }
 import ./arranging
 import ./funerals
+import ./helpers/answers { accept, make_offer, offer_of, offering, request_of }
+import ./helpers/mailbox { mail_after, to }
+import ./helpers/office { Office }
+import ./helpers/timing { race_in_order }
 import ./main { play, play_in_zone }
-import ./notices { mail_after, to }
-import ./office { Office, accept, make_offer, offer_of, offering, request_of }
-import ./races { race_in_order }
 
 with scenarios
 

@@ -2,10 +2,11 @@
 import calls { Seen }
 import test_tabs { BrowserTab, css }
 import server/scenarios { becomes_true, move_clock }
-import ./account { signed_in }
+import ./helpers/accounts { signed_in }
+import ./helpers/answers { accept, decline, make_offer, offer_of, request_of }
+import ./helpers/mailbox { mail_after, to }
+import ./helpers/office { Office }
 import ./main { play }
-import ./notices { mail_after, to }
-import ./office { Office, accept, decline, make_offer, offer_of, request_of }
 import ./requests
 
 with scenarios, test_tabs

@@ -6,9 +6,10 @@ import ../share/plan { Part }
 import ../share/timetable { Timing }
 import ./arranging
 import ./funerals { Booking }
+import ./helpers/answers { accept }
+import ./helpers/mailbox { mail_after, to }
+import ./helpers/office
 import ./main { play }
-import ./notices { mail_after, to }
-import ./office { accept }
 
 with scenarios, test_tabs
 

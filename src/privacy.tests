@@ -5,13 +5,15 @@ import server/scenarios { TestClient, anonymous, move_clock }
 import server/two_worlds
 import ../share/contact { Contact }
 import ../share/plan { Plan, at, funeral_day, sample_plan }
-import ./account { signed_in }
+import ./account
 import ./arranging { Version }
 import ./family
 import ./funeral { Details }
+import ./helpers/accounts { id_of, invited, signed_in }
+import ./helpers/answers { make_offer, offer_of, offering, seen_by }
+import ./helpers/office
 import ./main { play }
-import ./office { make_offer, offer_of, offering, seen_by }
-import ./people { id_of, invited }
+import ./people
 import ./requests { Question }
 
 with scenarios

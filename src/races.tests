@@ -2,12 +2,14 @@
 // long, so these choose the order themselves. The disk is slow, so that each call arrives before
 // any has been answered. Every reply, and the outcome, has to be the model's for that order.
 import tasks
-import server/scenarios { Call, set_disk_fault, wait }
+import server/scenarios
 import ../share/plan { Plan }
 import ./arranging
+import ./helpers/answers { seen_by }
+import ./helpers/office
+import ./helpers/timing { race_in_order }
 import ./main { play }
 import ./model { Model }
-import ./office { seen_by }
 import ./requests
 
 with scenarios
@@ -54,18 +56,6 @@ fn race(order: [Move]) {
     expect overview.bookings.filter_map(it => copy it.answer)
       == outcome.asks.map(it => copy it.answer)
   })
-}
-
-// Returns the status of each reply.
-pub fn race_in_order(racing: [Call]) -> List<Int> {
-  set_disk_fault(:slow(500ms))
-  statuses = tasks.map_index(racing.size, i => {
-    wait(20ms * i)
-    racing[i].send().status()
-  })
-
-  set_disk_fault(:ok)
-  statuses
 }
 
 fn changed(saved: Plan, move: Move) -> Plan {

@@ -2,10 +2,11 @@ import calls { Edit }
 import tasks
 import server/scenarios { anonymous, checkpoint, kill, start, wait }
 import ../share/plan { Plan, at }
-import ./main { play }
-import ./office { request_of, seen_by }
-import ./people { invited }
 import ./arranging
+import ./helpers/accounts { invited }
+import ./helpers/answers { request_of, seen_by }
+import ./helpers/office
+import ./main { play }
 
 with scenarios
 

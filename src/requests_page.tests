@@ -6,8 +6,9 @@ import server/scenarios { TestClient, becomes_true, wait }
 import ../share/plan { at, funeral_day }
 import ./arrangement { Answer }
 import ./arranging
+import ./helpers/answers { offer_of, request_of, seen_by }
+import ./helpers/office { Office }
 import ./main { play }
-import ./office { Office, request_of, seen_by }
 import ./requests { Question }
 
 with scenarios
@@ -272,7 +273,7 @@ test "a provider declines with an offer, changes it, and withdraws it" with test
     tab.click("Change offer to do Burial for Edith Marsh")
     tab.type("Date that you offer", "2027-03-13")
     tab.click("Send")
-    expect home.overview().bookings[3].offer == office.offer_of(13, 14)
+    expect home.overview().bookings[3].offer == offer_of(13, 14)
 
     tab.click("Withdraw offer to do Burial for Edith Marsh")
     expect tab.count(css(".offer")) == 0 and home.overview().bookings[3].offer is none
@@ -281,7 +282,7 @@ test "a provider declines with an offer, changes it, and withdraws it" with test
     tab.click("Offer a time to do Burial for Edith Marsh")
     tab.type("Time that you offer", "15:00")
     tab.click("Send")
-    expect home.overview().bookings[3].offer == office.offer_of(12, 15)
+    expect home.overview().bookings[3].offer == offer_of(12, 15)
   })
 }
 

@@ -1,16 +1,15 @@
 // A funeral home for scenes to start from: Dora the director, four providers, and one funeral.
 import calls { Edit, ExportCall, Seen }
 import server/scenarios { TestClient }
-import ../share/contact { Contact }
-import ../share/plan { Part, Plan, at, funeral_day, sample_plan }
-import ../share/timetable { Timing }
-import ./account
-import ./arrangement { Offer }
-import ./arranging { Version }
-import ./family
-import ./funerals { Overview }
-import ./people { invited }
-import ./requests { OwnRequest, Question }
+import ../../share/contact { Contact }
+import ../../share/plan { Part, Plan, at, funeral_day, sample_plan }
+import ../../share/timetable { Timing }
+import ../account
+import ../arranging { Version }
+import ../family
+import ../funerals { Overview }
+import ./accounts { invited }
+import ./answers { accept, request_of }
 
 pub const provider_names: List<Text> = ["cars", "church", "vicar", "sexton"]
 
@@ -127,6 +126,11 @@ pub fn with_two_funerals() -> (Office, Office) {
   (edith, tom)
 }
 
+// Moves Tom's funeral to Edith's day.
+pub fn move_beside(tom: Office, hour: Int, minute: Int) {
+  tom.revise(it => it = Plan { ..it, date: it.date.with_day(6), start: at(hour, minute) })
+}
+
 // Dora opens another funeral, and sends its requests.
 pub fn Office.send_another(self, name: Str, planned: Plan) -> Office {
   other = Office {
@@ -155,45 +159,6 @@ pub fn Office.asked(self) -> List<Text> {
 }
 
 fn clock(minute: Int) -> Text { "{minute / 60}:{(minute % 60).zero_pad(2)}" }
-
-pub fn give_phone(person: TestClient, phone: Str) {
-  saved = person.send(Server.account.me()).contact
-  _ = person.send(Server.account.set_contact(Edit.of(saved, Contact { ..saved, phone })))
-}
-
-pub fn request_of(provider: TestClient) -> OwnRequest {
-  copy provider.send(Server.requests.mine())[0]
-}
-
-pub fn seen_by(provider: TestClient) -> Seen<Question> { Seen.of(request_of(provider).question) }
-
-pub fn decline(provider: TestClient) {
-  provider.send(Server.requests.decline(seen_by(provider), ""))
-}
-
-// A time on that day of March.
-pub fn offer_of(day: Int, hour: Int, minute: Int = 0) -> Offer {
-  Offer { date: funeral_day.with_day(day), begins: at(hour, minute) }
-}
-
-pub fn offering(provider: TestClient, offer: Offer?) -> ExportCall<()> {
-  Server.requests.decline(seen_by(provider), "", offer: offer)
-}
-
-pub fn make_offer(provider: TestClient, offer: Offer?) { provider.send(offering(provider, offer)) }
-
-pub fn accept(provider: TestClient) { provider.send(Server.requests.accept(seen_by(provider))) }
-
-// What the provider's "Accept all" counts.
-pub fn counted_by(provider: TestClient) -> List<Question> {
-  provider.send(Server.requests.mine())
-    .filter(it => it.is_in_accept_all)
-    .map(it => copy it.question)
-}
-
-pub fn accepting_all(provider: TestClient) -> ExportCall<Int> {
-  Server.requests.accept_all(Seen.of(counted_by(provider)))
-}
 
 // Each provider accepts their earliest request, with its own Accept.
 pub fn Office.everyone_accepts(self) {
