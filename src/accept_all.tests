@@ -7,7 +7,7 @@ import ./funerals
 import ./helpers/answers { accepting_all, counted_by, offer_of, standings }
 import ./helpers/mailbox { mail_after }
 import ./helpers/office { Office, move_beside, with_two_funerals }
-import ./helpers/timing { race_in_order }
+import ./helpers/timing { race_in_order, skip_to }
 import ./main { play, play_in_zone }
 import ./requests { Question, outdated_list }
 
@@ -163,8 +163,7 @@ fn question_for(provider: TestClient, home: Office) -> Question {
 test "it takes a request until its day is over, by the home's clock" {
   play_in_zone("EST5", () => {
     cars = copy with_two_funerals().0.providers[0]
-    midnight = offer_of(7, 0).date.start_of_day() + 5h
-    move_clock(midnight - 1m - Clock.now())
+    skip_to(6, "23:59:00", "-05:00")
     expect counted_by(cars).size == 4
     move_clock(1m)
     expect cars.send(accepting_all(cars)) == 1

@@ -8,6 +8,7 @@ import ./arranging
 import ./helpers/accounts { invited }
 import ./helpers/answers { accepting_all, counted_by, offer_of, standings }
 import ./helpers/office { Office, move_beside, with_two_funerals }
+import ./helpers/screens { open_funeral }
 import ./main { play }
 import ./requests { outdated_list }
 
@@ -50,7 +51,7 @@ test "it leaves a decline and its offer alone" {
     expect standings(cars) == ["accepted", "declined", "accepted", "accepted"]
     expect edith.overview().bookings[2].offer == offer_of(6, 11, 40)
 
-    doras_tab = edith.dora.open_tab("/funerals/{edith.id}")
+    doras_tab = open_funeral(edith)
     expect doras_tab.has_text(css(".next-step"), "cars has offered another time.")
     tab.click("Withdraw offer to do To the cemetery for Edith Marsh")
     expect becomes_true(15s, () => not doras_tab.has_text(css(".next-step"), "has offered"))

@@ -16,6 +16,7 @@ import ./family
 import ./funerals
 import ./helpers/accounts { invited, set_disabled_by_name, signed_in }
 import ./helpers/office { Office }
+import ./helpers/timing { skip_to }
 import ./main { play }
 import ./model { Model }
 import ./people
@@ -41,7 +42,7 @@ test "the server agrees with a plain model of a funeral" (seed: u64) with scenar
   set_time_limit(5m)
   play(() => {
     var pair = new_pair(), rng = random.new(seed)
-    if rng.below(2) == 0 { move_clock(funeral_day.start_of_day() + 9h - Clock.now()) }
+    if rng.below(2) == 0 { skip_to(funeral_day.day, "09:00:00") }
     for step in 0..54 {
       pair.skip_to_next_five_minutes()
       since = checkpoint()

@@ -4,6 +4,7 @@ import server/scenarios
 import ../share/plan { at }
 import ./helpers/accounts { invited }
 import ./helpers/office
+import ./helpers/screens { open_plan }
 import ./main { play }
 import ./requests
 
@@ -47,7 +48,7 @@ test "a director opens a funeral, and sees its times as she enters the parts" wi
 test "a director removes one part and moves another" with test_tabs {
   play(() => {
     home = office.with_draft()
-    tab = home.dora.open_tab("/funerals/{home.id}/plan")
+    tab = open_plan(home)
     tab.click("Remove part 3")
     tab.click("Move part 3")
     tab.press("up")
@@ -61,7 +62,7 @@ test "a director removes one part and moves another" with test_tabs {
 test "a plan that hasn't been saved is still there after a reload" with test_tabs {
   play(() => {
     home = office.with_draft()
-    tab = home.dora.open_tab("/funerals/{home.id}/plan")
+    tab = open_plan(home)
     add_part(tab, 5, "reception", "church")
     tab.type("Place of part 5", "The parish hall")
     tab.reload()
@@ -74,7 +75,7 @@ test "a change that was saved or canceled isn't offered again" with test_tabs {
   (button, kept) = each(("Save the plan", "45"), ("Cancel", "30"))
   play(() => {
     home = office.with_draft()
-    tab = home.dora.open_tab("/funerals/{home.id}/plan")
+    tab = open_plan(home)
     tab.type("Length of part 4", "45")
     tab.click(button)
     home.revise(it => it.start = at(11))
@@ -86,7 +87,7 @@ test "a change that was saved or canceled isn't offered again" with test_tabs {
 test "a mistake in a plan is explained, and what was typed stays" with test_tabs {
   play(() => {
     home = office.with_draft()
-    tab = home.dora.open_tab("/funerals/{home.id}/plan")
+    tab = open_plan(home)
     tab.type("Length of part 4", "0")
     tab.click("Save the plan")
     expect tab.is_visible("Enter 1 to 1,440 minutes.") and tab.is_visible("No time yet")
@@ -101,7 +102,7 @@ test "before a change is saved, it names just those whom it will ask" with test_
   play(() => {
     home = office.with_release()
     _ = invited("curate", :provider)
-    tab = home.dora.open_tab("/funerals/{home.id}/plan")
+    tab = open_plan(home)
     tab.type("Title of part 2", "Requiem")
     expect tab.is_visible("No time or place has changed, so every answer stands.")
 
@@ -132,7 +133,7 @@ test "those whom the preview names are the ones who then have to answer" with te
 
   play(() => {
     home = office.with_release()
-    tab = home.dora.open_tab("/funerals/{home.id}/plan")
+    tab = open_plan(home)
     tab.type(field, typed)
     expect tab.texts(css(".change-preview li")).map(line => Text(line.cut(' ').0)).join(" ")
       == asked
@@ -147,7 +148,7 @@ test "those whom the preview names are the ones who then have to answer" with te
 test "a part that's removed by mistake and entered again asks nobody" with test_tabs {
   play(() => {
     home = office.with_release()
-    tab = home.dora.open_tab("/funerals/{home.id}/plan")
+    tab = open_plan(home)
     tab.click("Remove part 4")
     add_part(tab, 4, "burial", "sexton")
     tab.type("Travel to part 4", "20")
@@ -164,7 +165,7 @@ test "the chart draws each part to scale" with test_tabs {
   play(() => {
     home = office.with_draft()
     home.revise(it => it.parts.truncate(3))  // That leaves 100 minutes.
-    tab = home.dora.open_tab("/funerals/{home.id}/plan")
+    tab = open_plan(home)
     expect tab.texts(css("figcaption span")) == ["10:00 AM", "11:40 AM"]
     expect tab.attribute(css(".lane:last-child .bar"), "style") is some(style)
       and style.contains("left: 40%")
@@ -193,7 +194,7 @@ test "two directors who change different parts at once both keep their changes" 
 test "a place that's been used before is offered" with test_tabs {
   play(() => {
     home = office.with_draft()
-    tab = home.dora.open_tab("/funerals/{home.id}/plan")
+    tab = open_plan(home)
     tab.type("Place of part 1", "cem")
     expect tab.texts(css("[role=option]")) == ["Hill Cemetery"]
     tab.click(css("[role=option]"))

@@ -3,13 +3,13 @@ import calls { Seen }
 import random
 import test_tabs { css }
 import time
-import server/scenarios { TestClient, move_clock }
-import ../share/plan { funeral_day }
+import server/scenarios { TestClient }
 import ./arrangement { Answer }
 import ./arranging
 import ./helpers/accounts { invited }
 import ./helpers/answers { accept, decline }
 import ./helpers/office
+import ./helpers/timing { skip_to }
 import ./main { play }
 import ./requests
 
@@ -43,15 +43,10 @@ fn no_longer(accepted: Str) -> Text {
 const cars_were_booked = no_longer("Mar 6, 2027, 10:20 AM – 10:50 AM, at 4 Mill Lane")
 const hall_was_booked = no_longer("Mar 6, 2027, 1:45 PM – 3:45 PM, at The hall")
 
-// Goes to the start of that day in March, less `early`.
-fn skip_to(day: Int, early: Duration = 0s) {
-  move_clock(funeral_day.with_day(day).start_of_day() - early - Clock.now())
-}
-
 // The card stays as it is to the end of `last_day`, and is then put away.
 fn expect_until(last_day: Int, provider: TestClient, card: Card) {
   expect card_of(provider) == card
-  skip_to(last_day + 1, early: 1m)
+  skip_to(last_day, "23:59:00")
   expect card_of(provider) == card
   skip_to(last_day + 1)
   expect card_of(provider) == Card { ..card, heading: "", has_buttons: false }

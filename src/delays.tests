@@ -1,11 +1,13 @@
 // A director who changes the plan on the day. The funeral is `office.booked`, on March 6.
 import random
 import test_tabs { BrowserTab, css }
-import server/scenarios { becomes_true, move_clock }
-import ../share/plan { at, funeral_day }
+import server/scenarios { becomes_true }
+import ../share/plan { at }
 import ./helpers/answers { decline, request_of }
 import ./helpers/mailbox { mail_after, to }
-import ./helpers/office { Office }
+import ./helpers/office
+import ./helpers/screens { open_plan }
+import ./helpers/timing { skip_to }
 import ./main { play }
 
 with scenarios, test_tabs
@@ -13,17 +15,13 @@ with scenarios, test_tabs
 const has_begun = "“Hearse and cars” has begun, and this would move it."
 const keep_it = "Fix it at 10:20 AM"
 
-fn open_plan_at(home: Office, hour: Int, minute: Int) -> BrowserTab {
-  move_clock(funeral_day.with_day(6).start_of_day() + 1h * hour + 1m * minute - Clock.now())
-  home.dora.open_tab("/funerals/{home.id}/plan")
-}
-
 fn says_it_has_begun(tab: BrowserTab) -> Bool { tab.has_text(css(".change-preview"), has_begun) }
 
 test "a delay that would move a run that's over says so, and one press leaves the run alone" {
   play(() => {
     home = office.booked()
-    tab = open_plan_at(home, 10, 55)
+    skip_to(6, "10:55:00")
+    tab = open_plan(home)
     expect not says_it_has_begun(tab)
     tab.type("Fixed time of part 2", "11:15")
     expect says_it_has_begun(tab)
@@ -41,7 +39,8 @@ test "a delay that would move a run that's over says so, and one press leaves th
 test "she can still save without the press, since the whole day may be late" {
   play(() => {
     home = office.booked()
-    tab = open_plan_at(home, 10, 55)
+    skip_to(6, "10:55:00")
+    tab = open_plan(home)
     tab.type("Fixed time of part 2", "11:15")
     tab.click("Save the plan")
     expect home.asked() == ["cars 10:35-11:05", "church 11:15-12:15", "vicar 11:15-12:00"]
@@ -55,7 +54,9 @@ test "she can still save without the press, since the whole day may be late" {
 
 test "the notice comes from the minute that the run begins, and only while she keeps the date" {
   play(() => {
-    tab = open_plan_at(office.booked(), 10, 19)
+    home = office.booked()
+    skip_to(6, "10:19:00")
+    tab = open_plan(home)
     tab.type("Fixed time of part 2", "11:15")
     expect not says_it_has_begun(tab) and not tab.is_visible(keep_it)
     expect becomes_true(65s, () => says_it_has_begun(tab))
@@ -86,7 +87,9 @@ test "whatever she edits, she's told just when saving would move a run that has 
     var rng = random.new(seed)
     (home, is_accepted, has_started) = (office.booked(), rng.below(6) > 0, rng.below(6) > 0)
     if not is_accepted { decline(home.providers[0]) }
-    tab = open_plan_at(home, 10, if has_started { 20 + rng.below(2) * 35 } else { 15 })
+    minute = if has_started { 20 + rng.below(2) * 35 } else { 15 }
+    skip_to(6, "10:{minute}:00")
+    tab = open_plan(home)
     for _ in 0..=rng.below(3) {
       (field, typed) = edits[rng.below(edits.size)]
       tab.type(field, typed)

@@ -1,19 +1,16 @@
 // A director who fixes and frees times on the plan screen.
-import test_tabs { BrowserTab, css }
+import test_tabs { css }
 import server/scenarios
 import ../share/plan { at }
 import ./arranging
 import ./helpers/accounts { invited }
-import ./helpers/office { Office }
+import ./helpers/office
+import ./helpers/screens { open_plan, preview }
 import ./main { play }
 
 with scenarios, test_tabs
 
 const start = "The day begins at"
-
-fn open_plan(home: Office) -> BrowserTab { home.dora.open_tab("/funerals/{home.id}/plan") }
-
-fn preview(tab: BrowserTab) -> Text { tab.texts(css(".change-preview")).join("") }
 
 test "a director fixes two times, and sees them marked with the minutes to spare" {
   play(() => {

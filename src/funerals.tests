@@ -7,6 +7,7 @@ import ./family
 import ./helpers/accounts { invited }
 import ./helpers/answers { request_of, seen_by }
 import ./helpers/office
+import ./helpers/screens { open_funeral, relatives }
 import ./main { play }
 import ./requests
 
@@ -81,7 +82,7 @@ test "a release that's overtaken by a provider backing out is refused, and says 
   play(() => {
     home = office.with_requests()
     home.everyone_accepts()
-    tab = home.dora.open_tab("/funerals/{home.id}")
+    tab = open_funeral(home)
     tab.set_network(:late_request(2s))
     tab.click("Release the schedule")
     home.providers[0].send(Server.requests.decline(seen_by(home.providers[0]), ""))
@@ -93,12 +94,12 @@ test "a release that's overtaken by a provider backing out is refused, and says 
 test "a director adds a relative, writes to them, and removes them" with test_tabs {
   play(() => {
     (home, (fay, _)) = (office.with_release(), invited("fay"))
-    tab = home.dora.open_tab("/funerals/{home.id}")
+    tab = open_funeral(home)
     tab.click("Add a family member")
     tab.type("Their name", "fay")
     tab.type("Their email", "fay@example.com")
     tab.click("Add them")
-    expect tab.texts(css(".relatives li")) == ["fay"]
+    expect relatives(tab) == ["fay"]
 
     tab.click("More")
     tab.click("Edit the name and message")
@@ -115,7 +116,7 @@ test "a director adds a relative, writes to them, and removes them" with test_ta
 test "a director cancels a funeral, which its history and its providers show" with test_tabs {
   play(() => {
     home = office.with_release()
-    tab = home.dora.open_tab("/funerals/{home.id}")
+    tab = open_funeral(home)
     tab.click("More")
     tab.click("Cancel the funeral")
     tab.click("Cancel it")
@@ -133,7 +134,7 @@ test "a director cancels a funeral, which its history and its providers show" wi
 test "a director deletes a draft" with test_tabs {
   play(() => {
     home = office.with_draft()
-    tab = home.dora.open_tab("/funerals/{home.id}")
+    tab = open_funeral(home)
     tab.click("More")
     tab.click("Delete the draft")
     tab.click("Delete it")

@@ -6,6 +6,7 @@ import ./account
 import ./family
 import ./helpers/accounts { id_of, invited, mailed_code, set_disabled_by_name }
 import ./helpers/office { Office }
+import ./helpers/screens { banner, open_funeral, parts_marked, relatives }
 import ./main { play }
 import ./people
 import ./reset
@@ -17,24 +18,6 @@ const can_announce = "The family can announce it. Changing a time or a place wil
 
 const nobody_can_see =
   "Nobody in the family can see the schedule yet, since none of them can sign in."
-
-// Each of these lets the open page catch up first.
-fn relatives(tab: BrowserTab) -> List<Text> {
-  wait(5s)
-  tab.texts(css(".relatives li"))
-}
-
-fn banner(tab: BrowserTab) -> Text {
-  wait(5s)
-  tab.texts(css(".next-step p")).join("")
-}
-
-// The titles of the parts whose provider is marked as not having joined.
-fn marked_parts(tab: BrowserTab) -> List<Text> {
-  wait(5s)
-  marked = tab.texts(css(".booking")).filter(card => card.contains(not_joined))
-  tab.texts(css(".booking h3")).filter(title => marked.any(card => card.contains(title)))
-}
 
 fn add_by_address(home: Office, name: Str) {
   home.dora.send(Server.family.add(home.id, Contact { name }, "{name}@example.com"))
@@ -54,15 +37,18 @@ fn join(tab: BrowserTab, name: Str) {
   tab.click("Send the invitation again")
   anonymous().send(Server.reset.set_password(mailed_code(name, since), "a-password"))
   tab.back()
+  wait(5s)
 }
 
 test "a relative who can't sign in is marked, and the banner says if that's all of them" {
   play(() => {
     home = office.booked()
-    tab = home.dora.open_tab("/funerals/{home.id}")
+    tab = open_funeral(home)
     add_by_address(home, "gus")
+    wait(5s)  // The open page catches up.
     expect relatives(tab) == ["fay", "gus {not_joined}"] and banner(tab) == can_announce
     set_disabled_by_name("fay", true)
+    wait(5s)
     expect relatives(tab) == ["fay Disabled", "gus {not_joined}"] and banner(tab) == nobody_can_see
     join(tab, "gus")
     expect relatives(tab) == ["fay Disabled", "gus"] and banner(tab) == can_announce
@@ -80,10 +66,10 @@ test "a part is marked until its provider has joined, even once their invitation
     })
 
     move_clock(24h * each(0, 8))
-    tab = home.dora.open_tab("/funerals/{home.id}")
-    expect marked_parts(tab) == ["Reception"]
+    tab = open_funeral(home)
+    expect parts_marked(tab, not_joined) == ["Reception"]
     join(tab, "firm")
-    expect marked_parts(tab).is_empty()
+    expect parts_marked(tab, not_joined).is_empty()
   })
 }
 
@@ -118,7 +104,7 @@ test "whatever their accounts are like, just those who can't sign in are marked"
       other.revise(it => it.parts[0].provider_id = id)
     })
 
-    tab = home.dora.open_tab("/funerals/{home.id}")
+    tab = open_funeral(home)
     for i, name in ["ida", "gus"] {
       expect (tab.count(css(".relatives li:nth-child({i + 1}) .badge")) == 0) == can_sign_in(name)
     }
@@ -128,6 +114,7 @@ test "whatever their accounts are like, just those who can't sign in are marked"
     tab.click("Funerals")
     tab.click("Tom Reed")
     expect (tab.count(css(".what .badge")) == 0) == can_sign_in("gus")
-    expect marked_parts(tab).size == if gus is :invited | :invited_and_disabled { 1 } else { 0 }
+    expect parts_marked(tab, not_joined).size
+      == if gus is :invited | :invited_and_disabled { 1 } else { 0 }
   })
 }

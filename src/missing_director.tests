@@ -27,7 +27,7 @@ fn lose_dora(role: Role?) {
 fn each_loss() -> Role? { each(none, some(Role.provider), some(Role.family)) }
 
 // Whether the list says that the funeral needs a director, and whether its screen does.
-fn marks(shelf: Str = "upcoming") -> (Bool, Bool) {
+fn director_marks(shelf: Str = "upcoming") -> (Bool, Bool) {
   tab = signed_in("admin").open_tab("/funerals?shelf={shelf}")
   is_listed = tab.is_visible("Needs a director")
   tab.click("Edith Marsh")
@@ -45,7 +45,7 @@ test "every director hears of a decline, until one of them takes the funeral ove
     lose_dora(loss)
     expect mail_after(() => decline(cars))
       == [to("admin", :declined), to("dan", :declined), to("fay", :taken_back)]
-    expect marks() == (true, true)
+    expect director_marks() == (true, true)
     tabs = [fay.open_tab("/"), church.open_tab("/")]
     for tab in tabs {
       expect tab.has_text(css("article"), "contact the funeral home")
@@ -54,7 +54,7 @@ test "every director hears of a decline, until one of them takes the funeral ove
 
     signed_in("dan").send(Server.arranging.take_over(home.id))
     expect mail_after(() => accept(cars)) == [to("dan", :all_accepted)]
-    expect marks() == (false, false)
+    expect director_marks() == (false, false)
     expect becomes_true(15s, () => tabs[0].is_visible("Your funeral director is dan"))
     expect becomes_true(15s, () => tabs[1].is_visible("From dan"))
   })
@@ -71,7 +71,7 @@ test "every director hears that all have accepted, until the funeral's own is re
     set_disabled_by_name("dora", false)
     admin.send(Server.people.set_role(id_of(admin, "dora"), :director))
     expect mail_after(() => decline(home.providers[0])) == [to("dora", :declined)]
-    expect marks() == (false, false)
+    expect director_marks() == (false, false)
     expect signed_in("fay").open_tab("/").is_visible("Your funeral director is dora")
   })
 }
@@ -144,7 +144,7 @@ test "a draft needs a director too, but a past or canceled funeral doesn't" {
     if shelf == "canceled" { home.dora.send(Server.arranging.cancel(home.seen())) }
     if shelf == "past" { wait(24h * 6) }
     lose_dora(none)
-    expect marks(shelf) == (shelf == "upcoming", shelf == "upcoming")
+    expect director_marks(shelf) == (shelf == "upcoming", shelf == "upcoming")
     if shelf != "upcoming" {
       expect signed_in("fay").open_tab("/").has_text(css("article"), "contact the funeral home")
     }

@@ -8,6 +8,7 @@ import ./helpers/accounts { give_phone, id_of, invited, set_disabled_by_name, si
 import ./helpers/answers { request_of, seen_by }
 import ./helpers/mailbox { mail_after, to }
 import ./helpers/office { Office }
+import ./helpers/screens { open_funeral, open_plan, parts_marked }
 import ./helpers/timing { race_in_order }
 import ./main { play }
 import ./people
@@ -16,19 +17,17 @@ import ./requests
 with scenarios, test_tabs
 
 // Whether the list marks the funeral as needing a provider, and which parts its screen marks.
-fn marks(home: Office, shelf: Str = "upcoming") -> (Bool, List<Text>) {
+fn provider_marks(home: Office, shelf: Str = "upcoming") -> (Bool, List<Text>) {
   tab = home.dora.open_tab("/funerals?shelf={shelf}")
   is_marked = tab.is_visible("Needs a provider")
   tab.click("Edith Marsh")
-  cards = tab.texts(css(".booking"))
-  titles = tab.texts(css(".booking h3"))
+  titles = parts_marked(tab, "Needs a provider")
   tab.close()
-  marked = cards.filter(card => card.contains("Needs a provider"))
-  (is_marked, titles.filter(title => marked.any(card => card.contains(title))))
+  (is_marked, titles)
 }
 
 fn ask_to_cancel(home: Office) -> BrowserTab {
-  tab = home.dora.open_tab("/funerals/{home.id}")
+  tab = open_funeral(home)
   tab.click("More")
   tab.click("Cancel the funeral")
   tab
@@ -40,7 +39,7 @@ test "a schedule isn't released on a disabled provider's word, until they're ena
     home.everyone_accepts()
     set_disabled_by_name("church", true)
     expect home.release() fails e and "{e}".contains("“Service”") and not "{e}".contains("cars")
-    expect marks(home) == (true, ["Service"])
+    expect provider_marks(home) == (true, ["Service"])
     tab = home.dora.open_tab("/")
     expect tab.texts(css(".stats dt"))[2] == "On hold"
     expect tab.texts(css(".stats dd")) == ["0", "0", "1", "0", "0"]
@@ -49,7 +48,7 @@ test "a schedule isn't released on a disabled provider's word, until they're ena
     expect tab.is_visible("A part needs a provider") and not tab.is_visible("Release the schedule")
 
     expect mail_after(() => set_disabled_by_name("church", false)).is_empty()
-    expect marks(home) == (false, [])
+    expect provider_marks(home) == (false, [])
     tab.click("Release the schedule")
     expect home.overview().status is :released
   })
@@ -76,9 +75,9 @@ test "a part whose provider's invitation is withdrawn is marked, and named at a 
     home.dora.send(inviting)
     chapel_id = id_of(home.dora, "chapel")
     home.revise(it => it.parts[1].provider_id = chapel_id)
-    expect marks(home) == (false, [])
+    expect provider_marks(home) == (false, [])
     home.dora.send(Server.people.withdraw(chapel_id))
-    expect marks(home) == (true, ["Service"])
+    expect provider_marks(home) == (true, ["Service"])
     expect home.release() fails e and "{e}".contains("“Service”")
     expect not ask_to_cancel(home).has_text(css("dialog"), "Phone")
   })
@@ -89,7 +88,7 @@ test "a provider who has lost their role can still answer, so they hold nothing 
     home = office.with_two_parts()
     signed_in("admin").send(Server.people.set_role(id_of(home.dora, "church"), :family))
     home.everyone_accepts()
-    expect marks(home) == (false, [])
+    expect provider_marks(home) == (false, [])
     home.release()
   })
 }
@@ -112,14 +111,14 @@ test "a released schedule outlasts its provider, whom the director is told to ph
     expect mail_after(() => set_disabled_by_name("church", true)).is_empty()
     expect signed_in("fay").send(Server.family.funerals())[0].news is :released(schedule)
       and schedule.items.map(item => item.span.begins) == [600, 630]
-    expect marks(home) == (true, ["Service"])
+    expect provider_marks(home) == (true, ["Service"])
 
     tab = ask_to_cancel(home)
     expect tab.has_text(css("dialog"), "Phone church (555 0142) to tell them")
     expect not tab.has_text(css("dialog"), "cars")
     expect mail_after(() => tab.click("Cancel it"))
       == [to("cars", :called_off), to("fay", :canceled)]
-    expect marks(home, "canceled") == (false, [])
+    expect provider_marks(home, "canceled") == (false, [])
   })
 }
 
@@ -141,7 +140,7 @@ test "a cancellation names each disabled provider once, with a number if they ha
     home.dora.send(Server.arranging.send(home.seen()))
     give_phone(home.providers[2], "555 0177")
     for name in ["church", "vicar"] { set_disabled_by_name(name, true) }
-    expect marks(home) == (true, ["Service", "Officiant", "Burial"])
+    expect provider_marks(home) == (true, ["Service", "Officiant", "Burial"])
     expect ask_to_cancel(home).has_text(css("dialog"), "Phone church and vicar (555 0177) to tell")
   })
 }
@@ -152,7 +151,7 @@ test "the preview says to phone a provider who is dropped, just if they're disab
     (home, _) = (office.with_two_parts_released(), invited("chapel", :provider))
     give_phone(home.providers[1], "555 0142")
     if is_disabled { set_disabled_by_name("church", true) }
-    tab = home.dora.open_tab("/funerals/{home.id}/plan")
+    tab = open_plan(home)
     expect not tab.has_text(css(".change-preview"), "Phone")
     tab.type("Provider of part 2", "chapel")
     expect tab.has_text(css(".change-preview"), "Phone church (555 0142) to tell") == is_disabled
@@ -163,7 +162,7 @@ test "the preview says to phone a provider who is dropped, just if they're disab
     expect told.has(to("church", :not_needed)) == not is_disabled
     expect request_of(home.providers[0]).standing is :accepted
     expect home.overview().waiting_for == ["chapel"]
-    expect marks(home) == (false, [])
+    expect provider_marks(home) == (false, [])
   })
 }
 
@@ -173,7 +172,7 @@ test "a draft or a past funeral isn't marked as needing a provider" {
     home = if is_past { office.with_two_parts_released() } else { office.with_draft() }
     set_disabled_by_name("church", true)
     if is_past { wait(24h * 6) }
-    expect marks(home, if is_past { "past" } else { "upcoming" }) == (false, [])
+    expect provider_marks(home, if is_past { "past" } else { "upcoming" }) == (false, [])
   })
 }
 
@@ -199,7 +198,7 @@ test "the plan screen says who a part's provider was, and why they need replacin
       }
     }
 
-    tab = home.dora.open_tab("/funerals/{home.id}/plan")
+    tab = open_plan(home)
     expect tab.texts(css(".former")) == ["{why} Choose someone else."]
     tab.click("Save the plan")
     expect tab.has_text(css("form"), "The provider of “Service” can't be asked.")

@@ -1,13 +1,13 @@
 // A provider who declines, and offers another time. The funeral is on March 6.
 import time
-import server/scenarios { kill, move_clock, start }
+import server/scenarios { kill, start }
 import ./arrangement { Offer }
 import ./arranging
 import ./funerals
 import ./helpers/answers { accept, make_offer, offer_of, offering, request_of }
 import ./helpers/mailbox { mail_after, to }
 import ./helpers/office { Office }
-import ./helpers/timing { race_in_order }
+import ./helpers/timing { race_in_order, skip_to }
 import ./main { play, play_in_zone }
 
 with scenarios
@@ -17,10 +17,6 @@ fn shown_offer(home: Office) -> Offer? {
   own = request_of(home.providers[1]).offer
   expect home.overview().bookings.filter_map(it => it.offer).first() == own
   own
-}
-
-fn move_to(moment: Str) {
-  move_clock((time.parse(moment) else panic("that isn't a time")) - Clock.now())
 }
 
 test "an offer of the time asked, past midnight or in the past is refused with its decline" {
@@ -119,10 +115,10 @@ test "an offer lapses from the minute that it names, by the home's clock" {
   play_in_zone(zone, () => {
     home = office.booked()
     church = home.providers[1]
-    move_to("2027-03-05T13:59:30{offset}")
+    skip_to(5, "13:59:30", offset)
     make_offer(church, offer_of(5, 14))
     expect shown_offer(home) == offer_of(5, 14)
-    expect mail_after(() => move_to("2027-03-05T14:00:00{offset}")).is_empty()
+    expect mail_after(() => skip_to(5, "14:00:00", offset)).is_empty()
     expect shown_offer(home) is none and home.overview().status is :declined
     expect make_offer(church, offer_of(5, 14)) fails e and "{e}".contains("already passed")
   })
@@ -132,7 +128,7 @@ test "an offer of a later day outlasts the funeral's own" {
   play(() => {
     home = office.booked()
     make_offer(home.providers[1], offer_of(9, 11))
-    move_to("2027-03-07T09:00:00Z")
+    skip_to(7, "09:00:00")
     expect shown_offer(home) == offer_of(9, 11)
   })
 }

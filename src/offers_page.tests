@@ -1,17 +1,16 @@
 // A director who presses "Use this time". The funeral is on March 6.
 import calls { Seen }
-import test_tabs { BrowserTab, css }
+import test_tabs { css }
 import server/scenarios { becomes_true, move_clock }
 import ./helpers/accounts { signed_in }
 import ./helpers/answers { accept, decline, make_offer, offer_of, request_of }
 import ./helpers/mailbox { mail_after, to }
-import ./helpers/office { Office }
+import ./helpers/office
+import ./helpers/screens { banner, open_funeral, open_plan }
 import ./main { play }
 import ./requests
 
 with scenarios, test_tabs
-
-fn open_funeral(home: Office) -> BrowserTab { home.dora.open_tab("/funerals/{home.id}") }
 
 test "an offer from a part that begins with another fixes the first of them, and isn't consent" {
   play(() => {
@@ -92,7 +91,7 @@ test "an offer is still tried while another tab has unsaved edits, which it leav
   play(() => {
     home = office.booked()
     make_offer(home.providers[1], offer_of(7, 11, 30))
-    other = home.dora.open_tab("/funerals/{home.id}/plan")
+    other = open_plan(home)
     other.type("Length of part 5", "90")
     tab = open_funeral(home)
     tab.click("Use this time")
@@ -143,14 +142,12 @@ test "an offer that has lapsed, or whose part she has removed, leaves the plan a
   })
 }
 
-fn banner(home: Office) -> Text { open_funeral(home).texts(css(".next-step p")).join("") }
-
 test "the banner names each provider whose offer stands, once" {
   play(() => {
     (edith, _) = office.with_two_funerals()
     [cars, church, sexton] = edith.providers else panic("there are three")
     decline(church)
-    expect banner(edith)
+    expect banner(open_funeral(edith))
       == "Offer them another time or place, or choose someone else. Yet to answer: cars and sexton."
 
     for request in cars.send(Server.requests.mine())[..3] {
@@ -158,13 +155,15 @@ test "the banner names each provider whose offer stands, once" {
     }
 
     advice = "Use an offer below, try another time or place, or choose someone else."
-    expect banner(edith) == "cars has offered another time. {advice} Yet to answer: sexton."
+    expect banner(open_funeral(edith))
+      == "cars has offered another time. {advice} Yet to answer: sexton."
     make_offer(sexton, offer_of(6, 15))
-    expect banner(edith) == "cars and sexton have each offered another time. {advice}"
+    expect banner(open_funeral(edith)) == "cars and sexton have each offered another time. {advice}"
     move_clock(24h)  // The cars' offers lapse.
-    expect banner(edith) == "sexton has offered another time. {advice}"
+    expect banner(open_funeral(edith)) == "sexton has offered another time. {advice}"
     make_offer(sexton, none)
-    expect banner(edith) == "Offer them another time or place, or choose someone else."
+    expect banner(open_funeral(edith))
+      == "Offer them another time or place, or choose someone else."
   })
 }
 
@@ -181,7 +180,7 @@ test "after the funeral's day, an offer can't be changed or withdrawn, but can s
     sextons_tab = sexton.open_tab("/requests")
     sextons_tab.click("Show past requests")
     expect sextons_tab.count(css(".offer")) == 1 and sextons_tab.count(css("article button")) == 0
-    expect banner(edith)
+    expect banner(open_funeral(edith))
       == "sexton has offered another time. If the funeral was postponed, give the plan a new date."
 
     tab = open_funeral(edith)

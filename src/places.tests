@@ -9,6 +9,7 @@ import ./funerals { Booking }
 import ./helpers/answers { accept }
 import ./helpers/mailbox { mail_after, to }
 import ./helpers/office
+import ./helpers/screens { open_funeral, open_plan }
 import ./main { play }
 
 with scenarios, test_tabs
@@ -24,7 +25,7 @@ const vicar_left_behind = warning_of("“Service” at St John's and “Offician
 test "moving a service warns that its officiant is left behind, and holds nothing up" {
   play(() => {
     home = office.booked()
-    tab = home.dora.open_tab("/funerals/{home.id}")
+    tab = open_funeral(home)
     expect warnings(tab).is_empty()
     tab.click("Change the plan")
     expect warnings(tab).is_empty()
@@ -50,7 +51,7 @@ test "moving a service warns that its officiant is left behind, and holds nothin
 test "removing a service warns that its officiant now begins with the part above" {
   play(() => {
     home = office.booked()
-    tab = home.dora.open_tab("/funerals/{home.id}/plan")
+    tab = open_plan(home)
     tab.click("Remove part 2")
     expect warnings(tab)
       == [warning_of("“Hearse and cars” at 4 Mill Lane and “Officiant” at St Mary's")]
@@ -62,7 +63,7 @@ test "removing a service warns that its officiant now begins with the part above
 test "the warning doesn't wait for a finished plan, and passes over a place that's still blank" {
   play(() => {
     home = office.booked()
-    tab = home.dora.open_tab("/funerals/{home.id}/plan")
+    tab = open_plan(home)
     tab.type("Length of part 1", "")
     tab.type("Place of part 2", " ")
     expect warnings(tab).is_empty()
@@ -77,7 +78,7 @@ test "a past or canceled funeral has no warning, until it's given a new date" {
     home = office.booked()
     home.revise(it => it.parts[1].place = "St John's")
     if is_past { move_clock(24h * 6) } else { home.dora.send(Server.arranging.cancel(home.seen())) }
-    tab = home.dora.open_tab("/funerals/{home.id}")
+    tab = open_funeral(home)
     expect warnings(tab).is_empty()
     tab.visit("/funerals/{home.id}/plan")
     expect warnings(tab).is_empty()
@@ -118,7 +119,7 @@ test "both screens name just the parts that begin at one time in different place
     home.revise(it => it.parts = parts)
     if rng.below(2) == 0 { home.dora.send(Server.arranging.send(home.seen())) }
     due = warnings_due(home.overview().bookings)
-    tab = home.dora.open_tab("/funerals/{home.id}")
+    tab = open_funeral(home)
     expect warnings(tab) == due
     tab.click("Change the plan")
     expect warnings(tab) == due
