@@ -1,15 +1,14 @@
 // What the server does with "Accept all". The funerals are described at `with_two_funerals`.
 import calls { Seen }
-import server/scenarios { TestClient, anonymous, checkpoint, last_as_reply, move_clock, wait }
+import server/scenarios { anonymous, checkpoint, last_as_reply, move_clock, wait }
 import ../share/plan { Plan, at }
-import ./arranging
 import ./funerals
-import ./helpers/answers { accepting_all, counted_by, offer_of, standings }
+import ./helpers/answers { accept, accepting_all, counted_by, decline, offer_of, standings }
 import ./helpers/mailbox { mail_after }
 import ./helpers/office { Office, move_beside, with_two_funerals }
 import ./helpers/timing { race_in_order, skip_to }
 import ./main { play, play_in_zone }
-import ./requests { Question, outdated_list }
+import ./requests { outdated_list }
 
 with scenarios
 
@@ -45,9 +44,7 @@ test "the director is mailed once for each funeral that it completes, and none i
   play(() => {
     (edith, tom) = with_two_funerals()
     for provider in edith.providers[1..] {
-      for question in counted_by(provider) {
-        provider.send(Server.requests.accept(Seen.of(question)))
-      }
+      for question in counted_by(provider) { accept(provider, Seen.of(question)) }
     }
 
     wait(10s)
@@ -72,11 +69,11 @@ test "it accepts nothing if a request that it counted has changed since" {
     (late, last) = (accepting_all(cars), Seen.of(copy counted_by(cars)[3]))
     match change {
       "declined" => cars.send(Server.requests.decline(last, "", offer: offer_of(7, 15)))
-      "accepted" => cars.send(Server.requests.accept(last))
+      "accepted" => accept(cars, last)
       "moved" => tom.revise(it => it.start = at(15))
       "moved back" => for hour in [15, 14] { tom.revise(it => it.start = at(hour)) }
       "dropped" => tom.revise(it => { _ = it.parts.remove(0) })
-      "canceled" => tom.dora.send(Server.arranging.cancel(tom.seen()))
+      "canceled" => tom.cancel()
       "overlapped" => { _ = tom.send_another("Una Gray", tom.overview().plan) }
       else => move_clock(24h * 6)
     }
@@ -103,7 +100,7 @@ test "a made-up list can't undo a decline, accept an overlap or answer for anoth
     (edith, tom) = with_two_funerals()
     (cars, sexton) = (edith.providers[0], edith.providers[2])
     move_beside(tom, 10, 15)
-    cars.send(Server.requests.decline(Seen.of(copy counted_by(cars)[0]), ""))
+    decline(cars, Seen.of(copy counted_by(cars)[0]))
     [overlapping, _, declined, free] =
       cars.send(Server.requests.mine()).map(it => copy it.question) else panic("they have four")
     for extra in [overlapping, declined, copy counted_by(sexton)[0], copy free] {
@@ -131,19 +128,16 @@ test "only an accepted or waiting request for another funeral keeps one out" {
     // Two of Edith's runs overlap each other, and Tom's has one minute in common with her first.
     edith.revise(it => for i in [3, 4] { it.parts[i].timing.is_alongside = true })
     tom.revise(it => it = Plan { ..it, date: it.date.with_day(day), start: at(9, 31) })
-    toms = Seen.of(question_for(cars, tom))
+    toms = tom.seen_by(cars)
     match other {
-      "accepted" => cars.send(Server.requests.accept(toms))
+      "accepted" => accept(cars, toms)
       "confirmed" => {
-        for it in tom.providers[..2] {
-          it.send(Server.requests.accept(Seen.of(question_for(it, tom))))
-        }
-
+        for it in tom.providers[..2] { accept(it, tom.seen_by(it)) }
         tom.release()
       }
       "declined" => cars.send(Server.requests.decline(toms, "", offer: offer_of(6, 10)))
       "dropped" => tom.revise(it => { _ = it.parts.remove(0) })
-      "canceled" => tom.dora.send(Server.arranging.cancel(tom.seen()))
+      "canceled" => tom.cancel()
       else => {}
     }
 
@@ -152,12 +146,6 @@ test "only an accepted or waiting request for another funeral keeps one out" {
     expect counted_by(cars).filter(it => it.funeral_id == edith.id).map(it => it.terms.span.begins)
       == if is_kept_out { [690, 690] } else { [600, 690, 690] }
   })
-}
-
-fn question_for(provider: TestClient, home: Office) -> Question {
-  provider.send(Server.requests.mine())
-      .first_where(it => it.question.funeral_id == home.id)?.question
-    else panic("they haven't been asked")
 }
 
 test "it takes a request until its day is over, by the home's clock" {

@@ -4,9 +4,8 @@ import random
 import test_tabs { BrowserTab, css }
 import server/scenarios { TestClient, becomes_true, wait }
 import ../share/plan { Part, Plan, at, funeral_day }
-import ./arranging
 import ./helpers/accounts { invited }
-import ./helpers/answers { accepting_all, counted_by, offer_of, standings }
+import ./helpers/answers { accept, accepting_all, counted_by, decline, offer_of, standings }
 import ./helpers/office { Office, move_beside, with_two_funerals }
 import ./helpers/screens { open_funeral }
 import ./main { play }
@@ -96,7 +95,7 @@ test "it leaves alone what's canceled or has gone to another firm" {
   play(() => {
     (edith, tom) = with_two_funerals()
     (firm, firm_id) = invited("firm", :provider)
-    tom.dora.send(Server.arranging.cancel(tom.seen()))
+    tom.cancel()
     edith.revise(it => it.parts[4].provider_id = firm_id)
     tab = edith.providers[0].open_tab("/requests")
     expect button_of(tab) == "Accept all (2)"
@@ -169,7 +168,7 @@ test "a request that moved before the button came stops its first press, and a n
   play(() => {
     home = office.with_five_parts()
     home.revise(office.book)
-    home.dora.send(Server.arranging.send(home.seen()))
+    home.send()
     (sexton, planned) = (home.providers[3], home.overview().plan)
     tab = sexton.open_tab("/requests")
     if is_moved { home.revise(it => it.parts[3].timing.fixed_at = at(16)) }
@@ -256,7 +255,7 @@ fn page_after_steps(home: Office, name: Str, seed: u64) -> (BrowserTab, TestClie
   })
 
   for question in counted_by(provider) {
-    if rng.below(3) == 0 { provider.send(Server.requests.accept(Seen.of(question))) }
+    if rng.below(3) == 0 { accept(provider, Seen.of(question)) }
   }
 
   tab = provider.open_tab("/requests")
@@ -309,7 +308,7 @@ test "a press that arrives late doesn't undo a decline that was made since, and 
     tab = cars.open_tab("/requests")
     tab.set_network(:late_request(2s))
     press(tab)
-    cars.send(Server.requests.decline(Seen.of(copy counted_by(cars)[1]), ""))
+    decline(cars, Seen.of(copy counted_by(cars)[1]))
     expect becomes_true(15s, () => tab.has_text(css("body"), outdated_list))
     expect standings(cars) == ["waiting", "declined", "waiting", "waiting"]
   })

@@ -6,7 +6,7 @@ import ../share/plan { Part, Plan, at, funeral_day, sample_plan }
 import ./arranging { Version }
 import ./family
 import ./helpers/accounts { invited, signed_in }
-import ./helpers/answers { accepting_all, make_offer, offer_of }
+import ./helpers/answers { accept, accepting_all, make_offer, offer_of }
 import ./main { play }
 import ./people
 import ./requests
@@ -60,7 +60,7 @@ fn provider_and_relative(director: TestClient, name: Str) -> TestClient {
   make_offer(provider, offer_of(13, 10))
   _ = provider.send(accepting_all(provider))
   for request in provider.send(Server.requests.mine()) {
-    provider.send(Server.requests.accept(Seen.of(request.question)))
+    accept(provider, Seen.of(request.question))
   }
 
   director.send(Server.arranging.release(seen))

@@ -12,7 +12,7 @@ test "a director plans a day and sends it, and it's still there after a restart"
   play(() => {
     home = office.with_draft()
     expect home.overview().status is :draft and home.overview().waiting_for.is_empty()
-    home.dora.send(Server.arranging.send(home.seen()))
+    home.send()
     kill()
     start([])
     overview = home.overview()
@@ -81,7 +81,7 @@ test "a day that has passed can be moved, but not opened or sent" {
     expect home.revise(it => it.date.day = 11) fails e
       and "{e}".contains("That date has already passed.")
     home.revise(it => it.date.day = 13)
-    home.dora.send(Server.arranging.send(home.seen()))
+    home.send()
   })
 }
 
@@ -90,7 +90,7 @@ test "a draft is deleted, and a funeral that was sent is canceled" {
     home = office.with_requests()
     expect home.dora.send(Server.arranging.delete(home.seen())) fails e
       and e.message.contains("can only be canceled")
-    home.dora.send(Server.arranging.cancel(home.seen()))
+    home.cancel()
 
     id = home.dora.send(Server.arranging.open("Tom", funeral_day, at(9)))
     draft = Seen.of(Version { id, plan: Plan { date: funeral_day, start: at(9) } })

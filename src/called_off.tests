@@ -1,17 +1,14 @@
 // A provider who never answered a change to what they'd accepted. The funeral is `office.booked`.
-import calls { Seen }
 import random
 import test_tabs { css }
 import time
 import server/scenarios { TestClient }
 import ./arrangement { Answer }
-import ./arranging
 import ./helpers/accounts { invited }
 import ./helpers/answers { accept, decline }
 import ./helpers/office
 import ./helpers/timing { skip_to }
 import ./main { play }
-import ./requests
 
 with scenarios, test_tabs
 
@@ -89,7 +86,7 @@ test "a funeral that's moved and then canceled gives the accepted date, until bo
   play(() => {
     home = office.booked()
     home.revise(it => it.date.day = moved_to)
-    home.dora.send(Server.arranging.cancel(home.seen()))
+    home.cancel()
     card = Card { heading: "Called off", badge: "Funeral canceled", alerts: [hall_was_booked] }
     expect_until(last_day, home.providers[4], card)
   })
@@ -117,10 +114,8 @@ test "a change that can no longer be answered isn't said to overlap another fune
   play(() => {
     home = office.booked()
     home.revise(it => it.date.day = 3)
-    _ = home.send_another("Tom Reed", home.overview().plan)
-    hall = home.providers[4]
-    toms = hall.send(Server.requests.mine()).filter(it => it.funeral_name == "Tom Reed")
-    hall.send(Server.requests.accept(Seen.of(toms[0].question)))
+    (tom, hall) = (home.send_another("Tom Reed", home.overview().plan), home.providers[4])
+    accept(hall, tom.seen_by(hall))
     skip_to(4)
     expect card_of(hall).alerts == [hall_was_booked]
   })
@@ -184,7 +179,7 @@ test "whatever happens, an accepted date that was changed unanswered is in sight
         }
         _ if not run.is_open() => continue
         8 if rng.below(2) == 0 => {
-          home.dora.send(Server.arranging.cancel(home.seen()))
+          home.cancel()
           run.is_canceled = true
         }
         8 => {

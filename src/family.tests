@@ -2,7 +2,6 @@ import test_tabs { css }
 import server/scenarios { TestClient, anonymous, becomes_true, checkpoint }
 import ../share/plan { at, funeral_day }
 import ../share/timetable { Timing }
-import ./arranging
 import ./helpers/accounts { invited, mailed_code, signed_in }
 import ./helpers/office
 import ./main { play }
@@ -24,7 +23,7 @@ test "the family sees the schedule only while it's released" {
       and schedule.items.map(item => item.span.begins) == [600, 640, 720]
     home.revise(it => it.start = at(11))
     expect news_for(fay) is :being_rearranged
-    home.dora.send(Server.arranging.cancel(home.seen()))
+    home.cancel()
     expect news_for(fay) is :canceled
   })
 }

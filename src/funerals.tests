@@ -5,11 +5,10 @@ import ../share/plan { at, funeral_day }
 import ./arranging
 import ./family
 import ./helpers/accounts { invited }
-import ./helpers/answers { request_of, seen_by }
+import ./helpers/answers { accept, decline, request_of }
 import ./helpers/office
 import ./helpers/screens { open_funeral, relatives }
 import ./main { play }
-import ./requests
 
 with scenarios
 
@@ -24,8 +23,8 @@ test "the list has the soonest funeral first, and says who has yet to answer" wi
   play(() => {
     home = office.with_requests()
     (cars, vicar) = (home.providers[0], home.providers[2])
-    cars.send(Server.requests.accept(seen_by(cars)))
-    vicar.send(Server.requests.decline(seen_by(vicar), ""))
+    accept(cars)
+    decline(vicar)
     _ = home.dora.send(Server.arranging.open("Tom Reed", funeral_day.with_day(2), at(14)))
 
     tab = home.dora.open_tab("/")
@@ -61,10 +60,10 @@ test "a director sends the requests, watches the answers come in, and releases t
     tab.click("Send the requests")
 
     (cars, vicar) = (home.providers[0], home.providers[2])
-    cars.send(Server.requests.accept(seen_by(cars)))
+    accept(cars)
     expect becomes_true(15s, () => tab.is_visible("1 of 4 accepted"))
     expect tab.is_visible("Yet to answer: church, vicar, and sexton.")
-    vicar.send(Server.requests.decline(seen_by(vicar), "At a wedding"))
+    decline(vicar, reason: "At a wedding")
     expect becomes_true(15s, () => tab.is_visible("“At a wedding”"))
     expect tab.texts(css(".answer .badge"))
       == ["Accepted", "Yet to answer", "Declined", "Yet to answer"]
@@ -85,7 +84,7 @@ test "a release that's overtaken by a provider backing out is refused, and says 
     tab = open_funeral(home)
     tab.set_network(:late_request(2s))
     tab.click("Release the schedule")
-    home.providers[0].send(Server.requests.decline(seen_by(home.providers[0]), ""))
+    decline(home.providers[0])
     expect becomes_true(5s, () => tab.has_text(css("body"), "until every provider has accepted"))
     expect home.overview().status is :declined
   })

@@ -1,17 +1,16 @@
 import server/scenarios
 import ./funerals
-import ./helpers/answers { seen_by }
+import ./helpers/answers { accept, decline, seen_by }
 import ./helpers/office
 import ./main { play }
-import ./requests
 
 test "the history says who did what, newest first" with scenarios {
   play(() => {
     home = office.with_release()
     sexton = home.providers[3]
     terms = seen_by(sexton).value.terms
-    sexton.send(Server.requests.accept(seen_by(sexton)))  // He already has, so this isn't news.
-    sexton.send(Server.requests.decline(seen_by(sexton), "Frozen ground"))
+    accept(sexton)  // He already has, so this isn't news.
+    decline(sexton, reason: "Frozen ground")
     home.revise(it => it.parts[3].timing.travel = 90)
 
     lines = home.dora.send(Server.funerals.recent_history(home.id))
@@ -33,7 +32,7 @@ test "the history is all kept, and the latest 200 lines are shown" with scenario
     home = office.with_requests()
     for n in 1..=200 {
       provider = home.providers[n % 4]
-      provider.send(Server.requests.decline(seen_by(provider), "{n}"))
+      decline(provider, reason: "{n}")
       scenarios.wait(1s)
     }
 

@@ -1,7 +1,6 @@
 // Answers on the day itself. The cars begin at 10:00, and the church at 10:30.
 import test_tabs { css }
 import server/scenarios { becomes_true, stored_rows, wait }
-import ./arranging
 import ./helpers/accounts { set_disabled_by_name }
 import ./helpers/answers { accept, decline, request_of, seen_by }
 import ./helpers/mailbox { mail_after, to }
@@ -111,7 +110,7 @@ test "a director can cancel on the day, or move a past funeral, which can then b
   play(() => {
     home = office.with_two_parts_released()
     skip_to(6, "12:00:00")
-    if is_canceled { return home.dora.send(Server.arranging.cancel(home.seen())) }
+    if is_canceled { return home.cancel() }
     wait(48h)
     home.revise(it => it.date.day = 9)
     home.everyone_accepts()

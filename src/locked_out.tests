@@ -1,10 +1,8 @@
 // Relatives and providers who can't sign in. The funeral is `office.booked`.
 import test_tabs { BrowserTab, css }
 import server/scenarios { anonymous, checkpoint, move_clock, wait }
-import ../share/contact { Contact }
 import ./account
-import ./family
-import ./helpers/accounts { id_of, invited, mailed_code, set_disabled_by_name }
+import ./helpers/accounts { invited, mailed_code, set_disabled_by_name }
 import ./helpers/office { Office }
 import ./helpers/screens { banner, open_funeral, parts_marked, relatives }
 import ./main { play }
@@ -18,15 +16,6 @@ const can_announce = "The family can announce it. Changing a time or a place wil
 
 const nobody_can_see =
   "Nobody in the family can see the schedule yet, since none of them can sign in."
-
-fn add_by_address(home: Office, name: Str) {
-  home.dora.send(Server.family.add(home.id, Contact { name }, "{name}@example.com"))
-}
-
-fn invite_provider(home: Office, name: Str) -> Text {
-  home.dora.send(Server.people.invite(Contact { name }, "{name}@example.com", :provider))
-  id_of(home.dora, name)
-}
 
 // A director sends their invitation again under People, and they use it.
 fn join(tab: BrowserTab, name: Str) {
@@ -44,7 +33,7 @@ test "a relative who can't sign in is marked, and the banner says if that's all 
   play(() => {
     home = office.booked()
     tab = open_funeral(home)
-    add_by_address(home, "gus")
+    home.add_by_address("gus")
     wait(5s)  // The open page catches up.
     expect relatives(tab) == ["fay", "gus {not_joined}"] and banner(tab) == can_announce
     set_disabled_by_name("fay", true)
@@ -59,7 +48,7 @@ test "a relative who can't sign in is marked, and the banner says if that's all 
 test "a part is marked until its provider has joined, even once their invitation has expired" {
   play(() => {
     home = office.booked()
-    firm_id = invite_provider(home, "firm")
+    firm_id = home.invite_provider("firm")
     home.revise(it => {
       it.date.day = 20
       it.parts[4].provider_id = firm_id
@@ -80,7 +69,7 @@ fn with_account<E>(home: Office, name: Str, account: Account, place: fn(Text) fa
   id = if account is :joined | :disabled {
     invited(name, :provider).1
   } else {
-    invite_provider(home, name)
+    home.invite_provider(name)
   }
 
   place(id)
@@ -97,9 +86,9 @@ test "whatever their accounts are like, just those who can't sign in are marked"
   (gus, ida) = (Account.all[each(0..Account.all.size)], Account.all[each(0..Account.all.size)])
   play(() => {
     home = office.with_release()
-    with_account(home, "ida", ida, _ => add_by_address(home, "ida"))
+    with_account(home, "ida", ida, _ => home.add_by_address("ida"))
     with_account(home, "gus", gus, id => {
-      add_by_address(home, "gus")
+      home.add_by_address("gus")
       other = home.send_another("Tom Reed", home.overview().plan)
       other.revise(it => it.parts[0].provider_id = id)
     })

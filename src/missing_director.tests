@@ -132,7 +132,7 @@ test "a provider is told to phone the funeral home, wherever they'd be told to p
     expect tab.has_text(css("form"), whom)
     tab.close()
 
-    for n in 1..50 { cars.send(Server.requests.decline(seen_by(cars), "{n}")) }
+    for n in 1..50 { decline(cars, reason: "{n}") }
     expect accept(cars) fails e and "{e}".contains(whom)
   })
 }
@@ -141,7 +141,7 @@ test "a draft needs a director too, but a past or canceled funeral doesn't" {
   shelf = each("upcoming", "past", "canceled")
   play(() => {
     home = if shelf == "upcoming" { office.with_draft() } else { office.with_two_parts_released() }
-    if shelf == "canceled" { home.dora.send(Server.arranging.cancel(home.seen())) }
+    if shelf == "canceled" { home.cancel() }
     if shelf == "past" { wait(24h * 6) }
     lose_dora(none)
     expect director_marks(shelf) == (shelf == "upcoming", shelf == "upcoming")

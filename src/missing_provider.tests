@@ -1,18 +1,16 @@
 // A provider who has been disabled, or whose invitation has been withdrawn.
 import test_tabs { BrowserTab, css }
 import server/scenarios { wait }
-import ../share/contact { Contact }
 import ./arranging
 import ./family
 import ./helpers/accounts { give_phone, id_of, invited, set_disabled_by_name, signed_in }
-import ./helpers/answers { request_of, seen_by }
+import ./helpers/answers { accept, request_of }
 import ./helpers/mailbox { mail_after, to }
 import ./helpers/office { Office }
 import ./helpers/screens { open_funeral, open_plan, parts_marked }
 import ./helpers/timing { race_in_order }
 import ./main { play }
 import ./people
-import ./requests
 
 with scenarios, test_tabs
 
@@ -71,9 +69,7 @@ test "a release that races with disabling its provider succeeds just if it arriv
 test "a part whose provider's invitation is withdrawn is marked, and named at a release" {
   play(() => {
     home = office.with_two_parts_released()
-    inviting = Server.people.invite(Contact { name: "chapel" }, "chapel@example.com", :provider)
-    home.dora.send(inviting)
-    chapel_id = id_of(home.dora, "chapel")
+    chapel_id = home.invite_provider("chapel")
     home.revise(it => it.parts[1].provider_id = chapel_id)
     expect provider_marks(home) == (false, [])
     home.dora.send(Server.people.withdraw(chapel_id))
@@ -97,10 +93,9 @@ test "the director isn't mailed that all have accepted while one of them is disa
   play(() => {
     home = office.with_two_parts()
     (cars, church) = (home.providers[0], home.providers[1])
-    church.send(Server.requests.accept(seen_by(church)))
+    accept(church)
     set_disabled_by_name("church", true)
-    expect mail_after(() => cars.send(Server.requests.accept(seen_by(cars))))
-      == ["dora: There's been a change to a funeral"]
+    expect mail_after(() => accept(cars)) == ["dora: There's been a change to a funeral"]
   })
 }
 
@@ -137,7 +132,7 @@ test "a cancellation names each disabled provider once, with a number if they ha
   play(() => {
     home = office.with_draft()
     home.revise(it => it.parts[3].provider_id = it.parts[1].provider_id)
-    home.dora.send(Server.arranging.send(home.seen()))
+    home.send()
     give_phone(home.providers[2], "555 0177")
     for name in ["church", "vicar"] { set_disabled_by_name(name, true) }
     expect provider_marks(home) == (true, ["Service", "Officiant", "Burial"])
@@ -190,11 +185,9 @@ test "the plan screen says who a part's provider was, and why they need replacin
       "demoted" =>
         signed_in("admin").send(Server.people.set_role(id_of(home.dora, "church"), :family))
       else => {
-        home.dora.send(
-          Server.people.invite(Contact { name: "chapel" }, "chapel@example.com", :provider)
-        )
-        home.revise(it => it.parts[1].provider_id = id_of(home.dora, "chapel"))
-        home.dora.send(Server.people.withdraw(id_of(home.dora, "chapel")))
+        chapel_id = home.invite_provider("chapel")
+        home.revise(it => it.parts[1].provider_id = chapel_id)
+        home.dora.send(Server.people.withdraw(chapel_id))
       }
     }
 

@@ -4,12 +4,11 @@ import ./account
 import ./arranging
 import ./family
 import ./helpers/accounts { invited, signed_in }
-import ./helpers/answers { request_of, seen_by }
+import ./helpers/answers { accept, decline, request_of }
 import ./helpers/mailbox { mail_after, to }
 import ./helpers/office { Office }
 import ./main { play }
 import ./people
-import ./requests
 
 with scenarios
 
@@ -17,12 +16,10 @@ test "each person is told when it's their turn" {
   play(() => {
     home = office.with_draft()
     _ = home.add_relative("fay")
-    expect mail_after(() => home.dora.send(Server.arranging.send(home.seen())))
-      == office.provider_names.map(name => to(name, :asked))
+    expect mail_after(() => home.send()) == office.provider_names.map(name => to(name, :asked))
 
     vicar = home.providers[2]
-    expect mail_after(() => vicar.send(Server.requests.decline(seen_by(vicar), "")))
-      == [to("dora", :declined)]
+    expect mail_after(() => decline(vicar)) == [to("dora", :declined)]
     expect mail_after(() => home.everyone_accepts()) == [to("dora", :all_accepted)]
     expect mail_after(() => home.release()) == [to("fay", :released)]
   })
@@ -80,8 +77,7 @@ test "a provider with several retitled parts gets one mail of it, and none in a 
     home = office.with_draft()
     home.revise(it => for i in 1..4 { it.parts[i].provider_id = it.parts[0].provider_id })
     expect mail_after(() => home.revise(it => it.parts[0].title = "Carriage")).is_empty()
-    expect mail_after(() => home.dora.send(Server.arranging.send(home.seen())))
-      == [to("cars", :asked)]
+    expect mail_after(() => home.send()) == [to("cars", :asked)]
     since = checkpoint()
     home.revise(it => {
       for edit part in it.parts { part.title = "Procession" }
@@ -99,7 +95,7 @@ test "a cancellation is mailed to every provider, and to the family" {
   play(() => {
     home = if is_released { office.with_release() } else { office.with_requests() }
     _ = home.add_relative("fay")
-    expect mail_after(() => home.dora.send(Server.arranging.cancel(home.seen())))
+    expect mail_after(() => home.cancel())
       == office.provider_names.map(name => to(name, :called_off)) + [to("fay", :canceled)]
   })
 }
@@ -107,7 +103,7 @@ test "a cancellation is mailed to every provider, and to the family" {
 test "a reminder goes to those who have yet to answer, at most once an hour" {
   play(() => {
     home = office.with_requests()
-    for provider in home.providers[..3] { provider.send(Server.requests.accept(seen_by(provider))) }
+    for provider in home.providers[..3] { accept(provider) }
     reminding = Server.arranging.remind(home.id)
     expect mail_after(() => home.dora.send(reminding)) == [to("sexton", :reminded)]
     expect home.dora.send(reminding) fails e and e.message.contains("less than an hour ago")
@@ -125,8 +121,7 @@ test "a director who has been demoted isn't mailed about her funerals" {
     home = office.with_release()
     (cars, dora_id) = (home.providers[0], home.dora.send(Server.account.me()).id)
     signed_in("admin").send(Server.people.set_role(dora_id, :family))
-    expect mail_after(() => cars.send(Server.requests.decline(seen_by(cars), "")))
-      == [to("admin", :declined)]
+    expect mail_after(() => decline(cars)) == [to("admin", :declined)]
   })
 }
 
@@ -162,8 +157,8 @@ test "nobody is mailed about a funeral that they may no longer see, even if the 
 fn cause_every_notice(home: Office) {
   home.everyone_accepts()
   home.release()
-  home.providers[0].send(Server.requests.decline(seen_by(home.providers[0]), ""))
-  home.dora.send(Server.arranging.cancel(home.seen()))
+  decline(home.providers[0])
+  home.cancel()
 }
 
 test "a mail that was held up doesn't tell a confirmed provider that they aren't needed" {
@@ -202,7 +197,7 @@ test "a mail has a link to its reader's screen, and no names, times or places" {
     home = office.with_draft()
     _ = home.add_relative("fay")
     since = checkpoint()
-    home.dora.send(Server.arranging.send(home.seen()))
+    home.send()
     home.everyone_accepts()
     home.release()
     wait(10s)

@@ -2,7 +2,6 @@
 import time
 import server/scenarios { kill, start }
 import ./arrangement { Offer }
-import ./arranging
 import ./funerals
 import ./helpers/answers { accept, make_offer, offer_of, offering, request_of }
 import ./helpers/mailbox { mail_after, to }
@@ -101,7 +100,7 @@ test "an offer lapses when its provider is asked afresh or dropped, or the funer
     match change {
       "asked" => home.revise(it => it.parts[1].place = "The chapel")
       "dropped" => home.revise(it => it.parts[1].provider_id = it.parts[0].provider_id)
-      "canceled" => home.dora.send(Server.arranging.cancel(home.seen()))
+      "canceled" => home.cancel()
       "retitled" => home.revise(it => it.parts[1].title = "Requiem")
       else => home.revise(it => it.parts[1].timing.travel = 25)
     }

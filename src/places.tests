@@ -4,7 +4,6 @@ import test_tabs { BrowserTab, css }
 import server/scenarios { move_clock }
 import ../share/plan { Part }
 import ../share/timetable { Timing }
-import ./arranging
 import ./funerals { Booking }
 import ./helpers/answers { accept }
 import ./helpers/mailbox { mail_after, to }
@@ -77,7 +76,7 @@ test "a past or canceled funeral has no warning, until it's given a new date" {
   play(() => {
     home = office.booked()
     home.revise(it => it.parts[1].place = "St John's")
-    if is_past { move_clock(24h * 6) } else { home.dora.send(Server.arranging.cancel(home.seen())) }
+    if is_past { move_clock(24h * 6) } else { home.cancel() }
     tab = open_funeral(home)
     expect warnings(tab).is_empty()
     tab.visit("/funerals/{home.id}/plan")
@@ -117,7 +116,7 @@ test "both screens name just the parts that begin at one time in different place
     })
 
     home.revise(it => it.parts = parts)
-    if rng.below(2) == 0 { home.dora.send(Server.arranging.send(home.seen())) }
+    if rng.below(2) == 0 { home.send() }
     due = warnings_due(home.overview().bookings)
     tab = open_funeral(home)
     expect warnings(tab) == due

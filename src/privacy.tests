@@ -10,7 +10,7 @@ import ./arranging { Version }
 import ./family
 import ./funeral { Details }
 import ./helpers/accounts { id_of, invited, signed_in }
-import ./helpers/answers { make_offer, offer_of, offering, seen_by }
+import ./helpers/answers { accept, decline, make_offer, offer_of, offering, seen_by }
 import ./helpers/office
 import ./main { play }
 import ./people
@@ -91,7 +91,7 @@ test "a provider can't tell another's place, instructions or answer" {
     home = office.with_requests()
     (vicar, seen) = (home.providers[2], home.seen())
     _ = worlds.secretly(owner: home.dora, outsiders: [copy home.providers[0]], () => {
-      vicar.send(Server.requests.decline(seen_by(vicar), "In hospital"))
+      decline(vicar, reason: "In hospital")
       home.dora.post_call(home.revising(it => {
         it.parts[3].place = "The churchyard"
         it.parts[3].instructions = "Plot 14"
@@ -169,15 +169,13 @@ test "a family with a released schedule can't tell a provider's instructions or 
     home = office.with_requests()
     (fay, vicar, seen) = (home.add_relative("fay"), home.providers[2], home.seen())
     _ = worlds.secretly(owner: home.dora, outsiders: [copy fay], () => {
-      vicar.send(Server.requests.decline(seen_by(vicar), "In hospital"))
+      decline(vicar, reason: "In hospital")
       home.dora.post_call(home.revising(it => it.parts[3].instructions = "Plot 14"))
     })
 
     // His part is removed, so that his reason is still saved when the others have accepted.
     home.revise(it => { _ = it.parts.remove(2) })
-    for i in [0, 1, 3] {
-      home.providers[i].send(Server.requests.accept(seen_by(home.providers[i])))
-    }
+    for i in [0, 1, 3] { accept(home.providers[i]) }
 
     home.release()
     pry(fay, seen)
@@ -244,7 +242,7 @@ test "providers and the family can't tell who else is locked out" {
     (outsiders, seen) = ([home.add_relative("fay"), copy home.providers[0]], home.seen())
 
     // He hasn't joined, since an outsider who had his password could find out by signing in as him.
-    home.dora.send(Server.family.add(home.id, Contact { name: "gus" }, "gus@example.com"))
+    home.add_by_address("gus")
     _ = worlds.secretly(owner: home.dora, outsiders: outsiders, () => {
       home.dora.post_call(Server.people.set_disabled(id_of(home.dora, "gus"), true))
     })

@@ -5,7 +5,7 @@ import tasks
 import server/scenarios
 import ../share/plan { Plan }
 import ./arranging
-import ./helpers/answers { seen_by }
+import ./helpers/answers { accept, seen_by }
 import ./helpers/office
 import ./helpers/timing { race_in_order }
 import ./main { play }
@@ -37,7 +37,7 @@ fn race(order: [Move]) {
   play(() => {
     home = office.with_requests()
     (cars, sexton, seen) = (home.providers[0], home.providers[3], home.seen())
-    for provider in home.providers[..3] { provider.send(Server.requests.accept(seen_by(provider))) }
+    for provider in home.providers[..3] { accept(provider) }
     racing = order.map(move => match move {
       :accept => sexton.new_call(Server.requests.accept(seen_by(sexton)))
       :decline => cars.new_call(Server.requests.decline(seen_by(cars), ""))

@@ -4,7 +4,7 @@ import server/scenarios { anonymous, checkpoint, kill, start, wait }
 import ../share/plan { Plan, at }
 import ./arranging
 import ./helpers/accounts { invited }
-import ./helpers/answers { request_of, seen_by }
+import ./helpers/answers { accept, request_of, seen_by }
 import ./helpers/office
 import ./main { play }
 
@@ -16,7 +16,7 @@ test "a provider sees just their own parts, once they're sent" {
     home.revise(it => it.parts[3].provider_id = it.parts[1].provider_id)
     church = home.providers[1]
     expect church.send(Server.requests.mine()).is_empty()
-    home.dora.send(Server.arranging.send(home.seen()))
+    home.send()
     expect church.send(Server.requests.mine()).map(it => copy it.title) == ["Service", "Burial"]
     expect home.overview().waiting_for == ["cars", "church", "vicar"]
   })
@@ -31,7 +31,7 @@ test "a change after the release waits for just those whom it moved" {
     expect request_of(home.providers[0]).standing is :accepted
     for i in [1, 3] {
       expect home.release() fails _
-      home.providers[i].send(Server.requests.accept(seen_by(home.providers[i])))
+      accept(home.providers[i])
     }
 
     home.release()
@@ -77,7 +77,7 @@ test "a provider who was dropped isn't told that the funeral was then canceled, 
       it.date.day = 2
     })
 
-    if is_canceled { home.dora.send(Server.arranging.cancel(home.seen())) } else { wait(48h) }
+    if is_canceled { home.cancel() } else { wait(48h) }
     expect sexton.send(Server.requests.accept(seen_by(sexton))) fails e
       and e.message == arrangement.outdated
   })
@@ -99,7 +99,7 @@ test "a request can't be answered once its funeral is canceled, or over" {
   is_canceled = each(true, false)
   play(() => {
     home = office.with_requests()
-    if is_canceled { home.dora.send(Server.arranging.cancel(home.seen())) } else { wait(24h * 12) }
+    if is_canceled { home.cancel() } else { wait(24h * 12) }
     cars = home.providers[0]
     expect cars.send(Server.requests.accept(seen_by(cars))) fails e
       and e.message.contains(if is_canceled { "been canceled" } else { "already passed" })

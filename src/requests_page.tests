@@ -1,19 +1,15 @@
 // A provider at the screen where they answer.
-import calls { Seen }
 import test_tabs { css }
-import time
-import server/scenarios { TestClient, becomes_true, wait }
-import ../share/plan { at, funeral_day }
+import server/scenarios { becomes_true, wait }
+import ../share/plan { Plan, at, funeral_day }
 import ./arrangement { Answer }
-import ./arranging
-import ./helpers/answers { offer_of, request_of, seen_by }
+import ./helpers/answers { accept, decline, offer_of, request_of }
 import ./helpers/office { Office }
 import ./main { play }
-import ./requests { Question }
 
 with scenarios
 
-const accept = "Accept Burial for Edith Marsh"
+const accept_button = "Accept Burial for Edith Marsh"
 
 test "a provider reads their request, declines it, and then accepts" with test_tabs {
   play(() => {
@@ -26,7 +22,7 @@ test "a provider reads their request, declines it, and then accepts" with test_t
     tab.type(css("[name=reason]"), "Not before two")
     tab.click("Decline this request")
     expect home.overview().bookings[3].answer == :declined("Not before two")
-    tab.click(accept)
+    tab.click(accept_button)
     expect tab.texts(css(".badge")) == ["Accepted, not yet released"]
   })
 }
@@ -36,7 +32,7 @@ test "an acceptance that's overtaken by a change counts for nothing, and says so
     home = office.with_requests()
     tab = home.providers[3].open_tab("/requests")
     tab.set_network(:late_request(2s))
-    tab.click(accept)
+    tab.click(accept_button)
     home.revise(it => it.start = at(11))
     expect becomes_true(15s, () => tab.has_text(css("body"), "your answer wasn't saved"))
     expect becomes_true(15s, () => tab.is_visible("1:00 PM – 1:30 PM"))
@@ -50,7 +46,7 @@ test "an acceptance that arrives late doesn't undo a decline that was made since
     sexton = home.providers[3]
     (laptop, phone) = (sexton.open_tab("/requests"), sexton.open_tab("/requests", browser: "phone"))
     laptop.set_network(:late_request(5s))
-    laptop.click(accept)
+    laptop.click(accept_button)
     phone.click("Decline Burial for Edith Marsh")
     phone.click("Decline this request")
     wait(10s)
@@ -66,9 +62,9 @@ test "a time that changes just before the press isn't accepted unread" with test
     tab.hide()
     home.revise(it => it.start = at(11))
     tab.show()
-    tab.click(accept)
+    tab.click(accept_button)
     expect request_of(home.providers[3]).standing is :waiting
-    tab.click(accept)
+    tab.click(accept_button)
     expect request_of(home.providers[3]).standing is :accepted
   })
 }
@@ -77,12 +73,12 @@ test "a declined request that changes just before the press isn't accepted unrea
   play(() => {
     home = office.with_requests()
     sexton = home.providers[3]
-    sexton.send(Server.requests.decline(seen_by(sexton), "Not before one"))
+    decline(sexton, reason: "Not before one")
     tab = sexton.open_tab("/requests")
     tab.hide()
     home.revise(it => it.start = at(9))
     tab.show()
-    tab.click(accept)
+    tab.click(accept_button)
     expect request_of(sexton).standing is :waiting
   })
 }
@@ -102,8 +98,8 @@ test "whatever a provider had said, a change stops their next press and keeps wh
     sexton = home.providers[3]
     match earlier {
       :waiting => {}
-      :accepted => sexton.send(Server.requests.accept(seen_by(sexton)))
-      :declined(reason) => sexton.send(Server.requests.decline(seen_by(sexton), reason))
+      :accepted => accept(sexton)
+      :declined(reason) => decline(sexton, reason: reason)
     }
 
     tab = sexton.open_tab("/requests")
@@ -121,7 +117,7 @@ test "whatever a provider had said, a change stops their next press and keeps wh
 
     tab.show()
     for saved in [Answer.waiting, given] {
-      tab.click(if given is :accepted { accept } else { "Decline this request" })
+      tab.click(if given is :accepted { accept_button } else { "Decline this request" })
       expect home.overview().bookings[3].answer == saved
     }
   })
@@ -132,7 +128,7 @@ test "an acceptance is saved whatever the network does" with test_tabs {
     home = office.with_requests()
     tab = home.providers[3].open_tab("/requests")
     tab.set_network(each(:lost_request(1), :lost_reply(1), :repeat(5s)))
-    tab.click(accept)
+    tab.click(accept_button)
     wait(45s)
     expect tab.is_visible("Accepted, not yet released")
   })
@@ -162,9 +158,9 @@ test "a provider's requests are under their headings, with the unanswered ones f
   play(() => {
     home = office.with_draft()
     home.revise(it => for i in 1..4 { it.parts[i].provider_id = it.parts[0].provider_id })
-    home.dora.send(Server.arranging.send(home.seen()))
+    home.send()
     cars = home.providers[0]
-    cars.send(Server.requests.accept(seen_by(cars)))
+    accept(cars)
     home.revise(it => { _ = it.parts.remove(2) })
     tab = cars.open_tab("/requests")
     expect tab.texts(css("h2, h3")) == [
@@ -178,25 +174,12 @@ test "a provider's requests are under their headings, with the unanswered ones f
 const clash: Text =
   "This overlaps the funeral of Edith Marsh, where you've accepted 12:00 PM – 12:30 PM."
 
-// It has the same parts and providers, who have been asked.
-fn with_second_funeral(home: Office, date: time.Date, start: time.TimeOfDay) -> Office {
-  second = Office { ..home, id: home.dora.send(Server.arranging.open("Tom Reed", date, start)) }
-  parts = home.overview().plan.parts
-  second.revise(it => it.parts = parts)
-  home.dora.send(Server.arranging.send(second.seen()))
-  second
-}
-
-fn question_of(provider: TestClient, home: Office) -> Question {
-  questions = provider.send(Server.requests.mine()).map(it => copy it.question)
-  questions.first_where(it => it.funeral_id == home.id) else panic("they haven't been asked")
-}
-
 test "a provider is warned of a clash with another funeral that they've accepted" with test_tabs {
   (day, minute, does_clash) = each((12, 29, true), (12, 30, false), (13, 0, false))
   play(() => {
     home = office.with_release()
-    _ = with_second_funeral(home, funeral_day.with_day(day), at(10, minute))
+    (date, start) = (funeral_day.with_day(day), at(10, minute))
+    _ = home.send_another("Tom Reed", Plan { ..home.overview().plan, date, start })
     warnings = home.providers[3].open_tab("/requests").texts(css(".alert"))
     expect warnings.join("") == if does_clash { clash } else { "" }
   })
@@ -206,9 +189,9 @@ test "a provider who may still accept a request that they declined is warned of 
     with test_tabs {
   play(() => {
     home = office.with_release()
-    second = with_second_funeral(home, funeral_day, at(10))
+    second = home.send_another("Tom Reed", home.overview().plan)
     sexton = home.providers[3]
-    sexton.send(Server.requests.decline(Seen.of(question_of(sexton, second)), ""))
+    decline(sexton, second.seen_by(sexton))
     expect sexton.open_tab("/requests").texts(css(".alert")) == [clash]
   })
 }
@@ -220,7 +203,7 @@ test "a card warns of a clash just when it can be answered, and the other stands
   (first, second) = (Fate.all[each(0..Fate.all.size)], Fate.all[each(0..Fate.all.size)])
   play(() => {
     home = office.with_requests()
-    meet_fate(with_second_funeral(home, funeral_day, at(10)), second)
+    meet_fate(home.send_another("Tom Reed", home.overview().plan), second)
     meet_fate(home, first)
     tab = home.providers[3].open_tab("/requests")
     can_answer =
@@ -234,12 +217,12 @@ test "a card warns of a clash just when it can be answered, and the other stands
 fn meet_fate(home: Office, fate: Fate) {
   sexton = home.providers[3]
   if fate is :unanswered { return }
-  sexton.send(Server.requests.accept(Seen.of(question_of(sexton, home))))
+  accept(sexton, home.seen_by(sexton))
   match fate {
     :unanswered | :accepted => {}
-    :declined => sexton.send(Server.requests.decline(Seen.of(question_of(sexton, home)), ""))
+    :declined => decline(sexton, home.seen_by(sexton))
     :dropped => home.revise(it => it.parts.truncate(3))
-    :canceled => home.dora.send(Server.arranging.cancel(home.seen()))
+    :canceled => home.cancel()
   }
 }
 
@@ -250,7 +233,7 @@ test "a past request is put away, and can't be answered" with test_tabs {
     tab = home.providers[3].open_tab("/requests")
     expect tab.count(css(".badge")) == 0
     tab.click("Show past requests")
-    expect tab.is_visible("Not answered") and not tab.is_visible(accept)
+    expect tab.is_visible("Not answered") and not tab.is_visible(accept_button)
   })
 }
 

@@ -1,7 +1,7 @@
-// What a provider sees and does. Unless it says otherwise, each is about their earliest request.
+// What a provider sees and does. Unless it's told which, a helper goes by their earliest request.
 import calls { ExportCall, Seen }
 import server/scenarios { TestClient }
-import ../../share/plan { at, funeral_day }
+import ../../share/plan { Note, at, funeral_day }
 import ../arrangement { Offer }
 import ../requests { OwnRequest, Question }
 
@@ -11,10 +11,12 @@ pub fn request_of(provider: TestClient) -> OwnRequest {
 
 pub fn seen_by(provider: TestClient) -> Seen<Question> { Seen.of(request_of(provider).question) }
 
-pub fn accept(provider: TestClient) { provider.send(Server.requests.accept(seen_by(provider))) }
+pub fn accept(provider: TestClient, seen: Seen<Question>? = none) {
+  provider.send(Server.requests.accept(seen else seen_by(provider)))
+}
 
-pub fn decline(provider: TestClient) {
-  provider.send(Server.requests.decline(seen_by(provider), ""))
+pub fn decline(provider: TestClient, seen: Seen<Question>? = none, reason: Note = "") {
+  provider.send(Server.requests.decline(seen else seen_by(provider), reason))
 }
 
 // A time on that day of March.

@@ -8,7 +8,9 @@ import ../account
 import ../arranging { Version }
 import ../family
 import ../funerals { Overview }
-import ./accounts { invited }
+import ../people
+import ../requests { Question }
+import ./accounts { id_of, invited }
 import ./answers { accept, request_of }
 
 pub const provider_names: List<Text> = ["cars", "church", "vicar", "sexton"]
@@ -27,7 +29,7 @@ pub fn with_draft() -> Office {
 
 pub fn with_requests() -> Office {
   home = with_draft()
-  home.dora.send(Server.arranging.send(home.seen()))
+  home.send()
   home
 }
 
@@ -51,7 +53,7 @@ pub fn with_two_parts() -> Office {
     it.parts[1].timing.travel = 0
   })
 
-  home.dora.send(Server.arranging.send(home.seen()))
+  home.send()
   home
 }
 
@@ -120,7 +122,7 @@ pub fn with_two_funerals() -> (Office, Office) {
   ]
 
   edith.revise(it => it = Plan { date: funeral_day.with_day(6), start: at(10), parts })
-  edith.dora.send(Server.arranging.send(edith.seen()))
+  edith.send()
   toms_plan = Plan { date: funeral_day.with_day(7), start: at(14), parts: parts[..2] }
   tom = edith.send_another("Tom Reed", toms_plan)
   (edith, tom)
@@ -131,6 +133,8 @@ pub fn move_beside(tom: Office, hour: Int, minute: Int) {
   tom.revise(it => it = Plan { ..it, date: it.date.with_day(6), start: at(hour, minute) })
 }
 
+// ## What Dora and the providers do
+
 // Dora opens another funeral, and sends its requests.
 pub fn Office.send_another(self, name: Str, planned: Plan) -> Office {
   other = Office {
@@ -139,13 +143,19 @@ pub fn Office.send_another(self, name: Str, planned: Plan) -> Office {
   }
 
   other.revise(it => it = planned)
-  @dora.send(Server.arranging.send(other.seen()))
+  other.send()
   other
 }
 
+pub fn Office.send(self) { @dora.send(Server.arranging.send(@seen())) }
+
+pub fn Office.release(self) { @dora.send(Server.arranging.release(@seen())) }
+
+pub fn Office.cancel(self) { @dora.send(Server.arranging.cancel(@seen())) }
+
 // Takes a draft all the way to its release.
 pub fn Office.agree(self) {
-  @dora.send(Server.arranging.send(@seen()))
+  @send()
   @everyone_accepts()
   @release()
 }
@@ -165,13 +175,29 @@ pub fn Office.everyone_accepts(self) {
   for provider in @providers { accept(provider) }
 }
 
+// The relative has joined, and is signed in.
 pub fn Office.add_relative(self, name: Str) -> TestClient {
   (relative, _) = invited(name)
-  @dora.send(Server.family.add(@id, Contact { name }, "{name}@example.com"))
+  @add_by_address(name)
   relative
 }
 
-pub fn Office.release(self) { @dora.send(Server.arranging.release(@seen())) }
+// If they have no account, this only invites them.
+pub fn Office.add_by_address(self, name: Str) {
+  @dora.send(Server.family.add(@id, Contact { name }, "{name}@example.com"))
+}
+
+// Returns the id of a provider who has yet to join.
+pub fn Office.invite_provider(self, name: Str) -> Text {
+  @dora.send(Server.people.invite(Contact { name }, "{name}@example.com", :provider))
+  id_of(@dora, name)
+}
+
+// The provider's earliest request for this funeral, as they see it.
+pub fn Office.seen_by(self, provider: TestClient) -> Seen<Question> {
+  own = provider.send(Server.requests.mine()).first_where(it => it.question.funeral_id == @id)
+  Seen.of(own?.question else panic("they haven't been asked"))
+}
 
 pub fn Office.overview(self) -> Overview { @dora.send(Server.funerals.one(@id)) }
 
