@@ -30,7 +30,7 @@ test "a delay that would move a run that's over says so, and one press leaves th
     expect tab.texts(css(".part-heading"))[..2]
       == ["10:20 AM – 10:50 AM Fixed", "11:15 AM – 12:15 PM Fixed 15 min to spare"]
     expect mail_after(() => tab.click("Save the plan"))
-      == [to("church", :asked), to("vicar", :asked), to("fay", :taken_back)]
+      == [to("church", :asked), to("fay", :taken_back), to("vicar", :asked)]
     expect home.asked() == ["church 11:15-12:15", "vicar 11:15-12:00"]
     expect home.overview().plan.parts[0].timing.fixed_at == at(10, 20)
   })

@@ -1,6 +1,6 @@
 // A funeral whose director has been disabled, or is no longer a director or an admin.
 import test_tabs { css }
-import server/scenarios { becomes_true, checkpoint, wait }
+import server/scenarios { becomes_true, wait }
 import ../share/contact { Contact }
 import ./arranging
 import ./helpers/accounts { give_phone, id_of, invited, set_disabled_by_name, signed_in }
@@ -81,10 +81,7 @@ test "a director who hasn't joined, or is disabled, isn't mailed in her place" {
     (home, admin) = (office.with_two_parts(), signed_in("admin"))
     admin.send(Server.people.invite(Contact { name: "una" }, "una@example.com", :director))
     for name in ["dora", "dan"] { set_disabled_by_name(name, true) }
-    wait(10s)
-    since = checkpoint()
     expect mail_after(() => decline(home.providers[0])) == [to("admin", :declined)]
-    expect since.outgoing_calls("MAIL una@example.com").is_empty()
   })
 }
 

@@ -16,7 +16,8 @@ test "each person is told when it's their turn" {
   play(() => {
     home = office.with_draft()
     _ = home.add_relative("fay")
-    expect mail_after(() => home.send()) == office.provider_names.map(name => to(name, :asked))
+    expect mail_after(() => home.send())
+      == office.provider_names.sorted().map(name => to(name, :asked))
 
     vicar = home.providers[2]
     expect mail_after(() => decline(vicar)) == [to("dora", :declined)]
@@ -39,7 +40,15 @@ test "a change is mailed once, to just those whom it affects" {
       it.parts[3].provider_id = it.parts[1].provider_id
     }))
 
-    expect told == [to("church", :asked), to("sexton", :not_needed), to("fay", :taken_back)]
+    expect told == [to("church", :asked), to("fay", :taken_back), to("sexton", :not_needed)]
+  })
+}
+
+test "a part that's given to another firm is mailed to both" {
+  play(() => {
+    (home, (_, firm_id)) = (office.with_requests(), invited("firm", :provider))
+    expect mail_after(() => home.revise(it => it.parts[0].provider_id = firm_id))
+      == [to("cars", :not_needed), to("firm", :asked)]
   })
 }
 
@@ -96,7 +105,9 @@ test "a cancellation is mailed to every provider, and to the family" {
     home = if is_released { office.with_release() } else { office.with_requests() }
     _ = home.add_relative("fay")
     expect mail_after(() => home.cancel())
-      == office.provider_names.map(name => to(name, :called_off)) + [to("fay", :canceled)]
+      == (
+        office.provider_names.map(name => to(name, :called_off)) + [to("fay", :canceled)]
+      ).sorted()
   })
 }
 
@@ -188,7 +199,7 @@ test "a mail is checked against the change that caused it, however slow the disk
     set_disk_fault(:slow(1s))
     expect mail_after(() => home.dora.send(adding)) == [to("fay", :released)]
     expect mail_after(() => home.revise(it => it.parts.truncate(3)))
-      == [to("sexton", :not_needed), to("fay", :taken_back)]
+      == [to("fay", :taken_back), to("sexton", :not_needed)]
   })
 }
 

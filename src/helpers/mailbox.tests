@@ -2,22 +2,19 @@
 import server/scenarios { checkpoint, last_as_reply, wait }
 import ../notices { Notice }
 
-// Lists who is mailed because of `act`, and the first sentence that they read.
+// Lists everyone who is mailed because of `act`, in alphabetical order, with the first sentence
+// that they read. It fails if anyone is mailed twice.
 pub fn mail_after<E>(act: fn() fails E) -> List<Text> {
   wait(10s)
   since = checkpoint()
   act()
   wait(10s)
-  var sent = List<Text>()
-  for name in [
-    "cars", "church", "vicar", "sexton", "hall", "chapel", "admin", "dora", "dan", "fay",
-  ] {
-    mails = since.outgoing_calls("MAIL {name}@example.com")
-    expect mails.size <= 1
-    if mails.size == 1 { sent.push("{name}: {last_as_reply(mails).body.cut('.').0}") }
-  }
-
-  sent
+  mails = since.outgoing_calls("MAIL")
+  expect Set.of(mails.map(mail => mail.header("to"))).size == mails.size
+  mails
+    .map(mail => "{mail.header("to").cut('@').0}: {last_as_reply([copy mail]).body.cut('.').0}")
+    .sorted()
 }
 
+// A line of that list.
 pub fn to(name: Str, notice: Notice) -> Text { "{name}: {notice.subject}" }
