@@ -82,6 +82,25 @@ test "requests that overlap are left out, say so, and can be accepted by themsel
   })
 }
 
+test "declining one of two that overlap lets it take the other, and the declined one then warns" {
+  play(() => {
+    (edith, tom) = with_two_funerals()
+    move_beside(tom, 10, 15)
+    cars = edith.providers[0]
+    tab = cars.open_tab("/requests")
+    tab.click("Decline Hearse and cars for Tom Reed")
+    tab.click("Decline this request")
+    expect tab.count(css("article .alert")) == 0 and button_of(tab) == "Accept all (3)"
+    press(tab)
+    expect standings(cars) == ["accepted", "declined", "accepted", "accepted"]
+    expect tab.count(css("article .alert")) == 1
+      and tab.has_text(
+        css("article", showing: "Hearse and cars for Tom Reed"),
+        "This overlaps the funeral of Edith Marsh, where you've accepted 10:00 AM – 10:30 AM.",
+      )
+  })
+}
+
 test "times that only touch don't overlap" {
   play(() => {
     (edith, tom) = with_two_funerals()

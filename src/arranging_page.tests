@@ -1,10 +1,10 @@
 // A director at the screen where she plans the day.
 import test_tabs { BrowserTab, css }
 import server/scenarios
-import ../share/plan { at }
+import ../share/plan { Kind, at }
 import ./helpers/accounts { invited }
 import ./helpers/office
-import ./helpers/screens { open_plan }
+import ./helpers/screens { open_plan, preview }
 import ./main { play }
 import ./requests
 
@@ -200,5 +200,35 @@ test "a place that's been used before is offered" with test_tabs {
     tab.click(css("[role=option]"))
     tab.click("Save the plan")
     expect home.overview().plan.parts[0].place == "Hill Cemetery"
+  })
+}
+
+test "a plan that has been sent can't be saved with no parts" with test_tabs {
+  play(() => {
+    home = office.booked()
+    tab = open_plan(home)
+    for number in reverse 1..=5 { tab.click("Remove part {number}") }
+    expect tab.texts(css(".change-preview li")) == [
+      "cars Hearse and cars No longer needed",
+      "church Service No longer needed",
+      "vicar Officiant No longer needed",
+      "sexton Burial No longer needed",
+      "hall Reception No longer needed",
+    ]
+
+    tab.click("Save the plan")
+    expect tab.is_visible("Keep at least one part, or cancel the funeral.")
+    expect home.overview().status is :released
+  })
+}
+
+test "no part can be added while the plan has 20" with test_tabs {
+  play(() => {
+    tab = open_plan(office.booked())
+    for _ in 0..15 { tab.click("Add cars") }
+    expect Kind.all.all(kind => tab.is_disabled("Add {kind.name}"))
+    expect preview(tab) == "Fill in every part to see who would be asked."
+    tab.click("Remove part 20")
+    expect not Kind.all.any(kind => tab.is_disabled("Add {kind.name}"))
   })
 }

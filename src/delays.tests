@@ -6,7 +6,7 @@ import ../share/plan { at }
 import ./helpers/answers { decline, request_of }
 import ./helpers/mailbox { mail_after, to }
 import ./helpers/office
-import ./helpers/screens { open_plan }
+import ./helpers/screens { open_plan, preview }
 import ./helpers/timing { skip_to }
 import ./main { play }
 
@@ -62,6 +62,47 @@ test "the notice comes from the minute that the run begins, and only while she k
     expect becomes_true(65s, () => says_it_has_begun(tab))
     tab.type("Date", "2027-03-08")
     expect not says_it_has_begun(tab) and not tab.is_visible(keep_it)
+  })
+}
+
+test "a delay that also puts the burial out of reach says both, and each is mended by itself" {
+  too_late = "“Burial” can't be reached by its fixed time. It's 5 minutes short."
+  play(() => {
+    home = office.booked()
+    skip_to(6, "10:55:00")
+    tab = open_plan(home)
+    tab.type("Fixed time of part 2", "11:45")
+    expect preview(tab) == "{has_begun} {keep_it} {too_late}"
+    tab.click(keep_it)
+    expect preview(tab) == too_late
+    tab.type("Fixed time of part 4", "13:05")
+    expect mail_after(() => tab.click("Save the plan")) == [
+      to("church", :asked), to("fay", :taken_back), to("hall", :asked), to("sexton", :asked),
+      to("vicar", :asked),
+    ]
+
+    expect home.asked()
+      == ["church 11:45-12:45", "vicar 11:45-12:30", "sexton 13:05-13:35", "hall 13:50-15:50"]
+  })
+}
+
+test "if she has made the run begin with another part, the press fixes that one instead" {
+  play(() => {
+    home = office.booked()
+    skip_to(6, "10:55:00")
+    tab = open_plan(home)
+    tab.click("Move part 2")
+    for key in ["up", "enter"] { tab.press(key) }
+    tab.click(css("[aria-label='Part 2'] [type=checkbox]"))
+    expect says_it_has_begun(tab)
+    tab.click(keep_it)
+    expect tab.value("Title of part 1") == "Service"
+      and tab.value("Fixed time of part 1") == "10:20"
+    expect tab.texts(css(".part-heading"))[..2]
+      == ["10:20 AM – 11:20 AM Fixed", "10:20 AM – 10:50 AM"]
+    expect not says_it_has_begun(tab)
+    expect tab.texts(css(".change-preview li"))
+      == ["church Service Will be asked", "vicar Officiant Will be asked"]
   })
 }
 

@@ -1,6 +1,6 @@
 import test_tabs { css }
-import server/scenarios { TestClient, anonymous, becomes_true, checkpoint }
-import ../share/plan { at, funeral_day }
+import server/scenarios { TestClient, anonymous, becomes_true, checkpoint, wait }
+import ../share/plan { Plan, at, funeral_day }
 import ../share/timetable { Timing }
 import ./helpers/accounts { invited, mailed_code, signed_in }
 import ./helpers/office
@@ -102,5 +102,29 @@ test "the family's open page gets the times at the release, and loses them at a 
     home.revise(it => it.parts[3].place = "The churchyard")
     expect becomes_true(15s, () => tab.is_visible("The arrangements are changing"))
     expect tab.count(css(".keepsake li")) == 0
+  })
+}
+
+test "a relative of two funerals has the newer first, and canceling it leaves the other alone"
+    with test_tabs {
+  play(() => {
+    edith = office.booked()
+    tom = edith.send_another("Tom Reed", Plan {
+      ..edith.overview().plan,
+      date: funeral_day.with_day(7),
+    })
+
+    tom.add_by_address("fay")
+    tab = signed_in("fay").open_tab("/")
+    expect tab.texts(css(".keepsake h1")) == ["Tom Reed", "Edith Marsh"]
+    expect tab.texts(css(".keepsake h2"))
+      == ["We're making the arrangements", "Saturday, March 6, 2027"]
+    expect tab.count(css(".keepsake li")) == 4
+    ediths = copy tab.texts(css(".keepsake"))[1]
+
+    tom.cancel()
+    wait(5s)
+    expect tab.texts(css(".keepsake h2"))[0] == "These arrangements have been canceled"
+    expect tab.texts(css(".keepsake"))[1] == ediths
   })
 }

@@ -6,8 +6,10 @@ import ./arranging
 import ./family
 import ./helpers/accounts { invited }
 import ./helpers/answers { accept, decline, request_of }
+import ./helpers/mailbox { mail_after, to }
 import ./helpers/office
 import ./helpers/screens { open_funeral, relatives }
+import ./helpers/timing { skip_to }
 import ./main { play }
 
 with scenarios
@@ -157,5 +159,31 @@ test "the totals leave out funerals that are over" with test_tabs {
     home = office.with_release()
     wait(24h * 12)
     expect home.dora.open_tab("/").texts(css(".stats dd")) == ["0", "0", "0", "0", "0"]
+  })
+}
+
+test "after two changes, the history folds, a reminder is offered, and then the day passes"
+    with test_tabs {
+  play(() => {
+    home = office.booked()
+    home.revise(it => it.parts[0].instructions = "Two cars")
+    home.revise(it => it.parts[3].timing.length = 40)
+    (tab, lines) = (open_funeral(home), css(".history li span"))
+    expect tab.count(lines) == 6
+      and tab.texts(lines)[..3] == [
+        "The schedule was taken back from the family.",
+        "dora changed the plan, and asked about Burial and Reception.",
+        "dora changed the plan. Nobody had to be asked.",
+      ]
+
+    tab.click("Show earlier history")
+    expect tab.count(lines) == 10 and tab.texts(lines).last() == "dora sent the requests."
+    expect mail_after(() => tab.click("Send a reminder"))
+      == [to("hall", :reminded), to("sexton", :reminded)]
+
+    skip_to(7)
+    tab.reload()
+    expect tab.texts(css(".next-step h2")) == ["This day has passed"]
+    expect tab.count(css(".next-step button")) == 0
   })
 }

@@ -3,6 +3,7 @@ import test_tabs { BrowserTab, css }
 import server/scenarios { anonymous, checkpoint, move_clock, wait }
 import ./account
 import ./helpers/accounts { invited, mailed_code, set_disabled_by_name }
+import ./helpers/mailbox { mail_after }
 import ./helpers/office { Office }
 import ./helpers/screens { banner, open_funeral, parts_marked, relatives }
 import ./main { play }
@@ -17,15 +18,27 @@ const can_announce = "The family can announce it. Changing a time or a place wil
 const nobody_can_see =
   "Nobody in the family can see the schedule yet, since none of them can sign in."
 
+fn add_by_form(tab: BrowserTab, name: Str) {
+  tab.click("Add a family member")
+  tab.type("Their name", name)
+  tab.type("Their email", "{name}@example.com")
+  tab.click("Add them")
+}
+
+// Chooses from their menu under People, and comes back.
+fn manage(tab: BrowserTab, name: Str, choice: Str) {
+  tab.click("People")
+  tab.click("Manage {name}")
+  tab.click(choice)
+  tab.back()
+}
+
 // A director sends their invitation again under People, and they use it.
 fn join(tab: BrowserTab, name: Str) {
   wait(10s)
   since = checkpoint()
-  tab.click("People")
-  tab.click("Manage {name}")
-  tab.click("Send the invitation again")
+  manage(tab, name, "Send the invitation again")
   anonymous().send(Server.reset.set_password(mailed_code(name, since), "a-password"))
-  tab.back()
   wait(5s)
 }
 
@@ -42,6 +55,34 @@ test "a relative who can't sign in is marked, and the banner says if that's all 
     join(tab, "gus")
     expect relatives(tab) == ["fay Disabled", "gus"] and banner(tab) == can_announce
     expect home.overview().status is :released
+  })
+}
+
+test "a relative whose invitation was withdrawn is listed anew when they're added again" {
+  has_left =
+    "Someone who has left Hasn't joined Their invitation was withdrawn. Add them again here."
+  play(() => {
+    tab = open_funeral(office.booked())
+    add_by_form(tab, "gus")
+    manage(tab, "gus", "Withdraw the invitation")
+    expect relatives(tab) == ["fay", has_left]
+    add_by_form(tab, "gus")
+    expect relatives(tab) == ["fay", has_left, "gus {not_joined}"]
+  })
+}
+
+test "someone who is disabled can't be added to the family until they're enabled" {
+  play(() => {
+    (home, _) = (office.booked(), invited("ida"))
+    set_disabled_by_name("ida", true)
+    tab = open_funeral(home)
+    add_by_form(tab, "ida")
+    expect tab.is_visible("That account is disabled. Enable it under People first.")
+    tab.click("Cancel")
+    expect relatives(tab) == ["fay"]
+    manage(tab, "ida", "Enable")
+    expect mail_after(() => add_by_form(tab, "ida")) == ["ida: The funeral's schedule is ready"]
+    expect relatives(tab) == ["fay", "ida"]
   })
 }
 
