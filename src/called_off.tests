@@ -29,6 +29,9 @@ fn card_of(provider: TestClient) -> Card {
     has_buttons: tab.count(css("article button")) > 0,
   }
 
+  // A part that they lost, or whose funeral is canceled, stays struck through once it's past.
+  is_off = heading == "Called off" or card.badge is "No longer needed" | "Funeral canceled"
+  expect tab.count(css("article.off")) == if is_off { 1 } else { 0 }
   tab.close()
   card
 }

@@ -1,11 +1,13 @@
 // A director who fixes and frees times on the plan screen.
 import test_tabs { css }
-import server/scenarios
+import server/scenarios { wait }
 import ../share/plan { at }
 import ./arranging
 import ./helpers/accounts { invited }
+import ./helpers/answers { make_offer, offer_of }
 import ./helpers/office
-import ./helpers/screens { open_plan, preview }
+import ./helpers/screens { open_funeral, open_plan, preview }
+import ./helpers/timing { skip_to }
 import ./main { play }
 
 with scenarios, test_tabs
@@ -84,6 +86,33 @@ test "with nothing fixed, removing an unfinished part leaves the start as she ty
     tab.type(start, "11:00")
     tab.click("Remove part 1")
     expect tab.value(start) == "11:00"
+  })
+}
+
+test "a start that she types after freeing the only fixed time is still there after a reload" {
+  play(() => {
+    tab = open_plan(office.booked())
+    for number in [4, 2] { tab.click("Free part {number}") }
+    tab.type(start, "09:00")
+    tab.reload()
+    wait(5s)
+    expect tab.value(start) == "09:00"
+  })
+}
+
+test "a start that she has blanked doesn't stop the form once a press fixes a time" {
+  press = each("Fix it at 10:00 AM", "Use this time")
+  play(() => {
+    home = office.with_two_parts_released()
+    make_offer(home.providers[1], offer_of(6, 12))
+    skip_to(6, "10:05:00")
+    tab = open_funeral(home)
+    tab.click("Change the plan")
+    tab.type(start, "")
+    if press == "Use this time" { tab.back() } else { tab.type("Fixed time of part 2", "11:00") }
+    tab.click(press)
+    tab.click("Save the plan")
+    expect home.overview().plan.start == if press == "Use this time" { at(11, 30) } else { at(10) }
   })
 }
 

@@ -144,6 +144,10 @@ test "whatever their accounts are like, just those who can't sign in are marked"
     tab.click("Funerals")
     tab.click("Tom Reed")
     expect (tab.count(css(".what .badge")) == 0) == can_sign_in("gus")
+    expect parts_marked(tab, "Needs a provider Their account is disabled.").size
+      == if gus is :disabled | :invited_and_disabled { 1 } else { 0 }
+    expect parts_marked(tab, "Needs a provider Their invitation was withdrawn.").size
+      == if gus is :withdrawn { 1 } else { 0 }
     expect parts_marked(tab, not_joined).size
       == if gus is :invited | :invited_and_disabled { 1 } else { 0 }
   })
