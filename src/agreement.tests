@@ -390,7 +390,7 @@ fn Pair.compare_provider(edit self, provider: Person) {
     expect got.title == ask.part.title and got.instructions == ask.part.instructions
     expect got.director?.name == @director_name()
     expect got.kind == ask.part.kind
-    expect got.is_binding == @model.is_binding(ask)
+    expect got.phase == @model.phase(ask)
     expect got.standing == @model.standing(ask)
     expect got.is_in_accept_all == @model.is_in_accept_all(ask)
     expect got.offer == @model.shown_offer(ask)

@@ -65,6 +65,11 @@ pub fn Request.sighting(self) -> Sighting {
   Sighting { terms: @terms, round: @round, answer_count: @answer_count }
 }
 
+// What its provider had accepted, for as long as they haven't answered the change to it.
+pub fn Request.replaced_acceptance(self) -> Terms? {
+  if @answer is :waiting { @last_accepted } else { none }
+}
+
 // An acceptance can't be taken back from the minute that its part begins.
 pub fn Request.is_binding(self, now: LocalTime) -> Bool {
   claim result == (@answer is :accepted and consent.has_begun(@terms, now))

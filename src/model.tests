@@ -6,6 +6,7 @@ import ./arrangement { Answer, Offer, Stage }
 import ./funeral { Standing }
 import ./funerals { Status }
 import ./notices { Notice }
+import ./phase { Phase }
 
 // What one provider was asked. It gets a new `number` whenever it's asked or its answer changes,
 // which is how an outdated one is told apart.
@@ -314,6 +315,16 @@ pub fn Model.standing(self, ask: Ask) -> Standing {
     (_, :waiting) => :waiting
     (_, :accepted) => :accepted
     (_, :declined(reason)) => :declined(reason)
+  }
+}
+
+// No scene that uses the model goes on past the funeral's day.
+pub fn Model.phase(self, ask: Ask) -> Phase {
+  if @dropped.has(ask) or @stage is :canceled { return :called_off }
+  match ask.answer {
+    :waiting => :unanswered
+    :declined(_) => :declined
+    :accepted => if @is_binding(ask) { :begun } else { :accepted }
   }
 }
 

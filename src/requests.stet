@@ -12,6 +12,7 @@ import ./arrangement { Answer, Arrangement, Offer, Request, Sighting }
 import ./consent
 import ./diary { Diary }
 import ./funeral { Funeral, Job, Standing }
+import ./phase { Phase }
 import ./saving { Answered, save_funeral }
 import ./state { database, State }
 import ./today
@@ -23,8 +24,7 @@ pub fn Question.sighting(self) -> Sighting {
   Sighting { terms: @terms, round: @round, answer_count: @answer_count }
 }
 
-// It has `last_accepted` if they haven't answered a change to that. It `is_over` once its own day
-// is, and `is_past` once that one's is too.
+// It has `last_accepted` if they haven't answered a change to that.
 pub data OwnRequest {
   question: Question,
   funeral_name: Text,
@@ -35,9 +35,7 @@ pub data OwnRequest {
   standing: Standing,
   offer: Offer?,
   last_accepted: Terms?,
-  is_binding: Bool,
-  is_over: Bool,
-  is_past: Bool,
+  phase: Phase,
   is_in_accept_all: Bool,
 }
 
@@ -72,13 +70,11 @@ fn shown(
   now: LocalTime,
 ) -> OwnRequest {
   // No date that a provider may be keeping free is left off their card, or put away early.
-  claim if job.request.terms.date >= now.date { not result.is_past }
+  claim if job.request.terms.date >= now.date { result.phase.pile is not :past }
   claim if job.request.answer is :waiting and job.request.last_accepted is some(kept) {
-    result.last_accepted == kept and (kept.date < now.date or not result.is_past)
+    result.last_accepted == kept and (kept.date < now.date or result.phase.pile is not :past)
   }
 
-  last_accepted = if job.request.answer is :waiting { job.request.last_accepted } else { none }
-  is_over = job.request.terms.date < now.date
   OwnRequest {
     question: question_of(funeral_id, job.request),
     funeral_name: job.funeral_name,
@@ -88,10 +84,8 @@ fn shown(
     instructions: job.part.instructions,
     standing: job.standing,
     offer: if job.standing is :declined(_) { job.request.offer_at(now) } else { none },
-    last_accepted,
-    is_binding: job.request.is_binding(now),
-    is_over,
-    is_past: is_over and (last_accepted is not some(earlier) or earlier.date < now.date),
+    last_accepted: job.request.replaced_acceptance(),
+    phase: Phase.of(job, now),
     is_in_accept_all: diary.is_in_accept_all(funeral_id, job),
   }
 }

@@ -31,7 +31,7 @@ pub view Shell(children: view()) in Layout {
   live me = await Server.account.me()
   live own_requests = await Server.requests.mine()
   live own_funerals = await Server.family.funerals()
-  live to_answer = @own_requests.count(it => it.standing is :waiting and not it.is_over)
+  live to_answer = @own_requests.count(it => it.phase is :unanswered)
 
   task live { await Server.follow_changes() }
 

@@ -10,19 +10,10 @@ import ../../src/requests { OwnRequest }
 import ./layout { Field }
 import ./wording { KindIcon, NameAndPhone, offer_text, span_text, terms_text }
 
-// A change that wasn't answered in time is called off too, until the day that they had accepted.
-pub fn is_called_off(request: OwnRequest) -> Bool {
-  request.standing is :dropped | :canceled or (request.is_over and not request.is_past)
-}
-
-pub fn can_be_answered(request: OwnRequest) -> Bool {
-  not is_called_off(request) and not request.is_over
-}
-
 pub view RequestCard(request: OwnRequest, clash: OwnRequest?) {
   terms = request.question.terms
 
-  <article class="card stack" class.off={is_called_off(request)}>
+  <article class="card stack" class.off={request.phase.is_off}>
     <div class="heading">
       <KindIcon kind={request.kind}/>
       <h3>"{request.title} for {request.funeral_name}"</h3>
@@ -36,7 +27,7 @@ pub view RequestCard(request: OwnRequest, clash: OwnRequest?) {
     if not request.instructions.is_blank() { <p class="instructions">{request.instructions}</p> }
     if request.last_accepted is some(earlier) {
       <p class="alert warning">
-        if earlier == terms and can_be_answered(request) {
+        if earlier == terms and request.phase is :unanswered {
           "This was changed after you accepted it, and has been changed back. Please answer again."
         } else {
           <span>
@@ -73,15 +64,12 @@ pub view RequestCard(request: OwnRequest, clash: OwnRequest?) {
           "Please contact the funeral home with any questions."
         }
       </p>
-      if can_be_answered(request) {
-        if request.is_binding {
-          <p>
-            "This part has begun. If you can't do it, please phone {whom_to_phone(request.director)}."
-          </p>
-        } else {
-          <Answering request={request}/>
-        }
+      if request.phase is :begun {
+        <p>
+          "This part has begun. If you can't do it, please phone {whom_to_phone(request.director)}."
+        </p>
       }
+      if request.phase.has_buttons { <Answering request={request}/> }
     </div>
   </article>
 }
@@ -159,7 +147,7 @@ view Answering(request: OwnRequest) {
           "Withdraw offer"
         </button>
       }
-      if request.standing is :waiting | :declined(_) {
+      if request.phase.has_accept {
         <button
           class="primary"
           aria-label="Accept {@name}"

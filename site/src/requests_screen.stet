@@ -1,27 +1,23 @@
 // A provider's requests, with those that need an answer first.
 import calls
 import widgets/toasts
+import ../../src/phase { Pile }
 import ../../src/requests { OwnRequest, Question }
 import ./layout { Shell }
-import ./request_card { RequestCard, can_be_answered, is_called_off }
+import ./request_card { RequestCard }
 
-table Pile   | heading: Str {
-  to_answer  | "Needs your answer"
-  called_off | "Called off"
-  answered   | "Answered"
-  past       | "Past"
-}
-
-fn pile_of(request: OwnRequest) -> Pile {
-  if request.is_past { return :past }
-  if is_called_off(request) { return :called_off }
-  if request.standing is :waiting { :to_answer } else { :answered }
+table heading_of(pile: Pile) -> Str {
+  :to_answer  => "Needs your answer"
+  :called_off => "Called off"
+  :answered   => "Answered"
+  :past       => "Past"
 }
 
 view RequestsScreen() at "/requests" in Shell {
   live mine = await Server.requests.mine()
-  live past = @mine.filter(request => request.is_past).reversed()
-  live to_come = @mine.filter(request => not request.is_past).sorted_by(it => Int(pile_of(it)))
+  live past = @mine.filter(request => request.phase.pile is :past).reversed()
+  live to_come =
+    @mine.filter(request => request.phase.pile is not :past).sorted_by(it => Int(it.phase.pile))
   var shows_past = false
 
   <title>"Your requests"</title>
@@ -30,7 +26,7 @@ view RequestsScreen() at "/requests" in Shell {
       <h1>"Your requests"</h1>
       <p>"A family can announce their day only once every provider has accepted."</p>
     </hgroup>
-    if not @mine.any(request => pile_of(request) is :to_answer) {
+    if not @mine.any(request => request.phase is :unanswered) {
       <p class="empty">"Nothing needs your answer. You'll get an email when something does."</p>
     }
     <AcceptAll mine={@mine}/>
@@ -60,10 +56,10 @@ view AcceptAll(mine: List<OwnRequest>) {
 
     var kept = Map<Text, Question>()
     for request in mine {
-      if not can_be_answered(request) or request.is_binding { continue }
+      if not request.phase.has_buttons { continue }
       if @as_first_offered.get(key_of(request)) is some(earlier) {
         kept[key_of(request)] = earlier
-      } else if request.standing is :waiting | :declined(_) {
+      } else if request.phase.has_accept {
         kept[key_of(request)] = request.question
       }
     }
@@ -103,8 +99,8 @@ view Cards(shown: List<OwnRequest>, mine: List<OwnRequest>) {
   if shown.is_empty() { return }
   <section class="stack">
     for i, request in shown key key_of(request) {
-      pile = pile_of(request)
-      if i == 0 or pile_of(shown[i - 1]) != pile { <h2>{pile.heading}</h2> }
+      pile = request.phase.pile
+      if i == 0 or shown[i - 1].phase.pile != pile { <h2>{heading_of(pile)}</h2> }
       <RequestCard request={request} clash={clash_of(request, mine)}/>
     }
   </section>
@@ -112,9 +108,9 @@ view Cards(shown: List<OwnRequest>, mine: List<OwnRequest>) {
 
 // This never stops a card's own Accept, since a firm may well have two hearses.
 fn clash_of(request: OwnRequest, mine: [OwnRequest]) -> OwnRequest? {
-  if is_called_off(request) { return none }
+  if request.phase.is_off { return none }
   accepted = mine.first_where(it => it.standing is :accepted | :confirmed and overlaps(request, it))
-  if accepted is not none or pile_of(request) is not :to_answer or request.is_in_accept_all {
+  if accepted is not none or request.phase is not :unanswered or request.is_in_accept_all {
     return accepted
   }
 
