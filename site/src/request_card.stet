@@ -10,6 +10,11 @@ import ../../src/requests { OwnRequest }
 import ./layout { Field }
 import ./wording { KindIcon, NameAndPhone, offer_text, span_text, terms_text }
 
+// It stays the same when the request's time or place changes, so that its card does.
+pub fn key_of(request: OwnRequest) -> Text {
+  "{request.question.funeral_id} {request.question.terms.part_id}"
+}
+
 pub view RequestCard(request: OwnRequest, clash: OwnRequest?) {
   terms = request.question.terms
 

@@ -1,10 +1,9 @@
 // A provider's requests, with those that need an answer first.
-import calls
-import widgets/toasts
 import ../../src/phase { Pile }
-import ../../src/requests { OwnRequest, Question }
+import ../../src/requests { OwnRequest }
+import ./accept_all { AcceptAll }
 import ./layout { Shell }
-import ./request_card { RequestCard }
+import ./request_card { RequestCard, key_of }
 
 table heading_of(pile: Pile) -> Str {
   :to_answer  => "Needs your answer"
@@ -37,60 +36,6 @@ view RequestsScreen() at "/requests" in Shell {
       <p><button on.click={@shows_past = true}>"Show past requests"</button></p>
     }
   </main>
-}
-
-// The press names each request that was counted, so it can't apply to any others.
-//
-// `deciding_on` misses a change that came before the button did, or along with the provider's own
-// answer. So the press names each request as it was before any change, which the server refuses.
-view AcceptAll(mine: List<OwnRequest>) {
-  var as_first_offered = Map<Text, Question>()
-  live counted = mine.filter(request => request.is_in_accept_all)
-  live decision =
-    calls.deciding_on(@counted.map(it => @as_first_offered.get(key_of(it)) else it.question))
-
-  // A card's own Accept notices changes from when it first appears, for as long as the card has any
-  // button. This remembers a request for the same time.
-  task remember {
-    restart on mine
-
-    var kept = Map<Text, Question>()
-    for request in mine {
-      if not request.phase.has_buttons { continue }
-      if @as_first_offered.get(key_of(request)) is some(earlier) {
-        kept[key_of(request)] = earlier
-      } else if request.phase.has_accept {
-        kept[key_of(request)] = request.question
-      }
-    }
-
-    @as_first_offered = kept
-  }
-
-  fn accept() {
-    count = await Server.requests.accept_all(@decision.seen) catch e {
-      // They've been asked to look again, so their next press is for these as they now are.
-      if e.kind is :invalid {
-        for request in @counted { _ = @as_first_offered.swap_remove(key_of(request)) }
-        remember.restart()
-      }
-
-      fail e
-    }
-
-    toasts.show("Thank you. {count} requests were accepted.", kind: :success)
-  }
-
-  if @counted.size >= 2 {
-    <button class="primary accept-all" on.click={await accept()}>
-      "Accept all ({@counted.size})"
-    </button>
-  }
-}
-
-// It stays the same when the request's time or place changes.
-fn key_of(request: OwnRequest) -> Text {
-  "{request.question.funeral_id} {request.question.terms.part_id}"
 }
 
 // All the piles are in one loop, so that a card which moves to another is still the same view. It
