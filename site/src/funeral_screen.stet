@@ -1,8 +1,8 @@
 // One funeral as its director sees it: what to do next, and each provider's answer.
+import editing { Draft }
 import icons { Icon }
 import locale
 import widgets/relative_time { RelativeTime }
-import ../../share/plan { Part }
 import ../../share/timetable
 import ../../src/funerals { Booking, Overview }
 import ./family_panel { FamilyPanel }
@@ -10,7 +10,7 @@ import ./funeral_menu { FuneralMenu }
 import ./history_panel { HistoryPanel }
 import ./layout { Shell }
 import ./next_step { NextStep }
-import ./place_warning { PlaceWarnings, Whereabouts }
+import ./place_warning { PlaceWarnings }
 import ./wording {
   FixedBadge, KindIcon, NameAndPhone, NotJoined, StatusBadge, clock_time, offer_text,
 }
@@ -42,9 +42,7 @@ view FuneralScreen(id: Text) at "/funerals/{id}" in Shell {
       </p>
     }
     <NextStep overview={@overview}/>
-    if @overview.status is not :canceled and not @overview.is_over {
-      <PlaceWarnings parts={@overview.plan.parts.map(whereabouts_of)}/>
-    }
+    <PlaceWarnings overview={@overview} shown={Draft.of(@overview.plan)}/>
     <div class="panels">
       <section class="stack">
         <h2>"The day"</h2>
@@ -59,10 +57,6 @@ view FuneralScreen(id: Text) at "/funerals/{id}" in Shell {
       </aside>
     </div>
   </main>
-}
-
-fn whereabouts_of(part: Part) -> Whereabouts {
-  Whereabouts { title: part.title, place: part.place, is_alongside: part.timing.is_alongside }
 }
 
 view Bookings(overview: Overview) {

@@ -5,7 +5,7 @@ import form_state
 import router
 import time
 import extra/sortable { Sortable }
-import ../../share/plan { Kind, Part, Plan, max_parts }
+import ../../share/plan { Kind, Plan, max_parts }
 import ../../share/timetable { Span, Timing, minute_of }
 import ../../src/arranging
 import ../../src/funerals { Booking, Overview }
@@ -14,7 +14,8 @@ import ./change_preview { ChangePreview }
 import ./day_chart { Bar, DayChart }
 import ./layout { Field, Shell }
 import ./part_fields { PartFields }
-import ./place_warning { PlaceWarnings, Whereabouts }
+import ./place_warning { PlaceWarnings }
+import ./plan_draft { title_of }
 import ./wording { KindIcon, offer_text }
 
 // `offer_for` is the id of a part whose provider's offer is to be tried.
@@ -187,9 +188,7 @@ view PlanForm(
     <aside class="card stack">
       <h2>"At a glance"</h2>
       <DayChart bars={@bars}/>
-      if overview.status is not :canceled and not (overview.is_over and @keeps_date) {
-        <PlaceWarnings parts={whereabouts_so_far(@draft)}/>
-      }
+      <PlaceWarnings overview={overview} shown={@draft}/>
       <ChangePreview
         overview={overview}
         revised={@draft.value()}
@@ -228,19 +227,9 @@ fn timings_so_far(draft: Draft<Plan>) -> List<Timing> {
   if has_start { timings } else { [] }
 }
 
-fn whereabouts_so_far(draft: Draft<Plan>) -> List<Whereabouts> {
-  List.filled_by(draft.parts.size, i => Whereabouts {
-    title: title_of(draft.parts[i], i),
-    place: draft.parts[i].place.value(),
-    is_alongside: draft.parts[i].timing.is_alongside.value() == true,
-  })
-}
-
 fn has_fixed_time(draft: Draft<Plan>) -> Bool {
   draft.parts.any(part => part.timing.fixed_at.value() is not none)
 }
-
-fn title_of(part: Draft<Part>, i: Int) -> Text { part.title.value() else "Part {i + 1}" }
 
 // The saved day's first part, if it's accepted and has begun, and the form gives it another
 // beginning. `ids` and `spans` are the form's.
