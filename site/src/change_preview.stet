@@ -1,31 +1,21 @@
 // Tells a director whom a change would ask again, before she saves it.
 import ../../share/plan { Plan }
 import ../../share/preview { Preview }
-import ../../src/funerals { Booking, Overview }
+import ../../src/funerals { Overview }
 import ../../src/people { Provider }
-import ./wording { clock_time, phone_reminder }
+import ./wording { phone_reminder }
 
 // `revised` is none while the form has a mistake or a gap in it. `problem` says why its times would
-// be refused. `moved_under_way` is the day's first part, if it has begun and her edits move it.
+// be refused. `children` go first, and are read out with the rest.
 pub view ChangePreview(
   overview: Overview,
   revised: Plan?,
   problem: Text?,
-  moved_under_way: Booking?,
   providers: List<Provider>,
-  on.keep_time: Booking,
+  children: view(),
 ) {
   <div class="change-preview stack" role="status">
-    if moved_under_way is some(first) {
-      <div class="alert warning">
-        <div class="stack">
-          <span>"“{first.part.title}” has begun, and this would move it."</span>
-          <button type="button" on.click={on.keep_time(first)}>
-            "Fix it at {clock_time(first.span.begins)}"
-          </button>
-        </div>
-      </div>
-    }
+    children()
     if problem is some(why) {
       <p class="alert danger">{why}</p>
     } else if overview.status is :draft {
