@@ -372,7 +372,7 @@ fn Pair.compare_director(self) {
   needs_director = not @model.has_director() and @model.stage is not :canceled
   expect overview.needs_director == needs_director and listed[0].needs_director == needs_director
   for it in overview.bookings {
-    expect it.is_provider_disabled == @model.disabled_ids.has(it.part.provider_id)
+    expect it.provider_account.is_disabled == @model.disabled_ids.has(it.part.provider_id)
   }
 }
 

@@ -8,7 +8,8 @@ import ../share/plan { Part, Plan }
 import ../share/timetable { Span }
 import ./access
 import ./account { contact_of }
-import ./arrangement { Answer, Arrangement, Offer, Stage }
+import ./account_state { AccountState }
+import ./arrangement { Answer, Arrangement, Offer }
 import ./consent
 import ./funeral { Details, Funeral }
 import ./history { Event }
@@ -104,13 +105,13 @@ fn names_waited_for(db: State, saved: Funeral) -> List<Text> {
 }
 
 // A part of the day, with its answer. In a draft it has none, since nobody has been asked. It
-// `is_binding` if it's accepted and has begun.
+// `needs_provider` if its provider is missing while the funeral is booked, and `is_binding` if it's
+// accepted and has begun.
 pub data Booking {
   part: Part,
   span: Span,
   provider: Contact,
-  is_provider_invited: Bool,
-  is_provider_disabled: Bool,
+  provider_account: AccountState,
   needs_provider: Bool,
   answer: Answer?,
   is_binding: Bool,
@@ -118,10 +119,7 @@ pub data Booking {
   asked_at: Moment?,
 }
 
-// What has become of an invitation. One that has expired is still `unused`.
-pub type Invitation = used | unused | withdrawn
-
-pub data Relative { key id: Text, contact: Contact, invitation: Invitation, is_disabled: Bool }
+pub data Relative { key id: Text, contact: Contact, account: AccountState }
 
 pub data Overview {
   id: Text,
@@ -164,13 +162,7 @@ fn overview_of(db: State, accounts: Members, staff: Staff, now: LocalTime, id: S
 }
 
 fn relative_of(db: State, accounts: Members, id: Str) -> Relative {
-  account = accounts.get(id)
-  invitation: Invitation = match account {
-    none => :withdrawn
-    some(member) => if member.invited { :unused } else { :used }
-  }
-
-  Relative { id, contact: contact_of(db, id), invitation, is_disabled: account?.disabled == true }
+  Relative { id, contact: contact_of(db, id), account: AccountState.of(accounts.get(id)) }
 }
 
 fn bookings_of(db: State, accounts: Members, saved: Funeral, now: LocalTime) -> List<Booking> {
@@ -183,8 +175,7 @@ fn bookings_of(db: State, accounts: Members, saved: Funeral, now: LocalTime) -> 
       part,
       span: spans[i],
       provider: contact_of(db, part.provider_id),
-      is_provider_invited: provider?.invited == true,
-      is_provider_disabled: provider?.disabled == true,
+      provider_account: AccountState.of(provider),
       needs_provider: is_booked(saved, now.date) and access.is_missing(provider),
       answer: day.requests.get(i)?.answer,
       is_binding: day.requests.get(i) is some(request) and request.is_binding(now),

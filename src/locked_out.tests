@@ -2,6 +2,7 @@
 import test_tabs { BrowserTab, css }
 import server/scenarios { anonymous, checkpoint, move_clock, wait }
 import ./account
+import ./account_state { AccountState }
 import ./helpers/accounts { invited, mailed_code, set_disabled_by_name }
 import ./helpers/mailbox { mail_after }
 import ./helpers/office { Office }
@@ -103,11 +104,9 @@ test "a part is marked until its provider has joined, even once their invitation
   })
 }
 
-type Account = joined | disabled | invited | invited_and_disabled | withdrawn
-
 // `place` is given their id while the account can still be added to a funeral.
-fn with_account<E>(home: Office, name: Str, account: Account, place: fn(Text) fails E) {
-  id = if account is :joined | :disabled {
+fn with_account<E>(home: Office, name: Str, account: AccountState, place: fn(Text) fails E) {
+  id = if account is :active | :disabled {
     invited(name, :provider).1
   } else {
     home.invite_provider(name)
@@ -124,7 +123,8 @@ fn can_sign_in(name: Str) -> Bool {
 
 // It goes by who really can sign in. Gus also provides the cars for Tom's funeral.
 test "whatever their accounts are like, just those who can't sign in are marked" {
-  (gus, ida) = (Account.all[each(0..Account.all.size)], Account.all[each(0..Account.all.size)])
+  states = AccountState.all
+  (gus, ida) = (states[each(0..states.size)], states[each(0..states.size)])
   play(() => {
     home = office.with_release()
     with_account(home, "ida", ida, _ => home.add_by_address("ida"))
@@ -134,6 +134,7 @@ test "whatever their accounts are like, just those who can't sign in are marked"
       other.revise(it => it.parts[0].provider_id = id)
     })
 
+    expect home.overview().family.map(it => it.account) == [ida, gus]
     tab = open_funeral(home)
     for i, name in ["ida", "gus"] {
       expect (tab.count(css(".relatives li:nth-child({i + 1}) .badge")) == 0) == can_sign_in(name)

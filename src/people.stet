@@ -12,6 +12,7 @@ import ../share/contact { Contact }
 import ./access
 import ./account
 import ./account_mail
+import ./account_state { AccountState }
 import ./roles { Role }
 import ./state { database, Profile, State }
 
@@ -35,8 +36,7 @@ pub data Person {
   phone: Text,
   email: Text,
   role: Role,
-  is_invited: Bool,
-  is_disabled: Bool,
+  account: AccountState,
   may_change: Bool,
 }
 
@@ -47,8 +47,7 @@ export query list(staff: Staff) -> List<Person> {
     phone: account.contact_of(database.state(), member.id).phone,
     email: member.name,
     role: roles.with_rank(member.role),
-    is_invited: member.invited,
-    is_disabled: member.disabled,
+    account: AccountState.of(member),
     may_change: member.role < staff.role
       or (member.role == staff.role and staff.role >= Role.admin.rank() and member.id != staff.id),
   })
@@ -70,20 +69,15 @@ export query providers(_: Staff) -> List<Provider> {
 
 // Adds a member, and mails them a link. Until they've used it, inviting them again sends a new one.
 // Checking the mail settings needs a port, which a transaction can't use. So this returns `After`,
-// and Invitation's `save` is the transaction.
-export mutation invite(
-  _: Staff,
-  contact: Contact,
-  email: Text,
-  role: Role,
-) -> After<Invitation, ()> {
+// and Invitee's `save` is the transaction.
+export mutation invite(_: Staff, contact: Contact, email: Text, role: Role) -> After<Invitee, ()> {
   account_mail.check_can_send()
-  After(Invitation { contact, email, role })
+  After(Invitee { contact, email, role })
 }
 
-data Invitation { contact: Contact, email: Text, role: Role }
+data Invitee { contact: Contact, email: Text, role: Role }
 
-Invitation is backend.Change {
+Invitee is backend.Change {
   fn save(self, staff: Staff, edit db: State, edit tx: Tx) {
     if @role.rank() >= Role.director.rank() { roles.check_at_least(staff.role, :admin) }
     id = add_invited(staff, edit db, edit tx, @contact, @email)

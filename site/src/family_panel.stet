@@ -20,11 +20,11 @@ pub view FamilyPanel(overview: Overview) {
             <div>
               <span>
                 <NameAndPhone contact={relative.contact}/>
-                if relative.is_disabled { " " <span class="badge danger">"Disabled"</span> }
+                if relative.account.is_disabled { " " <span class="badge danger">"Disabled"</span> }
               </span>
-              match relative.invitation {
-                :used => {}
-                :unused => <NotJoined/>
+              match relative.account {
+                :active | :disabled => {}
+                :invited | :invited_and_disabled => <NotJoined/>
                 :withdrawn => <NotJoined advice="Their invitation was withdrawn. Add them again here."/>
               }
             </div>

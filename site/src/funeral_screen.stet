@@ -95,15 +95,15 @@ view BookingCard(funeral_id: Text, booking: Booking, is_canceled: Bool) {
       <h3><KindIcon kind={booking.part.kind}/>{booking.part.title}</h3>
       <p class="place">{booking.part.place}</p>
       <p class="provider muted"><NameAndPhone contact={booking.provider}/></p>
-      if booking.is_provider_invited { <NotJoined/> }
+      if booking.provider_account.is_invited { <NotJoined/> }
       if booking.needs_provider {
         <p>
           <span class="badge danger">"Needs a provider"</span>
           <small class="muted">
-            if booking.is_provider_disabled {
-              " Their account is disabled."
-            } else {
-              " Their invitation was withdrawn."
+            match booking.provider_account {
+              :disabled | :invited_and_disabled => " Their account is disabled."
+              :withdrawn => " Their invitation was withdrawn."
+              :active | :invited => {}
             }
           </small>
         </p>

@@ -51,7 +51,7 @@ fn advice(overview: Overview) -> Text {
     :on_hold => "Choose someone else for it, or enable its provider under People."
     :ready => "The family will see the times once you release them."
     :released if overview.family.is_empty() => "Add a family member, so that they can see it."
-    :released if not overview.family.any(it => it.invitation is :used and not it.is_disabled) =>
+    :released if not overview.family.any(it => it.account is :active) =>
       "Nobody in the family can see the schedule yet, since none of them can sign in."
     :released => "The family can announce it. Changing a time or a place will take it back."
   }

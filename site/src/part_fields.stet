@@ -5,7 +5,8 @@ import text_search
 import widgets/combobox { Combobox }
 import ../../share/plan { Part, Place, ProviderId }
 import ../../share/timetable { Span, Timing }
-import ../../src/people { Person, Provider }
+import ../../src/account_state { AccountState }
+import ../../src/people { Provider }
 import ./layout { Field }
 import ./wording { FixedBadge, KindIcon, span_text }
 
@@ -75,18 +76,19 @@ view ProviderField(edit provider_id: Draft<ProviderId>, number: Int, providers: 
 view FormerProvider(id: Text) {
   live everyone = Server.people.list()
 
+  // The list has every account but the withdrawn ones, whose names are erased too.
   if @everyone is some(known) {
-    <small class="former danger">{why_replaced(known.first_where(it => it.id == id))}</small>
+    former = known.first_where(it => it.id == id)
+    why = why_replaced(former?.account else :withdrawn, former?.name else "")
+    <small class="former danger">"{why} Choose someone else."</small>
   }
 }
 
-// Withdrawing an invitation erases its name too.
-fn why_replaced(former: Person?) -> Text {
-  match former {
-    none => "This provider's invitation was withdrawn. Choose someone else."
-    some(it) if it.is_disabled =>
-      "This was {it.name}, whose account is disabled. Choose someone else."
-    some(it) => "This was {it.name}, who is no longer a provider. Choose someone else."
+fn why_replaced(account: AccountState, name: Str) -> Text {
+  match account {
+    :withdrawn => "This provider's invitation was withdrawn."
+    :disabled | :invited_and_disabled => "This was {name}, whose account is disabled."
+    :active | :invited => "This was {name}, who is no longer a provider."
   }
 }
 

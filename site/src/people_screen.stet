@@ -65,8 +65,8 @@ view PeopleScreen() at "/people" in Shell {
 
 view NameCell(person: Person) {
   "{person.name} "
-  if person.is_invited { <span class="badge">"Invited"</span> }
-  if person.is_disabled { <span class="badge danger">"Disabled"</span> }
+  if person.account.is_invited { <span class="badge">"Invited"</span> }
+  if person.account.is_disabled { <span class="badge danger">"Disabled"</span> }
 }
 
 view PersonMenu(person: Person, is_admin: Bool) {
@@ -77,10 +77,12 @@ view PersonMenu(person: Person, is_admin: Bool) {
         "Make {role.name}"
       </MenuItem>
     }
-    <MenuItem on.click={await Server.people.set_disabled(person.id, not person.is_disabled)}>
-      if person.is_disabled { "Enable" } else { "Disable" }
+    <MenuItem
+      on.click={await Server.people.set_disabled(person.id, not person.account.is_disabled)}
+    >
+      if person.account.is_disabled { "Enable" } else { "Disable" }
     </MenuItem>
-    if person.is_invited {
+    if person.account.is_invited {
       <MenuItem on.click={await invite_again(person)}>"Send the invitation again"</MenuItem>
       <MenuItem on.click={await Server.people.withdraw(person.id)}>
         "Withdraw the invitation"

@@ -24,7 +24,7 @@ pub fn offer_text(offer: Offer) -> Text {
 
 // Tells a director which of these providers won't be mailed, or is none if they all will.
 pub fn phone_reminder(bookings: [Booking]) -> Text? {
-  disabled = bookings.filter(it => it.is_provider_disabled)
+  disabled = bookings.filter(it => it.provider_account.is_disabled)
   if disabled.is_empty() { return none }
   contacts = Map.of(disabled, it => (Text(it.part.provider_id), copy it.provider)).values()
   names =
