@@ -10,7 +10,7 @@ import ../share/contact { Contact }
 import ../share/plan { Kind, Part, Plan, at, funeral_day, sample_plan }
 import ../share/timetable { Timing }
 import ./account
-import ./arrangement { Answer, Offer }
+import ./arrangement { Answer, Offer, Question }
 import ./arranging
 import ./family
 import ./funerals
@@ -20,7 +20,7 @@ import ./helpers/timing { skip_to }
 import ./main { play }
 import ./model { Model }
 import ./people
-import ./requests { Question }
+import ./requests
 
 data Person { name: Text, id: Text, client: TestClient }
 

@@ -58,11 +58,16 @@ pub fn Request.offer_at(self, now: LocalTime) -> Offer? {
   if @offer is some(offer) and not offer.has_passed(now) { offer } else { none }
 }
 
-// A request as its provider saw it, which a new round or a new answer makes outdated.
-pub data Sighting { terms: Terms, round: Int, answer_count: Int }
+// A request as its provider was shown it, which a new round or a new answer makes outdated. The
+// funeral's id is only for finding its arrangement.
+pub data Question { funeral_id: Text, terms: Terms, round: Int, answer_count: Int }
 
-pub fn Request.sighting(self) -> Sighting {
-  Sighting { terms: @terms, round: @round, answer_count: @answer_count }
+pub fn Request.question(self, funeral_id: Str) -> Question {
+  Question { funeral_id, terms: @terms, round: @round, answer_count: @answer_count }
+}
+
+fn Request.asks(self, seen: Question) -> Bool {
+  @terms == seen.terms and @round == seen.round and @answer_count == seen.answer_count
 }
 
 // What its provider had accepted, for as long as they haven't answered the change to it.
@@ -134,7 +139,7 @@ fn last_accepted(terms: Terms, earlier: [Request]) -> Terms? {
 
 pub fn Arrangement.answer(
   edit self,
-  seen: Sighting,
+  seen: Question,
   answer: Answer,
   offer: Offer? = none,
   whom_to_phone: Str = "the director",
@@ -155,8 +160,8 @@ pub fn Arrangement.answer(
   }
 
   @check_not_canceled()
-  if not @requests.any(request => request.sighting() == seen) { fail calls.invalid(outdated) }
-  at = @requests.find_where(request => request.sighting() == seen and request.has_room_for(answer))
+  if not @requests.any(request => request.asks(seen)) { fail calls.invalid(outdated) }
+  at = @requests.find_where(request => request.asks(seen) and request.has_room_for(answer))
     else fail calls.invalid("You've changed this answer too often. Please phone {whom_to_phone}.")
 
   if @requests[at].answer != answer or @requests[at].offer != offer {
@@ -168,8 +173,8 @@ pub fn Arrangement.answer(
 }
 
 // Unlike `answer`, this never replaces an earlier answer.
-pub fn Arrangement.accept_waiting(edit self, seen: Sighting) {
-  if @requests.any(request => request.sighting() == seen and request.answer is not :waiting) {
+pub fn Arrangement.accept_waiting(edit self, seen: Question) {
+  if @requests.any(request => request.asks(seen) and request.answer is not :waiting) {
     fail calls.invalid(outdated)
   }
 

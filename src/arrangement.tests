@@ -1,6 +1,7 @@
 import ../share/plan { at, sample_plan }
 
 const noon = Moment.epoch()
+const funeral_id = "1"
 
 pub fn sent() -> Arrangement {
   var day = Arrangement { plan: sample_plan() }
@@ -10,7 +11,7 @@ pub fn sent() -> Arrangement {
 
 pub fn released() -> Arrangement {
   var day = sent()
-  for request in copy day.requests { day.answer(request.sighting(), :accepted) }
+  for request in copy day.requests { day.answer(request.question(funeral_id), :accepted) }
   day.release()
   day
 }
@@ -58,16 +59,16 @@ test "an outdated request can't be accepted, even once the change is undone" {
   first = copy day.requests[0]
   for start in [at(11), at(10)] {
     day.revise(Plan { ..sample_plan(), start }, noon)
-    expect day.answer(first.sighting(), :accepted) fails e and e.message == outdated
+    expect day.answer(first.question(funeral_id), :accepted) fails e and e.message == outdated
     expect day.requests[0].answer is :waiting
   }
 }
 
 test "an answer is outdated by a newer one, even once that is undone" {
   var day = released()
-  first = day.requests[0].sighting()
+  first = day.requests[0].question(funeral_id)
   for answer in [Answer.declined("Away"), :accepted] {
-    day.answer(day.requests[0].sighting(), answer)
+    day.answer(day.requests[0].question(funeral_id), answer)
     expect day.answer(first, :declined("Late")) fails e and e.message == outdated
     expect day.requests[0].answer == answer
   }
@@ -76,13 +77,16 @@ test "an answer is outdated by a newer one, even once that is undone" {
 test "a provider who has answered 50 times can still back out, and starts afresh if asked again" {
   var day = sent()
   for n in 1..=51 {
-    day.answer(day.requests[0].sighting(), if n % 2 == 0 { :accepted } else { :declined("") })
+    day.answer(
+      day.requests[0].question(funeral_id),
+      if n % 2 == 0 { :accepted } else { :declined("") },
+    )
   }
 
-  expect day.answer(day.requests[0].sighting(), :accepted) fails e
+  expect day.answer(day.requests[0].question(funeral_id), :accepted) fails e
     and e.message.contains("too often")
   day.revise(Plan { ..sample_plan(), start: at(11) }, noon)
-  day.answer(day.requests[0].sighting(), :accepted)
+  day.answer(day.requests[0].question(funeral_id), :accepted)
 }
 
 test "a provider is shown what they last accepted, through several changes" {
@@ -95,7 +99,7 @@ test "a provider is shown what they last accepted, through several changes" {
 test "any one provider who backs out takes the release with them" {
   var day = released()
   request = copy day.requests[each(0..4)]
-  day.answer(request.sighting(), :declined("Unwell"))
+  day.answer(request.question(funeral_id), :declined("Unwell"))
   expect day.stage is :asking
   expect day.release() fails e and e.message.contains("until every provider has accepted")
 }
@@ -114,7 +118,7 @@ test "nothing more happens to a canceled funeral" {
   var day = released()
   day.cancel()
   request = copy day.requests[0]
-  expect day.answer(request.sighting(), :accepted) fails _
+  expect day.answer(request.question(funeral_id), :accepted) fails _
   expect day.revise(sample_plan(), noon) fails _
   expect day.send(noon) fails _
   expect day.release() fails _

@@ -4,7 +4,7 @@ import time
 import zone { LocalTime }
 import server/members { Members }
 import ../share/plan { Plan, Terms }
-import ./arrangement { Answer, Arrangement, Offer, Request, Sighting, Stage }
+import ./arrangement { Answer, Arrangement, Offer, Question, Request, Stage }
 import ./funeral { Dropped, Funeral, Job }
 
 // It has up to 20 parts, each once, and lies within its date. The limits are written out from
@@ -106,18 +106,18 @@ pub fn keeps_answer_if_unchanged(before: Arrangement, after: Arrangement, user_i
   })
 }
 
-pub spec fn is_as_seen(request: Request, seen: Sighting) -> Bool {
+pub spec fn is_as_seen(request: Request, seen: Question) -> Bool {
   request.terms == seen.terms
     and request.round == seen.round
     and request.answer_count == seen.answer_count
 }
 
-pub spec fn is_current(day: Arrangement, seen: Sighting) -> Bool {
+pub spec fn is_current(day: Arrangement, seen: Question) -> Bool {
   any request in day.requests { is_as_seen(request, seen) }
 }
 
 // It's current, and they've given fewer than 50 answers to it or are backing out.
-pub spec fn is_open_to(day: Arrangement, seen: Sighting, given: Answer) -> Bool {
+pub spec fn is_open_to(day: Arrangement, seen: Question, given: Answer) -> Bool {
   any request in day.requests {
     is_as_seen(request, seen)
       and (request.answer_count < 50 or (request.answer is :accepted and given is :declined(_)))
@@ -162,7 +162,7 @@ pub spec fn is_free_to_accept(id: Str, job: Job, own: [(Text, Job)], today: time
 }
 
 // That request has gone, or its answer has changed since.
-spec fn is_outdated(day: Arrangement, seen: Sighting) -> Bool {
+spec fn is_outdated(day: Arrangement, seen: Question) -> Bool {
   seen.round <= day.round and every request in day.requests {
     request.terms != seen.terms
       or request.round != seen.round
@@ -172,7 +172,7 @@ spec fn is_outdated(day: Arrangement, seen: Sighting) -> Bool {
 
 // Under those two rules, a request that's outdated never becomes current again, even if the change
 // is undone. The claim has the last `require` again, so it holds through any number of changes.
-pub proof fn stays_outdated(before: Arrangement, after: Arrangement, user_id: Str, seen: Sighting) {
+pub proof fn stays_outdated(before: Arrangement, after: Arrangement, user_id: Str, seen: Question) {
   require asks_afresh_if_changed(before, after)
     and keeps_answer_if_unchanged(before, after, user_id)
   require is_outdated(before, seen)

@@ -6,6 +6,7 @@ import server/two_worlds
 import ../share/contact { Contact }
 import ../share/plan { Plan, at, funeral_day, sample_plan }
 import ./account
+import ./arrangement { Question }
 import ./arranging { Version }
 import ./family
 import ./funeral { Details }
@@ -14,7 +15,7 @@ import ./helpers/answers { accept, decline, make_offer, offer_of, offering, seen
 import ./helpers/office
 import ./main { play }
 import ./people
-import ./requests { Question }
+import ./requests
 
 with scenarios
 

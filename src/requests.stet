@@ -8,7 +8,7 @@ import ../share/contact { Contact, whom_to_phone }
 import ../share/plan { Kind, Note, Terms }
 import ./access
 import ./account { director_contact }
-import ./arrangement { Answer, Arrangement, Offer, Request, Sighting }
+import ./arrangement { Answer, Arrangement, Offer, Question, Request }
 import ./consent
 import ./diary { Diary }
 import ./funeral { Funeral, Job, Standing }
@@ -16,13 +16,6 @@ import ./phase { Phase }
 import ./saving { Answered, save_funeral }
 import ./state { database, State }
 import ./today
-
-// Exactly what a provider was shown when they answered.
-pub data Question { funeral_id: Text, terms: Terms, round: Int, answer_count: Int }
-
-pub fn Question.sighting(self) -> Sighting {
-  Sighting { terms: @terms, round: @round, answer_count: @answer_count }
-}
 
 // It has `last_accepted` if they haven't answered a change to that.
 pub data OwnRequest {
@@ -56,11 +49,6 @@ export query mine(
   })
 }
 
-fn question_of(funeral_id: Str, request: Request) -> Question {
-  Sighting { terms, round, answer_count } = request.sighting()
-  Question { funeral_id, terms, round, answer_count }
-}
-
 fn shown(
   db: State,
   accounts: Members,
@@ -76,7 +64,7 @@ fn shown(
   }
 
   OwnRequest {
-    question: question_of(funeral_id, job.request),
+    question: job.request.question(funeral_id),
     funeral_name: job.funeral_name,
     director: director_contact(db, accounts, job.director_id),
     kind: job.part.kind,
@@ -134,7 +122,7 @@ spec fn may_answer(
     and saved.day.stage is not :canceled
     and saved.day.plan.date >= today.date_in(zone, tx.now)
     and question.terms.provider_id == tx.user_id
-    and consent.is_open_to(saved.day, question.sighting(), given)
+    and consent.is_open_to(saved.day, question, given)
     and (given is :accepted
       or not consent.has_accepted(saved.day, question.terms)
       or not consent.has_begun(question.terms, zone.to_local(tx.now)))
@@ -157,7 +145,7 @@ spec fn is_answered(
     and now.day.plan == was.day.plan
     and (given is :accepted or (now.day.stage is not :released and not now.day.is_ready()))
     and any i in 0..was.day.requests.size {
-      consent.is_as_seen(was.day.requests[i], question.sighting())
+      consent.is_as_seen(was.day.requests[i], question)
         and i < now.day.requests.size
         and now.day.requests == was.day.requests.with_item_at(i, Request {
           ..was.day.requests[i],
@@ -185,7 +173,7 @@ fn answer(
   }
 
   var changed = copy saved
-  changed.day.answer(seen.value.sighting(), given, offer: offer, whom_to_phone: whom)
+  changed.day.answer(seen.value, given, offer: offer, whom_to_phone: whom)
   if offer is some(offered) { offered.check(terms, zone.to_local(tx.now)) }
 
   // The request is current. But if it changed on their screen a moment ago, they haven't read it,
@@ -246,7 +234,7 @@ fn accept_counted(edit db: State, edit tx: Tx, question: Question, answered: Ans
 
   saved = access.funeral_to_answer(db, tx, question.funeral_id, question.terms)
   var changed = copy saved
-  changed.day.accept_waiting(question.sighting())
+  changed.day.accept_waiting(question)
   save_funeral(edit db, edit tx, question.funeral_id, saved, changed, answered: answered)
 }
 
@@ -282,9 +270,7 @@ spec fn accepts_just(
           and request.answer_count < 50
           and now.day.requests[i]
             == Request { ..request, answer: :accepted, answer_count: request.answer_count + 1 }
-          and any it in counted {
-            it.funeral_id == id and consent.is_as_seen(request, it.sighting())
-          })
+          and any it in counted { it.funeral_id == id and consent.is_as_seen(request, it) })
     }
 }
 
@@ -295,7 +281,7 @@ spec fn is_accepted(db: State, question: Question) -> Bool {
 fn acceptable(jobs: [(Text, Job)], date_today: time.Date) -> Set<Question> {
   claim every question: Question {
     result.has(question) == any it in jobs {
-      question == question_of(it.0, it.1.request)
+      question == it.1.request.question(it.0)
         and consent.is_free_to_accept(it.0, it.1, jobs, date_today)
     }
   }
@@ -303,7 +289,7 @@ fn acceptable(jobs: [(Text, Job)], date_today: time.Date) -> Set<Question> {
   diary = Diary.of(jobs, date_today)
   var due = Set<Question>()
   for (id, job) in jobs {
-    if diary.is_in_accept_all(id, job) { due.add(question_of(id, job.request)) }
+    if diary.is_in_accept_all(id, job) { due.add(job.request.question(id)) }
   }
 
   due

@@ -2,12 +2,12 @@
 import calls { Seen }
 import server/backend { ServerZone, Tx }
 import server/private_rows { Private }
+import ./arrangement { Question }
 import ./consent
 import ./funeral { Funeral }
 import ./history { Entry }
 import ./notice_mail
 import ./notices
-import ./requests { Question }
 import ./state { State }
 
 // The requests that the caller was looking at, if a change answers any.
@@ -39,7 +39,7 @@ pub fn save_funeral(
       question.funeral_id == id
         and question.terms == request.terms
         and question.round == request.round
-        and consent.is_current(before.day, question.sighting())
+        and consent.is_current(before.day, question)
     })
   }
 

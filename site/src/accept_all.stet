@@ -7,7 +7,8 @@
 //   changed since.
 import calls
 import widgets/toasts
-import ../../src/requests { OwnRequest, Question }
+import ../../src/arrangement { Question }
+import ../../src/requests { OwnRequest }
 import ./request_card { key_of }
 
 pub view AcceptAll(mine: List<OwnRequest>) {

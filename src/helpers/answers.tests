@@ -2,8 +2,8 @@
 import calls { ExportCall, Seen }
 import server/scenarios { TestClient }
 import ../../share/plan { Note, at, funeral_day }
-import ../arrangement { Offer }
-import ../requests { OwnRequest, Question }
+import ../arrangement { Offer, Question }
+import ../requests { OwnRequest }
 
 pub fn request_of(provider: TestClient) -> OwnRequest {
   copy provider.send(Server.requests.mine())[0]

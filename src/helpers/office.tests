@@ -5,11 +5,12 @@ import ../../share/contact { Contact }
 import ../../share/plan { Part, Plan, at, funeral_day, sample_plan }
 import ../../share/timetable { Timing }
 import ../account
+import ../arrangement { Question }
 import ../arranging { Version }
 import ../family
 import ../funerals { Overview }
 import ../people
-import ../requests { Question }
+import ../requests
 import ./accounts { id_of, invited }
 import ./answers { accept, request_of }
 
