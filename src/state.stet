@@ -5,6 +5,7 @@ import server/private_rows { Private }
 import server/saved_state
 import server/store
 import ../share/contact { Contact }
+import ./arrangement { Arrangement }
 import ./consent
 import ./funeral { Funeral }
 import ./history { Entry }
@@ -66,110 +67,18 @@ pub State is saved_state.Stored {
 
     tx.guard_rule("history isn't rewritten", entries.all_old_rows(before.entries, _ => false))
 
-    asks_afresh =
-      all_edits(before, after, (was, now) => consent.asks_afresh_if_changed(was.day, now.day))
-
-    kept_asks_afresh = tx.keeps_rule("a new time or place needs fresh consent", asks_afresh)
-    proved require kept_asks_afresh
-
-    answers_stand = all_edits(
-      before,
-      after,
-      (was, now) => consent.keeps_answer_if_unchanged(was.day, now.day, tx.user_id),
-    )
-
-    kept_answers_stand =
-      tx.keeps_rule("any other answer stands until its provider changes it", answers_stand)
-    proved require kept_answers_stand
-
-    same_parts = all_edits(
-      before,
-      after,
-      (was, now) => consent.swaps_no_part_for_its_like(was.day.plan, now.day.plan),
-    )
-
-    kept_same_parts = tx.keeps_rule("a part that's entered again is the same part", same_parts)
-    proved require kept_same_parts
-
     only_answers = funerals.all_changes(before.funerals, (_, old_row, new_row) => {
       (some(was), some(now)) = (opened(old_row), opened(new_row)) else return false
       consent.is_only_answered(was.day, now.day) and now == Funeral { ..was, day: now.day }
     })
 
-    kept_directors_arrange =
-      tx.keeps_rule("only a director arranges a funeral", is_director or only_answers)
-    proved require kept_directors_arrange
+    kept = tx.keeps_rule("only a director arranges a funeral", is_director or only_answers)
+    proved require kept
 
-    in_order = funerals.all_changes(before.funerals, (_, old_row, new_row) => {
-      consent.is_next_stage(opened(old_row)?.day.stage, opened(new_row)?.day.stage)
-    })
-
-    kept_in_order = tx.keeps_rule("a funeral goes through its stages in order", in_order)
-    proved require kept_in_order
-
-    own_step = all_edits(before, after, (was, now) => consent.releases_on_its_own(was.day, now.day))
-
-    kept_own_step = tx.keeps_rule("releasing is a step of its own", own_step)
-    proved require kept_own_step
-
-    nobody_missing = all_edits(
-      before,
-      after,
-      (was, now) => consent.releases_with_nobody_missing(was.day, now.day, tx.members),
-    )
-
-    kept_nobody_missing =
-      tx.keeps_rule("nothing is released while a provider is disabled or gone", nobody_missing)
-    proved require kept_nobody_missing
-
-    taken_back =
-      all_edits(before, after, (was, now) => consent.takes_back_if_changed(was.day, now.day))
-
-    kept_taken_back = tx.keeps_rule("a release lasts until a change or a decline", taken_back)
-    proved require kept_taken_back
-
-    frozen = all_edits(before, after, (was, now) => consent.is_frozen_if_canceled(was.day, now.day))
-
-    kept_frozen = tx.keeps_rule("a canceled day doesn't change", frozen)
-    proved require kept_frozen
-
-    stays_sound = stays_true(before, after, is_sound)
-
-    kept_sound = tx.keeps_rule("no change releases a schedule without consent", stays_sound)
-    proved require kept_sound
-
-    still_fits = stays_true(before, after, fits_in_a_day)
-
-    kept_fit = tx.keeps_rule("no change saves a plan that doesn't fit in a day", still_fits)
-    proved require kept_fit
-
-    on_time = stays_true(before, after, keeps_to_its_times)
-    kept_on_time = tx.keeps_rule("no change misses a fixed time or cuts travel short", on_time)
-    proved require kept_on_time
-
-    rounds_begun = stays_true(before, after, has_no_future_round)
-    kept_rounds_begun = tx.keeps_rule("no change asks in a future round", rounds_begun)
-    proved require kept_rounds_begun
-
-    few_answers = stays_true(before, after, has_few_answers)
-    kept_few_answers = tx.keeps_rule("no request is answered without end", few_answers)
-    proved require kept_few_answers
-
-    none_forgotten = all_edits(before, after, consent.forgets_nobody)
-    kept_none_forgotten = tx.keeps_rule("a provider who loses a part can see that", none_forgotten)
-    proved require kept_none_forgotten
-
-    as_it_was = all_edits(before, after, consent.drops_as_it_was)
-    kept_as_it_was = tx.keeps_rule("a dropped provider's part stays as it was", as_it_was)
-    proved require kept_as_it_was
-
-    none_needed = stays_true(before, after, consent.drops_nobody_needed)
-    kept_none_needed = tx.keeps_rule("no change drops a provider who is still needed", none_needed)
-    proved require kept_none_needed
-
-    remembered = all_edits(before, after, consent.remembers_acceptances)
-    kept_remembered = tx.keeps_rule("a change keeps what its provider had accepted", remembered)
-    proved require kept_remembered
+    keep_plan_rules(before, after, edit tx)
+    keep_request_rules(before, after, edit tx)
+    keep_stage_rules(before, after, edit tx)
+    keep_memory_rules(before, after, edit tx)
   }
 
   // These are also tested on all the saved rows when a new build starts.
@@ -201,6 +110,127 @@ pub State is saved_state.Stored {
   }
 }
 
+// ## The rules of consent
+// consent.stet defines them, in the same groups. Each `keeps_rule` is checked as a change is saved,
+// and the `proved require` after it has the prover show that no route can break it.
+
+fn keep_plan_rules(before: State, after: State, edit tx: saved_state.Tx) {
+  var kept = tx.keeps_rule(
+    "no change saves a plan that doesn't fit in a day",
+    stays_true(before, after, fits_in_a_day),
+  )
+  proved require kept
+
+  kept = tx.keeps_rule(
+    "no change misses a fixed time or cuts travel short",
+    stays_true(before, after, keeps_to_its_times),
+  )
+  proved require kept
+
+  kept = tx.keeps_rule(
+    "a part that's entered again is the same part",
+    all_edits(before, after, swaps_no_part_for_its_like),
+  )
+  proved require kept
+}
+
+fn keep_request_rules(before: State, after: State, edit tx: saved_state.Tx) {
+  var kept = tx.keeps_rule(
+    "a new time or place needs fresh consent",
+    all_days(before, after, consent.asks_afresh_if_changed),
+  )
+  proved require kept
+
+  kept = tx.keeps_rule(
+    "any other answer stands until its provider changes it",
+    all_days(before, after, (was, now) => consent.keeps_answer_if_unchanged(was, now, tx.user_id)),
+  )
+  proved require kept
+
+  kept = tx.keeps_rule(
+    "no change asks in a future round",
+    stays_true(before, after, has_no_future_round),
+  )
+  proved require kept
+
+  kept =
+    tx.keeps_rule("no request is answered without end", stays_true(before, after, has_few_answers))
+  proved require kept
+}
+
+fn keep_stage_rules(before: State, after: State, edit tx: saved_state.Tx) {
+  var kept = tx.keeps_rule(
+    "a funeral goes through its stages in order",
+    after.funerals.all_changes(before.funerals, (_, was, now) => {
+      consent.is_next_stage(opened(was)?.day.stage, opened(now)?.day.stage)
+    }),
+  )
+  proved require kept
+
+  kept = tx.keeps_rule(
+    "no change releases a schedule without consent",
+    stays_true(before, after, is_sound),
+  )
+  proved require kept
+
+  kept = tx.keeps_rule(
+    "releasing is a step of its own",
+    all_days(before, after, consent.releases_on_its_own),
+  )
+  proved require kept
+
+  kept = tx.keeps_rule(
+    "nothing is released while a provider is disabled or gone",
+    all_days(
+      before,
+      after,
+      (was, now) => consent.releases_with_nobody_missing(was, now, tx.members),
+    ),
+  )
+  proved require kept
+
+  kept = tx.keeps_rule(
+    "a release lasts until a change or a decline",
+    all_days(before, after, consent.takes_back_if_changed),
+  )
+  proved require kept
+
+  kept = tx.keeps_rule(
+    "a canceled day doesn't change",
+    all_days(before, after, consent.is_frozen_if_canceled),
+  )
+  proved require kept
+}
+
+// What a provider is left with when they lose a part, or it changes.
+fn keep_memory_rules(before: State, after: State, edit tx: saved_state.Tx) {
+  var kept = tx.keeps_rule(
+    "a provider who loses a part can see that",
+    all_edits(before, after, consent.forgets_nobody),
+  )
+  proved require kept
+
+  kept = tx.keeps_rule(
+    "a dropped provider's part stays as it was",
+    all_edits(before, after, consent.drops_as_it_was),
+  )
+  proved require kept
+
+  kept = tx.keeps_rule(
+    "no change drops a provider who is still needed",
+    stays_true(before, after, consent.drops_nobody_needed),
+  )
+  proved require kept
+
+  kept = tx.keeps_rule(
+    "a change keeps what its provider had accepted",
+    all_edits(before, after, consent.remembers_acceptances),
+  )
+  proved require kept
+}
+
+// ## Looking at the rows that changed
+
 // The funeral that's saved under an id. Only claims can use this.
 pub spec fn State.funeral(self, id: Str) -> Funeral? { opened(@funerals.row(id)) }
 
@@ -217,6 +247,11 @@ fn all_edits(before: State, after: State, holds: fn(Funeral, Funeral) -> Bool) -
   })
 }
 
+// The same, for a rule that only needs its day.
+fn all_days(before: State, after: State, holds: fn(Arrangement, Arrangement) -> Bool) -> Bool {
+  all_edits(before, after, (was, now) => holds(was.day, now.day))
+}
+
 // Tests each funeral that was added or edited.
 fn all_saved(before: State, after: State, holds: fn(Funeral) -> Bool) -> Bool {
   after.funerals.all_changes(before.funerals, (_, _, row) => {
@@ -230,6 +265,10 @@ fn stays_true(before: State, after: State, holds: fn(Funeral) -> Bool) -> Bool {
     now = opened(new_row) else return true
     holds(now) or (opened(old_row) is some(was) and not holds(was))
   })
+}
+
+fn swaps_no_part_for_its_like(was: Funeral, now: Funeral) -> Bool {
+  consent.swaps_no_part_for_its_like(was.day.plan, now.day.plan)
 }
 
 fn is_sound(saved: Funeral) -> Bool { consent.is_sound(saved.day) }
