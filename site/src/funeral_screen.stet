@@ -10,7 +10,7 @@ import ./funeral_menu { FuneralMenu }
 import ./history_panel { HistoryPanel }
 import ./layout { Shell }
 import ./next_step { NextStep }
-import ./place_warning { PlaceWarnings }
+import ./place_warning { PlaceWarnings, parts_apart }
 import ./wording {
   FixedBadge, KindIcon, NameAndPhone, NotJoined, StatusBadge, clock_time, offer_text,
 }
@@ -42,7 +42,7 @@ view FuneralScreen(id: Text) at "/funerals/{id}" in Shell {
       </p>
     }
     <NextStep overview={@overview}/>
-    <PlaceWarnings overview={@overview} shown={Draft.of(@overview.plan)}/>
+    <PlaceWarnings apart={parts_apart(@overview, Draft.of(@overview.plan))}/>
     <div class="panels">
       <section class="stack">
         <h2>"The day"</h2>

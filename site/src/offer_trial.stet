@@ -2,7 +2,7 @@
 import drafts
 import form_state
 import ../../src/funerals { Booking, Overview }
-import ./plan_draft { day_so_far }
+import ./plan_draft { DaySoFar }
 import ./retiming { Retiming }
 import ./wording { offer_text }
 
@@ -10,12 +10,7 @@ import ./wording { offer_text }
 pub const plan_form = "plan"
 
 // `offer_for` is the id of the part whose offer is to be tried.
-pub view OfferTrial(
-  overview: Overview,
-  day: day_so_far,
-  edit offer_for: Int?,
-  on.retime: Retiming,
-) {
+pub view OfferTrial(overview: Overview, day: DaySoFar, edit offer_for: Int?, on.retime: Retiming) {
   live is_restoring = drafts.exists(plan_form) and not form_state.is_dirty(plan_form)
   var news: Text? = none
 

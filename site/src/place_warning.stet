@@ -7,23 +7,25 @@ import ../../share/plan { Plan }
 import ../../src/funerals { Overview }
 import ./plan_draft { title_of }
 
-// `shown` is the plan as her screen has it, which may be unsaved and unfinished.
-pub view PlaceWarnings(overview: Overview, shown: Draft<Plan>) {
-  is_past = overview.is_over and shown.date.value() == overview.plan.date
+// `place` is as its provider is asked to accept it.
+pub data Placed { title: Text, place: Text }
 
-  if is_past or overview.status is :canceled { return }
-  for i, together in beginning_together(shown) key i {
-    if Set.of(together.map(it => it.place)).size > 1 {
-      named = locale.list(together.map(it => "“{it.title}” at {it.place}"))
-      <p class="alert warning place-warning screen-only">
-        "These begin together at different places: {named}. Check that this is meant."
-      </p>
-    }
+pub view PlaceWarnings(apart: List<List<Placed>>) {
+  for i, together in apart key i {
+    named = locale.list(together.map(it => "“{it.title}” at {it.place}"))
+    <p class="alert warning place-warning screen-only">
+      "These begin together at different places: {named}. Check that this is meant."
+    </p>
   }
 }
 
-// `place` is as its provider is asked to accept it.
-data Placed { title: Text, place: Text }
+// The groups of parts to warn of. `shown` is the plan as her screen has it, which may be unsaved
+// and unfinished.
+pub fn parts_apart(overview: Overview, shown: Draft<Plan>) -> List<List<Placed>> {
+  is_past = overview.is_over and shown.date.value() == overview.plan.date
+  if is_past or overview.status is :canceled { return [] }
+  beginning_together(shown).filter(together => Set.of(together.map(it => it.place)).size > 1)
+}
 
 // It leaves out a part whose place she has yet to enter.
 fn beginning_together(shown: Draft<Plan>) -> List<List<Placed>> {

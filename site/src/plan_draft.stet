@@ -4,32 +4,36 @@ import time
 import ../../share/plan { Kind, Part, Plan }
 import ../../share/timetable { Span, Timing, minute_of }
 
-pub helper day_so_far(draft: Draft<Plan>, saved_start: time.TimeOfDay) {
-  pub live ids = draft.parts.filter_map(part => part.id.value())
-  pub live date = draft.date.value()
-  live timings = timings_so_far(draft)
-  pub live spans = timetable.spans(minute_of(draft.start.value() else saved_start), @timings)
-  pub live titles = List.filled_by(@spans.size, i => title_of(draft.parts[i], i))
-  pub live problem = timetable.misfit(@timings, @spans).map(it => it.explained(@titles))
+// Views take this and not the draft, which would be copied at each key that she presses. `timings`,
+// `spans` and `titles` go only as far as the parts have times.
+pub data DaySoFar {
+  ids: List<Int>,
+  date: time.Date?,
+  start: time.TimeOfDay?,
+  timings: List<Timing>,
+  spans: List<Span>,
+  titles: List<Text>,
+  problem: Text?,
+}
 
-  pub live start = if has_fixed_time(draft) {
-    timetable.start_of(@spans)
-  } else {
-    draft.start.value()
+pub fn DaySoFar.of(draft: Draft<Plan>, saved_start: time.TimeOfDay) -> DaySoFar {
+  timings = timings_so_far(draft)
+  spans = timetable.spans(minute_of(draft.start.value() else saved_start), timings)
+  titles = List.filled_by(spans.size, i => title_of(draft.parts[i], i))
+  problem = timetable.misfit(timings, spans).map(it => it.explained(titles))
+  DaySoFar {
+    ids: draft.parts.filter_map(part => part.id.value()),
+    date: draft.date.value(),
+    start: if has_fixed_time(draft) { timetable.start_of(spans) } else { draft.start.value() },
+    timings,
+    spans,
+    titles,
+    problem,
   }
+}
 
-  // This outlasts `start`, which is none while a gap or a mistake keeps it from being worked out.
-  pub var last_start = saved_start
-
-  task remember_start {
-    restart on @start
-
-    if @start is some(known) { @last_start = known }
-  }
-
-  pub fn minutes_to_spare(i: Int) -> Int {
-    if i < @spans.size { timetable.minutes_to_spare(@timings[i], @spans, i) } else { 0 }
-  }
+pub fn DaySoFar.minutes_to_spare(self, i: Int) -> Int {
+  if i < @spans.size { timetable.minutes_to_spare(@timings[i], @spans, i) } else { 0 }
 }
 
 // The times stop at the first part whose timing isn't filled in. There are none until it's known
@@ -72,4 +76,9 @@ fn share_venue(edit draft: Draft<Plan>) {
 
   draft.parts[last].timing.is_alongside.set(true)
   if draft.parts[last - 1].place.value() is some(place) { draft.parts[last].place.set(place) }
+}
+
+pub fn move_part(edit draft: Draft<Plan>, from: Int, to: Int) {
+  moved = draft.parts.remove(from)
+  draft.parts.insert(to, moved)
 }

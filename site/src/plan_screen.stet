@@ -14,9 +14,9 @@ import ./delay_notice { DelayNotice }
 import ./layout { Field, Shell }
 import ./offer_trial { OfferTrial, plan_form }
 import ./part_fields { PartFields }
-import ./place_warning { PlaceWarnings }
-import ./plan_draft { add_part, day_so_far, has_fixed_time }
-import ./retiming { Retiming }
+import ./place_warning { PlaceWarnings, parts_apart }
+import ./plan_draft { DaySoFar, add_part, has_fixed_time, move_part }
+import ./retiming { Retiming, start_memory }
 import ./wording { KindIcon }
 
 // `offer_for` is the id of a part whose provider's offer is to be tried.
@@ -51,12 +51,14 @@ view PlanForm(
   edit offer_for: Int?,
 ) {
   var draft = Draft.of(overview.plan)
-  live day = day_so_far(@draft, overview.plan.start)
+  live day = DaySoFar.of(@draft, overview.plan.start)
+  live ids = @day.ids
+  live starts = start_memory(@day.start, overview.plan.start)
   live bars =
     List.filled_by(@day.spans.size, i => Bar { title: @day.titles[i], span: @day.spans[i] })
 
   fn retime(change: Retiming) {
-    last_start = @day.last_start
+    last_start = @starts.last
     retiming.retime(edit @draft, change, last_start)
   }
 
@@ -79,19 +81,28 @@ view PlanForm(
         on.retime={retime(value)}
       />
       <DayFields draft={edit @draft} start={@day.start}/>
-      <Parts
-        draft={edit @draft}
-        day={@day}
-        providers={providers}
-        places={places}
-        on.retime={retime(value)}
-      />
-      <AddButtons is_full={@day.ids.size >= max_parts} on.add={add_part(edit @draft, value)}/>
+      <PartList ids={@ids} on.move={move_part(edit @draft, value.from.index, value.to.index)}>
+        // The rows are drawn here. A view that took the whole draft would redraw all at each key.
+        view row(id) {
+          i = @ids.find(id) else return
+          <PartFields
+            part={edit @draft.parts[i]}
+            number={i + 1}
+            span={@day.spans.get(i)}
+            spare={@day.minutes_to_spare(i)}
+            providers={providers}
+            places={places}
+            on.fix_or_free={retime(:typed)}
+            on.remove={retime(:remove(id))}
+          />
+        }
+      </PartList>
+      <AddButtons is_full={@ids.size >= max_parts} on.add={add_part(edit @draft, value)}/>
     </div>
     <aside class="card stack">
       <h2>"At a glance"</h2>
       <DayChart bars={@bars}/>
-      <PlaceWarnings overview={overview} shown={@draft}/>
+      <PlaceWarnings apart={parts_apart(overview, @draft)}/>
       <ChangePreview
         overview={overview}
         revised={@draft.value()}
@@ -131,44 +142,20 @@ view DayFields(edit draft: Draft<Plan>, start: time.TimeOfDay?) {
   </div>
 }
 
-view Parts(
-  edit draft: Draft<Plan>,
-  day: day_so_far,
-  providers: List<Provider>,
-  places: List<Text>,
-  on.retime: Retiming,
-) {
-  fn move_part(move: sortable.Move<Int>) {
-    moved = @draft.parts.remove(move.from.index)
-    @draft.parts.insert(move.to.index, moved)
-  }
-
-  if day.ids.is_empty() {
+view PartList(ids: List<Int>, row: view(Int), on.move: sortable.Move<Int>) {
+  if ids.is_empty() {
     <p class="empty">"Add the day's parts in order, and their times are worked out for you."</p>
   }
   <Sortable
     class="parts"
-    items={day.ids}
+    items={ids}
     id={id => id}
-    name={id => "part {(day.ids.find(id) else 0) + 1}"}
+    name={id => "part {(ids.find(id) else 0) + 1}"}
     label="The day's parts"
     by_handle_only
-    on.move={move_part(value)}
-  >
-    view row(id) {
-      i = day.ids.find(id) else return
-      <PartFields
-        part={edit @draft.parts[i]}
-        number={i + 1}
-        span={day.spans.get(i)}
-        spare={day.minutes_to_spare(i)}
-        providers={providers}
-        places={places}
-        on.fix_or_free={on.retime(:typed)}
-        on.remove={on.retime(:remove(id))}
-      />
-    }
-  </Sortable>
+    row={row}
+    on.move={on.move(value)}
+  />
 }
 
 view AddButtons(is_full: Bool, on.add: Kind) {

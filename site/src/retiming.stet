@@ -12,7 +12,17 @@ pub type Retiming =
   | remove(part_id: Int)
   | typed
 
-// `last_start` is when the day began, as that was last worked out.
+// Remembers when the day begins through a gap or a mistake in the form, which leaves no `start`.
+pub helper start_memory(start: time.TimeOfDay?, saved: time.TimeOfDay) {
+  pub var last = saved
+
+  task remember {
+    restart on start
+
+    if start is some(known) { @last = known }
+  }
+}
+
 pub fn retime(edit draft: Draft<Plan>, change: Retiming, last_start: time.TimeOfDay) {
   match change {
     :fix(part_id, begins) => fix_time(edit draft, part_id, begins)
