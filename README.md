@@ -24,7 +24,7 @@ No mail is sent until you set a relay. Each one is printed in the terminal inste
        10:40 AM until 11:40 AM   Service           St Mary's
 
 ## What's proved
-`stet prove` shows these of the server, for every call that returns. It takes Stet's store on trust.
+`stet prove` shows these of the server, for every call that returns. It takes Stet's store on trust, and doesn't cover what another build saved, so a new build checks each funeral as it starts.
 - A schedule is only released while every provider has accepted their current date, time and place. It never becomes released while one of them is disabled or gone.
 - A change asks afresh for exactly the parts that are new, or whose provider, date, time or place changed. Every other answer stands, and only its provider can change it.
 - An answer to an outdated request is refused, even if the change has been undone.
@@ -44,7 +44,7 @@ Two more rules are only checked as each change is saved. History isn't rewritten
 
 ## What's only tested
 Everything else is only tested. Run `stet test --scripts`, and add `--thorough` for all the generated cases.
-- The page is tested through scenes. They cover all that it shows, its warnings, and that it sends the request that was on the screen and stops a press once if that has just changed.
+- Nothing about the page is proved. Scenes test what it shows and warns of, that it sends the request that was on the screen, and that it stops a press once if that has just changed.
 - The code around the proved functions is compared with a plain model of one funeral. That includes finding the right funerals, passing the results on, using the home's clock, and that a director's allowed change is saved as she entered it.
 - Queuing, wording and sending mail are tested, as are reminders and the mail for the last acceptance.
 - Each secret is tested by playing a scene with and without it, and comparing what outsiders are sent, though not its timing.

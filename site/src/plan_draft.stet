@@ -4,8 +4,8 @@ import time
 import ../../share/plan { Kind, Part, Plan }
 import ../../share/timetable { Span, Timing, minute_of }
 
-// Views take this and not the draft, which would be copied at each key that she presses. `timings`,
-// `spans` and `titles` go only as far as the parts have times.
+// Give a view this and not the draft where you can, so that less is redrawn as she types.
+// `timings`, `spans` and `titles` go only as far as the parts have times.
 pub data DaySoFar {
   ids: List<Int>,
   date: time.Date?,
